@@ -1,0 +1,134 @@
+// Splits a typed line into sentences and words, and remembers where each word came from.
+import unicode
+
+// A range of bytes in a typed line.
+pub data Span { start: Size, end: Size }
+
+pub data Word {
+  key: Text,  // in lower case, without accents or apostrophes, so "Avó's" is "avos"
+  span: Span,
+  is_capitalized: Bool,
+  is_contraction: Bool,  // This tells "she'll" from "shell".
+  // Only one space lies between this word and the one before, so they can be quoted together.
+  is_joined: Bool,
+}
+
+pub data Sentence { words: List<Word>, ending: Ending }
+pub type Ending = open | full_stop | question_mark
+
+const titles = "mr, mrs, ms, dr, st"  // Their full stops don't end a sentence.
+
+pub fn sentences(line: Str) -> List<Sentence> {
+  var all = List<Sentence>(), words = List<Word>(), previous_end = 0
+  for span in word_spans(line) {
+    gap = line[previous_end..span.start]
+    if words.last() is some(last) and ending_in(gap) is not :open and not is_title(last, gap) {
+      all.push(Sentence { words: replace(edit words, []), ending: ending_in(gap) })
+    }
+
+    words.push(Word.at(line, span, is_joined: gap == " " and not words.is_empty()))
+    previous_end = span.end
+  }
+
+  if not words.is_empty() {
+    all.push(Sentence { words, ending: ending_in(line[previous_end..]) })
+  }
+
+  all
+}
+
+pub fn words_in(line: Str) -> List<Word> {
+  sentences(line).flat_map(sentence => copy sentence.words)
+}
+
+fn is_title(word: Word, gap: Str) -> Bool { gap.trim() == "." and word.is_in(titles) }
+
+fn ending_in(gap: Str) -> Ending {
+  if gap.has('?') { return :question_mark }
+  if gap.has('!') or gap.has('.') and not gap.contains("..") { :full_stop } else { :open }
+}
+
+// A hyphen or an apostrophe is part of a word if it stands alone between two letters.
+fn word_spans(line: Str) -> List<Span> {
+  var spans = List<Span>(), continues_at: Int? = none
+  for (at, char) in unicode.char_indices(line) {
+    end = at + char.utf8_size()
+    if is_word_char(char) {
+      start = if continues_at == at and spans.pop() is some(so_far) { so_far.start } else { at }
+      spans.push(Span { start, end })
+      continues_at = end
+    } else if char is '-' | '\'' | '’' and spans.last()?.end == at {
+      continues_at = end
+    }
+  }
+
+  spans
+}
+
+fn is_word_char(char: Char) -> Bool {
+  unicode.is_letter(char) or unicode.is_digit(char) or is_accent(char)
+}
+
+fn is_accent(char: Char) -> Bool { unicode.category(char).label.starts_with("M") }
+
+fn Word.at(line: Str, span: Span, is_joined: Bool) -> Word {
+  typed = line[span.start..span.end]
+  lower = unicode.nfd(unicode.lower(typed)).replace("’", "'")
+  var key = ""
+  for char in lower.chars {
+    if char != '\'' and not is_accent(char) { key.push_char(char) }
+  }
+
+  Word {
+    key,
+    span,
+    is_capitalized: typed.first_chars(1).char_list().any(char => unicode.is_upper(char)),
+    is_contraction: ["'ll", "'d", "'re", "'ve", "'m", "n't"].any(tail => lower.ends_with(tail)),
+    is_joined,
+  }
+}
+
+// `list` has commas between its words, as in "is, are, was".
+pub fn Word.is_in(self, list: Str) -> Bool { list.split(',').any(item => item.trim() == @key) }
+
+// Words with the punctuation and capitals taken out, to search for cues in. A list of cues has
+// commas between them, and a cue that ends in * matches any ending, as in "who are you, cook*".
+pub type Gist { spaced: Text }
+
+pub fn Gist.of(words: [Word]) -> Gist {
+  var spaced = " "
+  for word in words { spaced.add("{word.key} ") }
+  Gist { spaced }
+}
+
+pub fn Gist.mentions(self, cues: Str) -> Bool {
+  cues.split(',').any(cue => @spaced.contains(pattern(cue)))
+}
+
+pub fn Gist.starts_with(self, cues: Str) -> Bool {
+  cues.split(',').any(cue => @spaced.starts_with(pattern(cue)))
+}
+
+pub fn Gist.is_one_of(self, cues: Str) -> Bool {
+  cues.split(',').any(cue => @spaced == pattern(cue))
+}
+
+fn pattern(cue: Str) -> Text {
+  if cue.trim().strip_suffix("*") is some(stem) { " {stem}" } else { " {cue.trim()} " }
+}
+
+// Whether a word looks like a hand falling on the keyboard.
+pub fn Word.is_noise(self) -> Bool {
+  if not @key.is_ascii() { return false }
+  if @key.size > 28 or Gist.of([copy self]).starts_with("asd*, qwe*, sdf*, zxc*, jkl*") {
+    return true
+  }
+
+  var run = 0, longest_run = 0
+  for byte in @key.bytes {
+    run = if byte.is_letter() and not "aeiouy".has(byte) { run + 1 } else { 0 }
+    longest_run = max(longest_run, run)
+  }
+
+  longest_run >= 6 or longest_run == @key.size >= 4
+}

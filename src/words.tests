@@ -1,0 +1,34 @@
+fn keys(line: Str) -> Text {
+  sentences(line).map(sentence => sentence.words.map(word => copy word.key).join(" ")).join("/")
+}
+
+expect keys("") == "" and keys(" ?! ") == ""
+expect keys("My Avó’s stir-fry -- 'the best'. Really!") == "my avos stir-fry the best/really"
+expect keys("Mrs. Okafor did... mostly") == "mrs okafor did mostly"
+
+expect sentences("Rain. You? hm").map(sentence => sentence.ending)
+  == [:full_stop, :question_mark, :open]
+
+expect words_in("a b,c  d\u{1b}e").map(word => word.is_joined) == [false, true, false, false, false]
+expect words_in("she'll shell").map(word => word.is_contraction) == [true, false]
+
+test "cues match whole words, unless they end in a star" {
+  gist = Gist.of(words_in("Who's COOKING, then?"))
+  expect gist.mentions("bake, cook*") and not gist.mentions("cook, hen")
+  expect gist.starts_with("whos cooking") and not gist.starts_with("then")
+  expect gist.is_one_of("hi, whos cooking then") and not gist.is_one_of("whos cooking")
+}
+
+test "keyboard mashing is noise, and awkward words aren't" {
+  expect words_in("asdfgh kjhgf xkcdqwrt qwerty").all(word => word.is_noise())
+  expect not words_in("borscht strengths rhythm 1987 TV 饺子").any(word => word.is_noise())
+}
+
+test "words come in order, and hold nothing that's unsafe to print" (line: Text) {
+  var previous_end = 0
+  for word in words_in(line) {
+    expect previous_end <= word.span.start < word.span.end
+    expect not line[word.span.start..word.span.end].has_controls()
+    previous_end = word.span.end
+  }
+}
