@@ -1,0 +1,155 @@
+// Picks the parts of a line that are worth repeating. They're returned as spans of the line, so a
+// poor guess here can make a dull name, but never a misquote.
+import ./words { Span, Word, words_in }
+
+const longest_name = 3  // in words
+const longest_passage = 14
+
+const determiners = "a, an, the, my, our, her, his, their, some, every, that, those, these"
+const joiners = "and, but, because, while, when, so, which, until, then, though, well, oh"
+
+const small_words = word_set("""
+  a an the my our her his their its your some any every each that those these this such no not
+  i me we us you he him she it they them myself herself himself ourselves mine ours yours one ones
+  im ive id youre hes shes theyre thats theres whats dont didnt doesnt cant couldnt wont wouldnt
+  isnt wasnt werent havent who whom whose what which when where why how whatever whenever
+  and but or nor so if as than then because while until till though although unless since
+  of in on at to for from with without by about into onto over under up down out off through
+  across around behind beside between before after during against along near past inside outside
+  am is are was were be been being do does did done have has had having will would can could shall
+  should may might must used there here now again ever never always often sometimes once twice
+  very too quite rather just only even still also almost all both more most much many less few
+  lot lots bit kind sort other another same own else enough away back together yet already maybe
+  perhaps anyway instead something anything nothing everything someone anyone everyone somebody
+  nobody everybody thing things stuff way time times yes yeah yep nope ok okay oh ah um uh hmm well
+  please thanks sorry ines haha hahaha lol ha today right next last first ago two three whole
+  """)
+
+const verbs = word_set("""
+  make makes made making cook cooks cooked cooking go goes went gone going get gets got getting
+  say says said tell tells told think thinks thought know knows knew guess suppose mean remember
+  like likes liked love loves loved hate hates hated want wants wanted need needs miss misses
+  see sees saw seen look looks hear hears heard feel feels felt smell smells smelled smelt taste
+  tastes tasted take takes took taken give gives gave given put puts let lets keep keeps kept come
+  comes came eat eats ate eaten eating drink drank sit sits sat stand stands stood live lives lived
+  call calls called named try tries tried bring brings brought buy bought teach taught sing sings
+  sang run runs ran grow grows grew wear wears wore fell found find left lost held hid stole drove
+  rode swam threw broke built wrote read slept sleeps woke spent sent met won forgot forget became
+  began caught blew flew fed hung seems sounds works wish hope use uses shut swore
+  """)
+
+// Nobody wants to hear a drop of soup called by one of these.
+const painful_words = word_set("""
+  die died dies dying dead death passed funeral cancer killed suicide hospital abuse abused abusive
+  divorce divorced depressed depression dementia
+  """)
+
+// These only make a name when they describe something.
+const describing_words = word_set("""
+  good bad great nice fine best worst better little small big old young long new real sure able
+  happy sad hard easy late early favourite favorite terrible awful amazing lovely funny pretty
+  """)
+
+// The word after one of these is most likely a verb.
+const subjects = word_set("i we he she they who would could will can didnt dont never always id")
+
+fn word_set(list: Str) -> Set<Text> { Set.of(list.words().map(word => "{word}")) }
+
+// Whether a word carries meaning of its own, as "dumplings" does and "the" doesn't.
+pub fn is_telling(word: Word) -> Bool { not word.is_contraction and not small_words.has(word.key) }
+
+// Whether a word is one of those that English can hardly do without.
+pub fn is_everyday(word: Word) -> Bool { not is_telling(word) or verbs.has(word.key) }
+
+fn can_name(words: [Word], at: Size) -> Bool {
+  word = words[at]
+  if is_everyday(word) or word.is_noise() or painful_words.has(word.key) { return false }
+  if not word.is_joined { return not is_adverb(word) }
+
+  before = words[at - 1]
+  if word.is_capitalized or before.is_in(determiners) and before.key != "that" { return true }
+  if subjects.has(before.key) or before.is_contraction or is_adverb(word) { return false }
+
+  // "Mashed" belongs to the name in "made mashed potatoes", but not in "Dad mashed potatoes".
+  is_past_tense = word.key.ends_with("ed") and not word.key.ends_with("eed") and word.key.size > 4
+  not is_past_tense
+    or is_everyday(before) and words.get(at + 1) is some(next) and not is_everyday(next)
+}
+
+fn is_adverb(word: Word) -> Bool {
+  word.key.ends_with("ly") and not word.is_in("family, jelly, belly, lily, butterfly, italy, july")
+}
+
+// The words from `first` up to `end`, and how good a name they'd make.
+data Phrase { first: Size, end: Size, score: Int }
+
+// The best come first.
+fn phrases(words: [Word]) -> List<Phrase> {
+  var found = List<Phrase>(), at = 0
+  while at < words.size {
+    start = at
+    at += 1
+    if not can_name(words, start) { continue }
+
+    while at < words.size and words[at].is_joined and can_name(words, at) { at += 1 }
+    if words[start..at].any(word => not describing_words.has(word.key)) {
+      found.push(phrase(words, max(start, at - longest_name), at))
+    }
+  }
+
+  found.sorted_by(each => -each.score)
+}
+
+fn phrase(words: [Word], first: Size, end: Size) -> Phrase {
+  var score = 3 * (end - first) + words[first..end].count(word => word.key.size >= 6)
+  if words[first..end].any(word => word.is_capitalized and word.is_joined) { score += 2 }
+  if not words[first].is_joined { return Phrase { first, end, score } }
+
+  before = words[first - 1]
+  if before.is_in(determiners) { score += 2 }
+  Phrase { first: if before.is_in("my, our, the") { first - 1 } else { first }, end, score }
+}
+
+fn span_of(words: [Word]) -> Span {
+  Span { start: words[0].span.start, end: words[words.size - 1].span.end }
+}
+
+// Names for drops, with the best first. Any line that has a word in it gives at least one.
+pub fn names(line: Str) -> List<Span> {
+  words = words_in(line)
+  if words.is_empty() { return [] }
+
+  found = phrases(words)
+  if found.is_empty() { return [span_of(clause_around(words, 0, 1, 6))] }
+  found.map(each => span_of(words[each.first..each.end]))
+}
+
+// A longer quote: the clause that holds the best name.
+pub fn passage(line: Str) -> Span? {
+  words = words_in(line)
+  if words.is_empty() { return none }
+
+  best = phrases(words).first() else Phrase { first: 0, end: 1, score: 0 }
+  span_of(clause_around(words, best.first, best.end, longest_passage))
+}
+
+// Widens a phrase as far as the nearest punctuation, or failing that, the nearest "and" or "but".
+fn clause_around(words: [Word], first: Size, end: Size, max_words: Size) -> [Word] {
+  for stops_at_joiners in [false, true] {
+    var from = first, to = end
+    while words[from].is_joined and not (stops_at_joiners and words[from].is_in(joiners)) {
+      from -= 1
+    }
+
+    while to < words.size
+        and words[to].is_joined
+        and not (stops_at_joiners and words[to].is_in(joiners)) {
+      to += 1
+    }
+
+    if from < first and words[from].is_in(joiners) { from += 1 }
+    if to - from <= max_words { return words[from..to] }
+  }
+
+  words[first..end]
+}
