@@ -1,0 +1,95 @@
+// All that Ines keeps of what you typed. Only this module can make a Quote, and it cuts each one
+// from a line that she still has.
+import ./phrases
+import ./prompts { Prompt }
+import ./words { Span }
+
+// Why a line was said.
+pub type Occasion = answer(Prompt) | aside
+
+pub type Story {
+  pub readonly text: Text,
+  pub readonly occasion: Occasion,
+  // Drops' names are kept with the line that they came from, so they can't outlive it.
+  pub readonly drop_names: List<Text> = [],
+}
+  claim every name in @drop_names { @text.contains(name) }
+
+pub type Memory { pub readonly stories: List<Story> = [] }
+
+// `story` is the position of the line that it came from.
+pub type Quote { pub readonly text: Text, pub readonly story: Size }
+
+pub fn Memory.new() -> Memory { Memory {} }
+
+// Whether these exact words are in a line that she has.
+pub spec fn Memory.has_heard(self, words: Str) -> Bool {
+  any story in @stories { story.text.contains(words) }
+}
+
+// Returns the line's position.
+pub fn Memory.keep(edit self, line: Str, occasion: Occasion) -> Size {
+  claim @stories.size == result + 1 and @stories[..result] == old @stories
+  claim @stories[result].text == line
+
+  @stories.push(Story { text: line, occasion })
+  @stories.size - 1
+}
+
+pub fn Memory.quote(self, story: Size, span: Span) -> Quote {
+  claim result.story == story and @stories[story].text.contains(result.text)
+  claim @has_heard(result.text)
+
+  line = @stories[story].text
+  words = line[span.start..span.end]
+  prove appears_at(line, words, span.start)
+  Quote { text: words, story }
+}
+
+// The most vivid few words of a line.
+pub fn Memory.phrase(self, story: Size) -> Quote? {
+  claim if result is some(quote) { @has_heard(quote.text) }
+
+  @quote(story, try phrases.names(@stories[story].text).first())
+}
+
+pub fn Memory.passage(self, story: Size) -> Quote? {
+  claim if result is some(quote) { @has_heard(quote.text) }
+
+  @quote(story, try phrases.passage(@stories[story].text))
+}
+
+// The names of the drops in the pouch, in the order that she caught them.
+pub fn Memory.drop_names(self) -> List<Quote> {
+  claim every quote in result { @has_heard(quote.text) }
+
+  var names = List<Quote>()
+  for position, story in @stories {
+    for name in story.drop_names { names.push(Quote { text: name, story: position }) }
+  }
+
+  names
+}
+
+// The names that a line offers, best first, less those that a drop already has.
+pub fn Memory.unused_names(self, story: Size) -> List<Span> {
+  text = @stories[story].text
+  var taken = Set.of(@drop_names().map(name => name.text.lower_ascii())), unused = List<Span>()
+  for span in phrases.names(text) {
+    name = text[span.start..span.end].lower_ascii()
+    if not taken.has(name) { unused.push(span) }
+    taken.add(name)
+  }
+
+  unused
+}
+
+pub fn Memory.name_drop(edit self, story: Size, span: Span) -> Quote {
+  claim @has_heard(result.text)
+  claim @stories.size == (old @stories).size
+  claim every at, kept in @stories { kept.text == (old @stories)[at].text }
+
+  name = @quote(story, span)
+  @stories[story].drop_names.push(copy name.text)
+  name
+}
