@@ -93,3 +93,7 @@ pub fn Memory.name_drop(edit self, story: Size, span: Span) -> Quote {
   @stories[story].drop_names.push(copy name.text)
   name
 }
+
+pub fn Memory.has_answer_to(self, prompt: Prompt) -> Bool {
+  @stories.any(story => story.occasion == :answer(prompt))
+}

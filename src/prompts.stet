@@ -2,8 +2,20 @@
 
 // She asks in this order.
 pub type Prompt =
-  | cook | window | smell | mess | hideout | keepsake | sound | lesson | weather | animal | journey
-  | skill | kindness | morning
+  | cook
+  | window
+  | smell
+  | mess
+  | hideout
+  | keepsake
+  | sound
+  | lesson
+  | weather
+  | animal
+  | journey
+  | skill
+  | kindness
+  | morning
 
 pub data Wording {
   question: Literal,

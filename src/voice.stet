@@ -47,9 +47,15 @@ fn Voice.fill(edit self, script: Script, quote: Quote?, number: Int?) -> Text {
   var text = all[(@first_choice + (@uses.get(script) else 0)) % all.size].words().list().join(" ")
   @uses.increment(script)
 
-  if text.has('#') { text = text.replace("#", "{number else panic("a script lacks its number")}") }
+  if text.has('#') {
+    text = text.replace("#", "{number else panic("a script lacks its number")}")
+  }
+
   // The quote goes in last, so that nothing in it is taken for a placeholder.
-  if text.has('%') { text = text.replace("%", quote?.text else panic("a script lacks its quote")) }
+  if text.has('%') {
+    text = text.replace("%", quote?.text else panic("a script lacks its quote"))
+  }
+
   text
 }
 

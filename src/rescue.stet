@@ -1,0 +1,125 @@
+// Listening, catching and naming, and asking for the next story.
+part of visit
+
+const most_catches = 3  // in one turn
+const short_answer = 5  // She asks for more after this many words or fewer.
+
+fn Visit.hear_story(edit self, line: Str, word_count: Size) {
+  occasion: Occasion = if @awaiting is some(prompt) { :answer(prompt) } else { :aside }
+  story = @memory.keep(line, occasion)
+  @listen(story, word_count)
+  if @cabin.drop_count() == 0 { return }
+
+  if @awaiting is some(prompt) and word_count <= short_answer and not @has_followed_up {
+    @voice.say(prompt.wording().follow_up)
+    @has_followed_up = true
+    @turns_since_asking = 0
+  } else {
+    @ask_next()
+  }
+}
+
+// She catches no more drops than the story has names for. If it has no new one, she reuses its
+// best.
+fn Visit.listen(edit self, story: Size, word_count: Size) {
+  if @cabin.drop_count() == 0 { return }
+
+  unused = @memory.unused_names(story)
+  names = if unused.is_empty() { phrases.names(@memory.stories[story].text) } else { copy unused }
+  caught = @cabin.listen(word_count, min(max(unused.size, 1), most_catches))
+  @voice.narrate(@listening_script(word_count, caught.size), number: caught.sum())
+
+  for index, _ in caught {
+    name = @memory.name_drop(story, names[index])
+    script = if unused.is_empty() {
+      same_name
+    } else if index == 0 {
+      first_name
+    } else {
+      further_name
+    }
+
+    @voice.say(script, name)
+  }
+}
+
+fn Visit.listening_script(self, word_count: Size, catches: Size) -> Literal {
+  if catches > 1 {
+    return """
+      - She hangs perfectly still for all of it. The drops come in one behind another: # ml.
+      - She forgets to fidget. Soup queues up at her fingertips, and # ml goes home.
+      """
+  }
+
+  if catches == 1 {
+    return """
+      - She holds still and listens. A drop wanders up to her, and she closes the pouch over it: # ml.
+      - Not a breath. A drop noses into the pouch all by itself: # ml.
+      - She listens with her eyes half shut. Something warm lands on the spoon: # ml.
+      - While you talk, a drop comes in to dock. She hardly moves a finger: # ml.
+      """
+  }
+
+  if @cabin.nearest() is some(0..=1) {
+    return """
+      - She holds still. One drop hangs right in front of her nose, a few words short.
+      - She listens, cross-eyed. The nearest drop is so close that she can see herself in it.
+      """
+  }
+
+  if word_count <= short_answer {
+    return """
+      - She holds still, but it's over so soon that the drops barely stir.
+      - The drops have only just turned her way when you stop.
+      """
+  }
+
+  """
+    - She holds still and listens. The drops sail a little closer.
+    - She goes quiet. The air settles, and the soup leans her way.
+    - She listens with one toe hooked under a rail. The drops drift in.
+    """
+}
+
+const first_name: Literal = """
+  - Got one! I'm calling it “%”.
+  - In you go. That one's name is “%”.
+  - Welcome back aboard, “%”.
+  - There. For the log: one drop, recovered, answers to “%”.
+  - Oh, that one is “%”, no question. It has the face for it.
+  """
+
+const further_name: Literal = """
+  - And this is “%”.
+  - The one behind it can be “%”.
+  - And here comes “%”.
+  """
+
+const same_name: Literal = """
+  - Got one. It'll have to be another “%”. They can be cousins.
+  - One more “%”. It's a family name now.
+  """
+
+// She asks to be told something, or reminds you that she has.
+fn Visit.invite(edit self) {
+  @voice.say("""
+    - Now, here's my trouble. I can only catch them when I'm holding still, and I only hold still
+      when I'm listening. So you talk, and take your time over it.
+    - I have to stop talking, or I'll never eat. Your turn, and make it a long one.
+    - Right. Mouth shut, Ines. Tell me something.
+    """)
+  @ask_next()
+}
+
+fn Visit.ask_next(edit self) {
+  if @asked.size == Prompt.all.size { @asked.clear() }
+
+  // She prefers a question that she has no answer to.
+  unasked = Prompt.all.filter(prompt => not @asked.has(prompt))
+  prompt = unasked.first_where(each => not @memory.has_answer_to(each)) else unasked[0]
+  @voice.say(prompt.wording().question)
+  @asked.push(prompt)
+  @awaiting = prompt
+  @has_followed_up = false
+  @turns_since_asking = 0
+}

@@ -1,0 +1,86 @@
+// One call on the radio: it takes each typed line, moves the soup and returns Ines's reply.
+part rescue
+
+import ./cabin { Cabin }
+import ./memory { Memory, Occasion }
+import ./phrases
+import ./prompts { Prompt }
+import ./understand { meaning_of }
+import ./voice { Line, Voice }
+
+// How many lines she lets go by before she asks to be told something.
+const patience = 3
+
+pub type Visit {
+  pub readonly cabin: Cabin,
+  pub readonly memory: Memory,
+  pub readonly is_over: Bool = false,
+  voice: Voice,
+  asked: List<Prompt> = [],
+  awaiting: Prompt? = none,
+  has_followed_up: Bool = false,
+  turns_since_asking: Int = 0,
+}
+
+pub fn Visit.new() -> Visit {
+  Visit { cabin: Cabin.burst(0), memory: Memory.new(), voice: Voice.new(0) }
+}
+
+pub fn Visit.open(edit self) -> List<Line> {
+  @voice.narrate("Static. Then, very close to the microphone, a whisper.")
+  @voice.say("""
+    Hello? Oh, good, a person. This is Ines, flight engineer, four hundred kilometres over your
+    head. It's not an emergency. It's soup. My father made it, it's the very last pouch, and it has
+    just burst all over the cabin. Every time I breathe, it moves. Would you keep me company?
+    """)
+  @voice.note("Type a line to talk to her. Say help for a hint, or bye to sign off.")
+  @voice.finish_reply()
+}
+
+pub fn Visit.hear(edit self, line: Str) -> List<Line> {
+  @turns_since_asking += 1
+  match meaning_of(line) {
+    :silence => @voice.say(silence_replies)
+    :help => @explain()
+    :goodbye => return @close()
+    :static => @voice.say(static_replies)
+    :foreign => @voice.say(foreign_replies)
+    :story(word_count) => @hear_story(line, word_count)
+  }
+
+  if @turns_since_asking >= patience and @cabin.drop_count() > 0 { @invite() }
+  @voice.finish_reply()
+}
+
+pub fn Visit.close(edit self) -> List<Line> {
+  @is_over = true
+  @voice.say("""
+    - Go on, then. The soup's not going anywhere. Well, it is, but slowly. Thank you for the company.
+    - Off you go. I'll be here, breathing as little as possible. Call again?
+    """)
+  @voice.finish_reply()
+}
+
+fn Visit.explain(edit self) {
+  @voice.note(
+    "Tell her something, and she holds still. The more you say, the further the drops drift."
+  )
+  @voice.note("Say bye to sign off.")
+}
+
+const silence_replies: Literal = """
+  - Still there? I can hear you thinking. It's nice, but the soup doesn't drift for it.
+  - Take your time. I'm going round the planet anyway.
+  - That's a good silence. I get a lot of them up here, and that's one of the better ones.
+  """
+
+const static_replies: Literal = """
+  - I'm sorry, I couldn't follow that. It came through as gravel. Would you try me again?
+  - I didn't follow that one, sorry. It'll be my aerial, not you. Once more, in other words?
+  - No, I'm sorry, I couldn't follow. If that was a cat on the keys, give it my regards.
+  """
+
+const foreign_replies: Literal = """
+  - That sounded lovely, and I'm sorry, I couldn't follow it. This radio only carries English.
+  - I'm sorry, I can't follow that, though I wish I could. Would you try it in English?
+  """
