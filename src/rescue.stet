@@ -53,7 +53,8 @@ fn Visit.listening_script(self, word_count: Size, catches: Size) -> Literal {
 
   if catches == 1 {
     return """
-      - She holds still and listens. A drop wanders up to her, and she closes the pouch over it: # ml.
+      - She holds still and listens. A drop wanders up to her, and she closes the pouch over it: #
+        ml.
       - Not a breath. A drop noses into the pouch all by itself: # ml.
       - She listens with her eyes half shut. Something warm lands on the spoon: # ml.
       - While you talk, a drop comes in to dock. She hardly moves a finger: # ml.

@@ -16,13 +16,14 @@ const goodbyes = """
   """
 
 const around_goodbyes = """
-  i, im, ive, ok, okay, well, ines, now, then, for, soon, later, tomorrow, thanks, thank, you, sorry,
-  and, but, really
+  i, im, ive, ok, okay, well, ines, now, then, for, soon, later, tomorrow, thanks, thank, you,
+  sorry, and, but, really
   """
 
 const foreign_words = """
-  el, la, los, las, que, una, mi, muy, con, por, y, es, cuando, uma, minha, meu, eu, nao, com, quando,
-  je, le, les, une, est, et, avec, des, ich, und, der, das, ist, nicht, meine, mein, il, che, sono, mia
+  el, la, los, las, que, una, mi, muy, con, por, y, es, cuando, uma, minha, meu, eu, nao, com,
+  quando, je, le, les, une, est, et, avec, des, ich, und, der, das, ist, nicht, meine, mein, il,
+  che, sono, mia
   """
 
 pub fn meaning_of(line: Str) -> Meaning {

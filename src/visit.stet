@@ -55,7 +55,8 @@ pub fn Visit.hear(edit self, line: Str) -> List<Line> {
 pub fn Visit.close(edit self) -> List<Line> {
   @is_over = true
   @voice.say("""
-    - Go on, then. The soup's not going anywhere. Well, it is, but slowly. Thank you for the company.
+    - Go on, then. The soup's not going anywhere. Well, it is, but slowly. Thank you for the
+      company.
     - Off you go. I'll be here, breathing as little as possible. Call again?
     """)
   @voice.finish_reply()
