@@ -1,6 +1,7 @@
 // Picks the parts of a line that are worth repeating. They're returned as spans of the line, so a
 // poor guess here can make a dull name, but never a misquote.
-import ./words { Span, Word, words_in }
+import ./questions { start_of_asking }
+import ./words { Span, Word, sentences, words_in }
 
 const longest_name = 3  // in words
 const longest_passage = 14
@@ -22,6 +23,7 @@ const small_words = word_set("""
   lot lots bit kind sort other another same own else enough away back together yet already maybe
   perhaps anyway instead something anything nothing everything someone anyone everyone somebody
   nobody everybody thing things stuff way time times yes yeah yep nope ok okay oh ah um uh hmm well
+  really actually usually probably seriously mostly definitely honestly basically
   please thanks sorry ines haha hahaha lol ha today right next last first ago two three whole
   """)
 
@@ -72,8 +74,8 @@ fn can_name(words: [Word], at: Size) -> Bool {
 
   // "Mashed" belongs to the name in "made mashed potatoes", but not in "Dad mashed potatoes".
   is_past_tense = word.key.ends_with("ed") and not word.key.ends_with("eed") and word.key.size > 4
-  not is_past_tense
-    or is_everyday(before) and words.get(at + 1) is some(next) and not is_everyday(next)
+  can_describe = verbs.has(before.key) or before.is_in("of, with, on, in, was, were")
+  not is_past_tense or can_describe and words.get(at + 1) is some(next) and not is_everyday(next)
 }
 
 fn is_adverb(word: Word) -> Bool {
@@ -114,9 +116,15 @@ fn span_of(words: [Word]) -> Span {
   Span { start: words[0].span.start, end: words[words.size - 1].span.end }
 }
 
+// What a line tells her, and not what it asks, unless that's all there is.
+fn quotable_words(line: Str) -> List<Word> {
+  told = sentences(line).flat_map(sentence => copy sentence.words[..start_of_asking(sentence)])
+  if told.is_empty() { words_in(line) } else { told }
+}
+
 // Names for drops, with the best first. Any line that has a word in it gives at least one.
 pub fn names(line: Str) -> List<Span> {
-  words = words_in(line)
+  words = quotable_words(line)
   if words.is_empty() { return [] }
 
   found = phrases(words)
@@ -126,7 +134,7 @@ pub fn names(line: Str) -> List<Span> {
 
 // A longer quote: the clause that holds the best name.
 pub fn passage(line: Str) -> Span? {
-  words = words_in(line)
+  words = quotable_words(line)
   if words.is_empty() { return none }
 
   best = phrases(words).first() else Phrase { first: 0, end: 1, score: 0 }

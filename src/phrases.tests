@@ -32,3 +32,5 @@ test "every line with a word has a name, and no quote holds a control character"
   expect names(line).is_empty() == words_in(line).is_empty()
   expect not names_in(line).has_controls() and not passage_in(line).has_controls()
 }
+
+expect names_in("We had eels. Do you like pickled walnuts?") == "eels"

@@ -4,10 +4,11 @@ part of visit
 const most_catches = 3  // in one turn
 const short_answer = 5  // She asks for more after this many words or fewer.
 
-fn Visit.hear_story(edit self, line: Str, word_count: Size) {
+fn Visit.hear_story(edit self, line: Str, word_count: Size, then_asks: Question?) {
   occasion: Occasion = if @awaiting is some(prompt) { :answer(prompt) } else { :aside }
   story = @memory.keep(line, occasion)
   @listen(story, word_count)
+  if then_asks is some(question) { @answer(question) }
   if @cabin.drop_count() == 0 { return }
 
   if @awaiting is some(prompt) and word_count <= short_answer and not @has_followed_up {

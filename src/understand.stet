@@ -1,6 +1,8 @@
-// Works out what a typed line is: a story, a goodbye, or something that she can't follow.
+// Works out what a typed line is: a story, a question, a goodbye, or something that she can't
+// follow.
 import ./phrases
-import ./words { Gist, Word, words_in }
+import ./questions { Question, question_in, start_of_asking }
+import ./words { Gist, Word, sentences, words_in }
 
 pub type Meaning =
   | silence
@@ -8,7 +10,8 @@ pub type Meaning =
   | goodbye
   | static  // mashed keys, or no words at all
   | foreign
-  | story(word_count: Size)
+  | question(Question)
+  | story(word_count: Size, then_asks: Question?)
 
 const goodbyes = """
   bye, goodbye, good bye, good night, goodnight, quit, exit, over and out, signing off, see you,
@@ -35,7 +38,17 @@ pub fn meaning_of(line: Str) -> Meaning {
   noise = all.count(word => word.is_noise())
   if 2 * noise >= all.size { return :static }
   if is_foreign(all) { return :foreign }
-  :story(all.size - noise)
+
+  var told = List<Word>(), asked = List<Word>()
+  for sentence in sentences(line) {
+    split = start_of_asking(sentence)
+    told.extend(sentence.words[..split].filter(word => not word.is_noise()))
+    asked.extend(sentence.words[split..])
+  }
+
+  if asked.is_empty() { return :story(told.size, none) }
+  if not told.any(word => phrases.is_telling(word)) { return :question(question_in(asked)) }
+  :story(told.size, question_in(asked))
 }
 
 fn meaning_without_words(line: Str) -> Meaning {

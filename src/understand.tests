@@ -4,7 +4,38 @@ expect meaning_of(each("bye", "Bye for now, Ines!", "sorry, I have to go", "quit
 expect meaning_of(each("asdfgh", "kjhgf the", "@#$%", "\u{1b}")) == :static
 expect meaning_of(each("Mi abuela hacía sopa con pollo", "我奶奶做饺子")) == :foreign
 
-expect meaning_of("my nan") == :story(2)
-expect meaning_of("We never said goodbye.") == :story(4)
-expect meaning_of("She made arroz con pollo y frijoles for us") == :story(9)
-expect meaning_of("my nan sdfsdf") == :story(2)
+expect meaning_of("my nan") == :story(2, none)
+expect meaning_of("We never said goodbye.") == :story(4, none)
+expect meaning_of("She made arroz con pollo y frijoles for us") == :story(9, none)
+expect meaning_of("my nan sdfsdf") == :story(2, none)
+
+test "a question needs no question mark" {
+  line = each(
+    "What's your dad like?",
+    "so what does your father do",
+    "Tell me about your dad.",
+    "who cooked for you",
+    "your dad?",
+    "ok, is he a good father",
+  )
+  expect meaning_of(line) is :question(:about(topic)) and topic.answers.contains("Abel")
+}
+
+test "stories that look like questions" {
+  line = each(
+    "When I was small we had a boat",
+    "my gran, I suppose?",
+    "Pancakes?",
+    "what we ate was rice",
+  )
+  expect meaning_of(line) is :story(_, none)
+}
+
+expect meaning_of(each("My gran did. And you?", "my gran did, what about you"))
+  == :story(3, :same_to_her)
+
+expect meaning_of(each("Where's the soup?", "how many drops are left", "status"))
+  == :question(:whereabouts)
+
+expect meaning_of(each("Really?", "why", "tell me more")) == :question(:go_on)
+expect meaning_of("What's the capital of Peru?") == :question(:unknown)

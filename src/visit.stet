@@ -1,10 +1,12 @@
 // One call on the radio: it takes each typed line, moves the soup and returns Ines's reply.
-part rescue
+part rescue, answers
 
-import ./cabin { Cabin }
+import ./cabin { Cabin, Place }
 import ./memory { Memory, Occasion }
 import ./phrases
 import ./prompts { Prompt }
+import ./questions { Question }
+import ./topics { Topic }
 import ./understand { meaning_of }
 import ./voice { Line, Voice }
 
@@ -20,6 +22,7 @@ pub type Visit {
   awaiting: Prompt? = none,
   has_followed_up: Bool = false,
   turns_since_asking: Int = 0,
+  last_topic: Topic? = none,
 }
 
 pub fn Visit.new() -> Visit {
@@ -45,7 +48,8 @@ pub fn Visit.hear(edit self, line: Str) -> List<Line> {
     :goodbye => return @close()
     :static => @voice.say(static_replies)
     :foreign => @voice.say(foreign_replies)
-    :story(word_count) => @hear_story(line, word_count)
+    :question(question) => @answer(question)
+    :story(word_count, then_asks) => @hear_story(line, word_count, then_asks)
   }
 
   if @turns_since_asking >= patience and @cabin.drop_count() > 0 { @invite() }
@@ -66,6 +70,10 @@ fn Visit.explain(edit self) {
   @voice.note(
     "Tell her something, and she holds still. The more you say, the further the drops drift."
   )
+  @voice.note("""
+    Ask her something, and her answer blows them away. Try her father, the recipe, the view, or
+    where the soup is.
+    """)
   @voice.note("Say bye to sign off.")
 }
 

@@ -49,3 +49,26 @@ test "the same word, over and over, still clears the air" {
   for _ in 0..31 { _ = visit.told("rain") }
   expect visit.cabin.drop_count() == 0 and visit.names().size == 6
 }
+
+test "her answer blows the drops away, and catches none" {
+  var visit = opened()
+  expect visit.told("What's your father like?").contains("Abel")
+  expect visit.cabin.nearest() == 6 and visit.cabin.pouch == 56
+  expect visit.told("go on").contains("tea towel")
+  expect visit.told("What's the capital of Peru?").contains("I'm sorry, I couldn't follow")
+  expect visit.memory.stories.is_empty()
+}
+
+test "she listens to a story before she answers the question at its end" {
+  var visit = opened()
+  _ = visit.told("rain")
+  reply = visit.told("{long_story}. What about you?")
+  expect reply.contains("“blue enamel pot”") and reply.contains("ferry boots")
+}
+
+test "she can say where all the soup is" {
+  var visit = opened()
+  for _ in 0..2 { _ = visit.told("What's your father like?") }
+  expect visit.told("where's the soup?")
+    .contains("56 ml in the pouch. 183 ml in the air. 1 ml on the hatch. That's all 240 of it.")
+}

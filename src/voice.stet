@@ -40,6 +40,11 @@ pub fn Voice.has_used_up(self, script: Script) -> Bool {
   (@uses.get(script) else 0) >= choices(script).size
 }
 
+// How many words are in what she has just said.
+pub fn Voice.last_speech_size(self) -> Size {
+  if @lines.last() is some(:speech(text)) { text.words().count() } else { 0 }
+}
+
 pub fn Voice.finish_reply(edit self) -> List<Line> { replace(edit @lines, []) }
 
 fn Voice.fill(edit self, script: Script, quote: Quote?, number: Int?) -> Text {

@@ -1,0 +1,88 @@
+// Answering questions, which blows the drops away.
+part of visit
+
+const words_per_cell = 12  // A longer answer blows them further.
+
+fn Visit.answer(edit self, question: Question) {
+  match question {
+    :about(topic) => @talk_about(topic)
+    :whereabouts => {
+      // She draws breath before she counts, so that her figures match the strip.
+      @blow_away(1)
+      return @account_for_soup()
+    }
+    :same_to_her => if @asked.last() is some(prompt) {
+      @voice.say(prompt.wording().own_answer)
+    } else {
+      @voice.say("Me? Upside down, I think, and wearing a certain amount of my dinner.")
+    }
+    :go_on => if @last_topic is some(topic) and not @voice.has_used_up(topic.answers) {
+      @talk_about(topic)
+    } else {
+      @voice.say("That's the whole of it, I'm afraid. Ask me something else?")
+    }
+    :unknown => @voice.say(unknown_replies)
+  }
+
+  @blow_away(@voice.last_speech_size().ceil_div(words_per_cell))
+}
+
+fn Visit.talk_about(edit self, topic: Topic) {
+  if @voice.has_used_up(topic.answers) { @voice.say("Stop me if I've told you this.") }
+  @voice.say(topic.answers)
+  @last_topic = topic
+}
+
+fn Visit.blow_away(edit self, cells: Size) {
+  if @cabin.drop_count() == 0 { return }
+
+  smeared = @cabin.hatch
+  has_moved = @cabin.blow(cells)
+  @voice.narrate(
+    if @cabin.hatch > smeared {
+      "Her breath bowls the drops down the cabin. The farthest kisses the hatch and leaves a mark."
+    } else if has_moved {
+      """
+        - Her breath sends the drops sailing off toward the hatch.
+        - Every word is a little gust. The soup retreats.
+        - The drops ride away on her answer, turning as they go.
+        """
+    } else {
+      "The drops are already huddled at the hatch, as far from her opinions as they can get."
+    }
+  )
+}
+
+table place_script(place: Place) -> Literal {
+  :pouch    => "# ml in the pouch."
+  :air      => "# ml in the air."
+  :hair     => "# ml in my hair, from laughing."
+  :sleeve   => "# ml on my sleeve."
+  :hatch    => "# ml on the hatch."
+  :ines     => "# ml in the flight engineer."
+  :recycler => "# ml from earlier evenings, going round in the water recycler."
+}
+
+fn Visit.account_for_soup(edit self) {
+  @voice.say("Let's see.")
+  var total = 0
+  for place in Place.all {
+    amount = @cabin.amount_in(place)
+    if amount > 0 { @voice.say(place_script(place), number: amount) }
+    total += amount
+  }
+
+  @voice.say(
+    "That's all # of it. Nothing's ever lost up here, it's only somewhere else.",
+    number: total,
+  )
+}
+
+const unknown_replies: Literal = """
+  - I'm sorry, I couldn't follow that question. Try me on my father, or the soup, or what's out of
+    the window.
+  - That one's beyond me, I'm sorry. I couldn't follow it. I'm better on home, the crew and how we
+    sleep.
+  - I'm sorry, I can't follow you there, and I'd rather say so than bluff. Ask me where the soup's
+    got to. That I know.
+  """
