@@ -30,6 +30,7 @@ fn Visit.answer(edit self, question: Question) {
 fn Visit.talk_about(edit self, topic: Topic) {
   if @voice.has_used_up(topic.answers) { @voice.say("Stop me if I've told you this.") }
   @voice.say(topic.answers)
+  if topic.feeling is some(feeling) { @mood.stir(feeling) }
   @last_topic = topic
 }
 
@@ -38,6 +39,7 @@ fn Visit.blow_away(edit self, cells: Size) {
 
   smeared = @cabin.hatch
   has_moved = @cabin.blow(cells)
+  if @cabin.hatch > smeared { @mood.stir(:flustered) }
   @voice.narrate(
     if @cabin.hatch > smeared {
       "Her breath bowls the drops down the cabin. The farthest kisses the hatch and leaves a mark."

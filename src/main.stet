@@ -33,7 +33,7 @@ fn show(visit: Visit, reply: [Line]) {
     for row in layout.rows(line) { text.add("{row}\n") }
   }
 
-  if not visit.is_over { text.add("\n{layout.strip(visit.cabin)}\n\n") }
+  if not visit.is_over { text.add("\n{layout.strip(visit.cabin, visit.mood)}\n\n") }
   if not visit.is_over and Terminal.is_terminal(:input) and Terminal.is_terminal(:output) {
     text.add("You:  ")
   }

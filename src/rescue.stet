@@ -23,25 +23,53 @@ fn Visit.hear_story(edit self, line: Str, word_count: Size, then_asks: Question?
 // She catches no more drops than the story has names for. If it has no new one, she reuses its
 // best.
 fn Visit.listen(edit self, story: Size, word_count: Size) {
-  if @cabin.drop_count() == 0 { return }
+  if @cabin.drop_count() == 0 { return @react_to(story, word_count) }
 
   unused = @memory.unused_names(story)
   names = if unused.is_empty() { phrases.names(@memory.stories[story].text) } else { copy unused }
   caught = @cabin.listen(word_count, min(max(unused.size, 1), most_catches))
   @voice.narrate(@listening_script(word_count, caught.size), number: caught.sum())
+  @react_to(story, word_count)
 
   for index, _ in caught {
     name = @memory.name_drop(story, names[index])
-    script = if unused.is_empty() {
-      same_name
-    } else if index == 0 {
-      first_name
-    } else {
-      further_name
-    }
-
-    @voice.say(script, name)
+    @voice.say(@naming_script(story, index, is_new: not unused.is_empty()), name)
   }
+}
+
+fn Visit.react_to(edit self, story: Size, word_count: Size) {
+  gist = Gist.of_line(@memory.stories[story].text)
+  if themes.theme_of(gist, theme => not @voice.has_used_up(theme.reactions)) is some(theme) {
+    @voice.say(theme.reactions)
+    if theme.feeling is some(feeling) { @mood.stir(feeling) }
+  } else if word_count <= short_answer {
+    @voice.say(short_reactions, @memory.phrase(story))
+  } else {
+    @voice.say(plain_reactions, @memory.passage(story))
+  }
+}
+
+const short_reactions: Literal = """
+  - “%”. All right, I have that.
+  - “%”. Hm!
+  - Ah, “%”.
+  """
+
+const plain_reactions: Literal = """
+  - “%”. I don't know much about that, but I liked hearing you say it.
+  - I may not have followed all of it, but I'm keeping “%”.
+  - “%”. Nobody has said anything like that to me in five months.
+  - “%”. I'm trying to picture it. I've probably got the colours wrong.
+  """
+
+fn Visit.is_painful(self, story: Size) -> Bool {
+  themes.is_painful(Gist.of_line(@memory.stories[story].text))
+}
+
+fn Visit.naming_script(self, story: Size, earlier_catches: Size, is_new: Bool) -> Literal {
+  if earlier_catches > 0 { return further_name }
+  if @is_painful(story) { return "I'd like to call this drop “%”, if I may." }
+  if is_new { first_name(@mood.feeling) } else { same_name }
 }
 
 fn Visit.listening_script(self, word_count: Size, catches: Size) -> Literal {
@@ -76,20 +104,39 @@ fn Visit.listening_script(self, word_count: Size, catches: Size) -> Literal {
       """
   }
 
-  """
-    - She holds still and listens. The drops sail a little closer.
-    - She goes quiet. The air settles, and the soup leans her way.
-    - She listens with one toe hooked under a rail. The drops drift in.
-    """
+  match @mood.feeling {
+    :steady => """
+      - She holds still and listens. The drops sail a little closer.
+      - She listens with one toe hooked under a rail. The soup leans her way.
+      """
+    :flustered => "She tucks her hands into her armpits to keep them quiet. The drops edge closer."
+    :giggly => "She listens with her lips pressed shut. The drops drift in, trembling a bit."
+    :homesick => "She listens with her face to the window. Behind her, the drops drift closer."
+  }
 }
 
-const first_name: Literal = """
-  - Got one! I'm calling it “%”.
-  - In you go. That one's name is “%”.
-  - Welcome back aboard, “%”.
-  - There. For the log: one drop, recovered, answers to “%”.
-  - Oh, that one is “%”, no question. It has the face for it.
-  """
+fn first_name(feeling: Feeling) -> Literal {
+  match feeling {
+    :steady => """
+      - And look, I got one! I'm calling it “%”.
+      - For the log: one drop, recovered, answers to “%”.
+      - This drop is “%”, no question. It has the face for it.
+      """
+    :flustered => """
+      - Oh! I've got one. Where's the clip, where's the, there. It's called “%”. Stay.
+      - And I caught one, don't ask me how. “%”. That's its name. In, in, in.
+      """
+    :giggly => """
+      - Oh, I got one. I name this drop “%”, and bless all who sail in her.
+      - Straight face, Ines. This drop shall be known as “%”. No, I've gone again.
+      """
+    :homesick => """
+      - Come here, little drop. I'll call you “%”.
+      - This drop can be “%”. There. Somebody's home, at least.
+      - And this little one is “%”. It's still warm.
+      """
+  }
+}
 
 const further_name: Literal = """
   - And this is “%”.

@@ -2,6 +2,7 @@
 import unicode
 import unicode/wrapping
 import ./cabin { Cabin, Ml, pouch_size }
+import ./mood { Mood }
 import ./voice { Line }
 
 // With no width, each line is left whole for whatever reads it.
@@ -41,10 +42,11 @@ pub fn Style.rows(self, line: Line) -> List<Text> {
   }
 }
 
-// The cabin from the side, with one column for each cell.
-pub fn Style.strip(self, cabin: Cabin) -> Text {
+// The cabin from the side, with one column for each cell, and the hatch at the right.
+pub fn Style.strip(self, cabin: Cabin, mood: Mood) -> Text {
   air = cabin.air.map(drop => @circle(drop)).join("")
-  "{margin}Ines [{air}] hatch  {@paint("pouch {cabin.pouch}/{pouch_size} ml", :faint)}"
+  status = "pouch {cabin.pouch}/{pouch_size} ml, {mood.label()}"
+  "Ines [{air}] {@paint(status, :faint)}"
 }
 
 fn Style.circle(self, drop: Ml) -> Text {

@@ -1,7 +1,8 @@
-expect Style {}.strip(Cabin.burst(0))
-  == "      Ines [   •     ●     •  ●     ●     ●     ] hatch  pouch 56/240 ml"
+expect Style {}.strip(Cabin.burst(0), Mood.new())
+  == "Ines [   •     ●     •  ●     ●     ●     ] pouch 56/240 ml, steady"
 
-expect Style { has_color: true }.strip(Cabin.burst(0)).contains("\u{1b}[1;38;5;208m●\u{1b}[0m")
+expect Style { has_color: true }.strip(Cabin.burst(0), Mood.new())
+  .contains("\u{1b}[1;38;5;208m●\u{1b}[0m")
 
 expect Style {}.rows(:action("She waves.")) == ["      (She waves.)"]
 
@@ -14,6 +15,7 @@ test "the strip has a circle just where there's a drop" (laughs: u8, breath: u8,
   _ = cabin.blow(breath)
   _ = cabin.listen(words, 1)
 
-  (_, some(rest)) = Style {}.strip(cabin).cut('[') else panic("the strip has no bracket")
+  (_, some(rest)) =
+    Style {}.strip(cabin, Mood.new()).cut('[') else panic("the strip has no bracket")
   expect rest.cut(']').0.char_list().map(char => char != ' ') == cabin.air.map(drop => drop > 0)
 }

@@ -1,9 +1,10 @@
 // What Ines can tell you about. The first topic whose cues a question mentions is the one she
 // answers, so the narrow ones come first.
+import ./mood { Feeling }
 import ./voice { Script }
 import ./words { Gist }
 
-pub data Topic { cues: Literal, answers: Script }
+pub data Topic { cues: Literal, feeling: Feeling? = none, answers: Script }
 
 pub fn topic_of(question: Gist) -> Topic? {
   topics.first_where(topic => question.mentions(topic.cues))
@@ -20,6 +21,7 @@ const topics: List<Topic> = [
   },
   Topic {
     cues: "what happened, burst*, spill*, explode*, how did it, how did this, how did that, pop",
+    feeling: :flustered,
     answers: """
       - I was saving it for a bad day. I kept it in my sleeping bag for five months, had the bad
         day, warmed it up, and gave it one affectionate squeeze.
@@ -52,6 +54,7 @@ const topics: List<Topic> = [
   },
   Topic {
     cues: "father*, dad*, papa, pai, abel, parents, cooked for you",
+    feeling: :homesick,
     answers: """
       - Abel. Seventy-eight. He fixed the engines on the Setúbal ferry for forty years, and he
         thinks of this as the same job with a worse canteen.
@@ -63,6 +66,7 @@ const topics: List<Topic> = [
   },
   Topic {
     cues: "mother*, mum*, mom*, mama",
+    feeling: :homesick,
     answers: """
       - Graça. She taught maths, and she died when I was nine. That's when my father learned to
         cook. He learned one thing, and then he kept on learning it.
@@ -102,6 +106,7 @@ const topics: List<Topic> = [
       come back, coming back, come home, coming home, go home, get back, how long, when do you,
       when will you, return*, landing
       """,
+    feeling: :homesick,
     answers: """
       - A hundred and sixty days up, and about fifty to go. Not that I'm counting. The computer
         counts, and I check its work.
@@ -110,6 +115,7 @@ const topics: List<Topic> = [
   },
   Topic {
     cues: "miss, homesick, lonely, alone",
+    feeling: :homesick,
     answers: """
       - Rain. Putting a cup down and finding it there later. Hearing somebody in another room,
         doing something that has nothing to do with me.
@@ -119,6 +125,7 @@ const topics: List<Topic> = [
   },
   Topic {
     cues: "home*, you from, grow up, grew up, portug*, setubal, childhood, you live, you born",
+    feeling: :homesick,
     answers: """
       - Setúbal, in Portugal, up forty-two steps from the fish market. There are dolphins in the
         river and everyone's very offhand about it.
@@ -138,6 +145,7 @@ const topics: List<Topic> = [
   },
   Topic {
     cues: "crew*, anyone else, who else, others, colleague*, friend*, mission control, commander",
+    feeling: :flustered,
     answers: """
       - Three others, all asleep. Commander Okoro would be very understanding about this, which I
         couldn't bear. Yuki would ask for a sample. Piet would eat it.
@@ -146,6 +154,7 @@ const topics: List<Topic> = [
   },
   Topic {
     cues: "toilet*, bathroom, pee, poo*, shower*, wash*, laundry",
+    feeling: :giggly,
     answers: """
       - Everyone gets there in the end. Suction, foot straps and humility. Then I recycle the water,
         so today's coffee is also tomorrow's coffee.
@@ -162,6 +171,7 @@ const topics: List<Topic> = [
   },
   Topic {
     cues: "scared, afraid, danger*, fear*, safe, frighten*, worried, trouble",
+    feeling: :flustered,
     answers: """
       - It's quite safe. I've turned the fan right down, and there's a towel over anything that
         beeps. I'm only frightened of telling my father.

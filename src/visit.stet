@@ -3,12 +3,15 @@ part rescue, answers
 
 import ./cabin { Cabin, Place }
 import ./memory { Memory, Occasion }
+import ./mood { Feeling, Mood }
 import ./phrases
 import ./prompts { Prompt }
 import ./questions { Question }
+import ./themes
 import ./topics { Topic }
 import ./understand { meaning_of }
 import ./voice { Line, Voice }
+import ./words { Gist }
 
 // How many lines she lets go by before she asks to be told something.
 const patience = 3
@@ -16,6 +19,7 @@ const patience = 3
 pub type Visit {
   pub readonly cabin: Cabin,
   pub readonly memory: Memory,
+  pub readonly mood: Mood = Mood.new(),
   pub readonly is_over: Bool = false,
   voice: Voice,
   asked: List<Prompt> = [],
@@ -30,6 +34,7 @@ pub fn Visit.new() -> Visit {
 }
 
 pub fn Visit.open(edit self) -> List<Line> {
+  @mood.stir(:flustered)
   @voice.narrate("Static. Then, very close to the microphone, a whisper.")
   @voice.say("""
     Hello? Oh, good, a person. This is Ines, flight engineer, four hundred kilometres over your
@@ -42,6 +47,7 @@ pub fn Visit.open(edit self) -> List<Line> {
 
 pub fn Visit.hear(edit self, line: Str) -> List<Line> {
   @turns_since_asking += 1
+  @mood.fade()
   match meaning_of(line) {
     :silence => @voice.say(silence_replies)
     :help => @explain()

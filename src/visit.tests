@@ -72,3 +72,24 @@ test "she can say where all the soup is" {
   expect visit.told("where's the soup?")
     .contains("56 ml in the pouch. 183 ml in the air. 1 ml on the hatch. That's all 240 of it.")
 }
+
+test "talk of home makes her homesick, and it passes" {
+  var visit = opened()
+  expect visit.mood.feeling == :flustered
+  expect visit.told("we lived by the sea").contains("Water that lies flat")
+  expect visit.mood.feeling == :homesick
+  for _ in 0..3 { _ = visit.told("") }
+  expect visit.mood.feeling == :steady
+}
+
+test "she's gentle with grief, whatever else is in the story" {
+  var visit = opened()
+  reply = visit.told("My gran made the best pancakes, but she died last spring")
+  expect reply.contains("I'm sorry") and reply.contains("if I may") and not reply.contains("“died")
+}
+
+test "she admits it when a story is beyond her" {
+  var visit = opened()
+  expect visit.told("I collect discontinued modular synthesizers from Osaka")
+    .contains("I don't know much")
+}

@@ -101,6 +101,8 @@ pub fn Gist.of(words: [Word]) -> Gist {
   Gist { spaced }
 }
 
+pub fn Gist.of_line(line: Str) -> Gist { Gist.of(words_in(line)) }
+
 pub fn Gist.mentions(self, cues: Str) -> Bool {
   cues.split(',').any(cue => @spaced.contains(pattern(cue)))
 }
