@@ -5,7 +5,7 @@ import ./prompts { Prompt }
 import ./words { Span }
 
 // Why a line was said.
-pub type Occasion = answer(Prompt) | aside
+pub type Occasion = answer(Prompt) | aside | introduction
 
 pub type Story {
   pub readonly text: Text,
@@ -57,6 +57,14 @@ pub fn Memory.passage(self, story: Size) -> Quote? {
   claim if result is some(quote) { @has_heard(quote.text) }
 
   @quote(story, try phrases.passage(@stories[story].text))
+}
+
+// What you last asked to be called.
+pub fn Memory.your_name(self) -> Quote? {
+  claim if result is some(quote) { @has_heard(quote.text) }
+
+  story = try @stories.find_last_where(each => each.occasion is :introduction)
+  @quote(story, try phrases.introduced_name(@stories[story].text))
 }
 
 // The names of the drops in the pouch, in the order that she caught them.

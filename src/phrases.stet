@@ -1,7 +1,7 @@
 // Picks the parts of a line that are worth repeating. They're returned as spans of the line, so a
 // poor guess here can make a dull name, but never a misquote.
 import ./questions { start_of_asking }
-import ./words { Span, Word, sentences, words_in }
+import ./words { Gist, Span, Word, sentences, words_in }
 
 const longest_name = 3  // in words
 const longest_passage = 14
@@ -160,4 +160,25 @@ fn clause_around(words: [Word], first: Size, end: Size, max_words: Size) -> [Wor
   }
 
   words[first..end]
+}
+
+// The name in a line that only introduces you, such as "Hi, I'm Sam."
+pub fn introduced_name(line: Str) -> Span? {
+  told = quotable_words(line)
+  said =
+    told[try told.find_where(word => not word.is_in("hi, hello, hey, ines, oh, yes, sure, ok"))..]
+  for name_size in 1..=min(2, said.size) {
+    opening = Gist.of(said[..said.size - name_size])
+    name = said.last_items(name_size)
+    if not name.all(word => word.is_joined) { continue }
+
+    // "I'm tired" isn't an introduction, so the looser openings need a capital letter.
+    if opening.is_one_of("my name is, my names, call me, you can call me")
+        or opening.is_one_of("im, i am, this is")
+          and name.all(word => word.is_capitalized and is_telling(word)) {
+      return span_of(name)
+    }
+  }
+
+  none
 }

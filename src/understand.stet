@@ -2,7 +2,8 @@
 // follow.
 import ./phrases
 import ./questions { Question, question_in, start_of_asking }
-import ./words { Gist, Word, sentences, words_in }
+import ./remarks { Remark, remark_in }
+import ./words { Gist, Word, says_only, sentences, words_in }
 
 pub type Meaning =
   | silence
@@ -11,6 +12,9 @@ pub type Meaning =
   | static  // mashed keys, or no words at all
   | foreign
   | question(Question)
+  | remark(Remark)
+  | introduction(then_asks: Question?)
+  | distress
   | story(word_count: Size, then_asks: Question?)
 
 const goodbyes = """
@@ -21,6 +25,10 @@ const goodbyes = """
 const around_goodbyes = """
   i, im, ive, ok, okay, well, ines, now, then, for, soon, later, tomorrow, thanks, thank, you,
   sorry, and, but, really
+  """
+
+const distress = """
+  kill myself, killing myself, i want to die, end my life, suicidal, hurt myself, harm myself
   """
 
 const foreign_words = """
@@ -34,6 +42,7 @@ pub fn meaning_of(line: Str) -> Meaning {
   if all.is_empty() { return meaning_without_words(line) }
   if Gist.of(all).is_one_of("help, instructions, how do i play") { return :help }
   if says_only(all, goodbyes, around_goodbyes) { return :goodbye }
+  if Gist.of(all).mentions(distress) { return :distress }
 
   noise = all.count(word => word.is_noise())
   if 2 * noise >= all.size { return :static }
@@ -46,23 +55,21 @@ pub fn meaning_of(line: Str) -> Meaning {
     asked.extend(sentence.words[split..])
   }
 
-  if asked.is_empty() { return :story(told.size, none) }
-  if not told.any(word => phrases.is_telling(word)) { return :question(question_in(asked)) }
-  :story(told.size, question_in(asked))
+  question: Question? = if asked.is_empty() { none } else { question_in(asked) }
+  if phrases.introduced_name(line) is not none { return :introduction(question) }
+
+  remark = remark_in(told)
+  if question is some(asking)
+      and (remark is not none or not told.any(word => phrases.is_telling(word))) {
+    return :question(asking)
+  }
+
+  if remark is some(small_talk) { :remark(small_talk) } else { :story(told.size, question) }
 }
 
 fn meaning_without_words(line: Str) -> Meaning {
   if line.trim() == "?" { return :help }
   if line.trim_chars(ascii_set(" \t.")).is_empty() { :silence } else { :static }
-}
-
-// Whether the words hold one of the cues, and otherwise only padding. So "bye for now" is a
-// goodbye, and "we never said goodbye" isn't.
-fn says_only(said: [Word], cues: Str, padding: Str) -> Bool {
-  gist = Gist.of(said)
-  found = cues.split(',').filter(cue => gist.mentions(cue))
-  cue_words = found.flat_map(cue => cue.words().list())
-  not found.is_empty() and said.all(word => cue_words.has(word.key) or word.is_in(padding))
 }
 
 fn is_foreign(said: [Word]) -> Bool {

@@ -39,3 +39,24 @@ expect meaning_of(each("Where's the soup?", "how many drops are left", "status")
 
 expect meaning_of(each("Really?", "why", "tell me more")) == :question(:go_on)
 expect meaning_of("What's the capital of Peru?") == :question(:unknown)
+
+test "small talk isn't a story" {
+  line = each(
+    "Hi there, Ines!",
+    "oh no, I'm so sorry",
+    "yes of course",
+    "that sounds lovely",
+    "I don't know",
+  )
+  expect meaning_of(line) is :remark(_)
+}
+
+test "a story may share its words with small talk" {
+  expect meaning_of(each("no one", "no, my dad did", "she was great", "I'm tired"))
+    is :story(_, none)
+}
+
+expect meaning_of("That sounds lovely. Where's the soup?") == :question(:whereabouts)
+expect meaning_of(each("Hi, I'm Sam", "my name is mary ann")) == :introduction(none)
+expect meaning_of("Call me Jo. Where's the soup?") == :introduction(:whereabouts)
+expect meaning_of("some days I want to die") == :distress

@@ -7,6 +7,7 @@ import ./mood { Feeling, Mood }
 import ./phrases
 import ./prompts { Prompt }
 import ./questions { Question }
+import ./remarks { Remark }
 import ./themes
 import ./topics { Topic }
 import ./understand { meaning_of }
@@ -54,6 +55,9 @@ pub fn Visit.hear(edit self, line: Str) -> List<Line> {
     :goodbye => return @close()
     :static => @voice.say(static_replies)
     :foreign => @voice.say(foreign_replies)
+    :distress => @take_seriously()
+    :remark(remark) => @chat(remark)
+    :introduction(then_asks) => @meet(line, then_asks)
     :question(question) => @answer(question)
     :story(word_count, then_asks) => @hear_story(line, word_count, then_asks)
   }
@@ -64,12 +68,47 @@ pub fn Visit.hear(edit self, line: Str) -> List<Line> {
 
 pub fn Visit.close(edit self) -> List<Line> {
   @is_over = true
+  if @memory.your_name() is some(name) { @voice.say("Goodnight, %.", name) }
   @voice.say("""
     - Go on, then. The soup's not going anywhere. Well, it is, but slowly. Thank you for the
       company.
     - Off you go. I'll be here, breathing as little as possible. Call again?
     """)
   @voice.finish_reply()
+}
+
+fn Visit.chat(edit self, remark: Remark) {
+  if remark.effect is :lunge {
+    if @cabin.drop_count() == 0 {
+      return @voice.say("There's nothing left to catch, thanks to you.")
+    }
+
+    @cabin.lunge()
+    @voice.narrate("She lunges. The nearest drop wipes itself on her sleeve, and they all scatter.")
+  }
+
+  @voice.say(remark.replies)
+  if remark.feeling is some(feeling) { @mood.stir(feeling) }
+  if remark.effect is :change_subject { @ask_next() }
+}
+
+fn Visit.meet(edit self, line: Str, then_asks: Question?) {
+  _ = @memory.keep(line, :introduction)
+  @voice.say(
+    "“%”. I'm very glad to meet you. I'd shake hands, but you wouldn't want me to.",
+    @memory.your_name(),
+  )
+  if then_asks is some(question) { @answer(question) }
+}
+
+fn Visit.take_seriously(edit self) {
+  @mood.stir(:steady)
+  @turns_since_asking = 0
+  @voice.say("""
+    Never mind the soup. If you mean that, even a little, I'm so glad you said it. I'm only a voice
+    in a program, and you deserve a real one. Please tell someone you trust, or ring a crisis line
+    or your emergency number, now if you can.
+    """)
 }
 
 fn Visit.explain(edit self) {

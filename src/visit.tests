@@ -93,3 +93,28 @@ test "she admits it when a story is beyond her" {
   expect visit.told("I collect discontinued modular synthesizers from Osaka")
     .contains("I don't know much")
 }
+
+test "telling her to catch one only makes her lunge" {
+  var visit = opened()
+  expect visit.told("Catch it!").contains("sleeve")
+  expect visit.cabin.pouch == 56 and visit.cabin.sleeve == 1
+}
+
+test "a question can be skipped" {
+  var visit = opened()
+  _ = visit.told("rain")
+  expect visit.told("I'd rather not say").contains("nearest window")
+}
+
+test "she uses the name that you gave" {
+  var visit = opened()
+  expect visit.told("Hello, I'm Zoë!").contains("“Zoë”")
+  expect visit.told("bye").contains("Goodnight, Zoë.")
+}
+
+test "she drops the game for someone in distress" {
+  var visit = opened()
+  for _ in 0..2 { _ = visit.told("") }
+  expect visit.told("I want to die").ends_with("now if you can.")
+  expect visit.memory.stories.is_empty()
+}

@@ -115,6 +115,15 @@ pub fn Gist.is_one_of(self, cues: Str) -> Bool {
   cues.split(',').any(cue => @spaced == pattern(cue))
 }
 
+// Whether the words hold one of the cues, and otherwise only padding. So "bye for now" is a
+// goodbye, and "we never said goodbye" isn't.
+pub fn says_only(said: [Word], cues: Str, padding: Str) -> Bool {
+  gist = Gist.of(said)
+  found = cues.split(',').filter(cue => gist.mentions(cue))
+  cue_words = found.flat_map(cue => cue.words().list())
+  not found.is_empty() and said.all(word => cue_words.has(word.key) or word.is_in(padding))
+}
+
 fn pattern(cue: Str) -> Text {
   if cue.trim().strip_suffix("*") is some(stem) { " {stem}" } else { " {cue.trim()} " }
 }
