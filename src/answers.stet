@@ -25,6 +25,7 @@ fn Visit.answer(edit self, question: Question) {
   }
 
   @blow_away(@voice.last_speech_size().ceil_div(words_per_cell))
+  if question is :about(topic) and topic.is_joke { @laugh() }
 }
 
 fn Visit.talk_about(edit self, topic: Topic) {

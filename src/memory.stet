@@ -5,7 +5,7 @@ import ./prompts { Prompt }
 import ./words { Span }
 
 // Why a line was said.
-pub type Occasion = answer(Prompt) | aside | introduction
+pub type Occasion = answer(Prompt) | aside | introduction | joke
 
 pub type Story {
   pub readonly text: Text,

@@ -8,6 +8,7 @@ fn Visit.hear_story(edit self, line: Str, word_count: Size, then_asks: Question?
   occasion: Occasion = if @awaiting is some(prompt) { :answer(prompt) } else { :aside }
   story = @memory.keep(line, occasion)
   @listen(story, word_count)
+  if jokes.is_funny(line) { @laugh() }
   if then_asks is some(question) { @answer(question) }
   if @cabin.drop_count() == 0 { return }
 

@@ -4,13 +4,23 @@ import ./mood { Feeling }
 import ./voice { Script }
 import ./words { Gist }
 
-pub data Topic { cues: Literal, feeling: Feeling? = none, answers: Script }
+pub data Topic { cues: Literal, feeling: Feeling? = none, is_joke: Bool = false, answers: Script }
 
 pub fn topic_of(question: Gist) -> Topic? {
   topics.first_where(topic => question.mentions(topic.cues))
 }
 
 const topics: List<Topic> = [
+  Topic {
+    cues: "joke*, something funny, make me laugh",
+    is_joke: true,
+    answers: """
+      - My father has one. A man says, waiter, there's a fly in my soup. The waiter says, then it's
+        not the soup that's flying, be grateful. No, wait. That's mine. I've just made it up.
+      - There's a restaurant on the moon. Wonderful food, no atmosphere. I'm required by contract
+        to know that one.
+      """,
+  },
   Topic {
     cues: "are you real, a robot, a bot, an ai, a computer, a program, are you human, real person",
     answers: """

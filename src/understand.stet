@@ -1,5 +1,6 @@
 // Works out what a typed line is: a story, a question, a goodbye, or something that she can't
 // follow.
+import ./jokes { Joke, joke_in }
 import ./phrases
 import ./questions { Question, question_in, start_of_asking }
 import ./remarks { Remark, remark_in }
@@ -14,6 +15,7 @@ pub type Meaning =
   | question(Question)
   | remark(Remark)
   | introduction(then_asks: Question?)
+  | joke(Joke)
   | distress
   | story(word_count: Size, then_asks: Question?)
 
@@ -39,10 +41,11 @@ const foreign_words = """
 
 pub fn meaning_of(line: Str) -> Meaning {
   all = words_in(line)
+  if Gist.of(all).mentions(distress) { return :distress }
+  if joke_in(line) is some(joke) { return :joke(joke) }
   if all.is_empty() { return meaning_without_words(line) }
   if Gist.of(all).is_one_of("help, instructions, how do i play") { return :help }
   if says_only(all, goodbyes, around_goodbyes) { return :goodbye }
-  if Gist.of(all).mentions(distress) { return :distress }
 
   noise = all.count(word => word.is_noise())
   if 2 * noise >= all.size { return :static }

@@ -1,8 +1,9 @@
 // One call on the radio: it takes each typed line, moves the soup and returns Ines's reply.
-part rescue, answers
+part rescue, answers, laughter
 
 import ./cabin { Cabin, Place }
-import ./memory { Memory, Occasion }
+import ./jokes { Joke }
+import ./memory { Memory, Occasion, Quote }
 import ./mood { Feeling, Mood }
 import ./phrases
 import ./prompts { Prompt }
@@ -10,7 +11,7 @@ import ./questions { Question }
 import ./remarks { Remark }
 import ./themes
 import ./topics { Topic }
-import ./understand { meaning_of }
+import ./understand { Meaning, meaning_of }
 import ./voice { Line, Voice }
 import ./words { Gist }
 
@@ -28,6 +29,7 @@ pub type Visit {
   has_followed_up: Bool = false,
   turns_since_asking: Int = 0,
   last_topic: Topic? = none,
+  joke_stage: JokeStage? = none,
 }
 
 pub fn Visit.new() -> Visit {
@@ -49,10 +51,25 @@ pub fn Visit.open(edit self) -> List<Line> {
 pub fn Visit.hear(edit self, line: Str) -> List<Line> {
   @turns_since_asking += 1
   @mood.fade()
-  match meaning_of(line) {
+
+  meaning = meaning_of(line)
+  if @joke_stage.take() is some(stage) and continues_joke(line, meaning, stage) {
+    @continue_joke(line, stage)
+  } else {
+    @respond(line, meaning)
+  }
+
+  can_ask = @cabin.drop_count() > 0 and @joke_stage is none and not @is_over
+  if can_ask and @turns_since_asking >= patience { @invite() }
+  @voice.finish_reply()
+}
+
+fn Visit.respond(edit self, line: Str, meaning: Meaning) {
+  match meaning {
     :silence => @voice.say(silence_replies)
     :help => @explain()
-    :goodbye => return @close()
+    :goodbye => @say_goodbye()
+    :joke(joke) => @hear_joke(line, joke)
     :static => @voice.say(static_replies)
     :foreign => @voice.say(foreign_replies)
     :distress => @take_seriously()
@@ -61,12 +78,15 @@ pub fn Visit.hear(edit self, line: Str) -> List<Line> {
     :question(question) => @answer(question)
     :story(word_count, then_asks) => @hear_story(line, word_count, then_asks)
   }
+}
 
-  if @turns_since_asking >= patience and @cabin.drop_count() > 0 { @invite() }
+// Ends the call when the input does.
+pub fn Visit.close(edit self) -> List<Line> {
+  @say_goodbye()
   @voice.finish_reply()
 }
 
-pub fn Visit.close(edit self) -> List<Line> {
+fn Visit.say_goodbye(edit self) {
   @is_over = true
   if @memory.your_name() is some(name) { @voice.say("Goodnight, %.", name) }
   @voice.say("""
@@ -74,7 +94,6 @@ pub fn Visit.close(edit self) -> List<Line> {
       company.
     - Off you go. I'll be here, breathing as little as possible. Call again?
     """)
-  @voice.finish_reply()
 }
 
 fn Visit.chat(edit self, remark: Remark) {
@@ -119,6 +138,7 @@ fn Visit.explain(edit self) {
     Ask her something, and her answer blows them away. Try her father, the recipe, the view, or
     where the soup is.
     """)
+  @voice.note("Make her laugh, and they split.")
   @voice.note("Say bye to sign off.")
 }
 

@@ -118,3 +118,25 @@ test "she drops the game for someone in distress" {
   expect visit.told("I want to die").ends_with("now if you can.")
   expect visit.memory.stories.is_empty()
 }
+
+test "a laugh splits the drops, and catches none" {
+  var visit = opened()
+  expect visit.told(each("haha", "A ladle walks into a bar", "tell me a joke"))
+    .contains("Now there are 8")
+  expect visit.cabin.drop_count() == 8 and visit.cabin.pouch == 56
+  expect visit.mood.feeling == :giggly
+}
+
+test "she plays along with a knock-knock joke" {
+  var visit = opened()
+  expect visit.told("Want to hear a joke?").contains("Go on.")
+  expect visit.told("knock knock").contains("Who's there?")
+  expect visit.told("Lettuce").contains("“Lettuce” who?")
+  expect visit.told("Lettuce in, it's a vacuum out here").contains("Now there are 8")
+}
+
+test "she hears a funny story out before she laughs" {
+  var visit = opened()
+  _ = visit.told("a goat ate my uncle's best hat at the wedding")
+  expect visit.cabin.pouch == 78 and visit.cabin.drop_count() == 7
+}

@@ -1,0 +1,74 @@
+// What makes Ines laugh. She can't judge a joke, so she goes by its shape, and is a good audience.
+import ./themes
+import ./words { Gist, Word, says_only, words_in }
+
+pub type Joke =
+  | chuckle  // You laughed, and it's catching.
+  | offer    // "Want to hear a joke?"
+  | knock
+  | riddle  // with the answer still to come
+  | complete
+
+const chuckles = "haha*, hehe*, ha, hah, heh, lol, lmao, rofl"
+const laughing_faces = "😂 🤣 😆 😄 😁"
+const offers = """
+  hear a joke, tell you a joke, heres a joke, i have a joke, ive got a joke, i know a joke
+  """
+const one_liners = """
+  walks into a bar, walk into a bar, walked into a bar, souper*, soup-er*, miso, astronut*,
+  waiter theres
+  """
+const riddle_openers = """
+  what do you call, what do you get, what did the, what did one, whats the difference between,
+  how do you organize, how do you organise, did you hear about the, why did the chicken
+  """
+
+const funny_things = """
+  fart*, burp*, underpants, underwear, knickers, trousers fell, pants fell, naked, goat, goats,
+  goose, geese, llama*, penguin*, wig, false teeth, dentures, banana peel, clown*, tickl*, bum,
+  butt, poop*, hilarious, ridiculous, just kidding, fell in, fell into, on his head, on my head,
+  up my nose
+  """
+
+pub fn joke_in(line: Str) -> Joke? {
+  said = words_in(line)
+  if said.all(word => is_chuckle(word)) and (not said.is_empty() or has_laughing_face(line)) {
+    return :chuckle
+  }
+
+  gist = Gist.of(said)
+  if themes.is_painful(gist) { return none }
+  if says_only(said, "knock", "ok, hey, ines") { return :knock }
+  if gist.mentions(one_liners) or gist.starts_with("knock knock") { return :complete }
+
+  is_finished = line.cut('?').1 is some(rest) and not words_in(rest).is_empty()
+  if is_riddle(gist, is_finished) {
+    return if is_finished { :complete } else { :riddle }
+  }
+
+  if gist.mentions(offers) and said.size <= 8 { :offer } else { none }
+}
+
+// "Why do cows wear bells?" is a riddle, and "Why do the drops move?" is a question.
+fn is_riddle(gist: Gist, is_finished: Bool) -> Bool {
+  if gist.mentions("your, father*, dad*, drop*, pouch, burst, ground, crew") { return false }
+
+  gist.starts_with(riddle_openers)
+    or gist.starts_with("how many") and gist.mentions("does it take")
+    or gist.starts_with(
+      "why did, why do, why does, why dont, why cant, why couldnt, why was, why are"
+    )
+      and (is_finished or not gist.mentions("it, that, they, he, she, i, we"))
+      and not gist.mentions("you")
+}
+
+// Whether she laughs once a story is over.
+pub fn is_funny(story: Str) -> Bool {
+  gist = Gist.of_line(story)
+  (gist.mentions(funny_things) or gist.mentions(chuckles) or has_laughing_face(story))
+    and not themes.is_painful(gist)
+}
+
+fn is_chuckle(word: Word) -> Bool { Gist.of([copy word]).mentions(chuckles) }
+
+fn has_laughing_face(line: Str) -> Bool { laughing_faces.words().any(face => line.contains(face)) }

@@ -1,0 +1,79 @@
+// Jokes, which may take several lines, and the laugh that splits the drops.
+part of visit
+
+type JokeStage = setup | whos_there | punchline
+
+fn Visit.hear_joke(edit self, line: Str, joke: Joke) {
+  match joke {
+    :chuckle => @laugh()
+    :offer => @play_along("I absolutely mustn't laugh. Go on.", :setup)
+    :knock =>
+      @play_along("That's a horrible thing to hear in a space station. Who's there?", :whos_there)
+    :riddle => @play_along("Oh no. This is a joke, isn't it? I don't know. Go on.", :punchline)
+    :complete => @hear_punchline(line)
+  }
+}
+
+// Even this much talk moves the soup.
+fn Visit.play_along(edit self, script: Literal, next: JokeStage, quote: Quote? = none) {
+  @voice.say(script, quote)
+  @blow_away(1)
+  @joke_stage = next
+}
+
+// Whether a line is the next part of the joke under way, however it would read by itself.
+fn continues_joke(line: Str, meaning: Meaning, stage: JokeStage) -> Bool {
+  match meaning {
+    :silence | :help | :goodbye | :distress | :static | :foreign => false
+    :joke(_) if stage is :setup => false
+    else => not themes.is_painful(Gist.of_line(line))
+  }
+}
+
+fn Visit.continue_joke(edit self, line: Str, stage: JokeStage) {
+  match stage {
+    :setup if line.trim().ends_with("?") => @hear_joke(line, :riddle)
+    :whos_there => {
+      story = @memory.keep(line, :joke)
+      @play_along("“%” who?", :punchline, @memory.passage(story))
+    }
+    :setup | :punchline => @hear_punchline(line)
+  }
+}
+
+fn Visit.hear_punchline(edit self, line: Str) {
+  _ = @memory.keep(line, :joke)
+  @laugh()
+}
+
+fn Visit.laugh(edit self) {
+  @voice.say(
+    if @mood.feeling is :giggly {
+      """
+        - No, no, not again, I'd only just, ha! Ha! Oh, my ribs.
+        - Stop! I'm crying, and it doesn't run down, it just makes goggles.
+        - Ha! I've started rotating. Look what you've done.
+        """
+    } else {
+      """
+        - Pff. No. I'm not going to. Ha! Oh, no.
+        - Ha! Oh, that's dreadful. I'm telling my father.
+        - Don't, I mustn't, hee. Hee hee. Oh, help.
+        """
+    }
+  )
+  @mood.stir(:giggly)
+  if @cabin.drop_count() == 0 { return }
+
+  splits = @cabin.laugh()
+  @voice.narrate(split_script(splits), number: @cabin.drop_count())
+}
+
+table split_script(splits: Size) -> Literal {
+  0    => "The drops shiver all over, but they're too small to split."
+  1    => "The laugh catches one drop broadside and it wobbles apart. That makes #."
+  else => """
+    - Two drops quiver, stretch and split. Now there are #, and some in her hair.
+    - The laugh goes through the soup like a gong. Two more drops come apart, which makes #.
+    """
+}
