@@ -1,6 +1,7 @@
 // Answering questions, which blows the drops away.
 part of visit
 
+const most_recalled = 4    // at once
 const words_per_cell = 12  // A longer answer blows them further.
 
 fn Visit.answer(edit self, question: Question) {
@@ -21,6 +22,13 @@ fn Visit.answer(edit self, question: Question) {
     } else {
       @voice.say("That's the whole of it, I'm afraid. Ask me something else?")
     }
+    :recollection(subjects) => @recollect(subjects)
+    :drop_names => @call_the_roll()
+    :your_name => if @memory.your_name() is some(name) {
+      @voice.say("You told me “%”, and I believed you.", name)
+    } else {
+      @voice.say("I don't have a name for you. You can give me one, or stay mysterious.")
+    }
     :unknown => @voice.say(unknown_replies)
   }
 
@@ -33,6 +41,34 @@ fn Visit.talk_about(edit self, topic: Topic) {
   @voice.say(topic.answers)
   if topic.feeling is some(feeling) { @mood.stir(feeling) }
   @last_topic = topic
+}
+
+fn Visit.recollect(edit self, subjects: [Term]) {
+  tales = @memory.tales().filter(
+    story => subjects.is_empty() or search.mentions_any(@memory.stories[story].text, subjects)
+  )
+  if tales.is_empty() {
+    return @voice.say("I have nothing of yours about that, and I won't make something up.")
+  }
+
+  for index, story in tales.last_items(most_recalled) {
+    @voice.say(if index == 0 { "You said “%”." } else { "And “%”." }, @memory.passage(story))
+  }
+
+  if tales.size > most_recalled {
+    @voice.say("And # more, before those.", number: tales.size - most_recalled)
+  }
+}
+
+fn Visit.call_the_roll(edit self) {
+  names = @memory.drop_names()
+  if names.is_empty() {
+    return @voice.say("I've no names on the roll just now. They come from you.")
+  }
+
+  @voice.say("Roll call.")
+  for name in names { @voice.say("“%”.", name) }
+  @voice.say("All present.")
 }
 
 fn Visit.blow_away(edit self, cells: Size) {

@@ -102,6 +102,16 @@ pub fn Memory.name_drop(edit self, story: Size, span: Span) -> Quote {
   name
 }
 
+// The positions of the lines that are worth bringing up again, oldest first.
+pub fn Memory.tales(self) -> List<Size> {
+  var positions = List<Size>()
+  for position, story in @stories {
+    if story.occasion is not :introduction { positions.push(position) }
+  }
+
+  positions
+}
+
 pub fn Memory.has_answer_to(self, prompt: Prompt) -> Bool {
   @stories.any(story => story.occasion == :answer(prompt))
 }

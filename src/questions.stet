@@ -1,13 +1,17 @@
 // Tells the asking in a line from the telling, and works out what's being asked.
 import ./phrases
+import ./search { Term }
 import ./topics { Topic, topic_of }
 import ./words { Ending, Gist, Sentence, Word }
 
 pub type Question =
   | about(Topic)
-  | whereabouts  // of the soup
-  | same_to_her  // "And you?"
-  | go_on        // "Really?"
+  | whereabouts                         // of the soup
+  | same_to_her                         // "And you?"
+  | go_on                               // "Really?"
+  | recollection(subjects: List<Term>)  // of anything, if there are no subjects
+  | drop_names
+  | your_name
   | unknown
 
 const question_words = "who, what, where, when, why, how, which"
@@ -24,6 +28,10 @@ const question_openers = """
 const lead_ins = "and, but, so, oh, ok, okay, well, hey, hi, hello, ines, please, now, anyway"
 const same_to_her = """
   you, yours, yourself, what about you, how about you, what about yours, whats yours
+  """
+const recalling = """
+  you remember, you recall, you still remember, did i say, did i tell, have i said, have i told,
+  know about me, know about my
   """
 const stock_takes = "status, inventory, look, look around"
 
@@ -72,6 +80,16 @@ fn opens_question(clause: [Word], ending: Ending) -> Bool {
 pub fn question_in(asked: [Word]) -> Question {
   gist = Gist.of(without_lead_in(asked))
   if gist.is_one_of(same_to_her) { return :same_to_her }
+  if gist.mentions("my name, who am i, who i am") { return :your_name }
+  if gist.mentions("drop*, them, they, their") and gist.mentions("name*, call*") {
+    return :drop_names
+  }
+
+  if gist.mentions(recalling) {
+    subjects = asked.filter(word => not phrases.is_everyday(word) and not word.is_in("recall, far"))
+    return :recollection(subjects.map(word => Term.of([copy word])))
+  }
+
   if is_about_whereabouts(gist) { return :whereabouts }
   if topic_of(gist) is some(topic) { return :about(topic) }
   if gist.is_one_of(

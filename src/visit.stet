@@ -9,6 +9,7 @@ import ./phrases
 import ./prompts { Prompt }
 import ./questions { Question }
 import ./remarks { Remark }
+import ./search { Term }
 import ./themes
 import ./topics { Topic }
 import ./understand { Meaning, meaning_of }

@@ -140,3 +140,15 @@ test "she hears a funny story out before she laughs" {
   _ = visit.told("a goat ate my uncle's best hat at the wedding")
   expect visit.cabin.pouch == 78 and visit.cabin.drop_count() == 7
 }
+
+test "she can be asked what she remembers" {
+  var visit = opened()
+  expect visit.told("what do you remember?").contains("I won't make something up")
+  for line in ["I'm Sam", long_story, "we had a lurcher"] { _ = visit.told(line) }
+  expect visit.told("Do you remember my gran?")
+    .contains("You said “My grandmother made plum dumplings in a blue enamel pot”.\n")
+  expect visit.told("what did I tell you?").contains("And “we had a lurcher”.")
+  expect visit.told("Do you remember my tuba?").contains("I won't make something up")
+  expect visit.told("what are the drops called?").contains("Roll call. “blue enamel pot”.")
+  expect visit.told("What's my name?").contains("“Sam”")
+}

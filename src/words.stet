@@ -9,6 +9,7 @@ pub data Word {
   span: Span,
   is_capitalized: Bool,
   is_contraction: Bool,  // This tells "she'll" from "shell".
+  is_possessive: Bool,
   // Only one space lies between this word and the one before, so they can be quoted together.
   is_joined: Bool,
 }
@@ -84,6 +85,7 @@ fn Word.at(line: Str, span: Span, is_joined: Bool) -> Word {
     span,
     is_capitalized: typed.first_chars(1).char_list().any(char => unicode.is_upper(char)),
     is_contraction: ["'ll", "'d", "'re", "'ve", "'m", "n't"].any(tail => lower.ends_with(tail)),
+    is_possessive: lower.ends_with("'s"),
     is_joined,
   }
 }
