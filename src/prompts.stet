@@ -18,6 +18,7 @@ pub type Prompt =
   | morning
 
 pub data Wording {
+  subject: Literal,  // cues by which you might refer to your answer
   question: Literal,
   follow_up: Literal,  // for an answer of only a few words
   own_answer: Literal,
@@ -26,6 +27,7 @@ pub data Wording {
 pub fn Prompt.wording(self) -> Wording {
   match self {
     :cook => Wording {
+      subject: "cook*",
       question: "Who cooked for you when you were small?",
       follow_up: "What did they make? Walk me into the kitchen.",
       own_answer: """
@@ -34,6 +36,7 @@ pub fn Prompt.wording(self) -> Wording {
         """,
     }
     :window => Wording {
+      subject: "window*",
       question: "What's outside your nearest window? Mine is all planet.",
       follow_up: "Look a bit longer. What's moving out there?",
       own_answer: """
@@ -41,6 +44,7 @@ pub fn Prompt.wording(self) -> Wording {
         """,
     }
     :smell => Wording {
+      subject: "smell*",
       question: "What smell takes you straight back somewhere?",
       follow_up: "And where does it take you? Who's there?",
       own_answer: """
@@ -48,6 +52,7 @@ pub fn Prompt.wording(self) -> Wording {
         """,
     }
     :mess => Wording {
+      subject: "mess",
       question: "What's the worst mess you ever made? I'd like the company.",
       follow_up: "And then what? Who found out?",
       own_answer: """
@@ -55,6 +60,7 @@ pub fn Prompt.wording(self) -> Wording {
         """,
     }
     :hideout => Wording {
+      subject: "hid, hide*, hiding",
       question: "Where did you go, as a child, when you didn't want to be found?",
       follow_up: "What did you do in there, all that time?",
       own_answer: """
@@ -63,6 +69,7 @@ pub fn Prompt.wording(self) -> Wording {
         """,
     }
     :keepsake => Wording {
+      subject: "kept, keepsake",
       question: "What have you kept that anyone else would throw away?",
       follow_up: "How did you come by it?",
       own_answer: """
@@ -70,11 +77,13 @@ pub fn Prompt.wording(self) -> Wording {
         """,
     }
     :sound => Wording {
+      subject: "sound*, noise*",
       question: "What can you hear at night, where you sleep?",
       follow_up: "And underneath that? Is there a sound you'd miss?",
       own_answer: "Fans. Forty of them. When one stops I wake up like a mother.",
     }
     :lesson => Wording {
+      subject: "taught, lesson",
       question: "Who taught you something that you still do their way?",
       follow_up: "How does it go? Teach me.",
       own_answer: """
@@ -83,6 +92,7 @@ pub fn Prompt.wording(self) -> Wording {
         """,
     }
     :weather => Wording {
+      subject: "weather",
       question: "Tell me about some weather you got caught in. We don't have any.",
       follow_up: "Where were you going? How did you get warm again?",
       own_answer: """
@@ -90,6 +100,7 @@ pub fn Prompt.wording(self) -> Wording {
         """,
     }
     :animal => Wording {
+      subject: "animal*, pet",
       question: "Tell me about an animal you've known personally.",
       follow_up: "What did they get up to?",
       own_answer: """
@@ -98,6 +109,7 @@ pub fn Prompt.wording(self) -> Wording {
         """,
     }
     :journey => Wording {
+      subject: "walk",
       question: "What's a walk you could do with your eyes shut?",
       follow_up: "Take me along it. What do we pass first?",
       own_answer: """
@@ -106,11 +118,13 @@ pub fn Prompt.wording(self) -> Wording {
         """,
     }
     :skill => Wording {
+      subject: "good at, skill, talent",
       question: "What are you good at that nobody would ever pay you for?",
       follow_up: "How did you find that out?",
       own_answer: "I can tell you what's wrong with an engine by humming along to it.",
     }
     :kindness => Wording {
+      subject: "stranger",
       question: "When was a stranger kind to you?",
       follow_up: "What do you remember about them?",
       own_answer: """
@@ -119,6 +133,7 @@ pub fn Prompt.wording(self) -> Wording {
         """,
     }
     :morning => Wording {
+      subject: "morning",
       question: "If tomorrow morning were all yours, how would it go?",
       follow_up: "And what's for breakfast? Spare me nothing.",
       own_answer: """
