@@ -2,6 +2,8 @@
 // from a line that she still has.
 import ./phrases
 import ./prompts { Prompt }
+import ./requests { Request }
+import ./search
 import ./words { Span }
 
 // Why a line was said.
@@ -114,4 +116,21 @@ pub fn Memory.tales(self) -> List<Size> {
 
 pub fn Memory.has_answer_to(self, prompt: Prompt) -> Bool {
   @stories.any(story => story.occasion == :answer(prompt))
+}
+
+fn Story.is_covered_by(self, request: Request) -> Bool {
+  request.everything
+    or request.your_name and @occasion is :introduction
+    or request.jokes and @occasion is :joke
+    or @occasion is :answer(prompt) and request.answers_to.has(prompt)
+    or search.mentions_any(@text, request.terms)
+}
+
+pub fn Memory.forget(edit self, request: Request) {
+  // Each line that the request covers goes, and every other line stays as it was.
+  claim @stories == (old @stories).filter(story => not story.is_covered_by(request))
+  claim every story in @stories { not search.mentions_any(story.text, request.terms) }
+  claim if request.everything { @stories.is_empty() }
+
+  @stories.retain(story => not story.is_covered_by(request))
 }

@@ -4,6 +4,7 @@ import ./jokes { Joke, joke_in }
 import ./phrases
 import ./questions { Question, question_in, start_of_asking }
 import ./remarks { Remark, remark_in }
+import ./requests { Request, request_in }
 import ./words { Gist, Word, says_only, sentences, words_in }
 
 pub type Meaning =
@@ -16,6 +17,7 @@ pub type Meaning =
   | remark(Remark)
   | introduction(then_asks: Question?)
   | joke(Joke)
+  | forget(Request)
   | distress
   | story(word_count: Size, then_asks: Question?)
 
@@ -41,6 +43,7 @@ const foreign_words = """
 
 pub fn meaning_of(line: Str) -> Meaning {
   all = words_in(line)
+  if request_in(line) is some(request) { return :forget(request) }
   if Gist.of(all).mentions(distress) { return :distress }
   if joke_in(line) is some(joke) { return :joke(joke) }
   if all.is_empty() { return meaning_without_words(line) }

@@ -1,5 +1,5 @@
 // One call on the radio: it takes each typed line, moves the soup and returns Ines's reply.
-part rescue, answers, laughter
+part rescue, answers, laughter, forgetting
 
 import ./cabin { Cabin, Place }
 import ./jokes { Joke }
@@ -9,6 +9,7 @@ import ./phrases
 import ./prompts { Prompt }
 import ./questions { Question }
 import ./remarks { Remark }
+import ./requests { Request }
 import ./search { Term }
 import ./themes
 import ./topics { Topic }
@@ -31,6 +32,8 @@ pub type Visit {
   turns_since_asking: Int = 0,
   last_topic: Topic? = none,
   joke_stage: JokeStage? = none,
+  in_mind: List<Term> = [],  // what "forget that" would cover
+  was_lost: Bool = false,    // She couldn't follow the line before.
 }
 
 pub fn Visit.new() -> Visit {
@@ -54,6 +57,7 @@ pub fn Visit.hear(edit self, line: Str) -> List<Line> {
   @mood.fade()
 
   meaning = meaning_of(line)
+  story_count = @memory.stories.size
   if @joke_stage.take() is some(stage) and continues_joke(line, meaning, stage) {
     @continue_joke(line, stage)
   } else {
@@ -62,6 +66,10 @@ pub fn Visit.hear(edit self, line: Str) -> List<Line> {
 
   can_ask = @cabin.drop_count() > 0 and @joke_stage is none and not @is_over
   if can_ask and @turns_since_asking >= patience { @invite() }
+
+  @bear_in_mind(line, was_kept: @memory.stories.size > story_count)
+  @was_lost =
+    meaning is :static | :foreign | :question(:unknown) and @memory.stories.size == story_count
   @voice.finish_reply()
 }
 
@@ -73,6 +81,7 @@ fn Visit.respond(edit self, line: Str, meaning: Meaning) {
     :joke(joke) => @hear_joke(line, joke)
     :static => @voice.say(static_replies)
     :foreign => @voice.say(foreign_replies)
+    :forget(request) => @forget(request)
     :distress => @take_seriously()
     :remark(remark) => @chat(remark)
     :introduction(then_asks) => @meet(line, then_asks)
@@ -140,6 +149,10 @@ fn Visit.explain(edit self) {
     where the soup is.
     """)
   @voice.note("Make her laugh, and they split.")
+  @voice.note("""
+    She remembers what you tell her. To take something back, say forget that, forget about the dog,
+    or forget everything.
+    """)
   @voice.note("Say bye to sign off.")
 }
 

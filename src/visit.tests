@@ -152,3 +152,56 @@ test "she can be asked what she remembers" {
   expect visit.told("what are the drops called?").contains("Roll call. “blue enamel pot”.")
   expect visit.told("What's my name?").contains("“Sam”")
 }
+
+fn Visit.kept(self) -> List<Text> { @memory.stories.map(story => copy story.text) }
+
+test "a forgotten story takes its drops' names with it, and leaves the soup" {
+  var visit = opened()
+  for line in [long_story, "we had a lurcher", "Nana grew plums"] { _ = visit.told(line) }
+  pouch = visit.cabin.pouch
+  reply = visit.told("Please forget about my grandmother")
+  expect reply.contains("2 things")
+    and reply.contains("the name's gone too")
+    and not reply.contains("“")
+  expect visit.kept() == ["we had a lurcher"] and not visit.names().has("blue enamel pot")
+  expect visit.cabin.pouch == pouch
+}
+
+test "forget that covers what was just said, or just quoted" {
+  var visit = opened()
+  for line in ["we had a lurcher", "I play the tuba", "I play the TUBA!", "I like fog"] {
+    _ = visit.told(line)
+  }
+
+  _ = visit.told("forget that")
+  expect visit.kept().size == 3
+  _ = visit.told("do you remember the lurcher?")
+  _ = visit.told("forget that")
+  expect visit.kept() == ["I play the tuba", "I play the TUBA!"]
+  _ = visit.told("forget that")
+  expect visit.kept() == []
+}
+
+test "forget it, after static, spares the story before" {
+  var visit = opened()
+  for line in ["we had a lurcher", "asdfgh"] { _ = visit.told(line) }
+  expect visit.told("forget it").contains("ask me again") and visit.kept().size == 1
+  expect visit.told("forget it").contains("It's gone") and visit.kept() == []
+}
+
+test "she forgets a name wherever it came up" {
+  var visit = opened()
+  for line in ["I'm Sam", "they called it Sam's corner", "we had a lurcher"] {
+    _ = visit.told(line)
+  }
+
+  _ = visit.told("forget my name")
+  expect visit.kept() == ["we had a lurcher"] and not visit.told("bye").contains("Sam")
+}
+
+test "she doesn't claim to forget what she can't find, even in the middle of a joke" {
+  var visit = opened()
+  for line in ["we had a lurcher", "knock knock"] { _ = visit.told(line) }
+  expect visit.told("forget my tuba").contains("I can't find that")
+  expect visit.kept() == ["we had a lurcher"]
+}

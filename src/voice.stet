@@ -10,6 +10,7 @@ pub type Line = speech(Text) | action(Text) | note(Text)
 
 pub type Voice {
   lines: List<Line> = [],
+  pub readonly quotes: List<Quote> = [],  // in this reply
   uses: Map<Text, Int> = Map(),
   // Where she starts in each script, so that one visit doesn't sound like the last.
   first_choice: u32,
@@ -45,12 +46,16 @@ pub fn Voice.last_speech_size(self) -> Size {
   if @lines.last() is some(:speech(text)) { text.words().count() } else { 0 }
 }
 
-pub fn Voice.finish_reply(edit self) -> List<Line> { replace(edit @lines, []) }
+pub fn Voice.finish_reply(edit self) -> List<Line> {
+  @quotes.clear()
+  replace(edit @lines, [])
+}
 
 fn Voice.fill(edit self, script: Script, quote: Quote?, number: Int?) -> Text {
   all = choices(script)
   var text = all[(@first_choice + (@uses.get(script) else 0)) % all.size].words().list().join(" ")
   @uses.increment(script)
+  if quote is some(used) { @quotes.push(used) }
 
   if text.has('#') {
     text = text.replace("#", "{number else panic("a script lacks its number")}")

@@ -1,0 +1,65 @@
+// Forgetting. The request itself is never kept, and her reply never repeats what went.
+part of visit
+
+fn Visit.forget(edit self, request: Request) {
+  claim @cabin == old @cabin
+  claim if request.everything { @memory.stories.is_empty() }
+
+  // After a line that she couldn't follow, "forget it" most likely means that line.
+  if @was_lost and request == Request { the_last_thing: true } {
+    return @voice.say("""
+      That last line never reached me, so it's gone already. If you meant the one before, ask me
+      again.
+      """)
+  }
+
+  story_count = @memory.stories.size
+  name_count = @memory.drop_names().size
+  covered = @spelled_out(request)
+  @memory.forget(covered)
+  @in_mind.clear()
+
+  forgotten = story_count - @memory.stories.size
+  @voice.say(forgetting_script(request.everything, forgotten), number: forgotten)
+  if @memory.drop_names().size < name_count {
+    @voice.say("Where a drop was named after it, the name's gone too. It's still good soup.")
+  }
+}
+
+// Adds the words that "that" and "my name" stand for, so they go from every line that has them.
+fn Visit.spelled_out(self, request: Request) -> Request {
+  claim result.everything == request.everything
+
+  var terms = copy request.terms
+  if request.the_last_thing {
+    terms.extend(@in_mind)
+    if @in_mind.is_empty() and @memory.stories.last() is some(story) {
+      terms.push(Term.of_line(story.text))
+    }
+  }
+
+  if request.your_name and @memory.your_name() is some(name) { terms.push(Term.of_line(name.text)) }
+  Request { ..request, terms }
+}
+
+table forgetting_script(is_everything: Bool, line_count: Int) -> Literal {
+  true  | _ => "All of it, then. There. I've nothing of yours at all, except a feeling that I've had good company."
+  false | 0 => """
+    I've looked, and I can't find that in anything I've kept. If I've missed it, give me a word that
+    was in it, or tell me to forget everything.
+    """
+  false | 1 => """
+    - Of course. It's gone, and I won't ask why.
+    - Out of the airlock it goes. There. I couldn't tell you what it was.
+    """
+  false | _ => "Of course. It came up in # things that you told me, and I've let them all go."
+}
+
+// Notes what "that" would mean in the next line: what she has just been told, and what she quoted.
+fn Visit.bear_in_mind(edit self, line: Str, was_kept: Bool) {
+  quoted = @voice.quotes.filter(quote => @memory.stories[quote.story].occasion is not :introduction)
+  if not was_kept and quoted.is_empty() { return }
+
+  @in_mind = quoted.map(quote => Term.of_line(quote.text))
+  if was_kept { @in_mind.push(Term.of_line(line)) }
+}
