@@ -61,14 +61,16 @@ fn Visit.recollect(edit self, subjects: [Term]) {
 }
 
 fn Visit.call_the_roll(edit self) {
-  names = @memory.drop_names()
-  if names.is_empty() {
+  if @memory.drop_names().is_empty() {
     return @voice.say("I've no names on the roll just now. They come from you.")
   }
 
   @voice.say("Roll call.")
-  for name in names { @voice.say("“%”.", name) }
-  @voice.say("All present.")
+  @read_out_names()
+}
+
+fn Visit.read_out_names(edit self) {
+  for name in @memory.drop_names() { @voice.say("“%”.", name) }
 }
 
 fn Visit.blow_away(edit self, cells: Size) {

@@ -16,12 +16,17 @@ pub type Prompt =
   | skill
   | kindness
   | morning
+  | table
+  | toast
+
+pub fn Prompt.is_for_dinner(self) -> Bool { self is :table | :toast }
 
 pub data Wording {
   subject: Literal,  // cues by which you might refer to your answer
   question: Literal,
   follow_up: Literal,  // for an answer of only a few words
   own_answer: Literal,
+  callback: Literal,  // how she brings your answer up later
 }
 
 pub fn Prompt.wording(self) -> Wording {
@@ -34,6 +39,7 @@ pub fn Prompt.wording(self) -> Wording {
         My father, standing on the kitchen step with his ferry boots still on. He tasted everything
         off the back of his wrist, like engine oil.
         """,
+      callback: "I asked who cooked for you, and you said “%”. I've laid a place for that.",
     }
     :window => Wording {
       subject: "window*",
@@ -41,6 +47,9 @@ pub fn Prompt.wording(self) -> Wording {
       follow_up: "Look a bit longer. What's moving out there?",
       own_answer: """
         Mine? The Pacific. It's nearly always the Pacific. Nobody warns you how much of it there is.
+        """,
+      callback: """
+        I looked out just now and half expected your view. “%”. I like it better than mine.
         """,
     }
     :smell => Wording {
@@ -50,6 +59,9 @@ pub fn Prompt.wording(self) -> Wording {
       own_answer: """
         Diesel and wet rope. One sniff and I'm seven, and allowed to hold the big spanner.
         """,
+      callback: """
+        I asked you for a smell, and you said “%”. I can nearly get it, under the pumpkin.
+        """,
     }
     :mess => Wording {
       subject: "mess",
@@ -57,6 +69,9 @@ pub fn Prompt.wording(self) -> Wording {
       follow_up: "And then what? Who found out?",
       own_answer: """
         Before tonight? I took the washing machine apart to see the water go round. It was on.
+        """,
+      callback: """
+        When I have to explain the ceiling tomorrow, I shall think of “%”, and hold my head up.
         """,
     }
     :hideout => Wording {
@@ -67,6 +82,7 @@ pub fn Prompt.wording(self) -> Wording {
         Under the life jackets, in the stern locker. The whole crew knew. They used to pass me
         biscuits without looking.
         """,
+      callback: "“%”, you said, when I asked where you hid. I won't tell anyone.",
     }
     :keepsake => Wording {
       subject: "kept, keepsake",
@@ -75,12 +91,14 @@ pub fn Prompt.wording(self) -> Wording {
       own_answer: """
         A shopping list in my mother's writing. Onions, bleach, stamps. It's taped up over my bed.
         """,
+      callback: "I asked what you'd kept, and you said “%”. I think I'll keep this pouch.",
     }
     :sound => Wording {
       subject: "sound*, noise*",
       question: "What can you hear at night, where you sleep?",
       follow_up: "And underneath that? Is there a sound you'd miss?",
       own_answer: "Fans. Forty of them. When one stops I wake up like a mother.",
+      callback: "Tonight I'm going to ignore the fans and listen to yours instead. “%”.",
     }
     :lesson => Wording {
       subject: "taught, lesson",
@@ -90,6 +108,9 @@ pub fn Prompt.wording(self) -> Wording {
         My father taught me to lay the screws out in the order they came off. It doesn't work up
         here at all, and I still do it.
         """,
+      callback: """
+        “%”. That's what you said about being taught. We're all made of other people's habits.
+        """,
     }
     :weather => Wording {
       subject: "weather",
@@ -98,6 +119,7 @@ pub fn Prompt.wording(self) -> Wording {
       own_answer: """
         Hail, on a bicycle, at nineteen, with a cake. I've never been so cross or so alive.
         """,
+      callback: "I've been saving your weather to have with this. “%”. Lovely.",
     }
     :animal => Wording {
       subject: "animal*, pet",
@@ -106,6 +128,9 @@ pub fn Prompt.wording(self) -> Wording {
       own_answer: """
         A heron who stood on our quay every morning like an inspector. I still try to look busy when
         I see one.
+        """,
+      callback: """
+        I asked for an animal and got “%”. There's room under this table. It's all under, really.
         """,
     }
     :journey => Wording {
@@ -116,12 +141,14 @@ pub fn Prompt.wording(self) -> Wording {
         Down the forty-two steps, left at the ice factory, and along the quay with one hand on the
         rail.
         """,
+      callback: "I've been doing your walk in my head. “%”. With feet, and everything.",
     }
     :skill => Wording {
       subject: "good at, skill, talent",
       question: "What are you good at that nobody would ever pay you for?",
       follow_up: "How did you find that out?",
       own_answer: "I can tell you what's wrong with an engine by humming along to it.",
+      callback: "“%”, you said. Well, you can add getting soup out of the sky.",
     }
     :kindness => Wording {
       subject: "stranger",
@@ -131,6 +158,9 @@ pub fn Prompt.wording(self) -> Wording {
         A woman on a night bus in Cologne once gave me half her sandwich, and didn't ask why I was
         crying.
         """,
+      callback: """
+        I asked about a kind stranger, and you said “%”. If anyone asks me that, I'll say you.
+        """,
     }
     :morning => Wording {
       subject: "morning",
@@ -139,6 +169,21 @@ pub fn Prompt.wording(self) -> Wording {
       own_answer: """
         I'd lie in a bed. On it. Pressed against it by the whole Earth. Then toast, with crumbs.
         """,
+      callback: "I hope you get your morning. “%”. I'll be going over, at some point in it.",
+    }
+    :table => Wording {
+      subject: "dinner, table",
+      question: "Now, what's on your side of the table? Anything you like. It needn't exist.",
+      follow_up: "And to follow?",
+      own_answer: "Soup, with a side of the soup that's on my collar.",
+      callback: "I've thought about your side of the table. “%”.",
+    }
+    :toast => Wording {
+      subject: "the toast, drank to",
+      question: "There's just enough left for a toast. What shall we drink to?",
+      follow_up: "Anything else?",
+      own_answer: "Me? I'll drink to whoever picks up.",
+      callback: "I still drink to it, you know. “%”.",
     }
   }
 }

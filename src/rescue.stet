@@ -10,7 +10,7 @@ fn Visit.hear_story(edit self, line: Str, word_count: Size, then_asks: Question?
   @listen(story, word_count)
   if jokes.is_funny(line) { @laugh() }
   if then_asks is some(question) { @answer(question) }
-  if @cabin.drop_count() == 0 { return }
+  if @is_dining() { return }
 
   if @awaiting is some(prompt) and word_count <= short_answer and not @has_followed_up {
     @voice.say(prompt.wording().follow_up)
@@ -28,8 +28,10 @@ fn Visit.listen(edit self, story: Size, word_count: Size) {
 
   unused = @memory.unused_names(story)
   names = if unused.is_empty() { phrases.names(@memory.stories[story].text) } else { copy unused }
+  pouch_before = @cabin.pouch
   caught = @cabin.listen(word_count, min(max(unused.size, 1), most_catches))
   @voice.narrate(@listening_script(word_count, caught.size), number: caught.sum())
+  @taste(pouch_before)
   @react_to(story, word_count)
 
   for index, _ in caught {
@@ -39,6 +41,10 @@ fn Visit.listen(edit self, story: Size, word_count: Size) {
 }
 
 fn Visit.react_to(edit self, story: Size, word_count: Size) {
+  if @memory.stories[story].occasion is :answer(:toast) {
+    return @voice.say("“%”. Yes. I'll drink to that. Saúde.", @memory.passage(story))
+  }
+
   gist = Gist.of_line(@memory.stories[story].text)
   if themes.theme_of(gist, theme => not @voice.has_used_up(theme.reactions)) is some(theme) {
     @voice.say(theme.reactions)
@@ -162,11 +168,16 @@ fn Visit.invite(edit self) {
 }
 
 fn Visit.ask_next(edit self) {
-  if @asked.size == Prompt.all.size { @asked.clear() }
+  all = Prompt.all.filter(prompt => not prompt.is_for_dinner())
+  if all.all(prompt => @asked.has(prompt)) { @asked.clear() }
 
   // She prefers a question that she has no answer to.
-  unasked = Prompt.all.filter(prompt => not @asked.has(prompt))
+  unasked = all.filter(prompt => not @asked.has(prompt))
   prompt = unasked.first_where(each => not @memory.has_answer_to(each)) else unasked[0]
+  @ask(prompt)
+}
+
+fn Visit.ask(edit self, prompt: Prompt) {
   @voice.say(prompt.wording().question)
   @asked.push(prompt)
   @awaiting = prompt

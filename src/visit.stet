@@ -1,7 +1,7 @@
 // One call on the radio: it takes each typed line, moves the soup and returns Ines's reply.
-part rescue, answers, laughter, forgetting
+part rescue, answers, laughter, forgetting, dinner
 
-import ./cabin { Cabin, Place }
+import ./cabin { Cabin, Ml, Place }
 import ./jokes { Joke }
 import ./memory { Memory, Occasion, Quote }
 import ./mood { Feeling, Mood }
@@ -23,6 +23,7 @@ const patience = 3
 pub type Visit {
   pub readonly cabin: Cabin,
   pub readonly memory: Memory,
+  pub readonly stage: Stage = :rescue,
   pub readonly mood: Mood = Mood.new(),
   pub readonly is_over: Bool = false,
   voice: Voice,
@@ -64,14 +65,24 @@ pub fn Visit.hear(edit self, line: Str) -> List<Line> {
     @respond(line, meaning)
   }
 
-  can_ask = @cabin.drop_count() > 0 and @joke_stage is none and not @is_over
-  if can_ask and @turns_since_asking >= patience { @invite() }
+  if @joke_stage is none and not @is_over { @move_things_along(meaning) }
 
   @bear_in_mind(line, was_kept: @memory.stories.size > story_count)
   @was_lost =
     meaning is :static | :foreign | :question(:unknown) and @memory.stories.size == story_count
   @voice.finish_reply()
 }
+
+// Dinner waits through silence, static and anything serious.
+fn Visit.move_things_along(edit self, meaning: Meaning) {
+  if @cabin.drop_count() > 0 {
+    if @turns_since_asking >= patience { @invite() }
+  } else if meaning is :story(_, _) | :question(_) | :remark(_) | :joke(_) | :introduction(_) {
+    @serve_next_course()
+  }
+}
+
+fn Visit.is_dining(self) -> Bool { @cabin.drop_count() == 0 and @stage is not :after_dinner }
 
 fn Visit.respond(edit self, line: Str, meaning: Meaning) {
   match meaning {
@@ -99,11 +110,23 @@ pub fn Visit.close(edit self) -> List<Line> {
 fn Visit.say_goodbye(edit self) {
   @is_over = true
   if @memory.your_name() is some(name) { @voice.say("Goodnight, %.", name) }
-  @voice.say("""
-    - Go on, then. The soup's not going anywhere. Well, it is, but slowly. Thank you for the
-      company.
-    - Off you go. I'll be here, breathing as little as possible. Call again?
-    """)
+  @voice.say(
+    if @cabin.drop_count() > 0 {
+      """
+        - Go on, then. The soup's not going anywhere. Well, it is, but slowly. Thanks for the
+          company.
+        - Off you go. I'll be here, breathing as little as possible. Call again?
+        """
+    } else if @is_dining() {
+      "I'll keep the rest warm, then. Come back and we'll finish it together."
+    } else {
+      """
+        - If you see a star going along too steadily, that's me, doing the washing up. Wave a tea
+          towel.
+        - Sleep well, down there, with your lovely heavy blankets. Ines out.
+        """
+    }
+  )
 }
 
 fn Visit.chat(edit self, remark: Remark) {
@@ -114,6 +137,10 @@ fn Visit.chat(edit self, remark: Remark) {
 
     @cabin.lunge()
     @voice.narrate("She lunges. The nearest drop wipes itself on her sleeve, and they all scatter.")
+  }
+
+  if remark.effect is :change_subject and @is_dining() {
+    return @voice.say("That's quite all right.")
   }
 
   @voice.say(remark.replies)

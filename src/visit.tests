@@ -205,3 +205,42 @@ test "she doesn't claim to forget what she can't find, even in the middle of a j
   expect visit.told("forget my tuba").contains("I can't find that")
   expect visit.kept() == ["we had a lurcher"]
 }
+
+const stories: List<Text> = [
+  "My grandmother made plum dumplings in a blue enamel pot",
+  "There is a crooked lamp post and a man walking a greyhound past it",
+  "Creosote takes me back to the allotment shed on hot afternoons",
+  "I once tipped a whole tin of treacle into the piano",
+  "I hid in the airing cupboard with a torch and some comics",
+  "I kept the ticket stub from a terrible puppet show in Ghent",
+]
+
+fn at_dinner() -> Visit {
+  var visit = opened()
+  expect visit.told("ask me something else").contains("Who cooked for you")
+  for story in stories {
+    if visit.stage is :rescue { _ = visit.told(story) }
+  }
+
+  visit
+}
+
+test "dinner brings your words back, and ends with the recipe" {
+  var visit = at_dinner()
+  expect visit.stage == :first_course and visit.cabin.pouch == 240 and visit.names().size == 6
+  expect visit.told("cheese on toast").contains("I asked you for a smell, and you said “Creosote")
+  expect visit.cabin.eaten == 120
+
+  ending = visit.told("to small mercies")
+  expect ending.contains("“to small mercies”") and ending.contains("orange peel")
+  expect visit.names().all(name => ending.contains("“{name}”"))
+  expect visit.stage == :after_dinner and visit.cabin.eaten == 240
+}
+
+test "dinner waits while she forgets, and goes on with nothing to quote" {
+  var visit = at_dinner()
+  _ = visit.told("forget everything")
+  expect visit.stage == :first_course
+  for _ in 0..2 { expect not visit.told("ok").contains("“") }
+  expect visit.stage == :after_dinner
+}
