@@ -37,6 +37,10 @@ fn Visit.answer(edit self, question: Question) {
 }
 
 fn Visit.talk_about(edit self, topic: Topic) {
+  if @cabin.earlier_pouches > 0 and topic.about_her_own is some(script) {
+    return @voice.say(script)
+  }
+
   if @voice.has_used_up(topic.answers) { @voice.say("Stop me if I've told you this.") }
   @voice.say(topic.answers)
   if topic.feeling is some(feeling) { @mood.stir(feeling) }

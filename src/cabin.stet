@@ -1,4 +1,5 @@
 // Where the soup is, and the few ways that it can move. Nothing here knows about words.
+import json { Json }
 
 pub const pouch_size = 240   // in millilitres
 pub const cabin_length = 36  // in cells. Ines is at cell 0, and the hatch is past the last one.
@@ -24,6 +25,8 @@ pub type Cabin {
   claim @air.size == cabin_length
   // No soup ever vanishes, and none comes from nowhere.
   claim @pouch + @air.sum() + @hair + @sleeve + @hatch + @eaten == pouch_size
+
+pub Cabin is Json
 
 // A full pouch that has just burst. Each pouch scatters a little differently.
 pub fn Cabin.burst(earlier_pouches: u32) -> Cabin {

@@ -1,8 +1,6 @@
 // Dinner, in three courses, each of which brings up something that you said.
 part of visit
 
-pub type Stage = rescue | first_course | second_course | after_dinner
-
 fn Visit.serve_next_course(edit self) {
   claim @cabin.pouch <= old @cabin.pouch
 

@@ -1,8 +1,10 @@
 // The radio: reads a line, hands it to the visit, and prints the reply.
 import cli
 import io
+import settings
 import terminal
 import unix { Terminal }
+import ./logbook
 import ./screen { Style }
 import ./visit { Visit }
 import ./voice { Line }
@@ -42,9 +44,13 @@ fn show(visit: Visit, reply: [Line]) {
 }
 
 fn talk() {
-  var visit = Visit.new(), input = io.stdin()
+  home = logbook.folder()
+  _lock = logbook.reserve(home)
+  var visit = Visit.new(logbook.load(home)), input = io.stdin()
   var reply = visit.open()
   loop {
+    // Saving comes first, so she never says that a thing is forgotten while it's still on disk.
+    logbook.save(home, visit.logbook())
     show(visit, reply)
     if visit.is_over { return }
     reply = if input.read_line() is some(line) {
@@ -57,6 +63,17 @@ fn talk() {
 
 fn main() -> u8 {
   _ = cli.read<Options>("soup") catch e { return cli.report(e) }
-  talk() catch e { return io.report(1, "soup: {e}") }
+  talk() catch e {
+    return match e {
+      logbook.Problem(:in_use) => io.report(1, "soup: Ines is already on another call")
+      logbook.Problem(:damaged) => io.report(
+        1,
+        "soup: soup/logbook.json in your state folder can't be read. Move it away to start afresh",
+      )
+      io.Error(reason) => io.report(1, "soup: {reason}")
+      settings.Invalid(reason) => io.report(2, "soup: {reason}")
+    }
+  }
+
   0
 }

@@ -1,7 +1,14 @@
 // These tests run the real main on a simulated machine.
-import server/scenarios { becomes_true, run_command, start_command }
+import server/scenarios {
+  becomes_true, count_files_containing, power_loss, read_file, run_command, set_disk_fault,
+  start_command, write_file,
+}
 
-fn with_radio(scene: fn()) { scenarios.run(main, autostart: false, scene) }
+const logbook_path = "state/soup/logbook.json"
+
+fn with_radio(scene: fn()) {
+  scenarios.run(main, autostart: false, settings: ["XDG_STATE_HOME=state"], scene)
+}
 
 // Makes one call, and returns all that it printed.
 fn call(input: [u8]) -> Text {
@@ -34,5 +41,72 @@ test "at a terminal, she answers each line as it's typed" with scenarios {
     expect becomes_true(1s, () => radio.terminal_output().contains("couldn't follow"))
     radio.type_text("bye\n")
     expect radio.wait_for_exit(1s) == 0
+  })
+}
+
+test "a later visit finds the soup where it was, and your words with it" with scenarios {
+  with_radio(() => {
+    _ = call("I'm Sam\nMy uncle made cheese toasties on a camping stove\n")
+    later = call("")
+    expect later.contains("Sam! You came back.") and later.contains("pouch 78/240 ml")
+    expect later.contains("“My uncle made cheese toasties on a camping stove”")
+  })
+}
+
+test "once she says that it's forgotten, it's off the disk, even if the power fails"
+    with scenarios {
+  with_radio(() => {
+    _ = call("My uncle made cheese toasties on a camping stove\n")
+    expect count_files_containing("stove") == 1
+
+    radio = start_command("", has_terminal: true)
+    radio.type_text("forget that\n")
+    expect becomes_true(1s, () => radio.terminal_output().contains("Out of the airlock"))
+    power_loss()
+    expect count_files_containing("stove") == 0 and not call("what do you remember?").contains("“")
+  })
+}
+
+test "if the disk fails, she doesn't say that she has forgotten" with scenarios {
+  with_radio(() => {
+    radio = start_command("", has_terminal: true)
+    radio.type_text("we had a lurcher\n")
+    expect becomes_true(1s, () => radio.terminal_output().contains("Who cooked"))
+    set_disk_fault(:error)
+    radio.type_text("forget that\n")
+    expect radio.wait_for_exit(1s) == 1 and not radio.terminal_output().contains("It's gone")
+    set_disk_fault(:ok)
+  })
+}
+
+test "a second call can't bring back what the first forgot" with scenarios {
+  with_radio(() => {
+    _ = call("we had a lurcher\n")
+    first = start_command("", has_terminal: true)
+    expect becomes_true(1s, () => first.terminal_output().contains("You came back"))
+    second = run_command("", "I like fog\n")
+    expect second.exit_code == 1 and second.stderr == "soup: Ines is already on another call\n"
+
+    first.type_text("forget everything\nbye\n")
+    expect first.wait_for_exit(1s) == 0 and count_files_containing("lurcher") == 0
+  })
+}
+
+test "a logbook with missing soup or an invented name is refused, and left alone" with scenarios {
+  with_radio(() => {
+    _ = call("My uncle made cheese toasties on a camping stove\n")
+    good = read_file(logbook_path) else panic("nothing was saved")
+    (part, damage) = each(
+      (`"pouch":78`, `"pouch":77`),
+      (`"drop_names":["`, `"drop_names":["my `),
+      ("rescue", "first_course"),
+      ("}", ""),
+    )
+    bad = good.replace(part, damage)
+    write_file(logbook_path, bad)
+
+    result = run_command("")
+    expect result.exit_code == 1 and result.stderr.contains("can't be read")
+    expect read_file(logbook_path) == bad
   })
 }

@@ -1,5 +1,6 @@
 // All that Ines keeps of what you typed. Only this module can make a Quote, and it cuts each one
 // from a line that she still has.
+import json { Json }
 import ./phrases
 import ./prompts { Prompt }
 import ./requests { Request }
@@ -18,6 +19,9 @@ pub type Story {
   claim every name in @drop_names { @text.contains(name) }
 
 pub type Memory { pub readonly stories: List<Story> = [] }
+
+pub Story is Json
+pub Memory is Json
 
 // `story` is the position of the line that it came from.
 pub type Quote { pub readonly text: Text, pub readonly story: Size }
@@ -102,6 +106,14 @@ pub fn Memory.name_drop(edit self, story: Size, span: Span) -> Quote {
   name = @quote(story, span)
   @stories[story].drop_names.push(copy name.text)
   name
+}
+
+// A new pouch starts with no names, and may reuse the old ones.
+pub fn Memory.clear_drop_names(edit self) {
+  claim @stories.size == (old @stories).size
+  claim every at, kept in @stories { kept.text == (old @stories)[at].text }
+
+  for edit story in @stories { story.drop_names.clear() }
 }
 
 // The positions of the lines that are worth bringing up again, oldest first.

@@ -4,7 +4,13 @@ import ./mood { Feeling }
 import ./voice { Script }
 import ./words { Gist }
 
-pub data Topic { cues: Literal, feeling: Feeling? = none, is_joke: Bool = false, answers: Script }
+pub data Topic {
+  cues: Literal,
+  feeling: Feeling? = none,
+  is_joke: Bool = false,
+  answers: Script,
+  about_her_own: Script? = none,
+}
 
 pub fn topic_of(question: Gist) -> Topic? {
   topics.first_where(topic => question.mentions(topic.cues))
@@ -37,6 +43,7 @@ const topics: List<Topic> = [
         day, warmed it up, and gave it one affectionate squeeze.
       - The seam went. It's rated for launch, vacuum and re-entry. It is not rated for hugging.
       """,
+    about_her_own: "The tape was fine. The tape is still there. It's the pouch that left.",
   },
   Topic {
     cues: """
@@ -101,6 +108,10 @@ const topics: List<Topic> = [
         tasting. They allowed him twelve pouches, and I ate eleven in the first three weeks.
       - It's what we had every Sunday, and whenever anyone was ill, or late, or had been left by
         somebody. I didn't know that other families used words.
+      """,
+    about_her_own: """
+      This one's mine, so lower your hopes. Carrot purée, beans that I washed the chilli off, and a
+      crumb of my father's orange peel. It's the right colour, and that's a start.
       """,
   },
   Topic {

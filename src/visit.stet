@@ -1,8 +1,9 @@
 // One call on the radio: it takes each typed line, moves the soup and returns Ines's reply.
-part rescue, answers, laughter, forgetting, dinner
+part rescue, answers, laughter, forgetting, dinner, greetings
 
 import ./cabin { Cabin, Ml, Place }
 import ./jokes { Joke }
+import ./logbook { Logbook, Stage }
 import ./memory { Memory, Occasion, Quote }
 import ./mood { Feeling, Mood }
 import ./phrases
@@ -23,9 +24,10 @@ const patience = 3
 pub type Visit {
   pub readonly cabin: Cabin,
   pub readonly memory: Memory,
-  pub readonly stage: Stage = :rescue,
+  pub readonly stage: Stage,
   pub readonly mood: Mood = Mood.new(),
   pub readonly is_over: Bool = false,
+  earlier_visits: u32,
   voice: Voice,
   asked: List<Prompt> = [],
   awaiting: Prompt? = none,
@@ -37,19 +39,19 @@ pub type Visit {
   was_lost: Bool = false,    // She couldn't follow the line before.
 }
 
-pub fn Visit.new() -> Visit {
-  Visit { cabin: Cabin.burst(0), memory: Memory.new(), voice: Voice.new(0) }
+pub fn Visit.new(take logbook: Logbook) -> Visit {
+  Logbook { visits, stage, cabin, memory } = take logbook
+  Visit { earlier_visits: visits, stage, cabin, memory, voice: Voice.new(visits) }
+}
+
+pub fn Visit.logbook(self) -> Logbook {
+  Logbook { visits: @earlier_visits + 1, stage: @stage, cabin: @cabin, memory: @memory }
 }
 
 pub fn Visit.open(edit self) -> List<Line> {
-  @mood.stir(:flustered)
-  @voice.narrate("Static. Then, very close to the microphone, a whisper.")
-  @voice.say("""
-    Hello? Oh, good, a person. This is Ines, flight engineer, four hundred kilometres over your
-    head. It's not an emergency. It's soup. My father made it, it's the very last pouch, and it has
-    just burst all over the cabin. Every time I breathe, it moves. Would you keep me company?
-    """)
+  if @earlier_visits == 0 { @greet_stranger() } else { @greet_again() }
   @voice.note("Type a line to talk to her. Say help for a hint, or bye to sign off.")
+  @bear_in_mind("", was_kept: false)
   @voice.finish_reply()
 }
 

@@ -7,7 +7,7 @@ fn text_of(reply: [Line]) -> Text {
 }
 
 fn opened() -> Visit {
-  var visit = Visit.new()
+  var visit = Visit.new(Logbook.new())
   _ = visit.open()
   visit
 }
@@ -243,4 +243,22 @@ test "dinner waits while she forgets, and goes on with nothing to quote" {
   expect visit.stage == :first_course
   for _ in 0..2 { expect not visit.told("ok").contains("“") }
   expect visit.stage == :after_dinner
+}
+
+test "after dinner, the next visit has a new pouch and the old stories" {
+  var first = at_dinner()
+  for line in ["cheese on toast", "to small mercies"] { _ = first.told(line) }
+
+  var second = Visit.new(first.logbook())
+  greeting = text_of(second.open())
+  expect greeting.contains("“{stories[0]}”") and greeting.contains("attempt number 1")
+  expect second.cabin.drop_count() == 6 and second.names() == []
+  expect second.told("where's the soup?").contains("240 ml from earlier evenings")
+  expect second.told("skip").contains("What can you hear at night")
+}
+
+test "a dinner that was cut short carries on" {
+  var second = Visit.new(at_dinner().logbook())
+  expect text_of(second.open()).contains("I kept dinner warm")
+  expect second.told("cheese on toast").contains("What shall we drink to?")
 }

@@ -1,0 +1,46 @@
+// What lasts from one visit to the next, in one file that only you can read.
+import io
+import json { Json }
+import settings
+import ./cabin { Cabin }
+import ./memory { Memory }
+
+pub type Stage = rescue | first_course | second_course | after_dinner
+
+pub data Logbook { visits: u32, stage: Stage, cabin: Cabin, memory: Memory }
+  where stage is :rescue or cabin.drop_count() == 0, "dinner can't start with soup in the air"
+
+pub Logbook is Json { is_saved = true }
+
+pub fn Logbook.new() -> Logbook {
+  Logbook { visits: 0, stage: :rescue, cabin: Cabin.burst(0), memory: Memory.new() }
+}
+
+pub type Problem = in_use | damaged
+
+pub fn folder() -> Path {
+  path = settings.path("XDG_STATE_HOME/soup")
+    else settings.path("LOCALAPPDATA/soup")
+    else settings.path("HOME/.local/state/soup")
+    else fail settings.invalid("HOME", "it isn't set")
+  io.make_private_folders(path)
+  path
+}
+
+// With two calls at once, one could write back what the other had been asked to forget.
+pub fn reserve(home: Path) -> io.Lock {
+  io.lock("{home}/", 0s) catch io.Error { reason: :busy, .. } { fail Problem.in_use }
+}
+
+pub fn load(home: Path) -> Logbook {
+  saved = io.read("{home}/logbook.json") catch io.Error { reason: :missing, .. } {
+    return Logbook.new()
+  }
+
+  json.decode_saved<Logbook>(saved) catch _ { fail Problem.damaged }
+}
+
+// Replaces the whole file, so nothing forgotten lingers in it.
+pub fn save(home: Path, logbook: Logbook) {
+  io.save_private("{home}/logbook.json", json.encode(logbook))
+}
