@@ -5,11 +5,15 @@ const most_recalled = 4    // at once
 const words_per_cell = 12  // A longer answer blows them further.
 
 fn Visit.answer(edit self, question: Question) {
+  @voice.pause()
   match question {
     :about(topic) => @talk_about(topic)
     :whereabouts => {
       // She draws breath before she counts, so that her figures match the strip.
-      @blow_away(1)
+      if @cabin.blow(1) {
+        @voice.narrate("She takes a big breath to count with, and the drops back away.")
+      }
+
       return @account_for_soup()
     }
     :same_to_her => if @asked.last() is some(prompt) {

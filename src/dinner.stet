@@ -49,6 +49,7 @@ fn Visit.finish_dinner(edit self) {
 
   @voice.narrate("She opens the logbook, and writes under Recovered, With Help.")
   if not @memory.drop_names().is_empty() { @read_out_names() }
+  @voice.pause()
   @voice.say("Thank you. I haven't had anyone to dinner in such a long time.")
   @voice.note("The soup is home. Stay and talk, or say bye.")
 }
@@ -90,6 +91,7 @@ fn Visit.bring_up(edit self, course: Size) {
 
   position = if tales.size >= 3 { course * (tales.size - 1) / 2 } else { course }
   story = tales.get(position) else return
+  @voice.pause()
   @voice.say(@callback_script(story), @memory.passage(story))
 }
 

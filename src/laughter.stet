@@ -47,6 +47,7 @@ fn Visit.hear_punchline(edit self, line: Str) {
 }
 
 fn Visit.laugh(edit self) {
+  @voice.pause()
   @voice.say(
     if @mood.feeling is :giggly {
       """

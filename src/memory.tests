@@ -7,7 +7,7 @@ test "she quotes a line as it was typed" {
 
 test "a name that a drop has isn't offered again" {
   var memory = Memory.new()
-  first = memory.keep("rain, rain and thunder", :aside)
+  first = memory.keep("rain and rain and thunder", :aside)
   expect memory.unused_names(first).size == 2
   expect memory.name_drop(first, memory.unused_names(first)[0]).text == "thunder"
 

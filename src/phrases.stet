@@ -94,12 +94,29 @@ fn phrases(words: [Word]) -> List<Phrase> {
     if not can_name(words, start) { continue }
 
     while at < words.size and words[at].is_joined and can_name(words, at) { at += 1 }
-    if words[start..at].any(word => not describing_words.has(word.key)) {
+    if names_a_thing(words, start, at) {
       found.push(phrase(words, max(start, at - longest_name), at))
     }
   }
 
+  // An answer usually leads with its point, and wanders off after the first comma.
+  if found.first() is some(lead) {
+    clause_end = lead.end
+      + (words[lead.end..].find_where(word => not word.is_joined) else words.size - lead.end)
+    for edit each in found {
+      if each.end <= clause_end { each.score += 2 }
+    }
+  }
+
   found.sorted_by(each => -each.score)
+}
+
+fn names_a_thing(words: [Word], start: Size, end: Size) -> Bool {
+  is_lone_verb = end == start + 1
+    and words[start].key.ends_with("ing")
+    and words[start].is_joined
+    and words[start - 1].is_in("am, is, are, was, were, be, been, im, kept")
+  not is_lone_verb and words[start..end].any(word => not describing_words.has(word.key))
 }
 
 fn phrase(words: [Word], first: Size, end: Size) -> Phrase {

@@ -34,3 +34,8 @@ test "every line with a word has a name, and no quote holds a control character"
 }
 
 expect names_in("We had eels. Do you like pickled walnuts?") == "eels"
+
+expect names_in("tinned sardines, while the football results were on")
+  .starts_with("tinned sardines")
+
+expect names_in("a box that I've been dragging") == "box"

@@ -67,7 +67,8 @@ const remarks: List<Remark> = [
     cues: """
       skip, pass, next, next question, another question, something else, ask me, rather not,
       id rather not, rather not say, dont know, dunno, idk, no idea, not sure, cant remember,
-      dont remember, forget, forgot, nothing, never mind, nevermind
+      cant think, cant think of anything, dont remember, forget, forgot, nothing, never mind,
+      nevermind
       """,
     openers: "i dont want to talk, id rather not, i would rather not",
     effect: :change_subject,

@@ -7,12 +7,15 @@ const short_answer = 5  // She asks for more after this many words or fewer.
 fn Visit.hear_story(edit self, line: Str, word_count: Size, then_asks: Question?) {
   occasion: Occasion = if @awaiting is some(prompt) { :answer(prompt) } else { :aside }
   story = @memory.keep(line, occasion)
+  if Gist.of_line(line).mentions(Prompt.cook.wording().subject) { @asked.push_unique(:cook) }
+
   @listen(story, word_count)
   if jokes.is_funny(line) { @laugh() }
   if then_asks is some(question) { @answer(question) }
   if @is_dining() { return }
 
   if @awaiting is some(prompt) and word_count <= short_answer and not @has_followed_up {
+    @voice.pause()
     @voice.say(prompt.wording().follow_up)
     @has_followed_up = true
     @turns_since_asking = 0
@@ -24,7 +27,7 @@ fn Visit.hear_story(edit self, line: Str, word_count: Size, then_asks: Question?
 // She catches no more drops than the story has names for. If it has no new one, she reuses its
 // best.
 fn Visit.listen(edit self, story: Size, word_count: Size) {
-  if @cabin.drop_count() == 0 { return @react_to(story, word_count) }
+  if @cabin.drop_count() == 0 { return @react_to(story, word_count, will_name: false) }
 
   unused = @memory.unused_names(story)
   names = if unused.is_empty() { phrases.names(@memory.stories[story].text) } else { copy unused }
@@ -32,7 +35,8 @@ fn Visit.listen(edit self, story: Size, word_count: Size) {
   caught = @cabin.listen(word_count, min(max(unused.size, 1), most_catches))
   @voice.narrate(@listening_script(word_count, caught.size), number: caught.sum())
   @taste(pouch_before)
-  @react_to(story, word_count)
+  @react_to(story, word_count, will_name: not caught.is_empty())
+  @voice.pause()
 
   for index, _ in caught {
     name = @memory.name_drop(story, names[index])
@@ -40,7 +44,8 @@ fn Visit.listen(edit self, story: Size, word_count: Size) {
   }
 }
 
-fn Visit.react_to(edit self, story: Size, word_count: Size) {
+// If she's about to name a drop, she doesn't also quote the story here.
+fn Visit.react_to(edit self, story: Size, word_count: Size, will_name: Bool) {
   if @memory.stories[story].occasion is :answer(:toast) {
     return @voice.say("“%”. Yes. I'll drink to that. Saúde.", @memory.passage(story))
   }
@@ -49,6 +54,12 @@ fn Visit.react_to(edit self, story: Size, word_count: Size) {
   if themes.theme_of(gist, theme => not @voice.has_used_up(theme.reactions)) is some(theme) {
     @voice.say(theme.reactions)
     if theme.feeling is some(feeling) { @mood.stir(feeling) }
+  } else if will_name {
+    @voice.say("""
+      - I may not have followed all of that, but I forgot to fidget.
+      - That's new to me. I could listen to you all orbit.
+      - I'm trying to picture it. I've probably got the colours wrong.
+      """)
   } else if word_count <= short_answer {
     @voice.say(short_reactions, @memory.phrase(story))
   } else {
@@ -66,7 +77,6 @@ const plain_reactions: Literal = """
   - “%”. I don't know much about that, but I liked hearing you say it.
   - I may not have followed all of it, but I'm keeping “%”.
   - “%”. Nobody has said anything like that to me in five months.
-  - “%”. I'm trying to picture it. I've probably got the colours wrong.
   """
 
 fn Visit.is_painful(self, story: Size) -> Bool {
@@ -158,13 +168,19 @@ const same_name: Literal = """
 
 // She asks to be told something, or reminds you that she has.
 fn Visit.invite(edit self) {
+  @voice.pause()
   @voice.say("""
     - Now, here's my trouble. I can only catch them when I'm holding still, and I only hold still
       when I'm listening. So you talk, and take your time over it.
     - I have to stop talking, or I'll never eat. Your turn, and make it a long one.
     - Right. Mouth shut, Ines. Tell me something.
     """)
-  @ask_next()
+  if @awaiting is some(prompt) and not @has_repeated {
+    @ask(prompt)
+    @has_repeated = true
+  } else {
+    @ask_next()
+  }
 }
 
 fn Visit.ask_next(edit self) {
@@ -178,9 +194,11 @@ fn Visit.ask_next(edit self) {
 }
 
 fn Visit.ask(edit self, prompt: Prompt) {
+  @voice.pause()
   @voice.say(prompt.wording().question)
-  @asked.push(prompt)
+  @asked.push_unique(prompt)
   @awaiting = prompt
   @has_followed_up = false
+  @has_repeated = false
   @turns_since_asking = 0
 }

@@ -51,6 +51,17 @@ const themes: List<Theme> = [
   },
   Theme {
     cues: """
+      spilled, spilt, dropped, broke, smashed, flooded, exploded, burnt, burned, on fire,
+      knocked over, tipped
+      """,
+    feeling: :giggly,
+    reactions: """
+      - Oh no. Oh, that makes me feel so much better. At least yours stayed on the floor.
+      - We should form a society. The minutes would be illegible.
+      """,
+  },
+  Theme {
+    cues: """
       grand*, gran, grans, granny, grannys, nan, nans, nana, nanas, nonna, oma, abuela, avo, babcia
       """,
     feeling: :homesick,
@@ -73,16 +84,6 @@ const themes: List<Theme> = [
     reactions: """
       - I like hearing about other people's mothers. I only had mine for nine years, so I borrow.
       - Mine hummed when she counted. I'd forgotten that until just now.
-      """,
-  },
-  Theme {
-    cues: """
-      spilled, spilt, dropped, broke, smashed, flooded, exploded, burnt, burned, on fire, paint
-      """,
-    feeling: :giggly,
-    reactions: """
-      - Oh no. Oh, that makes me feel so much better. At least yours stayed on the floor.
-      - We should form a society. The minutes would be illegible.
       """,
   },
   Theme {

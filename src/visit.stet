@@ -32,6 +32,7 @@ pub type Visit {
   asked: List<Prompt> = [],
   awaiting: Prompt? = none,
   has_followed_up: Bool = false,
+  has_repeated: Bool = false,
   turns_since_asking: Int = 0,
   last_topic: Topic? = none,
   joke_stage: JokeStage? = none,
@@ -75,13 +76,22 @@ pub fn Visit.hear(edit self, line: Str) -> List<Line> {
   @voice.finish_reply()
 }
 
-// Dinner waits through silence, static and anything serious.
+// A course ends when you answer her, or after enough other talk. It waits through anything serious.
 fn Visit.move_things_along(edit self, meaning: Meaning) {
+  is_overdue = @turns_since_asking >= patience
   if @cabin.drop_count() > 0 {
-    if @turns_since_asking >= patience { @invite() }
-  } else if meaning is :story(_, _) | :question(_) | :remark(_) | :joke(_) | :introduction(_) {
-    @serve_next_course()
+    if is_overdue { @invite() }
+    return
   }
+
+  is_course_over = match meaning {
+    :story(_, _) | :question(:same_to_her) => true
+    :remark(remark) => remark.effect is :change_subject or is_overdue
+    :question(_) | :joke(_) | :introduction(_) => is_overdue
+    :silence | :help | :goodbye | :static | :foreign | :forget(_) | :distress => false
+  }
+
+  if is_course_over { @serve_next_course() }
 }
 
 fn Visit.is_dining(self) -> Bool { @cabin.drop_count() == 0 and @stage is not :after_dinner }

@@ -91,7 +91,7 @@ test "she's gentle with grief, whatever else is in the story" {
 test "she admits it when a story is beyond her" {
   var visit = opened()
   expect visit.told("I collect discontinued modular synthesizers from Osaka")
-    .contains("I don't know much")
+    .contains("I may not have followed all of that")
 }
 
 test "telling her to catch one only makes her lunge" {
@@ -241,7 +241,7 @@ test "dinner waits while she forgets, and goes on with nothing to quote" {
   var visit = at_dinner()
   _ = visit.told("forget everything")
   expect visit.stage == :first_course
-  for _ in 0..2 { expect not visit.told("ok").contains("“") }
+  for _ in 0..2 { expect not visit.told("skip").contains("“") }
   expect visit.stage == :after_dinner
 }
 
@@ -261,4 +261,23 @@ test "a dinner that was cut short carries on" {
   var second = Visit.new(at_dinner().logbook())
   expect text_of(second.open()).contains("I kept dinner warm")
   expect second.told("cheese on toast").contains("What shall we drink to?")
+}
+
+test "she repeats a question once before she tries another" {
+  var visit = opened()
+  for expected in ["Who cooked", "Who cooked", "nearest window"] {
+    for _ in 0..2 { _ = visit.told("how are you?") }
+    expect visit.told("how are you?").contains(expected)
+  }
+}
+
+test "she doesn't ask who cooked if you've just said" {
+  var visit = opened()
+  expect visit.told("My dad always cooked on Sundays").contains("nearest window")
+}
+
+test "a question at dinner doesn't cost you the toast" {
+  var visit = at_dinner()
+  for line in ["cheese on toast", "what's your father like?"] { _ = visit.told(line) }
+  expect visit.told("to Abel").contains("I'll drink to that")
 }

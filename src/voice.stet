@@ -11,6 +11,7 @@ pub type Line = speech(Text) | action(Text) | note(Text)
 pub type Voice {
   lines: List<Line> = [],
   pub readonly quotes: List<Quote> = [],  // in this reply
+  has_paused: Bool = false,
   uses: Map<Text, Int> = Map(),
   // Where she starts in each script, so that one visit doesn't sound like the last.
   first_choice: u32,
@@ -20,9 +21,13 @@ pub fn Voice.new(first_choice: u32) -> Voice { Voice { first_choice } }
 
 pub fn Voice.say(edit self, script: Script, quote: Quote? = none, number: Int? = none) {
   text = @fill(script, quote, number)
-  if edit @lines.last() is some(:speech(so_far)) { return so_far.add(" {text}") }
+  is_running_on = not replace(edit @has_paused, false)
+  if is_running_on and edit @lines.last() is some(:speech(so_far)) { return so_far.add(" {text}") }
   @lines.push(:speech(text))
 }
+
+// What she says next starts a new line.
+pub fn Voice.pause(edit self) { @has_paused = true }
 
 // Says what can be seen or heard in the cabin.
 pub fn Voice.narrate(edit self, script: Script, quote: Quote? = none, number: Int? = none) {
