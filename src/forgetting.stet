@@ -3,7 +3,8 @@ part of visit
 
 fn Visit.forget(edit self, request: Request) {
   claim @cabin == old @cabin
-  claim if request.everything { @memory.stories.is_empty() }
+  claim @memory.is_rid_of(request)
+  claim every story in @memory.stories { (old @memory).stories.has(story) }
 
   // After a line that she couldn't follow, "forget it" most likely means that line.
   if @was_lost and request == Request { the_last_thing: true } {
@@ -29,6 +30,7 @@ fn Visit.forget(edit self, request: Request) {
 // Adds the words that "that" and "my name" stand for, so they go from every line that has them.
 fn Visit.spelled_out(self, request: Request) -> Request {
   claim result.everything == request.everything
+  claim every term in request.terms { result.terms.has(term) }
 
   var terms = copy request.terms
   if request.the_last_thing {

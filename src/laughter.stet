@@ -4,6 +4,8 @@ part of visit
 type JokeStage = setup | whos_there | punchline
 
 fn Visit.hear_joke(edit self, line: Str, joke: Joke) {
+  claim @memory.adds_only(line, to: old @memory)
+
   match joke {
     :chuckle => @laugh()
     :offer => @play_along("I absolutely mustn't laugh. Go on.", :setup)
@@ -31,6 +33,8 @@ fn continues_joke(line: Str, meaning: Meaning, stage: JokeStage) -> Bool {
 }
 
 fn Visit.continue_joke(edit self, line: Str, stage: JokeStage) {
+  claim @memory.adds_only(line, to: old @memory)
+
   match stage {
     :setup if line.trim().ends_with("?") => @hear_joke(line, :riddle)
     :whos_there => {

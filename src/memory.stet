@@ -33,10 +33,22 @@ pub spec fn Memory.has_heard(self, words: Str) -> Bool {
   any story in @stories { story.text.contains(words) }
 }
 
+pub spec fn Memory.adds_only(self, line: Str, to: Memory) -> Bool {
+  every story in @stories {
+    story.text == line or any earlier in to.stories { earlier.text == story.text }
+  }
+}
+
+pub spec fn Memory.has_same_lines(self, other: Memory) -> Bool {
+  @stories.size == other.stories.size
+    and every at, story in @stories { story.text == other.stories[at].text }
+}
+
 // Returns the line's position.
 pub fn Memory.keep(edit self, line: Str, occasion: Occasion) -> Size {
   claim @stories.size == result + 1 and @stories[..result] == old @stories
   claim @stories[result].text == line
+  claim @adds_only(line, to: old self)
 
   @stories.push(Story { text: line, occasion })
   @stories.size - 1
@@ -100,8 +112,7 @@ pub fn Memory.unused_names(self, story: Size) -> List<Span> {
 
 pub fn Memory.name_drop(edit self, story: Size, span: Span) -> Quote {
   claim @has_heard(result.text)
-  claim @stories.size == (old @stories).size
-  claim every at, kept in @stories { kept.text == (old @stories)[at].text }
+  claim @has_same_lines(old self)
 
   name = @quote(story, span)
   @stories[story].drop_names.push(copy name.text)
@@ -110,8 +121,7 @@ pub fn Memory.name_drop(edit self, story: Size, span: Span) -> Quote {
 
 // A new pouch starts with no names, and may reuse the old ones.
 pub fn Memory.clear_drop_names(edit self) {
-  claim @stories.size == (old @stories).size
-  claim every at, kept in @stories { kept.text == (old @stories)[at].text }
+  claim @has_same_lines(old self)
 
   for edit story in @stories { story.drop_names.clear() }
 }
@@ -138,11 +148,17 @@ fn Story.is_covered_by(self, request: Request) -> Bool {
     or search.mentions_any(@text, request.terms)
 }
 
+pub spec fn Memory.is_rid_of(self, request: Request) -> Bool {
+  every story in @stories {
+    not request.everything
+      and every term in request.terms { not search.Term.of_line(story.text).has(term) }
+  }
+}
+
 pub fn Memory.forget(edit self, request: Request) {
   // Each line that the request covers goes, and every other line stays as it was.
   claim @stories == (old @stories).filter(story => not story.is_covered_by(request))
-  claim every story in @stories { not search.mentions_any(story.text, request.terms) }
-  claim if request.everything { @stories.is_empty() }
+  claim @is_rid_of(request)
 
   @stories.retain(story => not story.is_covered_by(request))
 }

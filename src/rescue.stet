@@ -5,6 +5,8 @@ const most_catches = 3  // in one turn
 const short_answer = 5  // She asks for more after this many words or fewer.
 
 fn Visit.hear_story(edit self, line: Str, word_count: Size, then_asks: Question?) {
+  claim @memory.adds_only(line, to: old @memory)
+
   occasion: Occasion = if @awaiting is some(prompt) { :answer(prompt) } else { :aside }
   story = @memory.keep(line, occasion)
   if Gist.of_line(line).mentions(Prompt.cook.wording().subject) { @asked.push_unique(:cook) }
@@ -27,6 +29,8 @@ fn Visit.hear_story(edit self, line: Str, word_count: Size, then_asks: Question?
 // She catches no more drops than the story has names for. If it has no new one, she reuses its
 // best.
 fn Visit.listen(edit self, story: Size, word_count: Size) {
+  claim @memory.has_same_lines(old @memory)
+
   if @cabin.drop_count() == 0 { return @react_to(story, word_count, will_name: false) }
 
   unused = @memory.unused_names(story)

@@ -32,13 +32,14 @@ pub fn Term.of(said: [Word]) -> Term {
 
 pub fn Term.of_line(line: Str) -> Term { Term.of(words_in(line)) }
 
-pub fn mentions_any(line: Str, terms: [Term]) -> Bool {
-  stems = Term.of_line(line).stems
-
+pub fn Term.has(self, part: Term) -> Bool {
   // Some scripts put no spaces between their words.
-  terms.any(
-    term => stems.contains(if term.stems.is_ascii() { term.stems[..] } else { term.stems.trim() })
-  )
+  @stems.contains(if part.stems.is_ascii() { part.stems[..] } else { part.stems.trim() })
+}
+
+pub fn mentions_any(line: Str, terms: [Term]) -> Bool {
+  whole = Term.of_line(line)
+  terms.any(term => whole.has(term))
 }
 
 // Not a real stem, but the same for "puppy" and "puppies", or "swim" and "swimming".

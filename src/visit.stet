@@ -57,6 +57,14 @@ pub fn Visit.open(edit self) -> List<Line> {
 }
 
 pub fn Visit.hear(edit self, line: Str) -> List<Line> {
+  // Only a story, which she listens to, can add to the pouch.
+  claim if meaning_of(line) is not :story(_, _) { @cabin.pouch <= old @cabin.pouch }
+
+  claim if meaning_of(line) is :forget(request) { @memory.is_rid_of(request) }
+
+  // Her memory gains nothing but the line that was typed, exactly.
+  claim @memory.adds_only(line, to: old @memory)
+
   @turns_since_asking += 1
   @mood.fade()
 
@@ -97,6 +105,10 @@ fn Visit.move_things_along(edit self, meaning: Meaning) {
 fn Visit.is_dining(self) -> Bool { @cabin.drop_count() == 0 and @stage is not :after_dinner }
 
 fn Visit.respond(edit self, line: Str, meaning: Meaning) {
+  claim @memory.adds_only(line, to: old @memory)
+  claim if meaning is not :story(_, _) { @cabin.pouch == old @cabin.pouch }
+  claim if meaning is :forget(request) { @memory.is_rid_of(request) }
+
   match meaning {
     :silence => @voice.say(silence_replies)
     :help => @explain()
@@ -161,6 +173,8 @@ fn Visit.chat(edit self, remark: Remark) {
 }
 
 fn Visit.meet(edit self, line: Str, then_asks: Question?) {
+  claim @memory.adds_only(line, to: old @memory)
+
   _ = @memory.keep(line, :introduction)
   @voice.say(
     "“%”. I'm very glad to meet you. I'd shake hands, but you wouldn't want me to.",

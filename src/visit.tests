@@ -1,3 +1,5 @@
+import json
+
 fn text_of(reply: [Line]) -> Text {
   reply
     .map(line => match line {
@@ -280,4 +282,109 @@ test "a question at dinner doesn't cost you the toast" {
   var visit = at_dinner()
   for line in ["cheese on toast", "what's your father like?"] { _ = visit.told(line) }
   expect visit.told("to Abel").contains("I'll drink to that")
+}
+
+// Whole conversations, made of these steps in any order, with the rules checked after each line.
+type Subject = Int where 0 <= it < 4
+
+type Step =
+  | tell(Subject, Subject)
+  | forget(Subject)
+  | forget_all
+  | chat(u8)
+  | type_in(Text)
+  | hang_up
+
+// Nothing in her own script has any of these words.
+const subjects: List<Text> = ["Zelda", "marzipan", "trombone", "Žižkov"]
+
+const small_talk: List<Text> = [
+  "",
+  "help",
+  "asdfgh",
+  "haha",
+  "knock knock",
+  "why do cows wear bells?",
+  "catch it",
+  "skip",
+  "yes",
+  "I'm Sam",
+  "what's my name?",
+  "what's your father like?",
+  "go on",
+  "and you?",
+  "tell me a joke",
+  "where's the soup?",
+  "what do you remember?",
+  "what are the drops called?",
+  "forget that",
+  "forget my name",
+  "my gran died",
+  "she was always there",
+  "100% #1 “sic” goat. What about you?",
+]
+
+fn line_for(step: Step) -> Text {
+  match step {
+    :tell(a, b) =>
+      "we all went to see {subjects[a]} and then sat for hours and hours with the {subjects[b]}"
+    :forget(subject) => "please forget about {subjects[subject]}"
+    :forget_all => "forget everything"
+    :chat(index) => small_talk[index % small_talk.size]
+    :type_in(text) => text
+    :hang_up => "bye"
+  }
+}
+
+fn quotes_in(reply: Str) -> List<Str> {
+  reply.split_text("“")[1..].map(rest => rest.cut_text("”").0)
+}
+
+fn saved(visit: Visit) -> Text { json.encode(visit.logbook()) }
+
+test "the rules hold through any conversation, over any number of visits" (steps: List<Step>) {
+  var visit = opened(), typed = List<Text>()
+  for step in steps {
+    line = line_for(step)
+    before = copy visit
+    var reply = visit.told(line)
+    typed.push(line)
+
+    // Each drop that left the air for the pouch has a name from this very line.
+    if visit.cabin.pouch > before.cabin.pouch {
+      new_names = visit.names()[before.names().size..]
+      expect new_names.size >= max(1, before.cabin.drop_count() - visit.cabin.drop_count())
+      expect new_names.all(name => line.contains(name) and reply.contains("“{name}”"))
+    }
+
+    if visit.is_over {
+      visit = Visit.new(json.decode_saved<Logbook>(saved(visit)))
+      reply.add(text_of(visit.open()))
+    }
+
+    // What she was asked to forget counts as never typed.
+    if step is :forget(subject) { typed.retain(each => not each.contains(subjects[subject])) }
+    if step is :forget_all { typed.clear() }
+    expect quotes_in(reply).all(quote => typed.any(each => each.contains(quote)))
+    for subject in subjects {
+      if not typed.any(each => each.contains(subject)) {
+        expect not reply.contains(subject) and not saved(visit).contains(subject)
+      }
+    }
+  }
+
+  // Whatever came before, she asks for a story, and plain answers get as far as dinner.
+  if visit.stage is :rescue {
+    replies = List.filled_by(3, _ => visit.told(""))
+    expect Prompt.all.any(prompt => {
+      question = prompt.wording().question.words().list().join(" ")
+      replies.any(reply => reply.contains(question))
+    })
+  }
+
+  for _ in 0..40 {
+    if visit.stage is not :after_dinner { _ = visit.told("we had rice") }
+  }
+
+  expect visit.stage == :after_dinner and visit.cabin.pouch == 0
 }
