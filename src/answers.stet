@@ -27,6 +27,19 @@ fn Visit.answer(edit self, question: Question) {
       @voice.say("That's the whole of it, I'm afraid. Ask me something else?")
     }
     :recollection(subjects) => @recollect(subjects)
+    :pardon => if @awaiting is some(prompt) {
+      @voice.say("Sorry, it's this radio. Any answer will do, or say skip.")
+      @voice.say(prompt.wording().question)
+    } else {
+      @voice.say(
+        "Sorry, I'm babbling. There's soup in the air, or there was, and I like your company."
+      )
+    }
+    :offer => {
+      @voice.say("Yes, please. All of it. Leave nothing out.")
+      @awaiting = none
+      @turns_since_asking = 0
+    }
     :drop_names => @call_the_roll()
     :your_name => if @memory.your_name() is some(name) {
       @voice.say("You told me “%”, and I believed you.", name)
@@ -60,7 +73,10 @@ fn Visit.recollect(edit self, subjects: [Term]) {
   }
 
   for index, story in tales.last_items(most_recalled) {
-    @voice.say(if index == 0 { "You said “%”." } else { "And “%”." }, @memory.passage(story))
+    @voice.say(
+      if index == 0 { "You said “%”." } else { "And “%”." },
+      @memory.passage(story, subjects),
+    )
   }
 
   if tales.size > most_recalled {

@@ -25,6 +25,7 @@ fn Visit.greet_again(edit self) {
     @voice.say("I was just thinking about something you said. “%”.", @memory.passage(story))
   }
 
+  @voice.pause()
   match @stage {
     :rescue =>
       @voice.say("I've left it all just where it was, which up here takes some doing. Shall we?")
@@ -54,5 +55,5 @@ fn Visit.burst_another(edit self) {
     number: @cabin.earlier_pouches,
   )
   @voice.narrate("There is a small, wet pop.")
-  @voice.say("Are you busy?")
+  @voice.say("Would you keep me company? Again?")
 }

@@ -71,10 +71,10 @@ pub fn Memory.phrase(self, story: Size) -> Quote? {
   @quote(story, try phrases.names(@stories[story].text).first())
 }
 
-pub fn Memory.passage(self, story: Size) -> Quote? {
+pub fn Memory.passage(self, story: Size, subjects: [search.Term] = []) -> Quote? {
   claim if result is some(quote) { @has_heard(quote.text) }
 
-  @quote(story, try phrases.passage(@stories[story].text))
+  @quote(story, try phrases.passage(@stories[story].text, subjects))
 }
 
 // What you last asked to be called.

@@ -1,6 +1,7 @@
 // Picks the parts of a line that are worth repeating. They're returned as spans of the line, so a
 // poor guess here can make a dull name, but never a misquote.
 import ./questions { start_of_asking }
+import ./search { Term }
 import ./words { Gist, Span, Word, sentences, words_in }
 
 const longest_name = 3  // in words
@@ -10,21 +11,21 @@ const determiners = "a, an, the, my, our, her, his, their, some, every, that, th
 const joiners = "and, but, because, while, when, so, which, until, then, though, well, oh"
 
 const small_words = word_set("""
-  a an the my our her his their its your some any every each that those these this such no not
-  i me we us you he him she it they them myself herself himself ourselves mine ours yours one ones
-  im ive id youre hes shes theyre thats theres whats dont didnt doesnt cant couldnt wont wouldnt
-  isnt wasnt werent havent who whom whose what which when where why how whatever whenever
-  and but or nor so if as than then because while until till though although unless since
-  of in on at to for from with without by about into onto over under up down out off through
-  across around behind beside between before after during against along near past inside outside
-  am is are was were be been being do does did done have has had having will would can could shall
-  should may might must used there here now again ever never always often sometimes once twice
-  very too quite rather just only even still also almost all both more most much many less few
-  lot lots bit kind sort other another same own else enough away back together yet already maybe
-  perhaps anyway instead something anything nothing everything someone anyone everyone somebody
-  nobody everybody thing things stuff way time times yes yeah yep nope ok okay oh ah um uh hmm well
-  really actually usually probably seriously mostly definitely honestly basically
-  please thanks sorry ines haha hahaha lol ha today right next last first ago two three whole
+  a an the my our her his their its your some any every each that those these this such no not i me
+  we us you he him she it they them myself herself himself ourselves mine ours yours one ones im ive
+  id youre hes shes theyre thats theres whats dont didnt doesnt cant couldnt wont wouldnt isnt wasnt
+  werent havent who whom whose what which when where why how whatever whenever and but or nor so if
+  as than then because while until till though although unless since of in on at to for from with
+  without by about into onto over under up down out off through across around behind beside between
+  before after during against along near past inside outside am is are was were be been being do
+  does did done have has had having will would can could shall should may might must used there here
+  now again ever never always often sometimes once twice very too quite rather just only even still
+  also almost all both more most much many less few lot lots bit kind sort other another same own
+  else enough away back together yet already maybe perhaps anyway instead something anything nothing
+  everything someone anyone everyone somebody nobody everybody thing things stuff way time times yes
+  yeah yep nope ok okay oh ah um uh hmm well really actually usually probably seriously mostly
+  definitely honestly basically huh pardon please thanks sorry ines haha hahaha lol ha today right
+  next last first ago two three whole
   """)
 
 const verbs = word_set("""
@@ -53,7 +54,8 @@ const describing_words = word_set("""
   """)
 
 // The word after one of these is most likely a verb.
-const subjects = word_set("i we he she they who would could will can didnt dont never always id")
+const before_verbs =
+  word_set("i we he she they who would could will can didnt dont never always id")
 
 fn word_set(list: Str) -> Set<Text> { Set.of(list.words().map(word => "{word}")) }
 
@@ -70,7 +72,7 @@ fn can_name(words: [Word], at: Size) -> Bool {
 
   before = words[at - 1]
   if word.is_capitalized or before.is_in(determiners) and before.key != "that" { return true }
-  if subjects.has(before.key) or before.is_contraction or is_adverb(word) { return false }
+  if before_verbs.has(before.key) or before.is_contraction or is_adverb(word) { return false }
 
   // "Mashed" belongs to the name in "made mashed potatoes", but not in "Dad mashed potatoes".
   is_past_tense = word.key.ends_with("ed") and not word.key.ends_with("eed") and word.key.size > 4
@@ -149,12 +151,17 @@ pub fn names(line: Str) -> List<Span> {
   found.map(each => span_of(words[each.first..each.end]))
 }
 
-// A longer quote: the clause that holds the best name.
-pub fn passage(line: Str) -> Span? {
+// A longer quote: the clause that holds one of the subjects, or else the best name.
+pub fn passage(line: Str, subjects: [Term] = []) -> Span? {
   words = quotable_words(line)
   if words.is_empty() { return none }
 
-  best = phrases(words).first() else Phrase { first: 0, end: 1, score: 0 }
+  all = phrases(words)
+  best = all.first_where(
+    each => subjects.any(subject => Term.of(words[each.first..each.end]).has(subject))
+  )
+    else all.first()
+    else Phrase { first: 0, end: 1, score: 0 }
   span_of(clause_around(words, best.first, best.end, longest_passage))
 }
 

@@ -39,3 +39,4 @@ expect names_in("tinned sardines, while the football results were on")
   .starts_with("tinned sardines")
 
 expect names_in("a box that I've been dragging") == "box"
+expect names_in("it was Mrs. Okafor") == "Mrs. Okafor"

@@ -10,6 +10,8 @@ pub type Question =
   | same_to_her                         // "And you?"
   | go_on                               // "Really?"
   | recollection(subjects: List<Term>)  // of anything, if there are no subjects
+  | pardon                              // "What do you mean?"
+  | offer                               // "Can I tell you something?"
   | drop_names
   | your_name
   | unknown
@@ -33,6 +35,11 @@ const recalling = """
   you remember, you recall, you still remember, did i say, did i tell, have i said, have i told,
   know about me, know about my
   """
+const pardons = """
+  what, huh, pardon, sorry, sorry what, what do you mean, what was the question, what did you say,
+  can you repeat that, like what
+  """
+const offers = "want to hear, like to hear, can i tell you, shall i tell you"
 const stock_takes = "status, inventory, look, look around"
 
 // Returns where a sentence stops telling and starts asking, which is its size if it never does.
@@ -80,6 +87,8 @@ fn opens_question(clause: [Word], ending: Ending) -> Bool {
 pub fn question_in(asked: [Word]) -> Question {
   gist = Gist.of(without_lead_in(asked))
   if gist.is_one_of(same_to_her) { return :same_to_her }
+  if gist.is_one_of(pardons) { return :pardon }
+  if gist.mentions(offers) { return :offer }
   if gist.mentions("my name, who am i, who i am") { return :your_name }
   if gist.mentions("drop*, them, they, their") and gist.mentions("name*, call*") {
     return :drop_names

@@ -20,12 +20,13 @@ const erasing = """
   """
 const keeping = """
   remember, remembering, keep, save, store, mention, mentioning, repeat, repeating, quote, quoting,
-  bring, bringing, saying
+  bring, bringing, saying, talking
   """
 const negations = "dont, never, not, wont, cant, cannot, didnt, couldnt, wouldnt, stop"
 const regrets = """
   take that back, i take it back, take back what, hadnt said, hadnt told, hadnt mentioned,
-  shouldnt have said, shouldnt have told, pretend i never, pretend i didnt, off the record
+  shouldnt have said, shouldnt have told, pretend i never, pretend i didnt, off the record,
+  want that forgotten
   """
 
 const softeners = """

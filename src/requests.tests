@@ -30,6 +30,7 @@ test "ways to name what goes" {
     "forget about biscuit",
     "I want you to forget what I told you about my Biscuit",
     "never mention Biscuit again",
+    "stop talking about Biscuit",
     "forget everything about Biscuit",
     "please stop bringing up Biscuit",
     "Can we forget the Biscuit story? I liked the pancakes.",

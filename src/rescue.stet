@@ -22,6 +22,10 @@ fn Visit.hear_story(edit self, line: Str, word_count: Size, then_asks: Question?
     @has_followed_up = true
     @turns_since_asking = 0
   } else {
+    if @is_painful(story) {
+      @voice.say("Here's a smaller question, for when you're ready.")
+    }
+
     @ask_next()
   }
 }

@@ -13,8 +13,9 @@ const same_people: List<Text> = [
   "aunt, auntie",
 ]
 
+// The brackets keep "mother" from being found inside "grandmother".
 const family_stems: Map<Text, Text> = Map.of_pairs(same_people.flat_map(group => {
-  group.split(',').map(name => (without_ending(name.trim()), "{group.cut(',').0}"))
+  group.split(',').map(name => (without_ending(name.trim()), "<{group.cut(',').0}>"))
 }))
 
 pub fn Term.of(said: [Word]) -> Term {
@@ -33,8 +34,9 @@ pub fn Term.of(said: [Word]) -> Term {
 pub fn Term.of_line(line: Str) -> Term { Term.of(words_in(line)) }
 
 pub fn Term.has(self, part: Term) -> Bool {
-  // Some scripts put no spaces between their words.
-  @stems.contains(if part.stems.is_ascii() { part.stems[..] } else { part.stems.trim() })
+  // A long word counts even inside another, as after a typo. Some scripts have no spaces at all.
+  bare = part.stems.trim()
+  @stems.contains(if bare.size >= 5 or not bare.is_ascii() { bare } else { part.stems[..] })
 }
 
 pub fn mentions_any(line: Str, terms: [Term]) -> Bool {

@@ -191,7 +191,7 @@ const topics: List<Topic> = [
       """,
   },
   Topic {
-    cues: "scared, afraid, danger*, fear*, safe, frighten*, worried, trouble",
+    cues: "scared, afraid, hot, hurt, burn*, danger*, fear*, safe, frighten*, worried, trouble",
     feeling: :flustered,
     answers: """
       - It's quite safe. I've turned the fan right down, and there's a towel over anything that

@@ -5,6 +5,7 @@ import ./phrases
 import ./questions { Question, question_in, start_of_asking }
 import ./remarks { Remark, remark_in }
 import ./requests { Request, request_in }
+import ./topics { Topic, topic_of }
 import ./words { Gist, Word, says_only, sentences, words_in }
 
 pub type Meaning =
@@ -44,7 +45,7 @@ const foreign_words = """
 pub fn meaning_of(line: Str) -> Meaning {
   all = words_in(line)
   if request_in(line) is some(request) { return :forget(request) }
-  if Gist.of(all).mentions(distress) { return :distress }
+  if is_distressed(line) { return :distress }
   if joke_in(line) is some(joke) { return :joke(joke) }
   if all.is_empty() { return meaning_without_words(line) }
   if Gist.of(all).is_one_of("help, instructions, how do i play") { return :help }
@@ -70,8 +71,20 @@ pub fn meaning_of(line: Str) -> Meaning {
     return :question(asking)
   }
 
+  if question is none and topic_raised(told) is some(topic) { return :question(:about(topic)) }
   if remark is some(small_talk) { :remark(small_talk) } else { :story(told.size, question) }
 }
+
+// "You must be lonely" is as good as a question, and isn't a story about you.
+fn topic_raised(said: [Word]) -> Topic? {
+  gist = Gist.of(said)
+  is_about_her = gist.starts_with(
+    "you must, you sound, you seem, i bet you, i bet your, i hope you, i hope your"
+  ) or gist.starts_with("your") and gist.mentions("sounds, seems, must")
+  if is_about_her { topic_of(gist) } else { none }
+}
+
+pub fn is_distressed(line: Str) -> Bool { Gist.of_line(line).mentions(distress) }
 
 fn meaning_without_words(line: Str) -> Meaning {
   if line.trim() == "?" { return :help }

@@ -60,3 +60,9 @@ expect meaning_of("That sounds lovely. Where's the soup?") == :question(:whereab
 expect meaning_of(each("Hi, I'm Sam", "my name is mary ann")) == :introduction(none)
 expect meaning_of("Call me Jo. Where's the soup?") == :introduction(:whereabouts)
 expect meaning_of("some days I want to die") == :distress
+
+expect meaning_of(each("You must be lonely up there", "your dad sounds lovely"))
+  is :question(:about(_))
+
+expect meaning_of("Do you want to hear about my dog?") == :question(:offer)
+expect meaning_of(each("What do you mean?", "what?")) == :question(:pardon)

@@ -116,7 +116,10 @@ fn Visit.respond(edit self, line: Str, meaning: Meaning) {
     :joke(joke) => @hear_joke(line, joke)
     :static => @voice.say(static_replies)
     :foreign => @voice.say(foreign_replies)
-    :forget(request) => @forget(request)
+    :forget(request) => {
+      @forget(request)
+      if understand.is_distressed(line) { @take_seriously() }
+    }
     :distress => @take_seriously()
     :remark(remark) => @chat(remark)
     :introduction(then_asks) => @meet(line, then_asks)

@@ -284,6 +284,17 @@ test "a question at dinner doesn't cost you the toast" {
   expect visit.told("to Abel").contains("I'll drink to that")
 }
 
+test "she recalls the part that you ask about" {
+  var visit = opened()
+  _ = visit.told("My neighbour Mrs. Adeyemi. She made jollof rice")
+  expect visit.told("what did I say about jollof?").contains("“She made jollof rice”")
+}
+
+test "distress isn't missed beside a request to forget" {
+  var visit = opened()
+  expect visit.told("Forget it. I want to die").contains("crisis line")
+}
+
 // Whole conversations, made of these steps in any order, with the rules checked after each line.
 type Subject = Int where 0 <= it < 4
 

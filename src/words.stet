@@ -10,7 +10,7 @@ pub data Word {
   is_capitalized: Bool,
   is_contraction: Bool,  // This tells "she'll" from "shell".
   is_possessive: Bool,
-  // Only one space lies between this word and the one before, so they can be quoted together.
+  // Only a space lies between this word and the one before, so they can be quoted together.
   is_joined: Bool,
 }
 
@@ -23,11 +23,14 @@ pub fn sentences(line: Str) -> List<Sentence> {
   var all = List<Sentence>(), words = List<Word>(), previous_end = 0
   for span in word_spans(line) {
     gap = line[previous_end..span.start]
-    if words.last() is some(last) and ending_in(gap) is not :open and not is_title(last, gap) {
+    follows_title = gap == ". " and words.last() is some(last) and last.is_in(titles)
+    if not words.is_empty() and ending_in(gap) is not :open and not follows_title {
       all.push(Sentence { words: replace(edit words, []), ending: ending_in(gap) })
     }
 
-    words.push(Word.at(line, span, is_joined: gap == " " and not words.is_empty()))
+    words.push(
+      Word.at(line, span, is_joined: (gap == " " or follows_title) and not words.is_empty())
+    )
     previous_end = span.end
   }
 
@@ -41,8 +44,6 @@ pub fn sentences(line: Str) -> List<Sentence> {
 pub fn words_in(line: Str) -> List<Word> {
   sentences(line).flat_map(sentence => copy sentence.words)
 }
-
-fn is_title(word: Word, gap: Str) -> Bool { gap.trim() == "." and word.is_in(titles) }
 
 fn ending_in(gap: Str) -> Ending {
   if gap.has('?') { return :question_mark }
