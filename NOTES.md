@@ -8,9 +8,26 @@
 
 ## Rules that must always hold
 1. No soup ever vanishes. Whatever is missing from the pouch can be found somewhere aboard.
-2. She only catches a drop while she's quietly listening to me, and a longer answer never does worse.
+2. She only catches a drop while she's quietly listening to me, and more words never drift them less.
 3. She quotes only what I really typed, even on a later visit.
 4. What I ask her to forget is gone: from her talk, from the drops' names and from the disk.
 5. Every drop she rescues is named after something I said.
 6. When she can't follow me she says so kindly, and nothing I type breaks the program.
 7. Sooner or later she asks me to tell her something, and answering always gets us to dinner.
+
+## Other rules
+- Drops drift one cell for every two words. She catches at most three in a turn, and no more than
+  the line has new names for. With no new name, she can catch one and reuses an old name.
+- If a story is funny or ends in a question, she listens first, and then laughs or answers.
+- She asks for a story after each story, or after three lines without one. Any question can be skipped.
+- She keeps stories, jokes and your name, as whole lines. She doesn't keep questions or small talk,
+  unless they share a line with those. A line with a request to forget is never kept.
+- "Forget that" covers the last line that she kept and anything that she quoted in reply, or what
+  she has quoted since. Other lines with those same words go too. Straight after a line that she
+  couldn't follow it removes nothing, and she says to ask again.
+- A drop whose name is forgotten stays in the pouch, nameless.
+- She doesn't laugh at grief, or open a later visit with it. If someone speaks of harming themselves,
+  she says that she's only a program, points to real help, and keeps nothing of the line.
+- Each turn is saved before she replies. If that fails, the program stops with exit code 1.
+- Only one call can be open at a time. A second exits with 1.
+- In a pipe there's no colour, wrapping or prompt.
