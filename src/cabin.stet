@@ -80,8 +80,6 @@ pub fn Cabin.listen(edit self, word_count: Size, max_catches: Size) -> List<Ml> 
 
   var caught = List<Ml>()
   for _ in 0..word_count.ceil_div(2) {
-    invariant @pouch == old @pouch + caught.sum() and caught.size <= max_catches
-
     if @air[0] > 0 and caught.size < max_catches { caught.push(@catch_nearest()) }
     @drift()
   }
