@@ -127,7 +127,7 @@ fn Visit.taste(edit self, pouch_before: Ml) {
 table tasting(level: Int, is_her_own: Bool) -> Literal? {
   1 | false => "She sniffs the spoon. Pumpkin, and onions that were given all afternoon."
   2 | false => "She sniffs the spoon again. White beans. The neighbour's olive oil. Mint."
-  3 | false => "She frowns at the spoon. There's something else in it, bitter and bright, that she's never placed."
+  3 | false => "She frowns. There's one more thing in it, bitter and bright. What is it?"
   1 | true  => "She sniffs the spoon. Carrot, doing its best to be pumpkin."
   3 | true  => "She sniffs the spoon, and there it is, very faintly: orange."
   _ | _     => none

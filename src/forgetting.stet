@@ -45,7 +45,7 @@ fn Visit.spelled_out(self, request: Request) -> Request {
 }
 
 table forgetting_script(is_everything: Bool, line_count: Int) -> Literal {
-  true  | _ => "All of it, then. There. I've nothing of yours at all, except a feeling that I've had good company."
+  true  | _ => "All of it, then. There. It's all gone, but I feel as if I've had good company."
   false | 0 => """
     I've looked, and I can't find that in anything I've kept. If I've missed it, give me a word that
     was in it, or tell me to forget everything.
