@@ -137,6 +137,12 @@ test "she plays along with a knock-knock joke" {
   expect visit.told("Lettuce in, it's a vacuum out here").contains("Now there are 8")
 }
 
+test "a laughing face in the middle of a joke isn't taken for its next line" {
+  var visit = opened()
+  _ = visit.told(each("knock knock", "why do cows wear bells?"))
+  expect visit.told("😁").contains("Now there are 8") and visit.memory.stories.is_empty()
+}
+
 test "she hears a funny story out before she laughs" {
   var visit = opened()
   _ = visit.told("a goat ate my uncle's best hat at the wedding")
