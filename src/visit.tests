@@ -301,6 +301,72 @@ test "distress isn't missed beside a request to forget" {
   expect visit.told("Forget it. I want to die").contains("crisis line")
 }
 
+const biscuit = "We had a dog called Biscuit who stole sausages off the barbecue"
+const daniel = "My brother Daniel went to prison for stealing a tractor"
+
+fn confided() -> Visit {
+  var visit = opened()
+  for line in [biscuit, daniel] { _ = visit.told(line) }
+  expect visit.kept() == [biscuit, daniel] and not visit.names().is_empty()
+  visit
+}
+
+// Whether all that she had before is still there, with its drops' names.
+fn Visit.still_has(self, before: Visit) -> Bool {
+  @memory.stories.first_items(before.memory.stories.size) == before.memory.stories
+}
+
+// She says that nothing is forgotten and how to ask, and keeps, quotes and catches nothing.
+fn expect_unsure(before: Visit, line: Str) {
+  var visit = copy before
+  reply = visit.told(line)
+  expect (line, saved(visit)) == (line, saved(before))
+  expect reply.contains("I have forgotten nothing") and reply.contains("say forget that")
+  expect not reply.contains("“")
+}
+
+test "a question about forgetting removes nothing, and she says so" {
+  line = each("Will you forget me?", "Are you going to forget me?", "Do you forget things?")
+  expect_unsure(confided(), line)
+}
+
+test "a story about forgetting removes nothing" {
+  var visit = confided()
+  _ = visit.told(
+    each(
+      "My gran is starting to forget everything",
+      "The smell of bread makes me forget everything",
+      "My phone decided to delete everything",
+    )
+  )
+  expect visit.still_has(confided())
+}
+
+test "an order in the middle of a sentence has to be given again" {
+  var visit = confided()
+  line = "Sorry that was private forget about Daniel"
+  expect_unsure(visit, line)
+  for each_line in [line, "forget that"] { _ = visit.told(each_line) }
+  expect visit.kept() == [biscuit]
+}
+
+test "a plain order to forget everything is carried out at once" {
+  var visit = confided()
+  _ = visit.told(each("forget everything", "Could you please forget everything?"))
+  expect visit.kept() == []
+}
+
+test "what's denied, or what someone else does, is a story" {
+  var visit = confided()
+  line = each(
+    "I'll never forget her dumplings",
+    "We don't talk about politics at dinner",
+    "Dad would forget the salt",
+  )
+  _ = visit.told(line)
+  expect visit.kept() == [biscuit, daniel, line]
+}
+
 // Whole conversations, made of these steps in any order, with the rules checked after each line.
 type Subject = Int where 0 <= it < 4
 
