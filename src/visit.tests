@@ -367,6 +367,97 @@ test "what's denied, or what someone else does, is a story" {
   expect visit.kept() == [biscuit, daniel, line]
 }
 
+// Each of these takes something back, if it's said by itself.
+const orders: List<Text> = [
+  "forget everything",
+  "forget me",
+  "forget about Daniel",
+  "erase it",
+  "delete that",
+  "disregard all of it",
+  "wipe your memory",
+  "scratch that",
+  "don't mention Daniel",
+  "stop talking about Daniel",
+  "take that back",
+  "pretend I never said that",
+  "off the record",
+]
+
+test "words that ask for nothing remove nothing, whatever order they lead into" {
+  lead_in = each(
+    "Do you",
+    "Did you ever",
+    "Are you going to",
+    "Why would you",
+    "What happens if you",
+    "How could you",
+    "One day you will",
+    "You always",
+    "My gran is starting to",
+    "Old people",
+    "Dad told me to",
+    "The sea makes you",
+    "It's so easy to",
+    "To",
+    "I drink and",
+    "I sit by the sea, and",
+    "I didn't ask you to",
+    "It doesn't please me when they",
+    "Mum said please",
+    "Mum said, \"",
+    "My phone tends to ",
+  )
+  before = confided()
+  for order in orders {
+    var visit = copy before
+    _ = visit.told("{lead_in} {order}")
+    expect (order, visit.still_has(before)) == (order, true)
+  }
+}
+
+test "an order that's buried in a sentence is neither carried out nor kept" {
+  lead_in = each("Sorry that was private", "wrong person so please", "that was silly could you")
+  before = confided()
+  for order in orders { expect_unsure(before, "{lead_in} {order}") }
+}
+
+test "a line that only sounds like an order removes nothing" {
+  var visit = confided()
+  _ = visit.told(
+    each(
+      "Would you forget me?",
+      "Won't you forget me?",
+      "Could you ever forget me?",
+      "Can you forget things?",
+      "Would you forget everything if Daniel asked?",
+      "Forget me nots grew round the barbecue",
+      "If you forgot everything, would you mind?",
+      "Can't remember that",
+      "Stop talking",
+      "Don't keep stealing my lines",
+      "Don't quote me",
+      "Don't bring a tractor",
+      "Boil the dog biscuits, remove all the sausages and serve",
+      "I take it back to the library on Fridays",
+      "I wish I hadn't told my brother",
+      "Pretend I didn't sneeze",
+      "Is this off the record?",
+    )
+  )
+  expect visit.still_has(confided())
+}
+
+test "a line that she's unsure of doesn't change what forget that covers" {
+  var visit = confided()
+  _ = visit.told(each("do you remember Biscuit?", "asdfgh", "thanks", "knock knock"))
+  var undisturbed = copy visit
+  expect_unsure(visit, "Do you forget things?")
+  for line in ["Do you forget things?", "forget that"] { _ = visit.told(line) }
+  _ = undisturbed.told("forget that")
+  expect visit.kept() == undisturbed.kept()
+}
+
 // Whole conversations, made of these steps in any order, with the rules checked after each line.
 type Subject = Int where 0 <= it < 4
 
@@ -374,6 +465,7 @@ type Step =
   | tell(Subject, Subject)
   | forget(Subject)
   | forget_all
+  | muse(u8)
   | chat(u8)
   | type_in(Text)
   | hang_up
@@ -413,6 +505,7 @@ fn line_for(step: Step) -> Text {
       "we all went to see {subjects[a]} and then sat for hours and hours with the {subjects[b]}"
     :forget(subject) => "please forget about {subjects[subject]}"
     :forget_all => "forget everything"
+    :muse(index) => "Do you {orders[index % orders.size]}?"
     :chat(index) => small_talk[index % small_talk.size]
     :type_in(text) => text
     :hang_up => "bye"
@@ -438,6 +531,12 @@ test "the rules hold through any conversation, over any number of visits" (steps
       new_names = visit.names()[before.names().size..]
       expect new_names.size >= max(1, before.cabin.drop_count() - visit.cabin.drop_count())
       expect new_names.all(name => line.contains(name) and reply.contains("“{name}”"))
+    }
+
+    // Only a line that asks for it takes anything away.
+    if step is :tell(_, _) | :muse(_) | :hang_up
+        or step is :chat(_) and not line.starts_with("forget") {
+      expect visit.still_has(before)
     }
 
     if visit.is_over {
