@@ -1,19 +1,20 @@
 # Notes
 
 ## Open questions
-- The spec has one last pouch, and also later visits. Here an unfinished rescue carries on where it
-  stopped. After dinner, the next visit brings Ines's own attempt at the recipe, which bursts too.
-- The spec doesn't say how much "forget" covers. When in doubt she forgets too much: every line
-  that shares a telling word with the request goes, whole.
+- A part that begins with an order is a request even inside a story, as the rule says. So "I read a
+  lot, but forget everything" removes everything. Should she ask before she removes everything?
 
 ## Rules that must always hold
 1. No soup ever vanishes. Whatever is missing from the pouch can be found somewhere aboard.
 2. She only catches a drop while she's quietly listening to me, and more words never drift them less.
 3. She quotes only what I really typed, even on a later visit.
-4. What I ask her to forget is gone: from her talk, from the drops' names and from the disk.
+4. What I plainly ask her to forget is gone: from her talk, from the drops' names and from the disk.
 5. Every drop she rescues is named after something I said.
 6. When she can't follow me she says so kindly, and nothing I type breaks the program.
 7. Sooner or later she asks me to tell her something, and answering always gets us to dinner.
+8. She removes nothing unless I asked her to.
+9. When she's unsure whether I asked, she tells me that nothing is forgotten, and keeps none of that
+   line.
 
 ## Other rules
 - Drops drift one cell for every two words. She catches at most three in a turn, and no more than
@@ -22,12 +23,22 @@
 - She asks for a story after each story, or after three lines without one. Any question can be skipped.
 - She keeps stories, jokes and your name, as whole lines. She doesn't keep questions or small talk,
   unless they share a line with those. A line with a request to forget is never kept.
+- A request removes whole lines: every one that shares a telling word with it.
+- She's unsure of some lines that begin like a request: "Would you forget me?", "Can you forget
+  things?", "Will you forget…" with no "please", "don't quote me", an order in quotation marks, and
+  one that carries a story on, as in "I sit by the sea, and forget everything".
+- She's also unsure of any other order in the middle of a part, as in "that was private don't mention
+  it", and of "forgotten" or "deleted" where it may be meant for her. But "I take that back", "I'd
+  rather you…" and "I shouldn't have told you" need no comma before them.
 - "Forget that" covers the last line that she kept and anything that she quoted in reply, or what
   she has quoted since. Other lines with those same words go too. Straight after a line that she
-  couldn't follow it removes nothing, and she says to ask again.
+  couldn't follow it removes nothing, and she says to ask again. A line that she's unsure of doesn't
+  change what it covers.
 - A drop whose name is forgotten stays in the pouch, nameless.
 - She doesn't laugh at grief, or open a later visit with it. If someone speaks of harming themselves,
   she says that she's only a program, points to real help, and keeps nothing of the line.
+- An unfinished rescue carries on where it stopped. After dinner, the next visit brings Ines's own
+  attempt at the recipe, which bursts too.
 - Each turn is saved before she replies. If that fails, the program stops with exit code 1.
 - Only one call can be open at a time. A second exits with 1.
 - In a pipe there's no colour, wrapping or prompt.

@@ -57,6 +57,12 @@ table forgetting_script(is_everything: Bool, line_count: Int) -> Literal {
   false | _ => "Of course. It came up in # things that you told me, and I've let them all go."
 }
 
+const unsure_reply: Literal = """
+  I'm sorry, I'm not sure what you'd like me to do, so I have forgotten nothing, and I haven't kept
+  that line. If you want something gone, say forget that, forget about the dog, or forget
+  everything, all by itself.
+  """
+
 // Notes what "that" would mean in the next line: what she has just been told, and what she quoted.
 fn Visit.bear_in_mind(edit self, line: Str, was_kept: Bool) {
   quoted = @voice.quotes.filter(quote => @memory.stories[quote.story].occasion is not :introduction)

@@ -26,7 +26,7 @@ fn Visit.play_along(edit self, script: Literal, next: JokeStage, quote: Quote? =
 // Whether a line is the next part of the joke under way, however it would read by itself.
 fn continues_joke(line: Str, meaning: Meaning, stage: JokeStage) -> Bool {
   match meaning {
-    :silence | :help | :goodbye | :forget(_) | :distress | :static | :foreign => false
+    :silence | :help | :goodbye | :forget(_) | :unsure | :distress | :static | :foreign => false
     :joke(:chuckle) => false  // It may have no words to keep.
     :joke(_) if stage is :setup => false
     else => not themes.is_painful(Gist.of_line(line))

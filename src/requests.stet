@@ -1,5 +1,7 @@
-// Recognizes a request to forget, and works out what it covers. Where that's unclear it covers
-// more, since keeping a thing that you wanted gone is the worse mistake.
+// Recognizes a request to forget, and works out what it covers. Forgetting can't be undone, so a
+// line that may or may not be a request is neither carried out nor kept.
+part orders
+
 import ./phrases
 import ./prompts { Prompt }
 import ./search { Term }
@@ -14,25 +16,7 @@ pub data Request {
   terms: List<Term> = [],
 }
 
-const erasing = """
-  forget, forgetting, forgot, erase, delete, remove, wipe, unlearn, unhear, disregard, scratch,
-  strike
-  """
-const keeping = """
-  remember, remembering, keep, save, store, mention, mentioning, repeat, repeating, quote, quoting,
-  bring, bringing, saying, talking
-  """
-const negations = "dont, never, not, wont, cant, cannot, didnt, couldnt, wouldnt, stop"
-const regrets = """
-  take that back, i take it back, take back what, hadnt said, hadnt told, hadnt mentioned,
-  shouldnt have said, shouldnt have told, pretend i never, pretend i didnt, off the record,
-  want that forgotten
-  """
-
-const softeners = """
-  just, now, also, then, and, maybe, actually, kindly, do, ever, completely, ok, okay, oh, no, yes,
-  yeah, sorry, wait, um, hey, ines, well, try, to, better
-  """
+pub type Ask = plain(Request) | unclear
 
 // These point at something without saying what it is.
 const pointers = """
@@ -50,94 +34,30 @@ const everything = """
   conversation, memory, memories
   """
 
-pub fn request_in(line: Str) -> Request? {
-  var request = Request {}, earlier = List<Word>()
-  for sentence in sentences(line) {
-    said = sentence.words
-    verb = find_verb(said)
-    earlier.extend(said[..verb else said.size])
-    if verb is none and not Gist.of(said).mentions(regrets) { continue }
+// This is none if the line asks her to forget nothing.
+pub fn ask_in(line: Str) -> Ask? {
+  parts = parts_of(line)
+  var request = Request {}, earlier = List<Word>(), at = 0
+  while at < parts.size {
+    part = parts[at]
+    at += 1
+    :order(named) = part.force else {
+      earlier.extend(part.words)
+      continue
+    }
 
-    object = if verb is some(at) { said[at + 1..] } else { said[..0] }
+    var object = copy named
+    while parts.get(at) is some(next) and not next.opens_sentence and next.force is :talk {
+      object.extend(next.words)
+      at += 1
+    }
+
     request.add(object, earlier)
     earlier.clear()
   }
 
-  if request == Request {} { none } else { request }
-}
-
-// The position of the first word that tells her to forget, or not to keep.
-fn find_verb(said: [Word]) -> Size? {
-  for at, word in said {
-    if not word.is_in(erasing) and not word.is_in(keeping) { continue }
-
-    before = lead_up(said, at)
-    object = Gist.of(said[at + 1..].first_items(3))
-    is_request = if word.is_in(erasing) {
-      asks_to_erase(word, before, object)
-    } else {
-      asks_not_to_keep(word, before, object)
-    }
-
-    if is_request { return at }
-  }
-
-  none
-}
-
-// The last few words of the clause before `at`, without the ones that only soften it.
-fn lead_up(said: [Word], at: Size) -> List<Word> {
-  var from = at
-  while at - from < 8 and said[from].is_joined and not said[from - 1].is_in("so, but") { from -= 1 }
-  said[from..at].filter(word => not word.is_in(softeners))
-}
-
-// "Could you forget that?" is a request. "I'll never forget it" and "Dad would forget the salt"
-// aren't.
-fn asks_to_erase(verb: Word, before: [Word], object: Gist) -> Bool {
-  lead = Gist.of(before)
-  points_back =
-    object.starts_with("that, this, what i, everything, all, i said, i told, i ever, about that")
-  if verb.is_in("scratch, strike, wipe, remove")
-      and not points_back
-      and not object.mentions("memory, name") {
-    return false
-  }
-
-  if verb.key == "forgot" { return lead.mentions("rather you, if you, wish you") }
-  if verb.key == "forgetting" { return lead.mentions("you mind, how about") }
-  if lead.mentions("why dont you, why not, cant you, wont you, couldnt you") { return true }
-  if before.last_items(2).any(word => word.is_in(negations)) or lead.mentions("dont want you") {
-    return false
-  }
-
-  is_addressed_to_her(before)
-    or (points_back or object.starts_with("it"))
-      and not lead.mentions("i, id, ill, we, he, she, they, you, would, always, often")
-}
-
-// "Please don't mention Dad" is a request. "I don't remember" and "Don't you remember?" aren't.
-fn asks_not_to_keep(verb: Word, before: [Word], object: Gist) -> Bool {
-  if Gist.of(before).mentions("dont want you, not want you") { return true }
-
-  negation = before.last() else return false
-  if not negation.is_in(negations) or not is_addressed_to_her(before[..before.size - 1]) {
-    return false
-  }
-
-  if verb.key != "remember" or Gist.of(before).mentions("please, rather") { return true }
-  before.size == 1 and object.starts_with("that, this, what i, anything i, any of, my name")
-}
-
-fn is_addressed_to_her(before: [Word]) -> Bool {
-  lead = Gist.of(before)
-  if lead.mentions("did you, have you, when you, makes you, made you, how could you") {
-    return false
-  }
-
-  before.is_empty()
-    or lead.mentions("please, pls, plz, lets, can we, could we, shall we")
-    or before.last_items(2).any(word => word.is_in("you, youd, u"))
+  if request != Request {} { return :plain(request) }
+  if parts.any(part => part.force is :unclear) { :unclear } else { none }
 }
 
 // `object` is what follows the verb. If it only points, as in "Dad drank. Forget that", then the
@@ -181,7 +101,11 @@ fn is_proper_name(word: Word) -> Bool {
 
 fn is_subject(word: Word) -> Bool {
   is_proper_name(word)
-    or not phrases.is_everyday(word) and not word.is_in(pointers) and not word.is_in(erasing)
+    or not phrases.is_everyday(word) and not word.is_in(pointers) and not is_about_erasing(word)
+}
+
+fn is_about_erasing(word: Word) -> Bool {
+  erasing.has(word.key) or wiping.has(word.key) or inflected.has(word.key)
 }
 
 fn terms_for(said: [Word]) -> List<Term> { said.map(word => Term.of([copy word])) }

@@ -2,6 +2,10 @@ fn about(subjects: [Str]) -> Request {
   Request { terms: subjects.map(subject => Term.of_line(subject)) }
 }
 
+fn request_in(line: Str) -> Request? {
+  if ask_in(line) is some(:plain(request)) { request } else { none }
+}
+
 test "ways to take back the last thing" {
   line = each(
     "forget that",
@@ -69,6 +73,74 @@ test "talk of forgetting that asks for nothing" {
   expect request_in(line) is none
 }
 
+test "set phrases take back the last thing" {
+  line = each(
+    "I take that back",
+    "no, I take it back",
+    "Can I take that back?",
+    "let me take back what I said",
+    "that was private so I take that back",
+    "it's private and I'd rather you didn't mention it",
+    "I would rather you forgot that",
+    "I'd appreciate it if you didn't repeat that",
+    "I wish you'd forget that",
+    "I shouldn't have told you that",
+    "I probably shouldn't have said anything",
+    "pretend I never said that",
+    "let's pretend I didn't say that",
+    "that was off the record",
+    "keep that off the record",
+    "I want that forgotten",
+    "how about forgetting that",
+    "will you please forget that?",
+    "could you not mention that again",
+    "strike that",
+  )
+  expect request_in(line) is some(request) and request.the_last_thing and not request.everything
+}
+
+test "she's sure that these ask for nothing" {
+  line = each(
+    "My gran is starting to forget everything",
+    "My parents forget my birthday",
+    "Mum and Dad always forget",
+    "she'd forget her own head",
+    "Elephants never forget",
+    "How could I forget her dumplings",
+    "I keep forgetting my keys",
+    "I hope you never forget me",
+    "Don't you forget it",
+    "I don't want you to forget me",
+    "My phone deleted everything",
+    "we found a forgotten village",
+    "You never mention your mother",
+    "she couldn't stop talking about him",
+    "he shouldn't have said that",
+    "Mum made me take that back to the shop",
+    "he had a total disregard for rules",
+  )
+  expect ask_in(line) is none
+}
+
+test "she's unsure of these" {
+  line = each(
+    "I want to delete that",
+    "How do I erase things?",
+    "we should forget about Daniel",
+    "Ines will forget",
+    "why won't you forget Daniel",
+    "Have you forgotten Daniel?",
+    "that should be deleted",
+    "that was private I shouldn't have said that",
+    "that was private I don't want you to keep it",
+    "Don't forget to delete that",
+  )
+  expect ask_in(line) == :unclear
+}
+
+expect request_in("I shouldn't have told you about Biscuit") == about(["biscuit"])
+expect request_in("Don't forget Biscuit, but forget Daniel") == about(["daniel"])
+expect request_in("forget Daniel, Biscuit and Leeds") == about(["daniel", "biscuit", "leeds"])
 expect request_in("forget my name") == Request { your_name: true }
 expect request_in("forget Will") == about(["will"])
 expect request_in("forget she was always there") == about(["she was always there"])

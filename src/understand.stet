@@ -4,7 +4,7 @@ import ./jokes { Joke, joke_in }
 import ./phrases
 import ./questions { Question, question_in, start_of_asking }
 import ./remarks { Remark, remark_in }
-import ./requests { Request, request_in }
+import ./requests { Request, ask_in }
 import ./topics { Topic, topic_of }
 import ./words { Gist, Word, says_only, sentences, words_in }
 
@@ -19,6 +19,7 @@ pub type Meaning =
   | introduction(then_asks: Question?)
   | joke(Joke)
   | forget(Request)
+  | unsure  // whether it asks her to forget
   | distress
   | story(word_count: Size, then_asks: Question?)
 
@@ -44,7 +45,12 @@ const foreign_words = """
 
 pub fn meaning_of(line: Str) -> Meaning {
   all = words_in(line)
-  if request_in(line) is some(request) { return :forget(request) }
+  match ask_in(line) {
+    some(:plain(request)) => return :forget(request)
+    some(:unclear) => return :unsure
+    none => {}
+  }
+
   if is_distressed(line) { return :distress }
   if joke_in(line) is some(joke) { return :joke(joke) }
   if all.is_empty() { return meaning_without_words(line) }

@@ -79,8 +79,11 @@ pub fn Visit.hear(edit self, line: Str) -> List<Line> {
   if @joke_stage is none and not @is_over { @move_things_along(meaning) }
 
   @bear_in_mind(line, was_kept: @memory.stories.size > story_count)
-  @was_lost =
-    meaning is :static | :foreign | :question(:unknown) and @memory.stories.size == story_count
+  if meaning is not :unsure {
+    @was_lost =
+      meaning is :static | :foreign | :question(:unknown) and @memory.stories.size == story_count
+  }
+
   @voice.finish_reply()
 }
 
@@ -96,7 +99,7 @@ fn Visit.move_things_along(edit self, meaning: Meaning) {
     :story(_, _) | :question(:same_to_her) => true
     :remark(remark) => remark.effect is :change_subject or is_overdue
     :question(_) | :joke(_) | :introduction(_) => is_overdue
-    :silence | :help | :goodbye | :static | :foreign | :forget(_) | :distress => false
+    :silence | :help | :goodbye | :static | :foreign | :forget(_) | :unsure | :distress => false
   }
 
   if is_course_over { @serve_next_course() }
@@ -118,6 +121,10 @@ fn Visit.respond(edit self, line: Str, meaning: Meaning) {
     :foreign => @voice.say(foreign_replies)
     :forget(request) => {
       @forget(request)
+      if understand.is_distressed(line) { @take_seriously() }
+    }
+    :unsure => {
+      @voice.say(unsure_reply)
       if understand.is_distressed(line) { @take_seriously() }
     }
     :distress => @take_seriously()

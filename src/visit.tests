@@ -299,6 +299,7 @@ test "she recalls the part that you ask about" {
 test "distress isn't missed beside a request to forget" {
   var visit = opened()
   expect visit.told("Forget it. I want to die").contains("crisis line")
+  expect visit.told("I want to die and forget it all").contains("crisis line")
 }
 
 const biscuit = "We had a dog called Biscuit who stole sausages off the barbecue"

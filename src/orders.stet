@@ -1,0 +1,360 @@
+// Splits a line into parts, and tells which of them are orders to forget. An order counts only at
+// the start of a part, after any polite words. Anywhere else she's unsure of it.
+part of requests
+
+type Force =
+  | order(object: List<Word>)
+  | unclear
+  | talk  // It asks her to forget nothing.
+
+// A sentence, or as much of one as lies between commas and "but"s.
+data Part {
+  opens_sentence: Bool,
+  lead: Gist,         // the polite and filler words that it begins with
+  words: List<Word>,  // the rest
+  force: Force,
+}
+
+const polite_words = cue_set("""
+  please, pls, plz, kindly, just, now, also, then, and, but, so, maybe, actually, do, completely,
+  ok, okay, oh, no, yes, yeah, sorry, wait, um, hey, ines, well, try, try to, better, lets, let us,
+  can you, could you, would you, will you, can u, could u, cant you, couldnt you, wont you, can we,
+  could we, shall we, why dont you, why not, would you mind, do you mind, how about, you can,
+  you could, you may, you should, you must, you need to, you have to, youd better
+  """)
+
+// "I'd really like you to" is polite too, and is made of these.
+const wishes = """
+  want, need, like, love, rather, prefer, wish, appreciate, asking, grateful, glad, nice, better,
+  best, great
+  """
+const around_wishes = "i, id, im, it, itd, am, would, really, much, just, do, be, if"
+
+const forgetting = "forget, erase, delete"
+const erasing = cue_set("{forgetting}, unlearn, unhear, disregard")
+const wiping = cue_set("remove, wipe, scratch, strike")  // These have other uses.
+const inflected = cue_set("forgetting, erasing, deleting, forgot, forgotten, erased, deleted")
+
+const prohibitions = cue_set("""
+  dont, do not, never, stop, dont want you to, i dont want you to, i do not want you to
+  """)
+
+// These prohibit only after polite words, as in "could you not" and "I'd rather you didn't".
+const polite_prohibitions = cue_set("not, not to, didnt, did not, wouldnt")
+
+const regrets = cue_set("""
+  take that back, i take it back, take back what, off the record, want that forgotten
+  """)
+const unsayings = cue_set("""
+  wish i hadnt, only i hadnt, shouldnt have, pretend i never, pretend i didnt, pretend i hadnt
+  """)
+const before_regrets = """
+  i, id, ill, can, could, may, let, me, want, would, like, need, have, to, if, really, probably,
+  think, that, thats, this, it, its, is, was, all, keep, strictly
+  """
+
+// Nobody says these in passing, so they begin a part even with no comma.
+const set_phrases = cue_set("""
+  i take that back, id rather you, i would rather you, i shouldnt have told you,
+  i wish i hadnt told you
+  """)
+
+const negations = """
+  dont, doesnt, never, not, wont, cant, cannot, didnt, couldnt, wouldnt, shouldnt, mustnt, shant
+  """
+
+// These come between a subject and its verb. Only a helper shows that a noun is the subject.
+const helpers = cue_set("""
+  would, will, could, can, might, did, does, is, are, was, were, has, had, always, often, sometimes,
+  usually, never, used, tends, seems, starting, started, beginning, began, decided, tried, wants,
+  wanted, doesnt, didnt, wont, couldnt, wouldnt
+  """)
+const asides = cue_set("to, do, just, ever, even, really, still, all, soon, quite, going, tend")
+const intentions = "want, like, need, have, should, must, better"
+
+fn cue_set(list: Str) -> Set<Text> { Set.of(list.split(',').map(cue => "{cue.trim()}")) }
+
+// How many words are in the longest cue that `said` begins with, or 0.
+fn cue_size(said: [Word], cues: Set<Text>) -> Size {
+  var opening = "", longest = 0
+  for at, word in said.first_items(6) {
+    opening.add(word.key)
+    if cues.has(opening) { longest = at + 1 }
+    opening.add(" ")
+  }
+
+  longest
+}
+
+fn parts_of(line: Str) -> List<Part> {
+  var parts = List<Part>()
+  for sentence in sentences(line) {
+    said = sentence.words
+    var start = 0
+    for end in 1..=said.size {
+      if end < said.size and not begins_part(line, said[start..end], said[end..]) { continue }
+
+      follows_talk = start > 0
+        and parts.last() is some(last)
+        and last.force is not :order(_)
+        and not last.words.is_empty()
+      parts.push(Part.of(said[start..end], opens_sentence: start == 0, follows_talk))
+      start = end
+    }
+  }
+
+  parts
+}
+
+fn begins_part(line: Str, before: [Word], rest: [Word]) -> Bool {
+  previous = before[before.size - 1]
+  gap = line[previous.span.end..rest[0].span.start]
+  if gap.has('"') or gap.contains("“") { return false }  // Those are somebody else's words.
+
+  gap.has(',')
+    or rest[0].key == "but" and previous.key != "help"
+    or cue_size(rest, set_phrases) > 0 and not previous.is_in("said, says, say, me, if, when")
+}
+
+fn Part.of(said: [Word], opens_sentence: Bool, follows_talk: Bool) -> Part {
+  start = polite_size(said)
+  lead = Gist.of(said[..start])
+  words = said[start..]
+  var force = opening_force(lead, words)
+  if force is :talk and hints_at_order(said) { force = :unclear }
+
+  // "I sit by the sea, and forget everything" carries on a story.
+  carries_on = follows_talk and lead.starts_with("and, then") and not is_addressed(lead)
+  if carries_on and force is :order(_) { force = :unclear }
+  Part { opens_sentence, lead, words, force }
+}
+
+fn is_addressed(lead: Gist) -> Bool { lead.mentions("please, pls, plz, you, youd, u, we, let*") }
+
+fn polite_size(said: [Word]) -> Size {
+  var size = 0
+  loop {
+    more = max(cue_size(said[size..], polite_words), wish_size(said[size..]))
+    if more == 0 { return size }
+    size += more
+  }
+}
+
+fn wish_size(said: [Word]) -> Size {
+  you = said.first_items(8)
+      .find_where(word => not word.is_in(around_wishes) and not word.is_in(wishes))
+    else return 0
+  is_wish = said[0].is_in("i, id, im, it, itd")
+    and said[..you].any(word => word.is_in(wishes))
+    and said[you].is_in("you, youd, u")
+  if not is_wish { return 0 }
+  if said.get(you + 1) is some(next) and next.is_in("to, would, could") { you + 2 } else { you + 1 }
+}
+
+// What the words ask, going by how they begin.
+fn opening_force(lead: Gist, said: [Word]) -> Force {
+  verb = said.first() else return :talk
+  object = said[1..]
+  if erasing.has(verb.key)
+      or verb.is_in("forgetting, erasing, deleting") and lead.mentions("you mind, how about")
+      or verb.is_in("forgot, erased, deleted")
+        and lead.mentions("rather you, prefer you, if you, wish you") {
+    return if is_only_wondering(lead, Gist.of(object)) { :unclear } else { :order(object) }
+  }
+
+  if wiping.has(verb.key) and is_about_words(object) { return :order(object) }
+  if prohibited(lead, said) is some(rest) { return prohibition_force(lead, said, rest) }
+
+  at = said.first_items(8).find_where(word => not word.is_in(before_regrets)) else said.size
+  for start in 0..=min(at, 8) {
+    if regret_force(said[start..]) is some(force) {
+      return if verb.is_in("is, was, to") { :unclear } else { force }
+    }
+  }
+
+  :talk
+}
+
+// "Will you forget me?" and "Can you forget things?" are shaped like orders.
+fn is_only_wondering(lead: Gist, object: Gist) -> Bool {
+  if object.starts_with("me not, me nots") { return true }
+  if lead.mentions("please, pls, plz") { return false }
+
+  lead.mentions("will you, wont you")
+    or lead.mentions("would you") and (object.starts_with("me, about me") or object.mentions("if"))
+    or lead.mentions("you")
+      and (object == Gist.of([]) or object.is_one_of("things, stuff, people, anything"))
+}
+
+// This tells "scratch that" from "scratch the door".
+fn is_about_words(object: [Word]) -> Bool {
+  gist = Gist.of(object.first_items(8))
+  gist.mentions("your memory, my name, the name, the record")
+    or gist.starts_with("that, this, what i, everything, all, about that")
+      and (only_points(object) or gist.mentions("story, line, bit, part, mention"))
+}
+
+// Whether these are like "what I just said" or "that bit about Dad", and not "that to my sister".
+fn only_points(said: [Word]) -> Bool {
+  named = said.find_where(word => not word.is_in(pointers) and word.key != "to") else return true
+  said[..named].any(word => word.key == "about")
+}
+
+// What follows "don't", or another way of saying it.
+fn prohibited(lead: Gist, said: [Word]) -> [Word]? {
+  var size = cue_size(said, prohibitions)
+  if is_addressed(lead) or lead.mentions("try") {
+    size = max(size, cue_size(said, polite_prohibitions))
+  }
+
+  if size == 0 { return none }
+  rest = said[size + try said[size..].find_where(word => not word.is_in("ever, even, just"))..]
+  is_habit = rest[0].key == "keep"
+    and rest.get(1) is some(next)
+    and next.key.ends_with("ing")
+    and not next.key.ends_with("thing")
+  if is_habit { rest[1..] } else { rest }
+}
+
+// `rest` is the part of `said` that's prohibited, as in "mention Dad".
+fn prohibition_force(lead: Gist, said: [Word], rest: [Word]) -> Force {
+  verb = rest[0]
+  object = rest[1..]
+  gist = Gist.of(object.first_items(12))
+  is_order = match verb.key {
+    // "Don't remember much about it" is an answer.
+    "remember" => is_addressed(lead)
+      or Gist.of(said.first_items(5)).mentions("want you")
+      or gist.starts_with("that, this, what i, anything i, any of, my name")
+    "talking" => gist.starts_with("about")
+    "bring" | "bringing" => gist.mentions("up")
+    else => verb.is_in("""
+      remembering, keep, save, store, mention, mentioning, repeat, repeating, quote, quoting, saying
+      """)
+  }
+
+  if not is_order { return :talk }
+
+  // To forget "me" is to forget everything, which "don't quote me" doesn't ask.
+  is_sweeping = gist.starts_with("me, about me") and verb.key != "remember"
+  if is_sweeping { :unclear } else { :order(object) }
+}
+
+// The force of a set phrase such as "take that back", if `said` begins with one.
+fn regret_force(said: [Word]) -> Force? {
+  var size = cue_size(said, regrets), is_plain = false
+  if size == 0 {
+    size = cue_size(said, unsayings) + 1
+    verb = try said.get(size - 1)
+    if size == 1 or not verb.is_in("say, said, tell, told, mention, mentioned, type, typed") {
+      return none
+    }
+
+    gist = Gist.of(said[size - 1..].first_items(12))
+    is_plain = gist.starts_with("tell you, told you")
+      or gist.starts_with("mention*") and not gist.mentions("to")
+  }
+
+  object = said[size..]
+  if not is_plain and not only_points(object) { return :unclear }
+
+  // "I wish I hadn't said anything" is about the last thing, and not everything.
+  names_it = object.any(word => is_subject(word)) or Gist.of(object).mentions("my name")
+  :order(if names_it { object } else { object[..0] })
+}
+
+// Whether there's something further into a part that may be meant as an order.
+fn hints_at_order(said: [Word]) -> Bool {
+  for at, word in said {
+    before = said[..at].last_items(8)
+    rest = said[at..].first_items(16)
+    is_hint = if word.is_in(forgetting) {
+      not is_denied(before) and doer_of(before) is :her | :unknown
+    } else if inflected.has(word.key) {
+      not is_denied(before)
+        and (doer_of(before) is :her
+          or Gist.of(before.last_items(4)).mentions("i want, id like, be, needs, you mind"))
+    } else if regret_force(rest) is some(force) {
+      force is :order(_) and (ends_politely(before) or doer_of(before) is :speaker | :unknown)
+    } else {
+      hints_at_other_order(before, rest)
+    }
+
+    if is_hint { return true }
+  }
+
+  false
+}
+
+// "We don't talk about it" and "You never mention him" only say how things are.
+fn hints_at_other_order(before: [Word], rest: [Word]) -> Bool {
+  [word, ..] = rest else return false
+  is_erasing = erasing.has(word.key) or wiping.has(word.key)
+  is_prohibiting = cue_size(rest, prohibitions) + cue_size(rest, polite_prohibitions) > 0
+  if not is_erasing and not is_prohibiting { return false }
+
+  if opening_force(Gist.of(before.last_items(2)), rest) is not :order(object) { return false }
+  if is_erasing and is_denied(before) { return false }
+
+  ends_politely(before)
+    or word.key == "i"
+    or doer_of(before) is :unknown and (not is_erasing or only_points(object))
+}
+
+fn ends_politely(said: [Word]) -> Bool {
+  Gist.of(said.last_items(2))
+    .mentions("please, lets, can you, could you, would you, will you, wish you, can we")
+}
+
+// Where the words such as "would always" begin, that lead up to a verb.
+fn start_of_helpers(before: [Word]) -> Size {
+  last = before.find_last_where(word => {
+    not helpers.has(word.key)
+      and not asides.has(word.key)
+      and not word.is_in(negations)
+      and not word.is_in(intentions)
+  })
+
+  if last is some(at) { at + 1 } else { 0 }
+}
+
+fn is_denied(before: [Word]) -> Bool {
+  gist = Gist.of(before.last_items(5))
+  is_negated = before[start_of_helpers(before)..].any(word => word.is_in(negations))
+    or gist.mentions("dont want you to, not want you to")
+    or Gist.of(before.last_items(3)).mentions("dont you")
+  is_negated and not gist.mentions("why")
+}
+
+type Doer = her | speaker | someone_else | unknown
+
+// Who does the verb that follows these words.
+fn doer_of(before: [Word]) -> Doer {
+  start = start_of_helpers(before)
+  subject = before[..start].last() else return :unknown
+  between = before[start..]
+  if subject.is_in("you, youd, youll, youre, youve, u, ines") { return :her }
+  if subject.is_in("i, id, ill, im, ive, we, wed, weve") {
+    // "I want to delete that" and "Can I delete that?" don't say who's to do it.
+    opening = Gist.of(before[..start].last_items(3))
+    is_asking = between.any(word => word.is_in(intentions))
+      or opening.mentions("can i, could i, do i, may i, do we, should we")
+        and not opening.mentions("how could, how can")
+    return if is_asking { :unknown } else { :speaker }
+  }
+
+  is_someone = subject.is_in("he, she, they, who, people, everyone, everybody, nobody, someone")
+    or subject.is_contraction and subject.is_in("hed, shed, theyd, hell, shell, theyll")
+    or between.any(word => helpers.has(word.key))
+      and (phrases.is_telling(subject) or subject.is_in("it, one, hes, shes, theyre"))
+    or names_several(before[..start])
+  if is_someone { :someone_else } else { :unknown }
+}
+
+// As in "my parents", "our family" or "Mum and Dad".
+fn names_several(said: [Word]) -> Bool {
+  [_, .., last] = said else return false
+  said.all(word => not phrases.is_everyday(word) or word.is_in("my, our, her, his, the, most, and"))
+    and phrases.is_telling(last)
+    and (last.key.ends_with("s") or said.any(word => word.is_in("and, family, children, men")))
+}
