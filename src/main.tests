@@ -67,6 +67,30 @@ test "once she says that it's forgotten, it's off the disk, even if the power fa
   })
 }
 
+test "a plain request, however it's put, takes the line off the disk and out of later visits"
+    with scenarios {
+  with_radio(() => {
+    request = each(
+      "Please don't talk about my brother again",
+      "Let's not talk about Daniel",
+      "Oops forget Daniel",
+      "hmm forget about Daniel",
+      "don't say that again",
+      "Don't write that down",
+      "Don't forget Biscuit, but forget Daniel",
+    )
+    _ = call("""
+      We had a dog called Biscuit who stole sausages off the barbecue
+      My brother Daniel went to prison for stealing a tractor
+      {request}
+      """)
+    logbook = read_file(logbook_path) else panic("nothing was saved")
+    expect logbook.count(`"text":`) == 1 and logbook.contains("Biscuit who stole")
+    expect count_files_containing("Daniel") == 0
+    for _ in 0..2 { expect not call("what do you remember?").contains("Daniel") }
+  })
+}
+
 test "if the disk fails, she doesn't say that she has forgotten" with scenarios {
   with_radio(() => {
     radio = start_command("", has_terminal: true)
