@@ -380,10 +380,96 @@ const orders: List<Text> = [
   "scratch that",
   "don't mention Daniel",
   "stop talking about Daniel",
+  "don't talk about Daniel",
+  "don't say that again",
+  "don't write that down",
   "take that back",
   "pretend I never said that",
   "off the record",
 ]
+
+// Straight after the line about Daniel, each of these asks for just that line to go.
+const orders_about_daniel: List<Text> = [
+  "forget Daniel",
+  "forget that",
+  "erase what I said about my brother",
+  "delete it",
+  "scratch that",
+  "don't mention it again",
+  "don't talk about Daniel",
+  "do not talk about that",
+  "don't talk to me about it",
+  "never talk about my brother again",
+  "let's not talk about it",
+  "stop talking about Daniel",
+  "don't say that again",
+  "don't ever say anything about Daniel",
+  "don't write that down",
+  "don't write down what I said about the tractor",
+  "take that back",
+]
+
+fn expect_daniel_gone(before: Visit, line: Str) {
+  var visit = copy before
+  reply = visit.told(line)
+  expect (line, visit.memory.stories) == (line, copy before.memory.stories[..1])
+  expect not reply.contains("Daniel") and not saved(visit).contains("Daniel")
+}
+
+test "an order is carried out after any polite or filler words, and in any part of a line" {
+  lead_in = each(
+    "Please",
+    "Oops",
+    "whoops sorry",
+    "Hmm...",
+    "hmmmm",
+    "ummm ok so",
+    "uh oh",
+    "argh no wait",
+    "ugh",
+    "er",
+    "ah yes",
+    "my bad",
+    "on second thoughts",
+    "you know what",
+    "I'm sorry",
+    "thanks",
+    "by the way",
+    "seriously",
+    "Could you",
+    "Ines would you kindly",
+    "I want you to",
+    "I'd really like you to",
+    "if you don't mind",
+    "That was private.",
+    "That was private,",
+    "That was private but",
+    "That was private, so",
+    "That was private, and please",
+    "Don't forget Biscuit, but",
+    "Keep Biscuit.",
+  )
+  before = confided()
+  for order in orders_about_daniel { expect_daniel_gone(before, "{lead_in} {order}") }
+}
+
+test "what's said after an order doesn't change what it covers" {
+  ending = each(
+    " please",
+    "!",
+    ", thanks",
+    ", it was private",
+    ", that was silly of me",
+    ", I'll tell you about Biscuit",
+    ", but tell me about your dog",
+    ", if you don't mind",
+    " if you can",
+    " because it's private",
+    ". Biscuit was a good dog",
+  )
+  before = confided()
+  for order in orders_about_daniel { expect_daniel_gone(before, "{order}{ending}") }
+}
 
 test "words that ask for nothing remove nothing, whatever order they lead into" {
   lead_in = each(
@@ -438,6 +524,11 @@ test "a line that only sounds like an order removes nothing" {
       "Stop talking",
       "Don't keep stealing my lines",
       "Don't quote me",
+      "Let's not talk about me",
+      "Let's not talk about memories",
+      "Oh, don't say that",
+      "Don't talk",
+      "Don't write to Daniel",
       "Don't bring a tractor",
       "Boil the dog biscuits, remove all the sausages and serve",
       "I take it back to the library on Fridays",
