@@ -23,7 +23,8 @@
 - She asks for a story after each story, or after three lines without one. Any question can be skipped.
 - She keeps stories, jokes and your name, as whole lines. She doesn't keep questions or small talk,
   unless they share a line with those. A line with a request to forget is never kept.
-- A request removes whole lines: every one that shares a telling word with it.
+- A request removes whole lines: every one that shares a telling word with it. What's said
+  afterwards, as in "forget that, it was private", isn't part of it, but a list is.
 - She's unsure of some lines that begin like a request: "Would you forget me?", "Can you forget
   things?", "Will you forget…" with no "please", "don't quote me", an order in quotation marks, and
   one that carries a story on, as in "I sit by the sea, and forget everything".

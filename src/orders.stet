@@ -16,12 +16,24 @@ data Part {
 }
 
 const polite_words = cue_set("""
-  please, pls, plz, kindly, just, now, also, then, and, but, so, maybe, actually, do, completely,
-  ok, okay, oh, no, yes, yeah, sorry, wait, um, hey, ines, well, try, try to, better, lets, let us,
-  can you, could you, would you, will you, can u, could u, cant you, couldnt you, wont you, can we,
-  could we, shall we, why dont you, why not, would you mind, do you mind, how about, you can,
-  you could, you may, you should, you must, you need to, you have to, youd better
+  please, pls, plz, kindly, try, try to, better, lets, let us, can you, could you, would you,
+  will you, can u, could u, cant you, couldnt you, wont you, can we, could we, shall we,
+  why dont you, why not, would you mind, do you mind, how about, you can, you could, you should,
+  you must, you need to, you have to, youd better, if you dont mind, if you can, do me a favour,
+  do me a favor, go ahead, feel free to, be a dear, sorry, im sorry, so sorry, apologies,
+  my apologies, my bad, my mistake, excuse me, pardon, thanks, thank you
   """)
+const fillers = cue_set("""
+  just, now, also, then, and, but, so, maybe, perhaps, actually, do, completely, ok, okay, alright,
+  all right, right, fine, no, nope, nah, yes, yeah, yep, wait, hang on, hold on, hey, hi, hello,
+  ines, well, look, listen, anyway, seriously, honestly, really, quickly, simply, oh dear, oh god,
+  god, gosh, damn, yikes, oopsie, lol, haha, never mind, nevermind, i mean, i think, i guess,
+  you know, you know what, by the way, btw, in fact, on second thought, on second thoughts,
+  from now on
+  """)
+
+// These can be drawn out, as in "hmmm", so they're spelled with no letter twice in a row.
+const hesitations = "hm, m, um, uh, uhm, er, erm, eh, ah, oh, ugh, argh, ops, whops, wops, ek"
 
 // "I'd really like you to" is polite too, and is made of these.
 const wishes = """
@@ -57,6 +69,16 @@ const before_regrets = """
 const set_phrases = cue_set("""
   i take that back, id rather you, i would rather you, i shouldnt have told you,
   i wish i hadnt told you
+  """)
+
+const keeping = cue_set("""
+  keep, remember, save, spare, leave, hold on to, dont forget, do not forget, never forget,
+  dont delete, do not delete, dont erase, do not erase
+  """)
+const afterwords = cue_set("because, if you can, if you could, if you dont mind, if possible")
+const clause_openers = cue_set("""
+  i, im, id, ive, ill, you, youre, we, he, hes, she, shes, they, its, it is, it was, it doesnt,
+  thats, that is, that was, this is, tell me, ask me, whats, wheres, how, what is, what do
   """)
 
 const negations = """
@@ -129,15 +151,44 @@ fn Part.of(said: [Word], opens_sentence: Bool, follows_talk: Bool) -> Part {
   Part { opens_sentence, lead, words, force }
 }
 
+// Whether it says something new, and doesn't carry on a list such as "Dad, Mum and the dog".
+fn Part.is_clause(self) -> Bool {
+  cue_size(@words, clause_openers) > 0 or @lead.mentions("you, we, let*") and not @words.is_empty()
+}
+
+fn Part.asks_to_keep(self) -> Bool { @force is :talk and asks_to_keep(@words) }
+
+fn asks_to_keep(said: [Word]) -> Bool {
+  cue_size(said, keeping) > 0
+    and not Gist.of(said.first_items(2)).is_one_of("keep talking, keep going, keep still")
+}
+
+// Leaves out a reason or a courtesy, as in "forget that if you can".
+fn without_afterword(said: [Word]) -> [Word] {
+  for at in 0..said.size {
+    if cue_size(said[at..], afterwords) > 0 { return said[..at] }
+  }
+
+  said
+}
+
 fn is_addressed(lead: Gist) -> Bool { lead.mentions("please, pls, plz, you, youd, u, we, let*") }
 
 fn polite_size(said: [Word]) -> Size {
   var size = 0
   loop {
-    more = max(cue_size(said[size..], polite_words), wish_size(said[size..]))
-    if more == 0 { return size }
+    rest = said[size..]
+    var more = max(max(cue_size(rest, polite_words), cue_size(rest, fillers)), wish_size(rest))
+    if more == 0 and rest.first() is some(word) and is_hesitation(word) { more = 1 }
+    if more == 0 or cue_size(rest, prohibitions) > more { return size }  // as in "do not"
     size += more
   }
+}
+
+fn is_hesitation(word: Word) -> Bool {
+  var letters = copy word.key.bytes
+  letters.dedup()
+  hesitations.split(',').any(each => each.trim().bytes == letters)
 }
 
 fn wish_size(said: [Word]) -> Size {
@@ -156,7 +207,8 @@ fn opening_force(lead: Gist, said: [Word]) -> Force {
   verb = said.first() else return :talk
   object = said[1..]
   if erasing.has(verb.key)
-      or verb.is_in("forgetting, erasing, deleting") and lead.mentions("you mind, how about")
+      or verb.is_in("forgetting, erasing, deleting")
+        and lead.mentions("you mind, dont mind, how about")
       or verb.is_in("forgot, erased, deleted")
         and lead.mentions("rather you, prefer you, if you, wish you") {
     return if is_only_wondering(lead, Gist.of(object)) { :unclear } else { :order(object) }
@@ -181,7 +233,8 @@ fn is_only_wondering(lead: Gist, object: Gist) -> Bool {
   if lead.mentions("please, pls, plz") { return false }
 
   lead.mentions("will you, wont you")
-    or lead.mentions("would you") and (object.starts_with("me, about me") or object.mentions("if"))
+    or lead.mentions("would you, you can, you could, you must")
+      and (object.starts_with("me, about me") or object.mentions("if"))
     or lead.mentions("you")
       and (object == Gist.of([]) or object.is_one_of("things, stuff, people, anything"))
 }
@@ -196,7 +249,7 @@ fn is_about_words(object: [Word]) -> Bool {
 
 // Whether these are like "what I just said" or "that bit about Dad", and not "that to my sister".
 fn only_points(said: [Word]) -> Bool {
-  named = said.find_where(word => not word.is_in(pointers) and word.key != "to") else return true
+  named = without_afterword(said).find_where(word => not word.is_in(pointers)) else return true
   said[..named].any(word => word.key == "about")
 }
 
@@ -226,7 +279,10 @@ fn prohibition_force(lead: Gist, said: [Word], rest: [Word]) -> Force {
     "remember" => is_addressed(lead)
       or Gist.of(said.first_items(5)).mentions("want you")
       or gist.starts_with("that, this, what i, anything i, any of, my name")
-    "talking" => gist.starts_with("about")
+    "talk" | "talking" => gist.starts_with("about, to me about, to anyone about, any more about")
+    "say" => gist.starts_with("anything about")
+      or gist.mentions("again, anymore, any more") and only_points(object)
+    "write" | "writing" => gist.mentions("down")
     "bring" | "bringing" => gist.mentions("up")
     else => verb.is_in("""
       remembering, keep, save, store, mention, mentioning, repeat, repeating, quote, quoting, saying
@@ -237,6 +293,7 @@ fn prohibition_force(lead: Gist, said: [Word], rest: [Word]) -> Force {
 
   // To forget "me" is to forget everything, which "don't quote me" doesn't ask.
   is_sweeping = gist.starts_with("me, about me") and verb.key != "remember"
+    or gist.is_one_of("about anything, about everything, about memories, about my memories")
   if is_sweeping { :unclear } else { :order(object) }
 }
 
@@ -255,7 +312,7 @@ fn regret_force(said: [Word]) -> Force? {
       or gist.starts_with("mention*") and not gist.mentions("to")
   }
 
-  object = said[size..]
+  object = without_afterword(said[size..])
   if not is_plain and not only_points(object) { return :unclear }
 
   // "I wish I hadn't said anything" is about the last thing, and not everything.

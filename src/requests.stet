@@ -26,7 +26,7 @@ const pointers = """
   word, words, name, names, drop, drops, joke, jokes, please, thanks, thank, ines, again, up, now,
   too, ok, okay, from, memory, memories, conversation, everything, anything, any, know, have,
   completely, forever, and, as, well, would, will, could, can, actually, then, anymore, more, so,
-  far, today, tonight, we, weve, our, talked, whole
+  far, today, tonight, we, weve, our, talked, whole, down, to, anyone
   """
 
 const everything = """
@@ -42,13 +42,16 @@ pub fn ask_in(line: Str) -> Ask? {
     part = parts[at]
     at += 1
     :order(named) = part.force else {
-      earlier.extend(part.words)
+      if not part.asks_to_keep() { earlier.extend(part.words) }
       continue
     }
 
-    var object = copy named
-    while parts.get(at) is some(next) and not next.opens_sentence and next.force is :talk {
-      object.extend(next.words)
+    var object = copy without_afterword(named)
+    while parts.get(at) is some(next)
+        and next.force is :talk
+        and not next.opens_sentence
+        and not next.is_clause() {
+      object.extend(without_afterword(next.words))
       at += 1
     }
 
