@@ -357,6 +357,11 @@ test "a plain order to forget everything is carried out at once" {
   expect visit.kept() == []
 }
 
+test "a request with an exception removes nothing" {
+  line = each("forget everything except Biscuit", "forget Daniel but keep Biscuit")
+  expect_unsure(confided(), line)
+}
+
 test "what's denied, or what someone else does, is a story" {
   var visit = confided()
   line = each(
