@@ -476,6 +476,66 @@ test "what's said after an order doesn't change what it covers" {
   for order in orders_about_daniel { expect_daniel_gone(before, "{order}{ending}") }
 }
 
+test "an order with any kind of exception is refused whole" {
+  exception = each(
+    " except Biscuit",
+    ", except for Biscuit",
+    ". Except Biscuit.",
+    " with the exception of Biscuit",
+    " apart from Biscuit",
+    ", aside from the dog",
+    " other than Biscuit",
+    " besides Biscuit",
+    " excluding Biscuit",
+    " unless it's about Biscuit",
+    " but Biscuit",
+    " but not Biscuit",
+    ", not Biscuit",
+    ". Not Biscuit, though",
+    " but keep Biscuit",
+    " and keep Biscuit",
+    ", please keep Biscuit",
+    ". Keep Biscuit",
+    ", but you can keep Biscuit",
+    " but I want to keep Biscuit",
+    ", but don't forget Biscuit",
+    " and remember Biscuit",
+    " (leave Biscuit)",
+  )
+  before = confided()
+  for order in orders { expect_unsure(before, "{order}{exception}") }
+}
+
+test "an exception is refused if it comes first, or in words that she doesn't know" {
+  line = each(
+    "Apart from Biscuit, forget everything",
+    "Except for Biscuit forget everything",
+    "Keep Biscuit, but forget everything",
+    "Don't forget Biscuit. Forget the rest",
+    "I love Biscuit, but forget everything else",
+    "forget everything exept Biscuit",
+    "forget everything bar Biscuit",
+    "forget it all save Biscuit",
+    "forget everything that isn't about Biscuit",
+    "forget everything but I had a dog",
+    "don't talk about anything but Biscuit",
+  )
+  expect_unsure(confided(), line)
+}
+
+test "a word such as except or not is no exception when it's part of a story" {
+  line = each(
+    "Everyone knew except Mum. Forget that",
+    "forget that Daniel was not free",
+    "forget Daniel, I'm not proud of it",
+    "forget Daniel. Keep talking",
+    "forget everything I said about Daniel",
+    "forget everything to do with Daniel",
+    "forget Daniel, and let's not talk about prison",
+  )
+  expect_daniel_gone(confided(), line)
+}
+
 test "words that ask for nothing remove nothing, whatever order they lead into" {
   lead_in = each(
     "Do you",
