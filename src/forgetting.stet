@@ -60,7 +60,7 @@ table forgetting_script(is_everything: Bool, line_count: Int) -> Literal {
 const unsure_reply: Literal = """
   I'm sorry, I'm not sure what you'd like me to do, so I have forgotten nothing, and I haven't kept
   that line. If you want something gone, say forget that, forget about the dog, or forget
-  everything, all by itself.
+  everything, all by itself and with no exceptions.
   """
 
 // Notes what "that" would mean in the next line: what she has just been told, and what she quoted.

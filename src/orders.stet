@@ -71,10 +71,6 @@ const set_phrases = cue_set("""
   i wish i hadnt told you
   """)
 
-const keeping = cue_set("""
-  keep, remember, save, spare, leave, hold on to, dont forget, do not forget, never forget,
-  dont delete, do not delete, dont erase, do not erase
-  """)
 const afterwords = cue_set("because, if you can, if you could, if you dont mind, if possible")
 const clause_openers = cue_set("""
   i, im, id, ive, ill, you, youre, we, he, hes, she, shes, they, its, it is, it was, it doesnt,
@@ -156,13 +152,6 @@ fn Part.is_clause(self) -> Bool {
   cue_size(@words, clause_openers) > 0 or @lead.mentions("you, we, let*") and not @words.is_empty()
 }
 
-fn Part.asks_to_keep(self) -> Bool { @force is :talk and asks_to_keep(@words) }
-
-fn asks_to_keep(said: [Word]) -> Bool {
-  cue_size(said, keeping) > 0
-    and not Gist.of(said.first_items(2)).is_one_of("keep talking, keep going, keep still")
-}
-
 // Leaves out a reason or a courtesy, as in "forget that if you can".
 fn without_afterword(said: [Word]) -> [Word] {
   for at in 0..said.size {
@@ -214,7 +203,7 @@ fn opening_force(lead: Gist, said: [Word]) -> Force {
     return if is_only_wondering(lead, Gist.of(object)) { :unclear } else { :order(object) }
   }
 
-  if wiping.has(verb.key) and is_about_words(object) { return :order(object) }
+  if wiping.has(verb.key) { return wiping_force(object) }
   if prohibited(lead, said) is some(rest) { return prohibition_force(lead, said, rest) }
 
   at = said.first_items(8).find_where(word => not word.is_in(before_regrets)) else said.size
@@ -240,11 +229,13 @@ fn is_only_wondering(lead: Gist, object: Gist) -> Bool {
 }
 
 // This tells "scratch that" from "scratch the door".
-fn is_about_words(object: [Word]) -> Bool {
+fn wiping_force(object: [Word]) -> Force {
   gist = Gist.of(object.first_items(8))
-  gist.mentions("your memory, my name, the name, the record")
-    or gist.starts_with("that, this, what i, everything, all, about that")
-      and (only_points(object) or gist.mentions("story, line, bit, part, mention"))
+  if gist.mentions("your memory, my name, the name") { return :order(object) }
+  if not gist.starts_with("that, this, what i, everything, all, about that") { return :talk }
+
+  is_plain = only_points(object) or gist.mentions("story, line, bit, part, mention, the record")
+  if is_plain { :order(object) } else { :unclear }
 }
 
 // Whether these are like "what I just said" or "that bit about Dad", and not "that to my sister".
@@ -280,8 +271,7 @@ fn prohibition_force(lead: Gist, said: [Word], rest: [Word]) -> Force {
       or Gist.of(said.first_items(5)).mentions("want you")
       or gist.starts_with("that, this, what i, anything i, any of, my name")
     "talk" | "talking" => gist.starts_with("about, to me about, to anyone about, any more about")
-    "say" => gist.starts_with("anything about")
-      or gist.mentions("again, anymore, any more") and only_points(object)
+    "say" => gist.starts_with("anything about") or gist.mentions("again, anymore, any more")
     "write" | "writing" => gist.mentions("down")
     "bring" | "bringing" => gist.mentions("up")
     else => verb.is_in("""
@@ -294,7 +284,11 @@ fn prohibition_force(lead: Gist, said: [Word], rest: [Word]) -> Force {
   // To forget "me" is to forget everything, which "don't quote me" doesn't ask.
   is_sweeping = gist.starts_with("me, about me") and verb.key != "remember"
     or gist.is_one_of("about anything, about everything, about memories, about my memories")
-  if is_sweeping { :unclear } else { :order(object) }
+  if is_sweeping or verb.key == "say" and not only_points(object) {
+    :unclear
+  } else {
+    :order(object)
+  }
 }
 
 // The force of a set phrase such as "take that back", if `said` begins with one.

@@ -1,6 +1,6 @@
 // Recognizes a request to forget, and works out what it covers. Forgetting can't be undone, so a
 // line that may or may not be a request is neither carried out nor kept.
-part orders
+part orders, exceptions
 
 import ./phrases
 import ./prompts { Prompt }
@@ -26,7 +26,7 @@ const pointers = """
   word, words, name, names, drop, drops, joke, jokes, please, thanks, thank, ines, again, up, now,
   too, ok, okay, from, memory, memories, conversation, everything, anything, any, know, have,
   completely, forever, and, as, well, would, will, could, can, actually, then, anymore, more, so,
-  far, today, tonight, we, weve, our, talked, whole, down, to, anyone
+  far, today, tonight, we, weve, our, talked, whole, down, to, anyone, right, immediately
   """
 
 const everything = """
@@ -55,10 +55,12 @@ pub fn ask_in(line: Str) -> Ask? {
       at += 1
     }
 
+    if may_name_what_stays(object) { return :unclear }
     request.add(object, earlier)
     earlier.clear()
   }
 
+  if has_exception(parts, request) { return :unclear }
   if request != Request {} { return :plain(request) }
   if parts.any(part => part.force is :unclear) { :unclear } else { none }
 }

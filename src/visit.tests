@@ -490,6 +490,7 @@ test "an order with any kind of exception is refused whole" {
     " unless it's about Biscuit",
     " but Biscuit",
     " but not Biscuit",
+    " not Biscuit",
     ", not Biscuit",
     ". Not Biscuit, though",
     " but keep Biscuit",
@@ -515,6 +516,7 @@ test "an exception is refused if it comes first, or in words that she doesn't kn
     "I love Biscuit, but forget everything else",
     "forget everything exept Biscuit",
     "forget everything bar Biscuit",
+    "forget about everything bar Biscuit",
     "forget it all save Biscuit",
     "forget everything that isn't about Biscuit",
     "forget everything but I had a dog",
