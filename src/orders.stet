@@ -29,7 +29,7 @@ const fillers = cue_set("""
   ines, well, look, listen, anyway, seriously, honestly, really, quickly, simply, oh dear, oh god,
   god, gosh, damn, yikes, oopsie, lol, haha, never mind, nevermind, i mean, i think, i guess,
   you know, you know what, by the way, btw, in fact, on second thought, on second thoughts,
-  from now on
+  from now on, nvm, oof, yo
   """)
 
 // These can be drawn out, as in "hmmm", so they're spelled with no letter twice in a row.
@@ -40,7 +40,7 @@ const wishes = """
   want, need, like, love, rather, prefer, wish, appreciate, asking, grateful, glad, nice, better,
   best, great
   """
-const around_wishes = "i, id, im, it, itd, am, would, really, much, just, do, be, if"
+const around_wishes = "i, id, im, it, itd, am, would, really, much, just, do, be, if, for"
 
 const forgetting = "forget, erase, delete"
 const erasing = cue_set("{forgetting}, unlearn, unhear, disregard")
@@ -58,7 +58,8 @@ const regrets = cue_set("""
   take that back, i take it back, take back what, off the record, want that forgotten
   """)
 const unsayings = cue_set("""
-  wish i hadnt, only i hadnt, shouldnt have, pretend i never, pretend i didnt, pretend i hadnt
+  wish i hadnt, only i hadnt, shouldnt have, pretend i never, pretend i didnt, pretend i hadnt,
+  wish that i hadnt, pretend i didnt just
   """)
 const before_regrets = """
   i, id, ill, can, could, may, let, me, want, would, like, need, have, to, if, really, probably,
@@ -74,7 +75,8 @@ const set_phrases = cue_set("""
 const afterwords = cue_set("because, if you can, if you could, if you dont mind, if possible")
 const clause_openers = cue_set("""
   i, im, id, ive, ill, you, youre, we, he, hes, she, shes, they, its, it is, it was, it doesnt,
-  thats, that is, that was, this is, tell me, ask me, whats, wheres, how, what is, what do
+  thats, that is, that was, this is, tell me, ask me, whats, wheres, how, what is, what do,
+  bye, goodbye, goodnight
   """)
 
 const negations = """
@@ -131,7 +133,14 @@ fn begins_part(line: Str, before: [Word], rest: [Word]) -> Bool {
 
   gap.has(',')
     or rest[0].key == "but" and previous.key != "help"
+    or rest[0].key == "and" and opens_with_order(rest) and opens_with_order(before)
     or cue_size(rest, set_phrases) > 0 and not previous.is_in("said, says, say, me, if, when")
+}
+
+fn opens_with_order(said: [Word]) -> Bool {
+  opening = said.first_items(16)
+  start = polite_size(opening)
+  opening_force(Gist.of(opening[..start]), opening[start..]) is :order(_)
 }
 
 fn Part.of(said: [Word], opens_sentence: Bool, follows_talk: Bool) -> Part {
@@ -221,7 +230,7 @@ fn is_only_wondering(lead: Gist, object: Gist) -> Bool {
   if object.starts_with("me not, me nots") { return true }
   if lead.mentions("please, pls, plz") { return false }
 
-  lead.mentions("will you, wont you")
+  lead.mentions("will you, wont you, you really, you actually, you seriously, you honestly")
     or lead.mentions("would you, you can, you could, you must")
       and (object.starts_with("me, about me") or object.mentions("if"))
     or lead.mentions("you")
@@ -266,10 +275,11 @@ fn prohibition_force(lead: Gist, said: [Word], rest: [Word]) -> Force {
   object = rest[1..]
   gist = Gist.of(object.first_items(12))
   is_order = match verb.key {
-    // "Don't remember much about it" is an answer.
-    "remember" => is_addressed(lead)
+    // "Don't remember much about it" is an answer, and "Can you not remember that?" is a question.
+    "remember" => lead.mentions("please, pls, plz, rather, prefer, wish, if you")
       or Gist.of(said.first_items(5)).mentions("want you")
-      or gist.starts_with("that, this, what i, anything i, any of, my name")
+      or not is_addressed(lead)
+        and gist.starts_with("that, this, what i, anything i, any of, my name")
     "talk" | "talking" => gist.starts_with("about, to me about, to anyone about, any more about")
     "say" => gist.starts_with("anything about") or gist.mentions("again, anymore, any more")
     "write" | "writing" => gist.mentions("down")

@@ -48,6 +48,8 @@ test "ways to clear the lot" {
     "forget everything",
     "Forget me.",
     "forget it all",
+    "forget everything, goodbye",
+    "forget everything right now",
     "wipe your memory",
     "forget all I've told you so far",
   )
@@ -95,6 +97,11 @@ test "set phrases take back the last thing" {
     "will you please forget that?",
     "could you not mention that again",
     "strike that",
+    "pretend I didn't just say that",
+    "I wish that I hadn't said that",
+    "I would like for you to forget that",
+    "nvm forget that",
+    "forget that and forget Leeds",
   )
   expect request_in(line) is some(request) and request.the_last_thing and not request.everything
 }
@@ -110,6 +117,8 @@ test "she's sure that these ask for nothing" {
     "I keep forgetting my keys",
     "I hope you never forget me",
     "Don't you forget it",
+    "Can you not remember that?",
+    "Could you not remember my dog?",
     "I don't want you to forget me",
     "My phone deleted everything",
     "we found a forgotten village",
@@ -128,6 +137,7 @@ test "she's unsure of these" {
     "How do I erase things?",
     "we should forget about Daniel",
     "Ines will forget",
+    "Can you really forget everything?",
     "why won't you forget Daniel",
     "Have you forgotten Daniel?",
     "that should be deleted",
