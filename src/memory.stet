@@ -39,6 +39,12 @@ pub spec fn Memory.adds_only(self, line: Str, to: Memory) -> Bool {
   }
 }
 
+// Whether every line of `earlier` is still in its place, with its drops' names.
+pub spec fn Memory.keeps_all_of(self, earlier: Memory) -> Bool {
+  @stories.size >= earlier.stories.size
+    and every at, story in earlier.stories { @stories[at] == story }
+}
+
 pub spec fn Memory.has_same_lines(self, other: Memory) -> Bool {
   @stories.size == other.stories.size
     and every at, story in @stories { story.text == other.stories[at].text }
@@ -113,6 +119,7 @@ pub fn Memory.unused_names(self, story: Size) -> List<Span> {
 pub fn Memory.name_drop(edit self, story: Size, span: Span) -> Quote {
   claim @has_heard(result.text)
   claim @has_same_lines(old self)
+  claim every at in 0..story { @stories[at] == (old @stories)[at] }
 
   name = @quote(story, span)
   @stories[story].drop_names.push(copy name.text)

@@ -6,6 +6,7 @@ const short_answer = 5  // She asks for more after this many words or fewer.
 
 fn Visit.hear_story(edit self, line: Str, word_count: Size, then_asks: Question?) {
   claim @memory.adds_only(line, to: old @memory)
+  claim @memory.keeps_all_of(old @memory)
 
   occasion: Occasion = if @awaiting is some(prompt) { :answer(prompt) } else { :aside }
   story = @memory.keep(line, occasion)
@@ -34,6 +35,7 @@ fn Visit.hear_story(edit self, line: Str, word_count: Size, then_asks: Question?
 // best.
 fn Visit.listen(edit self, story: Size, word_count: Size) {
   claim @memory.has_same_lines(old @memory)
+  claim every at in 0..story { @memory.stories[at] == (old @memory).stories[at] }
 
   if @cabin.drop_count() == 0 { return @react_to(story, word_count, will_name: false) }
 

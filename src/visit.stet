@@ -62,6 +62,12 @@ pub fn Visit.hear(edit self, line: Str) -> List<Line> {
 
   claim if meaning_of(line) is :forget(request) { @memory.is_rid_of(request) }
 
+  // Only a request takes anything from her memory.
+  claim if meaning_of(line) is not :forget(_) { @memory.keeps_all_of(old @memory) }
+
+  // A line that she's unsure of isn't kept, and moves no soup.
+  claim if meaning_of(line) is :unsure { @memory == old @memory and @cabin == old @cabin }
+
   // Her memory gains nothing but the line that was typed, exactly.
   claim @memory.adds_only(line, to: old @memory)
 
@@ -111,6 +117,8 @@ fn Visit.respond(edit self, line: Str, meaning: Meaning) {
   claim @memory.adds_only(line, to: old @memory)
   claim if meaning is not :story(_, _) { @cabin.pouch == old @cabin.pouch }
   claim if meaning is :forget(request) { @memory.is_rid_of(request) }
+  claim if meaning is not :forget(_) { @memory.keeps_all_of(old @memory) }
+  claim if meaning is :unsure { @memory == old @memory and @cabin == old @cabin }
 
   match meaning {
     :silence => @voice.say(silence_replies)
