@@ -159,3 +159,20 @@ expect request_in("Dad drank. Forget that.") == Request { ..about(["dad"]), the_
 
 expect request_in("forget who cooked for me")
   == Request { ..about(["cooked"]), answers_to: [:cook] }
+
+const vocabulary: List<Text> = """
+  forget delete forgot forgetting scratch don't not never stop keep talk about say again write down
+  remember mention that everything me Daniel except take back said told hadn't wish pretend please
+  could will you we to do and so if because hmm
+  """.words()
+  .map(word => "{word}")
+
+test "with no comma or but, no jumble of words after a story's first is a request" (
+  picks: List<u8>,
+) {
+  jumble = picks.map(pick => copy vocabulary[pick % vocabulary.size]).join(" ")
+  expect request_in("Gran {jumble}") is none
+
+  // By itself it may be one, but not with an exception.
+  expect request_in("{jumble} apart from Biscuit") is none
+}
