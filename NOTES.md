@@ -32,8 +32,8 @@
   it", and of "forgotten" or "deleted" where it may be meant for her. But "I take that back", "I'd
   rather you…" and "I shouldn't have told you" need no comma before them.
 - Asking to keep something after an order is an exception, with or without "but". Before the order,
-  it's one only if the order is for everything. So are "everything else", "the rest", and
-  "everything" followed by a name with no word such as "about" between them.
+  it's one only if the order is for everything. She also takes "everything else" and "the rest" for
+  exceptions, and "everything" followed by a name with no word such as "about" between them.
 - "Forget that" covers the last line that she kept and anything that she quoted in reply, or what
   she has quoted since. Other lines with those same words go too. Straight after a line that she
   couldn't follow it removes nothing, and she says to ask again. A line that she's unsure of doesn't

@@ -129,7 +129,7 @@ fn parts_of(line: Str) -> List<Part> {
 fn begins_part(line: Str, before: [Word], rest: [Word]) -> Bool {
   previous = before[before.size - 1]
   gap = line[previous.span.end..rest[0].span.start]
-  if gap.has('"') or gap.contains("“") { return false }  // Those are somebody else's words.
+  if gap.contains(" \"") or gap.contains("“") { return false }  // Those are somebody else's words.
 
   gap.has(',')
     or rest[0].key == "but" and previous.key != "help"
@@ -212,7 +212,7 @@ fn opening_force(lead: Gist, said: [Word]) -> Force {
     return if is_only_wondering(lead, Gist.of(object)) { :unclear } else { :order(object) }
   }
 
-  if wiping.has(verb.key) { return wiping_force(object) }
+  if wiping.has(verb.key) { return wiping_force(lead, object) }
   if prohibited(lead, said) is some(rest) { return prohibition_force(lead, said, rest) }
 
   at = said.first_items(8).find_where(word => not word.is_in(before_regrets)) else said.size
@@ -238,13 +238,17 @@ fn is_only_wondering(lead: Gist, object: Gist) -> Bool {
 }
 
 // This tells "scratch that" from "scratch the door".
-fn wiping_force(object: [Word]) -> Force {
+fn wiping_force(lead: Gist, object: [Word]) -> Force {
   gist = Gist.of(object.first_items(8))
-  if gist.mentions("your memory, my name, the name") { return :order(object) }
-  if not gist.starts_with("that, this, what i, everything, all, about that") { return :talk }
+  names_memory = gist.mentions("your memory, my name, the name")
+  if not names_memory and not gist.starts_with("that, this, what i, everything, all, about that") {
+    return :talk
+  }
 
-  is_plain = only_points(object) or gist.mentions("story, line, bit, part, mention, the record")
-  if is_plain { :order(object) } else { :unclear }
+  is_plain = names_memory
+    or only_points(object)
+    or gist.mentions("story, line, bit, part, mention, the record")
+  if is_plain and not is_only_wondering(lead, gist) { :order(object) } else { :unclear }
 }
 
 // Whether these are like "what I just said" or "that bit about Dad", and not "that to my sister".
@@ -291,9 +295,11 @@ fn prohibition_force(lead: Gist, said: [Word], rest: [Word]) -> Force {
 
   if not is_order { return :talk }
 
-  // To forget "me" is to forget everything, which "don't quote me" doesn't ask.
+  // "Don't quote me" and "let's not talk about memories" don't ask her to forget everything.
   is_sweeping = gist.starts_with("me, about me") and verb.key != "remember"
-    or gist.is_one_of("about anything, about everything, about memories, about my memories")
+    or verb.is_in("talk, talking, say")
+      and not object.any(word => is_subject(word) or word.is_in("i, ive"))
+      and is_about_everything(gist)
   if is_sweeping or verb.key == "say" and not only_points(object) {
     :unclear
   } else {

@@ -94,6 +94,12 @@ fn Request.add(edit self, object: [Word], earlier: [Word]) {
 }
 
 fn is_about_everything(object: Gist) -> Bool {
+  if object.starts_with("everything, anything")
+      and object.mentions("about that, about it, about this, about them")
+      and not object.mentions("conversation") {
+    return false
+  }
+
   object.is_one_of("all")
     or object.starts_with("me, about me, all about me")
     or object.mentions(everything) and not object.starts_with("that, it from, my name, the last")

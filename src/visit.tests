@@ -409,6 +409,8 @@ const orders_about_daniel: List<Text> = [
   "stop talking about Daniel",
   "don't say that again",
   "don't ever say anything about Daniel",
+  "don't say anything about it",
+  "forget everything about that",
   "don't write that down",
   "don't write down what I said about the tractor",
   "take that back",
@@ -449,6 +451,7 @@ test "an order is carried out after any polite or filler words, and in any part 
     "That was private.",
     "That was private,",
     "That was private but",
+    "That was \"private\",",
     "That was private, so",
     "That was private, and please",
     "Don't forget Biscuit, but",
@@ -593,6 +596,9 @@ test "a line that only sounds like an order removes nothing" {
       "Don't quote me",
       "Let's not talk about me",
       "Let's not talk about memories",
+      "Don't talk to me about anything",
+      "Don't say anything anymore",
+      "Will you wipe your memory?",
       "Oh, don't say that",
       "Don't talk",
       "Don't write to Daniel",
