@@ -26,8 +26,8 @@
 - A request removes whole lines: every one that shares a telling word with it. What's said
   afterwards, as in "forget that, it was private", isn't part of it, but a list is.
 - She's unsure of some lines that begin like a request: "Would you forget me?", "Can you forget
-  things?", "Will you forget…" with no "please", "don't quote me", an order in quotation marks, and
-  one that carries a story on, as in "I sit by the sea, and forget everything".
+  things?", "Will you forget…" with no "please", "don't quote me", an order that's quoted in a
+  story, and one that carries a story on, as in "I sit by the sea, and forget everything".
 - She's also unsure of any other order in the middle of a part, as in "that was private don't mention
   it", and of "forgotten" or "deleted" where it may be meant for her. But "I take that back", "I'd
   rather you…" and "I shouldn't have told you" need no comma before them.

@@ -1,6 +1,6 @@
 // Recognizes a request to forget, and works out what it covers. Forgetting can't be undone, so a
 // line that may or may not be a request is neither carried out nor kept.
-part orders, exceptions
+part orders, hints, exceptions
 
 import ./phrases
 import ./prompts { Prompt }
