@@ -37,7 +37,8 @@
 - "Forget that" covers the last line that she kept and anything that she quoted in reply, or what
   she has quoted since. Other lines with those same words go too. Straight after a line that she
   couldn't follow it removes nothing, and she says to ask again. A line that she's unsure of doesn't
-  change what it covers.
+  change what it covers, and nor does a request that finds nothing. Your name counts as quoted if you
+  asked her for it, but not if she only greeted you by it.
 - A drop whose name is forgotten stays in the pouch, nameless.
 - She doesn't laugh at grief, or open a later visit with it. If someone speaks of harming themselves,
   she says that she's only a program, points to real help, and keeps nothing of the line.

@@ -18,9 +18,9 @@ fn Visit.forget(edit self, request: Request) {
   name_count = @memory.drop_names().size
   covered = @spelled_out(request)
   @memory.forget(covered)
-  @in_mind.clear()
-
   forgotten = story_count - @memory.stories.size
+  if forgotten > 0 or request.the_last_thing { @in_mind.clear() }
+
   @voice.say(forgetting_script(request.everything, forgotten), number: forgotten)
   if @memory.drop_names().size < name_count {
     @voice.say("Where a drop was named after it, the name's gone too. It's still good soup.")
@@ -64,8 +64,11 @@ const unsure_reply: Literal = """
   """
 
 // Notes what "that" would mean in the next line: what she has just been told, and what she quoted.
-fn Visit.bear_in_mind(edit self, line: Str, was_kept: Bool) {
-  quoted = @voice.quotes.filter(quote => @memory.stories[quote.story].occasion is not :introduction)
+// Your name only counts if you asked for it, and not when she greets you by it.
+fn Visit.bear_in_mind(edit self, line: Str, was_kept: Bool, asked_name: Bool = false) {
+  quoted = @voice.quotes.filter(
+    quote => asked_name or @memory.stories[quote.story].occasion is not :introduction
+  )
   if not was_kept and quoted.is_empty() { return }
 
   @in_mind = quoted.map(quote => Term.of_line(quote.text))

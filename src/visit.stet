@@ -84,10 +84,10 @@ pub fn Visit.hear(edit self, line: Str) -> List<Line> {
 
   if @joke_stage is none and not @is_over { @move_things_along(meaning) }
 
-  @bear_in_mind(line, was_kept: @memory.stories.size > story_count)
   if meaning is not :unsure {
-    @was_lost =
-      meaning is :static | :foreign | :question(:unknown) and @memory.stories.size == story_count
+    was_kept = @memory.stories.size > story_count
+    @bear_in_mind(line, was_kept, asked_name: meaning is :question(:your_name))
+    @was_lost = meaning is :static | :foreign | :question(:unknown) and not was_kept
   }
 
   @voice.finish_reply()

@@ -190,6 +190,35 @@ test "forget that covers what was just said, or just quoted" {
   expect visit.kept() == []
 }
 
+test "forget that covers your name, if she has just told you it" {
+  var visit = opened()
+  for line in ["I'm Sam", "we had a lurcher", "What's my name?", "forget that"] {
+    _ = visit.told(line)
+  }
+
+  expect visit.kept() == ["we had a lurcher"]
+}
+
+test "forget that doesn't cover a name that she only greeted you by" {
+  var first = opened()
+  for line in ["I'm Sam", "we had a lurcher"] { _ = first.told(line) }
+
+  var second = Visit.new(first.logbook())
+  expect text_of(second.open()).contains("Sam! You came back.")
+  _ = second.told("forget that")
+  expect second.kept() == ["I'm Sam"]
+}
+
+test "a request that finds nothing doesn't change what forget that covers" {
+  var visit = opened()
+  for line in ["we had a lurcher", "I like fog", "do you remember the lurcher?", "forget my tuba"] {
+    _ = visit.told(line)
+  }
+
+  _ = visit.told("forget that")
+  expect visit.kept() == ["I like fog"]
+}
+
 test "forget it, after static, spares the story before" {
   var visit = opened()
   for line in ["we had a lurcher", "asdfgh"] { _ = visit.told(line) }
