@@ -39,6 +39,11 @@
   couldn't follow it removes nothing, and she says to ask again. A line that she's unsure of doesn't
   change what it covers, and nor does a request that finds nothing. Your name counts as quoted if you
   asked her for it, but not if she only greeted you by it.
+- "Forget my jokes" takes every joke. A request about one joke takes the lines that it names, and if
+  none of those is a joke, the latest line of a joke. The other line of a knock-knock joke stays,
+  unless it has the same words.
+- A request that mentions the subject of one of her questions, as "forget who cooked for me" does,
+  also takes your answers to it.
 - A drop whose name is forgotten stays in the pouch, nameless.
 - She doesn't laugh at grief, or open a later visit with it. If someone speaks of harming themselves,
   she says that she's only a program, points to real help, and keeps nothing of the line.

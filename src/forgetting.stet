@@ -27,7 +27,8 @@ fn Visit.forget(edit self, request: Request) {
   }
 }
 
-// Adds the words that "that" and "my name" stand for, so they go from every line that has them.
+// Adds the words that "that", "my name" and "that joke" stand for, so they go from every line that
+// has them.
 fn Visit.spelled_out(self, request: Request) -> Request {
   claim result.everything == request.everything
   claim every term in request.terms { result.terms.has(term) }
@@ -41,6 +42,10 @@ fn Visit.spelled_out(self, request: Request) -> Request {
   }
 
   if request.your_name and @memory.your_name() is some(name) { terms.push(Term.of_line(name.text)) }
+  if request.one_joke and @memory.unnamed_joke(request.terms) is some(joke) {
+    terms.push(Term.of_line(@memory.stories[joke].text))
+  }
+
   Request { ..request, terms }
 }
 

@@ -147,6 +147,15 @@ pub fn Memory.has_answer_to(self, prompt: Prompt) -> Bool {
   @stories.any(story => story.occasion == :answer(prompt))
 }
 
+// The position of the latest joke, unless the terms name one.
+pub fn Memory.unnamed_joke(self, terms: [search.Term]) -> Size? {
+  if @stories.any(story => story.occasion is :joke and search.mentions_any(story.text, terms)) {
+    return none
+  }
+
+  @stories.find_last_where(story => story.occasion is :joke)
+}
+
 fn Story.is_covered_by(self, request: Request) -> Bool {
   request.everything
     or request.your_name and @occasion is :introduction

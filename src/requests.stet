@@ -12,6 +12,7 @@ pub data Request {
   the_last_thing: Bool = false,
   your_name: Bool = false,
   jokes: Bool = false,
+  one_joke: Bool = false,  // the one that the terms name, or else the latest
   answers_to: List<Prompt> = [],
   terms: List<Term> = [],
 }
@@ -32,6 +33,11 @@ const pointers = """
 const everything = """
   everything, anything, it all, all of it, all of this, all i, all ive, all my, all the,
   conversation, memory, memories
+  """
+
+// These narrow an "all" or an "everything", though every word in them is a pointer.
+const only_some = """
+  all the jokes, all my jokes, about my name, about my joke*, about the joke*, about that joke
   """
 
 // This is none if the line asks her to forget nothing.
@@ -71,7 +77,12 @@ fn Request.add(edit self, object: [Word], earlier: [Word]) {
   gist = Gist.of(object)
   named = object.filter(word => not word.is_in(pointers) or is_proper_name(word))
   if gist.mentions("my name, who i am, im called") { @your_name = true }
-  if gist.mentions("joke*") { @jokes = true }
+  if gist.mentions("jokes, every joke") and not gist.mentions("jokes about") {
+    @jokes = true
+  } else if gist.mentions("joke, jokes") {
+    @one_joke = true
+  }
+
   @answers_to.extend(Prompt.all.filter(prompt => gist.mentions(prompt.wording().subject)))
 
   if named.is_empty() {
@@ -94,6 +105,7 @@ fn Request.add(edit self, object: [Word], earlier: [Word]) {
 }
 
 fn is_about_everything(object: Gist) -> Bool {
+  if object.mentions(only_some) and not object.mentions("and") { return false }
   if object.starts_with("everything, anything")
       and object.mentions("about that, about it, about this, about them")
       and not object.mentions("conversation") {

@@ -152,6 +152,8 @@ expect request_in("I shouldn't have told you about Biscuit") == about(["biscuit"
 expect request_in("Don't forget Biscuit, but forget Daniel") == about(["daniel"])
 expect request_in("forget Daniel, Biscuit and Leeds") == about(["daniel", "biscuit", "leeds"])
 expect request_in("forget my name") == Request { your_name: true }
+expect request_in("forget everything about my name") == Request { your_name: true }
+expect request_in("forget me and all my jokes") == Request { everything: true, jokes: true }
 expect request_in("forget Will") == about(["will"])
 expect request_in("forget she was always there") == about(["she was always there"])
 expect request_in("Forget the goat. And forget Leeds.") == about(["goat", "leeds"])

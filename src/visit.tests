@@ -236,6 +236,58 @@ test "she forgets a name wherever it came up" {
   expect visit.kept() == ["we had a lurcher"] and not visit.told("bye").contains("Sam")
 }
 
+const ladle = "A ladle walks into a bar"
+const miso = "Miso hungry"
+
+test "a request about one joke spares the others" {
+  var visit = opened()
+  for line in [ladle, miso, "we had a lurcher"] { _ = visit.told(line) }
+  (request, spared) = each(
+    ("forget the ladle joke", miso),
+    ("forget the jokes about the ladle", miso),
+    ("forget that joke", ladle),
+    ("forget my last joke", ladle),
+    ("forget that awful joke", ladle),
+  )
+  _ = visit.told(request)
+  expect visit.kept() == [spared, "we had a lurcher"]
+}
+
+test "a request about my jokes takes them all, and nothing else" {
+  var visit = opened()
+  for line in [ladle, "we had a lurcher", "knock knock", "Boo", "Don't cry"] {
+    _ = visit.told(line)
+  }
+
+  request = each(
+    "forget my jokes",
+    "forget every joke",
+    "forget all the jokes",
+    "forget all my jokes",
+    "forget all of my jokes",
+    "forget everything about my jokes",
+  )
+  _ = visit.told(request)
+  expect visit.kept() == ["we had a lurcher"]
+}
+
+test "a request about a joke takes no story, if I've told none" {
+  var visit = opened()
+  _ = visit.told("we had a lurcher")
+  expect visit.told("forget that joke").contains("I can't find that")
+  expect visit.kept() == ["we had a lurcher"]
+}
+
+test "a request about an answer takes just that one, though it shares no word with it" {
+  var visit = opened()
+  for line in ["we had a lurcher", "My nan made plum dumplings every Sunday", "a lamp post"] {
+    _ = visit.told(line)
+  }
+
+  _ = visit.told("forget who cooked for me")
+  expect visit.kept() == ["we had a lurcher", "a lamp post"]
+}
+
 test "she doesn't claim to forget what she can't find, even in the middle of a joke" {
   var visit = opened()
   for line in ["we had a lurcher", "knock knock"] { _ = visit.told(line) }
