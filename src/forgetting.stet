@@ -1,8 +1,35 @@
 // Forgetting. The request itself is never kept, and her reply never repeats what went.
 part of visit
 
+// Whether a request, if it were made now, would ask for this line to go.
+pub spec fn Visit.asks_for(self, request: Request, story: Story) -> Bool {
+  not (@was_lost and request == Request { the_last_thing: true }) and @refers_to(request, story)
+}
+
+spec fn Visit.refers_to(self, request: Request, story: Story) -> Bool {
+  story.is_named_by(request)
+    or request.the_last_thing and @is_meant_by_that(story)
+    or request.your_name and @memory.repeats_your_name(story)
+    or request.one_joke and @memory.repeats_unnamed_joke(story, request.terms)
+}
+
+spec fn Visit.is_meant_by_that(self, story: Story) -> Bool {
+  if not @in_mind.is_empty() {
+    return any term in @in_mind { story.has(term) }
+  }
+
+  @memory.stories.last() is some(latest) and story.repeats(latest.text)
+}
+
+// Whether she has just the lines that the request didn't ask for, in order, with their drops'
+// names.
+pub spec fn Visit.has_carried_out(self, request: Request, before: Visit) -> Bool {
+  @memory.stories == before.memory.stories.filter(story => not before.asks_for(request, story))
+}
+
 fn Visit.forget(edit self, request: Request) {
   claim @cabin == old @cabin
+  claim @has_carried_out(request, old self)
   claim @memory.is_rid_of(request)
   claim every story in @memory.stories { (old @memory).stories.has(story) }
 
@@ -32,6 +59,7 @@ fn Visit.forget(edit self, request: Request) {
 fn Visit.spelled_out(self, request: Request) -> Request {
   claim result.everything == request.everything
   claim every term in request.terms { result.terms.has(term) }
+  claim every story in @memory.stories { story.is_named_by(result) == @refers_to(request, story) }
 
   var terms = copy request.terms
   if request.the_last_thing {
@@ -71,6 +99,8 @@ const unsure_reply: Literal = """
 // Notes what "that" would mean in the next line: what she has just been told, and what she quoted.
 // Your name only counts if you asked for it, and not when she greets you by it.
 fn Visit.bear_in_mind(edit self, line: Str, was_kept: Bool, asked_name: Bool = false) {
+  claim if was_kept { @in_mind.has(Term.of_line(line)) }
+
   quoted = @voice.quotes.filter(
     quote => asked_name or @memory.stories[quote.story].occasion is not :introduction
   )

@@ -4,7 +4,7 @@ part of visit
 type JokeStage = setup | whos_there | punchline
 
 fn Visit.hear_joke(edit self, line: Str, joke: Joke) {
-  claim @memory.adds_only(line, to: old @memory)
+  claim @memory.appends_only(line, to: old @memory)
 
   match joke {
     :chuckle => @laugh()
@@ -34,7 +34,7 @@ fn continues_joke(line: Str, meaning: Meaning, stage: JokeStage) -> Bool {
 }
 
 fn Visit.continue_joke(edit self, line: Str, stage: JokeStage) {
-  claim @memory.adds_only(line, to: old @memory)
+  claim @memory.appends_only(line, to: old @memory)
 
   match stage {
     :setup if line.trim().ends_with("?") => @hear_joke(line, :riddle)

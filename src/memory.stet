@@ -45,6 +45,13 @@ pub spec fn Memory.keeps_all_of(self, earlier: Memory) -> Bool {
     and every at, story in earlier.stories { @stories[at] == story }
 }
 
+// Whether this is `earlier`, with at most `line` added at the end.
+pub spec fn Memory.appends_only(self, line: Str, to: Memory) -> Bool {
+  @keeps_all_of(to)
+    and @stories.size <= to.stories.size + 1
+    and if @stories.size > to.stories.size { @stories[to.stories.size].text == line }
+}
+
 pub spec fn Memory.has_same_lines(self, other: Memory) -> Bool {
   @stories.size == other.stories.size
     and every at, story in @stories { story.text == other.stories[at].text }
@@ -149,6 +156,18 @@ pub fn Memory.has_answer_to(self, prompt: Prompt) -> Bool {
 
 // The position of the latest joke, unless the terms name one.
 pub fn Memory.unnamed_joke(self, terms: [search.Term]) -> Size? {
+  claim if result is some(joke) { joke < @stories.size and @stories[joke].occasion is :joke }
+  claim if result is some(joke) {
+    every later in @stories[joke + 1..] { later.occasion is not :joke }
+  }
+
+  claim (result is not none)
+    == (any story in @stories { story.occasion is :joke } and every story in @stories {
+      if story.occasion is :joke {
+        every term in terms { not story.has(term) }
+      }
+    })
+
   if @stories.any(story => story.occasion is :joke and search.mentions_any(story.text, terms)) {
     return none
   }
@@ -157,6 +176,8 @@ pub fn Memory.unnamed_joke(self, terms: [search.Term]) -> Size? {
 }
 
 fn Story.is_covered_by(self, request: Request) -> Bool {
+  claim result == @is_named_by(request)
+
   request.everything
     or request.your_name and @occasion is :introduction
     or request.jokes and @occasion is :joke
@@ -164,16 +185,35 @@ fn Story.is_covered_by(self, request: Request) -> Bool {
     or search.mentions_any(@text, request.terms)
 }
 
-pub spec fn Memory.is_rid_of(self, request: Request) -> Bool {
-  every story in @stories {
-    not request.everything
-      and every term in request.terms { not search.Term.of_line(story.text).has(term) }
+pub spec fn Story.has(self, term: search.Term) -> Bool { search.Term.of_line(@text).has(term) }
+
+pub spec fn Story.repeats(self, words: Str) -> Bool { @has(search.Term.of_line(words)) }
+
+pub spec fn Memory.repeats_your_name(self, story: Story) -> Bool {
+  @your_name() is some(name) and story.repeats(name.text)
+}
+
+pub spec fn Memory.repeats_unnamed_joke(self, story: Story, terms: [search.Term]) -> Bool {
+  @unnamed_joke(terms) is some(joke) and story.repeats(@stories[joke].text)
+}
+
+// Whether a request names this line outright, whatever was said before it.
+pub spec fn Story.is_named_by(self, request: Request) -> Bool {
+  request.everything or any term in request.terms { @has(term) } or match @occasion {
+    :introduction => request.your_name
+    :joke => request.jokes
+    :answer(prompt) => request.answers_to.has(prompt)
+    :aside => false
   }
+}
+
+pub spec fn Memory.is_rid_of(self, request: Request) -> Bool {
+  every story in @stories { not story.is_named_by(request) }
 }
 
 pub fn Memory.forget(edit self, request: Request) {
   // Each line that the request covers goes, and every other line stays as it was.
-  claim @stories == (old @stories).filter(story => not story.is_covered_by(request))
+  claim @stories == (old @stories).filter(story => not story.is_named_by(request))
   claim @is_rid_of(request)
 
   @stories.retain(story => not story.is_covered_by(request))

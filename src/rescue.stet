@@ -5,8 +5,7 @@ const most_catches = 3  // in one turn
 const short_answer = 5  // She asks for more after this many words or fewer.
 
 fn Visit.hear_story(edit self, line: Str, word_count: Size, then_asks: Question?) {
-  claim @memory.adds_only(line, to: old @memory)
-  claim @memory.keeps_all_of(old @memory)
+  claim @memory.appends_only(line, to: old @memory)
 
   occasion: Occasion = if @awaiting is some(prompt) { :answer(prompt) } else { :aside }
   story = @memory.keep(line, occasion)

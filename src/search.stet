@@ -34,6 +34,9 @@ pub fn Term.of(said: [Word]) -> Term {
 pub fn Term.of_line(line: Str) -> Term { Term.of(words_in(line)) }
 
 pub fn Term.has(self, part: Term) -> Bool {
+  // A line's own words always find it.
+  claim if part == self { result }
+
   // A long word counts even inside another, as after a typo. Some scripts have no spaces at all.
   bare = part.stems.trim()
   @stems.contains(if bare.size >= 5 or not bare.is_ascii() { bare } else { part.stems[..] })

@@ -4,7 +4,7 @@ part rescue, answers, laughter, forgetting, dinner, greetings
 import ./cabin { Cabin, Ml, Place }
 import ./jokes { Joke }
 import ./logbook { Logbook, Stage }
-import ./memory { Memory, Occasion, Quote }
+import ./memory { Memory, Occasion, Quote, Story }
 import ./mood { Feeling, Mood }
 import ./phrases
 import ./prompts { Prompt }
@@ -60,13 +60,22 @@ pub fn Visit.hear(edit self, line: Str) -> List<Line> {
   // Only a story, which she listens to, can add to the pouch.
   claim if meaning_of(line) is not :story(_, _) { @cabin.pouch <= old @cabin.pouch }
 
-  claim if meaning_of(line) is :forget(request) { @memory.is_rid_of(request) }
+  // A request takes every line that it asks for, and leaves the others and the soup as they were.
+  claim if meaning_of(line) is :forget(request) {
+    @memory.is_rid_of(request) and @has_carried_out(request, old self) and @cabin == old @cabin
+  }
+
+  // Once she has kept a line, "forget that" would take it.
+  claim if @memory.stories.size > old @memory.stories.size {
+    @asks_for(Request { the_last_thing: true }, @memory.stories[@memory.stories.size - 1])
+  }
 
   // Only a request takes anything from her memory.
   claim if meaning_of(line) is not :forget(_) { @memory.keeps_all_of(old @memory) }
 
-  // A line that she's unsure of isn't kept, and moves no soup.
+  // A line that she's unsure of isn't kept, moves no soup, and doesn't change what "that" means.
   claim if meaning_of(line) is :unsure { @memory == old @memory and @cabin == old @cabin }
+  claim if meaning_of(line) is :unsure { @in_mind == old @in_mind and @was_lost == old @was_lost }
 
   // Her memory gains nothing but the line that was typed, exactly.
   claim @memory.adds_only(line, to: old @memory)
@@ -95,6 +104,9 @@ pub fn Visit.hear(edit self, line: Str) -> List<Line> {
 
 // A course ends when you answer her, or after enough other talk. It waits through anything serious.
 fn Visit.move_things_along(edit self, meaning: Meaning) {
+  claim @cabin.pouch <= old @cabin.pouch
+  claim if meaning is :forget(_) | :unsure { @cabin == old @cabin }
+
   is_overdue = @turns_since_asking >= patience
   if @cabin.drop_count() > 0 {
     if is_overdue { @invite() }
@@ -116,9 +128,13 @@ fn Visit.is_dining(self) -> Bool { @cabin.drop_count() == 0 and @stage is not :a
 fn Visit.respond(edit self, line: Str, meaning: Meaning) {
   claim @memory.adds_only(line, to: old @memory)
   claim if meaning is not :story(_, _) { @cabin.pouch == old @cabin.pouch }
-  claim if meaning is :forget(request) { @memory.is_rid_of(request) }
-  claim if meaning is not :forget(_) { @memory.keeps_all_of(old @memory) }
+  claim if meaning is :forget(request) {
+    @memory.is_rid_of(request) and @has_carried_out(request, old self) and @cabin == old @cabin
+  }
+
+  claim if meaning is not :forget(_) { @memory.appends_only(line, to: old @memory) }
   claim if meaning is :unsure { @memory == old @memory and @cabin == old @cabin }
+  claim if meaning is :unsure { @in_mind == old @in_mind and @was_lost == old @was_lost }
 
   match meaning {
     :silence => @voice.say(silence_replies)
@@ -191,7 +207,7 @@ fn Visit.chat(edit self, remark: Remark) {
 }
 
 fn Visit.meet(edit self, line: Str, then_asks: Question?) {
-  claim @memory.adds_only(line, to: old @memory)
+  claim @memory.appends_only(line, to: old @memory)
 
   _ = @memory.keep(line, :introduction)
   @voice.say(
