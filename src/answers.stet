@@ -5,6 +5,8 @@ const most_recalled = 4    // at once
 const words_per_cell = 12  // A longer answer blows them further.
 
 fn Visit.answer(edit self, question: Question) {
+  claim @cabin.is_only_stirred(since: old @cabin)
+
   @voice.pause()
   match question {
     :about(topic) => @talk_about(topic)
@@ -98,6 +100,8 @@ fn Visit.read_out_names(edit self) {
 }
 
 fn Visit.blow_away(edit self, cells: Size) {
+  claim @cabin.is_only_stirred(since: old @cabin)
+
   if @cabin.drop_count() == 0 { return }
 
   smeared = @cabin.hatch

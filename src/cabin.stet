@@ -52,6 +52,27 @@ fn Cabin.spill(edit self, cell: Size, amount: Ml) {
 
 pub fn Cabin.drop_count(self) -> Int { @air.count(drop => drop > 0) }
 
+// How many drops have left the air since `earlier`. Each split makes one more drop, and leaves 1 ml
+// in her hair.
+pub spec fn Cabin.catches_since(self, earlier: Cabin) -> Int {
+  earlier.drop_count() + (@hair - earlier.hair) - @drop_count()
+}
+
+// Whether this is the same pouch as `earlier`, and nothing has left her or the hatch.
+pub spec fn Cabin.follows(self, earlier: Cabin) -> Bool {
+  @earlier_pouches == earlier.earlier_pouches
+    and @hair >= earlier.hair
+    and @sleeve >= earlier.sleeve
+    and @hatch >= earlier.hatch
+    and @eaten >= earlier.eaten
+    and if earlier.drop_count() == 0 { @drop_count() == 0 }
+}
+
+// Whether the drops have at most been blown about or split, with none caught and nothing eaten.
+pub spec fn Cabin.is_only_stirred(self, since: Cabin) -> Bool {
+  @follows(since) and @pouch == since.pouch and @eaten == since.eaten and @catches_since(since) == 0
+}
+
 // How many cells lie between Ines and the closest drop, or none if the air is clear.
 pub fn Cabin.nearest(self) -> Size? { @air.find_where(drop => drop > 0) }
 
@@ -77,6 +98,8 @@ claim every cabin: Cabin {
 pub fn Cabin.listen(edit self, word_count: Size, max_catches: Size) -> List<Ml> {
   claim @pouch == old @pouch + result.sum()
   claim result.size <= max_catches
+  claim result.size == @catches_since(old self) and (@pouch > old @pouch) == (result.size > 0)
+  claim @follows(old self) and @eaten == old @eaten
 
   var caught = List<Ml>()
   for _ in 0..word_count.ceil_div(2) {
@@ -89,6 +112,7 @@ pub fn Cabin.listen(edit self, word_count: Size, max_catches: Size) -> List<Ml> 
 
 fn Cabin.catch_nearest(edit self) -> Ml {
   claim @pouch == old @pouch + result
+  claim result == (old @air)[0] and @air == (old @air).with_item_at(0, 0)
 
   drop = replace(edit @air[0], 0)
   @pouch += drop
@@ -96,7 +120,7 @@ fn Cabin.catch_nearest(edit self) -> Ml {
 }
 
 fn Cabin.drift(edit self) {
-  claim @pouch == old @pouch
+  claim @is_only_stirred(since: old self)
 
   for cell in 1..cabin_length {
     if @air[cell - 1] == 0 { @air.swap(cell - 1, cell) }
@@ -105,7 +129,7 @@ fn Cabin.drift(edit self) {
 
 // Her breath pushes every drop away, until they queue up at the hatch. Returns whether any moved.
 pub fn Cabin.blow(edit self, cells: Size) -> Bool {
-  claim @pouch == old @pouch
+  claim @is_only_stirred(since: old self)
 
   before = copy @air
   for _ in 0..cells { @push_away() }
@@ -119,7 +143,7 @@ pub fn Cabin.blow(edit self, cells: Size) -> Bool {
 }
 
 fn Cabin.push_away(edit self) {
-  claim @pouch == old @pouch
+  claim @is_only_stirred(since: old self)
 
   for cell in reverse 1..cabin_length {
     if @air[cell] == 0 { @air.swap(cell - 1, cell) }
@@ -128,7 +152,7 @@ fn Cabin.push_away(edit self) {
 
 // Her laugh splits the largest drops, and each leaves a fleck in her hair. Returns how many split.
 pub fn Cabin.laugh(edit self) -> Size {
-  claim @pouch == old @pouch
+  claim @is_only_stirred(since: old self)
 
   var splits = 0
   for _ in 0..splits_per_laugh {
@@ -139,7 +163,7 @@ pub fn Cabin.laugh(edit self) -> Size {
 }
 
 fn Cabin.split_largest(edit self) -> Bool {
-  claim @pouch == old @pouch
+  claim @is_only_stirred(since: old self)
 
   cell = @air.find_max_by(drop => drop) else return false
   if @air[cell] < smallest_split { return false }
@@ -155,7 +179,7 @@ fn Cabin.split_largest(edit self) -> Bool {
 
 // She snatches at the closest drop, which smears her sleeve and skids away.
 pub fn Cabin.lunge(edit self) {
-  claim @pouch == old @pouch
+  claim @is_only_stirred(since: old self)
 
   if @nearest() is some(cell) and @air[cell] > 1 {
     @air[cell] -= 1

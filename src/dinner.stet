@@ -2,6 +2,7 @@
 part of visit
 
 fn Visit.serve_next_course(edit self) {
+  proved require @cabin.drop_count() == 0
   claim @cabin.pouch <= old @cabin.pouch
 
   match @stage {
@@ -13,6 +14,8 @@ fn Visit.serve_next_course(edit self) {
 }
 
 fn Visit.serve_first_course(edit self) {
+  proved require @cabin.drop_count() == 0
+
   @stage = :first_course
   @mood.stir(:steady)
   @voice.narrate("""
@@ -28,6 +31,8 @@ fn Visit.serve_first_course(edit self) {
 }
 
 fn Visit.serve_second_course(edit self) {
+  proved require @cabin.drop_count() == 0
+
   @stage = :second_course
   @cabin.eat(2)
   @voice.narrate("She takes a spoonful, and for a while the radio carries only the fans.")
@@ -40,6 +45,8 @@ fn Visit.serve_second_course(edit self) {
 }
 
 fn Visit.finish_dinner(edit self) {
+  proved require @cabin.drop_count() == 0
+
   @stage = :after_dinner
   @awaiting = none
   @cabin.eat(1)

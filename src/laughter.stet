@@ -5,6 +5,12 @@ type JokeStage = setup | whos_there | punchline
 
 fn Visit.hear_joke(edit self, line: Str, joke: Joke) {
   claim @memory.appends_only(line, to: old @memory)
+  claim (@memory.added_to(old @memory) is not none) == (joke is :complete)
+  claim if @memory.added_to(old @memory) is some(story) {
+    story.occasion is :joke and story.drop_names.is_empty()
+  }
+
+  claim @cabin.is_only_stirred(since: old @cabin)
 
   match joke {
     :chuckle => @laugh()
@@ -33,8 +39,18 @@ fn continues_joke(line: Str, meaning: Meaning, stage: JokeStage) -> Bool {
   }
 }
 
+spec fn opens_riddle(line: Str, stage: JokeStage?) -> Bool {
+  stage is some(:setup) and line.trim().ends_with("?")
+}
+
 fn Visit.continue_joke(edit self, line: Str, stage: JokeStage) {
   claim @memory.appends_only(line, to: old @memory)
+  claim (@memory.added_to(old @memory) is none) == opens_riddle(line, stage)
+  claim if @memory.added_to(old @memory) is some(story) {
+    story.occasion is :joke and story.drop_names.is_empty()
+  }
+
+  claim @cabin.is_only_stirred(since: old @cabin)
 
   match stage {
     :setup if line.trim().ends_with("?") => @hear_joke(line, :riddle)
@@ -52,6 +68,8 @@ fn Visit.hear_punchline(edit self, line: Str) {
 }
 
 fn Visit.laugh(edit self) {
+  claim @cabin.is_only_stirred(since: old @cabin)
+
   @voice.pause()
   @voice.say(
     if @mood.feeling is :giggly {

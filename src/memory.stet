@@ -52,6 +52,13 @@ pub spec fn Memory.appends_only(self, line: Str, to: Memory) -> Bool {
     and if @stories.size > to.stories.size { @stories[to.stories.size].text == line }
 }
 
+// The line that follows those of `earlier`.
+pub spec fn Memory.added_to(self, earlier: Memory) -> Story? { @stories.get(earlier.stories.size) }
+
+pub spec fn Memory.names_added(self, to: Memory) -> [Text] {
+  if @added_to(to) is some(story) { story.drop_names } else { [] }
+}
+
 pub spec fn Memory.has_same_lines(self, other: Memory) -> Bool {
   @stories.size == other.stories.size
     and every at, story in @stories { story.text == other.stories[at].text }
@@ -60,7 +67,7 @@ pub spec fn Memory.has_same_lines(self, other: Memory) -> Bool {
 // Returns the line's position.
 pub fn Memory.keep(edit self, line: Str, occasion: Occasion) -> Size {
   claim @stories.size == result + 1 and @stories[..result] == old @stories
-  claim @stories[result].text == line
+  claim @stories[result] == Story { text: line, occasion }
   claim @adds_only(line, to: old self)
 
   @stories.push(Story { text: line, occasion })
@@ -127,6 +134,8 @@ pub fn Memory.name_drop(edit self, story: Size, span: Span) -> Quote {
   claim @has_heard(result.text)
   claim @has_same_lines(old self)
   claim every at in 0..story { @stories[at] == (old @stories)[at] }
+  claim @stories[story].occasion == (old @stories)[story].occasion
+  claim @stories[story].drop_names == (old @stories)[story].drop_names + [result.text]
 
   name = @quote(story, span)
   @stories[story].drop_names.push(copy name.text)

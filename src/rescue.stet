@@ -4,8 +4,20 @@ part of visit
 const most_catches = 3  // in one turn
 const short_answer = 5  // She asks for more after this many words or fewer.
 
+// Whether the line that she has just kept has a name for each drop that she has just caught.
+spec fn Visit.has_named_its_catches(self, before: Visit) -> Bool {
+  catches = @cabin.catches_since(before.cabin)
+  @memory.names_added(to: before.memory).size == catches
+    and (@cabin.pouch > before.cabin.pouch) == (catches > 0)
+    and @cabin.follows(before.cabin)
+    and @cabin.eaten == before.cabin.eaten
+}
+
 fn Visit.hear_story(edit self, line: Str, word_count: Size, then_asks: Question?) {
   claim @memory.appends_only(line, to: old @memory)
+  claim @memory.added_to(old @memory)?.occasion
+    == occasion_for(:story(word_count, then_asks), old @awaiting)
+  claim @has_named_its_catches(old self)
 
   occasion: Occasion = if @awaiting is some(prompt) { :answer(prompt) } else { :aside }
   story = @memory.keep(line, occasion)
@@ -33,8 +45,14 @@ fn Visit.hear_story(edit self, line: Str, word_count: Size, then_asks: Question?
 // She catches no more drops than the story has names for. If it has no new one, she reuses its
 // best.
 fn Visit.listen(edit self, story: Size, word_count: Size) {
+  require story < @memory.stories.size
   claim @memory.has_same_lines(old @memory)
   claim every at in 0..story { @memory.stories[at] == (old @memory).stories[at] }
+  claim @memory.stories[story].occasion == (old @memory).stories[story].occasion
+  claim @memory.stories[story].drop_names.size
+    == (old @memory).stories[story].drop_names.size + @cabin.catches_since(old @cabin)
+  claim (@cabin.pouch > old @cabin.pouch) == (@cabin.catches_since(old @cabin) > 0)
+  claim @cabin.follows(old @cabin) and @cabin.eaten == old @cabin.eaten
 
   if @cabin.drop_count() == 0 { return @react_to(story, word_count, will_name: false) }
 

@@ -39,6 +39,8 @@ pub type Visit {
   in_mind: List<Term> = [],  // what "forget that" would cover
   was_lost: Bool = false,    // She couldn't follow the line before.
 }
+  // Dinner never starts with soup in the air.
+  claim @stage is :rescue or @cabin.drop_count() == 0
 
 pub fn Visit.new(take logbook: Logbook) -> Visit {
   Logbook { visits, stage, cabin, memory } = take logbook
@@ -59,6 +61,23 @@ pub fn Visit.open(edit self) -> List<Line> {
 pub fn Visit.hear(edit self, line: Str) -> List<Line> {
   // Only a story, which she listens to, can add to the pouch.
   claim if meaning_of(line) is not :story(_, _) { @cabin.pouch <= old @cabin.pouch }
+
+  // A story is kept word for word, unless it's the question of a riddle that you offered.
+  claim if meaning_of(line) is :story(_, _) and not opens_riddle(line, old @joke_stage) {
+    @memory.added_to(old @memory) is some(story) and story.text == line
+  }
+
+  // Outside a joke, a line is kept as what it is, and nothing else is kept.
+  claim if old @joke_stage is none {
+    @memory.added_to(old @memory)?.occasion == occasion_for(meaning_of(line), old @awaiting)
+  }
+
+  claim if meaning_of(line) is :distress { @memory == old @memory }
+
+  // The pouch gains only if she catches a drop, and each drop gets one name, from this very line.
+  claim (@cabin.pouch > old @cabin.pouch) == (@cabin.catches_since(old @cabin) > 0)
+  claim @memory.names_added(to: old @memory).size == @cabin.catches_since(old @cabin)
+  claim every name in @memory.names_added(to: old @memory) { line.contains(name) }
 
   // A request takes every line that it asks for, and leaves the others and the soup as they were.
   claim if meaning_of(line) is :forget(request) {
@@ -102,9 +121,20 @@ pub fn Visit.hear(edit self, line: Str) -> List<Line> {
   @voice.finish_reply()
 }
 
+// What a line is kept as, or none if it isn't kept.
+pub spec fn occasion_for(meaning: Meaning, awaiting: Prompt?) -> Occasion? {
+  match meaning {
+    :story(_, _) => if awaiting is some(prompt) { :answer(prompt) } else { :aside }
+    :introduction(_) => :introduction
+    :joke(:complete) => :joke
+    else => none
+  }
+}
+
 // A course ends when you answer her, or after enough other talk. It waits through anything serious.
 fn Visit.move_things_along(edit self, meaning: Meaning) {
-  claim @cabin.pouch <= old @cabin.pouch
+  claim @cabin.pouch <= old @cabin.pouch and @cabin.catches_since(old @cabin) == 0
+  claim if old @stage is :rescue { @cabin == old @cabin }
   claim if meaning is :forget(_) | :unsure { @cabin == old @cabin }
 
   is_overdue = @turns_since_asking >= patience
@@ -127,7 +157,9 @@ fn Visit.is_dining(self) -> Bool { @cabin.drop_count() == 0 and @stage is not :a
 
 fn Visit.respond(edit self, line: Str, meaning: Meaning) {
   claim @memory.adds_only(line, to: old @memory)
-  claim if meaning is not :story(_, _) { @cabin.pouch == old @cabin.pouch }
+  claim @memory.added_to(old @memory)?.occasion == occasion_for(meaning, old @awaiting)
+  claim @has_named_its_catches(old self)
+  claim if meaning is not :story(_, _) { @cabin.is_only_stirred(since: old @cabin) }
   claim if meaning is :forget(request) {
     @memory.is_rid_of(request) and @has_carried_out(request, old self) and @cabin == old @cabin
   }
@@ -188,6 +220,8 @@ fn Visit.say_goodbye(edit self) {
 }
 
 fn Visit.chat(edit self, remark: Remark) {
+  claim @cabin.is_only_stirred(since: old @cabin)
+
   if remark.effect is :lunge {
     if @cabin.drop_count() == 0 {
       return @voice.say("There's nothing left to catch, thanks to you.")
@@ -208,6 +242,7 @@ fn Visit.chat(edit self, remark: Remark) {
 
 fn Visit.meet(edit self, line: Str, then_asks: Question?) {
   claim @memory.appends_only(line, to: old @memory)
+  claim @cabin.is_only_stirred(since: old @cabin)
 
   _ = @memory.keep(line, :introduction)
   @voice.say(
