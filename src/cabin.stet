@@ -31,6 +31,7 @@ pub Cabin is Json
 // A full pouch that has just burst. Each pouch scatters a little differently.
 pub fn Cabin.burst(earlier_pouches: u32) -> Cabin {
   claim result.earlier_pouches == earlier_pouches
+  claim result.pouch + result.air.sum() == pouch_size
 
   var cabin = Cabin { air: List.filled(cabin_length, Ml(0)), pouch: pouch_size, earlier_pouches }
   sizes: [Ml; 6] = [22, 40, 18, 34, 26, 44]
@@ -50,7 +51,11 @@ fn Cabin.spill(edit self, cell: Size, amount: Ml) {
   @air[cell] += amount
 }
 
-pub fn Cabin.drop_count(self) -> Int { @air.count(drop => drop > 0) }
+pub fn Cabin.drop_count(self) -> Int {
+  claim (result == 0) == (@air.sum() == 0)
+
+  @air.count(drop => drop > 0)
+}
 
 // How many drops have left the air since `earlier`. Each split makes one more drop, and leaves 1 ml
 // in her hair.
@@ -58,14 +63,14 @@ pub spec fn Cabin.catches_since(self, earlier: Cabin) -> Int {
   earlier.drop_count() + (@hair - earlier.hair) - @drop_count()
 }
 
-// Whether this is the same pouch as `earlier`, and nothing has left her or the hatch.
+// Whether this is the same pouch as `earlier`, and no soup has gone back into the air.
 pub spec fn Cabin.follows(self, earlier: Cabin) -> Bool {
   @earlier_pouches == earlier.earlier_pouches
     and @hair >= earlier.hair
     and @sleeve >= earlier.sleeve
     and @hatch >= earlier.hatch
     and @eaten >= earlier.eaten
-    and if earlier.drop_count() == 0 { @drop_count() == 0 }
+    and @air.sum() <= earlier.air.sum()
 }
 
 // Whether the drops have at most been blown about or split, with none caught and nothing eaten.

@@ -12,6 +12,15 @@ fn Visit.greet_stranger(edit self) {
 }
 
 fn Visit.greet_again(edit self) {
+  claim @memory.has_same_lines(old @memory)
+  claim if old @stage is :after_dinner {
+    @cabin == Cabin.burst(old @cabin.earlier_pouches + 1)
+      and @stage is :rescue
+      and every story in @memory.stories { story.drop_names.is_empty() }
+  } else {
+    @cabin == old @cabin and @stage == old @stage and @memory == old @memory
+  }
+
   @voice.narrate("Static, and then a voice that you know.")
   if @memory.your_name() is some(name) {
     @voice.say("%! You came back.", name)

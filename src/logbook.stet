@@ -16,6 +16,9 @@ pub fn Logbook.new() -> Logbook {
   Logbook { visits: 0, stage: :rescue, cabin: Cabin.burst(0), memory: Memory.new() }
 }
 
+// The next pouch would replace this one, and what's in it would vanish.
+pub fn Logbook.has_leftovers(self) -> Bool { @stage is :after_dinner and @cabin.pouch > 0 }
+
 pub type Problem = in_use | damaged
 
 pub fn folder() -> Path {
@@ -33,11 +36,15 @@ pub fn reserve(home: Path) -> io.Lock {
 }
 
 pub fn load(home: Path) -> Logbook {
+  claim if succeeds { not result.has_leftovers() }
+
   saved = io.read("{home}/logbook.json") catch io.Error { reason: :missing, .. } {
     return Logbook.new()
   }
 
-  json.decode_saved<Logbook>(saved) catch _ { fail Problem.damaged }
+  logbook = json.decode_saved<Logbook>(saved) catch _ { fail Problem.damaged }
+  if logbook.has_leftovers() { fail Problem.damaged }
+  logbook
 }
 
 // Replaces the whole file, so nothing forgotten lingers in it.

@@ -116,6 +116,20 @@ test "a second call can't bring back what the first forgot" with scenarios {
   })
 }
 
+test "a logbook whose next pouch would replace an uneaten one is refused" with scenarios {
+  with_radio(() => {
+    _ = call("we had rice\n".repeat(40))
+    good = read_file(logbook_path) else panic("nothing was saved")
+    bad = good.replace(`"pouch":0`, `"pouch":1`).replace(`"eaten":240`, `"eaten":239`)
+    expect good.contains("after_dinner") and bad != good
+    write_file(logbook_path, bad)
+    expect run_command("").exit_code == 1 and read_file(logbook_path) == bad
+
+    write_file(logbook_path, good)
+    expect call("where's the soup?").contains("240 ml from earlier evenings")
+  })
+}
+
 test "a logbook with missing soup or an invented name is refused, and left alone" with scenarios {
   with_radio(() => {
     _ = call("My uncle made cheese toasties on a camping stove\n")

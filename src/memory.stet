@@ -60,8 +60,9 @@ pub spec fn Memory.names_added(self, to: Memory) -> [Text] {
 }
 
 pub spec fn Memory.has_same_lines(self, other: Memory) -> Bool {
-  @stories.size == other.stories.size
-    and every at, story in @stories { story.text == other.stories[at].text }
+  @stories.size == other.stories.size and every at, story in @stories {
+    story.text == other.stories[at].text and story.occasion == other.stories[at].occasion
+  }
 }
 
 // Returns the line's position.
@@ -134,7 +135,6 @@ pub fn Memory.name_drop(edit self, story: Size, span: Span) -> Quote {
   claim @has_heard(result.text)
   claim @has_same_lines(old self)
   claim every at in 0..story { @stories[at] == (old @stories)[at] }
-  claim @stories[story].occasion == (old @stories)[story].occasion
   claim @stories[story].drop_names == (old @stories)[story].drop_names + [result.text]
 
   name = @quote(story, span)
@@ -145,6 +145,7 @@ pub fn Memory.name_drop(edit self, story: Size, span: Span) -> Quote {
 // A new pouch starts with no names, and may reuse the old ones.
 pub fn Memory.clear_drop_names(edit self) {
   claim @has_same_lines(old self)
+  claim every story in @stories { story.drop_names.is_empty() }
 
   for edit story in @stories { story.drop_names.clear() }
 }

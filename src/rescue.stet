@@ -48,7 +48,6 @@ fn Visit.listen(edit self, story: Size, word_count: Size) {
   require story < @memory.stories.size
   claim @memory.has_same_lines(old @memory)
   claim every at in 0..story { @memory.stories[at] == (old @memory).stories[at] }
-  claim @memory.stories[story].occasion == (old @memory).stories[story].occasion
   claim @memory.stories[story].drop_names.size
     == (old @memory).stories[story].drop_names.size + @cabin.catches_since(old @cabin)
   claim (@cabin.pouch > old @cabin.pouch) == (@cabin.catches_since(old @cabin) > 0)

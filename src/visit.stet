@@ -39,19 +39,44 @@ pub type Visit {
   in_mind: List<Term> = [],  // what "forget that" would cover
   was_lost: Bool = false,    // She couldn't follow the line before.
 }
-  // Dinner never starts with soup in the air.
+  // Dinner never starts with soup in the air, or ends with any in the pouch.
   claim @stage is :rescue or @cabin.drop_count() == 0
+  claim @stage is not :after_dinner or @cabin.pouch == 0
 
 pub fn Visit.new(take logbook: Logbook) -> Visit {
+  proved require not logbook.has_leftovers()
+  claim result.cabin == (old logbook).cabin and result.stage == (old logbook).stage
+  claim result.memory == (old logbook).memory and result.earlier_visits == (old logbook).visits
+
   Logbook { visits, stage, cabin, memory } = take logbook
   Visit { earlier_visits: visits, stage, cabin, memory, voice: Voice.new(visits) }
 }
 
 pub fn Visit.logbook(self) -> Logbook {
+  claim result.cabin == @cabin and result.stage == @stage and result.memory == @memory
+  claim result.visits == @earlier_visits + 1 and not result.has_leftovers()
+
   Logbook { visits: @earlier_visits + 1, stage: @stage, cabin: @cabin, memory: @memory }
 }
 
 pub fn Visit.open(edit self) -> List<Line> {
+  claim @memory.has_same_lines(old @memory)
+
+  // After dinner there's a new pouch, with no names yet. Otherwise all is as it was left.
+  claim if old @stage is :after_dinner and @earlier_visits > 0 {
+    @cabin == Cabin.burst(old @cabin.earlier_pouches + 1)
+      and @stage is :rescue
+      and every story in @memory.stories { story.drop_names.is_empty() }
+  } else {
+    @cabin == old @cabin and @stage == old @stage and @memory == old @memory
+  }
+
+  // The recycler gains just what was eaten or wiped up, so no soup is thrown away with a pouch.
+  claim if @cabin != old @cabin {
+    @cabin.amount_in(:recycler) - (old @cabin).amount_in(:recycler)
+      == old @cabin.eaten + old @cabin.hair + old @cabin.sleeve + old @cabin.hatch
+  }
+
   if @earlier_visits == 0 { @greet_stranger() } else { @greet_again() }
   @voice.note("Type a line to talk to her. Say help for a hint, or bye to sign off.")
   @bear_in_mind("", was_kept: false)
@@ -61,6 +86,9 @@ pub fn Visit.open(edit self) -> List<Line> {
 pub fn Visit.hear(edit self, line: Str) -> List<Line> {
   // Only a story, which she listens to, can add to the pouch.
   claim if meaning_of(line) is not :story(_, _) { @cabin.pouch <= old @cabin.pouch }
+
+  // No line brings a new pouch, changes the count of them, or puts soup back in the air.
+  claim @cabin.follows(old @cabin)
 
   // A story is kept word for word, unless it's the question of a riddle that you offered.
   claim if meaning_of(line) is :story(_, _) and not opens_riddle(line, old @joke_stage) {
@@ -134,6 +162,7 @@ pub spec fn occasion_for(meaning: Meaning, awaiting: Prompt?) -> Occasion? {
 // A course ends when you answer her, or after enough other talk. It waits through anything serious.
 fn Visit.move_things_along(edit self, meaning: Meaning) {
   claim @cabin.pouch <= old @cabin.pouch and @cabin.catches_since(old @cabin) == 0
+  claim @cabin.follows(old @cabin) and @cabin.air == old @cabin.air
   claim if old @stage is :rescue { @cabin == old @cabin }
   claim if meaning is :forget(_) | :unsure { @cabin == old @cabin }
 
@@ -193,6 +222,8 @@ fn Visit.respond(edit self, line: Str, meaning: Meaning) {
 
 // Ends the call when the input does.
 pub fn Visit.close(edit self) -> List<Line> {
+  claim @is_over and @cabin == old @cabin and @stage == old @stage and @memory == old @memory
+
   @say_goodbye()
   @voice.finish_reply()
 }

@@ -14,6 +14,12 @@ fn opened() -> Visit {
   visit
 }
 
+fn called_again(earlier: Visit) -> Visit {
+  var visit = Visit.new(json.decode_saved<Logbook>(saved(earlier)))
+  _ = visit.open()
+  visit
+}
+
 fn Visit.told(edit self, line: Str) -> Text { text_of(@hear(line)) }
 
 fn Visit.names(self) -> List<Text> { @memory.drop_names().map(name => copy name.text) }
@@ -344,6 +350,23 @@ test "after dinner, the next visit has a new pouch and the old stories" {
   expect second.cabin.drop_count() == 6 and second.names() == []
   expect second.told("where's the soup?").contains("240 ml from earlier evenings")
   expect second.told("skip").contains("What can you hear at night")
+}
+
+test "each finished dinner, and no other visit, adds a pouch to the count" {
+  var visit = opened()
+  for evening in 1..=3 {
+    while visit.stage is not :after_dinner {
+      _ = visit.told("{long_story} on evening {evening}")
+      _ = visit.close()
+      if visit.stage is :after_dinner { break }
+
+      visit = called_again(visit)
+      expect visit.cabin.earlier_pouches == evening - 1
+    }
+
+    visit = called_again(visit)
+    expect visit.told("where's the soup?").contains("{240 * evening} ml from earlier evenings")
+  }
 }
 
 test "a dinner that was cut short carries on" {
