@@ -1,5 +1,6 @@
 // Where the soup is, and the few ways that it can move. Nothing here knows about words.
 import json { Json }
+import ./drifting { after_beats, after_words, drifted }
 
 pub const pouch_size = 240   // in millilitres
 pub const cabin_length = 36  // in cells. Ines is at cell 0, and the hatch is past the last one.
@@ -105,9 +106,13 @@ pub fn Cabin.listen(edit self, word_count: Size, max_catches: Size) -> List<Ml> 
   claim result.size <= max_catches
   claim result.size == @catches_since(old self) and (@pouch > old @pouch) == (result.size > 0)
   claim @follows(old self) and @eaten == old @eaten
+  claim @air == after_words(old @air, word_count, max_catches)
 
   var caught = List<Ml>()
-  for _ in 0..word_count.ceil_div(2) {
+  for beat in 0..word_count.ceil_div(2) {
+    invariant @air == after_beats(old @air, beat, max_catches).air
+    invariant caught.size == after_beats(old @air, beat, max_catches).catches
+
     if @air[0] > 0 and caught.size < max_catches { caught.push(@catch_nearest()) }
     @drift()
   }
@@ -126,8 +131,21 @@ fn Cabin.catch_nearest(edit self) -> Ml {
 
 fn Cabin.drift(edit self) {
   claim @is_only_stirred(since: old self)
+  claim @air == drifted(old @air)
 
+  spec gap = @air.find_where(drop => drop == 0) else cabin_length
   for cell in 1..cabin_length {
+    invariant every at, drop in @air {
+      drop
+        == if at < gap or at >= cell {
+          (old @air)[at]
+        } else if at == cell - 1 {
+          0
+        } else {
+          (old @air)[at + 1]
+        }
+    }
+
     if @air[cell - 1] == 0 { @air.swap(cell - 1, cell) }
   }
 }

@@ -13,11 +13,18 @@ spec fn Visit.has_named_its_catches(self, before: Visit) -> Bool {
     and @cabin.eaten == before.cabin.eaten
 }
 
+pub spec fn Visit.has_listened(self, word_count: Int, before: Visit) -> Bool {
+  before.cabin.drop_count() == 0 or any limit in 1..=most_catches {
+    @cabin.air == drifting.after_words(before.cabin.air, word_count, limit)
+  }
+}
+
 fn Visit.hear_story(edit self, line: Str, word_count: Size, then_asks: Question?) {
   claim @memory.appends_only(line, to: old @memory)
   claim @memory.added_to(old @memory)?.occasion
     == occasion_for(:story(word_count, then_asks), old @awaiting)
   claim @has_named_its_catches(old self)
+  claim if then_asks is none { jokes.is_funny(line) or @has_listened(word_count, old self) }
 
   occasion: Occasion = if @awaiting is some(prompt) { :answer(prompt) } else { :aside }
   story = @memory.keep(line, occasion)
@@ -52,6 +59,7 @@ fn Visit.listen(edit self, story: Size, word_count: Size) {
     == (old @memory).stories[story].drop_names.size + @cabin.catches_since(old @cabin)
   claim (@cabin.pouch > old @cabin.pouch) == (@cabin.catches_since(old @cabin) > 0)
   claim @cabin.follows(old @cabin) and @cabin.eaten == old @cabin.eaten
+  claim @has_listened(word_count, old self)
 
   if @cabin.drop_count() == 0 { return @react_to(story, word_count, will_name: false) }
 

@@ -2,6 +2,7 @@
 part rescue, answers, laughter, forgetting, dinner, greetings
 
 import ./cabin { Cabin, Ml, Place }
+import ./drifting
 import ./jokes { Joke }
 import ./logbook { Logbook, Stage }
 import ./memory { Memory, Occasion, Quote, Story }
@@ -107,6 +108,11 @@ pub fn Visit.hear(edit self, line: Str) -> List<Line> {
   claim @memory.names_added(to: old @memory).size == @cabin.catches_since(old @cabin)
   claim every name in @memory.names_added(to: old @memory) { line.contains(name) }
 
+  // Unless she goes on to laugh or answer, a story drifts the drops by its number of words.
+  claim if meaning_of(line) is :story(word_count, none) and old @joke_stage is none {
+    jokes.is_funny(line) or @has_listened(word_count, old self)
+  }
+
   // A request takes every line that it asks for, and leaves the others and the soup as they were.
   claim if meaning_of(line) is :forget(request) {
     @memory.is_rid_of(request) and @has_carried_out(request, old self) and @cabin == old @cabin
@@ -188,6 +194,10 @@ fn Visit.respond(edit self, line: Str, meaning: Meaning) {
   claim @memory.adds_only(line, to: old @memory)
   claim @memory.added_to(old @memory)?.occasion == occasion_for(meaning, old @awaiting)
   claim @has_named_its_catches(old self)
+  claim if meaning is :story(word_count, none) {
+    jokes.is_funny(line) or @has_listened(word_count, old self)
+  }
+
   claim if meaning is not :story(_, _) { @cabin.is_only_stirred(since: old @cabin) }
   claim if meaning is :forget(request) {
     @memory.is_rid_of(request) and @has_carried_out(request, old self) and @cabin == old @cabin
