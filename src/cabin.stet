@@ -79,6 +79,11 @@ pub spec fn Cabin.is_only_stirred(self, since: Cabin) -> Bool {
   @follows(since) and @pouch == since.pouch and @eaten == since.eaten and @catches_since(since) == 0
 }
 
+// How many cells there are from Ines up to and including the farthest drop.
+pub spec fn Cabin.reach(self) -> Int {
+  if @air.find_last_where(drop => drop > 0) is some(cell) { cell + 1 } else { 0 }
+}
+
 // How many cells lie between Ines and the closest drop, or none if the air is clear.
 pub fn Cabin.nearest(self) -> Size? { @air.find_where(drop => drop > 0) }
 
@@ -108,10 +113,15 @@ pub fn Cabin.listen(edit self, word_count: Size, max_catches: Size) -> List<Ml> 
   claim @follows(old self) and @eaten == old @eaten
   claim @air == after_words(old @air, word_count, max_catches)
 
+  // Even one word brings the farthest drop nearer, or lands it.
+  claim if word_count > 0 and max_catches > 0 { @reach() <= max((old self).reach() - 1, 0) }
+
   var caught = List<Ml>()
   for beat in 0..word_count.ceil_div(2) {
     invariant @air == after_beats(old @air, beat, max_catches).air
     invariant caught.size == after_beats(old @air, beat, max_catches).catches
+    invariant @reach() <= (old self).reach()
+    invariant if beat > 0 and max_catches > 0 { @reach() <= max((old self).reach() - 1, 0) }
 
     if @air[0] > 0 and caught.size < max_catches { caught.push(@catch_nearest()) }
     @drift()
@@ -132,6 +142,8 @@ fn Cabin.catch_nearest(edit self) -> Ml {
 fn Cabin.drift(edit self) {
   claim @is_only_stirred(since: old self)
   claim @air == drifted(old @air)
+  claim @reach() <= (old self).reach()
+  claim if (old @air)[0] == 0 { @reach() <= max((old self).reach() - 1, 0) }
 
   spec gap = @air.find_where(drop => drop == 0) else cabin_length
   for cell in 1..cabin_length {
@@ -176,6 +188,7 @@ fn Cabin.push_away(edit self) {
 // Her laugh splits the largest drops, and each leaves a fleck in her hair. Returns how many split.
 pub fn Cabin.laugh(edit self) -> Size {
   claim @is_only_stirred(since: old self)
+  claim @hair > old @hair or self == old self
 
   var splits = 0
   for _ in 0..splits_per_laugh {
@@ -187,6 +200,7 @@ pub fn Cabin.laugh(edit self) -> Size {
 
 fn Cabin.split_largest(edit self) -> Bool {
   claim @is_only_stirred(since: old self)
+  claim @hair > old @hair or self == old self
 
   cell = @air.find_max_by(drop => drop) else return false
   if @air[cell] < smallest_split { return false }

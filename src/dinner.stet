@@ -1,9 +1,22 @@
 // Dinner, in three courses, each of which brings up something that you said.
 part of visit
 
+// The most plain answers that it can take to clear the air and finish dinner.
+pub spec fn Visit.answers_left(self) -> Int {
+  claim 0 <= result <= 38 and (result == 0) == (@stage is :after_dinner)
+
+  match @stage {
+    :rescue => max(@cabin.reach(), 1) + 2
+    :first_course => 2
+    :second_course => 1
+    :after_dinner => 0
+  }
+}
+
 fn Visit.serve_next_course(edit self) {
   proved require @cabin.drop_count() == 0
   claim @cabin.pouch <= old @cabin.pouch
+  claim @answers_left() == max((old self).answers_left() - 1, 0)
 
   match @stage {
     :rescue => @serve_first_course()

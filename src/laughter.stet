@@ -22,6 +22,15 @@ fn Visit.hear_joke(edit self, line: Str, joke: Joke) {
   }
 }
 
+// The most lines that it can take to finish the joke under way.
+pub spec fn Visit.joke_lines_left(self) -> Int {
+  match @joke_stage {
+    none => 0
+    some(:punchline) => 1
+    some(:setup | :whos_there) => 2
+  }
+}
+
 // Even this much talk moves the soup.
 fn Visit.play_along(edit self, script: Literal, next: JokeStage, quote: Quote? = none) {
   @voice.say(script, quote)
@@ -69,6 +78,7 @@ fn Visit.hear_punchline(edit self, line: Str) {
 
 fn Visit.laugh(edit self) {
   claim @cabin.is_only_stirred(since: old @cabin)
+  claim @cabin.hair > old @cabin.hair or @cabin == old @cabin
 
   @voice.pause()
   @voice.say(

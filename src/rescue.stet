@@ -19,11 +19,17 @@ pub spec fn Visit.has_listened(self, word_count: Int, before: Visit) -> Bool {
   }
 }
 
+spec fn Visit.has_drawn_nearer(self, line: Str, before: Visit) -> Bool {
+  @cabin.reach() <= max(before.cabin.reach() - 1, 0)
+    or jokes.is_funny(line) and @cabin.hair > before.cabin.hair
+}
+
 fn Visit.hear_story(edit self, line: Str, word_count: Size, then_asks: Question?) {
   claim @memory.appends_only(line, to: old @memory)
   claim @memory.added_to(old @memory)?.occasion
     == occasion_for(:story(word_count, then_asks), old @awaiting)
   claim @has_named_its_catches(old self)
+  claim if then_asks is none and word_count > 0 { @has_drawn_nearer(line, old self) }
   claim if then_asks is none { jokes.is_funny(line) or @has_listened(word_count, old self) }
 
   occasion: Occasion = if @awaiting is some(prompt) { :answer(prompt) } else { :aside }
@@ -60,6 +66,7 @@ fn Visit.listen(edit self, story: Size, word_count: Size) {
   claim (@cabin.pouch > old @cabin.pouch) == (@cabin.catches_since(old @cabin) > 0)
   claim @cabin.follows(old @cabin) and @cabin.eaten == old @cabin.eaten
   claim @has_listened(word_count, old self)
+  claim if word_count > 0 { @cabin.reach() <= max((old @cabin).reach() - 1, 0) }
 
   if @cabin.drop_count() == 0 { return @react_to(story, word_count, will_name: false) }
 

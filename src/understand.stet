@@ -44,6 +44,9 @@ const foreign_words = """
   """
 
 pub fn meaning_of(line: Str) -> Meaning {
+  // A story has at least one word for the drops to drift on.
+  claim if result is :story(word_count, _) { word_count > 0 }
+
   all = words_in(line)
   match ask_in(line) {
     some(:plain(request)) => return :forget(request)
@@ -62,7 +65,13 @@ pub fn meaning_of(line: Str) -> Meaning {
   if is_foreign(all) { return :foreign }
 
   var told = List<Word>(), asked = List<Word>()
-  for sentence in sentences(line) {
+  for at, sentence in sentences(line) {
+    invariant if told.is_empty() and asked.is_empty() {
+      every done in sentences(line)[..at] {
+        every word in done.words { word.is_noise() }
+      }
+    }
+
     split = start_of_asking(sentence)
     told.extend(sentence.words[..split].filter(word => not word.is_noise()))
     asked.extend(sentence.words[split..])

@@ -113,6 +113,20 @@ pub fn Visit.hear(edit self, line: Str) -> List<Line> {
     jokes.is_funny(line) or @has_listened(word_count, old self)
   }
 
+  // Each answer that asks nothing brings the end of dinner nearer. It may have to finish a joke
+  // first, and a funny one may split drops instead, but each split leaves soup in her hair for
+  // good.
+  claim if meaning_of(line) is :story(_, none) and not old @is_over {
+    not @is_over
+      and if old @joke_stage is not none {
+        @joke_lines_left() < (old self).joke_lines_left()
+      } else {
+        @joke_stage is none
+          and (@answers_left() <= max((old self).answers_left() - 1, 0)
+            or jokes.is_funny(line) and @cabin.hair > old @cabin.hair)
+      }
+  }
+
   // A request takes every line that it asks for, and leaves the others and the soup as they were.
   claim if meaning_of(line) is :forget(request) {
     @memory.is_rid_of(request) and @has_carried_out(request, old self) and @cabin == old @cabin
@@ -170,6 +184,11 @@ fn Visit.move_things_along(edit self, meaning: Meaning) {
   claim @cabin.pouch <= old @cabin.pouch and @cabin.catches_since(old @cabin) == 0
   claim @cabin.follows(old @cabin) and @cabin.air == old @cabin.air
   claim if old @stage is :rescue { @cabin == old @cabin }
+  claim if meaning is :story(_, _) {
+    @answers_left()
+      == max((old self).answers_left() - if @cabin.drop_count() == 0 { 1 } else { 0 }, 0)
+  }
+
   claim if meaning is :forget(_) | :unsure { @cabin == old @cabin }
 
   is_overdue = @turns_since_asking >= patience
@@ -194,6 +213,12 @@ fn Visit.respond(edit self, line: Str, meaning: Meaning) {
   claim @memory.adds_only(line, to: old @memory)
   claim @memory.added_to(old @memory)?.occasion == occasion_for(meaning, old @awaiting)
   claim @has_named_its_catches(old self)
+  claim if meaning is :story(word_count, none) and word_count > 0 {
+    @has_drawn_nearer(line, old self)
+      and @joke_stage == old @joke_stage
+      and @is_over == old @is_over
+  }
+
   claim if meaning is :story(word_count, none) {
     jokes.is_funny(line) or @has_listened(word_count, old self)
   }

@@ -42,6 +42,10 @@ pub fn sentences(line: Str) -> List<Sentence> {
 }
 
 pub fn words_in(line: Str) -> List<Word> {
+  claim every word in result {
+    any sentence in sentences(line) { sentence.words.has(word) }
+  }
+
   sentences(line).flat_map(sentence => copy sentence.words)
 }
 
