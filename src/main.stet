@@ -44,6 +44,13 @@ fn show(visit: Visit, reply: [Line]) {
 }
 
 fn talk() {
+  // Nothing is shown until the visit that it comes from has been saved.
+  claim before show(shown, _) {
+    last logbook.save(_, saved) returned _ and saved == shown.logbook()
+  }
+
+  claim never uses io.write_stdout except [show]
+
   home = logbook.folder()
   _lock = logbook.reserve(home)
   var visit = Visit.new(logbook.load(home)), input = io.stdin()

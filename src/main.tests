@@ -103,6 +103,18 @@ test "if the disk fails, she doesn't say that she has forgotten" with scenarios 
   })
 }
 
+test "a crash at any point loses no other line, and leaves no copy of one that's then forgotten"
+    with scenarios {
+  with_radio(() => {
+    _ = call("we had a lurcher\nI play the tuba\n")
+    simulate(() => { _ = run_command("", "I like fog\nforget the tuba\n") })
+
+    expect call("forget the tuba\nforget the fog\nwhat do you remember?")
+      .contains("“we had a lurcher”")
+    expect count_files_containing("tuba") == 0 and count_files_containing("fog") == 0
+  })
+}
+
 test "a second call can't bring back what the first forgot" with scenarios {
   with_radio(() => {
     _ = call("we had a lurcher\n")
