@@ -49,7 +49,9 @@ pub fn load(home: Path) -> Logbook {
 
 // Replaces the whole file, so nothing forgotten lingers in it.
 pub fn save(home: Path, logbook: Logbook) {
-  claim if succeeds { last io.save_private(_, bytes) returned _ and bytes == json.encode(logbook).bytes }
+  claim if succeeds {
+    last io.save_private(_, bytes) returned _ and bytes == json.encode(logbook).bytes
+  }
 
   io.save_private("{home}/logbook.json", json.encode(logbook))
 }

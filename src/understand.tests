@@ -66,3 +66,9 @@ expect meaning_of(each("You must be lonely up there", "your dad sounds lovely"))
 
 expect meaning_of("Do you want to hear about my dog?") == :question(:offer)
 expect meaning_of(each("What do you mean?", "what?")) == :question(:pardon)
+
+test "each word of a story counts toward the drift" (picks: List<u8>) {
+  more = ["and", "then", "plums,", "Zoë's", "well-fed", "cat.", "42", "“sat”"]
+  line = "we walked home {picks.map(pick => more[pick % more.size]).join(" ")}"
+  expect meaning_of(line) == :story(3 + picks.size, none)
+}

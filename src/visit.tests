@@ -383,6 +383,27 @@ test "she repeats a question once before she tries another" {
   }
 }
 
+test "she asks for a story within three lines of any idle talk" (picks: List<u8>) {
+  idle = [
+    "",
+    "help",
+    "asdfgh",
+    "haha",
+    "catch it",
+    "yes",
+    "go on",
+    "Will you forget me?",
+    "forget it",
+  ]
+  questions = Prompt.all.map(prompt => prompt.wording().question.words().list().join(" "))
+  var visit = opened(), unasked = 0
+  for pick in picks {
+    reply = visit.told(idle[pick % idle.size])
+    unasked = if questions.any(question => reply.contains(question)) { 0 } else { unasked + 1 }
+    expect unasked < 3
+  }
+}
+
 test "she doesn't ask who cooked if you've just said" {
   var visit = opened()
   expect visit.told("My dad always cooked on Sundays").contains("nearest window")
@@ -838,4 +859,96 @@ test "the rules hold through any conversation, over any number of visits" (steps
   }
 
   expect visit.stage == :after_dinner and visit.cabin.pouch == 0
+}
+
+// The claims take the reading of a request, the search and her quotes as given. This model goes by
+// what's typed and what's on the screen instead. No two of its lines share a word.
+table Confidence | line: Str                      | word: Str {
+  lurcher        | "we had a brindled lurcher"    | "lurcher"
+  tuba           | "Zelda plays tuba at weddings" | "tuba"
+  fog            | "thick fog hid Leeds"          | "fog"
+  miso           | "Miso hungry"                  | "hungry"
+  souper         | "souper shiny ladles"          | "ladles"
+  sam            | "I'm Sam"                      | "Sam"
+}
+
+fn Confidence.is_joke(self) -> Bool { self is :miso | :souper }
+
+type Turn =
+  | confide(Confidence)
+  | ask_about(Confidence)
+  | ask_name
+  | mash_keys
+  | wonder
+  | forget_about(Confidence)
+  | forget_that
+  | forget_name
+  | forget_jokes
+  | forget_last_joke
+  | forget_everything
+  | call_again
+
+fn Turn.line(self) -> Text {
+  match self {
+    :confide(confidence) => confidence.line
+    :ask_about(confidence) => "do you remember {confidence.word}?"
+    :ask_name => "what's my name?"
+    :mash_keys => "asdfgh"
+    :wonder => "Will you forget me?"
+    :forget_about(confidence) => "forget about {confidence.word}"
+    :forget_that => "forget that"
+    :forget_name => "forget my name"
+    :forget_jokes => "forget all my jokes"
+    :forget_last_joke => "forget that joke"
+    :forget_everything => "forget everything"
+    :call_again => "bye"
+  }
+}
+
+type Model { kept: List<Confidence> = [], that: List<Confidence> = [], was_lost: Bool = false }
+
+fn Model.asked_for(self, turn: Turn) -> List<Confidence> {
+  match turn {
+    :forget_about(confidence) => [confidence]
+    :forget_that if @was_lost => []
+    :forget_that => if @that.is_empty() { copy @kept.last_items(1) } else { @that }
+    :forget_name => [:sam]
+    :forget_jokes => @kept.filter(line => line.is_joke())
+    :forget_last_joke => copy @kept.filter(line => line.is_joke()).last_items(1)
+    :forget_everything => @kept
+    else => []
+  }
+}
+
+fn Model.follow(edit self, turn: Turn, reply: Str) {
+  if turn is :wonder { return }
+
+  gone = @asked_for(turn)
+  if turn is :call_again or @kept.any(line => gone.has(line)) { @that.clear() }
+  @kept.retain(line => not gone.has(line))
+
+  var mentioned = @kept.filter(kept => quotes_in(reply).any(quote => kept.line.contains(quote)))
+  if turn is :confide(confidence) {
+    @kept.push(confidence)
+    mentioned.push(confidence)
+  }
+
+  if not mentioned.is_empty() { @that = mentioned }
+  @was_lost = turn is :mash_keys
+}
+
+test "she keeps just the lines that a plain model does" (turns: List<Turn>) {
+  var visit = opened(), model = Model {}
+  for turn in turns {
+    var reply = visit.told(turn.line())
+    if visit.is_over {
+      visit = Visit.new(json.decode_saved<Logbook>(saved(visit)))
+      reply = text_of(visit.open())
+    }
+
+    model.follow(turn, reply)
+    expect visit.kept() == model.kept.map(kept => "{kept.line}")
+    expect quotes_in(reply).all(quote => model.kept.any(kept => kept.line.contains(quote)))
+    expect visit.names().all(name => not name.is_blank())
+  }
 }
