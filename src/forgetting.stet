@@ -45,6 +45,16 @@ fn Visit.forget(edit self, request: Request) {
   name_count = @memory.drop_names().size
   covered = @spelled_out(request)
   @memory.forget(covered)
+
+  // This step keeps the proof quick.
+  prove @has_carried_out(request, old self) by {
+    filter_same(
+      (old @memory).stories,
+      story => not story.is_named_by(covered),
+      story => not (old self).asks_for(request, story),
+    )
+  }
+
   forgotten = story_count - @memory.stories.size
   if forgotten > 0 or request.the_last_thing { @in_mind.clear() }
 

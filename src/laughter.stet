@@ -23,8 +23,8 @@ fn Visit.hear_joke(edit self, line: Str, joke: Joke) {
 }
 
 // The most lines that it can take to finish the joke under way.
-pub spec fn Visit.joke_lines_left(self) -> Int {
-  match @joke_stage {
+spec fn joke_lines_left(stage: JokeStage?) -> Int {
+  match stage {
     none => 0
     some(:punchline) => 1
     some(:setup | :whos_there) => 2
@@ -55,6 +55,7 @@ spec fn opens_riddle(line: Str, stage: JokeStage?) -> Bool {
 fn Visit.continue_joke(edit self, line: Str, stage: JokeStage) {
   claim @memory.appends_only(line, to: old @memory)
   claim (@memory.added_to(old @memory) is none) == opens_riddle(line, stage)
+  claim if old @joke_stage is none { joke_lines_left(@joke_stage) < joke_lines_left(stage) }
   claim if @memory.added_to(old @memory) is some(story) {
     story.occasion is :joke and story.drop_names.is_empty()
   }

@@ -119,7 +119,7 @@ pub fn Visit.hear(edit self, line: Str) -> List<Line> {
   claim if meaning_of(line) is :story(_, none) and not old @is_over {
     not @is_over
       and if old @joke_stage is not none {
-        @joke_lines_left() < (old self).joke_lines_left()
+        joke_lines_left(@joke_stage) < joke_lines_left(old @joke_stage)
       } else {
         @joke_stage is none
           and (@answers_left() <= max((old self).answers_left() - 1, 0)
