@@ -3,6 +3,12 @@
 ## Open questions
 - A part that begins with an order is a request even inside a story, as the rule says. So "I read a
   lot, but forget everything" removes everything. Should she ask before she removes everything?
+- She takes "forget all the drop names" and "forget everything I just said" for everything too.
+  Should she be unsure of those?
+- After a line that she doesn't keep, such as a question or talk of self-harm, "forget that" takes
+  the story before it. Should she say to ask again, as she does after a line that she can't follow?
+- If you've given two names, "forget my name" takes both introductions, but looks in other lines
+  only for the later name. Should it look for both?
 
 ## Rules that must always hold
 1. No soup ever vanishes. Whatever is missing from the pouch can be found somewhere aboard.
@@ -37,8 +43,8 @@
 - "Forget that" covers the last line that she kept and anything that she quoted in reply, or what
   she has quoted since. Other lines with those same words go too. Straight after a line that she
   couldn't follow it removes nothing, and she says to ask again. A line that she's unsure of doesn't
-  change what it covers, and nor does a request that finds nothing. Your name counts as quoted if you
-  asked her for it, but not if she only greeted you by it.
+  change what it covers, and nor does a request that finds nothing. Your name counts as quoted if
+  you asked her for it, but not if she only greeted you by it.
 - "Forget my jokes" takes every joke. A request about one joke takes the lines that it names, and if
   none of those is a joke, the latest line of a joke. The other line of a knock-knock joke stays,
   unless it has the same words.

@@ -49,7 +49,7 @@ fn talk() {
     last logbook.save(_, saved) returned _ and saved == shown.logbook()
   }
 
-  claim never uses io.write_stdout except [show]
+  claim never uses Console except [show]
 
   home = logbook.folder()
   _lock = logbook.reserve(home)
