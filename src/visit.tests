@@ -748,6 +748,25 @@ test "a line that she's unsure of doesn't change what forget that covers" {
   expect visit.kept() == undisturbed.kept()
 }
 
+test "forgetting Andy spares the lines that only have an and in them" {
+  var visit = opened()
+  for line in ["Andy was my first boyfriend", "we had fish and chips", "forget Andy"] {
+    _ = visit.told(line)
+  }
+
+  expect visit.kept() == ["we had fish and chips"]
+}
+
+test "forgetting the cookies spares my answer about who cooked" {
+  var visit = opened()
+  for line in ["skip", "My nan made plum dumplings every Sunday", "I burnt the cookies"] {
+    _ = visit.told(line)
+  }
+
+  _ = visit.told("forget the cookies")
+  expect visit.kept() == ["My nan made plum dumplings every Sunday"]
+}
+
 // Whole conversations, made of these steps in any order, with the rules checked after each line.
 type Subject = Int where 0 <= it < 4
 
