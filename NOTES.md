@@ -31,6 +31,8 @@
   unless they share a line with those. A line with a request to forget is never kept.
 - A request removes whole lines: every one that shares a telling word with it. What's said
   afterwards, as in "forget that, it was private", isn't part of it, but a list is.
+- A word finds its plural, its "-ed", "-ing" and "'s" forms, and other words for the same relative.
+  One of about five letters or more also finds the words that begin with it, in case of a typo.
 - She's unsure of some lines that begin like a request: "Would you forget me?", "Can you forget
   things?", "Will you forget…" with no "please", "don't quote me", an order that's quoted in a
   story, and one that carries a story on, as in "I sit by the sea, and forget everything".

@@ -59,8 +59,10 @@ const before_verbs =
 
 fn word_set(list: Str) -> Set<Text> { Set.of(list.words().map(word => "{word}")) }
 
+pub fn is_small(key: Str) -> Bool { small_words.has(key) }
+
 // Whether a word carries meaning of its own, as "dumplings" does and "the" doesn't.
-pub fn is_telling(word: Word) -> Bool { not word.is_contraction and not small_words.has(word.key) }
+pub fn is_telling(word: Word) -> Bool { not word.is_contraction and not is_small(word.key) }
 
 // Whether a word is one of those that English can hardly do without.
 pub fn is_everyday(word: Word) -> Bool { not is_telling(word) or verbs.has(word.key) }

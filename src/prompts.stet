@@ -32,7 +32,7 @@ pub data Wording {
 pub fn Prompt.wording(self) -> Wording {
   match self {
     :cook => Wording {
-      subject: "cook*",
+      subject: "cook, cooks, cooked, cooking",
       question: "Who cooked for you when you were small?",
       follow_up: "What did they make? Walk me into the kitchen.",
       own_answer: """
@@ -75,7 +75,7 @@ pub fn Prompt.wording(self) -> Wording {
         """,
     }
     :hideout => Wording {
-      subject: "hid, hide*, hiding",
+      subject: "hid, hide, hides, hideout, hideaway, hiding",
       question: "Where did you go, as a child, when you didn't want to be found?",
       follow_up: "What did you do in there, all that time?",
       own_answer: """

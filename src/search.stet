@@ -1,4 +1,5 @@
 // Finds words again in what was said, whatever their case, accents or endings.
+import ./phrases
 import ./words { Word, words_in }
 
 // One word, or several in a row, as the stems that they're compared by.
@@ -6,14 +7,14 @@ pub type Term { stems: Text }
 
 // You may say "my gran" one day and "my grandmother" the next.
 const same_people: List<Text> = [
-  "mother, mum, mummy, mom, mommy, mama, mam",
+  "mother, mum, mummy, mom, mommy, mama, mam, mammy",
   "father, dad, daddy, papa",
-  "grandmother, grandma, gran, granny, nan, nana, nonna, oma, abuela",
+  "grandmother, grandma, gran, granny, nan, nana, nanny, nonna, oma, abuela",
   "grandfather, grandpa, grandad, granddad, opa, abuelo",
   "aunt, auntie",
 ]
 
-// The brackets keep "mother" from being found inside "grandmother".
+// A stem in brackets matches only itself.
 const family_stems: Map<Text, Text> = Map.of_pairs(same_people.flat_map(group => {
   group.split(',').map(name => (without_ending(name.trim()), "<{group.cut(',').0}>"))
 }))
@@ -21,11 +22,7 @@ const family_stems: Map<Text, Text> = Map.of_pairs(same_people.flat_map(group =>
 pub fn Term.of(said: [Word]) -> Term {
   var stems = " "
   for word in said {
-    key = if word.is_possessive { word.key.trim_suffix("s") } else { word.key[..] }
-    for part in key.split('-') {
-      stem = without_ending(part)
-      stems.add("{family_stems.get(stem) else stem} ")
-    }
+    for part in without_apostrophe(word).split('-') { stems.add("{stem_of(part)} ") }
   }
 
   Term { stems }
@@ -37,9 +34,18 @@ pub fn Term.has(self, part: Term) -> Bool {
   // A line's own words always find it.
   claim if part == self { result }
 
-  // A long word counts even inside another, as after a typo. Some scripts have no spaces at all.
   bare = part.stems.trim()
-  @stems.contains(if bare.size >= 5 or not bare.is_ascii() { bare } else { part.stems[..] })
+  @stems.contains(part.stems)
+    or not bare.is_ascii() and @stems.contains(bare)  // Some scripts have no spaces at all.
+    or bare.size >= 5 and not bare.has(' ') and @has_word_beginning(bare)
+}
+
+// A long word counts even if it runs on into more letters, as after a typo.
+fn Term.has_word_beginning(self, stem: Str) -> Bool {
+  pieces = @stems.split_text(stem)
+  pieces[..pieces.size - 1].any(
+    before => before.bytes.last() is some(byte) and not byte.is_letter()
+  )
 }
 
 pub fn mentions_any(line: Str, terms: [Term]) -> Bool {
@@ -47,17 +53,59 @@ pub fn mentions_any(line: Str, terms: [Term]) -> Bool {
   terms.any(term => whole.has(term))
 }
 
+// "Sam's" and "Sam'll" are about Sam, and "she'll" isn't about a shell.
+fn without_apostrophe(word: Word) -> Str {
+  if not word.is_possessive and not word.is_contraction { return word.key }
+
+  for tail in ["s", "ll", "d", "re", "ve", "m"] {
+    if word.key.strip_suffix(tail) is some(head) { return head }
+  }
+
+  word.key
+}
+
+// A small word is in nearly every line, so no other word may share its stem.
+fn stem_of(key: Str) -> Text {
+  if phrases.is_small(key) { return "<{key}>" }
+
+  stem = without_ending(key)
+  family_stems.get(stem) else stem
+}
+
 // Not a real stem, but the same for "puppy" and "puppies", or "swim" and "swimming".
 fn without_ending(word: Str) -> Text {
-  var stem = word
-  for ending in ["s", "ing", "ed", "e", "s", "y", "i"] {
-    if stem.ends_with("ss") { break }
-    if stem.strip_suffix(ending) is some(shorter) and shorter.size >= 3 { stem = shorter }
-  }
+  if word.size == 4 and word.ends_with("ied") { return word[..3] }
 
-  if stem.size > 3 and stem.is_ascii() and stem[stem.size - 1] == stem[stem.size - 2] {
-    stem = stem[..stem.size - 1]
-  }
+  singular = without_s(word)
+  stem = without(without(singular, "ing"), "ed")
+  if stem != singular and is_short(stem) { return "{stem}e" }
+  if stem != singular and has_doubled_end(stem) { return stem[..stem.size - 1] }
+  if stem.strip_suffix("y") is some(head) { return "{head}i" }
 
-  stem
+  // The e tells "care" from "car", but "boxes" only has it for the plural.
+  shorter = without(stem, "e")
+  if is_short(shorter) { stem } else if shorter.size > 4 { without_s(shorter) } else { shorter }
+}
+
+fn without(word: Str, ending: Literal) -> Str {
+  if word.strip_suffix(ending) is some(shorter) and shorter.size >= 3 { shorter } else { word }
+}
+
+fn without_s(word: Str) -> Str {
+  if word.ends_with("ss") { word } else { without(word, "s") }
+}
+
+const vowels = ascii_set("aeiou")
+const doubling = ascii_set("bdgklmnprtv")
+
+// Whether it's one syllable, such as "hop", that an e would make another word of.
+fn is_short(stem: Str) -> Bool {
+  [.., _, last] = stem.bytes else return false
+  doubling.has(last) and stem.find_in(vowels) == stem.size - 2
+}
+
+// Whether an ending doubled the last letter, as in "hopp-ed" and "travell-ed" but not "call-ed".
+fn has_doubled_end(stem: Str) -> Bool {
+  [_, _, .., before, last] = stem.bytes else return false
+  before == last and doubling.has(last) and (last != 'l' or not is_short(stem[..stem.size - 1]))
 }

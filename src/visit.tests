@@ -1,4 +1,5 @@
 import json
+import ./words { words_in }
 
 fn text_of(reply: [Line]) -> Text {
   reply
@@ -825,6 +826,10 @@ fn quotes_in(reply: Str) -> List<Str> {
   reply.split_text("“")[1..].map(rest => rest.cut_text("”").0)
 }
 
+fn begins_a_word(subject: Str, line: Str) -> Bool {
+  words_in(line).any(word => line[word.span.start..].starts_with(subject))
+}
+
 fn saved(visit: Visit) -> Text { json.encode(visit.logbook()) }
 
 test "the rules hold through any conversation, over any number of visits" (steps: List<Step>) {
@@ -854,7 +859,10 @@ test "the rules hold through any conversation, over any number of visits" (steps
     }
 
     // What she was asked to forget counts as never typed.
-    if step is :forget(subject) { typed.retain(each => not each.contains(subjects[subject])) }
+    if step is :forget(subject) {
+      typed.retain(each => not begins_a_word(subjects[subject], each))
+    }
+
     if step is :forget_all { typed.clear() }
     expect quotes_in(reply).all(quote => typed.any(each => each.contains(quote)))
     for subject in subjects {
