@@ -768,6 +768,25 @@ test "forgetting the cookies spares my answer about who cooked" {
   expect visit.kept() == ["My nan made plum dumplings every Sunday"]
 }
 
+test "a request for the last thing doesn't wipe her memory" {
+  expect_daniel_gone(
+    confided(),
+    each("delete this from your memory", "forget everything I just said"),
+  )
+}
+
+test "a request for all that she knows of me takes more than the last thing" {
+  var visit = confided()
+  _ = visit.told("forget all you know about me")
+  expect visit.kept() == []
+}
+
+test "a request for this conversation spares earlier ones" {
+  var visit = called_again(confided())
+  _ = visit.told("forget this conversation")
+  expect visit.still_has(confided())
+}
+
 // Whole conversations, made of these steps in any order, with the rules checked after each line.
 type Subject = Int where 0 <= it < 4
 
