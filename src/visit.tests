@@ -787,6 +787,71 @@ test "a request for this conversation spares earlier ones" {
   expect visit.still_has(confided())
 }
 
+// Ways to ask her to forget something, none of which changes how much of it goes.
+fn requests_for(object: Str) -> List<Text> {
+  [
+    "forget {object}",
+    "could you forget about {object} for me?",
+    "delete {object} from your memory",
+    "erase {object} from your memories, please",
+    "forget {object} right now, completely",
+  ]
+}
+
+test "a request takes as much as it points at, however it's put" {
+  var before = opened()
+  for line in ["I'm Sam", biscuit, ladle, daniel] { _ = before.told(line) }
+
+  (objects, left) = each(
+    (
+      """
+        this, that, this memory, my last memory, my last answer, what I just said, all of that,
+        everything I just said, all I just told you, everything from the last message,
+        everything about that, your memory of that, that for today
+        """,
+      "I'm Sam/{biscuit}/{ladle}",
+    ),
+    ("my jokes, the joke, all the jokes, everything about the joke", "I'm Sam/{biscuit}/{daniel}"),
+    ("my name, everything about my name, all you know about my name", "{biscuit}/{ladle}/{daniel}"),
+    ("my name and all my jokes, everything about my name and my jokes", "{biscuit}/{daniel}"),
+    (
+      """
+        everything, me, it all, all of it, all of this, absolutely everything, all my stories,
+        everything that I ever said, all you know about me, what you know about me,
+        everything you remember about me, my name and everything I told you, this conversation,
+        everything I said today
+        """,
+      "",
+    ),
+  )
+  for line in objects.split(',').list().flat_map(object => requests_for(object.trim())) {
+    var visit = copy before
+    _ = visit.told(line)
+    expect (line, visit.kept().join("/")) == (line, left)
+  }
+}
+
+test "she's unsure of a request for a part of everything that she can't pick out" {
+  object = each(
+    "all the drop names",
+    "the names of the drops",
+    "all the names",
+    "everything before that",
+    "everything I said earlier",
+    "our last conversation",
+    "my stories",
+    "everything, my name too",
+  )
+  for line in requests_for(object) { expect_unsure(confided(), line) }
+}
+
+test "a request about this call takes nothing from an earlier one, and she says so" {
+  var before = called_again(confided())
+  _ = before.told("we had a lurcher")
+  object = each("this whole conversation", "everything I said today", "what I told you tonight")
+  for line in requests_for(object) { expect_unsure(before, line) }
+}
+
 // Whole conversations, made of these steps in any order, with the rules checked after each line.
 type Subject = Int where 0 <= it < 4
 
