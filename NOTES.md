@@ -3,8 +3,6 @@
 ## Open questions
 - A part that begins with an order is a request even inside a story, as the rule says. So "I read a
   lot, but forget everything" removes everything. Should she ask before she removes everything?
-- She takes "forget all the drop names" and "forget everything I just said" for everything too.
-  Should she be unsure of those?
 - After a line that she doesn't keep, such as a question or talk of self-harm, "forget that" takes
   the story before it. Should she say to ask again, as she does after a line that she can't follow?
 - If you've given two names, "forget my name" takes both introductions, but looks in other lines
@@ -33,6 +31,10 @@
   afterwards, as in "forget that, it was private", isn't part of it, but a list is.
 - A word finds its plural, its "-ed", "-ing" and "'s" forms, and other words for the same relative.
   One of about five letters or more also finds the words that begin with it, in case of a typo.
+- A request takes everything only if no word narrows it, so "everything I just said" means "that".
+  She's unsure of "all the drop names", "everything before that" and "my stories". "This
+  conversation" and "what I said today" take everything on a first visit. On a later one they take
+  nothing, and she says so.
 - She's unsure of some lines that begin like a request: "Would you forget me?", "Can you forget
   things?", "Will you forget…" with no "please", "don't quote me", an order that's quoted in a
   story, and one that carries a story on, as in "I sit by the sea, and forget everything".

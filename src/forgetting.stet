@@ -8,6 +8,7 @@ pub spec fn Visit.asks_for(self, request: Request, story: Story) -> Bool {
 
 spec fn Visit.refers_to(self, request: Request, story: Story) -> Bool {
   story.is_named_by(request)
+    or request.this_call and @earlier_visits == 0
     or request.the_last_thing and @is_meant_by_that(story)
     or request.your_name and @memory.repeats_your_name(story)
     or request.one_joke and @memory.repeats_unnamed_joke(story, request.terms)
@@ -58,16 +59,23 @@ fn Visit.forget(edit self, request: Request) {
   forgotten = story_count - @memory.stories.size
   if forgotten > 0 or request.the_last_thing { @in_mind.clear() }
 
-  @voice.say(forgetting_script(request.everything, forgotten), number: forgotten)
+  if request.this_call and not covered.everything {
+    @voice.say("I'm sorry, I can't tell what you've said on this call from what you said before.")
+    return @voice.say(
+      if forgotten == 0 { how_to_ask } else { "Only the rest of what you asked for is gone." }
+    )
+  }
+
+  @voice.say(forgetting_script(covered.everything, forgotten), number: forgotten)
   if @memory.drop_names().size < name_count {
     @voice.say("Where a drop was named after it, the name's gone too. It's still good soup.")
   }
 }
 
 // Adds the words that "that", "my name" and "that joke" stand for, so they go from every line that
-// has them.
+// has them. Lines carry no date, so "this call" can be picked out only if it's the first.
 fn Visit.spelled_out(self, request: Request) -> Request {
-  claim result.everything == request.everything
+  claim result.everything == (request.everything or request.this_call and @earlier_visits == 0)
   claim every term in request.terms { result.terms.has(term) }
   claim every story in @memory.stories { story.is_named_by(result) == @refers_to(request, story) }
 
@@ -84,7 +92,8 @@ fn Visit.spelled_out(self, request: Request) -> Request {
     terms.push(Term.of_line(@memory.stories[joke].text))
   }
 
-  Request { ..request, terms }
+  everything = request.everything or request.this_call and @earlier_visits == 0
+  Request { ..request, everything, terms }
 }
 
 table forgetting_script(is_everything: Bool, line_count: Int) -> Literal {
@@ -100,10 +109,9 @@ table forgetting_script(is_everything: Bool, line_count: Int) -> Literal {
   false | _ => "Of course. It came up in # things that you told me, and I've let them all go."
 }
 
-const unsure_reply: Literal = """
-  I'm sorry, I'm not sure what you'd like me to do, so I have forgotten nothing, and I haven't kept
-  that line. If you want something gone, say forget that, forget about the dog, or forget
-  everything, all by itself and with no exceptions.
+const how_to_ask: Literal = """
+  So I have forgotten nothing, and I haven't kept that line. If you want something gone, say forget
+  that, forget about the dog, or forget everything, all by itself and with no exceptions.
   """
 
 // Notes what "that" would mean in the next line: what she has just been told, and what she quoted.

@@ -286,7 +286,7 @@ fn prohibition_force(lead: Gist, said: [Word], rest: [Word]) -> Force {
   is_sweeping = gist.starts_with("me, about me") and verb.key != "remember"
     or verb.is_in("talk, talking, say")
       and not object.any(word => is_subject(word) or word.is_in("i, ive"))
-      and is_about_everything(gist)
+      and extent_of(object.first_items(12)) is :everything | :this_call
   if is_sweeping or verb.key == "say" and not only_points(object) {
     :unclear
   } else {

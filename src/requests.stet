@@ -1,6 +1,6 @@
 // Recognizes a request to forget, and works out what it covers. Forgetting can't be undone, so a
 // line that may or may not be a request is neither carried out nor kept.
-part orders, hints, exceptions
+part orders, hints, exceptions, extent
 
 import ./phrases
 import ./prompts { Prompt }
@@ -9,6 +9,7 @@ import ./words { Gist, Word, sentences }
 
 pub data Request {
   everything: Bool = false,
+  this_call: Bool = false,
   the_last_thing: Bool = false,
   your_name: Bool = false,
   jokes: Bool = false,
@@ -27,17 +28,8 @@ const pointers = """
   word, words, name, names, drop, drops, joke, jokes, please, thanks, thank, ines, again, up, now,
   too, ok, okay, from, memory, memories, conversation, everything, anything, any, know, have,
   completely, forever, and, as, well, would, will, could, can, actually, then, anymore, more, so,
-  far, today, tonight, we, weve, our, talked, whole, down, to, anyone, right, immediately
-  """
-
-const everything = """
-  everything, anything, it all, all of it, all of this, all i, all ive, all my, all the,
-  conversation, memory, memories
-  """
-
-// These narrow an "all" or an "everything", though every word in them is a pointer.
-const only_some = """
-  all the jokes, all my jokes, about my name, about my joke*, about the joke*, about that joke
+  far, today, tonight, we, weve, our, talked, whole, down, to, anyone, right, immediately,
+  absolutely, remember
   """
 
 // This is none if the line asks her to forget nothing.
@@ -61,7 +53,10 @@ pub fn ask_in(line: Str) -> Ask? {
       at += 1
     }
 
-    if may_name_what_stays(object) { return :unclear }
+    if may_name_what_stays(object) or names_nothing(object) and extent_of(object) is :unclear {
+      return :unclear
+    }
+
     request.add(object, earlier)
     earlier.clear()
   }
@@ -75,7 +70,7 @@ pub fn ask_in(line: Str) -> Ask? {
 // words that came `earlier` say what's meant.
 fn Request.add(edit self, object: [Word], earlier: [Word]) {
   gist = Gist.of(object)
-  named = object.filter(word => not word.is_in(pointers) or is_proper_name(word))
+  named = object.filter(word => not is_pointer(word))
   if gist.mentions("my name, who i am, im called") { @your_name = true }
   if gist.mentions("jokes, every joke") and not gist.mentions("jokes about") {
     @jokes = true
@@ -86,11 +81,14 @@ fn Request.add(edit self, object: [Word], earlier: [Word]) {
   @answers_to.extend(Prompt.all.filter(prompt => gist.mentions(prompt.wording().subject)))
 
   if named.is_empty() {
-    if is_about_everything(gist) {
-      @everything = true
-    } else if not gist.mentions("my name, joke*") {
-      @the_last_thing = true
-      @terms.extend(terms_for(earlier.filter(word => is_subject(word))))
+    match extent_of(object) {
+      :everything => @everything = true
+      :this_call => @this_call = true
+      :the_last_thing => {
+        @the_last_thing = true
+        @terms.extend(terms_for(earlier.filter(word => is_subject(word))))
+      }
+      :name_or_jokes | :unclear => {}
     }
   } else if named.any(word => is_subject(word)) {
     @terms.extend(terms_for(named.filter(word => is_subject(word))))
@@ -104,18 +102,9 @@ fn Request.add(edit self, object: [Word], earlier: [Word]) {
   }
 }
 
-fn is_about_everything(object: Gist) -> Bool {
-  if object.mentions(only_some) and not object.mentions("and") { return false }
-  if object.starts_with("everything, anything")
-      and object.mentions("about that, about it, about this, about them")
-      and not object.mentions("conversation") {
-    return false
-  }
+fn is_pointer(word: Word) -> Bool { word.is_in(pointers) and not is_proper_name(word) }
 
-  object.is_one_of("all")
-    or object.starts_with("me, about me, all about me")
-    or object.mentions(everything) and not object.starts_with("that, it from, my name, the last")
-}
+fn names_nothing(object: [Word]) -> Bool { object.all(word => is_pointer(word)) }
 
 // This tells "forget Will" from "forget it, will you".
 fn is_proper_name(word: Word) -> Bool {

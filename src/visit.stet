@@ -244,7 +244,8 @@ fn Visit.respond(edit self, line: Str, meaning: Meaning) {
       if understand.is_distressed(line) { @take_seriously() }
     }
     :unsure => {
-      @voice.say(unsure_reply)
+      @voice.say("I'm sorry, I'm not sure what you'd like me to do.")
+      @voice.say(how_to_ask)
       if understand.is_distressed(line) { @take_seriously() }
     }
     :distress => @take_seriously()

@@ -771,7 +771,12 @@ test "forgetting the cookies spares my answer about who cooked" {
 test "a request for the last thing doesn't wipe her memory" {
   expect_daniel_gone(
     confided(),
-    each("delete this from your memory", "forget everything I just said"),
+    each(
+      "delete this from your memory",
+      "forget I said anything",
+      "forget that I said anything",
+      "forget everything I just said",
+    ),
   )
 }
 
@@ -841,6 +846,8 @@ test "she's unsure of a request for a part of everything that she can't pick out
     "our last conversation",
     "my stories",
     "everything, my name too",
+    "all my jokes and stories",
+    "the joke about you and me",
   )
   for line in requests_for(object) { expect_unsure(confided(), line) }
 }
