@@ -859,6 +859,16 @@ test "a request about this call takes nothing from an earlier one, and she says 
   for line in requests_for(object) { expect_unsure(before, line) }
 }
 
+test "changing the subject after forget that doesn't remove the new subject" {
+  expect_daniel_gone(confided(), "forget that, Biscuit was a good dog")
+}
+
+test "saying an order twice doesn't remove my last story too" {
+  var visit = confided()
+  _ = visit.told("Forget Biscuit. Don't mention it again")
+  expect visit.kept() == [daniel]
+}
+
 // Whole conversations, made of these steps in any order, with the rules checked after each line.
 type Subject = Int where 0 <= it < 4
 
