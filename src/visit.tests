@@ -869,6 +869,62 @@ test "saying an order twice doesn't remove my last story too" {
   expect visit.kept() == [daniel]
 }
 
+test "a remark after an order is no part of it, whatever comes between them" {
+  gap = each(", ", "; ", " - ", "—", " (", ". ")
+  remark = each(
+    "it was private",
+    "Biscuit was a good dog",
+    "my dog is a better story",
+    "the barbecue smelled lovely",
+    "sausages would cheer me up",
+    "and Biscuit never knew",
+  )
+  before = confided()
+  for order in orders_about_daniel { expect_daniel_gone(before, "{order}{gap}{remark}") }
+}
+
+test "nor is a courtesy, or a few words after forget that" {
+  before = confided()
+  for ending in [" pls", " plz", " sorry", " lol", " thx"] {
+    for order in orders_about_daniel { expect_daniel_gone(before, "{order}{ending}") }
+  }
+
+  for ending in ["too personal", "silly me", "back to Biscuit"] {
+    expect_daniel_gone(before, "forget that, {ending}")
+  }
+}
+
+test "an order that's said again in other words takes nothing more" {
+  order = each("Forget Biscuit", "don't talk about the dog", "delete what I said about sausages")
+  for again in ["don't mention it again", "just forget it", "I shouldn't have told you that"] {
+    for gap in [", ", ". ", " and "] {
+      var visit = confided()
+      _ = visit.told("{order}{gap}{again}")
+      expect (gap, again, visit.kept().join("/")) == (gap, again, daniel)
+    }
+  }
+}
+
+test "each thing in a list goes" {
+  var visit = confided()
+  first = each("Daniel", "that", "what I just said")
+  rest =
+    each(" and Biscuit", ", and the dog", ", and what I said about the dog", ". Forget Biscuit")
+  _ = visit.told("forget {first}{rest}")
+  expect visit.kept() == []
+}
+
+test "the last thing can be asked for second" {
+  var visit = confided()
+  more = each(", and forget that too", ". Also forget that", " and delete what I just said")
+  _ = visit.told("forget Biscuit{more}")
+  expect visit.kept() == []
+}
+
+test "a remark after forget everything may be an exception" {
+  expect_unsure(confided(), "forget everything{each(", ", "; ", " - ")}Biscuit is fine")
+}
+
 // Whole conversations, made of these steps in any order, with the rules checked after each line.
 type Subject = Int where 0 <= it < 4
 
