@@ -28,7 +28,8 @@
 - She keeps stories, jokes and your name, as whole lines. She doesn't keep questions or small talk,
   unless they share a line with those. A line with a request to forget is never kept.
 - A request removes whole lines: every one that shares a telling word with it. What's said
-  afterwards, as in "forget that, it was private", isn't part of it, but a list is.
+  afterwards, as in "forget that, it was private", isn't part of it, but a list is. In "Forget
+  Daniel. Don't mention it again", "it" means Daniel.
 - A word finds its plural, its "-ed", "-ing" and "'s" forms, and other words for the same relative.
   One of about five letters or more also finds the words that begin with it, in case of a typo.
 - A request takes everything only if no word narrows it, so "everything I just said" means "that".

@@ -119,6 +119,7 @@ fn begins_part(line: Str, before: [Word], rest: [Word]) -> Bool {
   if gap.contains(" \"") or gap.contains("“") { return false }  // Those are somebody else's words.
 
   gap.has(',')
+    or [";", " -", "–", "—", "("].any(mark => gap.contains(mark)) and opens_with_order(before)
     or rest[0].key == "but" and previous.key != "help"
     or rest[0].key == "and" and opens_with_order(rest) and opens_with_order(before)
     or cue_size(rest, set_phrases) > 0 and not previous.is_in("said, says, say, me, if, when")

@@ -64,8 +64,10 @@ pub fn is_small(key: Str) -> Bool { small_words.has(key) }
 // Whether a word carries meaning of its own, as "dumplings" does and "the" doesn't.
 pub fn is_telling(word: Word) -> Bool { not word.is_contraction and not is_small(word.key) }
 
+pub fn is_verb(word: Word) -> Bool { verbs.has(word.key) }
+
 // Whether a word is one of those that English can hardly do without.
-pub fn is_everyday(word: Word) -> Bool { not is_telling(word) or verbs.has(word.key) }
+pub fn is_everyday(word: Word) -> Bool { not is_telling(word) or is_verb(word) }
 
 fn can_name(words: [Word], at: Size) -> Bool {
   word = words[at]

@@ -1,6 +1,6 @@
 // Recognizes a request to forget, and works out what it covers. Forgetting can't be undone, so a
 // line that may or may not be a request is neither carried out nor kept.
-part orders, hints, exceptions, extent
+part orders, hints, exceptions, extent, lists
 
 import ./phrases
 import ./prompts { Prompt }
@@ -29,7 +29,7 @@ const pointers = """
   too, ok, okay, from, memory, memories, conversation, everything, anything, any, know, have,
   completely, forever, and, as, well, would, will, could, can, actually, then, anymore, more, so,
   far, today, tonight, we, weve, our, talked, whole, down, to, anyone, right, immediately,
-  absolutely, remember
+  absolutely, remember, pls, plz, thx, sorry, lol
   """
 
 // This is none if the line asks her to forget nothing.
@@ -44,20 +44,23 @@ pub fn ask_in(line: Str) -> Ask? {
       continue
     }
 
-    var object = copy without_afterword(named)
-    while parts.get(at) is some(next)
-        and next.force is :talk
-        and not next.opens_sentence
-        and not next.is_clause() {
-      object.extend(without_afterword(next.words))
-      at += 1
-    }
+    following = trailing_parts(parts[at..])
+    at += following.size
+    listed = following.filter(next => next.carries_on_list(named))
+    object = object_of(named, listed)
 
-    if may_name_what_stays(object) or names_nothing(object) and extent_of(object) is :unclear {
+    // Even a mere remark may spare something, as in "forget everything, the dog is fine".
+    if may_name_what_stays(object_of(named, following))
+        or names_nothing(object) and extent_of(object) is :unclear {
       return :unclear
     }
 
-    request.add(object, earlier)
+    if request == Request {} or not only_says_it_again(part.lead, object) {
+      request.add(object, earlier)
+    }
+
+    if begins_list_with_that(named, listed) { request.the_last_thing = true }
+
     earlier.clear()
   }
 

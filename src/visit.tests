@@ -916,7 +916,12 @@ test "each thing in a list goes" {
 
 test "the last thing can be asked for second" {
   var visit = confided()
-  more = each(", and forget that too", ". Also forget that", " and delete what I just said")
+  more = each(
+    " and forget that",
+    ". Forget that too",
+    ". Also forget that",
+    " and delete what I just said",
+  )
   _ = visit.told("forget Biscuit{more}")
   expect visit.kept() == []
 }
