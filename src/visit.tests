@@ -930,6 +930,12 @@ test "a remark after forget everything may be an exception" {
   expect_unsure(confided(), "forget everything{each(", ", "; ", " - ")}Biscuit is fine")
 }
 
+test "forget that, after talk of self-harm, spares the story before" {
+  var visit = confided()
+  for line in ["I want to die", "forget that"] { _ = visit.told(line) }
+  expect visit.still_has(confided())
+}
+
 // Whole conversations, made of these steps in any order, with the rules checked after each line.
 type Subject = Int where 0 <= it < 4
 
