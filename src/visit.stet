@@ -137,6 +137,11 @@ pub fn Visit.hear(edit self, line: Str) -> List<Line> {
     @asks_for(Request { the_last_thing: true }, @memory.stories[@memory.stories.size - 1])
   }
 
+  // After distress, or a line that she couldn't follow, "forget that" would take nothing.
+  claim if meaning_of(line) is :distress | :static | :foreign {
+    every story in @memory.stories { not @asks_for(Request { the_last_thing: true }, story) }
+  }
+
   // Only a request takes anything from her memory.
   claim if meaning_of(line) is not :forget(_) { @memory.keeps_all_of(old @memory) }
 

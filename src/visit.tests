@@ -936,6 +936,15 @@ test "forget that, after talk of self-harm, spares the story before" {
   expect visit.still_has(confided())
 }
 
+test "after a line that she neither kept nor quoted from, that takes a story only if I ask twice" {
+  var visit = confided()
+  unkept = each("I want to die", "Is your mother alive?", "do you remember my tuba?", "asdfgh")
+  _ = visit.told(unkept)
+  request = each("forget that", "oops typo, forget that", "I shouldn't have said that")
+  expect visit.told(request).contains("ask me again") and visit.still_has(confided())
+  expect_daniel_gone(visit, "forget that")
+}
+
 // Whole conversations, made of these steps in any order, with the rules checked after each line.
 type Subject = Int where 0 <= it < 4
 
