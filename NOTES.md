@@ -3,8 +3,6 @@
 ## Open questions
 - A part that begins with an order is a request even inside a story, as the rule says. So "I read a
   lot, but forget everything" removes everything. Should she ask before she removes everything?
-- After a line that she doesn't keep, such as a question or talk of self-harm, "forget that" takes
-  the story before it. Should she say to ask again, as she does after a line that she can't follow?
 - If you've given two names, "forget my name" takes both introductions, but looks in other lines
   only for the later name. Should it look for both?
 
@@ -46,8 +44,9 @@
   it's one only if the order is for everything. She also takes "everything else" and "the rest" for
   exceptions, and "everything" followed by a name with no word such as "about" between them.
 - "Forget that" covers the last line that she kept and anything that she quoted in reply, or what
-  she has quoted since. Other lines with those same words go too. Straight after a line that she
-  couldn't follow it removes nothing, and she says to ask again. A line that she's unsure of doesn't
+  she has quoted since. Other lines with those same words go too. Straight after talk of self-harm, a
+  line that she couldn't follow or a question that she answered with no quote, it removes nothing,
+  and she says to ask again. A line that she's unsure of doesn't
   change what it covers, and nor does a request that finds nothing. Your name counts as quoted if
   you asked her for it, but not if she only greeted you by it.
 - "Forget my jokes" takes every joke. A request about one joke takes the lines that it names, and if

@@ -3,13 +3,9 @@ part of visit
 
 // Whether a request, if it were made now, would ask for this line to go.
 pub spec fn Visit.asks_for(self, request: Request, story: Story) -> Bool {
-  not (@was_lost and request == Request { the_last_thing: true }) and @refers_to(request, story)
-}
-
-spec fn Visit.refers_to(self, request: Request, story: Story) -> Bool {
   story.is_named_by(request)
     or request.this_call and @earlier_visits == 0
-    or request.the_last_thing and @is_meant_by_that(story)
+    or request.the_last_thing and not @was_unkept and @is_meant_by_that(story)
     or request.your_name and @memory.repeats_your_name(story)
     or request.one_joke and @memory.repeats_unnamed_joke(story, request.terms)
 }
@@ -34,14 +30,6 @@ fn Visit.forget(edit self, request: Request) {
   claim @memory.is_rid_of(request)
   claim every story in @memory.stories { (old @memory).stories.has(story) }
 
-  // After a line that she couldn't follow, "forget it" most likely means that line.
-  if @was_lost and request == Request { the_last_thing: true } {
-    return @voice.say("""
-      That last line never reached me, so it's gone already. If you meant the one before, ask me
-      again.
-      """)
-  }
-
   story_count = @memory.stories.size
   name_count = @memory.drop_names().size
   covered = @spelled_out(request)
@@ -57,6 +45,15 @@ fn Visit.forget(edit self, request: Request) {
   }
 
   forgotten = story_count - @memory.stories.size
+
+  // After a line that she didn't keep, "forget it" most likely means that line.
+  if forgotten == 0 and request.the_last_thing and @was_unkept {
+    return @voice.say("""
+      I never kept that last line, so it's gone already. If you meant the last thing that you told me,
+      ask me again.
+      """)
+  }
+
   if forgotten > 0 or request.the_last_thing { @in_mind.clear() }
 
   if request.this_call and not covered.everything {
@@ -77,10 +74,10 @@ fn Visit.forget(edit self, request: Request) {
 fn Visit.spelled_out(self, request: Request) -> Request {
   claim result.everything == (request.everything or request.this_call and @earlier_visits == 0)
   claim every term in request.terms { result.terms.has(term) }
-  claim every story in @memory.stories { story.is_named_by(result) == @refers_to(request, story) }
+  claim every story in @memory.stories { story.is_named_by(result) == @asks_for(request, story) }
 
   var terms = copy request.terms
-  if request.the_last_thing {
+  if request.the_last_thing and not @was_unkept {
     terms.extend(@in_mind)
     if @in_mind.is_empty() and @memory.stories.last() is some(story) {
       terms.push(Term.of_line(story.text))

@@ -38,7 +38,7 @@ pub type Visit {
   last_topic: Topic? = none,
   joke_stage: JokeStage? = none,
   in_mind: List<Term> = [],  // what "forget that" would cover
-  was_lost: Bool = false,    // She couldn't follow the line before.
+  was_unkept: Bool = false,  // The line before left her nothing for "that" to cover.
 }
   // Dinner never starts with soup in the air, or ends with any in the pouch.
   claim @stage is :rescue or @cabin.drop_count() == 0
@@ -147,7 +147,9 @@ pub fn Visit.hear(edit self, line: Str) -> List<Line> {
 
   // A line that she's unsure of isn't kept, moves no soup, and doesn't change what "that" means.
   claim if meaning_of(line) is :unsure { @memory == old @memory and @cabin == old @cabin }
-  claim if meaning_of(line) is :unsure { @in_mind == old @in_mind and @was_lost == old @was_lost }
+  claim if meaning_of(line) is :unsure {
+    @in_mind == old @in_mind and @was_unkept == old @was_unkept
+  }
 
   // Her memory gains nothing but the line that was typed, exactly.
   claim @memory.adds_only(line, to: old @memory)
@@ -168,7 +170,9 @@ pub fn Visit.hear(edit self, line: Str) -> List<Line> {
   if meaning is not :unsure {
     was_kept = @memory.stories.size > story_count
     @bear_in_mind(line, was_kept, asked_name: meaning is :question(:your_name))
-    @was_lost = meaning is :static | :foreign | :question(:unknown) and not was_kept
+    @was_unkept = not was_kept
+      and (meaning is :static | :foreign | :distress | :question(:unknown)
+        or meaning is :question(_) and @voice.quotes.is_empty())
   }
 
   @voice.finish_reply()
@@ -235,7 +239,7 @@ fn Visit.respond(edit self, line: Str, meaning: Meaning) {
 
   claim if meaning is not :forget(_) { @memory.appends_only(line, to: old @memory) }
   claim if meaning is :unsure { @memory == old @memory and @cabin == old @cabin }
-  claim if meaning is :unsure { @in_mind == old @in_mind and @was_lost == old @was_lost }
+  claim if meaning is :unsure { @in_mind == old @in_mind and @was_unkept == old @was_unkept }
 
   match meaning {
     :silence => @voice.say(silence_replies)

@@ -1109,12 +1109,12 @@ fn Turn.line(self) -> Text {
   }
 }
 
-type Model { kept: List<Confidence> = [], that: List<Confidence> = [], was_lost: Bool = false }
+type Model { kept: List<Confidence> = [], that: List<Confidence> = [], was_unkept: Bool = false }
 
 fn Model.asked_for(self, turn: Turn) -> List<Confidence> {
   match turn {
     :forget_about(confidence) => [confidence]
-    :forget_that if @was_lost => []
+    :forget_that if @was_unkept => []
     :forget_that => if @that.is_empty() { copy @kept.last_items(1) } else { @that }
     :forget_name => [:sam]
     :forget_jokes => @kept.filter(line => line.is_joke())
@@ -1138,7 +1138,7 @@ fn Model.follow(edit self, turn: Turn, reply: Str) {
   }
 
   if not mentioned.is_empty() { @that = mentioned }
-  @was_lost = turn is :mash_keys
+  @was_unkept = turn is :mash_keys | :ask_about(_) | :ask_name and mentioned.is_empty()
 }
 
 test "she keeps just the lines that a plain model does" (turns: List<Turn>) {
