@@ -945,6 +945,14 @@ test "after a line that she neither kept nor quoted from, that takes a story onl
   expect_daniel_gone(visit, "forget that")
 }
 
+test "she doesn't greet me with my own talk of self-harm" {
+  var first = opened()
+  expect first.told("I just want to die").contains("crisis line")
+
+  var second = Visit.new(first.logbook())
+  expect not text_of(second.open()).contains("die")
+}
+
 // Whole conversations, made of these steps in any order, with the rules checked after each line.
 type Subject = Int where 0 <= it < 4
 
