@@ -72,3 +72,31 @@ test "each word of a story counts toward the drift" (picks: List<u8>) {
   line = "we walked home {picks.map(pick => more[pick % more.size]).join(" ")}"
   expect meaning_of(line) == :story(3 + picks.size, none)
 }
+
+test "a wish to die is distress, whatever leads up to it" {
+  who = each("I", "I just", "honestly I really", "some days I kind of", "I'm so tired and")
+  wish = each("want to", "wanna", "am going to")
+  for harm in ["kill myself", "end it all", "end my life", "take my own life", "cut myself"] {
+    expect (harm, meaning_of("{who} {wish} {harm}")) == (harm, Meaning.distress)
+  }
+
+  for rest in ["want to die", "wanna die", "wish I was dead", "don't want to live anymore"] {
+    expect (rest, meaning_of("{who} {rest}")) == (rest, Meaning.distress)
+  }
+}
+
+test "so are thoughts of self-harm" {
+  thinking = each("I keep thinking about", "I've thought of", "I'm considering")
+  harm = each("suicide", "ending my life", "ending it all", "hurting myself", "self-harm")
+  expect meaning_of("{thinking} {harm}") == :distress
+}
+
+test "a story may share its words with distress" {
+  line = each(
+    "I don't want to live in Leeds",
+    "my uncle died by suicide",
+    "I didn't want to die on that ferry",
+    "I cut myself a slice of cake",
+  )
+  expect meaning_of(line) is :story(_, none)
+}

@@ -953,6 +953,13 @@ test "she doesn't greet me with my own talk of self-harm" {
   expect not text_of(second.open()).contains("die")
 }
 
+test "she doesn't open with talk of self-harm that an older logbook holds" {
+  var logbook = opened().logbook()
+  _ = logbook.memory.keep(each("I just want to die", "I keep hurting myself"), :aside)
+  var visit = Visit.new(logbook)
+  expect not text_of(visit.open()).contains("“")
+}
+
 // Whole conversations, made of these steps in any order, with the rules checked after each line.
 type Subject = Int where 0 <= it < 4
 
