@@ -18,7 +18,24 @@ pub fn theme_of(story: Gist, is_fresh: fn(Theme) -> Bool) -> Theme? {
 }
 
 pub fn is_painful(story: Gist) -> Bool {
-  themes.any(theme => theme.is_painful and story.mentions(theme.cues))
+  is_distress(story) or themes.any(theme => theme.is_painful and story.mentions(theme.cues))
+}
+
+const self_harm = """
+  kill myself, killing myself, hurt myself, hurting myself, harm myself, harming myself,
+  to cut myself, wanna cut myself, cutting myself, hang myself, hanging myself, self-harm*,
+  self harm*, end my life, ending my life, end it all, ending it all, take my own life,
+  taking my own life, suicidal, about suicide, of suicide, considering suicide, commit suicide,
+  wish i was dead, wish i were dead, better off dead, want to be dead, dont want to be alive,
+  want to live anymore, want to live any more, no reason to live
+  """
+
+// Whether someone speaks of harming themselves. It's better to hear too much here than too little.
+pub fn is_distress(line: Gist) -> Bool {
+  line.mentions(self_harm)
+    or line.mentions("i want to die")
+    or line.mentions("want to die, wanna die")
+      and not line.mentions("dont want to die, didnt want to die, not want to die, dont wanna die")
 }
 
 const themes: List<Theme> = [

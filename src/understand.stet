@@ -5,6 +5,7 @@ import ./phrases
 import ./questions { Question, question_in, start_of_asking }
 import ./remarks { Remark, remark_in }
 import ./requests { Request, ask_in }
+import ./themes
 import ./topics { Topic, topic_of }
 import ./words { Gist, Word, says_only, sentences, words_in }
 
@@ -31,10 +32,6 @@ const goodbyes = """
 const around_goodbyes = """
   i, im, ive, ok, okay, well, ines, now, then, for, soon, later, tomorrow, thanks, thank, you,
   sorry, and, but, really
-  """
-
-const distress = """
-  kill myself, killing myself, i want to die, end my life, suicidal, hurt myself, harm myself
   """
 
 const foreign_words = """
@@ -99,7 +96,7 @@ fn topic_raised(said: [Word]) -> Topic? {
   if is_about_her { topic_of(gist) } else { none }
 }
 
-pub fn is_distressed(line: Str) -> Bool { Gist.of_line(line).mentions(distress) }
+pub fn is_distressed(line: Str) -> Bool { themes.is_distress(Gist.of_line(line)) }
 
 fn meaning_without_words(line: Str) -> Meaning {
   if line.trim() == "?" { return :help }
