@@ -960,6 +960,16 @@ test "she doesn't open with talk of self-harm that an older logbook holds" {
   expect not text_of(visit.open()).contains("“")
 }
 
+test "a heart after a request doesn't take the other lines that have one" {
+  var visit = opened()
+  for line in ["I love my gran ❤️", daniel, "forget Daniel ❤️"] { _ = visit.told(line) }
+  expect visit.kept() == ["I love my gran ❤️"]
+}
+
+test "a request is heard with an accent for its apostrophe" {
+  expect_daniel_gone(confided(), "don´t mention Daniel")
+}
+
 // Whole conversations, made of these steps in any order, with the rules checked after each line.
 type Subject = Int where 0 <= it < 4
 
