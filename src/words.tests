@@ -32,3 +32,21 @@ test "words come in order, and hold nothing that's unsafe to print" (line: Text)
     previous_end = word.span.end
   }
 }
+
+test "every word has a letter or a digit in it" (line: Text) {
+  mark = each("", "\u{fe0f}", " \u{301}", " ☀\u{fe0f}", "-\u{301}")
+  expect words_in("{line}{mark}")
+    .all(word => not word.key.is_empty() and not word.key.ends_with("-"))
+}
+
+test "an emoji changes no word, wherever it stands" {
+  emoji = each("❤️", "⚠️", "😂", "👍🏽", "🤷‍♀️", "#️⃣")
+  line = each("%forget that", "forget % that", "forget that%", "forget that %%")
+  expect keys(line.replace("%", emoji)) == "forget that"
+}
+
+test "every apostrophe reads alike" {
+  said = words_in("don't tell Jo's 'friend'".replace("'", each("'", "’", "‘", "´", "`", "ʼ")))
+  expect said.map(word => copy word.key) == ["dont", "tell", "jos", "friend"]
+  expect said[0].is_contraction and said[2].is_possessive
+}
