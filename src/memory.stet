@@ -5,7 +5,7 @@ import ./phrases
 import ./prompts { Prompt }
 import ./requests { Request }
 import ./search
-import ./words { Span }
+import ./words { Span, words_in }
 
 // Why a line was said.
 pub type Occasion = answer(Prompt) | aside | introduction | joke
@@ -150,11 +150,14 @@ pub fn Memory.clear_drop_names(edit self) {
   for edit story in @stories { story.drop_names.clear() }
 }
 
-// The positions of the lines that are worth bringing up again, oldest first.
+// The positions of the lines that are worth bringing up again, oldest first. An older logbook can
+// hold a line with no words to quote.
 pub fn Memory.tales(self) -> List<Size> {
   var positions = List<Size>()
   for position, story in @stories {
-    if story.occasion is not :introduction { positions.push(position) }
+    if story.occasion is not :introduction and not words_in(story.text).is_empty() {
+      positions.push(position)
+    }
   }
 
   positions

@@ -35,6 +35,8 @@ pub fn Term.has(self, part: Term) -> Bool {
   claim if part == self { result }
 
   bare = part.stems.trim()
+  if bare.is_empty() { return part == self }
+
   @stems.contains(part.stems)
     or not bare.is_ascii() and @stems.contains(bare)  // Some scripts have no spaces at all.
     or bare.size >= 5 and not bare.has(' ') and @has_word_beginning(bare)

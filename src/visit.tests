@@ -970,6 +970,16 @@ test "a request is heard with an accent for its apostrophe" {
   expect_daniel_gone(confided(), "don´t mention Daniel")
 }
 
+test "a line with no words, in an older logbook, isn't quoted and is forgotten alone" {
+  var logbook = confided().logbook()
+  _ = logbook.memory.keep("❤️", :aside)
+  logbook.visits = each(1, 2, 3)
+  var visit = Visit.new(logbook)
+  _ = visit.open()
+  for line in ["what do you remember?", "forget Daniel", "forget that"] { _ = visit.told(line) }
+  expect visit.kept() == [biscuit]
+}
+
 // Whole conversations, made of these steps in any order, with the rules checked after each line.
 type Subject = Int where 0 <= it < 4
 

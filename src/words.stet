@@ -54,16 +54,17 @@ fn ending_in(gap: Str) -> Ending {
   if gap.has('!') or gap.has('.') and not gap.contains("..") { :full_stop } else { :open }
 }
 
-// A hyphen or an apostrophe is part of a word if it stands alone between two letters.
+// A hyphen or an apostrophe is part of a word if it stands alone between two letters. An accent
+// needs a letter to sit on, since emoji have such marks too.
 fn word_spans(line: Str) -> List<Span> {
   var spans = List<Span>(), continues_at: Int? = none
   for (at, char) in unicode.char_indices(line) {
     end = at + char.utf8_size()
-    if is_word_char(char) {
+    if is_word_char(char) or is_accent(char) and spans.last()?.end == at {
       start = if continues_at == at and spans.pop() is some(so_far) { so_far.start } else { at }
       spans.push(Span { start, end })
       continues_at = end
-    } else if char is '-' | '\'' | '’' and spans.last()?.end == at {
+    } else if (char == '-' or is_apostrophe(char)) and spans.last()?.end == at {
       continues_at = end
     }
   }
@@ -72,17 +73,19 @@ fn word_spans(line: Str) -> List<Span> {
 }
 
 fn is_word_char(char: Char) -> Bool {
-  unicode.is_letter(char) or unicode.is_digit(char) or is_accent(char)
+  unicode.is_letter(char) and not is_apostrophe(char) or unicode.is_digit(char)
 }
+
+fn is_apostrophe(char: Char) -> Bool { char is '\'' | '’' | '‘' | '´' | '`' | 'ʼ' }
 
 fn is_accent(char: Char) -> Bool { unicode.category(char).label.starts_with("M") }
 
 fn Word.at(line: Str, span: Span, is_joined: Bool) -> Word {
   typed = line[span.start..span.end]
-  lower = unicode.nfd(unicode.lower(typed)).replace("’", "'")
-  var key = ""
-  for char in lower.chars {
-    if char != '\'' and not is_accent(char) { key.push_char(char) }
+  var lower = "", key = ""
+  for char in unicode.nfd(unicode.lower(typed)).chars {
+    lower.push_char(if is_apostrophe(char) { '\'' } else { char })
+    if not is_apostrophe(char) and not is_accent(char) { key.push_char(char) }
   }
 
   Word {
