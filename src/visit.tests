@@ -980,6 +980,30 @@ test "a line with no words, in an older logbook, isn't quoted and is forgotten a
   expect visit.kept() == [biscuit]
 }
 
+test "she forgets a name that I gave in a longer line" {
+  var visit = opened()
+  for line in ["My name is Sam and I live in Leeds", biscuit, "forget my name"] {
+    _ = visit.told(line)
+  }
+
+  expect visit.kept() == [biscuit]
+}
+
+test "call me back isn't a name" {
+  var visit = opened()
+  for line in [
+    "I'm Sam",
+    "Sam's shop sold eels",
+    "we went back home",
+    "call me back",
+    "forget my name",
+  ] {
+    _ = visit.told(line)
+  }
+
+  expect visit.kept() == ["we went back home", "call me back"]
+}
+
 // Whole conversations, made of these steps in any order, with the rules checked after each line.
 type Subject = Int where 0 <= it < 4
 
