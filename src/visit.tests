@@ -1004,6 +1004,28 @@ test "call me back isn't a name" {
   expect visit.kept() == ["we went back home", "call me back"]
 }
 
+test "forget my name takes every name that I gave, however I gave it, and nothing else" {
+  first = each(
+    "I'm Sam",
+    "my name is sam",
+    "My name is Sam Lee Jones",
+    "My name's Sam and I live in Leeds",
+    "Hi, I'm Sam. I live in Leeds",
+    "I live in Leeds, but you can call me Sam",
+  )
+  for second in ["Call me Jo", "I like fog. My name is Jo"] {
+    var visit = opened()
+    others = ["call me later", "my name is not important", "I'm Italian and I like eels"]
+    for line in [first, "Sam's shop sold eels", second, "they all shouted Jo"] {
+      _ = visit.told(line)
+    }
+
+    for line in others { _ = visit.told(line) }
+    _ = visit.told("forget my name")
+    expect visit.kept().join("/") == others.join("/")
+  }
+}
+
 // Whole conversations, made of these steps in any order, with the rules checked after each line.
 type Subject = Int where 0 <= it < 4
 
