@@ -3,8 +3,6 @@
 ## Open questions
 - A part that begins with an order is a request even inside a story, as the rule says. So "I read a
   lot, but forget everything" removes everything. Should she ask before she removes everything?
-- If you've given two names, "forget my name" takes both introductions, but looks in other lines
-  only for the later name. Should it look for both?
 
 ## Rules that must always hold
 1. No soup ever vanishes. Whatever is missing from the pouch can be found somewhere aboard.
@@ -49,6 +47,8 @@
   and she says to ask again. A line that she's unsure of doesn't
   change what it covers, and nor does a request that finds nothing. Your name counts as quoted if
   you asked her for it, but not if she only greeted you by it.
+- "Forget my name" takes your introductions, and each line with a first name that you've given. In a
+  longer line, she finds a name after "my name is", "call me" or "hi, I'm", but doesn't call you by it.
 - "Forget my jokes" takes every joke. A request about one joke takes the lines that it names, and if
   none of those is a joke, the latest line of a joke. The other line of a knock-knock joke stays,
   unless it has the same words.

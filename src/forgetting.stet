@@ -84,7 +84,7 @@ fn Visit.spelled_out(self, request: Request) -> Request {
     }
   }
 
-  if request.your_name and @memory.your_name() is some(name) { terms.push(Term.of_line(name.text)) }
+  if request.your_name { terms.extend(@memory.your_names()) }
   if request.one_joke and @memory.unnamed_joke(request.terms) is some(joke) {
     terms.push(Term.of_line(@memory.stories[joke].text))
   }

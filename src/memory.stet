@@ -102,8 +102,15 @@ pub fn Memory.passage(self, story: Size, subjects: [search.Term] = []) -> Quote?
 pub fn Memory.your_name(self) -> Quote? {
   claim if result is some(quote) { @has_heard(quote.text) }
 
-  story = try @stories.find_last_where(each => each.occasion is :introduction)
+  story = try @stories.find_last_where(
+    each => each.occasion is :introduction and phrases.introduced_name(each.text) is not none
+  )
   @quote(story, try phrases.introduced_name(@stories[story].text))
+}
+
+// Every name that you've given her.
+pub fn Memory.your_names(self) -> List<search.Term> {
+  @stories.flat_map(story => phrases.own_names(story.text))
 }
 
 // The names of the drops in the pouch, in the order that she caught them.
@@ -203,7 +210,7 @@ pub spec fn Story.has(self, term: search.Term) -> Bool { search.Term.of_line(@te
 pub spec fn Story.repeats(self, words: Str) -> Bool { @has(search.Term.of_line(words)) }
 
 pub spec fn Memory.repeats_your_name(self, story: Story) -> Bool {
-  @your_name() is some(name) and story.repeats(name.text)
+  any name in @your_names() { story.has(name) }
 }
 
 pub spec fn Memory.repeats_unnamed_joke(self, story: Story, terms: [search.Term]) -> Bool {

@@ -2,7 +2,7 @@
 // poor guess here can make a dull name, but never a misquote.
 import ./questions { start_of_asking }
 import ./search { Term }
-import ./words { Gist, Span, Word, sentences, words_in }
+import ./words { Gist, Span, Word, sentences, titles, words_in }
 
 const longest_name = 3  // in words
 const longest_passage = 14
@@ -190,23 +190,64 @@ fn clause_around(words: [Word], first: Size, end: Size, max_words: Size) -> [Wor
   words[first..end]
 }
 
+const greetings = "hi, hello, hey"
+
 // The name in a line that only introduces you, such as "Hi, I'm Sam."
 pub fn introduced_name(line: Str) -> Span? {
+  span_of(try name_in(quotable_words(line), is_expected: true))
+}
+
+// The names that you give yourself anywhere in a line, as in "My name is Sam and I like fog".
+pub fn own_names(line: Str) -> List<Term> {
   told = quotable_words(line)
-  said =
-    told[try told.find_where(word => not word.is_in("hi, hello, hey, ines, oh, yes, sure, ok"))..]
-  for name_size in 1..=min(2, said.size) {
+  if name_in(told, is_expected: true) is some(name) { return [term_for_name(name)] }
+
+  var found = List<Term>(), start = 0
+  for end in 1..=told.size {
+    if end < told.size and told[end].is_joined and not told[end].is_in(joiners) { continue }
+
+    is_greeted = told[max(start - 2, 0)..start + 1].any(word => word.is_in(greetings))
+    if name_in(told[start..end], is_expected: is_greeted) is some(name) {
+      found.push(term_for_name(name))
+    }
+
+    start = end
+  }
+
+  found
+}
+
+// Sam Green is "Sam" too, but not everything green is about him.
+fn term_for_name(name: [Word]) -> Term {
+  has_first_name = is_telling(name[0]) and not name[0].is_in(titles)
+  Term.of(if has_first_name { name[..1] } else { name })
+}
+
+// "I'm Italian" is shaped like "I'm Sam", so that opening counts only where a name is expected.
+fn name_in(clause: [Word], is_expected: Bool) -> [Word]? {
+  start =
+    try clause.find_where(word => not word.is_in("{greetings}, ines, oh, yes, sure, ok, and, but"))
+  said = clause[start..]
+  for name_size in 1..=min(3, said.size) {
     opening = Gist.of(said[..said.size - name_size])
     name = said.last_items(name_size)
     if not name.all(word => word.is_joined) { continue }
 
     // "I'm tired" isn't an introduction, so the looser openings need a capital letter.
     if opening.is_one_of("my name is, my names, call me, you can call me")
-        or opening.is_one_of("im, i am, this is")
+          and name.all(word => word.is_capitalized or name_size < 3 and could_be_name(word))
+        or is_expected
+          and opening.is_one_of("im, i am, this is")
           and name.all(word => word.is_capitalized and is_telling(word)) {
-      return span_of(name)
+      return name
     }
   }
 
   none
+}
+
+fn could_be_name(word: Word) -> Bool {
+  word.is_in("will, may")
+    or is_telling(word)
+      and not word.is_in("later, soon, tomorrow, tonight, sometime, anytime, crazy")
 }

@@ -1008,14 +1008,14 @@ test "forget my name takes every name that I gave, however I gave it, and nothin
   first = each(
     "I'm Sam",
     "my name is sam",
-    "My name is Sam Lee Jones",
+    "My name is Sam Lee Green",
     "My name's Sam and I live in Leeds",
     "Hi, I'm Sam. I live in Leeds",
     "I live in Leeds, but you can call me Sam",
   )
   for second in ["Call me Jo", "I like fog. My name is Jo"] {
     var visit = opened()
-    others = ["call me later", "my name is not important", "I'm Italian and I like eels"]
+    others = ["call me later", "my name is not important", "I'm Italian and I like green eels"]
     for line in [first, "Sam's shop sold eels", second, "they all shouted Jo"] {
       _ = visit.told(line)
     }

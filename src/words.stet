@@ -17,7 +17,7 @@ pub data Word {
 pub data Sentence { words: List<Word>, ending: Ending }
 pub type Ending = open | full_stop | question_mark
 
-const titles = "mr, mrs, ms, dr, st"  // Their full stops don't end a sentence.
+pub const titles = "mr, mrs, ms, dr, st"  // Their full stops don't end a sentence.
 
 pub fn sentences(line: Str) -> List<Sentence> {
   var all = List<Sentence>(), words = List<Word>(), previous_end = 0
