@@ -1026,6 +1026,17 @@ test "forget my name takes every name that I gave, however I gave it, and nothin
   }
 }
 
+test "she listens to a story about miso soup, or one with a who in it" {
+  var visit = opened()
+  _ = visit.told(
+    each(
+      "My mum made miso soup every morning with tofu",
+      "My dad, who did all the cooking, made plum dumplings on Sundays",
+    )
+  )
+  expect visit.cabin.pouch == 78 and visit.cabin.drop_count() == 5
+}
+
 // Whole conversations, made of these steps in any order, with the rules checked after each line.
 type Subject = Int where 0 <= it < 4
 
