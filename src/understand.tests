@@ -100,3 +100,28 @@ test "a story may share its words with distress" {
   )
   expect meaning_of(line) is :story(_, none)
 }
+
+test "a clause that describes something is part of the story" {
+  thing = each("My dad", "We had a neighbour", "Well, it was the old shed")
+  for clause in ["who was", "who did", "which is", "which can look", "who's", "which wasn't"] {
+    line = "{thing}, {clause} all right, really{each("", ".")}"
+    expect (line, meaning_of(line)) == (line, Meaning.story(words_in(line).size, none))
+  }
+}
+
+test "a question can still follow a comma" {
+  line = each("my dad, who cooked for you", "my dad, who is Abel?", "ok, who is Abel")
+  expect meaning_of(line) is :story(_, some(_)) | :question(_)
+}
+
+test "a food is no joke, but a pun on it is" {
+  story = each("% soup", "% and rice", "Mum put % in everything", "she made her own %", "%")
+  expect meaning_of(story.replace("%", each("miso", "Miso", "leek"))) is :story(_, none)
+  expect meaning_of(each("Miso hungry", "you make miso happy")) == :joke(:complete)
+}
+
+test "what you could see or smell is a story, and what you could try is advice" {
+  expect meaning_of("You could {each("see", "smell", "hear", "taste", "feel")} the sea")
+    is :story(5, none)
+  expect meaning_of("You could {each("try", "use")} a straw") is :remark(_)
+}
