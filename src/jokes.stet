@@ -15,8 +15,8 @@ const offers = """
   hear a joke, tell you a joke, heres a joke, i have a joke, ive got a joke, i know a joke
   """
 const one_liners = """
-  walks into a bar, walk into a bar, walked into a bar, souper*, soup-er*, miso, astronut*,
-  waiter theres
+  walks into a bar, walk into a bar, walked into a bar, souper*, soup-er*, astronut*,
+  waiter theres, miso hungry, miso happy, miso sorry, miso tired, miso excited, miso funny
   """
 const riddle_openers = """
   what do you call, what do you get, what did the, what did one, whats the difference between,

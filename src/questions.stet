@@ -48,7 +48,9 @@ pub fn start_of_asking(sentence: Sentence) -> Size {
   if Gist.of(said).is_one_of(stock_takes) { return 0 }
 
   for at, word in said {
-    if not word.is_joined and opens_question(without_lead_in(said[at..]), sentence.ending) {
+    if not word.is_joined
+        and opens_question(without_lead_in(said[at..]), sentence.ending)
+        and not only_describes(sentence, at) {
       return at
     }
   }
@@ -57,6 +59,15 @@ pub fn start_of_asking(sentence: Sentence) -> Size {
   is_for_her = said.any(word => word.is_in("you, your, yours"))
     or not said.any(word => phrases.is_telling(word))
   if sentence.ending is :question_mark and is_for_her { 0 } else { said.size }
+}
+
+// Whether the clause that begins here is like the one in "my dad, who did the cooking".
+fn only_describes(sentence: Sentence, at: Size) -> Bool {
+  said = sentence.words
+  said[at].is_in("who, whos, which")
+    and sentence.ending is not :question_mark
+    and said[..at].any(word => phrases.is_telling(word) and not word.is_in(lead_ins))
+    and not said[at..].first_items(5).any(word => word.is_in("you, your, yours"))
 }
 
 fn without_lead_in(said: [Word]) -> [Word] {

@@ -21,10 +21,16 @@ const padding = """
   what, now, please, much, of, all, then
   """
 
+// These begin like advice.
+const recollections =
+  "you could see, you could smell, you could hear, you could taste, you could feel"
+
 pub fn remark_in(said: [Word]) -> Remark? {
   if said.size > longest_remark { return none }
 
   gist = Gist.of(said)
+  if gist.starts_with(recollections) { return none }
+
   every_cue = remarks.filter_map(remark => remark.cues).join(",")
   is_small_talk = says_only(said, every_cue, padding)
   remarks.first_where(remark => {
