@@ -115,6 +115,9 @@ const how_to_ask: Literal = """
 // Your name only counts if you asked for it, and not when she greets you by it.
 fn Visit.bear_in_mind(edit self, line: Str, was_kept: Bool, asked_name: Bool = false) {
   claim if was_kept { @in_mind.has(Term.of_line(line)) }
+  claim every story in @memory.stories {
+    if was_kept and story.text == line { @is_meant_by_that(story) }
+  }
 
   quoted = @voice.quotes.filter(
     quote => asked_name or @memory.stories[quote.story].occasion is not :introduction

@@ -237,4 +237,11 @@ pub fn Memory.forget(edit self, request: Request) {
   claim @is_rid_of(request)
 
   @stories.retain(story => not story.is_covered_by(request))
+  prove @stories == (old @stories).filter(story => not story.is_named_by(request)) by {
+    filter_same(
+      old @stories,
+      story => not story.is_covered_by(request),
+      story => not story.is_named_by(request),
+    )
+  }
 }
