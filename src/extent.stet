@@ -29,10 +29,16 @@ fn extent_of(object: [Word]) -> Extent {
   if not items.any(item => extent_of_item(item) is :everything) { return extent_of_item(object) }
 
   // "My name and everything" is a list, but "the joke about you and me" is one thing.
-  is_list = not items[..items.size - 1].any(
-    item => (item.find_last_where(word => word.key == "about") else 0) > 0
-  ) and items.all(item => extent_of_item(item) is :everything | :name_or_jokes)
-  if is_list { :everything } else { :unclear }
+  is_one_thing = items[..items.size - 1].any(
+    item => item.find_last_where(word => word.key == "about") is some(at) and at > 0
+  )
+  is_mixed = items.any(item => match extent_of_item(item) {
+    :everything | :name_or_jokes => false
+    :the_last_thing => is_narrowed(item)  // and not just a "thank you"
+    :this_call | :unclear => true
+  })
+
+  if is_one_thing or is_mixed { :unclear } else { :everything }
 }
 
 fn extent_of_item(item: [Word]) -> Extent {
@@ -49,10 +55,10 @@ fn extent_of_item(item: [Word]) -> Extent {
     or gist.mentions("conversation")
     or gist.mentions("what i, what ive, what we") and gist.mentions("today, tonight")
   if not is_wide {
-    return if gist.mentions("my stories") { :unclear } else { :the_last_thing }
+    return if gist.mentions("my stories, my memory") { :unclear } else { :the_last_thing }
   }
 
-  if gist.mentions("before, earlier, you said, you told") { return :unclear }
+  if gist.mentions("before, earlier, you said, you told, i remember") { return :unclear }
   if is_narrowed(item) { return :the_last_thing }
   if gist.mentions("conversation, today, tonight") { :this_call } else { :everything }
 }

@@ -154,6 +154,9 @@ expect request_in("forget Daniel, Biscuit and Leeds") == about(["daniel", "biscu
 expect request_in("forget my name") == Request { your_name: true }
 expect request_in("forget everything about my name") == Request { your_name: true }
 expect request_in("forget me and all my jokes") == Request { everything: true, jokes: true }
+expect request_in("forget everything and thank you") == Request { everything: true }
+expect request_in(each("forget that (Biscuit)", "forget that, um, Biscuit")) == about(["biscuit"])
+expect ask_in(each("erase my memory", "forget all I remember")) == :unclear
 expect request_in("forget Will") == about(["will"])
 expect request_in("forget she was always there") == about(["she was always there"])
 expect request_in("Forget the goat. And forget Leeds.") == about(["goat", "leeds"])
