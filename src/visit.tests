@@ -631,6 +631,9 @@ test "an order with any kind of exception is refused whole" {
     ", but don't forget Biscuit",
     " and remember Biscuit",
     " (leave Biscuit)",
+    ", Biscuit stays",
+    "; Biscuit should stay",
+    ", the dog must stay",
   )
   before = confided()
   for order in orders { expect_unsure(before, "{order}{exception}") }
