@@ -53,7 +53,9 @@ fn is_helper(word: Word) -> Bool {
 }
 
 fn Part.asks_to_keep(self) -> Bool {
-  begins_with_keeping(@words) or Gist.of(@words).mentions("want to keep, like to keep, can stay")
+  begins_with_keeping(@words)
+    or Gist.of(@words).mentions("want to keep, like to keep, can stay")
+    or not @is_clause() and Gist.of(@words.last_items(2)).mentions("stays, should stay, must stay")
 }
 
 fn begins_with_keeping(said: [Word]) -> Bool {
