@@ -3,6 +3,22 @@
 ## Open questions
 - A part that begins with an order is a request even inside a story, as the rule says. So "I read a
   lot, but forget everything" removes everything. Should she ask before she removes everything?
+- "Thank you! Don't mention it", and "forget it" meaning "never mind", are orders by that rule too,
+  and take the last story. So does a "forget it" on the line after a request. Should she be unsure?
+- "Forget that" can take much more than one line. After the answer "my dad" it takes every line with
+  "my dad", and "That was rude about the dog, forget that" takes every line with "dog" or "rude".
+  Should it take just the one line, even though the words may then come up again?
+- "Forget Daniel" takes Danielle too, and "heart" takes "hearth", so that a typo can't hide a word.
+  Should only whole words count? And "cooked", "walk" or "morning" in a request also takes whatever
+  you said after her question on that subject. Should it?
+- In "Forget Daniel. And Biscuit." or "Forget Daniel. That was private forget Biscuit", only the first
+  sentence begins with an order. She says that it's gone, and Biscuit stays. Should she be unsure?
+- "Forget that joke" leaves the other line of a knock-knock joke. Should both go?
+- She takes "Why do stars twinkle?" for a riddle, and keeps your next line as its punchline, even if
+  it's a question. A true story in which someone "walked into a bar" is a joke too. Should she be
+  slower to hear a joke?
+- She takes "I hurt myself on my bike" for self-harm, and will still miss wordings that she doesn't
+  know. Is it right to err toward offering help?
 
 ## Rules that must always hold
 1. No soup ever vanishes. Whatever is missing from the pouch can be found somewhere aboard.
@@ -42,13 +58,14 @@
   it's one only if the order is for everything. She also takes "everything else" and "the rest" for
   exceptions, and "everything" followed by a name with no word such as "about" between them.
 - "Forget that" covers the last line that she kept and anything that she quoted in reply, or what
-  she has quoted since. Other lines with those same words go too. Straight after talk of self-harm, a
-  line that she couldn't follow or a question that she answered with no quote, it removes nothing,
-  and she says to ask again. A line that she's unsure of doesn't
+  she has quoted since. Other lines with those same words go too. A line that she's unsure of doesn't
   change what it covers, and nor does a request that finds nothing. Your name counts as quoted if
   you asked her for it, but not if she only greeted you by it.
-- "Forget my name" takes your introductions, and each line with a first name that you've given. In a
-  longer line, she finds a name after "my name is", "call me" or "hi, I'm", but doesn't call you by it.
+- Straight after talk of self-harm, a line that she couldn't follow or a question that she answered
+  with no quote, "that" covers nothing, and she says to ask again.
+- "Forget my name" takes your introductions, and each line with any first name that you've given.
+  She finds one in a longer line after "my name is", "call me" or "hi, I'm", but calls you only by a
+  name that had a line to itself.
 - "Forget my jokes" takes every joke. A request about one joke takes the lines that it names, and if
   none of those is a joke, the latest line of a joke. The other line of a knock-knock joke stays,
   unless it has the same words.
