@@ -1040,6 +1040,26 @@ test "she listens to a story about miso soup, or one with a who in it" {
   expect visit.cabin.pouch == 78 and visit.cabin.drop_count() == 5
 }
 
+const broom = "My mother sang while she swept the yard with a birch broom"
+
+fn confided_and(lines: [Str]) -> Visit {
+  var visit = confided()
+  for line in lines { _ = visit.told(line) }
+  visit
+}
+
+test "forget that spares an earlier story about my mother" {
+  last = each("My mother used to make miso soup with tofu every morning before school", "my mother")
+  visit = confided_and([broom, last, "forget that"])
+  expect visit.kept() == [biscuit, daniel, broom]
+  expect visit.memory == confided_and([broom]).memory and not saved(visit).contains("miso")
+}
+
+test "forget that takes a line that I typed twice, and every line that she has just quoted" {
+  expect confided_and([daniel, "forget that"]).kept() == [biscuit]
+  expect confided_and(["What do you remember?", "forget that"]).kept() == []
+}
+
 // Whole conversations, made of these steps in any order, with the rules checked after each line.
 type Subject = Int where 0 <= it < 4
 
