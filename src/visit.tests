@@ -1060,6 +1060,43 @@ test "forget that takes a line that I typed twice, and every line that she has j
   expect confided_and(["What do you remember?", "forget that"]).kept() == []
 }
 
+// Lines that are made of these share words, contain one another, or differ only in an ending.
+table Scrap | text: Str {
+  mother    | "my mother"
+  mum       | "my mum"
+  broom     | "birch broom"
+  brooms    | "birch brooms"
+  swept     | "swept yards"
+}
+
+data Overlapping { first: Scrap, second: Scrap?, is_shouted: Bool }
+
+fn Overlapping.wording(self) -> Text {
+  if @second is some(second) { "{@first.text} {second.text}" } else { @first.text }
+}
+
+fn Overlapping.line(self) -> Text {
+  if @is_shouted { "{@wording().upper_ascii()}!" } else { @wording() }
+}
+
+test "that takes the line that she kept or quoted, and its repeats, whatever words others share" (
+  meant: Overlapping,
+  others: List<Overlapping>,
+  is_quoted: Bool,
+) {
+  // She greets me with a piece of the first line.
+  var logbook = opened().logbook()
+  if is_quoted { _ = logbook.memory.keep(meant.line(), :aside) }
+  for other in others { _ = logbook.memory.keep(other.line(), :aside) }
+
+  var visit = Visit.new(logbook)
+  _ = visit.open()
+  if not is_quoted { _ = visit.told(meant.line()) }
+  _ = visit.told("forget that")
+  spared = others.filter(other => other.wording() != meant.wording())
+  expect visit.kept() == spared.map(other => other.line())
+}
+
 // Whole conversations, made of these steps in any order, with the rules checked after each line.
 type Subject = Int where 0 <= it < 4
 
