@@ -5,9 +5,6 @@
   lot, but forget everything" removes everything. Should she ask before she removes everything?
 - "Thank you! Don't mention it", and "forget it" meaning "never mind", are orders by that rule too,
   and take the last story. So does a "forget it" on the line after a request. Should she be unsure?
-- "Forget that" can take much more than one line. After the answer "my dad" it takes every line with
-  "my dad", and "That was rude about the dog, forget that" takes every line with "dog" or "rude".
-  Should it take just the one line, even though the words may then come up again?
 - "Forget Daniel" takes Danielle too, and "heart" takes "hearth", so that a typo can't hide a word.
   Should only whole words count? And "cooked", "walk" or "morning" in a request also takes whatever
   you said after her question on that subject. Should it?
@@ -31,6 +28,7 @@
 8. She removes nothing unless I asked her to.
 9. When she's unsure whether I asked, she tells me that nothing is forgotten, and keeps none of that
    line.
+10. "Forget that", by itself, takes the lines that it points at and their exact repeats, and no others.
 
 ## Other rules
 - Drops drift one cell for every two words. She catches at most three in a turn, and no more than
@@ -57,10 +55,12 @@
 - Asking to keep something after an order is an exception, with or without "but". Before the order,
   it's one only if the order is for everything. She also takes "everything else" and "the rest" for
   exceptions, and "everything" followed by a name with no word such as "about" between them.
-- "Forget that" covers the last line that she kept and anything that she quoted in reply, or what
-  she has quoted since. Other lines with those same words go too. A line that she's unsure of doesn't
-  change what it covers, and nor does a request that finds nothing. Your name counts as quoted if
-  you asked her for it, but not if she only greeted you by it.
+- "Forget that" points at the last line that she kept and any that she quoted from in reply, or at
+  those that she has quoted from since. A repeat may differ in capitals, accents and punctuation. A
+  line that she's unsure of doesn't change what it points at, and nor does a request that finds
+  nothing. Your name counts as quoted if you asked her for it, but not if she only greeted you by it.
+- After other talk, as in "That was rude about the dog, forget that", it also takes the lines that
+  share a telling word with that talk.
 - Straight after talk of self-harm, a line that she couldn't follow or a question that she answered
   with no quote, "that" covers nothing, and she says to ask again.
 - "Forget my name" takes your introductions, and each line with any first name that you've given.

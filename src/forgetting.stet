@@ -11,9 +11,7 @@ pub spec fn Visit.asks_for(self, request: Request, story: Story) -> Bool {
 }
 
 spec fn Visit.is_meant_by_that(self, story: Story) -> Bool {
-  if not @in_mind.is_empty() {
-    return any term in @in_mind { story.has(term) }
-  }
+  if not @in_mind.is_empty() { return @in_mind.has(Wording.of_line(story.text)) }
 
   @memory.stories.last() is some(latest) and story.repeats(latest.text)
 }
@@ -69,28 +67,28 @@ fn Visit.forget(edit self, request: Request) {
   }
 }
 
-// Adds the words that "that", "my name" and "that joke" stand for, so they go from every line that
-// has them. Lines carry no date, so "this call" can be picked out only if it's the first.
+// Adds the lines that "that" and "that joke" stand for, and the words that "my name" does. Lines
+// carry no date, so "this call" can be picked out only if it's the first.
 fn Visit.spelled_out(self, request: Request) -> Request {
   claim result.everything == (request.everything or request.this_call and @earlier_visits == 0)
   claim every term in request.terms { result.terms.has(term) }
   claim every story in @memory.stories { story.is_named_by(result) == @asks_for(request, story) }
 
-  var terms = copy request.terms
+  var terms = copy request.terms, lines = copy request.lines
   if request.the_last_thing and not @was_unkept {
-    terms.extend(@in_mind)
+    lines.extend(@in_mind)
     if @in_mind.is_empty() and @memory.stories.last() is some(story) {
-      terms.push(Term.of_line(story.text))
+      lines.push(Wording.of_line(story.text))
     }
   }
 
   if request.your_name { terms.extend(@memory.your_names()) }
   if request.one_joke and @memory.unnamed_joke(request.terms) is some(joke) {
-    terms.push(Term.of_line(@memory.stories[joke].text))
+    lines.push(Wording.of_line(@memory.stories[joke].text))
   }
 
   everything = request.everything or request.this_call and @earlier_visits == 0
-  Request { ..request, everything, terms }
+  Request { ..request, everything, terms, lines }
 }
 
 table forgetting_script(is_everything: Bool, line_count: Int) -> Literal {
@@ -111,10 +109,10 @@ const how_to_ask: Literal = """
   that, forget about the dog, or forget everything, all by itself and with no exceptions.
   """
 
-// Notes what "that" would mean in the next line: what she has just been told, and what she quoted.
-// Your name only counts if you asked for it, and not when she greets you by it.
+// Notes what "that" would mean next: the line that she has just kept, and those that she quoted
+// from. Your name only counts if you asked for it, and not when she greets you by it.
 fn Visit.bear_in_mind(edit self, line: Str, was_kept: Bool, asked_name: Bool = false) {
-  claim if was_kept { @in_mind.has(Term.of_line(line)) }
+  claim if was_kept { @in_mind.has(Wording.of_line(line)) }
   claim every story in @memory.stories {
     if was_kept and story.text == line { @is_meant_by_that(story) }
   }
@@ -124,6 +122,6 @@ fn Visit.bear_in_mind(edit self, line: Str, was_kept: Bool, asked_name: Bool = f
   )
   if not was_kept and quoted.is_empty() { return }
 
-  @in_mind = quoted.map(quote => Term.of_line(quote.text))
-  if was_kept { @in_mind.push(Term.of_line(line)) }
+  @in_mind = quoted.map(quote => Wording.of_line(@memory.stories[quote.story].text))
+  if was_kept { @in_mind.push(Wording.of_line(line)) }
 }

@@ -5,7 +5,7 @@ import ./phrases
 import ./prompts { Prompt }
 import ./requests { Request }
 import ./search
-import ./words { Span, words_in }
+import ./words { Span, Wording, words_in }
 
 // Why a line was said.
 pub type Occasion = answer(Prompt) | aside | introduction | joke
@@ -202,12 +202,15 @@ fn Story.is_covered_by(self, request: Request) -> Bool {
     or request.your_name and @occasion is :introduction
     or request.jokes and @occasion is :joke
     or @occasion is :answer(prompt) and request.answers_to.has(prompt)
-    or search.mentions_any(@text, request.terms)
+    or not request.lines.is_empty() and request.lines.has(Wording.of_line(@text))
+    or not request.terms.is_empty() and search.mentions_any(@text, request.terms)
 }
 
 pub spec fn Story.has(self, term: search.Term) -> Bool { search.Term.of_line(@text).has(term) }
 
-pub spec fn Story.repeats(self, words: Str) -> Bool { @has(search.Term.of_line(words)) }
+pub spec fn Story.repeats(self, line: Str) -> Bool {
+  Wording.of_line(@text) == Wording.of_line(line)
+}
 
 pub spec fn Memory.repeats_your_name(self, story: Story) -> Bool {
   any name in @your_names() { story.has(name) }
@@ -219,12 +222,15 @@ pub spec fn Memory.repeats_unnamed_joke(self, story: Story, terms: [search.Term]
 
 // Whether a request names this line outright, whatever was said before it.
 pub spec fn Story.is_named_by(self, request: Request) -> Bool {
-  request.everything or any term in request.terms { @has(term) } or match @occasion {
-    :introduction => request.your_name
-    :joke => request.jokes
-    :answer(prompt) => request.answers_to.has(prompt)
-    :aside => false
-  }
+  request.everything
+    or request.lines.has(Wording.of_line(@text))
+    or any term in request.terms { @has(term) }
+    or match @occasion {
+      :introduction => request.your_name
+      :joke => request.jokes
+      :answer(prompt) => request.answers_to.has(prompt)
+      :aside => false
+    }
 }
 
 pub spec fn Memory.is_rid_of(self, request: Request) -> Bool {

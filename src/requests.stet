@@ -5,7 +5,7 @@ part orders, hints, exceptions, extent, lists
 import ./phrases
 import ./prompts { Prompt }
 import ./search { Term }
-import ./words { Gist, Word, sentences }
+import ./words { Gist, Word, Wording, sentences }
 
 pub data Request {
   everything: Bool = false,
@@ -16,6 +16,7 @@ pub data Request {
   one_joke: Bool = false,  // the one that the terms name, or else the latest
   answers_to: List<Prompt> = [],
   terms: List<Term> = [],
+  lines: List<Wording> = [],  // what "that" and "that joke" stand for, once she has worked it out
 }
 
 pub type Ask = plain(Request) | unclear

@@ -17,7 +17,7 @@ import ./themes
 import ./topics { Topic }
 import ./understand { Meaning, meaning_of }
 import ./voice { Line, Voice }
-import ./words { Gist }
+import ./words { Gist, Wording }
 
 // How many lines she lets go by before she asks to be told something.
 const patience = 3
@@ -37,8 +37,8 @@ pub type Visit {
   turns_since_asking: Int = 0,
   last_topic: Topic? = none,
   joke_stage: JokeStage? = none,
-  in_mind: List<Term> = [],  // what "forget that" would cover
-  was_unkept: Bool = false,  // The line before left her nothing for "that" to cover.
+  in_mind: List<Wording> = [],  // the lines that "forget that" would cover
+  was_unkept: Bool = false,     // The line before left her nothing for "that" to cover.
 }
   // Dinner never starts with soup in the air, or ends with any in the pouch.
   claim @stage is :rescue or @cabin.drop_count() == 0
@@ -169,7 +169,8 @@ pub fn Visit.hear(edit self, line: Str) -> List<Line> {
 
   if meaning is not :unsure {
     was_kept = @memory.stories.size > story_count
-    @bear_in_mind(line, was_kept, asked_name: meaning is :question(:your_name))
+    asked_name = meaning is :question(:your_name) | :story(_, some(:your_name))
+    @bear_in_mind(line, was_kept, asked_name)
     @was_unkept = not was_kept
       and (meaning is :static | :foreign | :distress | :question(:unknown)
         or meaning is :question(_) and @voice.quotes.is_empty())

@@ -1097,6 +1097,15 @@ test "that takes the line that she kept or quoted, and its repeats, whatever wor
   expect visit.kept() == spared.map(other => other.line())
 }
 
+test "forget that joke spares a story that only has the joke's words in it" {
+  expect confided_and(["knock knock", "Biscuit", "forget that joke"]).kept() == [biscuit, daniel]
+}
+
+test "forget that covers my name, if she told me it in reply to a story" {
+  visit = confided_and(["I'm Sam", "I like fog. What's my name?", "forget that"])
+  expect visit.kept() == [biscuit, daniel]
+}
+
 // Whole conversations, made of these steps in any order, with the rules checked after each line.
 type Subject = Int where 0 <= it < 4
 

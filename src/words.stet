@@ -125,6 +125,14 @@ pub fn Gist.is_one_of(self, cues: Str) -> Bool {
   cues.split(',').any(cue => @spaced == pattern(cue))
 }
 
+// Two lines have the same wording if one repeats the other word for word, with nothing more.
+pub type Wording = of_words(Gist) | wordless(Text)
+
+pub fn Wording.of_line(line: Str) -> Wording {
+  said = words_in(line)
+  if said.is_empty() { :wordless(line) } else { :of_words(Gist.of(said)) }
+}
+
 // Whether the words hold one of the cues, and otherwise only padding. So "bye for now" is a
 // goodbye, and "we never said goodbye" isn't.
 pub fn says_only(said: [Word], cues: Str, padding: Str) -> Bool {

@@ -50,3 +50,7 @@ test "every apostrophe reads alike" {
   expect said.map(word => copy word.key) == ["dont", "tell", "jos", "friend"]
   expect said[0].is_contraction and said[2].is_possessive
 }
+
+expect Wording.of_line("I play the tuba") == Wording.of_line("I play...  the TUBA!")
+expect Wording.of_line("a tuba") != Wording.of_line(each("a tuba too", "a tubas", "tuba a", "🎺"))
+expect Wording.of_line("🎺") != Wording.of_line("❤️")
