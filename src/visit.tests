@@ -1106,6 +1106,19 @@ test "forget that covers my name, if she told me it in reply to a story" {
   expect visit.kept() == [biscuit, daniel]
 }
 
+test "forget it, straight after forget Daniel, spares Biscuit until I ask again" {
+  var visit = confided_and(["forget Daniel"])
+  reply = visit.told("forget it")
+  expect visit.kept() == [biscuit]
+  expect reply.contains("gone already") and reply.contains("ask me again")
+  _ = visit.told("forget that")
+  expect visit.kept() == []
+}
+
+test "forget that, after a request that finds nothing, takes the last line" {
+  expect confided_and(["forget about zebras", "forget that"]).kept() == [biscuit]
+}
+
 // Whole conversations, made of these steps in any order, with the rules checked after each line.
 type Subject = Int where 0 <= it < 4
 
