@@ -142,6 +142,11 @@ pub fn Visit.hear(edit self, line: Str) -> List<Line> {
     every story in @memory.stories { not @asks_for(Request { the_last_thing: true }, story) }
   }
 
+  // Nor would it straight after any line that cost her one of yours.
+  claim if @memory.stories.size < old @memory.stories.size {
+    every story in @memory.stories { not @asks_for(Request { the_last_thing: true }, story) }
+  }
+
   // Only a request takes anything from her memory.
   claim if meaning_of(line) is not :forget(_) { @memory.keeps_all_of(old @memory) }
 

@@ -1283,12 +1283,12 @@ fn Turn.line(self) -> Text {
   }
 }
 
-type Model { kept: List<Confidence> = [], that: List<Confidence> = [], was_unkept: Bool = false }
+type Model { kept: List<Confidence> = [], that: List<Confidence> = [], that_is_gone: Bool = false }
 
 fn Model.asked_for(self, turn: Turn) -> List<Confidence> {
   match turn {
     :forget_about(confidence) => [confidence]
-    :forget_that if @was_unkept => []
+    :forget_that if @that_is_gone => []
     :forget_that => if @that.is_empty() { copy @kept.last_items(1) } else { @that }
     :forget_name => [:sam]
     :forget_jokes => @kept.filter(line => line.is_joke())
@@ -1302,7 +1302,8 @@ fn Model.follow(edit self, turn: Turn, reply: Str) {
   if turn is :wonder { return }
 
   gone = @asked_for(turn)
-  if turn is :call_again or @kept.any(line => gone.has(line)) { @that.clear() }
+  has_removed = @kept.any(line => gone.has(line))
+  if turn is :call_again or has_removed { @that.clear() }
   @kept.retain(line => not gone.has(line))
 
   var mentioned = @kept.filter(kept => quotes_in(reply).any(quote => kept.line.contains(quote)))
@@ -1312,7 +1313,8 @@ fn Model.follow(edit self, turn: Turn, reply: Str) {
   }
 
   if not mentioned.is_empty() { @that = mentioned }
-  @was_unkept = turn is :mash_keys | :ask_about(_) | :ask_name and mentioned.is_empty()
+  @that_is_gone =
+    has_removed or turn is :mash_keys | :ask_about(_) | :ask_name and mentioned.is_empty()
 }
 
 test "she keeps just the lines that a plain model does" (turns: List<Turn>) {
