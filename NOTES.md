@@ -4,7 +4,7 @@
 - A part that begins with an order is a request even inside a story, as the rule says. So "I read a
   lot, but forget everything" removes everything. Should she ask before she removes everything?
 - "Thank you! Don't mention it", and "forget it" meaning "never mind", are orders by that rule too,
-  and take the last story. So does a "forget it" on the line after a request. Should she be unsure?
+  and take the last story. Should she be unsure?
 - "Forget Daniel" takes Danielle too, and "heart" takes "hearth", so that a typo can't hide a word.
   Should only whole words count? And "cooked", "walk" or "morning" in a request also takes whatever
   you said after her question on that subject. Should it?
@@ -61,8 +61,9 @@
   nothing. Your name counts as quoted if you asked her for it, but not if she only greeted you by it.
 - After other talk, as in "That was rude about the dog, forget that", it also takes the lines that
   share a telling word with that talk.
-- Straight after talk of self-harm, a line that she couldn't follow or a question that she answered
-  with no quote, "that" covers nothing, and she says to ask again.
+- Straight after a request that removed something, talk of self-harm, a line that she couldn't follow
+  or a question that she answered with no quote, "that" and "it" cover nothing. She says that it's
+  gone already, and to ask again. After a removal, asking again takes the last line that's left.
 - "Forget my name" takes your introductions, and each line with any first name that you've given.
   She finds one in a longer line after "my name is", "call me" or "hi, I'm", but calls you only by a
   name that had a line to itself.

@@ -1,11 +1,13 @@
 // Forgetting. The request itself is never kept, and her reply never repeats what went.
 part of visit
 
+type GoneAlready = never_kept | just_forgotten
+
 // Whether a request, if it were made now, would ask for this line to go.
 pub spec fn Visit.asks_for(self, request: Request, story: Story) -> Bool {
   story.is_named_by(request)
     or request.this_call and @earlier_visits == 0
-    or request.the_last_thing and not @was_unkept and @is_meant_by_that(story)
+    or request.the_last_thing and @gone_already is none and @is_meant_by_that(story)
     or request.your_name and @memory.repeats_your_name(story)
     or request.one_joke and @memory.repeats_unnamed_joke(story, request.terms)
 }
@@ -44,12 +46,9 @@ fn Visit.forget(edit self, request: Request) {
 
   forgotten = story_count - @memory.stories.size
 
-  // After a line that she didn't keep, "forget it" most likely means that line.
-  if forgotten == 0 and request.the_last_thing and @was_unkept {
-    return @voice.say("""
-      I never kept that last line, so it's gone already. If you meant the last thing that you told me,
-      ask me again.
-      """)
+  // After a line that she didn't keep, or has just forgotten, "forget it" most likely means that.
+  if forgotten == 0 and request.the_last_thing and @gone_already is some(reason) {
+    return @voice.say(gone_already_script(reason))
   }
 
   if forgotten > 0 or request.the_last_thing { @in_mind.clear() }
@@ -75,7 +74,7 @@ fn Visit.spelled_out(self, request: Request) -> Request {
   claim every story in @memory.stories { story.is_named_by(result) == @asks_for(request, story) }
 
   var terms = copy request.terms, lines = copy request.lines
-  if request.the_last_thing and not @was_unkept {
+  if request.the_last_thing and @gone_already is none {
     lines.extend(@in_mind)
     if @in_mind.is_empty() and @memory.stories.last() is some(story) {
       lines.push(Wording.of_line(story.text))
@@ -102,6 +101,14 @@ table forgetting_script(is_everything: Bool, line_count: Int) -> Literal {
     - Out of the airlock it goes. There. I couldn't tell you what it was.
     """
   false | _ => "Of course. It came up in # things that you told me, and I've let them all go."
+}
+
+table gone_already_script(reason: GoneAlready) -> Literal {
+  :never_kept     => """
+    I never kept that last line, so it's gone already. If you meant the last thing that you told me,
+    ask me again.
+    """
+  :just_forgotten => "It's gone already, I promise. If you meant something more, ask me again."
 }
 
 const how_to_ask: Literal = """

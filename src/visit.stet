@@ -37,8 +37,8 @@ pub type Visit {
   turns_since_asking: Int = 0,
   last_topic: Topic? = none,
   joke_stage: JokeStage? = none,
-  in_mind: List<Wording> = [],  // the lines that "forget that" would cover
-  was_unkept: Bool = false,     // The line before left her nothing for "that" to cover.
+  in_mind: List<Wording> = [],        // the lines that "forget that" would cover
+  gone_already: GoneAlready? = none,  // why the line before left nothing for "that" to cover
 }
   // Dinner never starts with soup in the air, or ends with any in the pouch.
   claim @stage is :rescue or @cabin.drop_count() == 0
@@ -153,7 +153,7 @@ pub fn Visit.hear(edit self, line: Str) -> List<Line> {
   // A line that she's unsure of isn't kept, moves no soup, and doesn't change what "that" means.
   claim if meaning_of(line) is :unsure { @memory == old @memory and @cabin == old @cabin }
   claim if meaning_of(line) is :unsure {
-    @in_mind == old @in_mind and @was_unkept == old @was_unkept
+    @in_mind == old @in_mind and @gone_already == old @gone_already
   }
 
   // Her memory gains nothing but the line that was typed, exactly.
@@ -176,9 +176,15 @@ pub fn Visit.hear(edit self, line: Str) -> List<Line> {
     was_kept = @memory.stories.size > story_count
     asked_name = meaning is :question(:your_name) | :story(_, some(:your_name))
     @bear_in_mind(line, was_kept, asked_name)
-    @was_unkept = not was_kept
-      and (meaning is :static | :foreign | :distress | :question(:unknown)
-        or meaning is :question(_) and @voice.quotes.is_empty())
+    is_passed_over = meaning is :static | :foreign | :distress | :question(:unknown)
+      or meaning is :question(_) and @voice.quotes.is_empty()
+    @gone_already = if @memory.stories.size < story_count {
+      :just_forgotten
+    } else if is_passed_over and not was_kept {
+      :never_kept
+    } else {
+      none
+    }
   }
 
   @voice.finish_reply()
@@ -245,7 +251,9 @@ fn Visit.respond(edit self, line: Str, meaning: Meaning) {
 
   claim if meaning is not :forget(_) { @memory.appends_only(line, to: old @memory) }
   claim if meaning is :unsure { @memory == old @memory and @cabin == old @cabin }
-  claim if meaning is :unsure { @in_mind == old @in_mind and @was_unkept == old @was_unkept }
+  claim if meaning is :unsure {
+    @in_mind == old @in_mind and @gone_already == old @gone_already
+  }
 
   match meaning {
     :silence => @voice.say(silence_replies)

@@ -193,6 +193,7 @@ test "forget that covers what was just said, or just quoted" {
   _ = visit.told("do you remember the lurcher?")
   _ = visit.told("forget that")
   expect visit.kept() == ["I play the tuba", "I play the TUBA!"]
+  expect visit.told("forget that").contains("ask me again") and visit.kept().size == 2
   _ = visit.told("forget that")
   expect visit.kept() == []
 }
@@ -980,6 +981,7 @@ test "a line with no words, in an older logbook, isn't quoted and is forgotten a
   var visit = Visit.new(logbook)
   _ = visit.open()
   for line in ["what do you remember?", "forget Daniel", "forget that"] { _ = visit.told(line) }
+  _ = visit.told("forget that")
   expect visit.kept() == [biscuit]
 }
 
@@ -1117,6 +1119,11 @@ test "forget it, straight after forget Daniel, spares Biscuit until I ask again"
 
 test "forget that, after a request that finds nothing, takes the last line" {
   expect confided_and(["forget about zebras", "forget that"]).kept() == [biscuit]
+}
+
+test "however I had a line removed, a that in the next line takes nothing more" {
+  again = each("forget that", "don't mention it again", "I shouldn't have told you that")
+  for order in orders_about_daniel { expect confided_and([order, again]).kept() == [biscuit] }
 }
 
 // Whole conversations, made of these steps in any order, with the rules checked after each line.
