@@ -1126,6 +1126,11 @@ test "however I had a line removed, a that in the next line takes nothing more" 
   for order in orders_about_daniel { expect confided_and([order, again]).kept() == [biscuit] }
 }
 
+test "don't mention it, said as a courtesy, removes nothing" {
+  line = each("Don't mention it", "Thanks, don't mention it", "Thank you! Don't mention it")
+  expect_unsure(confided(), line)
+}
+
 // Whole conversations, made of these steps in any order, with the rules checked after each line.
 type Subject = Int where 0 <= it < 4
 
