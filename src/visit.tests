@@ -1131,6 +1131,28 @@ test "don't mention it, said as a courtesy, removes nothing" {
   expect_unsure(confided(), line)
 }
 
+test "don't mention it is a courtesy beside any thanks, and an order beside any other words" {
+  thanks =
+    each("", "thanks", "Thank you", "thank you so much", "thanks a lot", "many thanks", "cheers")
+  before = confided()
+  for gap in [" ", ", ", "! "] {
+    expect_unsure(before, "{thanks}{gap}don't mention it")
+    expect_unsure(before, "DON’T MENTION IT{gap}{thanks}")
+  }
+
+  for order in [
+    "Please don't mention it",
+    "Don't mention it, please",
+    "Don't mention it again",
+    "Don't mention that",
+    "So don't mention it",
+    "That was private, don't mention it",
+  ] {
+    expect_daniel_gone(before, order)
+    expect_daniel_gone(before, "{thanks}. {order}")
+  }
+}
+
 // Whole conversations, made of these steps in any order, with the rules checked after each line.
 type Subject = Int where 0 <= it < 4
 
