@@ -3,8 +3,6 @@
 ## Open questions
 - A part that begins with an order is a request even inside a story, as the rule says. So "I read a
   lot, but forget everything" removes everything. Should she ask before she removes everything?
-- "Thank you! Don't mention it", and "forget it" meaning "never mind", are orders by that rule too,
-  and take the last story. Should she be unsure?
 - "Forget Daniel" takes Danielle too, and "heart" takes "hearth", so that a typo can't hide a word.
   Should only whole words count? And "cooked", "walk" or "morning" in a request also takes whatever
   you said after her question on that subject. Should it?
@@ -49,6 +47,8 @@
 - She's unsure of some lines that begin like a request: "Would you forget me?", "Can you forget
   things?", "Will you forget…" with no "please", "don't quote me", an order that's quoted in a
   story, and one that carries a story on, as in "I sit by the sea, and forget everything".
+- She's unsure of "don't mention it" in a line that has nothing else, or only thanks. With any other
+  word, it's an order.
 - She's also unsure of any other order in the middle of a part, as in "that was private don't mention
   it", and of "forgotten" or "deleted" where it may be meant for her. But "I take that back", "I'd
   rather you…" and "I shouldn't have told you" need no comma before them.

@@ -32,6 +32,12 @@ const fillers = cue_set("""
   from now on, nvm, oof, yo
   """)
 
+const thanks = cue_set("""
+  thanks, thank you, thank u, thankyou, thank-you, thx, ty, ta, cheers, many thanks, thanks a lot,
+  thanks a million, thanks a bunch, thanks so much, thanks very much, thank you so much,
+  thank you very much, thank you kindly
+  """)
+
 // These can be drawn out, as in "hmmm", so they're spelled with no letter twice in a row.
 const hesitations = "hm, m, um, uh, uhm, er, erm, eh, ah, oh, ugh, argh, ops, whops, wops, ek"
 
@@ -169,6 +175,21 @@ fn polite_size(said: [Word]) -> Size {
     if more == 0 or cue_size(rest, prohibitions) > more { return size }  // as in "do not"
     size += more
   }
+}
+
+fn without_thanks(said: [Word]) -> [Word] {
+  var size = 0
+  while cue_size(said[size..], thanks) > 0 { size += cue_size(said[size..], thanks) }
+  said[size..]
+}
+
+const courtesies = cue_set("dont mention it, do not mention it")
+
+// With nothing but thanks around it, "don't mention it" may only mean "you're welcome".
+fn is_only_a_courtesy(said: [Word]) -> Bool {
+  rest = without_thanks(said)
+  size = cue_size(rest, courtesies)
+  size > 0 and without_thanks(rest[size..]).is_empty()
 }
 
 fn is_hesitation(word: Word) -> Bool {

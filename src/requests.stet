@@ -5,7 +5,7 @@ part orders, hints, exceptions, extent, lists
 import ./phrases
 import ./prompts { Prompt }
 import ./search { Term }
-import ./words { Gist, Word, Wording, sentences }
+import ./words { Gist, Word, Wording, sentences, words_in }
 
 pub data Request {
   everything: Bool = false,
@@ -66,6 +66,7 @@ pub fn ask_in(line: Str) -> Ask? {
   }
 
   if has_exception(parts, request) { return :unclear }
+  if request != Request {} and is_only_a_courtesy(words_in(line)) { return :unclear }
   if request != Request {} { return :plain(request) }
   if parts.any(part => part.force is :unclear) { :unclear } else { none }
 }
