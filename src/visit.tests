@@ -1153,6 +1153,16 @@ test "don't mention it is a courtesy beside any thanks, and an order beside any 
   }
 }
 
+test "forgetting Daniel spares Danielle, and forgetting Carol spares Carolina" {
+  danielle = "My friend Danielle plays the cello in a bakery"
+  var visit = confided_and(["Daniel's wife keeps bees on the roof", danielle, "forget Daniel"])
+  expect visit.kept() == [biscuit, danielle]
+  _ = visit.told("forget the sausage")
+  expect visit.kept() == [danielle]
+  for line in ["we drove to Carolina", "Carol had a boat", "forget Carol"] { _ = visit.told(line) }
+  expect visit.kept() == [danielle, "we drove to Carolina"]
+}
+
 // Whole conversations, made of these steps in any order, with the rules checked after each line.
 type Subject = Int where 0 <= it < 4
 
