@@ -18,7 +18,10 @@ const families: List<Text> = """
   evening evenings, even, outing outings, out, Ally, all, tea teas, tease teased,
   box boxes, bus buses, virus viruses, potato potatoes, cookie cookies, cook cooks cooked cooking,
   house houses, fall falls falling, travel travelled, play plays played, dish dishes,
-  die dies died, try tries tried trying, shoe shoes, bake baked baking, kiss kisses kissed
+  die dies died, try tries tried trying, shoe shoes, bake baked baking, kiss kisses kissed,
+  Daniel Daniel's Daniels, Danielle Danielle's, Daniela, Carol, Carolina, Caroline, Charles, Charlie,
+  heart hearts, hearth, child children children's, childhood, picnic picnics picnicked picnicking,
+  trick tricked, install installs installed, disagree disagrees disagreed, speed speeds speeding
   """.split(',')
   .map(family => "{family.trim()}")
 
@@ -41,4 +44,29 @@ test "several words in a row end where a word does" {
   (wanted, line) =
     each(("my car", "my career"), ("the pot", "the potato"), ("red pot", "Fred pots"))
   expect not finds(wanted, line) and finds(wanted, "{line} and {wanted}")
+}
+
+test "in a script with spaces, a word finds no longer word that merely has it inside" (
+  letters: List<u8>,
+) {
+  // No ending has a q in it.
+  var more = "q"
+  for letter in letters { more.push('a' + letter % 26) }
+  for word in ["Sam", "Daniel", "trombone", "Søren", "Иван", "Νίκο"] {
+    expect (word, finds(word, "a {word}{more} or {more}{word} too")) == (word, false)
+    expect finds(word, "a {word} too") and finds("{word}{more}", "a {word}{more} too")
+  }
+}
+
+test "in a script without spaces, a word is found wherever it stands" {
+  (wanted, line) = each(
+    ("ねこ", "うちのねこはかわいい"),
+    ("ラーメン", "ラーメンスープ"),
+    ("แมว", "ฉันรักแมวมาก"),
+    ("김치", "김치를 먹었다"),
+    ("Daniel", "Daniel是我哥哥"),
+    ("Daniel", "我哥哥叫Daniel"),
+    ("Danielle", "我和Danielle去了"),
+  )
+  expect finds(wanted, line)
 }
