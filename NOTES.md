@@ -3,9 +3,6 @@
 ## Open questions
 - A part that begins with an order is a request even inside a story, as the rule says. So "I read a
   lot, but forget everything" removes everything. Should she ask before she removes everything?
-- "Forget Daniel" takes Danielle too, and "heart" takes "hearth", so that a typo can't hide a word.
-  Should only whole words count? And "cooked", "walk" or "morning" in a request also takes whatever
-  you said after her question on that subject. Should it?
 - In "Forget Daniel. And Biscuit." or "Forget Daniel. That was private forget Biscuit", only the first
   sentence begins with an order. She says that it's gone, and Biscuit stays. Should she be unsure?
 - "Forget that joke" leaves the other line of a knock-knock joke. Should both go?
@@ -39,7 +36,7 @@
   afterwards, as in "forget that, it was private", isn't part of it, but a list is. In "Forget
   Daniel. Don't mention it again", "it" means Daniel.
 - A word finds its plural, its "-ed", "-ing" and "'s" forms, and other words for the same relative.
-  One of about five letters or more also finds the words that begin with it, in case of a typo.
+  It finds no other word that begins with it, except in Korean and in scripts without spaces.
 - A request takes everything only if no word narrows it, so "everything I just said" means "that".
   She's unsure of "all the drop names", "everything before that" and "my stories". "This
   conversation" and "what I said today" take everything on a first visit. On a later one they take

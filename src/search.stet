@@ -1,9 +1,14 @@
 // Finds words again in what was said, whatever their case, accents or endings.
+import unicode
 import ./phrases
 import ./words { Word, words_in }
 
 // One word, or several in a row, as the stems that they're compared by.
-pub type Term { stems: Text }
+pub type Term {
+  stems: Text,
+  // Simon and Simone share a stem. Here it has its final e or not, or both if an ending hides that.
+  spellings: Text,
+}
 
 // You may say "my gran" one day and "my grandmother" the next.
 const same_people: List<Text> = [
@@ -12,6 +17,9 @@ const same_people: List<Text> = [
   "grandmother, grandma, gran, granny, nan, nana, nanny, nonna, oma, abuela",
   "grandfather, grandpa, grandad, granddad, opa, abuelo",
   "aunt, auntie",
+  "child, children",
+  "grandchild, grandchildren",
+  "stepchild, stepchildren",
 ]
 
 // A stem in brackets matches only itself.
@@ -20,12 +28,20 @@ const family_stems: Map<Text, Text> = Map.of_pairs(same_people.flat_map(group =>
 }))
 
 pub fn Term.of(said: [Word]) -> Term {
-  var stems = " "
+  var term = Term { stems: " ", spellings: " " }
   for word in said {
-    for part in without_apostrophe(word).split('-') { stems.add("{stem_of(part)} ") }
+    for part in with_script_breaks(without_apostrophe(word)).split('-') { term.add(part) }
   }
 
-  Term { stems }
+  term
+}
+
+fn Term.add(edit self, key: Str) {
+  stem = stem_of(key)
+  @stems.add("{stem} ")
+  has_e: Bool? = if stem.starts_with("<") { none } else { has_final_e(key) }
+  if has_e != true { @spellings.add("{stem} ") }
+  if has_e != false { @spellings.add("{stem}e ") }
 }
 
 pub fn Term.of_line(line: Str) -> Term { Term.of(words_in(line)) }
@@ -37,17 +53,31 @@ pub fn Term.has(self, part: Term) -> Bool {
   bare = part.stems.trim()
   if bare.is_empty() { return part == self }
 
+  if bare.chars.any(char => is_unspaced(char)) { return @stems.contains(bare) }
+
   @stems.contains(part.stems)
-    or not bare.is_ascii() and @stems.contains(bare)  // Some scripts have no spaces at all.
-    or bare.size >= 5 and not bare.has(' ') and @has_word_beginning(bare)
+    and part.spellings.words().any(spelling => @spellings.contains(" {spelling} "))
 }
 
-// A long word counts even if it runs on into more letters, as after a typo.
-fn Term.has_word_beginning(self, stem: Str) -> Bool {
-  pieces = @stems.split_text(stem)
-  pieces[..pieces.size - 1].any(
-    before => before.bytes.last() is some(byte) and not byte.is_letter()
+// These scripts run words together, or as Korean does, a word and the small ones after it.
+fn is_unspaced(char: Char) -> Bool {
+  "Hani Hira Kana Bopo Hang Thai Laoo Khmr Mymr Tibt Java Bali Yiii".contains(
+    unicode.script(char).label
   )
+}
+
+// Puts a hyphen on each side of the name in "我和Daniel去了".
+fn with_script_breaks(key: Str) -> Text {
+  if key.is_ascii() { return key }
+
+  var broken = "", was_unspaced = false
+  for char in key.chars {
+    if not broken.is_empty() and is_unspaced(char) != was_unspaced { broken.push('-') }
+    broken.push_char(char)
+    was_unspaced = is_unspaced(char)
+  }
+
+  broken
 }
 
 pub fn mentions_any(line: Str, terms: [Term]) -> Bool {
@@ -80,6 +110,7 @@ fn without_ending(word: Str) -> Text {
 
   singular = without_s(word)
   stem = without(without(singular, "ing"), "ed")
+  if without(singular, "ing").ends_with("eed") and stem.ends_with("e") { return stem }  // "agre-ed"
   if stem != singular and is_short(stem) { return "{stem}e" }
   if stem != singular and has_doubled_end(stem) { return stem[..stem.size - 1] }
   if stem.strip_suffix("y") is some(head) { return "{head}i" }
@@ -87,6 +118,15 @@ fn without_ending(word: Str) -> Text {
   // The e tells "care" from "car", but "boxes" only has it for the plural.
   shorter = without(stem, "e")
   if is_short(shorter) { stem } else if shorter.size > 4 { without_s(shorter) } else { shorter }
+}
+
+// Whether the plain form of a word ends in e. This is none for "baked" or "boxes", which don't
+// tell.
+fn has_final_e(word: Str) -> Bool? {
+  is_hidden = ["ed", "eds", "ing", "ings", "y", "ies", "oes", "ses", "xes", "zes", "hes"].any(
+    ending => word.ends_with(ending)
+  )
+  if is_hidden { none } else { without_s(word).ends_with("e") }
 }
 
 fn without(word: Str, ending: Literal) -> Str {
@@ -108,6 +148,9 @@ fn is_short(stem: Str) -> Bool {
 
 // Whether an ending doubled the last letter, as in "hopp-ed" and "travell-ed" but not "call-ed".
 fn has_doubled_end(stem: Str) -> Bool {
+  if ["picnick", "panick", "mimick", "traffick", "frolick"].has(stem) { return true }
+  if ["ball", "call", "stall", "fill", "tell"].any(word => stem.ends_with(word)) { return false }
+
   [_, _, .., before, last] = stem.bytes else return false
   before == last and doubling.has(last) and (last != 'l' or not is_short(stem[..stem.size - 1]))
 }

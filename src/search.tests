@@ -4,7 +4,7 @@ expect finds("puppy", "two PUPPIES") and finds("swimming", "I swim") and finds("
 expect finds("Jo", "Jo's van") and finds("avo", "my Avó") and finds("stir fry", "a stir-fry")
 expect finds("grandmother", "my nan's flat") and finds("饺子", "she made 猪肉饺子汤")
 expect not finds("rain", "the train") and not finds("red pot", "a pot of red beans")
-expect finds("Zelda", "Zeldac") and not finds("mother", "my grandmother")
+expect not finds("Zelda", "Zeldac") and not finds("mother", "my grandmother")
 
 // Each family is the forms of one word. Those on a row look alike, and mean different things.
 const families: List<Text> = """
@@ -21,7 +21,8 @@ const families: List<Text> = """
   die dies died, try tries tried trying, shoe shoes, bake baked baking, kiss kisses kissed,
   Daniel Daniel's Daniels, Danielle Danielle's, Daniela, Carol, Carolina, Caroline, Charles, Charlie,
   heart hearts, hearth, child children children's, childhood, picnic picnics picnicked picnicking,
-  trick tricked, install installs installed, disagree disagrees disagreed, speed speeds speeding
+  trick tricked, install installs installed, disagree disagrees disagreed, speed speeds speeding,
+  Simon Simon's, Simone Simone's, Louis, Louise, suit suits, suite suites, dance dances danced
   """.split(',')
   .map(family => "{family.trim()}")
 

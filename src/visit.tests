@@ -1221,8 +1221,8 @@ fn quotes_in(reply: Str) -> List<Str> {
   reply.split_text("“")[1..].map(rest => rest.cut_text("”").0)
 }
 
-fn begins_a_word(subject: Str, line: Str) -> Bool {
-  words_in(line).any(word => line[word.span.start..].starts_with(subject))
+fn is_a_word_of(subject: Str, line: Str) -> Bool {
+  words_in(line).any(word => line[word.span.start..word.span.end] == subject)
 }
 
 fn saved(visit: Visit) -> Text { json.encode(visit.logbook()) }
@@ -1255,7 +1255,7 @@ test "the rules hold through any conversation, over any number of visits" (steps
 
     // What she was asked to forget counts as never typed.
     if step is :forget(subject) {
-      typed.retain(each => not begins_a_word(subjects[subject], each))
+      typed.retain(each => not is_a_word_of(subjects[subject], each))
     }
 
     if step is :forget_all { typed.clear() }
