@@ -1163,6 +1163,24 @@ test "forgetting Daniel spares Danielle, and forgetting Carol spares Carolina" {
   expect visit.kept() == [danielle, "we drove to Carolina"]
 }
 
+test "Biscuit goes too, when I add him in a sentence of his own" {
+  line = each("Forget Daniel. And Biscuit.", "Forget Daniel. Biscuit too.")
+  expect confided_and([line]).kept() == []
+}
+
+// She takes just the line about Daniel, and says that nothing more is forgotten, and how to ask.
+fn expect_only_daniel_gone(before: Visit, line: Str) {
+  var visit = copy before
+  reply = visit.told(line)
+  expect (line, visit.kept().join("/")) == (line, biscuit)
+  expect (line, reply.contains("I have forgotten nothing more")) == (line, true)
+  expect reply.contains("say forget that")
+}
+
+test "she tells me when she has carried out only one of two requests" {
+  expect_only_daniel_gone(confided(), "Forget Daniel. That was private forget Biscuit")
+}
+
 // Whole conversations, made of these steps in any order, with the rules checked after each line.
 type Subject = Int where 0 <= it < 4
 
