@@ -1181,6 +1181,103 @@ test "she tells me when she has carried out only one of two requests" {
   expect_only_daniel_gone(confided(), "Forget Daniel. That was private forget Biscuit")
 }
 
+test "a sentence that only adds to the list is part of the order, however either is put" {
+  (opening, ending) = each(
+    ("And ", "."),
+    ("Also ", ""),
+    ("Oh, and also, ", ", please"),
+    ("", " too."),
+    ("", ", too!"),
+    ("", " also"),
+  )
+  before = confided()
+  for order in ["Forget Daniel.", "Could you forget that?", "Don't mention Daniel, it's private!"] {
+    for item in ["Biscuit", "the dog", "what I said about the dog", "the dog that stole sausages"] {
+      var visit = copy before
+      line = "{order} {opening}{item}{ending}"
+      expect (line, visit.told(line).contains("nothing more")) == (line, false)
+      expect (line, visit.kept().size) == (line, 0)
+    }
+  }
+}
+
+test "a list can run over several sentences, and takes just what it names" {
+  (line, left) = each(
+    ("Forget Daniel. And Biscuit. My name too.", ladle),
+    ("Forget my jokes. And Biscuit, the tractor and the zebras.", "I'm Sam"),
+    ("Forget Daniel and Biscuit. And that.", "I'm Sam"),
+    ("Forget Daniel and Biscuit. My name also.", ladle),
+    ("Forget my name. And everything I told you.", ""),
+    ("Forget everything. And my name.", ""),
+  )
+  expect confided_and(["I'm Sam", ladle, line]).kept().join("/") == left
+}
+
+test "a sentence that does more than add to the list is no part of the order" {
+  sentence = each(
+    "And Biscuit was a good dog.",
+    "And Biscuit barked.",
+    "And Biscuit snores.",
+    "And the dog bit the postman.",
+    "And that dog was lovely.",
+    "And every summer we had a barbecue.",
+    "And every day I walk Biscuit.",
+    "And Biscuit's fine.",
+    "And good luck with the sausages.",
+    "And now, about the dog.",
+    "And what about your dog?",
+    "And do you have a dog?",
+    "Also, I miss Biscuit.",
+    "I love Biscuit too.",
+    "My dog steals sausages too.",
+    "Me too.",
+    "Biscuit.",
+    "I had a cat. And a dog.",
+  )
+  before = confided()
+  for order in orders_about_daniel { expect_daniel_gone(before, "{order}. {sentence}") }
+}
+
+test "she says that nothing more is forgotten, if a sentence may or may not add to the list" {
+  line = each(
+    "Forget Daniel. And the day we got Biscuit.",
+    "Forget Daniel. And what about Biscuit?",
+    "Forget Daniel. Biscuit as well.",
+    "Forget Daniel. And everything.",
+    "Forget Daniel, I love Mum. And Biscuit.",
+  )
+  expect_only_daniel_gone(confided(), line)
+}
+
+test "a plain order is carried out beside any sentence that she's unsure of, and she says so" {
+  sentence = each(
+    "That was private forget Biscuit.",
+    "That was private let's not talk about Biscuit.",
+    "Will you forget me?",
+    "Forget all the drop names.",
+    "Forget everything except Biscuit.",
+    "Keep Biscuit, but forget everything.",
+    "Forget the dog but keep the sausages. And the barbecue.",
+    "I sit by the sea, and forget everything.",
+  )
+  before = confided()
+  expect_unsure(before, sentence)
+  expect_only_daniel_gone(before, "{sentence} Forget Daniel.")
+  for order in orders_about_daniel { expect_only_daniel_gone(before, "{order}. {sentence}") }
+}
+
+test "nothing goes that an exception in another sentence may spare" {
+  line = each(
+    "Forget everything. I mean, forget everything except Biscuit.",
+    "Forget Daniel. Actually keep Daniel and forget Biscuit.",
+    "Forget that. No, keep that and forget Biscuit.",
+    "Forget Biscuit but keep Daniel. Don't mention it again.",
+    "Forget Daniel. And the dog stays.",
+    "Forget Daniel. And spare Biscuit.",
+  )
+  expect_unsure(confided(), line)
+}
+
 // Whole conversations, made of these steps in any order, with the rules checked after each line.
 type Subject = Int where 0 <= it < 4
 
