@@ -3,8 +3,6 @@
 ## Open questions
 - A part that begins with an order is a request even inside a story, as the rule says. So "I read a
   lot, but forget everything" removes everything. Should she ask before she removes everything?
-- In "Forget Daniel. And Biscuit." or "Forget Daniel. That was private forget Biscuit", only the first
-  sentence begins with an order. She says that it's gone, and Biscuit stays. Should she be unsure?
 - "Forget that joke" leaves the other line of a knock-knock joke. Should both go?
 - She takes "Why do stars twinkle?" for a riddle, and keeps your next line as its punchline, even if
   it's a question. A true story in which someone "walked into a bar" is a joke too. Should she be
@@ -22,7 +20,7 @@
 7. Sooner or later she asks me to tell her something, and answering always gets us to dinner.
 8. She removes nothing unless I asked her to.
 9. When she's unsure whether I asked, she tells me that nothing is forgotten, and keeps none of that
-   line.
+   line. If the line has a plain order too, she carries that out, and says that nothing more is.
 10. "Forget that", by itself, takes the lines that it points at and their exact repeats, and no others.
 
 ## Other rules
@@ -35,6 +33,11 @@
 - A request removes whole lines: every one that shares a telling word with it. What's said
   afterwards, as in "forget that, it was private", isn't part of it, but a list is. In "Forget
   Daniel. Don't mention it again", "it" means Daniel.
+- A sentence straight after an order that only adds to its list, with "and", "also" or "too", is part
+  of it. If it may be more than a list, as in "And the day we got Biscuit" or "And everything", she
+  leaves it, and says that she has forgotten nothing more.
+- A sentence that she's unsure of doesn't stop a plain order in another, unless it has an exception
+  that may spare what the order takes. An "it" that only repeats an unsure order is unsure too.
 - A word finds its plural, its "-ed", "-ing" and "'s" forms, and other words for the same relative.
   It finds no other word that begins with it, except in Korean and in scripts without spaces.
 - A request takes everything only if no word narrows it, so "everything I just said" means "that".

@@ -12,12 +12,33 @@ const keeping = cue_set("""
   """)
 
 fn has_exception(parts: [Part], request: Request) -> Bool {
-  first = parts.find_where(part => part.force is :order(_)) else return false
+  var has_ordered = false
+  for part in parts {
+    if part.force is :order(_) { has_ordered = true }
 
-  // "Keep the dog, but forget Dad" is plain, since it names what goes.
-  parts[..first].any(
-    part => cue_size(part.words, excepting) > 0 or request.everything and part.asks_to_keep()
-  ) or parts[first..].any(part => part.makes_exception(request))
+    // "Keep the dog, but forget Dad" is plain, since it names what goes.
+    is_exception = if has_ordered {
+      part.makes_exception(request)
+    } else {
+      cue_size(part.words, excepting) > 0 or request.everything and part.asks_to_keep()
+    }
+
+    if is_exception and (not part.is_doubted or part.may_spare_from(request)) { return true }
+  }
+
+  false
+}
+
+// An exception in a sentence that she's unsure of belongs to that sentence, unless it may take
+// back the plain order, as in "Forget Dad. No, keep Dad and forget the dog".
+fn Part.may_spare_from(self, request: Request) -> Bool {
+  said = Term.of(@words)
+  request.everything
+    or request.this_call
+    or request.terms.any(term => said.has(term))
+    or request.the_last_thing and Gist.of(@words).mentions("keep that, keep this")
+    or request.your_name and Gist.of(@words).mentions("my name")
+    or (request.jokes or request.one_joke) and Gist.of(@words).mentions("joke*")
 }
 
 // This part is an order, or comes after one.

@@ -41,6 +41,11 @@ fn extent_of(object: [Word]) -> Extent {
   if is_one_thing or is_mixed { :unclear } else { :everything }
 }
 
+// On a first visit, this call is everything too.
+fn may_take_everything(object: [Word]) -> Bool {
+  names_nothing(object) and extent_of(object) is :everything | :this_call
+}
+
 fn extent_of_item(item: [Word]) -> Extent {
   gist = Gist.of(item)
   if gist.mentions("my name, joke*") {

@@ -116,6 +116,12 @@ const how_to_ask: Literal = """
   that, forget about the dog, or forget everything, all by itself and with no exceptions.
   """
 
+const how_to_ask_for_more: Literal = """
+  I wasn't sure about the rest of that, so I have forgotten nothing more. If you want something else
+  gone, say forget that, forget about the dog, or forget everything, all by itself and with no
+  exceptions.
+  """
+
 // Notes what "that" would mean next: the line that she has just kept, and those that she quoted
 // from. Your name only counts if you asked for it, and not when she greets you by it.
 fn Visit.bear_in_mind(edit self, line: Str, was_kept: Bool, asked_name: Bool = false) {

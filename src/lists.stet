@@ -18,7 +18,7 @@ fn only_says_it_again(lead: Gist, object: [Word]) -> Bool {
   is_the_last_thing(object)
     and not lead.mentions("also")
     and not (lead.starts_with("and") and Gist.of(object).is_one_of("that, this"))
-    and not Gist.of(object).mentions("too, as well, i just, ive just, last, latest, previous")
+    and not Gist.of(object).mentions("too, also, as well, i just, ive just, last, latest, previous")
 }
 
 fn is_the_last_thing(object: [Word]) -> Bool {

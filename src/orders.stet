@@ -13,6 +13,7 @@ data Part {
   lead: Gist,         // the polite and filler words that it begins with
   words: List<Word>,  // the rest
   force: Force,
+  is_doubted: Bool = false,  // Whatever its force, she doesn't carry it out.
 }
 
 const polite_words = cue_set("""
@@ -99,21 +100,16 @@ fn cue_size(said: [Word], cues: Set<Text>) -> Size {
   longest
 }
 
-fn parts_of(line: Str) -> List<Part> {
-  var parts = List<Part>()
-  for sentence in sentences(line) {
-    said = sentence.words
-    var start = 0
-    for end in 1..=said.size {
-      if end < said.size and not begins_part(line, said[start..end], said[end..]) { continue }
+fn parts_of(line: Str, sentence: Sentence) -> List<Part> {
+  said = sentence.words
+  var parts = List<Part>(), start = 0
+  for end in 1..=said.size {
+    if end < said.size and not begins_part(line, said[start..end], said[end..]) { continue }
 
-      follows_talk = start > 0
-        and parts.last() is some(last)
-        and last.force is not :order(_)
-        and not last.words.is_empty()
-      parts.push(Part.of(said[start..end], opens_sentence: start == 0, follows_talk))
-      start = end
-    }
+    follows_talk =
+      parts.last() is some(last) and last.force is not :order(_) and not last.words.is_empty()
+    parts.push(Part.of(said[start..end], opens_sentence: start == 0, follows_talk))
+    start = end
   }
 
   parts

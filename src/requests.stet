@@ -1,11 +1,11 @@
 // Recognizes a request to forget, and works out what it covers. Forgetting can't be undone, so a
 // line that may or may not be a request is neither carried out nor kept.
-part orders, hints, exceptions, extent, lists
+part orders, hints, exceptions, extent, lists, additions
 
 import ./phrases
 import ./prompts { Prompt }
 import ./search { Term }
-import ./words { Gist, Word, Wording, sentences, words_in }
+import ./words { Gist, Sentence, Word, Wording, sentences, words_in }
 
 pub data Request {
   everything: Bool = false,
@@ -16,7 +16,8 @@ pub data Request {
   one_joke: Bool = false,  // the one that the terms name, or else the latest
   answers_to: List<Prompt> = [],
   terms: List<Term> = [],
-  lines: List<Wording> = [],  // what "that" and "that joke" stand for, once she has worked it out
+  lines: List<Wording> = [],   // what "that" and "that joke" stand for, once she has worked it out
+  leaves_doubt: Bool = false,  // She's unsure of something else in the line.
 }
 
 pub type Ask = plain(Request) | unclear
@@ -30,13 +31,33 @@ const pointers = """
   too, ok, okay, from, memory, memories, conversation, everything, anything, any, know, have,
   completely, forever, and, as, well, would, will, could, can, actually, then, anymore, more, so,
   far, today, tonight, we, weve, our, talked, whole, down, to, anyone, right, immediately,
-  absolutely, remember, pls, plz, thx, sorry, lol
+  absolutely, remember, pls, plz, thx, sorry, lol, also
   """
 
 // This is none if the line asks her to forget nothing.
 pub fn ask_in(line: Str) -> Ask? {
-  parts = parts_of(line)
-  var request = Request {}, earlier = List<Word>(), at = 0
+  var parts = List<Part>(), previous = List<Part>(), previous_ask: Ask? = none
+  for sentence in sentences(line) {
+    var next = parts_of(line, sentence)
+    if previous_ask is some(:plain(request)) { read_as_addition(edit next, previous, request) }
+
+    previous_ask = ask_of(next)
+    if previous_ask is some(:unclear) {
+      for edit part in next { part.is_doubted = true }
+    }
+
+    parts.append(replace(edit previous, next))
+  }
+
+  parts.append(previous)
+  ask = ask_of(parts)
+  if ask is some(:plain(_)) and is_only_a_courtesy(words_in(line)) { :unclear } else { ask }
+}
+
+fn ask_of(parts: [Part]) -> Ask? {
+  if parts.all(part => part.force is :talk) { return none }
+
+  var request = Request {}, earlier = List<Word>(), follows_order = false, at = 0
   while at < parts.size {
     part = parts[at]
     at += 1
@@ -47,28 +68,31 @@ pub fn ask_in(line: Str) -> Ask? {
 
     following = trailing_parts(parts[at..])
     at += following.size
-    listed = following.filter(next => next.carries_on_list(named))
-    object = object_of(named, listed)
+    if not part.is_doubted {
+      listed = following.filter(next => next.carries_on_list(named))
+      object = object_of(named, listed)
 
-    // Even a mere remark may spare something, as in "forget everything, the dog is fine".
-    if may_name_what_stays(object_of(named, following))
-        or names_nothing(object) and extent_of(object) is :unclear {
-      return :unclear
+      // Even a mere remark may spare something, as in "forget everything, the dog is fine".
+      if may_name_what_stays(object_of(named, following))
+          or names_nothing(object) and extent_of(object) is :unclear {
+        return :unclear
+      }
+
+      if not follows_order or not only_says_it_again(part.lead, object) {
+        request.add(object, earlier)
+      }
+
+      if begins_list_with_that(named, listed) { request.the_last_thing = true }
     }
 
-    if request == Request {} or not only_says_it_again(part.lead, object) {
-      request.add(object, earlier)
-    }
-
-    if begins_list_with_that(named, listed) { request.the_last_thing = true }
-
+    follows_order = true
     earlier.clear()
   }
 
-  if has_exception(parts, request) { return :unclear }
-  if request != Request {} and is_only_a_courtesy(words_in(line)) { return :unclear }
-  if request != Request {} { return :plain(request) }
-  if parts.any(part => part.force is :unclear) { :unclear } else { none }
+  if request == Request {} or has_exception(parts, request) { return :unclear }
+
+  request.leaves_doubt = parts.any(part => part.is_doubted or part.force is :unclear)
+  :plain(request)
 }
 
 // `object` is what follows the verb. If it only points, as in "Dad drank. Forget that", then the

@@ -264,6 +264,7 @@ fn Visit.respond(edit self, line: Str, meaning: Meaning) {
     :foreign => @voice.say(foreign_replies)
     :forget(request) => {
       @forget(request)
+      if request.leaves_doubt { @voice.say(how_to_ask_for_more) }
       if understand.is_distressed(line) { @take_seriously() }
     }
     :unsure => {

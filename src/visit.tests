@@ -1185,6 +1185,7 @@ test "a sentence that only adds to the list is part of the order, however either
   (opening, ending) = each(
     ("And ", "."),
     ("Also ", ""),
+    ("And ", " as well"),
     ("Oh, and also, ", ", please"),
     ("", " too."),
     ("", ", too!"),
@@ -1231,6 +1232,7 @@ test "a sentence that does more than add to the list is no part of the order" {
     "I love Biscuit too.",
     "My dog steals sausages too.",
     "Me too.",
+    "And a bit.",
     "Biscuit.",
     "I had a cat. And a dog.",
   )

@@ -1,0 +1,123 @@
+// Tells a sentence that adds to an order, as in "Forget Dad. And the dog.", from one that moves on.
+part of requests
+
+const articles = "a, an, the, my, our, his, her, their, every"
+const relatives = "that, who, which"
+const item_openers = "{articles}, that, this, those, these, all, everything, anything, about"
+const links = """
+  and, or, of, about, in, on, at, off, with, from, to, what, you, all, everything, anything, this,
+  those, these, thing, things, stuff, bit, one, last, too, also, please, pls, plz, thanks, ines
+  """
+const reporting = "just, said, told, mentioned, typed, wrote"
+
+// `previous` is the sentence before, which made the plain `request`. If this one is shaped like an
+// addition and may be something else, it's left unclear.
+fn read_as_addition(edit sentence: List<Part>, previous: [Part], request: Request) {
+  first = sentence.find_where(part => not part.words.is_empty()) else return
+  if not looks_like_addition(sentence, first, request) { return }
+
+  item = object_of([], sentence)
+  is_plain = ends_with_its_order(previous)
+    and not sentence[..first + 1].any(part => part.lead.mentions("now, anyway"))
+    and opens_item(item)
+    and not names_only_small_words(item)
+    and sentence.all(part => only_names(part.without_as_well()))
+
+  // "Forget Dad. And everything." may only mean everything about him.
+  may_overreach =
+    may_take_everything(item) and (request.the_last_thing or not request.terms.is_empty())
+  sentence[first].force = if is_plain and not may_overreach {
+    :order(sentence[first].words)
+  } else {
+    :unclear
+  }
+}
+
+// `first` is the first part that has more than polite words.
+fn looks_like_addition(sentence: [Part], first: Size, request: Request) -> Bool {
+  said = object_of([], sentence).filter(word => not word.is_in("please, pls, plz, thanks, ines"))
+  is_linked = sentence[..first + 1].any(part => part.lead.mentions("and, also"))
+    or Gist.of(said.last_items(1)).is_one_of("too, also")
+    or Gist.of(said.last_items(2)).is_one_of("as well")
+  is_linked
+    and not sentence[first].is_clause()
+    and not makes_statement(sentence[first].words)
+    and sentence.all(part => part.force is :talk and not part.makes_exception(request))
+}
+
+// "As well" only counts beside an "and" or an "also".
+fn Part.without_as_well(self) -> [Word] {
+  said = without_afterword(@words)
+  is_spare = @lead.mentions("and, also") and Gist.of(said.last_items(2)).is_one_of("as well")
+  if is_spare { said[..said.size - 2] } else { said }
+}
+
+// In "Forget Dad, I love Mum. And the dog.", the dog may belong with Mum.
+fn ends_with_its_order(sentence: [Part]) -> Bool {
+  order = sentence.find_last_where(part => part.force is :order(_)) else return false
+  sentence[order + 1..].all(
+    part => only_names(part.words) or Gist.of(part.words).starts_with("it, its, that, thats")
+  )
+}
+
+fn opens_item(said: [Word]) -> Bool {
+  first = said.first() else return false
+  first.is_in(item_openers)
+    or is_subject(first) and first.key != "good"  // as in "good luck"
+    or Gist.of(said.first_items(2)).is_one_of("what i, what ive")
+}
+
+// "And a bit" would take every line with an "a".
+fn names_only_small_words(said: [Word]) -> Bool {
+  named = said.filter(word => not is_pointer(word))
+  not named.is_empty() and not named.any(word => phrases.is_telling(word) or is_proper_name(word))
+}
+
+// Whether these words only name things, as "the dog and what I said about Leeds" does.
+fn only_names(said: [Word]) -> Bool {
+  for at in 0..said.size {
+    if not carries_on_name(said, at) { return false }
+  }
+
+  not (said.last() is some(last) and (last.is_in(articles) or phrases.only_describes(last)))
+}
+
+fn carries_on_name(said: [Word], at: Size) -> Bool {
+  word = said[at]
+  previous = Gist.of(said[..at].last_items(1))
+  if previous.is_one_of("i, ive, just") { return word.is_in(reporting) }
+
+  // In "the dog chases the postman", the word before "the" is a verb.
+  if word.is_in(articles) {
+    return at == 0
+      or said[at - 1].is_in(links) and said[at - 1].key != "bit"
+      or follows_relative(said, at - 1)
+  }
+
+  if may_be_verb(said, at) {
+    return previous.is_one_of(articles) or follows_relative(said, at)
+  }
+
+  word.is_in(links)
+    or word.is_in("{relatives}, i, ive")
+    or phrases.is_telling(word)
+    or is_proper_name(word)
+}
+
+// Whether this word stands where "stole" does in "the dog that stole sausages".
+fn follows_relative(said: [Word], at: Size) -> Bool { at > 1 and said[at - 1].is_in(relatives) }
+
+fn may_be_verb(said: [Word], at: Size) -> Bool {
+  word = said[at]
+  if word.is_capitalized and is_subject(word) { return false }
+  if helpers.has(word.key) or phrases.is_verb(word) { return true }
+  if at == 0 or not is_subject(said[at - 1]) or said[at - 1].is_possessive { return false }
+
+  // This tells "Biscuit snores" and "the dog steals food" from "the plum dumplings".
+  runs_on = said.get(at + 1) is some(next) and not next.is_in("and, too, also, please")
+  word.key.ends_with("ed") and word.key.size > 4
+    or word.key.ends_with("s")
+      and is_subject(word)
+      and not word.is_possessive
+      and (said[at - 1].is_capitalized or runs_on)
+}
