@@ -1280,6 +1280,15 @@ test "nothing goes that an exception in another sentence may spare" {
   expect_unsure(confided(), line)
 }
 
+test "a story that ends in forget everything doesn't wipe her memory" {
+  line = each(
+    "I go to the lake, sit on the jetty, forget everything",
+    "I read a lot, but forget everything",
+    "That was private, forget everything",
+  )
+  expect_unsure(confided(), line)
+}
+
 // Whole conversations, made of these steps in any order, with the rules checked after each line.
 type Subject = Int where 0 <= it < 4
 
