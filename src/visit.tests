@@ -1289,6 +1289,57 @@ test "a story that ends in forget everything doesn't wipe her memory" {
   expect_unsure(confided(), line)
 }
 
+// On a first visit, each of these takes every line if it's said by itself.
+const orders_for_everything: List<Text> = [
+  "forget everything",
+  "forget about it all",
+  "delete all of it",
+  "wipe your memory",
+  "don't keep anything",
+  "forget my name and everything I told you",
+  "forget everything I said today",
+]
+
+test "she's unsure of any order for everything that follows other talk in its sentence" {
+  talk = each("I go to the lake", "Well, I walk, swim", "Mum said", "I try to please you")
+  before = confided()
+  for gap in [", ", " but ", ", just ", ", um, ", ", you know, ", ", thank you, ", ", you can "] {
+    for order in orders_for_everything { expect_unsure(before, "{talk}{gap}{order}") }
+  }
+}
+
+test "an order for everything counts if it's put to her, or follows no other talk" {
+  (opening, ending) = each(
+    ("", ""),
+    ("That was private, please ", ""),
+    ("That was private, please, ", ""),
+    ("That was private, ", " please"),
+    ("That was private, ", ", please"),
+    ("That was private, could you ", "?"),
+    ("That was private, ", ", would you?"),
+    ("That was private, so I want you to ", ""),
+    ("That was private. ", ""),
+    ("Ines, ", ""),
+    ("Oh, um, sorry, you know what, ", ""),
+    ("Thank you so much, ", ""),
+    ("Forget Daniel, actually ", ""),
+    ("Forget Daniel, the dog, no wait, ", ""),
+    ("", ", that was private"),
+  )
+  for order in orders_for_everything {
+    expect (order, confided_and(["{opening}{order}{ending}"]).kept().size) == (order, 0)
+  }
+}
+
+test "a smaller order still counts beside one for everything that she's unsure of" {
+  line = each(
+    "That was private, forget Daniel, forget everything",
+    "Forget Daniel, go to the lake, forget everything",
+    "Forget Daniel. I go to the lake, forget everything. Biscuit too.",
+  )
+  expect_only_daniel_gone(confided(), line)
+}
+
 // Whole conversations, made of these steps in any order, with the rules checked after each line.
 type Subject = Int where 0 <= it < 4
 
