@@ -1,8 +1,6 @@
 # Notes
 
 ## Open questions
-- A part that begins with an order is a request even inside a story, as the rule says. So "I read a
-  lot, but forget everything" removes everything. Should she ask before she removes everything?
 - "Forget that joke" leaves the other line of a knock-knock joke. Should both go?
 - She takes "Why do stars twinkle?" for a riddle, and keeps your next line as its punchline, even if
   it's a question. A true story in which someone "walked into a bar" is a joke too. Should she be
@@ -44,6 +42,9 @@
   She's unsure of "all the drop names", "everything before that" and "my stories". "This
   conversation" and "what I said today" take everything on a first visit. On a later one they take
   nothing, and she says so.
+- She's unsure of an order for everything, or for this conversation, that follows other talk in its
+  sentence, unless it comes with "please" or is put to her. Polite and filler words, her name and
+  other orders aren't other talk. Her name or "you can" isn't enough to put it to her.
 - She's unsure of some lines that begin like a request: "Would you forget me?", "Can you forget
   things?", "Will you forget…" with no "please", "don't quote me", an order that's quoted in a
   story, and one that carries a story on, as in "I sit by the sea, and forget everything".

@@ -22,7 +22,7 @@ const polite_words = cue_set("""
   why dont you, why not, would you mind, do you mind, how about, you can, you could, you should,
   you must, you need to, you have to, youd better, if you dont mind, if you can, do me a favour,
   do me a favor, go ahead, feel free to, be a dear, sorry, im sorry, so sorry, apologies,
-  my apologies, my bad, my mistake, excuse me, pardon, thanks, thank you
+  my apologies, my bad, my mistake, excuse me, pardon
   """)
 const fillers = cue_set("""
   just, now, also, then, and, but, so, maybe, perhaps, actually, do, completely, ok, okay, alright,
@@ -112,7 +112,41 @@ fn parts_of(line: Str, sentence: Sentence) -> List<Part> {
     start = end
   }
 
+  doubt_sweeping_orders(edit parts)
   parts
+}
+
+// These put an order to her. "You can" doesn't, since anyone can forget everything by a lake.
+const appeals = """
+  please, pls, plz, can you, could you, would you, will you, cant you, couldnt you, wont you,
+  dont you, you mind, can u, could u, can we, could we, shall we, lets, let us, you should,
+  you must, you need to, you have to, youd, you to, u to, if you, rather you, prefer you, wish you
+  """
+
+// "I go to the lake, forget everything" may be a story, and too much would go if it is.
+fn doubt_sweeping_orders(edit sentence: List<Part>) {
+  var follows_talk = false, follows_order = false, is_put_to_her = false
+  for at in 0..sentence.size {
+    part = sentence[at]
+    if part.lead.mentions(appeals) { is_put_to_her = true }
+
+    if part.force is :order(named) {
+      follows_order = true
+      if follows_talk and not is_put_to_her {
+        sentence[at].is_doubted = is_bare_sweep(named, trailing_parts(sentence[at + 1..]))
+      }
+    } else if not part.words.is_empty() and not (follows_order and only_names(part.words)) {
+      follows_talk = true
+      is_put_to_her = false
+    }
+  }
+}
+
+// Whether an order is for everything, with no "please" or "would you" after it.
+fn is_bare_sweep(named: [Word], following: [Part]) -> Bool {
+  may_take_everything(object_of(named, following.filter(part => part.carries_on_list(named))))
+    and not Gist.of(named).mentions(appeals)
+    and not following.any(part => part.lead.mentions(appeals))
 }
 
 fn begins_part(line: Str, before: [Word], rest: [Word]) -> Bool {
@@ -167,6 +201,7 @@ fn polite_size(said: [Word]) -> Size {
   loop {
     rest = said[size..]
     var more = max(max(cue_size(rest, polite_words), cue_size(rest, fillers)), wish_size(rest))
+    more = max(more, cue_size(rest, thanks))
     if more == 0 and rest.first() is some(word) and is_hesitation(word) { more = 1 }
     if more == 0 or cue_size(rest, prohibitions) > more { return size }  // as in "do not"
     size += more
