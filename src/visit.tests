@@ -1340,6 +1340,15 @@ test "a smaller order still counts beside one for everything that she's unsure o
   expect_only_daniel_gone(confided(), line)
 }
 
+const lettuce: List<Text> = ["Lettuce", "Lettuce in, it is cold out here"]
+
+test "both lines of a knock-knock joke go, on this visit or the next" {
+  var visit = confided_and(["Knock knock", lettuce[0], lettuce[1]])
+  if each(false, true) { visit = called_again(visit) }
+  _ = visit.told(each("forget that joke", "forget about the cold"))
+  expect visit.kept() == [biscuit, daniel] and not saved(visit).contains("Lettuce")
+}
+
 // Whole conversations, made of these steps in any order, with the rules checked after each line.
 type Subject = Int where 0 <= it < 4
 
