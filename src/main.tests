@@ -160,3 +160,19 @@ test "a logbook with missing soup or an invented name is refused, and left alone
     expect read_file(logbook_path) == bad
   })
 }
+
+test "a knock-knock joke in an older logbook goes whole, and the jokes beside it stay"
+    with scenarios {
+  with_radio(() => {
+    _ = call("")
+    empty = read_file(logbook_path) else panic("nothing was saved")
+    stories = ["A carrot", "Lettuce", "Lettuce in, it is cold out here", "Miso hungry"].map(
+      text => `{"text":"` + text + `","occasion":"joke","drop_names":[]}`
+    )
+    write_file(logbook_path, empty.replace(`"stories":[]`, "\"stories\":[{stories.join(",")}]"))
+
+    _ = call("forget about the cold\n")
+    expect count_files_containing("Lettuce") == 0
+    expect call("what do you remember?").contains("You said “A carrot”. And “Miso hungry”.")
+  })
+}

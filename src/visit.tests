@@ -1349,6 +1349,45 @@ test "both lines of a knock-knock joke go, on this visit or the next" {
   expect visit.kept() == [biscuit, daniel] and not saved(visit).contains("Lettuce")
 }
 
+// Two of these begin alike. Each has a word in its last line that no other has.
+table Gag | opening: Str              | lines: Str                 | word: Str {
+  cry     | "knock knock"             | "Boo/Please don't cry"     | "cry"
+  ghost   | "knock knock"             | "Boo/Said the ghost"       | "ghost"
+  olive   | "knock knock"             | "Olive/Olive next door"    | "door"
+  horns   | "why do cows wear bells?" | "Horns"                    | "horns"
+  ladle   | ""                        | "A ladle walks into a bar" | "ladle"
+}
+
+test "a request takes each joke that it touches whole, and no line of another" (
+  gags: List<Gag>,
+  named: Gag?,
+  is_next_visit: Bool,
+) {
+  var visit = opened()
+  for gag in gags {
+    _ = visit.told(gag.opening)
+    for line in gag.lines.split('/') { _ = visit.told(line) }
+  }
+
+  if is_next_visit { visit = called_again(visit) }
+  var by_first_line = copy visit
+
+  _ = visit.told(
+    if named is some(gag) { "forget about the {gag.word}" } else { "forget that joke" }
+  )
+  gone = named else gags.last()
+  expect visit.kept().join("/") == gags.filter(gag => gag != gone).map(gag => gag.lines).join("/")
+
+  _ = by_first_line.told("forget Boo")
+  expect by_first_line.kept().join("/")
+    == gags.filter(gag => gag is not :cry | :ghost).map(gag => gag.lines).join("/")
+}
+
+test "forget that takes the whole of a knock-knock joke" {
+  visit = confided_and(["Knock knock", lettuce[0], lettuce[1], "forget that"])
+  expect visit.kept() == [biscuit, daniel]
+}
+
 // Whole conversations, made of these steps in any order, with the rules checked after each line.
 type Subject = Int where 0 <= it < 4
 
