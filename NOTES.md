@@ -1,7 +1,6 @@
 # Notes
 
 ## Open questions
-- "Forget that joke" leaves the other line of a knock-knock joke. Should both go?
 - She takes "Why do stars twinkle?" for a riddle, and keeps your next line as its punchline, even if
   it's a question. A true story in which someone "walked into a bar" is a joke too. Should she be
   slower to hear a joke?
@@ -69,8 +68,10 @@
   She finds one in a longer line after "my name is", "call me" or "hi, I'm", but calls you only by a
   name that had a line to itself.
 - "Forget my jokes" takes every joke. A request about one joke takes the lines that it names, and if
-  none of those is a joke, the latest line of a joke. The other line of a knock-knock joke stays,
-  unless it has the same words.
+  none of those is a joke, the latest line of a joke. Any request that takes either line of a
+  knock-knock joke takes both.
+- An older logbook doesn't record which lines make a knock-knock joke. There she pairs two lines of
+  joking only if the second begins with the whole of the first.
 - A request that mentions the subject of one of her questions, as "forget who cooked for me" does,
   also takes your answers to it.
 - A drop whose name is forgotten stays in the pouch, nameless.

@@ -18,10 +18,16 @@ spec fn Visit.is_meant_by_that(self, story: Story) -> Bool {
   @memory.stories.last() is some(latest) and story.repeats(latest.text)
 }
 
-// Whether she has just the lines that the request didn't ask for, in order, with their drops'
-// names.
+// Whether it would ask for this line, or for the other line of its joke.
+spec fn Visit.would_take(self, request: Request, story: Story) -> Bool {
+  @asks_for(request, story) or any other in @memory.stories {
+    other.shares_a_joke_with(story) and @asks_for(request, other)
+  }
+}
+
+// Whether she has just the lines that the request didn't take, in order, with their drops' names.
 pub spec fn Visit.has_carried_out(self, request: Request, before: Visit) -> Bool {
-  @memory.stories == before.memory.stories.filter(story => not before.asks_for(request, story))
+  @memory.stories == before.memory.stories.filter(story => not before.would_take(request, story))
 }
 
 fn Visit.forget(edit self, request: Request) {
@@ -39,8 +45,8 @@ fn Visit.forget(edit self, request: Request) {
   prove @has_carried_out(request, old self) by {
     filter_same(
       (old @memory).stories,
-      story => not story.is_named_by(covered),
-      story => not (old self).asks_for(request, story),
+      story => not (old @memory).loses(story, covered),
+      story => not (old self).would_take(request, story),
     )
   }
 

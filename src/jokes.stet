@@ -62,6 +62,15 @@ fn is_riddle(gist: Gist, is_finished: Bool) -> Bool {
       and not gist.mentions("you")
 }
 
+// Whether two lines of joking read like "Lettuce" and "Lettuce in".
+pub fn reads_as_knock_knock(name: Str, punchline: Str) -> Bool {
+  first = words_in(name)
+  second = words_in(punchline)
+  0 < first.size < second.size
+    and Gist.of(second[..first.size]) == Gist.of(first)
+    and joke_in(name) is none
+}
+
 // Whether she laughs once a story is over.
 pub fn is_funny(story: Str) -> Bool {
   gist = Gist.of_line(story)

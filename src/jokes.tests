@@ -11,3 +11,6 @@ expect joke_in(each("", "Why did the soup burst?", "Why do you miss home?", "we 
 
 expect is_funny("a goat ate my uncle's wig")
 expect not is_funny("my goat died, haha") and not is_funny("we had rice")
+
+expect reads_as_knock_knock("Lettuce.", "lettuce in") and not reads_as_knock_knock("Boo", "Books")
+expect not reads_as_knock_knock(each("", "Miso hungry"), "Miso hungry tonight")

@@ -1,7 +1,7 @@
 // Jokes, which may take several lines, and the laugh that splits the drops.
 part of visit
 
-type JokeStage = setup | whos_there | punchline
+type JokeStage = setup | whos_there | knock_punchline(joke_number: u32) | riddle_punchline
 
 fn Visit.hear_joke(edit self, line: Str, joke: Joke) {
   claim @memory.appends_only(line, to: old @memory)
@@ -17,8 +17,9 @@ fn Visit.hear_joke(edit self, line: Str, joke: Joke) {
     :offer => @play_along("I absolutely mustn't laugh. Go on.", :setup)
     :knock =>
       @play_along("That's a horrible thing to hear in a space station. Who's there?", :whos_there)
-    :riddle => @play_along("Oh no. This is a joke, isn't it? I don't know. Go on.", :punchline)
-    :complete => @hear_punchline(line)
+    :riddle =>
+      @play_along("Oh no. This is a joke, isn't it? I don't know. Go on.", :riddle_punchline)
+    :complete => @hear_punchline(line, @memory.unused_joke_number())
   }
 }
 
@@ -26,7 +27,7 @@ fn Visit.hear_joke(edit self, line: Str, joke: Joke) {
 spec fn joke_lines_left(stage: JokeStage?) -> Int {
   match stage {
     none => 0
-    some(:punchline) => 1
+    some(:knock_punchline(_) | :riddle_punchline) => 1
     some(:setup | :whos_there) => 2
   }
 }
@@ -65,15 +66,17 @@ fn Visit.continue_joke(edit self, line: Str, stage: JokeStage) {
   match stage {
     :setup if line.trim().ends_with("?") => @hear_joke(line, :riddle)
     :whos_there => {
-      story = @memory.keep(line, :joke)
-      @play_along("“%” who?", :punchline, @memory.passage(story))
+      joke_number = @memory.unused_joke_number()
+      story = @memory.keep(line, :joke, joke_number)
+      @play_along("“%” who?", :knock_punchline(joke_number), @memory.passage(story))
     }
-    :setup | :punchline => @hear_punchline(line)
+    :knock_punchline(joke_number) => @hear_punchline(line, joke_number)
+    :setup | :riddle_punchline => @hear_punchline(line, @memory.unused_joke_number())
   }
 }
 
-fn Visit.hear_punchline(edit self, line: Str) {
-  _ = @memory.keep(line, :joke)
+fn Visit.hear_punchline(edit self, line: Str, joke_number: u32) {
+  _ = @memory.keep(line, :joke, joke_number)
   @laugh()
 }
 

@@ -42,8 +42,9 @@ pub fn load(home: Path) -> Logbook {
     return Logbook.new()
   }
 
-  logbook = json.decode_saved<Logbook>(saved) catch _ { fail Problem.damaged }
+  var logbook = json.decode_saved<Logbook>(saved) catch _ { fail Problem.damaged }
   if logbook.has_leftovers() { fail Problem.damaged }
+  logbook.memory.number_older_jokes()
   logbook
 }
 

@@ -1,6 +1,7 @@
 // All that Ines keeps of what you typed. Only this module can make a Quote, and it cuts each one
 // from a line that she still has.
 import json { Json }
+import ./jokes
 import ./phrases
 import ./prompts { Prompt }
 import ./requests { Request }
@@ -15,6 +16,8 @@ pub type Story {
   pub readonly occasion: Occasion,
   // Drops' names are kept with the line that they came from, so they can't outlive it.
   pub readonly drop_names: List<Text> = [],
+  // The two lines of a knock-knock joke share a number, and every other joke has its own.
+  pub readonly joke_number: u32? = none,
 }
   claim every name in @drop_names { @text.contains(name) }
 
@@ -66,14 +69,43 @@ pub spec fn Memory.has_same_lines(self, other: Memory) -> Bool {
 }
 
 // Returns the line's position.
-pub fn Memory.keep(edit self, line: Str, occasion: Occasion) -> Size {
+pub fn Memory.keep(edit self, line: Str, occasion: Occasion, joke_number: u32? = none) -> Size {
   claim @stories.size == result + 1 and @stories[..result] == old @stories
-  claim @stories[result] == Story { text: line, occasion }
+  claim @stories[result] == Story { text: line, occasion, joke_number }
   claim @adds_only(line, to: old self)
 
-  @stories.push(Story { text: line, occasion })
+  @stories.push(Story { text: line, occasion, joke_number })
   @stories.size - 1
 }
+
+pub fn Memory.unused_joke_number(self) -> u32 {
+  claim every story in @stories { story.joke_number != result }
+
+  var unused: u32 = 0
+  for story in @stories {
+    if story.joke_number is some(number) and number >= unused { unused = number + 1 }
+  }
+
+  unused
+}
+
+// An older logbook doesn't say which lines make one joke, so this goes by how they read.
+pub fn Memory.number_older_jokes(edit self) {
+  claim @has_same_lines(old self)
+
+  var number = @unused_joke_number()
+  for at in 0..@stories.size {
+    if not @stories[at].is_unnumbered_joke() { continue }
+
+    goes_on = @stories.get(at + 1) is some(next)
+      and next.is_unnumbered_joke()
+      and jokes.reads_as_knock_knock(@stories[at].text, next.text)
+    @stories[at].joke_number = number
+    if not goes_on { number += 1 }
+  }
+}
+
+fn Story.is_unnumbered_joke(self) -> Bool { @occasion is :joke and @joke_number is none }
 
 pub fn Memory.quote(self, story: Size, span: Span) -> Quote {
   claim result.story == story and @stories[story].text.contains(result.text)
@@ -237,17 +269,40 @@ pub spec fn Memory.is_rid_of(self, request: Request) -> Bool {
   every story in @stories { not story.is_named_by(request) }
 }
 
+pub spec fn Story.shares_a_joke_with(self, other: Story) -> Bool {
+  @joke_number is not none and @joke_number == other.joke_number
+}
+
+// Whether a request names this line, or the other line of its joke.
+pub spec fn Memory.loses(self, story: Story, request: Request) -> Bool {
+  story.is_named_by(request) or any other in @stories {
+    other.shares_a_joke_with(story) and other.is_named_by(request)
+  }
+}
+
 pub fn Memory.forget(edit self, request: Request) {
-  // Each line that the request covers goes, and every other line stays as it was.
-  claim @stories == (old @stories).filter(story => not story.is_named_by(request))
+  // Each line that the request covers goes, with the rest of its joke. The others stay as they
+  // were.
+  claim @stories == (old @stories).filter(story => not (old self).loses(story, request))
   claim @is_rid_of(request)
 
-  @stories.retain(story => not story.is_covered_by(request))
-  prove @stories == (old @stories).filter(story => not story.is_named_by(request)) by {
+  covered_jokes = @stories.filter_map(
+    story => if story.joke_number is not none and story.is_covered_by(request) {
+      story.joke_number
+    } else {
+      none
+    }
+  )
+  @stories.retain(story => not story.goes(request, covered_jokes))
+  prove @stories == (old @stories).filter(story => not (old self).loses(story, request)) by {
     filter_same(
       old @stories,
-      story => not story.is_covered_by(request),
-      story => not story.is_named_by(request),
+      story => not story.goes(request, covered_jokes),
+      story => not (old self).loses(story, request),
     )
   }
+}
+
+fn Story.goes(self, request: Request, covered_jokes: [u32]) -> Bool {
+  if @joke_number is some(number) { covered_jokes.has(number) } else { @is_covered_by(request) }
 }
