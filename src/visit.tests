@@ -1388,6 +1388,13 @@ test "forget that takes the whole of a knock-knock joke" {
   expect visit.kept() == [biscuit, daniel]
 }
 
+test "she answers where the soup is, even if she took my last question for a riddle" {
+  var visit = confided_and(["Why do stars twinkle?"])
+  drop_count = visit.cabin.drop_count()
+  expect visit.told("Where's the soup?").contains("That's all 240 of it.")
+  expect visit.cabin.drop_count() == drop_count and visit.kept() == [biscuit, daniel]
+}
+
 // Whole conversations, made of these steps in any order, with the rules checked after each line.
 type Subject = Int where 0 <= it < 4
 
