@@ -101,6 +101,13 @@ pub fn Visit.hear(edit self, line: Str) -> List<Line> {
     @memory.added_to(old @memory)?.occasion == occasion_for(meaning_of(line), old @awaiting)
   }
 
+  // A question that she can answer is never taken for a riddle's punchline.
+  claim if meaning_of(line) is :question(question)
+      and question is not :unknown
+      and old @joke_stage is some(:riddle_punchline) {
+    @memory == old @memory and @joke_stage is none
+  }
+
   claim if meaning_of(line) is :distress { @memory == old @memory }
 
   // The pouch gains only if she catches a drop, and each drop gets one name, from this very line.

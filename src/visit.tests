@@ -1395,6 +1395,38 @@ test "she answers where the soup is, even if she took my last question for a rid
   expect visit.cabin.drop_count() == drop_count and visit.kept() == [biscuit, daniel]
 }
 
+test "while she waits for a riddle's punchline, she answers a question as at any other time" {
+  var visit = confided_and(
+    each("Why do stars twinkle?", "I know a joke/What is brown and sticky?").split('/').list()
+  )
+  var at_ease = copy visit
+  at_ease.joke_stage = none
+  question = each(
+    "where's the soup",
+    "What's your father like?",
+    "What do you remember?",
+    "what are the drops called?",
+    "What's my name?",
+    "What do you mean?",
+    "Can I tell you something?",
+    "and you?",
+  )
+  for line in [question, long_story] { expect visit.told(line) == at_ease.told(line) }
+  expect saved(visit) == saved(at_ease)
+}
+
+test "a punchline still gets its laugh, even one that's shaped like a question" {
+  lines = each(
+    "Why did the tomato blush?/Because it saw the salad dressing",
+    "Why did the tomato blush?/Wouldn't you, in a salad?",
+    "knock knock/Howard/How are you?",
+  )
+    .split('/')
+    .list()
+  visit = confided_and(lines)
+  expect visit.mood.feeling == :giggly and visit.kept()[2..].join("/") == lines[1..].join("/")
+}
+
 // Whole conversations, made of these steps in any order, with the rules checked after each line.
 type Subject = Int where 0 <= it < 4
 
