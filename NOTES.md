@@ -1,9 +1,6 @@
 # Notes
 
 ## Open questions
-- She takes "Why do stars twinkle?" for a riddle, and keeps your next line as its punchline, even if
-  it's a question. A true story in which someone "walked into a bar" is a joke too. Should she be
-  slower to hear a joke?
 - She takes "I hurt myself on my bike" for self-harm, and will still miss wordings that she doesn't
   know. Is it right to err toward offering help?
 
@@ -75,6 +72,8 @@
 - A request that mentions the subject of one of her questions, as "forget who cooked for me" does,
   also takes your answers to it.
 - A drop whose name is forgotten stays in the pouch, nameless.
+- While she waits for a riddle's punchline, a question that she knows how to answer ends the joke.
+  She answers it, and doesn't keep it. A knock-knock joke can still end in any question.
 - She doesn't laugh at grief, or open a later visit with it. If someone speaks of harming themselves,
   she says that she's only a program, points to real help, and keeps nothing of the line.
 - An unfinished rescue carries on where it stopped. After dinner, the next visit brings Ines's own
