@@ -20,6 +20,7 @@ spec fn Visit.is_meant_by_that(self, story: Story) -> Bool {
 
 // Whether it would ask for this line, or for the other line of its joke.
 spec fn Visit.would_take(self, request: Request, story: Story) -> Bool {
+  opaque
   @asks_for(request, story) or any other in @memory.stories {
     other.shares_a_joke_with(story) and @asks_for(request, other)
   }
@@ -28,6 +29,19 @@ spec fn Visit.would_take(self, request: Request, story: Story) -> Bool {
 // Whether she has just the lines that the request didn't take, in order, with their drops' names.
 pub spec fn Visit.has_carried_out(self, request: Request, before: Visit) -> Bool {
   @memory.stories == before.memory.stories.filter(story => not before.would_take(request, story))
+}
+
+// Her mood, her patience and any joke under way have no bearing on what a request takes.
+proof fn same_outcome(request: Request, a: Visit, b: Visit, outcome: Visit) {
+  require a.memory == b.memory and a.earlier_visits == b.earlier_visits
+  require a.in_mind == b.in_mind and a.gone_already == b.gone_already
+  claim outcome.has_carried_out(request, a) == outcome.has_carried_out(request, b)
+
+  filter_same(
+    a.memory.stories,
+    story => not a.would_take(request, story),
+    story => not b.would_take(request, story),
+  )
 }
 
 fn Visit.forget(edit self, request: Request) {

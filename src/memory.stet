@@ -275,6 +275,7 @@ pub spec fn Story.shares_a_joke_with(self, other: Story) -> Bool {
 
 // Whether a request names this line, or the other line of its joke.
 pub spec fn Memory.loses(self, story: Story, request: Request) -> Bool {
+  opaque
   story.is_named_by(request) or any other in @stories {
     other.shares_a_joke_with(story) and other.is_named_by(request)
   }
@@ -286,13 +287,14 @@ pub fn Memory.forget(edit self, request: Request) {
   claim @stories == (old @stories).filter(story => not (old self).loses(story, request))
   claim @is_rid_of(request)
 
-  covered_jokes = @stories.filter_map(
-    story => if story.joke_number is not none and story.is_covered_by(request) {
-      story.joke_number
-    } else {
-      none
+  // She's never left with half a joke.
+  claim every kept in @stories {
+    every other in old @stories {
+      if other.shares_a_joke_with(kept) { @stories.has(other) }
     }
-  )
+  }
+
+  covered_jokes = @jokes_covered_by(request)
   @stories.retain(story => not story.goes(request, covered_jokes))
   prove @stories == (old @stories).filter(story => not (old self).loses(story, request)) by {
     filter_same(
@@ -303,6 +305,28 @@ pub fn Memory.forget(edit self, request: Request) {
   }
 }
 
-fn Story.goes(self, request: Request, covered_jokes: [u32]) -> Bool {
-  if @joke_number is some(number) { covered_jokes.has(number) } else { @is_covered_by(request) }
+fn Memory.jokes_covered_by(self, request: Request) -> Set<u32> {
+  claim every number: u32 {
+    result.has(number)
+      == any story in @stories { story.joke_number == number and story.is_named_by(request) }
+  }
+
+  var covered = Set<u32>()
+  for at, story in @stories {
+    invariant every number: u32 {
+      covered.has(number)
+        == any done in @stories[..at] { done.joke_number == number and done.is_named_by(request) }
+    }
+
+    if story.joke_number is some(number) and story.is_covered_by(request) { covered.add(number) }
+  }
+
+  covered
+}
+
+fn Story.goes(self, request: Request, covered_jokes: Set<u32>) -> Bool {
+  claim result
+    == (@is_named_by(request) or @joke_number is some(number) and covered_jokes.has(number))
+
+  @is_covered_by(request) or @joke_number is some(number) and covered_jokes.has(number)
 }

@@ -50,9 +50,9 @@ pub fn Term.has(self, part: Term) -> Bool {
   // A line's own words always find it.
   claim if part == self { result }
 
-  bare = part.stems.trim()
-  if bare.is_empty() { return part == self }
+  if part == self { return true }
 
+  bare = part.stems.trim()
   if bare.chars.any(char => is_unspaced(char)) { return @stems.contains(bare) }
 
   @stems.contains(part.stems)

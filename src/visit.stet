@@ -174,7 +174,9 @@ pub fn Visit.hear(edit self, line: Str) -> List<Line> {
   if @joke_stage.take() is some(stage) and continues_joke(line, meaning, stage) {
     @continue_joke(line, stage)
   } else {
+    spec ready = self
     @respond(line, meaning)
+    proof if meaning is :forget(request) { same_outcome(request, ready, old self, self) }
   }
 
   if @joke_stage is none and not @is_over { @move_things_along(meaning) }
