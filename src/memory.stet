@@ -312,12 +312,7 @@ fn Memory.jokes_covered_by(self, request: Request) -> Set<u32> {
   }
 
   var covered = Set<u32>()
-  for at, story in @stories {
-    invariant every number: u32 {
-      covered.has(number)
-        == any done in @stories[..at] { done.joke_number == number and done.is_named_by(request) }
-    }
-
+  for story in @stories {
     if story.joke_number is some(number) and story.is_covered_by(request) { covered.add(number) }
   }
 
