@@ -41,7 +41,7 @@ fn looks_like_addition(sentence: [Part], first: Size, request: Request) -> Bool 
     or Gist.of(said.last_items(2)).is_one_of("as well")
   is_linked
     and not sentence[first].is_clause()
-    and not makes_statement(sentence[first].words)
+    and (only_names(sentence[first].words) or not makes_statement(sentence[first].words))
     and sentence.all(part => part.force is :talk and not part.makes_exception(request))
 }
 
@@ -89,13 +89,11 @@ fn carries_on_name(said: [Word], at: Size) -> Bool {
 
   // In "the dog chases the postman", the word before "the" is a verb.
   if word.is_in(articles) {
-    return at == 0
-      or said[at - 1].is_in(links) and said[at - 1].key != "bit"
-      or follows_relative(said, at - 1)
+    return at == 0 or said[at - 1].is_in(links) or follows_relative(said, at - 1)
   }
 
   if may_be_verb(said, at) {
-    return previous.is_one_of(articles) or follows_relative(said, at)
+    return previous.is_one_of(articles) or follows_relative(said, at) or gives_name(said, at)
   }
 
   word.is_in(links)
@@ -107,17 +105,31 @@ fn carries_on_name(said: [Word], at: Size) -> Bool {
 // Whether this word stands where "stole" does in "the dog that stole sausages".
 fn follows_relative(said: [Word], at: Size) -> Bool { at > 1 and said[at - 1].is_in(relatives) }
 
+// Whether this word is the "called" of "the dog called Biscuit".
+fn gives_name(said: [Word], at: Size) -> Bool {
+  said[at].is_in("called, named")
+    and said[0].is_in(articles)
+    and said.get(at + 1) is some(name)
+    and name.is_capitalized
+}
+
+// She knows few verbs, so this also goes by the words on each side.
 fn may_be_verb(said: [Word], at: Size) -> Bool {
   word = said[at]
-  if word.is_capitalized and is_subject(word) { return false }
+  next = said.get(at + 1)
+  if word.is_capitalized and is_subject(word) or word.is_possessive { return false }
   if helpers.has(word.key) or phrases.is_verb(word) { return true }
-  if at == 0 or not is_subject(said[at - 1]) or said[at - 1].is_possessive { return false }
+  if not is_subject(word) and word.key != "bit" { return false }
+  if at == 0 { return next?.is_capitalized == true and next?.key != "i" }  // "feed Biscuit"
 
-  // This tells "Biscuit snores" and "the dog steals food" from "the plum dumplings".
-  runs_on = said.get(at + 1) is some(next) and not next.is_in("and, too, also, please")
-  word.key.ends_with("ed") and word.key.size > 4
-    or word.key.ends_with("s")
-      and is_subject(word)
-      and not word.is_possessive
-      and (said[at - 1].is_capitalized or runs_on)
+  subject = said[at - 1]
+  if not is_subject(subject) or subject.is_possessive { return false }
+
+  // "Biscuit snores", "dogs bark" and "the dog steals food" aren't like "the plum dumplings".
+  runs_on = next is some(after) and not after.is_in("and, too, also, please")
+  subject.is_capitalized and (at == 1 or word.key.ends_with("s"))
+    or subject.key.ends_with("s") and not subject.key.ends_with("ss") and not subject.is_capitalized
+    or word.key.ends_with("s") and runs_on
+    or word.key.ends_with("ed") and not word.is_in("bed, shed")
+    or word.key == "bit"
 }

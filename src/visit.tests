@@ -1206,6 +1206,8 @@ test "a list can run over several sentences, and takes just what it names" {
   (line, left) = each(
     ("Forget Daniel. And Biscuit. My name too.", ladle),
     ("Forget my jokes. And Biscuit, the tractor and the zebras.", "I'm Sam"),
+    ("Forget Daniel. And the dog called Biscuit. And that.", "I'm Sam"),
+    ("Forget Daniel. And the pork sausages. And that.", "I'm Sam"),
     ("Forget Daniel and Biscuit. And that.", "I'm Sam"),
     ("Forget Daniel and Biscuit. My name also.", ladle),
     ("Forget my name. And everything I told you.", ""),
@@ -1219,6 +1221,11 @@ test "a sentence that does more than add to the list is no part of the order" {
     "And Biscuit was a good dog.",
     "And Biscuit barked.",
     "And Biscuit snores.",
+    "Biscuit died too.",
+    "And the dog died.",
+    "And dogs bark.",
+    "And feed Biscuit.",
+    "And the dog bit Tom.",
     "And the dog bit the postman.",
     "And that dog was lovely.",
     "And every summer we had a barbecue.",
