@@ -12,7 +12,7 @@ const keeping = cue_set("""
   """)
 
 fn has_exception(parts: [Part], request: Request) -> Bool {
-  var has_ordered = false
+  var has_ordered = false, doubted = List<Word>()
   for part in parts {
     if part.force is :order(_) { has_ordered = true }
 
@@ -23,22 +23,25 @@ fn has_exception(parts: [Part], request: Request) -> Bool {
       cue_size(part.words, excepting) > 0 or request.everything and part.asks_to_keep()
     }
 
-    if is_exception and (not part.is_doubted or part.may_spare_from(request)) { return true }
+    if not is_exception { continue }
+    if not part.is_doubted { return true }
+    doubted.extend(part.words)
   }
 
-  false
+  not doubted.is_empty() and may_spare_from(request, doubted)
 }
 
 // An exception in a sentence that she's unsure of belongs to that sentence, unless it may take
 // back the plain order, as in "Forget Dad. No, keep Dad and forget the dog".
-fn Part.may_spare_from(self, request: Request) -> Bool {
-  said = Term.of(@words)
+fn may_spare_from(request: Request, exceptions: [Word]) -> Bool {
+  said = Term.of(exceptions)
+  gist = Gist.of(exceptions)
   request.everything
     or request.this_call
     or request.terms.any(term => said.has(term))
-    or request.the_last_thing and Gist.of(@words).mentions("keep that, keep this")
-    or request.your_name and Gist.of(@words).mentions("my name")
-    or (request.jokes or request.one_joke) and Gist.of(@words).mentions("joke*")
+    or request.the_last_thing and gist.mentions("keep that, keep this")
+    or request.your_name and gist.mentions("my name")
+    or (request.jokes or request.one_joke) and gist.mentions("joke*")
 }
 
 // This part is an order, or comes after one.
