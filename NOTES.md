@@ -1,8 +1,14 @@
 # Notes
 
 ## Open questions
-- She takes "I hurt myself on my bike" for self-harm, and will still miss wordings that she doesn't
-  know. Is it right to err toward offering help?
+- "Forget that" after a knock-knock joke takes both of its lines. Rule 10 could be read as sparing
+  the first. Is it right that "that" points at the whole joke?
+- "Forget everything. I mean, forget everything except Biscuit" has a plain order and an unsure
+  sentence, but she carries out neither, since rule 8 comes first. Is that right?
+- "Oh, don't mention it" and "Thanks Ines, don't mention it" have other words, so they still take the
+  last story. Should filler words and her name count as nothing there?
+- "That" covers nothing only straight after a removal, so "forget Daniel", "thanks", "forget it" takes
+  another line. Should small talk in between make no difference?
 
 ## Rules that must always hold
 1. No soup ever vanishes. Whatever is missing from the pouch can be found somewhere aboard.
@@ -75,7 +81,10 @@
 - While she waits for a riddle's punchline, a question that she knows how to answer ends the joke.
   She answers it, and doesn't keep it. A knock-knock joke can still end in any question.
 - She doesn't laugh at grief, or open a later visit with it. If someone speaks of harming themselves,
-  she says that she's only a program, points to real help, and keeps nothing of the line.
+  she says that she's only a program, points to real help, and keeps nothing of the line. She errs
+  toward offering help, as for "I hurt myself on my bike".
+- She's quick to hear a joke: "Why do stars twinkle?" is a riddle, and any story in which someone
+  "walked into a bar" gets a laugh.
 - An unfinished rescue carries on where it stopped. After dinner, the next visit brings Ines's own
   attempt at the recipe, which bursts too.
 - Each turn is saved before she replies. If that fails, the program stops with exit code 1.
