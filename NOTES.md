@@ -1,14 +1,10 @@
 # Notes
 
 ## Open questions
-- "Forget that" after a knock-knock joke takes both of its lines. Rule 10 could be read as sparing
-  the first. Is it right that "that" points at the whole joke?
-- "Forget everything. I mean, forget everything except Biscuit" has a plain order and an unsure
-  sentence, but she carries out neither, since rule 8 comes first. Is that right?
-- "Oh, don't mention it" and "Thanks Ines, don't mention it" have other words, so they still take the
-  last story. Should filler words and her name count as nothing there?
-- "That" covers nothing only straight after a removal, so "forget Daniel", "thanks", "forget it" takes
-  another line. Should small talk in between make no difference?
+- "Forget page 2" takes what "forget that" would, and so takes exact repeats. If I gave the same toast
+  at two dinners, both pages lose it. Should the other page keep its own?
+- "Add ginger please" has no comma, so the ingredient is "ginger please". Should polite words at the
+  end be left out?
 
 ## Rules that must always hold
 1. No soup ever vanishes. Whatever is missing from the pouch can be found somewhere aboard.
@@ -22,14 +18,18 @@
 9. When she's unsure whether I asked, she tells me that nothing is forgotten, and keeps none of that
    line. If the line has a plain order too, she carries that out, and says that nothing more is.
 10. "Forget that", by itself, takes the lines that it points at and their exact repeats, and no others.
+11. A written page never changes, except to lose words that I asked her to forget, and always accounts
+    for all 240 ml.
+12. Every word of mine on a page or in the recipe is one that I typed, and that she hasn't been asked
+    to forget.
 
 ## Other rules
 - Drops drift one cell for every two words. She catches at most three in a turn, and no more than
   the line has new names for. With no new name, she can catch one and reuses an old name.
 - If a story is funny or ends in a question, she listens first, and then laughs or answers.
 - She asks for a story after each story, or after three lines without one. Any question can be skipped.
-- She keeps stories, jokes and your name, as whole lines. She doesn't keep questions or small talk,
-  unless they share a line with those. A line with a request to forget is never kept.
+- She keeps stories, jokes, ingredients and your name, as whole lines. She doesn't keep questions or
+  small talk, unless they share a line with those. A line with a request to forget is never kept.
 - A request removes whole lines: every one that shares a telling word with it. What's said
   afterwards, as in "forget that, it was private", isn't part of it, but a list is. In "Forget
   Daniel. Don't mention it again", "it" means Daniel.
@@ -50,8 +50,8 @@
 - She's unsure of some lines that begin like a request: "Would you forget me?", "Can you forget
   things?", "Will you forget…" with no "please", "don't quote me", an order that's quoted in a
   story, and one that carries a story on, as in "I sit by the sea, and forget everything".
-- She's unsure of "don't mention it" in a line that has nothing else, or only thanks. With any other
-  word, it's an order.
+- She's unsure of "don't mention it" in a line that has nothing else but thanks, filler words and her
+  name. With "please" or any other word, it's an order.
 - She's also unsure of any other order in the middle of a part, as in "that was private don't mention
   it", and of "forgotten" or "deleted" where it may be meant for her. But "I take that back", "I'd
   rather you…" and "I shouldn't have told you" need no comma before them.
@@ -87,6 +87,22 @@
   "walked into a bar" gets a laugh.
 - An unfinished rescue carries on where it stopped. After dinner, the next visit brings Ines's own
   attempt at the recipe, which bursts too.
+- A page has all that you told her in answer to the table and the toast, less any question before or
+  after it. If that can't be printed, it has the few words that she'd quote from any story.
+- "Read" may follow the few words that may lead into a question, such as "please" and "Ines". A page
+  comes before any other subject of a question, and before a riddle. Of two pages, she reads the first.
+  A story that ends by asking for a page is still kept. "My logbook" and "Dad's logbook" aren't hers.
+- An order that names something on a page, as "forget Pete on page 1" does, takes that and not the
+  page. She's unsure of one for a part of a page, such as "the toast on page 2". A page or the logbook
+  can be one item of a list.
+- If an older logbook stopped in the middle of dinner, its page has your side of the table only if she
+  can tell that it's from that dinner: it was the first, or a drop from it still has its name.
+- After dinner, "add" comes before a joke, even one under way, and she doesn't answer a question in
+  the same line. A decimal point doesn't end an ingredient. If there's something between its words that
+  can't be printed, she says how to ask, and keeps nothing.
+- An ingredient is cooked when the next call begins. The others from that evening never are.
+- Between finding the peel and making her own soup, she gives her father's recipe with the peel. "He"
+  and "his" in a question about the recipe mean her father.
 - Each turn is saved before she replies. If that fails, the program stops with exit code 1.
 - Only one call can be open at a time. A second exits with 1.
 - In a pipe there's no colour, wrapping or prompt.
