@@ -200,27 +200,34 @@ fn polite_size(said: [Word]) -> Size {
   var size = 0
   loop {
     rest = said[size..]
-    var more = max(max(cue_size(rest, polite_words), cue_size(rest, fillers)), wish_size(rest))
-    more = max(more, cue_size(rest, thanks))
-    if more == 0 and rest.first() is some(word) and is_hesitation(word) { more = 1 }
+    more = max(max(cue_size(rest, polite_words), wish_size(rest)), thanks_or_filler_size(rest))
     if more == 0 or cue_size(rest, prohibitions) > more { return size }  // as in "do not"
     size += more
   }
 }
 
-fn without_thanks(said: [Word]) -> [Word] {
+fn without_thanks_or_fillers(said: [Word]) -> [Word] {
   var size = 0
-  while cue_size(said[size..], thanks) > 0 { size += cue_size(said[size..], thanks) }
-  said[size..]
+  loop {
+    rest = said[size..]
+    more = thanks_or_filler_size(rest)
+    if more == 0 or cue_size(rest, prohibitions) > more { return rest }  // as in "do not"
+    size += more
+  }
+}
+
+fn thanks_or_filler_size(said: [Word]) -> Size {
+  size = max(cue_size(said, thanks), cue_size(said, fillers))
+  if size == 0 and said.first() is some(word) and is_hesitation(word) { 1 } else { size }
 }
 
 const courtesies = cue_set("dont mention it, do not mention it")
 
-// With nothing but thanks around it, "don't mention it" may only mean "you're welcome".
+// With nothing but thanks and fillers around it, "don't mention it" may only mean "you're welcome".
 fn is_only_a_courtesy(said: [Word]) -> Bool {
-  rest = without_thanks(said)
+  rest = without_thanks_or_fillers(said)
   size = cue_size(rest, courtesies)
-  size > 0 and without_thanks(rest[size..]).is_empty()
+  size > 0 and without_thanks_or_fillers(rest[size..]).is_empty()
 }
 
 fn is_hesitation(word: Word) -> Bool {

@@ -1131,7 +1131,7 @@ test "don't mention it, said as a courtesy, removes nothing" {
   expect_unsure(confided(), line)
 }
 
-test "don't mention it is a courtesy beside any thanks, and an order beside any other words" {
+test "don't mention it is a courtesy beside any thanks, and an order beside please or other talk" {
   thanks =
     each("", "thanks", "Thank you", "thank you so much", "thanks a lot", "many thanks", "cheers")
   before = confided()
@@ -1145,11 +1145,22 @@ test "don't mention it is a courtesy beside any thanks, and an order beside any 
     "Don't mention it, please",
     "Don't mention it again",
     "Don't mention that",
-    "So don't mention it",
+    "Ines, please don't mention it",
+    "Oh, don't mention it, Ines, please",
     "That was private, don't mention it",
   ] {
     expect_daniel_gone(before, order)
     expect_daniel_gone(before, "{thanks}. {order}")
+  }
+}
+
+test "filler words and her name count as nothing beside don't mention it" {
+  filler = each("Oh", "So", "Thanks Ines", "Ines", "Oh dear", "ummm well", "haha, no, thank you")
+  before = confided()
+  for courtesy in ["don't mention it", "do not mention it"] {
+    expect_unsure(before, "{filler}, {courtesy}")
+    expect_unsure(before, "{filler} {courtesy}")
+    expect_unsure(before, "{courtesy}, {filler}")
   }
 }
 
