@@ -67,6 +67,7 @@ fn Visit.finish_dinner(edit self) {
   @mood.stir(:homesick)
   if @cabin.earlier_pouches == 0 { @find_the_secret() } else { @judge_her_own() }
 
+  @pages.push(Page.of(@cabin))
   @voice.narrate("She opens the logbook, and writes under Recovered, With Help.")
   if not @memory.drop_names().is_empty() { @read_out_names() }
   @voice.pause()

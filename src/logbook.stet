@@ -4,10 +4,11 @@ import json { Json }
 import settings
 import ./cabin { Cabin }
 import ./memory { Memory }
+import ./pages { Page }
 
 pub type Stage = rescue | first_course | second_course | after_dinner
 
-pub data Logbook { visits: u32, stage: Stage, cabin: Cabin, memory: Memory }
+pub data Logbook { visits: u32, stage: Stage, cabin: Cabin, memory: Memory, pages: List<Page> = [] }
   where stage is :rescue or cabin.drop_count() == 0, "dinner can't start with soup in the air"
 
 pub Logbook is Json { is_saved = true }

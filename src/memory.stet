@@ -11,6 +11,11 @@ import ./words { Span, Wording, words_in }
 // Why a line was said.
 pub type Occasion = answer(Prompt) | aside | introduction | joke
 
+pub type Heading = drops | table | toast
+
+// The words that a line gives to a page of the logbook.
+pub data Entry { page: Int, heading: Heading, words: List<Text> }
+
 pub type Story {
   pub readonly text: Text,
   pub readonly occasion: Occasion,
@@ -18,8 +23,13 @@ pub type Story {
   pub readonly drop_names: List<Text> = [],
   // The two lines of a knock-knock joke share a number, and every other joke has its own.
   pub readonly joke_number: u32? = none,
+  // This is made as she hears the line, and can be read once the page is written.
+  pub readonly entry: Entry? = none,
 }
   claim every name in @drop_names { @text.contains(name) }
+  claim if @entry is some(entry) {
+    every words in entry.words { @text.contains(words) }
+  }
 
 pub type Memory { pub readonly stories: List<Story> = [] }
 
@@ -187,6 +197,37 @@ pub fn Memory.clear_drop_names(edit self) {
   claim every story in @stories { story.drop_names.is_empty() }
 
   for edit story in @stories { story.drop_names.clear() }
+}
+
+// Sets a line's words aside for a page, if it named drops or answered her at dinner.
+pub fn Memory.enter(edit self, story: Size, page: Int) {
+  line = @stories[story]
+  if not line.drop_names.is_empty() {
+    @stories[story].entry = Entry { page, heading: :drops, words: line.drop_names }
+  } else if dinner_heading(line.occasion) is some(heading)
+      and phrases.whole_answer(line.text) is some(span) {
+    @stories[story].entry = Entry { page, heading, words: [@quote(story, span).text] }
+  }
+}
+
+table dinner_heading(occasion: Occasion) -> Heading? {
+  :answer(:table) => :table
+  :answer(:toast) => :toast
+  else            => none
+}
+
+// Your words under one heading of a page, in the order that you gave them.
+pub fn Memory.written(self, page: Int, heading: Heading) -> List<Quote> {
+  claim every quote in result { @has_heard(quote.text) }
+
+  var quotes = List<Quote>()
+  for position, story in @stories {
+    if story.entry is some(entry) and entry.page == page and entry.heading == heading {
+      for words in entry.words { quotes.push(Quote { text: words, story: position }) }
+    }
+  }
+
+  quotes
 }
 
 // The positions of the lines that are worth bringing up again, oldest first. An older logbook can

@@ -171,6 +171,34 @@ pub fn passage(line: Str, subjects: [Term] = []) -> Span? {
   span_of(clause_around(words, best.first, best.end, longest_passage))
 }
 
+// All that a line tells her, or else as much as can be printed.
+pub fn whole_answer(line: Str) -> Span? { stretch(line, quotable_words(line)) else passage(line) }
+
+// From the first of these words to the last, with whatever was typed between them. This is none if
+// some of that can't be printed.
+pub fn stretch(line: Str, said: [Word]) -> Span? {
+  if said.is_empty() { return none }
+
+  var span = span_of(said)
+  typed = line[span.start..span.end]
+  if typed.chars.any(char => char.is_unsafe_to_print() and char != '\t' or char == '\u{fffd}') {
+    return none
+  }
+
+  // This keeps both brackets of "ginger (fresh)".
+  for (opening, closing) in [("(", ")"), ("“", "”"), ("\"", "\"")] {
+    if typed.contains(closing) and line[..span.start].ends_with(opening) {
+      span.start -= opening.size
+    }
+
+    if typed.contains(opening) and line[span.end..].starts_with(closing) {
+      span.end += closing.size
+    }
+  }
+
+  span
+}
+
 // Widens a phrase as far as the nearest punctuation, or failing that, the nearest "and" or "but".
 fn clause_around(words: [Word], first: Size, end: Size, max_words: Size) -> [Word] {
   for stops_at_joiners in [false, true] {

@@ -37,6 +37,7 @@ fn Visit.hear_story(edit self, line: Str, word_count: Size, then_asks: Question?
   if Gist.of_line(line).mentions(Prompt.cook.wording().subject) { @asked.push_unique(:cook) }
 
   @listen(story, word_count)
+  @memory.enter(story, @page_number())
   if jokes.is_funny(line) { @laugh() }
   if then_asks is some(question) { @answer(question) }
   if @is_dining() { return }

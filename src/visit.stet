@@ -7,6 +7,7 @@ import ./jokes { Joke }
 import ./logbook { Logbook, Stage }
 import ./memory { Memory, Occasion, Quote, Story }
 import ./mood { Feeling, Mood }
+import ./pages { Page }
 import ./phrases
 import ./prompts { Prompt }
 import ./questions { Question }
@@ -25,6 +26,7 @@ const patience = 3
 pub type Visit {
   pub readonly cabin: Cabin,
   pub readonly memory: Memory,
+  pub readonly pages: List<Page>,
   pub readonly stage: Stage,
   pub readonly mood: Mood = Mood.new(),
   pub readonly is_over: Bool = false,
@@ -48,16 +50,24 @@ pub fn Visit.new(take logbook: Logbook) -> Visit {
   proved require not logbook.has_leftovers()
   claim result.cabin == (old logbook).cabin and result.stage == (old logbook).stage
   claim result.memory == (old logbook).memory and result.earlier_visits == (old logbook).visits
+  claim result.pages == (old logbook).pages
 
-  Logbook { visits, stage, cabin, memory } = take logbook
-  Visit { earlier_visits: visits, stage, cabin, memory, voice: Voice.new(visits) }
+  Logbook { visits, stage, cabin, memory, pages } = take logbook
+  Visit { earlier_visits: visits, stage, cabin, memory, pages, voice: Voice.new(visits) }
 }
 
 pub fn Visit.logbook(self) -> Logbook {
   claim result.cabin == @cabin and result.stage == @stage and result.memory == @memory
   claim result.visits == @earlier_visits + 1 and not result.has_leftovers()
+  claim result.pages == @pages
 
-  Logbook { visits: @earlier_visits + 1, stage: @stage, cabin: @cabin, memory: @memory }
+  Logbook {
+    visits: @earlier_visits + 1,
+    stage: @stage,
+    cabin: @cabin,
+    memory: @memory,
+    pages: @pages,
+  }
 }
 
 pub fn Visit.open(edit self) -> List<Line> {
@@ -236,6 +246,9 @@ fn Visit.move_things_along(edit self, meaning: Meaning) {
 
   if is_course_over { @serve_next_course() }
 }
+
+// The number of the page that this pouch gets.
+fn Visit.page_number(self) -> Int { pages.number_for(@cabin) }
 
 fn Visit.is_dining(self) -> Bool { @cabin.drop_count() == 0 and @stage is not :after_dinner }
 

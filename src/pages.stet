@@ -1,0 +1,31 @@
+// The page that she writes for each dinner. It holds only figures. Your words on it are kept with
+// the lines that they came from, so that they can't outlive them.
+import json { Json }
+import ./cabin { Cabin, Ml, pouch_size }
+
+pub type Page {
+  pub readonly number: Int,
+  pub readonly eaten: Ml,
+  pub readonly hair: Ml,
+  pub readonly sleeve: Ml,
+  pub readonly hatch: Ml,
+}
+  // A page accounts for its whole pouch.
+  claim @eaten + @hair + @sleeve + @hatch == pouch_size
+
+pub Page is Json
+
+// A page is numbered by its pouch, and her father's is the first.
+pub fn number_for(cabin: Cabin) -> Int { Int(cabin.earlier_pouches) + 1 }
+
+pub fn Page.of(cabin: Cabin) -> Page {
+  proved require cabin.drop_count() == 0 and cabin.pouch == 0
+
+  Page {
+    number: number_for(cabin),
+    eaten: cabin.eaten,
+    hair: cabin.hair,
+    sleeve: cabin.sleeve,
+    hatch: cabin.hatch,
+  }
+}
