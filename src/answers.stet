@@ -42,6 +42,7 @@ fn Visit.answer(edit self, question: Question) {
       @awaiting = none
       @turns_since_asking = 0
     }
+    :page(bookmark) => @read_page(bookmark)
     :drop_names => @call_the_roll()
     :your_name => if @memory.your_name() is some(name) {
       @voice.say("You told me “%”, and I believed you.", name)

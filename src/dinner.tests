@@ -1,32 +1,4 @@
-const first_evening: List<Text> = [
-  "My gran made plum dumplings in a blue enamel pot and let me roll them in the sugar",
-  "haha",
-  "There is a wet street and a bus stop and a tabby cat asleep on top of the recycling bin",
-  "My uncle Pete painted his fence with creosote every August while we sat on the wall and watched him",
-  "I once dropped a whole tin of green paint down the stairs of our house in Leeds",
-  "Cheese on toast with mustard",
-  "To absent friends",
-]
-
-const second_evening: List<Text> = [
-  "I hid in the airing cupboard with a torch and a pile of comics until somebody needed the towels",
-  "I have a bus ticket from the day I met Marianne and it is still in my brown wallet",
-  "I can hear the fridge humming and a fox that screams behind the allotments at three in the morning",
-  "skip",
-  "To the ferry",
-]
-
-// The visit as it is after these lines, which have slashes between them.
-fn Visit.after(take self, lines: Str) -> Visit {
-  for line in lines.split('/') { _ = @told(line) }
-  self
-}
-
-fn one_evening() -> Visit { opened().after(first_evening.join("/")) }
-
-fn two_evenings() -> Visit { called_again(one_evening()).after(second_evening.join("/")) }
-
-fn Visit.words_under(self, page: Int, heading: memory.Heading) -> List<Text> {
+fn Visit.words_under(self, page: Int, heading: Heading) -> List<Text> {
   @memory.written(page, heading).map(quote => copy quote.text)
 }
 

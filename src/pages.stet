@@ -1,7 +1,8 @@
 // The page that she writes for each dinner. It holds only figures. Your words on it are kept with
 // the lines that they came from, so that they can't outlive them.
 import json { Json }
-import ./cabin { Cabin, Ml, pouch_size }
+import ./bookmarks { Bookmark }
+import ./cabin { Cabin, Ml, Place, pouch_size }
 
 pub type Page {
   pub readonly number: Int,
@@ -27,5 +28,22 @@ pub fn Page.of(cabin: Cabin) -> Page {
     hair: cabin.hair,
     sleeve: cabin.sleeve,
     hatch: cabin.hatch,
+  }
+}
+
+pub fn Page.amount_in(self, place: Place) -> Int {
+  match place {
+    :ines => @eaten
+    :hair => @hair
+    :sleeve => @sleeve
+    :hatch => @hatch
+    :pouch | :air | :recycler => 0
+  }
+}
+
+pub fn find(written: [Page], bookmark: Bookmark) -> Page? {
+  match bookmark {
+    :latest => written.last()
+    :numbered(number) => written.first_where(page => page.number == number)
   }
 }

@@ -1,4 +1,5 @@
 // Tells the asking in a line from the telling, and works out what's being asked.
+import ./bookmarks { Bookmark }
 import ./phrases
 import ./search { Term }
 import ./topics { Topic, topic_of }
@@ -12,6 +13,7 @@ pub type Question =
   | recollection(subjects: List<Term>)  // of anything, if there are no subjects
   | pardon                              // "What do you mean?"
   | offer                               // "Can I tell you something?"
+  | page(Bookmark)
   | drop_names
   | your_name
   | unknown
@@ -74,6 +76,8 @@ fn without_lead_in(said: [Word]) -> [Word] {
   skipped = said.first_items(3).find_where(word => not word.is_in(lead_ins)) else return said
   said[skipped..]
 }
+
+pub fn begins_with_read(said: [Word]) -> Bool { without_lead_in(said).first()?.key == "read" }
 
 // People often leave out the question mark, so this goes by the order of the first words.
 fn opens_question(clause: [Word], ending: Ending) -> Bool {

@@ -1,8 +1,9 @@
 // Works out what a typed line is: a story, a question, a goodbye, or something that she can't
 // follow.
+import ./bookmarks { Bookmark, Mentions }
 import ./jokes { Joke, joke_in }
 import ./phrases
-import ./questions { Question, question_in, start_of_asking }
+import ./questions { Question, begins_with_read, question_in, start_of_asking }
 import ./remarks { Remark, remark_in }
 import ./requests { Request, ask_in }
 import ./themes
@@ -52,6 +53,7 @@ pub fn meaning_of(line: Str) -> Meaning {
   }
 
   if is_distressed(line) { return :distress }
+  if page_to_read(line) is some(page) { return :question(:page(page)) }
   if joke_in(line) is some(joke) { return :joke(joke) }
   if all.is_empty() { return meaning_without_words(line) }
   if Gist.of(all).is_one_of("help, instructions, how do i play") { return :help }
@@ -61,7 +63,7 @@ pub fn meaning_of(line: Str) -> Meaning {
   if 2 * noise >= all.size { return :static }
   if is_foreign(all) { return :foreign }
 
-  var told = List<Word>(), asked = List<Word>()
+  var told = List<Word>(), asked = List<Word>(), page_question: Question? = none
   for at, sentence in sentences(line) {
     invariant if told.is_empty() and asked.is_empty() {
       every done in sentences(line)[..at] {
@@ -72,9 +74,12 @@ pub fn meaning_of(line: Str) -> Meaning {
     split = start_of_asking(sentence)
     told.extend(sentence.words[..split].filter(word => not word.is_noise()))
     asked.extend(sentence.words[split..])
+    if page_question is none and bookmarks.asked_for(sentence.words[split..]) is some(page) {
+      page_question = :page(page)
+    }
   }
 
-  question: Question? = if asked.is_empty() { none } else { question_in(asked) }
+  question: Question? = if asked.is_empty() { none } else { page_question else question_in(asked) }
   if phrases.introduced_name(line) is not none { return :introduction(question) }
 
   remark = remark_in(told)
@@ -85,6 +90,29 @@ pub fn meaning_of(line: Str) -> Meaning {
 
   if question is none and topic_raised(told) is some(topic) { return :question(:about(topic)) }
   if remark is some(small_talk) { :remark(small_talk) } else { :story(told.size, question) }
+}
+
+// The page that a line asks for, if it tells her nothing besides. The page may be named outside the
+// asking, as in "On page 2, what was the toast?" or just "Page 2?".
+fn page_to_read(line: Str) -> Bookmark? {
+  var page: Bookmark? = none, told = List<Word>()
+  for at, sentence in sentences(line) {
+    named = bookmarks.asked_for(sentence.words)
+    if at == 0 and named is not none and begins_with_read(sentence.words) { return named }
+
+    split = start_of_asking(sentence)
+    if split < sentence.words.size or sentence.ending is :question_mark { page = page else named }
+    told.extend(sentence.words[..split])
+  }
+
+  if page is none { return none }
+
+  besides = Mentions.of(told).rest
+  if remark_in(besides) is none and besides.any(word => phrases.is_telling(word)) {
+    none
+  } else {
+    page
+  }
 }
 
 // "You must be lonely" is as good as a question, and isn't a story about you.

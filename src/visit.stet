@@ -1,11 +1,12 @@
 // One call on the radio: it takes each typed line, moves the soup and returns Ines's reply.
-part rescue, answers, laughter, forgetting, dinner, greetings
+part rescue, answers, laughter, forgetting, dinner, greetings, reading
 
+import ./bookmarks { Bookmark }
 import ./cabin { Cabin, Ml, Place }
 import ./drifting
 import ./jokes { Joke }
 import ./logbook { Logbook, Stage }
-import ./memory { Memory, Occasion, Quote, Story }
+import ./memory { Heading, Memory, Occasion, Quote, Story }
 import ./mood { Feeling, Mood }
 import ./pages { Page }
 import ./phrases

@@ -25,6 +25,48 @@ fn Visit.told(edit self, line: Str) -> Text { text_of(@hear(line)) }
 
 fn Visit.names(self) -> List<Text> { @memory.drop_names().map(name => copy name.text) }
 
+const first_evening: List<Text> = [
+  "My gran made plum dumplings in a blue enamel pot and let me roll them in the sugar",
+  "haha",
+  "There is a wet street and a bus stop and a tabby cat asleep on top of the recycling bin",
+  "My uncle Pete painted his fence with creosote every August while we sat on the wall and watched him",
+  "I once dropped a whole tin of green paint down the stairs of our house in Leeds",
+  "Cheese on toast with mustard",
+  "To absent friends",
+]
+
+const second_evening: List<Text> = [
+  "I hid in the airing cupboard with a torch and a pile of comics until somebody needed the towels",
+  "I have a bus ticket from the day I met Marianne and it is still in my brown wallet",
+  "I can hear the fridge humming and a fox that screams behind the allotments at three in the morning",
+  "skip",
+  "To the ferry",
+]
+
+// The visit as it is after these lines, which have slashes between them.
+fn Visit.after(take self, lines: Str) -> Visit {
+  for line in lines.split('/') { _ = @told(line) }
+  self
+}
+
+fn one_evening() -> Visit { opened().after(first_evening.join("/")) }
+
+fn two_evenings() -> Visit { called_again(one_evening()).after(second_evening.join("/")) }
+
+const first_page = """
+  blue enamel pot/tabby cat asleep/wet street/the recycling bin/My uncle Pete/August/green paint/
+  the stairs/Cheese on toast with mustard/To absent friends
+  """.replace("\n", "")
+
+const second_page = """
+  the airing cupboard/bus ticket/my brown wallet/Marianne/the fridge humming/screams/To the ferry
+  """
+
+// What she would say to a line. This leaves the visit as it is.
+fn Visit.reply_to(take self, line: Str) -> Text { @told(line) }
+
+fn Visit.quotes_for(self, line: Str) -> Text { quotes_in(@reply_to(line)).join("/") }
+
 const long_story = """
   My grandmother made plum dumplings in a blue enamel pot and we ate them out on the back steps
   """

@@ -12,6 +12,7 @@ pub data Word {
   is_possessive: Bool,
   // Only a space lies between this word and the one before, so they can be quoted together.
   is_joined: Bool,
+  follows_mark: Bool,  // There's more than blank space before it, such as a comma or a minus sign.
 }
 
 pub data Sentence { words: List<Word>, ending: Ending }
@@ -28,9 +29,8 @@ pub fn sentences(line: Str) -> List<Sentence> {
       all.push(Sentence { words: replace(edit words, []), ending: ending_in(gap) })
     }
 
-    words.push(
-      Word.at(line, span, is_joined: (gap == " " or follows_title) and not words.is_empty())
-    )
+    is_joined = (gap == " " or follows_title) and not words.is_empty()
+    words.push(Word.at(line, span, is_joined, follows_mark: not gap.is_blank()))
     previous_end = span.end
   }
 
@@ -80,7 +80,7 @@ fn is_apostrophe(char: Char) -> Bool { char is '\'' | '’' | '‘' | '´' | '`'
 
 fn is_accent(char: Char) -> Bool { unicode.category(char).label.starts_with("M") }
 
-fn Word.at(line: Str, span: Span, is_joined: Bool) -> Word {
+fn Word.at(line: Str, span: Span, is_joined: Bool, follows_mark: Bool) -> Word {
   typed = line[span.start..span.end]
   var lower = "", key = ""
   for char in unicode.nfd(unicode.lower(typed)).chars {
@@ -95,6 +95,7 @@ fn Word.at(line: Str, span: Span, is_joined: Bool) -> Word {
     is_contraction: ["'ll", "'d", "'re", "'ve", "'m", "n't"].any(tail => lower.ends_with(tail)),
     is_possessive: lower.ends_with("'s"),
     is_joined,
+    follows_mark,
   }
 }
 

@@ -1,0 +1,44 @@
+// Reading out a page of the logbook.
+part of visit
+
+fn Visit.read_page(edit self, bookmark: Bookmark) {
+  page = pages.find(@pages, bookmark) else return @say_no_page(bookmark)
+  @voice.say("Here we are. Page #.", number: page.number)
+  @voice.say("I ate # ml.", number: page.eaten)
+  for place in Place.all {
+    amount = page.amount_in(place)
+    if place is not :ines and amount > 0 { @voice.say(place_script(place), number: amount) }
+  }
+
+  @voice.say("That's the whole pouch.")
+  for heading in Heading.all {
+    for index, words in @memory.written(page.number, heading) {
+      @voice.say(if index == 0 { heading_script(heading) } else { "“%”." }, words)
+    }
+  }
+
+  if bookmark is :latest {
+    @voice.say(
+      "That's the latest. For another, ask by its number, as in read page #.",
+      number: page.number,
+    )
+  }
+}
+
+table heading_script(heading: Heading) -> Literal {
+  :drops => "Recovered, With Help: “%”."
+  :table => "On your side of the table, “%”."
+  :toast => "And the toast was “%”."
+}
+
+fn Visit.say_no_page(edit self, bookmark: Bookmark) {
+  if bookmark is :numbered(some(number)) {
+    @voice.say("I'm sorry, I have no page #, and I won't make one up.", number: number)
+  } else if bookmark is :latest {
+    @voice.say("I'm sorry, I have no page yet.")
+  } else {
+    @voice.say("I'm sorry, I have no such page.")
+  }
+
+  if @stage is not :after_dinner { @voice.say("I'll write one when we've finished this pouch.") }
+}
