@@ -46,6 +46,10 @@ pub fn load(home: Path) -> Logbook {
   var logbook = json.decode_saved<Logbook>(saved) catch _ { fail Problem.damaged }
   if logbook.has_leftovers() { fail Problem.damaged }
   logbook.memory.number_older_jokes()
+  if logbook.stage is not :after_dinner {
+    logbook.memory.enter_older_lines(pages.number_for(logbook.cabin))
+  }
+
   logbook
 }
 

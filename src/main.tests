@@ -176,3 +176,46 @@ test "a knock-knock joke in an older logbook goes whole, and the jokes beside it
     expect call("what do you remember?").contains("You said “A carrot”. And “Miso hungry”.")
   })
 }
+
+// The last version without pages saved this, two lines into a second evening.
+const before_pages: [u8] = embed "../test/before_pages.json"
+
+test "in an older logbook, the rescue under way gets its page, and a finished dinner has none"
+    with scenarios {
+  with_radio(() => {
+    _ = call("")
+    write_file(logbook_path, before_pages)
+    _ = call("""
+      I can hear the fridge humming and a fox that screams behind the allotments at three in the morning
+      skip
+      To the ferry
+      """)
+    later = call("Read page 1\nRead page 2\n")
+    expect later.contains("I have no page 1")
+    expect later.contains(
+      "Help: “the airing cupboard”. “bus ticket”. “my brown wallet”. “Marianne”. "
+        + "“the fridge humming”. “screams”. And the toast was “To the ferry”.\n"
+    )
+  })
+}
+
+test "an older dinner that was cut short has my side of the table, but never an earlier dinner's"
+    with scenarios {
+  with_radio(() => {
+    kippers = `{"text":"Kippers","occasion":{"answer":"table"}}`
+    fog = `{"text":"fog","occasion":"aside","drop_names":["fog"]}`
+    (earlier_pouches, stories, is_on_page) = each(
+      (0, "{kippers}", true),
+      (1, "{fog},{kippers}", true),
+      (1, "{kippers},{fog}", false),
+      (1, "{kippers}", false),
+    )
+    _ = call("")
+    write_file(logbook_path, """
+      \{"visits":2,"stage":"second_course","memory":\{"stories":[{stories}]},"cabin":\{
+      "air":[0{",0".repeat(35)}],"pouch":120,"eaten":120,"earlier_pouches":{earlier_pouches}}}
+      """)
+    expect call("skip\nRead the logbook\n").contains("On your side of the table, “Kippers”")
+      == is_on_page
+  })
+}

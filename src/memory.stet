@@ -210,6 +210,16 @@ pub fn Memory.enter(edit self, story: Size, page: Int) {
   }
 }
 
+// An older logbook has no entries, and doesn't say where the lines for the pouch under way begin.
+// So after the first pouch, this only enters those from its first named drop onward.
+pub fn Memory.enter_older_lines(edit self, page: Int) {
+  var is_this_pouch = page == 1
+  for at in 0..@stories.size {
+    if not @stories[at].drop_names.is_empty() { is_this_pouch = true }
+    if is_this_pouch and @stories[at].entry is none { @enter(at, page) }
+  }
+}
+
 table dinner_heading(occasion: Occasion) -> Heading? {
   :answer(:table) => :table
   :answer(:toast) => :toast
