@@ -86,6 +86,7 @@ fn carries_on_name(said: [Word], at: Size) -> Bool {
   word = said[at]
   previous = Gist.of(said[..at].last_items(1))
   if previous.is_one_of("i, ive, just") { return word.is_in(reporting) }
+  if previous.is_one_of("page") and bookmarks.numbered(word) is not none { return true }
 
   // In "the dog chases the postman", the word before "the" is a verb.
   if word.is_in(articles) {

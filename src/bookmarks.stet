@@ -33,7 +33,7 @@ pub fn Mentions.of(said: [Word]) -> Mentions {
   found
 }
 
-fn numbered(word: Word) -> Bookmark? {
+pub fn numbered(word: Word) -> Bookmark? {
   number = if word.is_possessive { word.key.trim_suffix("s") } else { word.key[..] }
   if number.bytes.all(byte => byte.is_digit()) { return :numbered(number.to_int()) }
   :numbered(try number_words.find(number))

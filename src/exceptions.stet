@@ -38,6 +38,7 @@ fn may_spare_from(request: Request, exceptions: [Word]) -> Bool {
   gist = Gist.of(exceptions)
   request.everything
     or request.this_call
+    or not request.pages.is_empty()
     or request.terms.any(term => said.has(term))
     or request.the_last_thing and gist.mentions("keep that, keep this")
     or request.your_name and gist.mentions("my name")

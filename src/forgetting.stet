@@ -10,6 +10,11 @@ pub spec fn Visit.asks_for(self, request: Request, story: Story) -> Bool {
     or request.the_last_thing and @gone_already is none and @is_meant_by_that(story)
     or request.your_name and @memory.repeats_your_name(story)
     or request.one_joke and @memory.repeats_unnamed_joke(story, request.terms)
+    or any bookmark in request.pages { is_on_page(story, @pages, bookmark) }
+}
+
+fn is_on_page(story: Story, written: [Page], bookmark: Bookmark) -> Bool {
+  pages.find(written, bookmark) is some(page) and story.is_on(page.number)
 }
 
 spec fn Visit.is_meant_by_that(self, story: Story) -> Bool {
@@ -33,7 +38,7 @@ pub spec fn Visit.has_carried_out(self, request: Request, before: Visit) -> Bool
 
 // Her mood, her patience and any joke under way have no bearing on what a request takes.
 proof fn same_outcome(request: Request, a: Visit, b: Visit, outcome: Visit) {
-  require a.memory == b.memory and a.earlier_visits == b.earlier_visits
+  require a.memory == b.memory and a.pages == b.pages and a.earlier_visits == b.earlier_visits
   require a.in_mind == b.in_mind and a.gone_already == b.gone_already
   claim outcome.has_carried_out(request, a) == outcome.has_carried_out(request, b)
 
@@ -80,14 +85,21 @@ fn Visit.forget(edit self, request: Request) {
     )
   }
 
+  if forgotten == 0 and not request.pages.is_empty() {
+    return @voice.say("""
+      I've looked, and I can't find that page, or else it has nothing of yours on it. So I have
+      forgotten nothing.
+      """)
+  }
+
   @voice.say(forgetting_script(covered.everything, forgotten), number: forgotten)
   if @memory.drop_names().size < name_count {
     @voice.say("Where a drop was named after it, the name's gone too. It's still good soup.")
   }
 }
 
-// Adds the lines that "that" and "that joke" stand for, and the words that "my name" does. Lines
-// carry no date, so "this call" can be picked out only if it's the first.
+// Adds the lines that "that", "that joke" and pages stand for, and the words that "my name" does.
+// Lines carry no date, so "this call" can be picked out only if it's the first.
 fn Visit.spelled_out(self, request: Request) -> Request {
   claim result.everything == (request.everything or request.this_call and @earlier_visits == 0)
   claim every term in request.terms { result.terms.has(term) }
@@ -104,6 +116,12 @@ fn Visit.spelled_out(self, request: Request) -> Request {
   if request.your_name { terms.extend(@memory.your_names()) }
   if request.one_joke and @memory.unnamed_joke(request.terms) is some(joke) {
     lines.push(Wording.of_line(@memory.stories[joke].text))
+  }
+
+  for story in @memory.stories {
+    if request.pages.any(bookmark => is_on_page(story, @pages, bookmark)) {
+      lines.push(Wording.of_line(story.text))
+    }
   }
 
   everything = request.everything or request.this_call and @earlier_visits == 0

@@ -37,6 +37,7 @@ fn Part.carries_on_list(self, named: [Word]) -> Bool {
   // "Forget that, the bit about Dad" says more of what goes, and "forget that, silly me" doesn't.
   not points_back(named)
     or @words.size == 1
+    or only_names_pages(@words)
     or @lead.mentions("and, also, i mean")
     or Gist.of(@words).starts_with("the, my, our, about, what, all, everything")
 }

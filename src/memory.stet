@@ -226,6 +226,8 @@ table dinner_heading(occasion: Occasion) -> Heading? {
   else            => none
 }
 
+pub fn Story.is_on(self, page: Int) -> Bool { @entry?.page == page }
+
 // Your words under one heading of a page, in the order that you gave them.
 pub fn Memory.written(self, page: Int, heading: Heading) -> List<Quote> {
   claim every quote in result { @has_heard(quote.text) }

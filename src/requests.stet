@@ -1,7 +1,8 @@
 // Recognizes a request to forget, and works out what it covers. Forgetting can't be undone, so a
 // line that may or may not be a request is neither carried out nor kept.
-part orders, hints, exceptions, extent, lists, additions
+part orders, hints, exceptions, extent, lists, additions, erasures
 
+import ./bookmarks { Bookmark, Mentions }
 import ./phrases
 import ./prompts { Prompt }
 import ./search { Term }
@@ -16,7 +17,8 @@ pub data Request {
   one_joke: Bool = false,  // the one that the terms name, or else the latest
   answers_to: List<Prompt> = [],
   terms: List<Term> = [],
-  lines: List<Wording> = [],   // what "that" and "that joke" stand for, once she has worked it out
+  pages: List<Bookmark> = [],
+  lines: List<Wording> = [],   // what "that", "that joke" and the pages turn out to stand for
   leaves_doubt: Bool = false,  // She's unsure of something else in the line.
 }
 
@@ -58,6 +60,7 @@ fn ask_of(parts: [Part]) -> Ask? {
   if parts.all(part => part.force is :talk) { return none }
 
   var request = Request {}, earlier = List<Word>(), follows_order = false, at = 0
+  var has_unclear_item = false
   while at < parts.size {
     part = parts[at]
     at += 1
@@ -79,7 +82,10 @@ fn ask_of(parts: [Part]) -> Ask? {
       }
 
       if not follows_order or not only_says_it_again(part.lead, object) {
-        request.add(object, earlier)
+        erasure = Erasure.of(object)
+        request.pages.extend(erasure.pages)
+        if erasure.is_unclear { has_unclear_item = true }
+        if erasure.names_more() { request.add(erasure.rest, earlier) }
       }
 
       if begins_list_with_that(named, listed) { request.the_last_thing = true }
@@ -91,7 +97,8 @@ fn ask_of(parts: [Part]) -> Ask? {
 
   if request == Request {} or has_exception(parts, request) { return :unclear }
 
-  request.leaves_doubt = parts.any(part => part.is_doubted or part.force is :unclear)
+  request.leaves_doubt =
+    has_unclear_item or parts.any(part => part.is_doubted or part.force is :unclear)
   :plain(request)
 }
 

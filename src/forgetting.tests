@@ -1,0 +1,92 @@
+test "forgetting a page takes its lines, and leaves its number and its figures" {
+  before = two_evenings()
+  for lines in [
+    "forget page 2",
+    "forget our last dinner",
+    "Read page 2/forget that",
+    "Could you delete all of page two from the logbook, please?",
+    "forget what I said at our last dinner",
+    "forget everything on page 2",
+    "Forget page 2 entirely. Don't mention it again",
+  ] {
+    visit = before.after(lines)
+    expect (lines, visit.kept()) == (lines, one_evening().kept())
+    expect visit.quotes_for("Read page 1") == first_page and visit.quotes_for("Read page 2") == ""
+    expect visit.reply_to("Read page 2").contains("Page 2. I ate 240 ml.")
+    expect not saved(visit).contains("Marianne")
+  }
+}
+
+test "forgetting a page that she doesn't have removes nothing, and she says so" {
+  before = called_again(two_evenings()).after(long_story)
+  for line in [
+    "forget page 7",
+    "forget page 3",
+    "forget page 0",
+    "forget page 99999999999999999999999",
+  ] {
+    expect before.reply_to(line).contains("I have forgotten nothing")
+    expect saved(before.after(line)) == saved(before)
+  }
+
+  expect at_dinner().after("Kippers/forget our last dinner").kept().last() == "Kippers"
+}
+
+test "she's unsure of an order for the logbook, or for a part of a page" {
+  before = two_evenings().after("My grandad kept a logbook")
+  for object in [
+    "the logbook",
+    "your entire logbook",
+    "everything in the logbook",
+    "the toast on page 2",
+    "the table and the toast on page 1",
+    "the names on page 2",
+    "the last line, on page 2",
+    "what we drank to at our last dinner",
+    "page 1 to 2",
+    "page 2 except Marianne",
+    "page 2. No, keep Marianne and forget Pete",
+  ] {
+    expect_unsure(before, "forget {object}")
+  }
+}
+
+test "a page or the logbook can be one item of a list" {
+  before = two_evenings().after("I'm Sam/We had 2 dogs and two cats")
+  for (line, steps) in [
+    ("forget page 1 and page 2", "forget page 1/forget page 2"),
+    ("forget page one and two", "forget page 1/forget page 2"),
+    ("forget Pete, page 2 and my name", "forget Pete/forget page 2/forget my name"),
+    ("Forget Pete. And page two.", "forget Pete/forget page 2"),
+    ("Forget Pete. Our last dinner too.", "forget Pete/forget page 2"),
+    ("Forget page 2. And Pete.", "forget Pete/forget page 2"),
+    ("forget that and page 2", "forget that/forget page 2"),
+    ("forget page 2 and thank you", "forget page 2"),
+    ("forget Pete and the logbook", "forget Pete"),
+  ] {
+    expect (line, before.after(line).kept()) == (line, before.after(steps).kept())
+    expect before.reply_to(line).contains("nothing more") == line.contains("logbook")
+  }
+}
+
+test "an order that only says where something is takes that, and not the page" {
+  before = two_evenings()
+  for place in [" on page 1", ", on page 1", " from our last dinner", " from the logbook"] {
+    expect before.after("forget Pete{place}").kept() == before.after("forget Pete").kept()
+  }
+}
+
+test "a page doesn't take the lines that only mention one, and those can still be forgotten" {
+  line = "At our last dinner Grandad tore page 2 out of his logbook"
+  before = one_evening().after(line)
+  expect before.after("forget page 2/forget our last dinner").kept() == [line]
+  for order in ["forget what I said about the logbook", "forget his logbook"] {
+    expect before.after(order).kept() == one_evening().kept()
+  }
+}
+
+test "a page takes the repeats of its lines, as forget that does" {
+  before = called_again(one_evening()).after("{second_evening[..4].join("/")}/To absent friends!")
+  visit = before.after(each("forget page 2", "Read page 2/forget that"))
+  expect visit.kept() == first_evening[..1] + first_evening[2..6]
+}
