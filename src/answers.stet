@@ -68,7 +68,7 @@ fn Visit.talk_about(edit self, topic: Topic) {
 }
 
 fn Visit.recollect(edit self, subjects: [Term]) {
-  tales = @memory.tales().filter(
+  tales = @memory.recollections().filter(
     story => subjects.is_empty() or search.mentions_any(@memory.stories[story].text, subjects)
   )
   if tales.is_empty() {

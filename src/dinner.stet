@@ -72,6 +72,7 @@ fn Visit.finish_dinner(edit self) {
   if not @memory.drop_names().is_empty() { @read_out_names() }
   @voice.pause()
   @voice.say("Thank you. I haven't had anyone to dinner in such a long time.")
+  @ask_for_ingredient()
   @voice.note("The soup is home. Stay and talk, or say bye.")
 }
 
@@ -128,7 +129,7 @@ fn Visit.callback_script(self, story: Size) -> Literal {
   match @memory.stories[story].occasion {
     :answer(prompt) => prompt.wording().callback
     :joke => "I've just remembered “%”, and I refuse to laugh."
-    :aside | :introduction => """
+    :aside | :introduction | :ingredient => """
       - I keep going back to something you said. “%”. I didn't even have to ask for that one.
       - You said “%”, and I've been turning it over ever since.
       - And “%”. I'm going to think of that the next time I can't sleep.

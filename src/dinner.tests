@@ -1,4 +1,4 @@
-fn Visit.words_under(self, page: Int, heading: Heading) -> List<Text> {
+fn Visit.words_under(self, page: Int, heading: memory.Heading) -> List<Text> {
   @memory.written(page, heading).map(quote => copy quote.text)
 }
 

@@ -9,9 +9,10 @@ import ./search
 import ./words { Span, Wording, words_in }
 
 // Why a line was said.
-pub type Occasion = answer(Prompt) | aside | introduction | joke
+pub type Occasion = answer(Prompt) | aside | introduction | joke | ingredient
 
-pub type Heading = drops | table | toast
+// A suggestion is an ingredient that she hasn't cooked, and isn't part of the page.
+pub type Heading = drops | table | toast | suggestion
 
 // The words that a line gives to a page of the logbook.
 pub data Entry { page: Int, heading: Heading, words: List<Text> }
@@ -137,7 +138,19 @@ pub fn Memory.phrase(self, story: Size) -> Quote? {
 pub fn Memory.passage(self, story: Size, subjects: [search.Term] = []) -> Quote? {
   claim if result is some(quote) { @has_heard(quote.text) }
 
-  @quote(story, try phrases.passage(@stories[story].text, subjects))
+  line = @stories[story]
+  about = if subjects.is_empty() { line.ingredient_terms() } else { copy subjects }
+  @quote(story, try phrases.passage(line.text, about))
+}
+
+fn Story.ingredient_terms(self) -> List<search.Term> {
+  if @occasion is not :ingredient { return [] }
+
+  entry = @entry else return []
+  entry.words
+    .flat_map(words => words_in(words))
+    .filter(word => phrases.is_telling(word))
+    .map(word => search.Term.of([copy word]))
 }
 
 // What you last asked to be called.
@@ -226,7 +239,17 @@ table dinner_heading(occasion: Occasion) -> Heading? {
   else            => none
 }
 
-pub fn Story.is_on(self, page: Int) -> Bool { @entry?.page == page }
+// Keeps a line that gives an ingredient for the pouch that will have this page.
+pub fn Memory.suggest(edit self, line: Str, span: Span, page: Int) -> Quote {
+  story = @keep(line, :ingredient)
+  ingredient = @quote(story, span)
+  @stories[story].entry = Entry { page, heading: :suggestion, words: [ingredient.text] }
+  ingredient
+}
+
+pub fn Story.is_on(self, page: Int) -> Bool {
+  @entry is some(entry) and entry.page == page and entry.heading is not :suggestion
+}
 
 // Your words under one heading of a page, in the order that you gave them.
 pub fn Memory.written(self, page: Int, heading: Heading) -> List<Quote> {
@@ -242,9 +265,14 @@ pub fn Memory.written(self, page: Int, heading: Heading) -> List<Quote> {
   quotes
 }
 
-// The positions of the lines that are worth bringing up again, oldest first. An older logbook can
-// hold a line with no words to quote.
+// The positions of the lines that are worth bringing up again, oldest first.
 pub fn Memory.tales(self) -> List<Size> {
+  @recollections().filter(story => @stories[story].occasion is not :ingredient)
+}
+
+// The positions of the lines that she recalls if you ask, oldest first. An older logbook can
+// hold a line with no words to quote.
+pub fn Memory.recollections(self) -> List<Size> {
   var positions = List<Size>()
   for position, story in @stories {
     if story.occasion is not :introduction and not words_in(story.text).is_empty() {
@@ -314,7 +342,7 @@ pub spec fn Story.is_named_by(self, request: Request) -> Bool {
       :introduction => request.your_name
       :joke => request.jokes
       :answer(prompt) => request.answers_to.has(prompt)
-      :aside => false
+      :aside | :ingredient => false
     }
 }
 

@@ -196,7 +196,8 @@ fn without_afterword(said: [Word]) -> [Word] {
 
 fn is_addressed(lead: Gist) -> Bool { lead.mentions("please, pls, plz, you, youd, u, we, let*") }
 
-fn polite_size(said: [Word]) -> Size {
+// How many polite and filler words these begin with.
+pub fn polite_size(said: [Word]) -> Size {
   var size = 0
   loop {
     rest = said[size..]

@@ -11,12 +11,9 @@ fn Visit.read_page(edit self, bookmark: Bookmark) {
   }
 
   @voice.say("That's the whole pouch.")
-  for heading in Heading.all {
-    for index, words in @memory.written(page.number, heading) {
-      @voice.say(if index == 0 { heading_script(heading) } else { "“%”." }, words)
-    }
-  }
-
+  @read_out("Recovered, With Help: “%”.", @memory.written(page.number, :drops))
+  @read_out("On your side of the table, “%”.", @memory.written(page.number, :table))
+  @read_out("And the toast was “%”.", @memory.written(page.number, :toast))
   if bookmark is :latest {
     @voice.say(
       "That's the latest. For another, ask by its number, as in read page #.",
@@ -25,10 +22,11 @@ fn Visit.read_page(edit self, bookmark: Bookmark) {
   }
 }
 
-table heading_script(heading: Heading) -> Literal {
-  :drops => "Recovered, With Help: “%”."
-  :table => "On your side of the table, “%”."
-  :toast => "And the toast was “%”."
+// `opening` has the first quote, and isn't said if there are none.
+fn Visit.read_out(edit self, opening: Literal, quotes: [Quote]) {
+  for index, quote in quotes {
+    @voice.say(if index == 0 { opening } else { "“%”." }, quote)
+  }
 }
 
 fn Visit.say_no_page(edit self, bookmark: Bookmark) {

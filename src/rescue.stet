@@ -42,6 +42,7 @@ fn Visit.hear_story(edit self, line: Str, word_count: Size, then_asks: Question?
   if then_asks is some(question) { @answer(question) }
   if @is_dining() { return }
 
+  if @owes_reminder { @remind_how_to_add() }
   if @awaiting is some(prompt) and word_count <= short_answer and not @has_followed_up {
     @voice.pause()
     @voice.say(prompt.wording().follow_up)

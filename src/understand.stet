@@ -1,6 +1,7 @@
 // Works out what a typed line is: a story, a question, a goodbye, or something that she can't
 // follow.
 import ./bookmarks { Bookmark, Mentions }
+import ./ingredients { begins_with_add, ingredient_in }
 import ./jokes { Joke, joke_in }
 import ./phrases
 import ./questions { Question, begins_with_read, question_in, start_of_asking }
@@ -8,7 +9,7 @@ import ./remarks { Remark, remark_in }
 import ./requests { Request, ask_in }
 import ./themes
 import ./topics { Topic, topic_of }
-import ./words { Gist, Word, says_only, sentences, words_in }
+import ./words { Gist, Span, Word, says_only, sentences, words_in }
 
 pub type Meaning =
   | silence
@@ -20,6 +21,7 @@ pub type Meaning =
   | remark(Remark)
   | introduction(then_asks: Question?)
   | joke(Joke)
+  | ingredient(Span?)  // This is none if she can't tell what to add.
   | forget(Request)
   | unsure  // whether it asks her to forget
   | distress
@@ -41,7 +43,7 @@ const foreign_words = """
   che, sono, mia
   """
 
-pub fn meaning_of(line: Str) -> Meaning {
+pub fn meaning_of(line: Str, is_after_dinner: Bool = false) -> Meaning {
   // A story has at least one word for the drops to drift on.
   claim if result is :story(word_count, _) { word_count > 0 }
 
@@ -53,6 +55,7 @@ pub fn meaning_of(line: Str) -> Meaning {
   }
 
   if is_distressed(line) { return :distress }
+  if is_after_dinner and begins_with_add(all) { return :ingredient(ingredient_in(line)) }
   if page_to_read(line) is some(page) { return :question(:page(page)) }
   if joke_in(line) is some(joke) { return :joke(joke) }
   if all.is_empty() { return meaning_without_words(line) }

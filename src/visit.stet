@@ -1,12 +1,12 @@
 // One call on the radio: it takes each typed line, moves the soup and returns Ines's reply.
-part rescue, answers, laughter, forgetting, dinner, greetings, reading
+part rescue, answers, laughter, forgetting, dinner, greetings, reading, cooking
 
 import ./bookmarks { Bookmark }
 import ./cabin { Cabin, Ml, Place }
 import ./drifting
 import ./jokes { Joke }
 import ./logbook { Logbook, Stage }
-import ./memory { Heading, Memory, Occasion, Quote, Story }
+import ./memory { Memory, Occasion, Quote, Story }
 import ./mood { Feeling, Mood }
 import ./pages { Page }
 import ./phrases
@@ -19,7 +19,7 @@ import ./themes
 import ./topics { Topic }
 import ./understand { Meaning, meaning_of }
 import ./voice { Line, Voice }
-import ./words { Gist, Wording }
+import ./words { Gist, Span, Wording }
 
 // How many lines she lets go by before she asks to be told something.
 const patience = 3
@@ -37,6 +37,7 @@ pub type Visit {
   awaiting: Prompt? = none,
   has_followed_up: Bool = false,
   has_repeated: Bool = false,
+  owes_reminder: Bool = false,  // of how to give an ingredient
   turns_since_asking: Int = 0,
   last_topic: Topic? = none,
   joke_stage: JokeStage? = none,
@@ -96,30 +97,32 @@ pub fn Visit.open(edit self) -> List<Line> {
 }
 
 pub fn Visit.hear(edit self, line: Str) -> List<Line> {
+  spec heard = meaning_of(line, is_after_dinner: old @stage is :after_dinner)
+
   // Only a story, which she listens to, can add to the pouch.
-  claim if meaning_of(line) is not :story(_, _) { @cabin.pouch <= old @cabin.pouch }
+  claim if heard is not :story(_, _) { @cabin.pouch <= old @cabin.pouch }
 
   // No line brings a new pouch, changes the count of them, or puts soup back in the air.
   claim @cabin.follows(old @cabin)
 
   // A story is kept word for word, unless it's the question of a riddle that you offered.
-  claim if meaning_of(line) is :story(_, _) and not opens_riddle(line, old @joke_stage) {
+  claim if heard is :story(_, _) and not opens_riddle(line, old @joke_stage) {
     @memory.added_to(old @memory) is some(story) and story.text == line
   }
 
   // Outside a joke, a line is kept as what it is, and nothing else is kept.
   claim if old @joke_stage is none {
-    @memory.added_to(old @memory)?.occasion == occasion_for(meaning_of(line), old @awaiting)
+    @memory.added_to(old @memory)?.occasion == occasion_for(heard, old @awaiting)
   }
 
   // A question that she can answer is never taken for a riddle's punchline.
-  claim if meaning_of(line) is :question(question)
+  claim if heard is :question(question)
       and question is not :unknown
       and old @joke_stage is some(:riddle_punchline) {
     @memory == old @memory and @joke_stage is none
   }
 
-  claim if meaning_of(line) is :distress { @memory == old @memory }
+  claim if heard is :distress { @memory == old @memory }
 
   // The pouch gains only if she catches a drop, and each drop gets one name, from this very line.
   claim (@cabin.pouch > old @cabin.pouch) == (@cabin.catches_since(old @cabin) > 0)
@@ -127,14 +130,14 @@ pub fn Visit.hear(edit self, line: Str) -> List<Line> {
   claim every name in @memory.names_added(to: old @memory) { line.contains(name) }
 
   // Unless she goes on to laugh or answer, a story drifts the drops by its number of words.
-  claim if meaning_of(line) is :story(word_count, none) and old @joke_stage is none {
+  claim if heard is :story(word_count, none) and old @joke_stage is none {
     jokes.is_funny(line) or @has_listened(word_count, old self)
   }
 
   // Each answer that asks nothing brings the end of dinner nearer. It may have to finish a joke
   // first, and a funny one may split drops instead, but each split leaves soup in her hair for
   // good.
-  claim if meaning_of(line) is :story(_, none) and not old @is_over {
+  claim if heard is :story(_, none) and not old @is_over {
     not @is_over
       and if old @joke_stage is not none {
         joke_lines_left(@joke_stage) < joke_lines_left(old @joke_stage)
@@ -146,7 +149,7 @@ pub fn Visit.hear(edit self, line: Str) -> List<Line> {
   }
 
   // A request takes every line that it asks for, and leaves the others and the soup as they were.
-  claim if meaning_of(line) is :forget(request) {
+  claim if heard is :forget(request) {
     @memory.is_rid_of(request) and @has_carried_out(request, old self) and @cabin == old @cabin
   }
 
@@ -156,7 +159,7 @@ pub fn Visit.hear(edit self, line: Str) -> List<Line> {
   }
 
   // After distress, or a line that she couldn't follow, "forget that" would take nothing.
-  claim if meaning_of(line) is :distress | :static | :foreign {
+  claim if heard is :distress | :static | :foreign {
     every story in @memory.stories { not @asks_for(Request { the_last_thing: true }, story) }
   }
 
@@ -166,11 +169,11 @@ pub fn Visit.hear(edit self, line: Str) -> List<Line> {
   }
 
   // Only a request takes anything from her memory.
-  claim if meaning_of(line) is not :forget(_) { @memory.keeps_all_of(old @memory) }
+  claim if heard is not :forget(_) { @memory.keeps_all_of(old @memory) }
 
   // A line that she's unsure of isn't kept, moves no soup, and doesn't change what "that" means.
-  claim if meaning_of(line) is :unsure { @memory == old @memory and @cabin == old @cabin }
-  claim if meaning_of(line) is :unsure {
+  claim if heard is :unsure { @memory == old @memory and @cabin == old @cabin }
+  claim if heard is :unsure {
     @in_mind == old @in_mind and @gone_already == old @gone_already
   }
 
@@ -180,7 +183,7 @@ pub fn Visit.hear(edit self, line: Str) -> List<Line> {
   @turns_since_asking += 1
   @mood.fade()
 
-  meaning = meaning_of(line)
+  meaning = meaning_of(line, is_after_dinner: @stage is :after_dinner)
   story_count = @memory.stories.size
   if @joke_stage.take() is some(stage) and continues_joke(line, meaning, stage) {
     @continue_joke(line, stage)
@@ -216,6 +219,7 @@ pub spec fn occasion_for(meaning: Meaning, awaiting: Prompt?) -> Occasion? {
     :story(_, _) => if awaiting is some(prompt) { :answer(prompt) } else { :aside }
     :introduction(_) => :introduction
     :joke(:complete) => :joke
+    :ingredient(some(_)) => :ingredient
     else => none
   }
 }
@@ -243,6 +247,7 @@ fn Visit.move_things_along(edit self, meaning: Meaning) {
     :remark(remark) => remark.effect is :change_subject or is_overdue
     :question(_) | :joke(_) | :introduction(_) => is_overdue
     :silence | :help | :goodbye | :static | :foreign | :forget(_) | :unsure | :distress => false
+    :ingredient(_) => false
   }
 
   if is_course_over { @serve_next_course() }
@@ -283,6 +288,7 @@ fn Visit.respond(edit self, line: Str, meaning: Meaning) {
     :help => @explain()
     :goodbye => @say_goodbye()
     :joke(joke) => @hear_joke(line, joke)
+    :ingredient(words) => @hear_ingredient(line, words)
     :static => @voice.say(static_replies)
     :foreign => @voice.say(foreign_replies)
     :forget(request) => {

@@ -1,0 +1,28 @@
+// Her own soup, and the ingredients that you give her for it.
+part of visit
+
+fn Visit.ask_for_ingredient(edit self) {
+  @voice.say("Now, what should go in my next attempt? Say add, and then the thing.")
+  @owes_reminder = true
+}
+
+fn Visit.remind_how_to_add(edit self) {
+  @voice.pause()
+  @voice.say("And if you think of something for my next attempt, just say add, and then the thing.")
+  @owes_reminder = false
+}
+
+fn Visit.hear_ingredient(edit self, line: Str, words: Span?) {
+  span = words else return @voice.say("""
+    I'm sorry, I couldn't get that onto the label. Say add, and then the thing, in one to six words.
+    """)
+
+  @owes_reminder = false
+  @voice.say(
+    """
+      - “%”. Right. That goes in the next one, unless you think of something better.
+      - “%”, then, for the next one. There must be some aboard. I'll go through Piet's locker.
+      """,
+    @memory.suggest(line, span, @page_number() + 1),
+  )
+}

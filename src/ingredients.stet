@@ -1,0 +1,32 @@
+// Finds the ingredient in a line such as "Oh, please add ginger, my aunt swore by it".
+import ./phrases
+import ./requests { polite_size }
+import ./words { Span, Word, sentences, words_in }
+
+const most_words = 6
+
+pub fn begins_with_add(said: [Word]) -> Bool { said.get(polite_size(said))?.key == "add" }
+
+// The words after "add", up to the first comma or the sentence's end, unless there are none or too
+// many.
+pub fn ingredient_in(line: Str) -> Span? {
+  said = words_in(line)
+  if not begins_with_add(said) { return none }
+
+  sentence_starts = Set.of(sentences(line).map(sentence => sentence.words[0].span.start))
+  first = polite_size(said) + 1
+  var end = first, word_count = 0
+  while end < said.size {
+    start = said[end].span.start
+    gap = line[said[end - 1].span.end..start]
+    is_decimal_point = gap == "." and line[start - 2].is_digit() and line[start].is_digit()
+    if not is_decimal_point {
+      if gap.has(',') or sentence_starts.has(start) { break }
+      word_count += 1
+    }
+
+    end += 1
+  }
+
+  if word_count > most_words { none } else { phrases.stretch(line, said[first..end]) }
+}
