@@ -26,3 +26,8 @@ fn Visit.hear_ingredient(edit self, line: Str, words: Span?) {
     @memory.suggest(line, span, @page_number() + 1),
   )
 }
+
+// She says nothing unless this pouch has a new ingredient.
+fn Visit.mention_ingredient(edit self, script: Literal) {
+  @read_out(script, @memory.written(@page_number(), :ingredient))
+}

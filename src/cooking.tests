@@ -1,3 +1,5 @@
+import json
+
 const paprika = "Oh, please add Smoked Paprika, my aunt swore by it"
 
 test "after dinner she asks for an ingredient, keeps the line and says it back" {
@@ -52,4 +54,48 @@ test "she recalls an ingredient's line if I ask, but never brings it up as a sto
   }
 
   expect not said.contains("Add salt") and not said.contains("Mabel")
+}
+
+fn next_greeting(earlier: Visit) -> Text {
+  var visit = Visit.new(json.decode_saved<Logbook>(saved(earlier)))
+  text_of(visit.open())
+}
+
+fn third_call() -> Visit {
+  second = called_again(one_evening().after("Add ginger/{paprika}"))
+  called_again(second.after("{second_evening.join("/")}/add a squeeze of lime"))
+}
+
+test "the next pouch has my latest ingredient, which she quotes as she greets me and at dinner" {
+  first = one_evening().after("Add ginger/{paprika}")
+  expect quotes_in(next_greeting(first))[1..].join("/") == "Smoked Paprika"
+
+  second = called_again(first).after(second_evening[..4].join("/"))
+  expect second.reply_to(second_evening[4]).contains("“Smoked Paprika”")
+}
+
+test "a page has just the ingredient that was new in its pouch" {
+  visit = third_call()
+  expect visit.quotes_for("Read page 2") == "{second_page}/Smoked Paprika"
+  expect visit.quotes_for("Read page 1") == first_page
+}
+
+test "until it's cooked, a forgotten ingredient gives way to the one before" {
+  first = one_evening().after("Add ginger/Add cumin/forget that")
+  expect quotes_in(next_greeting(first))[1..].join("/") == "ginger"
+}
+
+test "nothing takes the place of a cooked ingredient, on its page or in a later pouch" {
+  visit = third_call().after("forget the paprika")
+  expect visit.quotes_for("Read page 2") == second_page and not saved(visit).contains("Paprika")
+
+  second = called_again(one_evening().after("Add ginger/{paprika}")).after("forget the paprika")
+  finished = called_again(second).after(second_evening.join("/"))
+  expect finished.quotes_for("Read page 2") == second_page
+  expect not next_greeting(finished).contains("ginger")
+}
+
+test "forgetting a page takes its ingredient, but none that she didn't cook" {
+  expect third_call().after("forget page 2").kept()[6..].join("/")
+    == "Add ginger/add a squeeze of lime"
 }

@@ -92,6 +92,7 @@ fn Visit.find_the_secret(edit self) {
 
 fn Visit.judge_her_own(edit self) {
   @voice.narrate("She scrapes out the corners, and considers.")
+  @mention_ingredient("There's your “%”, right at the back. That's staying in.")
   @voice.say("""
     - It isn't his. But it's somebody's, and I think that it might be mine.
     - Nearer. I rang him, you know, and said I'd found the peel. He said the line was bad. Then he

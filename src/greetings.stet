@@ -53,6 +53,7 @@ fn Visit.greet_again(edit self) {
 fn Visit.burst_another(edit self) {
   @cabin = Cabin.burst(@cabin.earlier_pouches + 1)
   @memory.clear_drop_names()
+  @memory.cook(@page_number())
   @stage = :rescue
   @mood.stir(:flustered)
   @voice.say(
@@ -63,6 +64,7 @@ fn Visit.burst_another(edit self) {
       """,
     number: @cabin.earlier_pouches,
   )
+  @mention_ingredient("And it has “%” in it, just as you said.")
   @voice.narrate("There is a small, wet pop.")
   @voice.say("Would you keep me company? Again?")
 }

@@ -12,7 +12,7 @@ import ./words { Span, Wording, words_in }
 pub type Occasion = answer(Prompt) | aside | introduction | joke | ingredient
 
 // A suggestion is an ingredient that she hasn't cooked, and isn't part of the page.
-pub type Heading = drops | table | toast | suggestion
+pub type Heading = drops | table | toast | ingredient | suggestion
 
 // The words that a line gives to a page of the logbook.
 pub data Entry { page: Int, heading: Heading, words: List<Text> }
@@ -245,6 +245,17 @@ pub fn Memory.suggest(edit self, line: Str, span: Span, page: Int) -> Quote {
   ingredient = @quote(story, span)
   @stories[story].entry = Entry { page, heading: :suggestion, words: [ingredient.text] }
   ingredient
+}
+
+// The latest suggestion for a page becomes its ingredient. This is settled once, as the pouch is
+// made, so that no other can take its place if it's forgotten.
+pub fn Memory.cook(edit self, page: Int) {
+  story = @stories.find_last_where(each => each.is_suggested_for(page)) else return
+  if edit @stories[story].entry is some(entry) { entry.heading = :ingredient }
+}
+
+fn Story.is_suggested_for(self, page: Int) -> Bool {
+  @entry is some(entry) and entry.page == page and entry.heading is :suggestion
 }
 
 pub fn Story.is_on(self, page: Int) -> Bool {

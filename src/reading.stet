@@ -14,6 +14,7 @@ fn Visit.read_page(edit self, bookmark: Bookmark) {
   @read_out("Recovered, With Help: “%”.", @memory.written(page.number, :drops))
   @read_out("On your side of the table, “%”.", @memory.written(page.number, :table))
   @read_out("And the toast was “%”.", @memory.written(page.number, :toast))
+  @read_out("New in that one, “%”.", @memory.written(page.number, :ingredient))
   if bookmark is :latest {
     @voice.say(
       "That's the latest. For another, ask by its number, as in read page #.",
