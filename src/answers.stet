@@ -57,6 +57,7 @@ fn Visit.answer(edit self, question: Question) {
 }
 
 fn Visit.talk_about(edit self, topic: Topic) {
+  if topic.recipe is some(recipe) and @has_found_the_peel() { return @give_recipe(recipe) }
   if @cabin.earlier_pouches > 0 and topic.about_her_own is some(script) {
     return @voice.say(script)
   }

@@ -31,3 +31,20 @@ fn Visit.hear_ingredient(edit self, line: Str, words: Span?) {
 fn Visit.mention_ingredient(edit self, script: Literal) {
   @read_out(script, @memory.written(@page_number(), :ingredient))
 }
+
+fn Visit.has_found_the_peel(self) -> Bool { @cabin.earlier_pouches > 0 or @stage is :after_dinner }
+
+fn Visit.give_recipe(edit self, recipe: Recipe) {
+  @last_topic = none  // There's no more of it for "go on" to get.
+  if recipe is :fathers or @cabin.earlier_pouches == 0 {
+    return @voice.say("""
+      My father's is pumpkin, white beans, two onions and olive oil, for three hours. Mint at the very
+      end. And a ribbon of orange peel for the last ten minutes, with nobody watching.
+      """)
+  }
+
+  @voice.say("""
+    My own is carrot purée, beans that I washed the chilli off, and a crumb of that orange peel.
+    """)
+  @read_out("And then what you gave me. “%”.", @memory.recipe())
+}

@@ -99,3 +99,42 @@ test "forgetting a page takes its ingredient, but none that she didn't cook" {
   expect third_call().after("forget page 2").kept()[6..].join("/")
     == "Add ginger/add a squeeze of lime"
 }
+
+test "her own recipe has my ingredients, oldest first, less any that's forgotten" {
+  visit = third_call()
+  for question in ["What's the recipe?", "what's in the soup", "Is the recipe like my dad's?"] {
+    expect visit.quotes_for(question) == "Smoked Paprika/a squeeze of lime"
+    expect visit.reply_to(question).contains("carrot")
+  }
+
+  expect visit.after("forget the paprika").quotes_for("What's the recipe?") == "a squeeze of lime"
+}
+
+test "her father's recipe has the peel once she has found it, and nothing of mine" {
+  question = each("What's your father's recipe?", "What's in Abel's soup?", "How does he make it?")
+  expect at_dinner().reply_to(question).contains("Pumpkin")
+  expect not at_dinner().reply_to(question).contains("peel")
+  for visit in [one_evening().after("Add ginger"), third_call()] {
+    reply = visit.reply_to(question)
+    expect reply.contains("pumpkin") and reply.contains("orange peel") and not reply.contains("“")
+  }
+}
+
+test "the recipe is her father's until she has made her own" {
+  reply = one_evening().after("Add ginger").reply_to("What's the recipe?")
+  expect reply.contains("pumpkin") and reply.contains("peel") and not reply.contains("ginger")
+}
+
+test "forget that, after the recipe, takes the lines that she quoted from" {
+  visit = third_call().after("What's the recipe?/forget that")
+  expect visit.kept().filter(line => line != "Add ginger") == two_evenings().kept()
+  expect visit.kept().has("Add ginger") and visit.quotes_for("What's the recipe?") == ""
+}
+
+test "before dinner ends, add begins a story, which is never in the recipe" {
+  line = "Add the flour slowly"
+  var visit = opened()
+  while visit.stage is not :after_dinner { _ = visit.told(line) }
+  expect visit.memory.tales().size == visit.kept().size
+  expect called_again(visit).quotes_for("What's the recipe?") == ""
+}

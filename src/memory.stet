@@ -266,9 +266,22 @@ pub fn Story.is_on(self, page: Int) -> Bool {
 pub fn Memory.written(self, page: Int, heading: Heading) -> List<Quote> {
   claim every quote in result { @has_heard(quote.text) }
 
+  @entered(entry => entry.page == page and entry.heading == heading)
+}
+
+// The ingredients of yours that are in her soup, oldest first.
+pub fn Memory.recipe(self) -> List<Quote> {
+  claim every quote in result { @has_heard(quote.text) }
+
+  @entered(entry => entry.heading is :ingredient)
+}
+
+fn Memory.entered(self, is_wanted: fn(Entry) -> Bool) -> List<Quote> {
+  claim every quote in result { @has_heard(quote.text) }
+
   var quotes = List<Quote>()
   for position, story in @stories {
-    if story.entry is some(entry) and entry.page == page and entry.heading == heading {
+    if story.entry is some(entry) and is_wanted(entry) {
       for words in entry.words { quotes.push(Quote { text: words, story: position }) }
     }
   }

@@ -4,16 +4,31 @@ import ./mood { Feeling }
 import ./voice { Script }
 import ./words { Gist }
 
+// Whose recipe a question is about. The one that she's eating is his until she has made her own.
+pub type Recipe = current | fathers
+
 pub data Topic {
   cues: Literal,
   feeling: Feeling? = none,
   is_joke: Bool = false,
   answers: Script,
   about_her_own: Script? = none,
+  recipe: Recipe? = none,
 }
 
 pub fn topic_of(question: Gist) -> Topic? {
-  topics.first_where(topic => question.mentions(topic.cues))
+  topic = try topics.first_where(each => question.mentions(each.cues))
+  if topic.recipe is not none and mentions_her_father(question) {
+    Topic { ..topic, recipe: :fathers }
+  } else {
+    topic
+  }
+}
+
+fn mentions_her_father(question: Gist) -> Bool {
+  question.mentions("your father*, your dad*, abel, abels")
+    or question.mentions("father*, dad*, papa, papas, pai, he, his")
+      and not question.mentions("my father*, my dad*, my papa*")
 }
 
 const topics: List<Topic> = [
@@ -62,6 +77,7 @@ const topics: List<Topic> = [
       recipe, ingredient*, secret, whats in, what is in, kind of soup, sort of soup, what soup,
       flavo*, taste*, made of, make it, make the soup
       """,
+    recipe: :current,
     answers: """
       - Pumpkin, white beans, two onions cooked until they give up, olive oil, and mint at the very
         end. And one more thing, which he has never written down for anybody.

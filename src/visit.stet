@@ -16,7 +16,7 @@ import ./remarks { Remark }
 import ./requests { Request }
 import ./search { Term }
 import ./themes
-import ./topics { Topic }
+import ./topics { Recipe, Topic }
 import ./understand { Meaning, meaning_of }
 import ./voice { Line, Voice }
 import ./words { Gist, Span, Wording }
