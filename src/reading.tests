@@ -87,3 +87,137 @@ test "a page loses what came from a forgotten line, and nothing else" {
     expect wiped.reply_to(line).contains(figures) and wiped.quotes_for(line) == ""
   }
 }
+
+// A plain model of the pages and the recipe, over any number of evenings. Each line has a tag of
+// its own, by which it can be forgotten.
+type Move =
+  | tell
+  | clear_the_air
+  | skip
+  | skip_dinner
+  | add
+  | next_call
+  | forget_line(u8)
+  | forget_page(u8)
+  | forget_page_read(u8)
+  | forget_recipe_read
+
+data Written { tag: Text, words: Text }
+
+type Book {
+  pages: List<List<Written>> = [],
+  draft: List<Written> = [],
+  offered: List<Written> = [],  // this evening
+  in_pouch: List<Written> = [],
+  recipe: List<Written> = [],
+  kept: List<Text> = [],
+  line_count: Int = 0,
+}
+
+fn Book.new_tag(edit self) -> Text {
+  @line_count += 1
+  @kept.push("tag{@line_count}a")
+  "tag{@line_count}a"
+}
+
+// `tag` is none for a line that skips her question.
+fn Book.say(edit self, edit visit: Visit, line: Str, tag: Text?) {
+  stage = visit.stage
+  name_count = visit.names().size
+  _ = visit.told(line)
+  if tag is some(own) {
+    for name in visit.names()[name_count..] { @draft.push(Written { tag: own, words: name }) }
+    if stage is :first_course | :second_course { @draft.push(Written { tag: own, words: line }) }
+  }
+
+  if stage is :second_course { @pages.push(replace(edit @draft, []) + @in_pouch) }
+}
+
+fn Book.strike(edit self, tags: [Text]) {
+  @kept.retain(tag => not tags.has(tag))
+  for edit page in @pages { page.retain(each => not tags.has(each.tag)) }
+  @draft.retain(each => not tags.has(each.tag))
+  @offered.retain(each => not tags.has(each.tag))
+  @in_pouch.retain(each => not tags.has(each.tag))
+  @recipe.retain(each => not tags.has(each.tag))
+}
+
+fn Book.play(edit self, edit visit: Visit, move: Move) {
+  match move {
+    :tell => {
+      tag = @new_tag()
+      @say(
+        edit visit,
+        "we saw the {tag} and a red {tag} and an old {tag} as we went on and on and on",
+        tag,
+      )
+    }
+    :clear_the_air => while visit.stage is :rescue { @play(edit visit, :tell) }
+    :skip => @say(edit visit, "skip", none)
+    :skip_dinner => {
+      @play(edit visit, :clear_the_air)
+      while visit.stage is not :after_dinner { @play(edit visit, :skip) }
+    }
+    :add => {
+      tag = @new_tag()
+      if visit.stage is :after_dinner { @offered.push(Written { tag, words: "fresh {tag}" }) }
+      @say(edit visit, "Add fresh {tag}", tag)
+    }
+    :next_call => {
+      if visit.stage is :after_dinner {
+        @in_pouch = copy @offered.last_items(1)
+        @recipe.extend(@in_pouch)
+        @offered.clear()
+      }
+
+      visit = called_again(visit)
+    }
+    :forget_line(back) => if not @kept.is_empty() {
+      tag = copy @kept[@kept.size - 1 - back % @kept.size]
+      _ = visit.told("forget {tag}")
+      @strike([tag])
+    }
+    :forget_page(pick) | :forget_page_read(pick) => if not @pages.is_empty() {
+      at = pick % @pages.size
+      if move is :forget_page(_) {
+        _ = visit.told("forget page {at + 1}")
+      } else if not visit.is_dining() {
+        visit = visit.after("Read page {at + 1}/forget that")
+      } else {
+        return  // A question might end the course.
+      }
+
+      @strike(@pages[at].map(each => copy each.tag))
+    }
+    :forget_recipe_read => if not visit.is_dining() {
+      visit = visit.after("What's the recipe?/forget that")
+      @strike(@recipe.map(each => copy each.tag))
+    }
+  }
+}
+
+// The quotes in her answer, and not in a course that she goes on to serve.
+fn Visit.read_out_for(self, question: Str) -> Text {
+  quotes_in(@reply_to(question).cut('\n').0).join("/")
+}
+
+test "the pages and the recipe have just what a plain model does" (moves: List<Move>) {
+  set_time_limit(120s)
+  var visit = opened(), book = Book {}
+  opening: List<Move> = [:skip_dinner, :add, :add]
+  for move in opening + moves {
+    book.play(edit visit, move)
+    expect visit.pages.size == book.pages.size and visit.kept().size == book.kept.size
+    for at, page in book.pages {
+      expect visit.read_out_for("Read page {at + 1}") == page.map(each => copy each.words).join("/")
+    }
+
+    expect visit.read_out_for("What's the recipe?")
+      == book.recipe.map(each => copy each.words).join("/")
+  }
+
+  disk = saved(visit)
+  for number in 1..=book.line_count {
+    expect disk.contains("tag{number}a") == book.kept.has("tag{number}a")
+  }
+}

@@ -1523,6 +1523,10 @@ const small_talk: List<Text> = [
   "what are the drops called?",
   "forget that",
   "forget my name",
+  "read the logbook",
+  "forget our last dinner",
+  "add marzipan",
+  "what's the recipe?",
   "my gran died",
   "she was always there",
   "100% #1 “sic” goat. What about you?",
