@@ -392,8 +392,15 @@ fn Visit.explain(edit self) {
     """)
   @voice.note("Make her laugh, and they split.")
   @voice.note("""
+    Each dinner gets a page. Say read page 1, or for the latest, read the logbook. You can also ask
+    about our last dinner, or end a question with last time.
+    """)
+  @voice.note("""
+    After dinner, say add and up to six words, as in add ginger, to put that in her next soup.
+    """)
+  @voice.note("""
     She remembers what you tell her. To take something back, say forget that, forget about the dog,
-    or forget everything.
+    forget page 1, forget our last dinner, or forget everything.
     """)
   @voice.note("Say bye to sign off.")
 }

@@ -151,6 +151,11 @@ test "telling her to catch one only makes her lunge" {
   expect visit.cabin.pouch == 56 and visit.cabin.sleeve == 1
 }
 
+test "help says how to read a page, forget one and give an ingredient" {
+  wording = each("read page 1", "read the logbook", "last time", "forget page 1", "add ginger")
+  expect opened().reply_to("help").contains(wording)
+}
+
 test "a question can be skipped" {
   var visit = opened()
   _ = visit.told("rain")

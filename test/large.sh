@@ -19,3 +19,23 @@ grep -qF 'I have forgotten nothing more' out
 grep -qF "240 ml in the flight engineer. That's all 240 of it." out
 grep -qF 'It came up in 500 things' out
 grep -qF '"stories":[]' state/soup/logbook.json
+
+# A megabyte for each of a toast, an ingredient's line, a question about a page and a list of pages.
+repeat() { awk -v text="$1" -v n="$2" 'BEGIN { for (i = 0; i < n; i++) printf "%s", text; print "" }'; }
+{
+  echo 'I hid in the airing cupboard with a torch and a pile of comics until somebody needed the towels'
+  echo 'I have a bus ticket from the day I met Marianne and it is still in my brown wallet'
+  echo 'I can hear the fridge humming and a fox that screams behind the allotments at three in the morning'
+  echo 'skip'
+  repeat 'to the ferry, and ' 56000
+  repeat 'add ginger ' 90000
+  repeat 'add cumin, ' 90000
+  repeat "What's on page 2? " 56000
+  printf 'forget '
+  repeat 'page 2 and ' 90000
+} | "$PROGRAM" > out
+
+grep -qF 'in one to six words' out
+grep -qF '“cumin”' out
+grep -qF 'And the toast was “to the ferry, and to the ferry' out
+grep -qF 'It came up in 4 things' out
