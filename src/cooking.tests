@@ -23,6 +23,13 @@ test "with no words or too many, she says how to ask, and keeps nothing" {
   expect visit.reply_to(line).contains("Say add") and saved(visit.after(line)) == saved(visit)
 }
 
+test "forget that, after an add that she couldn't follow, spares what came before" {
+  before = one_evening().after("Add ginger")
+  visit = before.after("Add whatever you can find at the back of the cupboard")
+  expect visit.reply_to("forget that").contains("ask me again")
+  expect saved(visit.after("forget that")) == saved(before)
+}
+
 test "requests to forget and talk of self-harm come before an ingredient" {
   visit = one_evening()
   expect saved(visit.after("Add ginger. Forget Pete")) == saved(visit.after("Forget Pete"))

@@ -159,7 +159,7 @@ pub fn Visit.hear(edit self, line: Str) -> List<Line> {
   }
 
   // After distress, or a line that she couldn't follow, "forget that" would take nothing.
-  claim if heard is :distress | :static | :foreign {
+  claim if heard is :distress | :static | :foreign | :ingredient(none) {
     every story in @memory.stories { not @asks_for(Request { the_last_thing: true }, story) }
   }
 
@@ -199,7 +199,11 @@ pub fn Visit.hear(edit self, line: Str) -> List<Line> {
     was_kept = @memory.stories.size > story_count
     asked_name = meaning is :question(:your_name) | :story(_, some(:your_name))
     @bear_in_mind(line, was_kept, asked_name)
-    is_passed_over = meaning is :static | :foreign | :distress | :question(:unknown)
+    is_passed_over = meaning is :static
+        | :foreign
+        | :distress
+        | :question(:unknown)
+        | :ingredient(none)
       or meaning is :question(_) and @voice.quotes.is_empty()
     @gone_already = if @memory.stories.size < story_count {
       :just_forgotten
