@@ -20,6 +20,15 @@ pub fn Logbook.new() -> Logbook {
 // The next pouch would replace this one, and what's in it would vanish.
 pub fn Logbook.has_leftovers(self) -> Bool { @stage is :after_dinner and @cabin.pouch > 0 }
 
+// A page for a pouch that isn't finished would gain words after it was written.
+pub fn Logbook.has_early_page(self) -> Bool {
+  @pages.any(page => page.number > dinners_finished(@stage, @cabin))
+}
+
+pub fn dinners_finished(stage: Stage, cabin: Cabin) -> Int {
+  Int(cabin.earlier_pouches) + if stage is :after_dinner { 1 } else { 0 }
+}
+
 pub type Problem = in_use | damaged
 
 pub fn folder() -> Path {
@@ -37,14 +46,14 @@ pub fn reserve(home: Path) -> io.Lock {
 }
 
 pub fn load(home: Path) -> Logbook {
-  claim if succeeds { not result.has_leftovers() }
+  claim if succeeds { not result.has_leftovers() and not result.has_early_page() }
 
   saved = io.read("{home}/logbook.json") catch io.Error { reason: :missing, .. } {
     return Logbook.new()
   }
 
   var logbook = json.decode_saved<Logbook>(saved) catch _ { fail Problem.damaged }
-  if logbook.has_leftovers() { fail Problem.damaged }
+  if logbook.has_leftovers() or logbook.has_early_page() { fail Problem.damaged }
   logbook.memory.number_older_jokes()
   if logbook.stage is not :after_dinner {
     logbook.memory.enter_older_lines(pages.number_for(logbook.cabin))

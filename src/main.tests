@@ -219,3 +219,18 @@ test "an older dinner that was cut short has my side of the table, but never an 
       == is_on_page
   })
 }
+
+test "a logbook with a page that's short of soup, early or invented is refused" with scenarios {
+  with_radio(() => {
+    _ = call("we had rice\n".repeat(40))
+    good = read_file(logbook_path) else panic("nothing was saved")
+    (part, damage) = each(
+      (`"number":1,"eaten":240`, `"number":1,"eaten":239`),
+      (`"number":1`, `"number":2`),
+      (`"words":["`, `"words":["my `),
+    )
+    bad = good.replace(part, damage)
+    write_file(logbook_path, bad)
+    expect run_command("").exit_code == 1 and read_file(logbook_path) == bad
+  })
+}
