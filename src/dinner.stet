@@ -13,8 +13,20 @@ pub spec fn Visit.answers_left(self) -> Int {
   }
 }
 
+pub spec fn Visit.has_written_any_page_due(self, before: Visit) -> Bool {
+  if before.stage is :after_dinner or @stage is not :after_dinner { return @pages == before.pages }
+
+  @pages.last() is some(page)
+    and @pages == before.pages + [page]
+    and page.number == @cabin.earlier_pouches + 1
+    and every place: Place {
+      place is :recycler or page.amount_in(place) == @cabin.amount_in(place)
+    }
+}
+
 fn Visit.serve_next_course(edit self) {
   proved require @cabin.drop_count() == 0
+  claim @has_written_any_page_due(old self)
   claim @cabin.pouch <= old @cabin.pouch
   claim @answers_left() == max((old self).answers_left() - 1, 0)
 
@@ -27,7 +39,7 @@ fn Visit.serve_next_course(edit self) {
 }
 
 fn Visit.serve_first_course(edit self) {
-  proved require @cabin.drop_count() == 0
+  proved require @cabin.drop_count() == 0 and @stage is :rescue
 
   @stage = :first_course
   @mood.stir(:steady)
@@ -44,7 +56,7 @@ fn Visit.serve_first_course(edit self) {
 }
 
 fn Visit.serve_second_course(edit self) {
-  proved require @cabin.drop_count() == 0
+  proved require @cabin.drop_count() == 0 and @stage is :first_course
 
   @stage = :second_course
   @cabin.eat(2)

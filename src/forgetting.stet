@@ -10,11 +10,7 @@ pub spec fn Visit.asks_for(self, request: Request, story: Story) -> Bool {
     or request.the_last_thing and @gone_already is none and @is_meant_by_that(story)
     or request.your_name and @memory.repeats_your_name(story)
     or request.one_joke and @memory.repeats_unnamed_joke(story, request.terms)
-    or any bookmark in request.pages { is_on_page(story, @pages, bookmark) }
-}
-
-fn is_on_page(story: Story, written: [Page], bookmark: Bookmark) -> Bool {
-  pages.find(written, bookmark) is some(page) and story.is_on(page.number)
+    or @memory.repeats_a_line_on(pages.numbers_of(@pages, request.pages), story)
 }
 
 spec fn Visit.is_meant_by_that(self, story: Story) -> Bool {
@@ -118,12 +114,7 @@ fn Visit.spelled_out(self, request: Request) -> Request {
     lines.push(Wording.of_line(@memory.stories[joke].text))
   }
 
-  for story in @memory.stories {
-    if request.pages.any(bookmark => is_on_page(story, @pages, bookmark)) {
-      lines.push(Wording.of_line(story.text))
-    }
-  }
-
+  lines.extend(@memory.wordings_on(pages.numbers_of(@pages, request.pages)))
   everything = request.everything or request.this_call and @earlier_visits == 0
   Request { ..request, everything, terms, lines }
 }

@@ -16,6 +16,7 @@ fn Visit.greet_again(edit self) {
   claim if old @stage is :after_dinner {
     @cabin == Cabin.burst(old @cabin.earlier_pouches + 1)
       and @stage is :rescue
+      and @memory.has_cooked(@page_number(), since: old @memory)
       and every story in @memory.stories { story.drop_names.is_empty() }
   } else {
     @cabin == old @cabin and @stage == old @stage and @memory == old @memory
@@ -53,8 +54,8 @@ fn Visit.greet_again(edit self) {
 fn Visit.burst_another(edit self) {
   @cabin = Cabin.burst(@cabin.earlier_pouches + 1)
   @memory.clear_drop_names()
-  @memory.cook(@page_number())
   @stage = :rescue
+  @memory.cook(@page_number())
   @mood.stir(:flustered)
   @voice.say(
     """

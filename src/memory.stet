@@ -79,6 +79,38 @@ pub spec fn Memory.has_same_lines(self, other: Memory) -> Bool {
   }
 }
 
+// Whether `line` has been added, with this piece of it as a suggestion for the page.
+pub spec fn Memory.has_suggested(self, line: Str, span: Span, page: Int, since: Memory) -> Bool {
+  @added_to(since) is some(story)
+    and story.text == line
+    and story.entry is some(entry)
+    and entry.page == page
+    and entry.heading is :suggestion
+    and entry.words is [words]
+    and span.start <= span.end <= line.size
+    and words.bytes == line.bytes[span.start..span.end]
+}
+
+// Whether the latest suggestion for the page is now its ingredient, and no other entry has changed.
+pub spec fn Memory.has_cooked(self, page: Int, since: Memory) -> Bool {
+  @stories.size == since.stories.size and every at, story in since.stories {
+    if story.suggests_for(page) and every later in at + 1..since.stories.size {
+      not since.stories[later].suggests_for(page)
+    } {
+      @stories[at].entry is some(entry)
+        and entry.page == page
+        and entry.heading is :ingredient
+        and entry.words == story.entry?.words
+    } else {
+      @stories[at].entry == story.entry
+    }
+  }
+}
+
+spec fn Story.suggests_for(self, page: Int) -> Bool {
+  @entry is some(entry) and entry.page == page and entry.heading is :suggestion
+}
+
 // Returns the line's position.
 pub fn Memory.keep(edit self, line: Str, occasion: Occasion, joke_number: u32? = none) -> Size {
   claim @stories.size == result + 1 and @stories[..result] == old @stories
@@ -208,6 +240,7 @@ pub fn Memory.name_drop(edit self, story: Size, span: Span) -> Quote {
 pub fn Memory.clear_drop_names(edit self) {
   claim @has_same_lines(old self)
   claim every story in @stories { story.drop_names.is_empty() }
+  claim every at, story in @stories { story.entry == (old @stories)[at].entry }
 
   for edit story in @stories { story.drop_names.clear() }
 }
@@ -226,6 +259,12 @@ pub fn Memory.enter(edit self, story: Size, page: Int) {
 // An older logbook has no entries, and doesn't say where the lines for the pouch under way begin.
 // So after the first pouch, this only enters those from its first named drop onward.
 pub fn Memory.enter_older_lines(edit self, page: Int) {
+  // No other page gains or loses a word.
+  claim @has_same_lines(old self)
+  claim every at, story in old @stories {
+    @stories[at].entry == story.entry or story.entry is none and @stories[at].entry?.page == page
+  }
+
   var is_this_pouch = page == 1
   for at in 0..@stories.size {
     if not @stories[at].drop_names.is_empty() { is_this_pouch = true }
@@ -250,6 +289,8 @@ pub fn Memory.suggest(edit self, line: Str, span: Span, page: Int) -> Quote {
 // The latest suggestion for a page becomes its ingredient. This is settled once, as the pouch is
 // made, so that no other can take its place if it's forgotten.
 pub fn Memory.cook(edit self, page: Int) {
+  claim @has_cooked(page, since: old self)
+
   story = @stories.find_last_where(each => each.is_suggested_for(page)) else return
   if edit @stories[story].entry is some(entry) { entry.heading = :ingredient }
 }
@@ -258,8 +299,29 @@ fn Story.is_suggested_for(self, page: Int) -> Bool {
   @entry is some(entry) and entry.page == page and entry.heading is :suggestion
 }
 
-pub fn Story.is_on(self, page: Int) -> Bool {
-  @entry is some(entry) and entry.page == page and entry.heading is not :suggestion
+// The wordings of the lines that give words to these pages.
+pub fn Memory.wordings_on(self, pages: [Int]) -> List<Wording> {
+  claim every story in @stories {
+    result.has(Wording.of_line(story.text)) == @repeats_a_line_on(pages, story)
+  }
+
+  var wordings = List<Wording>()
+  for story in @stories {
+    if story.entry is some(entry) and entry.heading is not :suggestion and pages.has(entry.page) {
+      wordings.push(Wording.of_line(story.text))
+    }
+  }
+
+  wordings
+}
+
+pub spec fn Memory.repeats_a_line_on(self, pages: [Int], story: Story) -> Bool {
+  any other in @stories {
+    other.entry is some(entry)
+      and entry.heading is :drops | :table | :toast | :ingredient
+      and pages.has(entry.page)
+      and story.repeats(other.text)
+  }
 }
 
 // Your words under one heading of a page, in the order that you gave them.

@@ -41,9 +41,17 @@ pub fn Page.amount_in(self, place: Place) -> Int {
   }
 }
 
+// Reading out every place on a page finds all 240 ml.
+claim every page: Page { Place.all.sum(place => page.amount_in(place)) == 240 }
+
 pub fn find(written: [Page], bookmark: Bookmark) -> Page? {
   match bookmark {
     :latest => written.last()
     :numbered(number) => written.first_where(page => page.number == number)
   }
+}
+
+// The numbers of the written pages that the bookmarks name.
+pub fn numbers_of(written: [Page], bookmarks: [Bookmark]) -> List<Int> {
+  bookmarks.filter_map(bookmark => find(written, bookmark)?.number)
 }

@@ -13,6 +13,15 @@ spec fn Visit.has_named_its_catches(self, before: Visit) -> Bool {
     and @cabin.eaten == before.cabin.eaten
 }
 
+pub spec fn Visit.has_entered_its_names(self, before: Visit) -> Bool {
+  if @memory.added_to(before.memory) is some(story) and not story.drop_names.is_empty() {
+    story.entry is some(entry)
+      and entry.page == @page_number()
+      and entry.heading is :drops
+      and entry.words == story.drop_names
+  }
+}
+
 pub spec fn Visit.has_listened(self, word_count: Int, before: Visit) -> Bool {
   before.cabin.drop_count() == 0 or any limit in 1..=most_catches {
     @cabin.air == drifting.after_words(before.cabin.air, word_count, limit)
@@ -28,7 +37,11 @@ fn Visit.hear_story(edit self, line: Str, word_count: Size, then_asks: Question?
   claim @memory.appends_only(line, to: old @memory)
   claim @memory.added_to(old @memory)?.occasion
     == occasion_for(:story(word_count, then_asks), old @awaiting)
-  claim @has_named_its_catches(old self)
+  claim @has_named_its_catches(old self) and @has_entered_its_names(old self)
+  claim if @memory.added_to(old @memory)?.entry is some(entry) {
+    entry.heading is not :ingredient and entry.page > dinners_finished(@stage, @cabin)
+  }
+
   claim if then_asks is none and word_count > 0 { @has_drawn_nearer(line, old self) }
   claim if then_asks is none { jokes.is_funny(line) or @has_listened(word_count, old self) }
 
@@ -37,7 +50,7 @@ fn Visit.hear_story(edit self, line: Str, word_count: Size, then_asks: Question?
   if Gist.of_line(line).mentions(Prompt.cook.wording().subject) { @asked.push_unique(:cook) }
 
   @listen(story, word_count)
-  @memory.enter(story, @page_number())
+  if @stage is not :after_dinner { @memory.enter(story, @page_number()) }
   if jokes.is_funny(line) { @laugh() }
   if then_asks is some(question) { @answer(question) }
   if @is_dining() { return }
@@ -63,6 +76,7 @@ fn Visit.listen(edit self, story: Size, word_count: Size) {
   require story < @memory.stories.size
   claim @memory.has_same_lines(old @memory)
   claim every at in 0..story { @memory.stories[at] == (old @memory).stories[at] }
+  claim @memory.stories[story].entry == (old @memory).stories[story].entry
   claim @memory.stories[story].drop_names.size
     == (old @memory).stories[story].drop_names.size + @cabin.catches_since(old @cabin)
   claim (@cabin.pouch > old @cabin.pouch) == (@cabin.catches_since(old @cabin) > 0)

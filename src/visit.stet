@@ -5,7 +5,7 @@ import ./bookmarks { Bookmark }
 import ./cabin { Cabin, Ml, Place }
 import ./drifting
 import ./jokes { Joke }
-import ./logbook { Logbook, Stage }
+import ./logbook { Logbook, Stage, dinners_finished }
 import ./memory { Memory, Occasion, Quote, Story }
 import ./mood { Feeling, Mood }
 import ./pages { Page }
@@ -47,9 +47,11 @@ pub type Visit {
   // Dinner never starts with soup in the air, or ends with any in the pouch.
   claim @stage is :rescue or @cabin.drop_count() == 0
   claim @stage is not :after_dinner or @cabin.pouch == 0
+  // Only a dinner that's over has a page.
+  claim every page in @pages { page.number <= dinners_finished(@stage, @cabin) }
 
 pub fn Visit.new(take logbook: Logbook) -> Visit {
-  proved require not logbook.has_leftovers()
+  proved require not logbook.has_leftovers() and not logbook.has_early_page()
   claim result.cabin == (old logbook).cabin and result.stage == (old logbook).stage
   claim result.memory == (old logbook).memory and result.earlier_visits == (old logbook).visits
   claim result.pages == (old logbook).pages
@@ -61,7 +63,7 @@ pub fn Visit.new(take logbook: Logbook) -> Visit {
 pub fn Visit.logbook(self) -> Logbook {
   claim result.cabin == @cabin and result.stage == @stage and result.memory == @memory
   claim result.visits == @earlier_visits + 1 and not result.has_leftovers()
-  claim result.pages == @pages
+  claim result.pages == @pages and not result.has_early_page()
 
   Logbook {
     visits: @earlier_visits + 1,
@@ -82,6 +84,13 @@ pub fn Visit.open(edit self) -> List<Line> {
       and every story in @memory.stories { story.drop_names.is_empty() }
   } else {
     @cabin == old @cabin and @stage == old @stage and @memory == old @memory
+  }
+
+  // No page changes. A new pouch gets the latest ingredient that she has for it, and that's all.
+  claim @pages == old @pages
+  claim if old @stage is :after_dinner and @earlier_visits > 0 {
+    @memory.has_cooked(@page_number(), since: old @memory)
+      and every page in @pages { page.number != @page_number() }
   }
 
   // The recycler gains just what was eaten or wiped up, so no soup is thrown away with a pouch.
@@ -177,6 +186,23 @@ pub fn Visit.hear(edit self, line: Str) -> List<Line> {
     @in_mind == old @in_mind and @gone_already == old @gone_already
   }
 
+  // The turn that ends dinner adds a page with that pouch's figures, and no other turn touches
+  // them.
+  claim @has_written_any_page_due(old self)
+
+  // A line gives no words to a page that's already written, and puts nothing in the soup by itself.
+  claim if @memory.added_to(old @memory)?.entry is some(entry) {
+    entry.heading is not :ingredient and every page in old @pages { page.number != entry.page }
+  }
+
+  // The names of the drops that she catches are set aside for this pouch's page.
+  claim @has_entered_its_names(old self)
+
+  // An ingredient is kept with its line, for the next pouch.
+  claim if heard is :ingredient(some(span)) {
+    @memory.has_suggested(line, span, @page_number() + 1, since: old @memory)
+  }
+
   // Her memory gains nothing but the line that was typed, exactly.
   claim @memory.adds_only(line, to: old @memory)
 
@@ -233,6 +259,7 @@ fn Visit.move_things_along(edit self, meaning: Meaning) {
   claim @cabin.pouch <= old @cabin.pouch and @cabin.catches_since(old @cabin) == 0
   claim @cabin.follows(old @cabin) and @cabin.air == old @cabin.air
   claim if old @stage is :rescue { @cabin == old @cabin }
+  claim @has_written_any_page_due(old self)
   claim if meaning is :story(_, _) {
     @answers_left()
       == max((old self).answers_left() - if @cabin.drop_count() == 0 { 1 } else { 0 }, 0)
@@ -265,7 +292,15 @@ fn Visit.is_dining(self) -> Bool { @cabin.drop_count() == 0 and @stage is not :a
 fn Visit.respond(edit self, line: Str, meaning: Meaning) {
   claim @memory.adds_only(line, to: old @memory)
   claim @memory.added_to(old @memory)?.occasion == occasion_for(meaning, old @awaiting)
-  claim @has_named_its_catches(old self)
+  claim @has_named_its_catches(old self) and @has_entered_its_names(old self)
+  claim if @memory.added_to(old @memory)?.entry is some(entry) {
+    entry.heading is not :ingredient and entry.page > dinners_finished(@stage, @cabin)
+  }
+
+  claim if meaning is :ingredient(some(span)) {
+    @memory.has_suggested(line, span, @page_number() + 1, since: old @memory)
+  }
+
   claim if meaning is :story(word_count, none) and word_count > 0 {
     @has_drawn_nearer(line, old self)
       and @joke_stage == old @joke_stage
@@ -316,6 +351,7 @@ fn Visit.respond(edit self, line: Str, meaning: Meaning) {
 // Ends the call when the input does.
 pub fn Visit.close(edit self) -> List<Line> {
   claim @is_over and @cabin == old @cabin and @stage == old @stage and @memory == old @memory
+  claim @pages == old @pages
 
   @say_goodbye()
   @voice.finish_reply()
