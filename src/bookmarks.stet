@@ -45,6 +45,9 @@ fn is_her_logbook(said: [Word], at: Size) -> Bool {
       .any(owner => owner.is_possessive or owner.is_in("my, his, their"))
 }
 
+// A quick test, which spares most lines a closer look.
+pub fn may_be_in(said: [Word]) -> Bool { said.any(word => word.key is "page" | "logbook" | "last") }
+
 // The page that a question asks her to read.
 pub fn asked_for(question: [Word]) -> Bookmark? {
   found = Mentions.of(question)

@@ -56,7 +56,7 @@ pub fn meaning_of(line: Str, is_after_dinner: Bool = false) -> Meaning {
 
   if is_distressed(line) { return :distress }
   if is_after_dinner and begins_with_add(all) { return :ingredient(ingredient_in(line)) }
-  if page_to_read(line) is some(page) { return :question(:page(page)) }
+  if bookmarks.may_be_in(all) and page_to_read(line) is some(page) { return :question(:page(page)) }
   if joke_in(line) is some(joke) { return :joke(joke) }
   if all.is_empty() { return meaning_without_words(line) }
   if Gist.of(all).is_one_of("help, instructions, how do i play") { return :help }
