@@ -100,6 +100,7 @@
 - After dinner, "add" comes before a joke, even one under way, and she doesn't answer a question in
   the same line. A decimal point doesn't end an ingredient. If there's something between its words that
   can't be printed, she says how to ask, and keeps nothing.
+- An "add" that gives no ingredient is a line that she couldn't follow.
 - An ingredient is cooked when the next call begins. The others from that evening never are.
 - Between finding the peel and making her own soup, she gives her father's recipe with the peel. "He"
   and "his" in a question about the recipe mean her father.
