@@ -1,10 +1,10 @@
 # Notes
 
 ## Open questions
-- "Forget page 2" takes what "forget that" would, and so takes exact repeats. If I gave the same toast
-  at two dinners, both pages lose it. Should the other page keep its own?
-- "Add ginger please" has no comma, so the ingredient is "ginger please". Should polite words at the
-  end be left out?
+- After dinner the page is written, and rule 11 says that it never changes. So "call that one Bob" then
+  changes the roll call but not the page, and she says so. Should she refuse instead?
+- If I have her forget a drop's new name, the drop is nameless, like any whose name is forgotten. Should
+  it get its earlier name back, while its page is still unwritten?
 
 ## Rules that must always hold
 1. No soup ever vanishes. Whatever is missing from the pouch can be found somewhere aboard.
@@ -22,14 +22,17 @@
     for all 240 ml.
 12. Every word of mine on a page or in the recipe is one that I typed, and that she hasn't been asked
     to forget.
+13. Renaming moves no soup.
+14. Renaming changes the name of that one drop and no other, to exactly the words that I typed.
 
 ## Other rules
 - Drops drift one cell for every two words. She catches at most three in a turn, and no more than
   the line has new names for. With no new name, she can catch one and reuses an old name.
 - If a story is funny or ends in a question, she listens first, and then laughs or answers.
 - She asks for a story after each story, or after three lines without one. Any question can be skipped.
-- She keeps stories, jokes, ingredients and your name, as whole lines. She doesn't keep questions or
-  small talk, unless they share a line with those. A line with a request to forget is never kept.
+- She keeps stories, jokes, ingredients, renamings and your name, as whole lines. She doesn't keep
+  questions or small talk, unless they share a line with those. A line with a request to forget is
+  never kept.
 - A request removes whole lines: every one that shares a telling word with it. What's said
   afterwards, as in "forget that, it was private", isn't part of it, but a list is. In "Forget
   Daniel. Don't mention it again", "it" means Daniel.
@@ -77,7 +80,8 @@
   joking only if the second begins with the whole of the first.
 - A request that mentions the subject of one of her questions, as "forget who cooked for me" does,
   also takes your answers to it.
-- A drop whose name is forgotten stays in the pouch, nameless.
+- A drop whose name is forgotten stays in the pouch, nameless. If it's the last that she caught, it's
+  still the one that "call that one" names.
 - While she waits for a riddle's punchline, a question that she knows how to answer ends the joke.
   She answers it, and doesn't keep it. A knock-knock joke can still end in any question.
 - She doesn't laugh at grief, or open a later visit with it. If someone speaks of harming themselves,
@@ -101,6 +105,15 @@
   the same line. A decimal point doesn't end an ingredient. If there's something between its words that
   can't be printed, she says how to ask, and keeps nothing.
 - An "add" that gives no ingredient is a line that she couldn't follow.
+- Only "please" itself, once or more, is left off the end of an ingredient or a name, and it isn't one
+  of the six words. "Pls" and "thanks" stay, and so does a "please" that an earlier version saved.
+- A renaming has no punctuation inside "call that one". Like "add", it comes before a joke, even one
+  under way, and she doesn't answer a question in the same line. One that renames nothing is a line
+  that she couldn't follow.
+- A renaming never ends a course, but counts as a line without a story. It doesn't change which stories
+  she brings up at dinner.
+- A story whose only drop is renamed gives no words to the page, so forgetting the page leaves it. The
+  same goes for a renaming that a later one replaced.
 - An ingredient is cooked when the next call begins. The others from that evening never are.
 - Between finding the peel and making her own soup, she gives her father's recipe with the peel. "He"
   and "his" in a question about the recipe mean her father.
