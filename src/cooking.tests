@@ -6,6 +6,7 @@ test "after dinner she asks for an ingredient, keeps the line and says it back" 
   var visit = opened().after(first_evening[..6].join("/"))
   expect visit.told(first_evening[6]).contains("what should go in my next attempt? Say add")
   expect visit.quotes_for(paprika) == "Smoked Paprika"
+  expect visit.quotes_for("Add ginger please") == "ginger"
   expect visit.after(paprika).kept() == visit.kept() + [paprika]
 }
 
@@ -18,7 +19,7 @@ test "add gives an ingredient, whatever else the line might be" {
 }
 
 test "with no words or too many, she says how to ask, and keeps nothing" {
-  line = each("Add", "Add whatever you can find at the back of the cupboard")
+  line = each("Add", "Add please", "Add whatever you can find at the back of the cupboard")
   visit = one_evening()
   expect visit.reply_to(line).contains("Say add") and saved(visit.after(line)) == saved(visit)
 }

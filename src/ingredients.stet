@@ -7,8 +7,8 @@ const most_words = 6
 
 pub fn begins_with_add(said: [Word]) -> Bool { said.get(polite_size(said))?.key == "add" }
 
-// The words after "add", up to the first comma or the sentence's end, unless there are none or too
-// many.
+// The words after "add", up to the first comma or the sentence's end and less any "please" that
+// ends them, unless there are none or too many.
 pub fn ingredient_in(line: Str) -> Span? {
   said = words_in(line)
   if not begins_with_add(said) { return none }
@@ -26,6 +26,11 @@ pub fn ingredient_in(line: Str) -> Span? {
     }
 
     end += 1
+  }
+
+  while end > first and said[end - 1].key == "please" {
+    end -= 1
+    word_count -= 1
   }
 
   if word_count > most_words { none } else { phrases.stretch(line, said[first..end]) }

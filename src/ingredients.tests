@@ -19,10 +19,19 @@ test "an ingredient can follow polite words, and ends at a comma or with its sen
   }
 }
 
+test "a please at the end isn't part of an ingredient, or one of its six words" {
+  ending = each(" please", " PLEASE!", " please please", " (please)", " - please, it's good")
+  for thing in ["ginger", "one two three four five six", "ginger (fresh)", "a please and a pea"] {
+    expect given("Add {thing}{ending}") == thing
+  }
+}
+
 test "these give no ingredient" {
   line = each(
     "",
     "Add",
+    "Add please",
+    "Add one two three four five six seven please",
     "Add, ginger",
     "Add. Ginger",
     "Add one two three four five six seven",
