@@ -5,6 +5,7 @@ import ./drifting { after_beats, after_words, drifted }
 pub const pouch_size = 240   // in millilitres
 pub const cabin_length = 36  // in cells. Ines is at cell 0, and the hatch is past the last one.
 
+const drops_per_burst = 6
 const smallest_split = 16  // A smaller drop only wobbles when she laughs.
 const splits_per_laugh = 2
 
@@ -35,7 +36,7 @@ pub fn Cabin.burst(earlier_pouches: u32) -> Cabin {
   claim result.pouch + result.air.sum() == pouch_size
 
   var cabin = Cabin { air: List.filled(cabin_length, Ml(0)), pouch: pouch_size, earlier_pouches }
-  sizes: [Ml; 6] = [22, 40, 18, 34, 26, 44]
+  sizes: [Ml; drops_per_burst] = [22, 40, 18, 34, 26, 44]
   for index, _ in sizes {
     turn = index + earlier_pouches % 6
     cabin.spill(3 + 5 * index + turn % 3, sizes[turn % 6])
@@ -57,6 +58,9 @@ pub fn Cabin.drop_count(self) -> Int {
 
   @air.count(drop => drop > 0)
 }
+
+// How many drops she has caught from this pouch. Her hair has 1 ml for each split.
+pub fn Cabin.catch_count(self) -> Int { drops_per_burst + @hair - @drop_count() }
 
 // How many drops have left the air since `earlier`. Each split makes one more drop, and leaves 1 ml
 // in her hair.

@@ -55,6 +55,7 @@ pub fn load(home: Path) -> Logbook {
   var logbook = json.decode_saved<Logbook>(saved) catch _ { fail Problem.damaged }
   if logbook.has_leftovers() or logbook.has_early_page() { fail Problem.damaged }
   logbook.memory.number_older_jokes()
+  logbook.memory.number_older_drops(logbook.cabin.catch_count())
   if logbook.stage is not :after_dinner {
     logbook.memory.enter_older_lines(pages.number_for(logbook.cabin))
   }

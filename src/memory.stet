@@ -22,6 +22,8 @@ pub type Story {
   pub readonly occasion: Occasion,
   // Drops' names are kept with the line that they came from, so they can't outlive it.
   pub readonly drop_names: List<Text> = [],
+  // The number of the first drop that it named. A pouch's drops count from 1, as she catches them.
+  pub readonly first_drop: Int? = none,
   // The two lines of a knock-knock joke share a number, and every other joke has its own.
   pub readonly joke_number: u32? = none,
   // This is made as she hears the line, and can be read once the page is written.
@@ -225,15 +227,29 @@ pub fn Memory.unused_names(self, story: Size) -> List<Span> {
   unused
 }
 
-pub fn Memory.name_drop(edit self, story: Size, span: Span) -> Quote {
+pub fn Memory.name_drop(edit self, story: Size, span: Span, drop: Int) -> Quote {
   claim @has_heard(result.text)
   claim @has_same_lines(old self)
   claim every at in 0..story { @stories[at] == (old @stories)[at] }
   claim @stories[story].drop_names == (old @stories)[story].drop_names + [result.text]
 
   name = @quote(story, span)
+  if @stories[story].drop_names.is_empty() { @stories[story].first_drop = drop }
   @stories[story].drop_names.push(copy name.text)
   name
+}
+
+// An older logbook doesn't say which drop has which name. That's plain only if none is nameless.
+pub fn Memory.number_older_drops(edit self, catch_count: Int) {
+  claim @has_same_lines(old self)
+
+  if @drop_names().size != catch_count { return }
+
+  var drop = 1
+  for edit story in @stories {
+    if not story.drop_names.is_empty() { story.first_drop = drop }
+    drop += story.drop_names.size
+  }
 }
 
 // A new pouch starts with no names, and may reuse the old ones.
@@ -242,7 +258,10 @@ pub fn Memory.clear_drop_names(edit self) {
   claim every story in @stories { story.drop_names.is_empty() }
   claim every at, story in @stories { story.entry == (old @stories)[at].entry }
 
-  for edit story in @stories { story.drop_names.clear() }
+  for edit story in @stories {
+    story.drop_names.clear()
+    story.first_drop = none
+  }
 }
 
 // Sets a line's words aside for a page, if it named drops or answered her at dinner.

@@ -89,6 +89,7 @@ fn Visit.listen(edit self, story: Size, word_count: Size) {
   unused = @memory.unused_names(story)
   names = if unused.is_empty() { phrases.names(@memory.stories[story].text) } else { copy unused }
   pouch_before = @cabin.pouch
+  first_drop = @cabin.catch_count() + 1
   caught = @cabin.listen(word_count, min(max(unused.size, 1), most_catches))
   @voice.narrate(@listening_script(word_count, caught.size), number: caught.sum())
   @taste(pouch_before)
@@ -96,7 +97,7 @@ fn Visit.listen(edit self, story: Size, word_count: Size) {
   @voice.pause()
 
   for index, _ in caught {
-    name = @memory.name_drop(story, names[index])
+    name = @memory.name_drop(story, names[index], first_drop + index)
     @voice.say(@naming_script(story, index, is_new: not unused.is_empty()), name)
   }
 }

@@ -79,6 +79,16 @@ test "a long answer lands drops, and each is named from it" {
   expect reply.contains("“blue enamel pot”") and reply.contains("“plum dumplings”")
 }
 
+test "she numbers a pouch's drops as she catches them, counting those that are nameless" {
+  visit =
+    opened().after("{first_evening[..3].join("/")}/forget the cat/{first_evening[3..].join("/")}")
+  expect visit.memory.stories.filter_map(story => story.first_drop) == [1, 5, 7]
+  expect visit.cabin.catch_count() == 8
+
+  next = called_again(visit).after(second_evening[0])
+  expect next.memory.stories.filter_map(story => story.first_drop) == [1]
+}
+
 test "a short answer lands nothing, and she asks for more" {
   var visit = opened()
   expect visit.told("rain").contains("Who cooked for you when you were small?")
