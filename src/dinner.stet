@@ -142,7 +142,7 @@ fn Visit.callback_script(self, story: Size) -> Literal {
   match @memory.stories[story].occasion {
     :answer(prompt) => prompt.wording().callback
     :joke => "I've just remembered “%”, and I refuse to laugh."
-    :aside | :introduction | :ingredient => """
+    :aside | :introduction | :ingredient | :renaming => """
       - I keep going back to something you said. “%”. I didn't even have to ask for that one.
       - You said “%”, and I've been turning it over ever since.
       - And “%”. I'm going to think of that the next time I can't sleep.

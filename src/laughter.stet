@@ -43,7 +43,7 @@ fn Visit.play_along(edit self, script: Literal, next: JokeStage, quote: Quote? =
 fn continues_joke(line: Str, meaning: Meaning, stage: JokeStage) -> Bool {
   match meaning {
     :silence | :help | :goodbye | :forget(_) | :unsure | :distress | :static | :foreign => false
-    :ingredient(_) => false
+    :ingredient(_) | :renaming(_) => false
     :joke(:chuckle) => false  // It may have no words to keep.
     :joke(_) if stage is :setup => false
     :question(question) if stage is :riddle_punchline and question is not :unknown => false

@@ -234,3 +234,21 @@ test "a logbook with a page that's short of soup, early or invented is refused" 
     expect run_command("").exit_code == 1 and read_file(logbook_path) == bad
   })
 }
+
+test "in an older logbook, she renames the last drop only if she can tell which name is its"
+    with scenarios {
+  with_radio(() => {
+    renaming = "Call that one Bob\nWhat are the drops called?\n"
+    _ = call("")
+    write_file(logbook_path, before_pages)
+    expect call(renaming).contains("“bus ticket”. “my brown wallet”. “Bob”.\n")
+
+    write_file(logbook_path, before_pages.replace(`["the airing cupboard"]`, "[]"))
+    refusal = call(renaming)
+    expect refusal.contains("lost track") and refusal.contains("“my brown wallet”. “Marianne”.\n")
+    expect count_files_containing("Bob") == 0
+
+    _ = call("I can hear the fridge humming and a fox that screams behind the allotments\n")
+    expect call(renaming).contains("“Marianne”. “Bob”.\n")
+  })
+}

@@ -9,7 +9,7 @@ import ./search
 import ./words { Span, Wording, words_in }
 
 // Why a line was said.
-pub type Occasion = answer(Prompt) | aside | introduction | joke | ingredient
+pub type Occasion = answer(Prompt) | aside | introduction | joke | ingredient | renaming
 
 // A suggestion is an ingredient that she hasn't cooked, and isn't part of the page.
 pub type Heading = drops | table | toast | ingredient | suggestion
@@ -239,6 +239,36 @@ pub fn Memory.name_drop(edit self, story: Size, span: Span, drop: Int) -> Quote 
   name
 }
 
+// Whether she knows which drop the last name on the roll belongs to, if there is one.
+pub fn Memory.can_place_last_name(self) -> Bool {
+  story = @stories.last_where(each => not each.drop_names.is_empty()) else return true
+  story.first_drop is not none
+}
+
+// Keeps a line that names the last drop, whose number is `drop`. Its old name is let go, so that
+// forgetting either line doesn't affect the other. `page` is none once the pouch's page is written.
+pub fn Memory.rename_last_drop(edit self, line: Str, span: Span, drop: Int, page: Int?) -> Quote {
+  for edit each in @stories { each.let_go_of(drop, page) }
+
+  story = @keep(line, :renaming)
+  name = @name_drop(story, span, drop)
+  if page is some(number) { @enter(story, number) }
+  name
+}
+
+fn Story.let_go_of(edit self, drop: Int, page: Int?) {
+  if @drop_names.is_empty() or @first_drop != drop - @drop_names.size + 1 { return }
+
+  _ = @drop_names.pop()
+  if page is some(number) and @entry?.page == number {
+    @entry = if @drop_names.is_empty() {
+      none
+    } else {
+      Entry { page: number, heading: :drops, words: @drop_names }
+    }
+  }
+}
+
 // An older logbook doesn't say which drop has which name. That's plain only if none is nameless.
 pub fn Memory.number_older_drops(edit self, catch_count: Int) {
   claim @has_same_lines(old self)
@@ -372,7 +402,7 @@ fn Memory.entered(self, is_wanted: fn(Entry) -> Bool) -> List<Quote> {
 
 // The positions of the lines that are worth bringing up again, oldest first.
 pub fn Memory.tales(self) -> List<Size> {
-  @recollections().filter(story => @stories[story].occasion is not :ingredient)
+  @recollections().filter(story => @stories[story].occasion is not :ingredient | :renaming)
 }
 
 // The positions of the lines that she recalls if you ask, oldest first. An older logbook can
@@ -447,7 +477,7 @@ pub spec fn Story.is_named_by(self, request: Request) -> Bool {
       :introduction => request.your_name
       :joke => request.jokes
       :answer(prompt) => request.answers_to.has(prompt)
-      :aside | :ingredient => false
+      :aside | :ingredient | :renaming => false
     }
 }
 

@@ -196,11 +196,6 @@ fn Book.play(edit self, edit visit: Visit, move: Move) {
   }
 }
 
-// The quotes in her answer, and not in a course that she goes on to serve.
-fn Visit.read_out_for(self, question: Str) -> Text {
-  quotes_in(@reply_to(question).cut('\n').0).join("/")
-}
-
 test "the pages and the recipe have just what a plain model does" (moves: List<Move>) {
   set_time_limit(120s)
   var visit = opened(), book = Book {}

@@ -1,8 +1,8 @@
 // Works out what a typed line is: a story, a question, a goodbye, or something that she can't
 // follow.
 import ./bookmarks { Bookmark, Mentions }
-import ./ingredients { begins_with_add, ingredient_in }
 import ./jokes { Joke, joke_in }
+import ./labels { begins_with_add, begins_with_call_that, ingredient_in, new_name_in }
 import ./phrases
 import ./questions { Question, begins_with_read, question_in, start_of_asking }
 import ./remarks { Remark, remark_in }
@@ -22,6 +22,7 @@ pub type Meaning =
   | introduction(then_asks: Question?)
   | joke(Joke)
   | ingredient(Span?)  // This is none if she can't tell what to add.
+  | renaming(Span?)    // This is none if she can't tell what to call the drop.
   | forget(Request)
   | unsure  // whether it asks her to forget
   | distress
@@ -56,6 +57,7 @@ pub fn meaning_of(line: Str, is_after_dinner: Bool = false) -> Meaning {
 
   if is_distressed(line) { return :distress }
   if is_after_dinner and begins_with_add(all) { return :ingredient(ingredient_in(line)) }
+  if begins_with_call_that(all) { return :renaming(new_name_in(line)) }
   if bookmarks.may_be_in(all) and page_to_read(line) is some(page) { return :question(:page(page)) }
   if joke_in(line) is some(joke) { return :joke(joke) }
   if all.is_empty() { return meaning_without_words(line) }

@@ -1,5 +1,5 @@
 // One call on the radio: it takes each typed line, moves the soup and returns Ines's reply.
-part rescue, answers, laughter, forgetting, dinner, greetings, reading, cooking
+part rescue, answers, laughter, forgetting, dinner, greetings, reading, cooking, renaming
 
 import ./bookmarks { Bookmark }
 import ./cabin { Cabin, Ml, Place }
@@ -230,6 +230,7 @@ pub fn Visit.hear(edit self, line: Str) -> List<Line> {
         | :distress
         | :question(:unknown)
         | :ingredient(none)
+        | :renaming(_)
       or meaning is :question(_) and @voice.quotes.is_empty()
     @gone_already = if @memory.stories.size < story_count {
       :just_forgotten
@@ -278,7 +279,7 @@ fn Visit.move_things_along(edit self, meaning: Meaning) {
     :remark(remark) => remark.effect is :change_subject or is_overdue
     :question(_) | :joke(_) | :introduction(_) => is_overdue
     :silence | :help | :goodbye | :static | :foreign | :forget(_) | :unsure | :distress => false
-    :ingredient(_) => false
+    :ingredient(_) | :renaming(_) => false
   }
 
   if is_course_over { @serve_next_course() }
@@ -328,6 +329,7 @@ fn Visit.respond(edit self, line: Str, meaning: Meaning) {
     :goodbye => @say_goodbye()
     :joke(joke) => @hear_joke(line, joke)
     :ingredient(words) => @hear_ingredient(line, words)
+    :renaming(words) => @hear_renaming(line, words)
     :static => @voice.say(static_replies)
     :foreign => @voice.say(foreign_replies)
     :forget(request) => {

@@ -67,6 +67,11 @@ fn Visit.reply_to(take self, line: Str) -> Text { @told(line) }
 
 fn Visit.quotes_for(self, line: Str) -> Text { quotes_in(@reply_to(line)).join("/") }
 
+// The quotes in her answer, and not in a course that she goes on to serve.
+fn Visit.read_out_for(self, question: Str) -> Text {
+  quotes_in(@reply_to(question).cut('\n').0).join("/")
+}
+
 const long_story = """
   My grandmother made plum dumplings in a blue enamel pot and we ate them out on the back steps
   """

@@ -43,3 +43,30 @@ test "these give no ingredient" {
   )
   expect given(line) is none
 }
+
+fn named(line: Str) -> Str? { new_name_in(line).map(span => line[span.start..span.end]) }
+
+test "a drop's name is read as an ingredient is" {
+  opening = each("Call that one", "CALL  THAT  DROP", "Thanks! Could you call that one:")
+  ending = each("", "?", " please", ", it suits him", ". It is the best name that there is")
+  for name in ["Bob", "Mr. Whiskers", "one two three four five six", "Bob 2.0", "100% #1", "小汤"] {
+    expect named("{opening} {name}{ending}") == name
+  }
+}
+
+test "these give no name" {
+  line = each(
+    "Call that",
+    "Call that one",
+    "Call that one please",
+    "Call that one, Bob",
+    "Call that one one two three four five six seven",
+    "Call that one plum\u{1b}[2Jjam",
+    "Call that. One day",
+    "Call that one-eyed cat",
+    "Call this one Bob",
+    "Do not call that one Bob",
+    "We call that one Bob",
+  )
+  expect named(line) is none
+}

@@ -1,4 +1,5 @@
-// Finds the ingredient in a line such as "Oh, please add ginger, my aunt swore by it".
+// Finds the few words that you give her in "Oh, please add ginger, my aunt swore by it" or "Call
+// that one Mister Whiskers".
 import ./phrases
 import ./requests { polite_size }
 import ./words { Span, Word, sentences, words_in }
@@ -7,14 +8,29 @@ const most_words = 6
 
 pub fn begins_with_add(said: [Word]) -> Bool { said.get(polite_size(said))?.key == "add" }
 
-// The words after "add", up to the first comma or the sentence's end and less any "please" that
-// ends them, unless there are none or too many.
 pub fn ingredient_in(line: Str) -> Span? {
   said = words_in(line)
-  if not begins_with_add(said) { return none }
+  if begins_with_add(said) { label_from(line, said, polite_size(said) + 1) } else { none }
+}
 
+pub fn begins_with_call_that(said: [Word]) -> Bool {
+  [call, that, drop, ..] = said[polite_size(said)..] else return false
+  call.key == "call"
+    and that.key == "that"
+    and drop.is_in("one, drop")
+    and not that.follows_mark
+    and not drop.follows_mark
+}
+
+pub fn new_name_in(line: Str) -> Span? {
+  said = words_in(line)
+  if begins_with_call_that(said) { label_from(line, said, polite_size(said) + 3) } else { none }
+}
+
+// The words from `first` up to the first comma or the sentence's end, less any "please" that ends
+// them, unless there are none or too many.
+fn label_from(line: Str, said: [Word], first: Size) -> Span? {
   sentence_starts = Set.of(sentences(line).map(sentence => sentence.words[0].span.start))
-  first = polite_size(said) + 1
   var end = first, word_count = 0
   while end < said.size {
     start = said[end].span.start
