@@ -1,5 +1,3 @@
-import json
-
 const paprika = "Oh, please add Smoked Paprika, my aunt swore by it"
 
 test "after dinner she asks for an ingredient, keeps the line and says it back" {
@@ -62,11 +60,6 @@ test "she recalls an ingredient's line if I ask, but never brings it up as a sto
   }
 
   expect not said.contains("Add salt") and not said.contains("Mabel")
-}
-
-fn next_greeting(earlier: Visit) -> Text {
-  var visit = Visit.new(json.decode_saved<Logbook>(saved(earlier)))
-  text_of(visit.open())
 }
 
 fn third_call() -> Visit {

@@ -117,7 +117,7 @@ fn Visit.judge_her_own(edit self) {
 // last.
 fn Visit.bring_up(edit self, course: Size) {
   all = @memory.tales()
-  namesakes = all.filter(story => not @memory.stories[story].drop_names.is_empty())
+  namesakes = all.filter(story => @memory.stories[story].has_named_a_drop())
   tales = if namesakes.size >= 3 {
     namesakes
   } else {

@@ -27,6 +27,14 @@ pub fn new_name_in(line: Str) -> Span? {
   if begins_with_call_that(said) { label_from(line, said, polite_size(said) + 3) } else { none }
 }
 
+// From "call" to the end of the name, or just the name if the rest can't be printed.
+pub fn renaming_in(line: Str) -> Span? {
+  name = try new_name_in(line)
+  said = words_in(line)
+  asking = said[polite_size(said)..].filter(word => word.span.end <= name.end)
+  phrases.stretch(line, asking) else name
+}
+
 // The words from `first` up to the first comma or the sentence's end, less any "please" that ends
 // them, unless there are none or too many.
 fn label_from(line: Str, said: [Word], first: Size) -> Span? {

@@ -2,6 +2,7 @@
 // from a line that she still has.
 import json { Json }
 import ./jokes
+import ./labels
 import ./phrases
 import ./prompts { Prompt }
 import ./requests { Request }
@@ -173,6 +174,12 @@ pub fn Memory.passage(self, story: Size, subjects: [search.Term] = []) -> Quote?
   claim if result is some(quote) { @has_heard(quote.text) }
 
   line = @stories[story]
+  if line.occasion is :renaming
+      and subjects.is_empty()
+      and labels.renaming_in(line.text) is some(span) {
+    return @quote(story, span)
+  }
+
   about = if subjects.is_empty() { line.ingredient_terms() } else { copy subjects }
   @quote(story, try phrases.passage(line.text, about))
 }
@@ -212,6 +219,11 @@ pub fn Memory.drop_names(self) -> List<Quote> {
   }
 
   names
+}
+
+// This counts a drop of this pouch that has since been renamed.
+pub fn Story.has_named_a_drop(self) -> Bool {
+  @first_drop is not none or not @drop_names.is_empty()
 }
 
 // The names that a line offers, best first, less those that a drop already has.

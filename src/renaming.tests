@@ -111,3 +111,35 @@ test "forgetting a new name leaves the drop nameless, and its story kept" {
   expect not saved(visit).contains("Bob")
   expect visit.after("Call that one Jo").roll() == "{first_five}/Jo"
 }
+
+test "she recalls a renaming with the whole name, even once it's replaced" {
+  (line, recalled) = each(
+    ("Call that one Mister Whiskers", "Call that one Mister Whiskers"),
+    ("call that drop Mister Whiskers please", "call that drop Mister Whiskers"),
+    ("Oh, please call that one Mister Whiskers, it suits him", "call that one Mister Whiskers"),
+    ("Could you call that one this & that? I like old tabby cats", "call that one this & that"),
+    ("Call that one \u{1b}Bob", "Bob"),
+  )
+  quotes = evening_up_to(4).after("{line}/Call that one Jo").quotes_for("What do you remember?")
+  expect quotes.contains("My uncle Pete") and quotes.ends_with("/{recalled}/Call that one Jo")
+}
+
+test "she never brings up a renaming as a story" {
+  first = evening_up_to(5).after("forget everything/Call that one Bob, my Aunt Mabel would")
+  said = next_greeting(first) + first.reply_to("skip") + first.after("skip").reply_to("skip")
+  expect quotes_in(said) == ["Bob", "Bob"]
+}
+
+test "a story is still brought up at dinner when its only drop is renamed" {
+  var plain = evening_up_to(1), renamed = plain.after("Call that one Bob")
+  for line in first_evening[1..] {
+    expect renamed.told(line) == plain.told(line).replace("“blue enamel pot”", "“Bob”")
+  }
+}
+
+test "forgetting a page takes the renaming on it, and no line that has lost its place there" {
+  rest = first_evening[1..].join("/")
+  visit = evening_up_to(1).after("Call that one Bob/Call that one Jo/{rest}")
+  expect visit.after(each("forget page 1", "Read page 1/forget that")).kept().join("/")
+    == "{first_evening[0]}/Call that one Bob"
+}

@@ -21,6 +21,11 @@ fn called_again(earlier: Visit) -> Visit {
   visit
 }
 
+fn next_greeting(earlier: Visit) -> Text {
+  var visit = Visit.new(json.decode_saved<Logbook>(saved(earlier)))
+  text_of(visit.open())
+}
+
 fn Visit.told(edit self, line: Str) -> Text { text_of(@hear(line)) }
 
 fn Visit.names(self) -> List<Text> { @memory.drop_names().map(name => copy name.text) }
