@@ -88,25 +88,28 @@ test "a page loses what came from a forgotten line, and nothing else" {
   }
 }
 
-// A plain model of the pages and the recipe, over any number of evenings. Each line has a tag of
-// its own, by which it can be forgotten.
+// A plain model of the roll, the pages and the recipe, over any number of evenings. Each line has a
+// tag of its own, by which it can be forgotten.
 type Move =
   | tell
   | clear_the_air
   | skip
   | skip_dinner
   | add
+  | rename
+  | laugh
   | next_call
   | forget_line(u8)
   | forget_page(u8)
   | forget_page_read(u8)
   | forget_recipe_read
 
-data Written { tag: Text, words: Text }
+data Written { tag: Text, words: Text, drop: Size? = none }
 
 type Book {
   pages: List<List<Written>> = [],
   draft: List<Written> = [],
+  drops: List<Written?> = [],   // all that she has caught from this pouch, named or not
   offered: List<Written> = [],  // this evening
   in_pouch: List<Written> = [],
   recipe: List<Written> = [],
@@ -126,14 +129,33 @@ fn Book.say(edit self, edit visit: Visit, line: Str, tag: Text?) {
   name_count = visit.names().size
   _ = visit.told(line)
   if tag is some(own) {
-    for name in visit.names()[name_count..] { @draft.push(Written { tag: own, words: name }) }
+    for name in visit.names()[name_count..] {
+      @drops.push(none)
+      @name_last_drop(own, name, stage)
+    }
+
     if stage is :first_course | :second_course { @draft.push(Written { tag: own, words: line }) }
   }
 
   if stage is :second_course { @pages.push(replace(edit @draft, []) + @in_pouch) }
 }
 
+fn Book.name_last_drop(edit self, tag: Str, name: Str, stage: Stage) {
+  drop = @drops.size - 1
+  written = Written { tag, words: name, drop }
+  @drops[drop] = written
+  if stage is :after_dinner { return }
+
+  // The drops come before my side of the table.
+  @draft.retain(each => each.drop != drop)
+  @draft.insert(@draft.count(each => each.drop is not none), written)
+}
+
 fn Book.strike(edit self, tags: [Text]) {
+  for edit drop in @drops {
+    if drop is some(name) and tags.has(name.tag) { drop = none }
+  }
+
   @kept.retain(tag => not tags.has(tag))
   for edit page in @pages { page.retain(each => not tags.has(each.tag)) }
   @draft.retain(each => not tags.has(each.tag))
@@ -163,11 +185,20 @@ fn Book.play(edit self, edit visit: Visit, move: Move) {
       if visit.stage is :after_dinner { @offered.push(Written { tag, words: "fresh {tag}" }) }
       @say(edit visit, "Add fresh {tag}", tag)
     }
+    :rename => if @drops.is_empty() {
+      _ = visit.told("Call that one Bob")
+    } else {
+      tag = @new_tag()
+      _ = visit.told("Call that one dear {tag}")
+      @name_last_drop(tag, "dear {tag}", visit.stage)
+    }
+    :laugh => if visit.stage is :rescue { _ = visit.told("haha") }
     :next_call => {
       if visit.stage is :after_dinner {
         @in_pouch = copy @offered.last_items(1)
         @recipe.extend(@in_pouch)
         @offered.clear()
+        @drops.clear()
       }
 
       visit = called_again(visit)
@@ -203,6 +234,7 @@ test "the pages and the recipe have just what a plain model does" (moves: List<M
   for move in opening + moves {
     book.play(edit visit, move)
     expect visit.pages.size == book.pages.size and visit.kept().size == book.kept.size
+    expect visit.names() == book.drops.filter_map(drop => drop.map(name => copy name.words))
     for at, page in book.pages {
       expect visit.read_out_for("Read page {at + 1}") == page.map(each => copy each.words).join("/")
     }

@@ -1551,6 +1551,8 @@ const small_talk: List<Text> = [
   "read the logbook",
   "forget our last dinner",
   "add marzipan",
+  "call that one Zelda",
+  "call that drop",
   "what's the recipe?",
   "my gran died",
   "she was always there",
