@@ -434,6 +434,10 @@ fn Visit.explain(edit self) {
     """)
   @voice.note("Make her laugh, and they split.")
   @voice.note("""
+    To rename the last drop that she caught, say call that one or call that drop and up to six words,
+    as in call that one Bob.
+    """)
+  @voice.note("""
     Each dinner gets a page. Say read page 1, or for the latest, read the logbook. You can also ask
     about our last dinner, or end a question with last time.
     """)

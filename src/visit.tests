@@ -176,6 +176,10 @@ test "help says how to read a page, forget one and give an ingredient" {
   expect opened().reply_to("help").contains(wording)
 }
 
+test "help says how to rename a drop" {
+  expect opened().reply_to("help").contains(each("call that one", "call that drop"))
+}
+
 test "a question can be skipped" {
   var visit = opened()
   _ = visit.told("rain")

@@ -39,3 +39,18 @@ grep -qF 'in one to six words' out
 grep -qF '“cumin”' out
 grep -qF 'And the toast was “to the ferry, and to the ferry' out
 grep -qF 'It came up in 4 things' out
+
+# A megabyte for each of a name that's too long, a renaming's line and its pleases.
+{
+  echo 'I hid in the airing cupboard with a torch and a pile of comics until somebody needed the towels'
+  repeat 'call that one Al ' 60000
+  repeat 'call that one Bob, ' 55000
+  printf 'call that drop Jo '
+  repeat 'please ' 150000
+  echo 'What do you remember?'
+  echo 'What are the drops called?'
+} | "$PROGRAM" > out
+
+grep -qF 'in one to six words' out
+grep -qF 'And “call that one Bob”. And “call that drop Jo”.' out
+grep -qF 'Roll call. “the airing cupboard”. “Jo”.' out
