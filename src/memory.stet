@@ -114,6 +114,82 @@ spec fn Story.suggests_for(self, page: Int) -> Bool {
   @entry is some(entry) and entry.page == page and entry.heading is :suggestion
 }
 
+// Whether `line` has been added, with this piece of it as the drop's name in place of the old one.
+pub spec fn Memory.has_renamed(
+  self,
+  line: Str,
+  span: Span,
+  drop: Int,
+  page: Int?,
+  since: Memory,
+) -> Bool {
+  @stories.size == since.stories.size + 1
+    and every at, earlier in since.stories {
+      @stories[at].has_let_go_of(drop, page, since: earlier)
+    }
+    and @added_to(since) is some(story)
+    and story.text == line
+    and story.occasion is :renaming
+    and story.first_drop == drop
+    and story.drop_names is [name]
+    and span.start <= span.end <= line.size
+    and name.bytes == line.bytes[span.start..span.end]
+    and if page is some(number) { story.gives_its_names_to(number) } else { story.entry is none }
+}
+
+spec fn Story.has_let_go_of(self, drop: Int, page: Int?, since: Story) -> Bool {
+  last = since.drop_names.size - 1
+  if not (last >= 0 and since.first_drop is some(first) and first + last == drop) {
+    return self == since
+  }
+
+  @text == since.text
+    and @occasion == since.occasion
+    and @joke_number == since.joke_number
+    and @first_drop == since.first_drop
+    and @drop_names == since.drop_names[..last]
+    and if page is some(number) and since.entry?.page == number {
+      @gives_its_names_to(number)
+    } else {
+      @entry == since.entry
+    }
+}
+
+spec fn Story.gives_its_names_to(self, page: Int) -> Bool {
+  if @drop_names.is_empty() { return @entry is none }
+
+  @entry is some(entry)
+    and entry.page == page
+    and entry.heading is :drops
+    and entry.words == @drop_names
+}
+
+pub spec fn Story.name_for(self, drop: Int) -> Text? {
+  if @first_drop is some(first) and first <= drop < first + @drop_names.size {
+    @drop_names[drop - first]
+  } else {
+    none
+  }
+}
+
+// No other drop gains a name, loses one or has it changed.
+pub proof fn renaming_spares_other_drops(
+  before: Memory,
+  after: Memory,
+  line: Str,
+  span: Span,
+  drop: Int,
+  page: Int?,
+  other: Int,
+) {
+  require after.has_renamed(line, span, drop, page, since: before), other != drop
+  claim every at, story in before.stories {
+    after.stories[at].name_for(other) == story.name_for(other)
+  }
+
+  claim after.stories[before.stories.size].name_for(other) is none
+}
+
 // Returns the line's position.
 pub fn Memory.keep(edit self, line: Str, occasion: Occasion, joke_number: u32? = none) -> Size {
   claim @stories.size == result + 1 and @stories[..result] == old @stories
@@ -244,6 +320,12 @@ pub fn Memory.name_drop(edit self, story: Size, span: Span, drop: Int) -> Quote 
   claim @has_same_lines(old self)
   claim every at in 0..story { @stories[at] == (old @stories)[at] }
   claim @stories[story].drop_names == (old @stories)[story].drop_names + [result.text]
+  claim @stories[story].first_drop
+    == if (old @stories)[story].drop_names.is_empty() {
+      drop
+    } else {
+      (old @stories)[story].first_drop
+    }
 
   name = @quote(story, span)
   if @stories[story].drop_names.is_empty() { @stories[story].first_drop = drop }
@@ -260,6 +342,9 @@ pub fn Memory.can_place_last_name(self) -> Bool {
 // Keeps a line that names the last drop, whose number is `drop`. Its old name is let go, so that
 // forgetting either line doesn't affect the other. `page` is none once the pouch's page is written.
 pub fn Memory.rename_last_drop(edit self, line: Str, span: Span, drop: Int, page: Int?) -> Quote {
+  claim @has_renamed(line, span, drop, page, since: old self)
+  claim @adds_only(line, to: old self) and @has_heard(result.text)
+
   for edit each in @stories { each.let_go_of(drop, page) }
 
   story = @keep(line, :renaming)
@@ -269,6 +354,8 @@ pub fn Memory.rename_last_drop(edit self, line: Str, span: Span, drop: Int, page
 }
 
 fn Story.let_go_of(edit self, drop: Int, page: Int?) {
+  claim @has_let_go_of(drop, page, since: old self)
+
   if @drop_names.is_empty() or @first_drop != drop - @drop_names.size + 1 { return }
 
   _ = @drop_names.pop()

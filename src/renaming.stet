@@ -9,7 +9,25 @@ fn Visit.why_no_drop(self) -> NoDrop? {
   if @memory.can_place_last_name() { none } else { :lost_track }
 }
 
+// Whether a line with this meaning, if it came now, would rename a drop.
+pub spec fn Visit.would_rename(self, meaning: Meaning) -> Bool {
+  meaning is :renaming(some(_)) and @cabin.catch_count() > 0 and @memory.can_place_last_name()
+}
+
+// Whether the last drop has these words for its name, or else her memory is as it was.
+pub spec fn Visit.has_heard_renaming(self, line: Str, words: Span?, before: Visit) -> Bool {
+  if words is some(span) and before.would_rename(:renaming(words)) {
+    page: Int? = if before.stage is :after_dinner { none } else { before.page_number() }
+    @memory.has_renamed(line, span, before.cabin.catch_count(), page, since: before.memory)
+  } else {
+    @memory == before.memory
+  }
+}
+
 fn Visit.hear_renaming(edit self, line: Str, words: Span?) {
+  claim @has_heard_renaming(line, words, old self)
+  claim @memory.adds_only(line, to: old @memory)
+
   if @why_no_drop() is some(reason) {
     @voice.say(no_drop_script(reason))
     return @voice.say("When I next catch one, it's yours. Say call that one, and then the name.")

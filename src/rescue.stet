@@ -13,6 +13,13 @@ spec fn Visit.has_named_its_catches(self, before: Visit) -> Bool {
     and @cabin.eaten == before.cabin.eaten
 }
 
+// Whether those names go to the drops that follow the ones that she had caught before.
+pub spec fn Visit.has_numbered_its_catches(self, before: Visit) -> Bool {
+  if @cabin.catches_since(before.cabin) > 0 {
+    @memory.added_to(before.memory)?.first_drop == before.cabin.catch_count() + 1
+  }
+}
+
 pub spec fn Visit.has_entered_its_names(self, before: Visit) -> Bool {
   if @memory.added_to(before.memory) is some(story) and not story.drop_names.is_empty() {
     story.entry is some(entry)
@@ -36,8 +43,9 @@ spec fn Visit.has_drawn_nearer(self, line: Str, before: Visit) -> Bool {
 fn Visit.hear_story(edit self, line: Str, word_count: Size, then_asks: Question?) {
   claim @memory.appends_only(line, to: old @memory)
   claim @memory.added_to(old @memory)?.occasion
-    == occasion_for(:story(word_count, then_asks), old @awaiting)
+    == occasion_for(:story(word_count, then_asks), old @awaiting, renames: false)
   claim @has_named_its_catches(old self) and @has_entered_its_names(old self)
+  claim @has_numbered_its_catches(old self)
   claim if @memory.added_to(old @memory)?.entry is some(entry) {
     entry.heading is not :ingredient and entry.page > dinners_finished(@stage, @cabin)
   }
@@ -79,6 +87,11 @@ fn Visit.listen(edit self, story: Size, word_count: Size) {
   claim @memory.stories[story].entry == (old @memory).stories[story].entry
   claim @memory.stories[story].drop_names.size
     == (old @memory).stories[story].drop_names.size + @cabin.catches_since(old @cabin)
+  claim if (old @memory).stories[story].drop_names.is_empty()
+      and @cabin.catches_since(old @cabin) > 0 {
+    @memory.stories[story].first_drop == (old @cabin).catch_count() + 1
+  }
+
   claim (@cabin.pouch > old @cabin.pouch) == (@cabin.catches_since(old @cabin) > 0)
   claim @cabin.follows(old @cabin) and @cabin.eaten == old @cabin.eaten
   claim @has_listened(word_count, old self)

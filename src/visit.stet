@@ -107,6 +107,7 @@ pub fn Visit.open(edit self) -> List<Line> {
 
 pub fn Visit.hear(edit self, line: Str) -> List<Line> {
   spec heard = meaning_of(line, is_after_dinner: old @stage is :after_dinner)
+  spec renames = (old self).would_rename(heard)
 
   // Only a story, which she listens to, can add to the pouch.
   claim if heard is not :story(_, _) { @cabin.pouch <= old @cabin.pouch }
@@ -121,7 +122,7 @@ pub fn Visit.hear(edit self, line: Str) -> List<Line> {
 
   // Outside a joke, a line is kept as what it is, and nothing else is kept.
   claim if old @joke_stage is none {
-    @memory.added_to(old @memory)?.occasion == occasion_for(heard, old @awaiting)
+    @memory.added_to(old @memory)?.occasion == occasion_for(heard, old @awaiting, renames)
   }
 
   // A question that she can answer is never taken for a riddle's punchline.
@@ -135,7 +136,11 @@ pub fn Visit.hear(edit self, line: Str) -> List<Line> {
 
   // The pouch gains only if she catches a drop, and each drop gets one name, from this very line.
   claim (@cabin.pouch > old @cabin.pouch) == (@cabin.catches_since(old @cabin) > 0)
-  claim @memory.names_added(to: old @memory).size == @cabin.catches_since(old @cabin)
+  claim if not renames {
+    @memory.names_added(to: old @memory).size == @cabin.catches_since(old @cabin)
+  }
+
+  claim @has_numbered_its_catches(old self)
   claim every name in @memory.names_added(to: old @memory) { line.contains(name) }
 
   // Unless she goes on to laugh or answer, a story drifts the drops by its number of words.
@@ -168,7 +173,8 @@ pub fn Visit.hear(edit self, line: Str) -> List<Line> {
   }
 
   // After distress, or a line that she couldn't follow, "forget that" would take nothing.
-  claim if heard is :distress | :static | :foreign | :ingredient(none) {
+  claim if heard is :distress | :static | :foreign | :ingredient(none) | :renaming(_)
+      and not renames {
     every story in @memory.stories { not @asks_for(Request { the_last_thing: true }, story) }
   }
 
@@ -177,8 +183,13 @@ pub fn Visit.hear(edit self, line: Str) -> List<Line> {
     every story in @memory.stories { not @asks_for(Request { the_last_thing: true }, story) }
   }
 
-  // Only a request takes anything from her memory.
-  claim if heard is not :forget(_) { @memory.keeps_all_of(old @memory) }
+  // Only a request takes anything from her memory, apart from the name that a renaming replaces.
+  claim if heard is not :forget(_) and not renames { @memory.keeps_all_of(old @memory) }
+
+  // A renaming names the last drop, moves no soup and ends no course.
+  claim if heard is :renaming(words) {
+    @has_heard_renaming(line, words, old self) and @cabin == old @cabin and @stage == old @stage
+  }
 
   // A line that she's unsure of isn't kept, moves no soup, and doesn't change what "that" means.
   claim if heard is :unsure { @memory == old @memory and @cabin == old @cabin }
@@ -196,7 +207,16 @@ pub fn Visit.hear(edit self, line: Str) -> List<Line> {
   }
 
   // The names of the drops that she catches are set aside for this pouch's page.
-  claim @has_entered_its_names(old self)
+  claim if not renames { @has_entered_its_names(old self) }
+
+  // Only a request changes what an earlier line gives to a written page.
+  claim if heard is not :forget(_) {
+    every at, story in (old @memory).stories {
+      @memory.stories[at].entry == story.entry or every page in old @pages {
+        page.number != story.entry?.page and page.number != @memory.stories[at].entry?.page
+      }
+    }
+  }
 
   // An ingredient is kept with its line, for the next pouch.
   claim if heard is :ingredient(some(span)) {
@@ -245,12 +265,13 @@ pub fn Visit.hear(edit self, line: Str) -> List<Line> {
 }
 
 // What a line is kept as, or none if it isn't kept.
-pub spec fn occasion_for(meaning: Meaning, awaiting: Prompt?) -> Occasion? {
+pub spec fn occasion_for(meaning: Meaning, awaiting: Prompt?, renames: Bool) -> Occasion? {
   match meaning {
     :story(_, _) => if awaiting is some(prompt) { :answer(prompt) } else { :aside }
     :introduction(_) => :introduction
     :joke(:complete) => :joke
     :ingredient(some(_)) => :ingredient
+    :renaming(_) if renames => :renaming
     else => none
   }
 }
@@ -266,7 +287,9 @@ fn Visit.move_things_along(edit self, meaning: Meaning) {
       == max((old self).answers_left() - if @cabin.drop_count() == 0 { 1 } else { 0 }, 0)
   }
 
-  claim if meaning is :forget(_) | :unsure { @cabin == old @cabin }
+  claim if meaning is :forget(_) | :unsure | :renaming(_) {
+    @cabin == old @cabin and @stage == old @stage
+  }
 
   is_overdue = @turns_since_asking >= patience
   if @cabin.drop_count() > 0 {
@@ -291,9 +314,18 @@ fn Visit.page_number(self) -> Int { pages.number_for(@cabin) }
 fn Visit.is_dining(self) -> Bool { @cabin.drop_count() == 0 and @stage is not :after_dinner }
 
 fn Visit.respond(edit self, line: Str, meaning: Meaning) {
+  spec renames = (old self).would_rename(meaning)
   claim @memory.adds_only(line, to: old @memory)
-  claim @memory.added_to(old @memory)?.occasion == occasion_for(meaning, old @awaiting)
-  claim @has_named_its_catches(old self) and @has_entered_its_names(old self)
+  claim @memory.added_to(old @memory)?.occasion == occasion_for(meaning, old @awaiting, renames)
+  claim if not renames {
+    @has_named_its_catches(old self) and @has_entered_its_names(old self)
+  }
+
+  claim @has_numbered_its_catches(old self)
+  claim if meaning is :renaming(words) {
+    @has_heard_renaming(line, words, old self) and @cabin == old @cabin
+  }
+
   claim if @memory.added_to(old @memory)?.entry is some(entry) {
     entry.heading is not :ingredient and entry.page > dinners_finished(@stage, @cabin)
   }
@@ -317,7 +349,7 @@ fn Visit.respond(edit self, line: Str, meaning: Meaning) {
     @memory.is_rid_of(request) and @has_carried_out(request, old self) and @cabin == old @cabin
   }
 
-  claim if meaning is not :forget(_) { @memory.appends_only(line, to: old @memory) }
+  claim if meaning is not :forget(_) and not renames { @memory.appends_only(line, to: old @memory) }
   claim if meaning is :unsure { @memory == old @memory and @cabin == old @cabin }
   claim if meaning is :unsure {
     @in_mind == old @in_mind and @gone_already == old @gone_already
