@@ -1601,8 +1601,12 @@ test "the rules hold through any conversation, over any number of visits" (steps
       expect new_names.all(name => line.contains(name) and reply.contains("“{name}”"))
     }
 
-    // Only a line that asks for it takes anything away.
-    if step is :tell(_, _) | :muse(_) | :hang_up
+    // Only a line that asks for it takes anything away, and a renaming takes only the last name.
+    if line == "call that one Zelda" {
+      others = max(before.names().size - 1, 0)
+      expect visit.kept().first_items(before.kept().size) == before.kept()
+      expect visit.names().first_items(others) == before.names().first_items(others)
+    } else if step is :tell(_, _) | :muse(_) | :hang_up
         or step is :chat(_) and not line.starts_with("forget") {
       expect visit.still_has(before)
     }
