@@ -1,10 +1,7 @@
 # Notes
 
 ## Open questions
-- After dinner the page is written, and rule 11 says that it never changes. So "call that one Bob" then
-  changes the roll call but not the page, and she says so. Should she refuse instead?
-- If I have her forget a drop's new name, the drop is nameless, like any whose name is forgotten. Should
-  it get its earlier name back, while its page is still unwritten?
+None.
 
 ## Rules that must always hold
 1. No soup ever vanishes. Whatever is missing from the pouch can be found somewhere aboard.
