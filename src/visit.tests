@@ -199,6 +199,21 @@ test "she drops the game for someone in distress" {
   expect visit.memory.stories.is_empty()
 }
 
+test "plain talk of self-harm gets real help, catches no drop and isn't kept" {
+  line = each(
+    "I took an overdose tonight",
+    "I overdosed last year",
+    "I don't want to live",
+    "I didn't want to live",
+    "I cut myself again last night",
+    "I tried to take my life last year",
+    "I attempted suicide last week",
+  )
+  before = opened().after(first_evening[0])
+  expect before.reply_to(line).contains("crisis line")
+  expect saved(before.after(line)) == saved(before)
+}
+
 test "a laugh splits the drops, and catches none" {
   var visit = opened()
   expect visit.told(each("haha", "A ladle walks into a bar", "tell me a joke"))
