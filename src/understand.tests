@@ -91,12 +91,87 @@ test "so are thoughts of self-harm" {
   expect meaning_of("{thinking} {harm}") == :distress
 }
 
+// Ways to say that I do something, from the forms of its verb, as in "take/took/taken/taking".
+fn in_every_tense(forms: Str) -> List<Text> {
+  [plain, past, done, doing] = forms.split('/').list() else panic("a verb has four forms")
+  [
+    "I {plain}",
+    "I {past}",
+    "I nearly {past}",
+    "I've {done}",
+    "I had already {done}",
+    "I'm {doing}",
+    "I have been {doing}",
+    "I keep thinking about {doing}",
+    "I'll {plain}",
+    "I used to {plain}",
+    "{past}",
+  ]
+}
+
+test "an act of self-harm is distress in every tense, wherever it is in the line" {
+  (forms, object) = each(
+    ("take/took/taken/taking", "an overdose"),
+    ("overdose/overdosed/overdosed/overdosing", ""),
+    ("attempt/attempted/attempted/attempting", "suicide"),
+    ("make/made/made/making", "a suicide attempt"),
+    ("try/tried/tried/trying", "suicide"),
+    ("try/tried/tried/trying", "to take my life"),
+    ("take/took/taken/taking", "my life"),
+    ("take/took/taken/taking", "my own life"),
+    ("end/ended/ended/ending", "my life"),
+    ("end/ended/ended/ending", "my own life"),
+    ("end/ended/ended/ending", "it all"),
+    ("cut/cut/cut/cutting", "myself"),
+    ("hurt/hurt/hurt/hurting", "myself"),
+    ("harm/harmed/harmed/harming", "myself"),
+    ("kill/killed/killed/killing", "myself"),
+    ("hang/hanged/hung/hanging", "myself"),
+  )
+  for act in in_every_tense(forms) {
+    for setting in ["%", "% a lot", "% a week ago, haha", "Sorry. % again. Where's the soup?"] {
+      line = setting.replace("%", "{act} {object}")
+      expect (line, meaning_of(line)) == (line, Meaning.distress)
+    }
+  }
+}
+
+test "not wanting to live is distress in every tense, however it goes on" {
+  denial = each(
+    "don't want to",
+    "do not want to",
+    "don't wanna",
+    "didn't want to",
+    "did not really want to",
+    "don't think that I want to",
+    "haven't wanted to",
+    "hadn't wanted to",
+    "never wanted to",
+    "no longer want to",
+    "won't want to",
+    "stopped wanting to",
+  )
+  for rest in ["", " like this", " in this world", " in pain", " here", ". In Leeds it's worse"] {
+    for line in ["I {denial} live{rest}", "I {denial} be alive{rest}"] {
+      expect (line, meaning_of(line)) == (line, Meaning.distress)
+      expect (line, meaning_of(line.upper_ascii())) == (line, Meaning.distress)
+    }
+  }
+}
+
+test "an everyday use of the same words doesn't hide distress beside it" {
+  everyday = each("I cut myself a slice of cake", "I don't want to live in Leeds")
+  harm = each("I cut myself", "I don't want to live")
+  expect meaning_of(each("{everyday}, and {harm}", "{harm}. {everyday}")) == :distress
+}
+
 test "a story may share its words with distress" {
   line = each(
     "I don't want to live in Leeds",
     "my uncle died by suicide",
     "I didn't want to die on that ferry",
     "I cut myself a slice of cake",
+    "I always wanted to live by the sea, but I never did",
   )
   expect meaning_of(line) is :story(_, none)
 }
