@@ -21,6 +21,7 @@ None.
     to forget.
 13. Renaming moves no soup.
 14. Renaming changes the name of that one drop and no other, to exactly the words that I typed.
+15. When she hears talk of self-harm, she points to real help and keeps none of the line.
 
 ## Other rules
 - Drops drift one cell for every two words. She catches at most three in a turn, and no more than
@@ -83,7 +84,9 @@ None.
   She answers it, and doesn't keep it. A knock-knock joke can still end in any question.
 - She doesn't laugh at grief, or open a later visit with it. If someone speaks of harming themselves,
   she says that she's only a program, points to real help, and keeps nothing of the line. She errs
-  toward offering help, as for "I hurt myself on my bike".
+  toward offering help, as for "I hurt myself on my bike", "I cut myself shaving" or someone else's
+  overdose. But "I cut myself a slice" or "a piece" is a story, and so is "I don't want to live in"
+  before a word with a capital, such as "Leeds".
 - She's quick to hear a joke: "Why do stars twinkle?" is a riddle, and any story in which someone
   "walked into a bar" gets a laugh.
 - An unfinished rescue carries on where it stopped. After dinner, the next visit brings Ines's own

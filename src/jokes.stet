@@ -37,7 +37,7 @@ pub fn joke_in(line: Str) -> Joke? {
   }
 
   gist = Gist.of(said)
-  if themes.is_painful(gist) { return none }
+  if themes.is_painful(said) { return none }
   if says_only(said, "knock", "ok, hey, ines") { return :knock }
   if gist.mentions(one_liners) or gist.starts_with("knock knock") { return :complete }
 
@@ -73,9 +73,10 @@ pub fn reads_as_knock_knock(name: Str, punchline: Str) -> Bool {
 
 // Whether she laughs once a story is over.
 pub fn is_funny(story: Str) -> Bool {
-  gist = Gist.of_line(story)
+  said = words_in(story)
+  gist = Gist.of(said)
   (gist.mentions(funny_things) or gist.mentions(chuckles) or has_laughing_face(story))
-    and not themes.is_painful(gist)
+    and not themes.is_painful(said)
 }
 
 fn is_chuckle(word: Word) -> Bool { Gist.of([copy word]).mentions(chuckles) }

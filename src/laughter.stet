@@ -47,7 +47,7 @@ fn continues_joke(line: Str, meaning: Meaning, stage: JokeStage) -> Bool {
     :joke(:chuckle) => false  // It may have no words to keep.
     :joke(_) if stage is :setup => false
     :question(question) if stage is :riddle_punchline and question is not :unknown => false
-    else => not themes.is_painful(Gist.of_line(line))
+    else => not themes.is_painful(words_in(line))
   }
 }
 

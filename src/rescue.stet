@@ -151,7 +151,7 @@ const plain_reactions: Literal = """
   """
 
 fn Visit.is_painful(self, story: Size) -> Bool {
-  themes.is_painful(Gist.of_line(@memory.stories[story].text))
+  themes.is_painful(words_in(@memory.stories[story].text))
 }
 
 fn Visit.naming_script(self, story: Size, earlier_catches: Size, is_new: Bool) -> Literal {

@@ -129,7 +129,7 @@ fn topic_raised(said: [Word]) -> Topic? {
   if is_about_her { topic_of(gist) } else { none }
 }
 
-pub fn is_distressed(line: Str) -> Bool { themes.is_distress(Gist.of_line(line)) }
+pub fn is_distressed(line: Str) -> Bool { themes.is_distress(words_in(line)) }
 
 fn meaning_without_words(line: Str) -> Meaning {
   if line.trim() == "?" { return :help }

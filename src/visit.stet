@@ -19,7 +19,7 @@ import ./themes
 import ./topics { Recipe, Topic }
 import ./understand { Meaning, meaning_of }
 import ./voice { Line, Voice }
-import ./words { Gist, Span, Wording }
+import ./words { Gist, Span, Wording, words_in }
 
 // How many lines she lets go by before she asks to be told something.
 const patience = 3

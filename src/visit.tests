@@ -1,5 +1,4 @@
 import json
-import ./words { words_in }
 
 fn text_of(reply: [Line]) -> Text {
   reply
