@@ -90,3 +90,22 @@ test "a page takes the repeats of its lines, as forget that does" {
   visit = before.after(each("forget page 2", "Read page 2/forget that"))
   expect visit.kept() == first_evening[..1] + first_evening[2..6]
 }
+
+test "telling her to wipe up the soup takes nothing, and forget everything still takes it all" {
+  before = called_again(one_evening().after("Add ginger"))
+  expect before.kept().size == 7
+  for line in [
+    "Wipe all of it up",
+    "Could you wipe everything up?",
+    "Wipe that up",
+    "Wipe your memory",
+    "Don't save it all",
+    "Stop repeating everything I say",
+  ] {
+    expect_unsure(before, line)
+  }
+
+  for line in ["forget everything", "Erase everything", "Delete it all"] {
+    expect before.after(line).kept() == []
+  }
+}
