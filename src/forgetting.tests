@@ -109,3 +109,62 @@ test "telling her to wipe up the soup takes nothing, and forget everything still
     expect before.after(line).kept() == []
   }
 }
+
+// On a first visit, "forget" takes every line with any of these.
+const all_that_she_has = """
+  everything/it all/all of it/all/anything/me/your memory/all you know about me/
+  my name and everything I told you/page 1 and my name and everything/my name. And everything/
+  this conversation/what I said today
+  """.split('/')
+  .map(object => "{object.trim()}")
+
+test "forget, erase and delete can take everything, in any of their forms" {
+  order = each("forget", "erase", "delete", "would you mind erasing", "I wish you forgot")
+  for object in all_that_she_has {
+    expect (object, confided_and(["Please {order} {object}"]).kept().size) == (object, 0)
+  }
+}
+
+test "no other wording takes everything, whatever it's said of" {
+  order = each(
+    "unlearn %",
+    "unhear %",
+    "disregard %",
+    "remove %",
+    "wipe %",
+    "scratch %",
+    "strike %",
+    "please don't remember %",
+    "don't keep %",
+    "don't save %",
+    "never store %",
+    "stop repeating %",
+    "stop saying %",
+    "don't quote %",
+    "don't write % down",
+    "don't bring % up",
+    "let's not talk about %",
+    "I'd rather you didn't mention %",
+    "I take that back, %",
+    "I shouldn't have told you %",
+  )
+  before = confided()
+  for object in all_that_she_has {
+    // A "forget" in another order lends this one nothing.
+    for setting in ["%", "Forget Daniel and %", "%. Forget Daniel"] {
+      line = setting.replace("%", order.replace("%", object))
+      expect (line, before.after(line).kept().has(biscuit)) == (line, true)
+    }
+  }
+}
+
+test "she's unsure of wipe, however much it's for and wherever it stands" {
+  object = each("that", "this up", "what I just said", "my name", "that bit about Biscuit")
+  before = confided()
+  for lead_in in ["", "Please", "That was private,", "That was private please"] {
+    expect_unsure(before, "{lead_in} wipe {object}")
+  }
+
+  expect_unsure(before, "Wipe {object}. Don't mention it again")
+  expect_only_daniel_gone(before, "Forget Daniel{each(". ", ", ", " and ")}wipe {object}")
+}
