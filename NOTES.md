@@ -45,6 +45,8 @@ None.
   She's unsure of "all the drop names", "everything before that" and "my stories". "This
   conversation" and "what I said today" take everything on a first visit. On a later one they take
   nothing, and she says so.
+- The other forms of "forget", "erase" and "delete" can take everything too, as in "would you mind
+  forgetting everything?". A sentence that adds to an order has that order's verb.
 - She's unsure of an order for everything, or for this conversation, that follows other talk in its
   sentence, unless it comes with "please" or is put to her. Polite and filler words, her name and
   other orders aren't other talk. Her name or "you can" isn't enough to put it to her.

@@ -17,8 +17,7 @@ fn read_as_addition(edit sentence: List<Part>, previous: [Part], request: Reques
   if not looks_like_addition(sentence, first, request) { return }
 
   item = object_of([], sentence)
-  is_plain = ends_with_its_order(previous)
-    and not sentence[..first + 1].any(part => part.lead.mentions("now, anyway"))
+  is_plain = not sentence[..first + 1].any(part => part.lead.mentions("now, anyway"))
     and opens_item(item)
     and not names_only_small_words(item)
     and sentence.all(part => only_names(part.without_as_well()))
@@ -26,8 +25,10 @@ fn read_as_addition(edit sentence: List<Part>, previous: [Part], request: Reques
   // "Forget Dad. And everything." may only mean everything about him.
   may_overreach =
     may_take_everything(item) and (request.the_last_thing or not request.terms.is_empty())
-  sentence[first].force = if is_plain and not may_overreach {
-    :order(sentence[first].words)
+  sentence[first].force = if is_plain
+      and not may_overreach
+      and closing_order(previous) is some(phrasing) {
+    :order(sentence[first].words, phrasing)
   } else {
     :unclear
   }
@@ -52,12 +53,17 @@ fn Part.without_as_well(self) -> [Word] {
   if is_spare { said[..said.size - 2] } else { said }
 }
 
-// In "Forget Dad, I love Mum. And the dog.", the dog may belong with Mum.
-fn ends_with_its_order(sentence: [Part]) -> Bool {
-  order = sentence.find_last_where(part => part.force is :order(_)) else return false
-  sentence[order + 1..].all(
-    part => only_names(part.words) or Gist.of(part.words).starts_with("it, its, that, thats")
-  )
+// How the order that ends a sentence is phrased. There's none in "Forget Dad, I love Mum", since an
+// "And the dog" after that may belong with Mum.
+fn closing_order(sentence: [Part]) -> Phrasing? {
+  for part in reverse sentence {
+    if part.force is :order(_, phrasing) { return phrasing }
+    if not only_names(part.words) and not Gist.of(part.words).starts_with("it, its, that, thats") {
+      break
+    }
+  }
+
+  none
 }
 
 fn opens_item(said: [Word]) -> Bool {

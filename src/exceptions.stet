@@ -14,7 +14,7 @@ const keeping = cue_set("""
 fn has_exception(parts: [Part], request: Request) -> Bool {
   var has_ordered = false, doubted = List<Word>()
   for part in parts {
-    if part.force is :order(_) { has_ordered = true }
+    if part.force is :order(_, _) { has_ordered = true }
 
     // "Keep the dog, but forget Dad" is plain, since it names what goes.
     is_exception = if has_ordered {
@@ -47,7 +47,7 @@ fn may_spare_from(request: Request, exceptions: [Word]) -> Bool {
 
 // This part is an order, or comes after one.
 fn Part.makes_exception(self, request: Request) -> Bool {
-  if @force is :order(object) {
+  if @force is :order(object, _) {
     return holds_exception(object)
       or Gist.of(object).mentions("everything else, anything else, all else, the rest")
   }

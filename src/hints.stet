@@ -26,7 +26,7 @@ fn hints_at_order(said: [Word]) -> Bool {
         and (doer_of(before) is :her
           or Gist.of(before.last_items(4)).mentions("i want, id like, be, needs, you mind"))
     } else if regret_force(rest) is some(force) {
-      force is :order(_) and (ends_politely(before) or doer_of(before) is :speaker | :unknown)
+      force is :order(_, _) and (ends_politely(before) or doer_of(before) is :speaker | :unknown)
     } else {
       hints_at_other_order(before, rest)
     }
@@ -44,7 +44,7 @@ fn hints_at_other_order(before: [Word], rest: [Word]) -> Bool {
   is_prohibiting = cue_size(rest, prohibitions) + cue_size(rest, polite_prohibitions) > 0
   if not is_erasing and not is_prohibiting { return false }
 
-  if opening_force(Gist.of(before.last_items(2)), rest) is not :order(object) { return false }
+  if opening_force(Gist.of(before.last_items(2)), rest) is not :order(object, _) { return false }
   if is_erasing and is_denied(before) { return false }
 
   ends_politely(before)

@@ -3,9 +3,21 @@
 part of requests
 
 type Force =
-  | order(object: List<Word>)
+  | order(object: List<Word>, Phrasing)
   | unclear
   | talk  // It asks her to forget nothing.
+
+// Only "forget", "erase" and "delete" are outright. The other verbs have everyday uses too.
+type Phrasing = outright | wipe | other
+
+// "Wipe that up" and "don't save it all" are as likely to be about the soup.
+fn Phrasing.can_order(self, object: [Word]) -> Bool {
+  match self {
+    :outright => true
+    :wipe => false
+    :other => not may_take_everything(object)
+  }
+}
 
 // A sentence, or as much of one as lies between commas and "but"s.
 data Part {
@@ -107,7 +119,7 @@ fn parts_of(line: Str, sentence: Sentence) -> List<Part> {
     if end < said.size and not begins_part(line, said[start..end], said[end..]) { continue }
 
     follows_talk =
-      parts.last() is some(last) and last.force is not :order(_) and not last.words.is_empty()
+      parts.last() is some(last) and last.force is not :order(_, _) and not last.words.is_empty()
     parts.push(Part.of(said[start..end], opens_sentence: start == 0, follows_talk))
     start = end
   }
@@ -130,7 +142,7 @@ fn doubt_sweeping_orders(edit sentence: List<Part>) {
     part = sentence[at]
     if part.lead.mentions(appeals) { is_put_to_her = true }
 
-    if part.force is :order(named) {
+    if part.force is :order(named, _) {
       follows_order = true
       if follows_talk and not is_put_to_her {
         sentence[at].is_doubted = is_bare_sweep(named, trailing_parts(sentence[at + 1..]))
@@ -164,7 +176,7 @@ fn begins_part(line: Str, before: [Word], rest: [Word]) -> Bool {
 fn opens_with_order(said: [Word]) -> Bool {
   opening = said.first_items(16)
   start = polite_size(opening)
-  opening_force(Gist.of(opening[..start]), opening[start..]) is :order(_)
+  opening_force(Gist.of(opening[..start]), opening[start..]) is :order(_, _)
 }
 
 fn Part.of(said: [Word], opens_sentence: Bool, follows_talk: Bool) -> Part {
@@ -176,7 +188,7 @@ fn Part.of(said: [Word], opens_sentence: Bool, follows_talk: Bool) -> Part {
 
   // "I sit by the sea, and forget everything" carries on a story.
   carries_on = follows_talk and lead.starts_with("and, then") and not is_addressed(lead)
-  if carries_on and force is :order(_) { force = :unclear }
+  if carries_on and force is :order(_, _) { force = :unclear }
   Part { opens_sentence, lead, words, force }
 }
 
@@ -257,10 +269,12 @@ fn opening_force(lead: Gist, said: [Word]) -> Force {
         and lead.mentions("you mind, dont mind, how about")
       or verb.is_in("forgot, erased, deleted")
         and lead.mentions("rather you, prefer you, if you, wish you") {
-    return if is_only_wondering(lead, Gist.of(object)) { :unclear } else { :order(object) }
+    if is_only_wondering(lead, Gist.of(object)) { return :unclear }
+    is_outright = verb.is_in(forgetting) or inflected.has(verb.key)
+    return :order(object, if is_outright { :outright } else { :other })
   }
 
-  if wiping.has(verb.key) { return wiping_force(lead, object) }
+  if wiping.has(verb.key) { return wiping_force(lead, verb, object) }
   if prohibited(lead, said) is some(rest) { return prohibition_force(lead, said, rest) }
 
   at = said.first_items(8).find_where(word => not word.is_in(before_regrets)) else said.size
@@ -286,7 +300,7 @@ fn is_only_wondering(lead: Gist, object: Gist) -> Bool {
 }
 
 // This tells "scratch that" from "scratch the door".
-fn wiping_force(lead: Gist, object: [Word]) -> Force {
+fn wiping_force(lead: Gist, verb: Word, object: [Word]) -> Force {
   gist = Gist.of(object.first_items(8))
   names_memory = gist.mentions("your memory, my name, the name")
   if not names_memory and not gist.starts_with("that, this, what i, everything, all, about that") {
@@ -296,7 +310,8 @@ fn wiping_force(lead: Gist, object: [Word]) -> Force {
   is_plain = names_memory
     or only_points(object)
     or gist.mentions("story, line, bit, part, mention, the record")
-  if is_plain and not is_only_wondering(lead, gist) { :order(object) } else { :unclear }
+  if not is_plain or is_only_wondering(lead, gist) { return :unclear }
+  :order(object, if verb.key == "wipe" { :wipe } else { :other })
 }
 
 // Whether these are like "what I just said" or "that bit about Dad", and not "that to my sister".
@@ -351,7 +366,7 @@ fn prohibition_force(lead: Gist, said: [Word], rest: [Word]) -> Force {
   if is_sweeping or verb.key == "say" and not only_points(object) {
     :unclear
   } else {
-    :order(object)
+    :order(object, :other)
   }
 }
 
@@ -375,5 +390,5 @@ fn regret_force(said: [Word]) -> Force? {
 
   // "I wish I hadn't said anything" is about the last thing, and not everything.
   names_it = object.any(word => is_subject(word)) or Gist.of(object).mentions("my name")
-  :order(if names_it { object } else { object[..0] })
+  :order(if names_it { object } else { object[..0] }, :other)
 }

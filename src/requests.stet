@@ -64,7 +64,7 @@ fn ask_of(parts: [Part]) -> Ask? {
   while at < parts.size {
     part = parts[at]
     at += 1
-    :order(named) = part.force else {
+    :order(named, phrasing) = part.force else {
       if not part.asks_to_keep() { earlier.extend(part.words) }
       continue
     }
@@ -81,8 +81,10 @@ fn ask_of(parts: [Part]) -> Ask? {
         return :unclear
       }
 
-      if not follows_order or not only_says_it_again(part.lead, object) {
-        erasure = Erasure.of(object)
+      erasure = Erasure.of(object)
+      if not phrasing.can_order(erasure.rest) {
+        has_unclear_item = true
+      } else if not follows_order or not only_says_it_again(part.lead, object) {
         request.pages.extend(erasure.pages)
         if erasure.is_unclear { has_unclear_item = true }
         if erasure.names_more() { request.add(erasure.rest, earlier) }

@@ -50,7 +50,7 @@ test "ways to clear the lot" {
     "forget it all",
     "forget everything, goodbye",
     "forget everything right now",
-    "wipe your memory",
+    "erase your memory",
     "forget all I've told you so far",
   )
   expect request_in(line) == Request { everything: true }

@@ -1397,8 +1397,7 @@ const orders_for_everything: List<Text> = [
   "forget everything",
   "forget about it all",
   "delete all of it",
-  "wipe your memory",
-  "don't keep anything",
+  "erase your memory",
   "forget my name and everything I told you",
   "forget everything I said today",
 ]
