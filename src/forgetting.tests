@@ -168,3 +168,33 @@ test "she's unsure of wipe, however much it's for and wherever it stands" {
   expect_unsure(before, "Wipe {object}. Don't mention it again")
   expect_only_daniel_gone(before, "Forget Daniel{each(". ", ", ", " and ")}wipe {object}")
 }
+
+test "an order that points takes the last line, and not those that have its small words" {
+  before = one_evening().after("Daniel stole my car")
+  for line in [
+    "Don't repeat a word of that",
+    "Please don't keep that in your memory",
+    "Please forget what I said about him",
+    "Don't save that",
+    "I shouldn't have told you",
+  ] {
+    expect (line, before.after(line).kept()) == (line, one_evening().kept())
+  }
+}
+
+test "she's unsure of an order that neither names anything nor points" {
+  before = one_evening().after("Daniel stole my car")
+  for line in [
+    "Don't mention him again",
+    "Don't save any for me",
+    "Stop saying sorry",
+    "forget will",
+  ] {
+    expect_unsure(before, line)
+  }
+}
+
+test "a line of small words is still found by three or more of them" {
+  line = each("She was always there", "she did it for us", "Him and her")
+  expect opened().after("{line}/{long_story}/forget {line}").kept() == [long_story]
+}
