@@ -198,3 +198,82 @@ test "a line of small words is still found by three or more of them" {
   line = each("She was always there", "she did it for us", "Him and her")
   expect opened().after("{line}/{long_story}/forget {line}").kept() == [long_story]
 }
+
+const small_words = """
+  a an in on at by with or so him her his us their some each there here very still only even out
+  off back here's who's she'll
+  """
+
+// The one or two small words that a test has drawn.
+fn small_phrase(first: u8, second: u8?) -> Text {
+  all = small_words.words().list()
+  phrase = all[first % all.size]
+  if second is some(pick) { "{phrase} {all[pick % all.size]}" } else { phrase }
+}
+
+test "one or two small words find no line, and change nothing in what an order takes" (
+  first: u8,
+  second: u8?,
+) {
+  small = small_phrase(first, second)
+  decoy = "Zelda sang {small} songs"
+  before = opened().after("I'm Sam/{decoy}/{ladle}/{biscuit}/{daniel}")
+  expect before.kept().size == 5
+  for (order, gone) in [
+    ("don't repeat % word of that", daniel),
+    ("please don't keep that % your memory", daniel),
+    ("delete it %", daniel),
+    ("forget what I said about %", daniel),
+    ("I shouldn't have told you %", daniel),
+    ("forget Biscuit %", biscuit),
+    ("Forget Biscuit. Don't repeat % word of it", biscuit),
+    ("don't keep my name % your memory", "I'm Sam"),
+    ("forget my jokes %", ladle),
+  ] {
+    line = order.replace("%", small)
+    expect (line, before.after(line).kept()) == (line, before.kept().filter(kept => kept != gone))
+  }
+
+  for order in [
+    "forget %",
+    "don't mention % again",
+    "forget everything about %",
+    "forget all you know about %",
+    "forget what I said today about %",
+  ] {
+    expect_unsure(before, order.replace("%", small))
+  }
+}
+
+test "an order that points at nothing, or past the last line, takes nothing" {
+  object = each(
+    "",
+    "Ines",
+    "any more",
+    "the story",
+    "them",
+    "what I say",
+    "what he told you",
+    "it was him",
+    "that she was",
+    "the first thing I told you",
+    "the other thing I said",
+    "the one before that",
+    "the last two things",
+    "what I said last time",
+  )
+  before = confided()
+  for order in ["forget", "please delete", "don't repeat", "stop mentioning"] {
+    expect_unsure(before, "{order} {object}")
+  }
+}
+
+test "a that with small words in it can begin a list, or be followed by a remark" {
+  order = each("Don't repeat a word of that", "Forget what I said about him")
+  expect confided_and(["{order}{each(", and ", ". And ")}Biscuit"]).kept() == []
+  expect_daniel_gone(confided(), "{order}, back to Biscuit")
+}
+
+test "a name can follow the him that stands for it" {
+  expect confided_and(["forget what I said about him, poor Biscuit"]).kept() == [daniel]
+}
