@@ -41,6 +41,10 @@ None.
   that may spare what the order takes. An "it" that only repeats an unsure order is unsure too.
 - A word finds its plural, its "-ed", "-ing" and "'s" forms, and other words for the same relative.
   It finds no other word that begins with it, except in Korean and in scripts without spaces.
+- An order points if it has "that", "this", "it", "those", "these", "last", "latest", "previous" or a
+  word such as "said" or "told". "Them" doesn't point, nor does a bare "forget". Nor do words that lead
+  elsewhere, as in "the first thing I told you", "the one before that" and "what he said", or that make
+  a statement, as in "forget it was him".
 - A request takes everything only if no word narrows it, so "everything I just said" means "that".
   She's unsure of "all the drop names", "everything before that" and "my stories". "This
   conversation" and "what I said today" take everything on a first visit. On a later one they take

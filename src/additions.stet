@@ -73,7 +73,7 @@ fn opens_item(said: [Word]) -> Bool {
     or Gist.of(said.first_items(2)).is_one_of("what i, what ive")
 }
 
-// "And a bit" would take every line with an "a".
+// As "And a bit" does.
 fn names_only_small_words(said: [Word]) -> Bool {
   named = said.filter(word => not is_pointer(word))
   not named.is_empty() and not named.any(word => phrases.is_telling(word) or is_proper_name(word))

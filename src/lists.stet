@@ -22,21 +22,33 @@ fn only_says_it_again(lead: Gist, object: [Word]) -> Bool {
 }
 
 fn is_the_last_thing(object: [Word]) -> Bool {
-  names_nothing(object) and extent_of(object) is :the_last_thing
+  has_nothing_to_find(object) and extent_of(object) is :the_last_thing
 }
 
 // Whether these words are a whole "that", and don't lead up to a name as "about my" does.
 fn points_back(object: [Word]) -> Bool {
-  is_the_last_thing(object) and Gist.of(object).mentions("that, this, it, said, last")
+  is_the_last_thing(object)
+    and points(object)
+    and Gist.of(object).mentions("that, this, it, said, last")
 }
 
-// `named` is what the order itself names.
-fn Part.carries_on_list(self, named: [Word]) -> Bool {
-  if makes_statement(@words) { return false }
+// The parts that add to what the order itself has `named`.
+fn list_after(named: [Word], following: [Part]) -> List<Part> {
+  is_whole = points_back(named)
+  following.filter(part => {
+    says_who = awaits_a_name(named) and part.words.all(word => is_subject(word))
+    not makes_statement(part.words) and (not is_whole or says_who or part.adds_to_that())
+  })
+}
 
-  // "Forget that, the bit about Dad" says more of what goes, and "forget that, silly me" doesn't.
-  not points_back(named)
-    or @words.size == 1
+// As in "what I said about her, Aunt Mabel" or "what I said about him and the dog".
+fn awaits_a_name(said: [Word]) -> Bool {
+  Gist.of(said.last_items(1)).is_one_of("him, his, her, us, their")
+}
+
+// "Forget that, the bit about Dad" says more of what goes, and "forget that, silly me" doesn't.
+fn Part.adds_to_that(self) -> Bool {
+  @words.size == 1
     or only_names_pages(@words)
     or @lead.mentions("and, also, i mean")
     or Gist.of(@words).starts_with("the, my, our, about, what, all, everything")
@@ -60,6 +72,9 @@ fn makes_statement(said: [Word]) -> Bool {
 }
 
 fn begins_list_with_that(named: [Word], listed: [Part]) -> Bool {
-  if named.find_where(word => word.key == "and") is some(end) { return points_back(named[..end]) }
+  if named.find_where(word => word.key == "and") is some(end) {
+    return points_back(named[..end]) and not awaits_a_name(named[..end])
+  }
+
   points_back(named) and listed.any(part => part.lead.mentions("and, also"))
 }

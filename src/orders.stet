@@ -8,14 +8,16 @@ type Force =
   | talk  // It asks her to forget nothing.
 
 // Only "forget", "erase" and "delete" are outright. The other verbs have everyday uses too.
-type Phrasing = outright | wipe | other
+type Phrasing = outright | wipe | set_phrase | other
 
 // "Wipe that up" and "don't save it all" are as likely to be about the soup.
-fn Phrasing.can_order(self, object: [Word]) -> Bool {
+fn Phrasing.can_order(self, erasure: Erasure) -> Bool {
+  if erasure.names_more() and is_aimless(erasure.rest, self) { return false }
+
   match self {
     :outright => true
     :wipe => false
-    :other => not may_take_everything(object)
+    :set_phrase | :other => not may_take_everything(erasure.rest)
   }
 }
 
@@ -156,7 +158,7 @@ fn doubt_sweeping_orders(edit sentence: List<Part>) {
 
 // Whether an order is for everything, with no "please" or "would you" after it.
 fn is_bare_sweep(named: [Word], following: [Part]) -> Bool {
-  may_take_everything(object_of(named, following.filter(part => part.carries_on_list(named))))
+  may_take_everything(object_of(named, list_after(named, following)))
     and not Gist.of(named).mentions(appeals)
     and not following.any(part => part.lead.mentions(appeals))
 }
@@ -390,5 +392,5 @@ fn regret_force(said: [Word]) -> Force? {
 
   // "I wish I hadn't said anything" is about the last thing, and not everything.
   names_it = object.any(word => is_subject(word)) or Gist.of(object).mentions("my name")
-  :order(if names_it { object } else { object[..0] }, :other)
+  :order(if names_it { object } else { object[..0] }, :set_phrase)
 }

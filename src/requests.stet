@@ -1,6 +1,6 @@
 // Recognizes a request to forget, and works out what it covers. Forgetting can't be undone, so a
 // line that may or may not be a request is neither carried out nor kept.
-part orders, hints, exceptions, extent, lists, additions, erasures
+part orders, hints, exceptions, extent, pointing, lists, additions, erasures
 
 import ./bookmarks { Bookmark, Mentions }
 import ./phrases
@@ -72,7 +72,7 @@ fn ask_of(parts: [Part]) -> Ask? {
     following = trailing_parts(parts[at..])
     at += following.size
     if not part.is_doubted {
-      listed = following.filter(next => next.carries_on_list(named))
+      listed = list_after(named, following)
       object = object_of(named, listed)
 
       // Even a mere remark may spare something, as in "forget everything, the dog is fine".
@@ -82,7 +82,7 @@ fn ask_of(parts: [Part]) -> Ask? {
       }
 
       erasure = Erasure.of(object)
-      if not phrasing.can_order(erasure.rest) {
+      if not phrasing.can_order(erasure) {
         has_unclear_item = true
       } else if not follows_order or not only_says_it_again(part.lead, object) {
         request.pages.extend(erasure.pages)
@@ -118,7 +118,7 @@ fn Request.add(edit self, object: [Word], earlier: [Word]) {
 
   @answers_to.extend(Prompt.all.filter(prompt => gist.mentions(prompt.wording().subject)))
 
-  if named.is_empty() {
+  if has_nothing_to_find(object) {
     match extent_of(object) {
       :everything => @everything = true
       :this_call => @this_call = true
@@ -130,13 +130,11 @@ fn Request.add(edit self, object: [Word], earlier: [Word]) {
     }
   } else if named.any(word => is_subject(word)) {
     @terms.extend(terms_for(named.filter(word => is_subject(word))))
-  } else if named.any(word => phrases.is_telling(word)) {
-    @terms.extend(terms_for(named.filter(word => phrases.is_telling(word))))
+  } else if named.any(word => not is_small(word)) {
+    @terms.extend(terms_for(named.filter(word => not is_small(word))))
   } else {
     // Only small words are left, as in "forget she was always there", so they count as one phrase.
-    start = object.find_where(word => not word.is_in(pointers)) else panic("a word was named")
-    end = object.find_last_where(word => not word.is_in(pointers)) else panic("a word was named")
-    @terms.push(Term.of(object[start..end + 1]))
+    @terms.push(Term.of(without_outer_pointers(object)))
   }
 }
 
@@ -151,7 +149,10 @@ fn is_proper_name(word: Word) -> Bool {
 
 fn is_subject(word: Word) -> Bool {
   is_proper_name(word)
-    or not phrases.is_everyday(word) and not word.is_in(pointers) and not is_about_erasing(word)
+    or not is_small(word)
+      and not phrases.is_verb(word)
+      and not word.is_in(pointers)
+      and not is_about_erasing(word)
 }
 
 fn is_about_erasing(word: Word) -> Bool {

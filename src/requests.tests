@@ -21,7 +21,6 @@ test "ways to take back the last thing" {
     "delete my last answer",
     "would you mind forgetting that?",
     "why don't you forget it",
-    "forget",
     "FORGET THAT PLEASE",
     "erase that from your memory",
   )
