@@ -7,7 +7,7 @@ type GoneAlready = never_kept | just_forgotten
 pub spec fn Visit.asks_for(self, request: Request, story: Story) -> Bool {
   story.is_named_by(request)
     or request.this_call and @earlier_visits == 0
-    or request.the_last_thing and @gone_already is none and @is_meant_by_that(story)
+    or request.that and @gone_already is none and @is_meant_by_that(story)
     or request.your_name and @memory.repeats_your_name(story)
     or request.one_joke and @memory.repeats_unnamed_joke(story, request.terms)
     or @memory.repeats_a_line_on(pages.numbers_of(@pages, request.pages), story)
@@ -68,11 +68,11 @@ fn Visit.forget(edit self, request: Request) {
   forgotten = story_count - @memory.stories.size
 
   // After a line that she didn't keep, or has just forgotten, "forget it" most likely means that.
-  if forgotten == 0 and request.the_last_thing and @gone_already is some(reason) {
+  if forgotten == 0 and request.that and @gone_already is some(reason) {
     return @voice.say(gone_already_script(reason))
   }
 
-  if forgotten > 0 or request.the_last_thing { @in_mind.clear() }
+  if forgotten > 0 or request.that { @in_mind.clear() }
 
   if request.this_call and not covered.everything {
     @voice.say("I'm sorry, I can't tell what you've said on this call from what you said before.")
@@ -102,7 +102,7 @@ fn Visit.spelled_out(self, request: Request) -> Request {
   claim every story in @memory.stories { story.is_named_by(result) == @asks_for(request, story) }
 
   var terms = copy request.terms, lines = copy request.lines
-  if request.the_last_thing and @gone_already is none {
+  if request.that and @gone_already is none {
     lines.extend(@in_mind)
     if @in_mind.is_empty() and @memory.stories.last() is some(story) {
       lines.push(Wording.of_line(story.text))

@@ -11,7 +11,7 @@ import ./words { Gist, Sentence, Word, Wording, sentences, words_in }
 pub data Request {
   everything: Bool = false,
   this_call: Bool = false,
-  the_last_thing: Bool = false,
+  that: Bool = false,
   your_name: Bool = false,
   jokes: Bool = false,
   one_joke: Bool = false,  // the one that the terms name, or else the latest
@@ -90,7 +90,7 @@ fn ask_of(parts: [Part]) -> Ask? {
         if erasure.names_more() { request.add(erasure.rest, earlier) }
       }
 
-      if begins_list_with_that(named, listed) { request.the_last_thing = true }
+      if begins_list_with_that(named, listed) { request.that = true }
     }
 
     follows_order = true
@@ -123,7 +123,7 @@ fn Request.add(edit self, object: [Word], earlier: [Word]) {
       :everything => @everything = true
       :this_call => @this_call = true
       :the_last_thing => {
-        @the_last_thing = true
+        @that = true
         @terms.extend(terms_for(earlier.filter(word => is_subject(word))))
       }
       :name_or_jokes | :unclear => {}

@@ -24,7 +24,7 @@ test "ways to take back the last thing" {
     "FORGET THAT PLEASE",
     "erase that from your memory",
   )
-  expect request_in(line) is some(request) and request.the_last_thing and not request.everything
+  expect request_in(line) is some(request) and request.that and not request.everything
 }
 
 test "ways to name what goes" {
@@ -102,7 +102,7 @@ test "set phrases take back the last thing" {
     "nvm forget that",
     "forget that and forget Leeds",
   )
-  expect request_in(line) is some(request) and request.the_last_thing and not request.everything
+  expect request_in(line) is some(request) and request.that and not request.everything
 }
 
 test "she's sure that these ask for nothing" {
@@ -159,7 +159,7 @@ expect ask_in(each("erase my memory", "forget all I remember")) == :unclear
 expect request_in("forget Will") == about(["will"])
 expect request_in("forget she was always there") == about(["she was always there"])
 expect request_in("Forget the goat. And forget Leeds.") == about(["goat", "leeds"])
-expect request_in("Dad drank. Forget that.") == Request { ..about(["dad"]), the_last_thing: true }
+expect request_in("Dad drank. Forget that.") == Request { ..about(["dad"]), that: true }
 
 expect request_in("forget who cooked for me")
   == Request { ..about(["cooked"]), answers_to: [:cook] }

@@ -169,18 +169,18 @@ pub fn Visit.hear(edit self, line: Str) -> List<Line> {
 
   // Once she has kept a line, "forget that" would take it.
   claim if @memory.stories.size > old @memory.stories.size {
-    @asks_for(Request { the_last_thing: true }, @memory.stories[@memory.stories.size - 1])
+    @asks_for(Request { that: true }, @memory.stories[@memory.stories.size - 1])
   }
 
   // After distress, or a line that she couldn't follow, "forget that" would take nothing.
   claim if heard is :distress | :static | :foreign | :ingredient(none) | :renaming(_)
       and not renames {
-    every story in @memory.stories { not @asks_for(Request { the_last_thing: true }, story) }
+    every story in @memory.stories { not @asks_for(Request { that: true }, story) }
   }
 
   // Nor would it straight after any line that cost her one of yours.
   claim if @memory.stories.size < old @memory.stories.size {
-    every story in @memory.stories { not @asks_for(Request { the_last_thing: true }, story) }
+    every story in @memory.stories { not @asks_for(Request { that: true }, story) }
   }
 
   // Only a request takes anything from her memory, apart from the name that a renaming replaces.
