@@ -277,3 +277,32 @@ test "a that with small words in it can begin a list, or be followed by a remark
 test "a name can follow the him that stands for it" {
   expect confided_and(["forget what I said about him, poor Biscuit"]).kept() == [daniel]
 }
+
+test "the last thing I told her isn't the story that she has just quoted" {
+  (gran, cat, pete) = (first_evening[0], first_evening[2], first_evening[3])
+  before = called_again(opened().after("{gran}/{cat}/{pete}"))
+  for lines in [
+    "forget the last thing I told you",
+    "forget my last story",
+    "What do you remember?/forget the last one",
+  ] {
+    expect (lines, before.after(lines).kept().join("/")) == (lines, "{gran}/{cat}")
+  }
+
+  for line in ["forget that", "forget the last thing you said"] {
+    expect before.after(line).kept() == [cat, pete]
+  }
+
+  var visit = before.after("forget Pete")
+  expect visit.told("forget the last thing I told you").contains("ask me again")
+  expect visit.kept() == [gran, cat]
+}
+
+test "forget my last answer, after the toast, takes the toast alone" {
+  expect one_evening().after("forget my last answer").kept() == one_evening().kept()[..5]
+}
+
+test "forget that, after the toast, takes it and the story that she brought up" {
+  expect one_evening().after("forget that").kept()
+    == [first_evening[0], first_evening[2], first_evening[3], first_evening[5]]
+}
