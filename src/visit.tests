@@ -1680,6 +1680,7 @@ type Turn =
   | wonder
   | forget_about(Confidence)
   | forget_that
+  | forget_last_thing
   | forget_name
   | forget_jokes
   | forget_last_joke
@@ -1695,6 +1696,7 @@ fn Turn.line(self) -> Text {
     :wonder => "Will you forget me?"
     :forget_about(confidence) => "forget about {confidence.word}"
     :forget_that => "forget that"
+    :forget_last_thing => "forget the last thing I told you"
     :forget_name => "forget my name"
     :forget_jokes => "forget all my jokes"
     :forget_last_joke => "forget that joke"
@@ -1708,8 +1710,9 @@ type Model { kept: List<Confidence> = [], that: List<Confidence> = [], that_is_g
 fn Model.asked_for(self, turn: Turn) -> List<Confidence> {
   match turn {
     :forget_about(confidence) => [confidence]
-    :forget_that if @that_is_gone => []
+    :forget_that | :forget_last_thing if @that_is_gone => []
     :forget_that => if @that.is_empty() { copy @kept.last_items(1) } else { @that }
+    :forget_last_thing => copy @kept.last_items(1)
     :forget_name => [:sam]
     :forget_jokes => @kept.filter(line => line.is_joke())
     :forget_last_joke => copy @kept.filter(line => line.is_joke()).last_items(1)
@@ -1717,6 +1720,9 @@ fn Model.asked_for(self, turn: Turn) -> List<Confidence> {
     else => []
   }
 }
+
+// A reply, up to where she reads out the drops' names at the end of dinner.
+fn before_the_names(reply: Str) -> Str { reply.cut_text("writes under Recovered").0 }
 
 fn Model.follow(edit self, turn: Turn, reply: Str) {
   if turn is :wonder { return }
@@ -1726,7 +1732,8 @@ fn Model.follow(edit self, turn: Turn, reply: Str) {
   if turn is :call_again or has_removed { @that.clear() }
   @kept.retain(line => not gone.has(line))
 
-  var mentioned = @kept.filter(kept => quotes_in(reply).any(quote => kept.line.contains(quote)))
+  quotes = quotes_in(before_the_names(reply))
+  var mentioned = @kept.filter(kept => quotes.any(quote => kept.line.contains(quote)))
   if turn is :confide(confidence) {
     @kept.push(confidence)
     mentioned.push(confidence)
