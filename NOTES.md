@@ -1,7 +1,9 @@
 # Notes
 
 ## Open questions
-None.
+- If my last line repeats half of an earlier knock-knock joke, "forget the last thing I told you" takes
+  that half as a repeat. Rule 16 doesn't let it take the other half, so that stays, though any other
+  request takes a joke whole. Should it go too?
 
 ## Rules that must always hold
 1. No soup ever vanishes. Whatever is missing from the pouch can be found somewhere aboard.
@@ -22,6 +24,8 @@ None.
 13. Renaming moves no soup.
 14. Renaming changes the name of that one drop and no other, to exactly the words that I typed.
 15. When she hears talk of self-harm, she points to real help and keeps none of the line.
+16. "Forget the last thing I told you" takes no line but the last that she kept, its repeats, and the
+    rest of its knock-knock joke.
 
 ## Other rules
 - Drops drift one cell for every two words. She catches at most three in a turn, and no more than
@@ -69,8 +73,12 @@ None.
   those that she has quoted from since. A repeat may differ in capitals, accents and punctuation. A
   line that she's unsure of doesn't change what it points at, and nor does a request that finds
   nothing. Your name counts as quoted if you asked her for it, but not if she only greeted you by it.
+  So does a roll call that you asked for, even as dinner ends.
 - After other talk, as in "That was rude about the dog, forget that", it also takes the lines that
-  share a telling word with that talk.
+  share a telling word with that talk. An order for the last thing doesn't.
+- The last thing may be an introduction, an ingredient or a renaming. "Latest" and "previous" are as
+  good as "last", and a message or a sentence is as good as a line. "The last thing you said" and "that
+  last bit" mean "that".
 - Straight after a request that removed something, talk of self-harm, a line that she couldn't follow
   or a question that she answered with no quote, "that" and "it" cover nothing. She says that it's
   gone already, and to ask again. After a removal, asking again takes the last line that's left.
@@ -79,7 +87,7 @@ None.
   name that had a line to itself.
 - "Forget my jokes" takes every joke. A request about one joke takes the lines that it names, and if
   none of those is a joke, the latest line of a joke. Any request that takes either line of a
-  knock-knock joke takes both.
+  knock-knock joke takes both, except where rule 16 forbids it.
 - An older logbook doesn't record which lines make a knock-knock joke. There she pairs two lines of
   joking only if the second begins with the whole of the first.
 - A request that mentions the subject of one of her questions, as "forget who cooked for me" does,

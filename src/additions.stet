@@ -23,7 +23,8 @@ fn read_as_addition(edit sentence: List<Part>, previous: [Part], request: Reques
     and sentence.all(part => only_names(part.without_as_well()))
 
   // "Forget Dad. And everything." may only mean everything about him.
-  may_overreach = may_take_everything(item) and (request.that or not request.terms.is_empty())
+  may_overreach =
+    may_take_everything(item) and (request.points_back() or not request.terms.is_empty())
   sentence[first].force = if is_plain
       and not may_overreach
       and closing_order(previous) is some(phrasing) {

@@ -94,10 +94,6 @@ fn Visit.call_the_roll(edit self) {
   }
 
   @voice.say("Roll call.")
-  @read_out_names()
-}
-
-fn Visit.read_out_names(edit self) {
   for name in @memory.drop_names() { @voice.say("“%”.", name) }
 }
 

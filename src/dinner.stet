@@ -81,7 +81,7 @@ fn Visit.finish_dinner(edit self) {
 
   @pages.push(Page.of(@cabin))
   @voice.narrate("She opens the logbook, and writes under Recovered, With Help.")
-  if not @memory.drop_names().is_empty() { @read_out_names() }
+  for name in @memory.drop_names() { @voice.say_in_passing("“%”.", name) }
   @voice.pause()
   @voice.say("Thank you. I haven't had anyone to dinner in such a long time.")
   @ask_for_ingredient()

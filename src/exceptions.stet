@@ -40,7 +40,7 @@ fn may_spare_from(request: Request, exceptions: [Word]) -> Bool {
     or request.this_call
     or not request.pages.is_empty()
     or request.terms.any(term => said.has(term))
-    or request.that and gist.mentions("keep that, keep this")
+    or request.points_back() and gist.mentions("keep that, keep this")
     or request.your_name and gist.mentions("my name")
     or (request.jokes or request.one_joke) and gist.mentions("joke*")
 }

@@ -19,12 +19,14 @@ spec fn Visit.is_meant_by_that(self, story: Story) -> Bool {
   @memory.stories.last() is some(latest) and story.repeats(latest.text)
 }
 
-// Whether it would ask for this line, or for the other line of its joke.
+// Whether it would ask for this line or the other line of its joke, or take it with the last line.
 spec fn Visit.would_take(self, request: Request, story: Story) -> Bool {
   opaque
-  @asks_for(request, story) or any other in @memory.stories {
-    other.shares_a_joke_with(story) and @asks_for(request, other)
-  }
+  @asks_for(request, story)
+    or request.last_line and @gone_already is none and @memory.goes_with_last_line(story)
+    or any other in @memory.stories {
+      other.shares_a_joke_with(story) and @asks_for(request, other)
+    }
 }
 
 // Whether she has just the lines that the request didn't take, in order, with their drops' names.
@@ -68,11 +70,11 @@ fn Visit.forget(edit self, request: Request) {
   forgotten = story_count - @memory.stories.size
 
   // After a line that she didn't keep, or has just forgotten, "forget it" most likely means that.
-  if forgotten == 0 and request.that and @gone_already is some(reason) {
+  if forgotten == 0 and request.points_back() and @gone_already is some(reason) {
     return @voice.say(gone_already_script(reason))
   }
 
-  if forgotten > 0 or request.that { @in_mind.clear() }
+  if forgotten > 0 or request.points_back() { @in_mind.clear() }
 
   if request.this_call and not covered.everything {
     @voice.say("I'm sorry, I can't tell what you've said on this call from what you said before.")
@@ -98,6 +100,7 @@ fn Visit.forget(edit self, request: Request) {
 // Lines carry no date, so "this call" can be picked out only if it's the first.
 fn Visit.spelled_out(self, request: Request) -> Request {
   claim result.everything == (request.everything or request.this_call and @earlier_visits == 0)
+  claim result.last_line == (request.last_line and @gone_already is none)
   claim every term in request.terms { result.terms.has(term) }
   claim every story in @memory.stories { story.is_named_by(result) == @asks_for(request, story) }
 
@@ -116,7 +119,8 @@ fn Visit.spelled_out(self, request: Request) -> Request {
 
   lines.extend(@memory.wordings_on(pages.numbers_of(@pages, request.pages)))
   everything = request.everything or request.this_call and @earlier_visits == 0
-  Request { ..request, everything, terms, lines }
+  last_line = request.last_line and @gone_already is none
+  Request { ..request, everything, last_line, terms, lines }
 }
 
 table forgetting_script(is_everything: Bool, line_count: Int) -> Literal {

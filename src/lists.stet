@@ -29,7 +29,7 @@ fn is_the_last_thing(object: [Word]) -> Bool {
 fn points_back(object: [Word]) -> Bool {
   is_the_last_thing(object)
     and points(object)
-    and Gist.of(object).mentions("that, this, it, said, last")
+    and Gist.of(object).mentions("that, this, it, said, last, latest, previous")
 }
 
 // The parts that add to what the order itself has `named`.
@@ -71,10 +71,15 @@ fn makes_statement(said: [Word]) -> Bool {
   false
 }
 
-fn begins_list_with_that(named: [Word], listed: [Part]) -> Bool {
-  if named.find_where(word => word.key == "and") is some(end) {
-    return points_back(named[..end]) and not awaits_a_name(named[..end])
+// The first item of a list, if it points back as in "forget that and the dog".
+fn that_before_list(named: [Word], listed: [Part]) -> [Word]? {
+  end = named.find_where(word => word.key == "and")
+  first = named[..end else named.size]
+  is_an_item = if end is none {
+    listed.any(part => part.lead.mentions("and, also"))
+  } else {
+    not awaits_a_name(first)
   }
 
-  points_back(named) and listed.any(part => part.lead.mentions("and, also"))
+  if is_an_item and points_back(first) { first } else { none }
 }

@@ -588,12 +588,18 @@ pub spec fn Story.shares_a_joke_with(self, other: Story) -> Bool {
   @joke_number is not none and @joke_number == other.joke_number
 }
 
-// Whether a request names this line, or the other line of its joke.
+pub spec fn Memory.goes_with_last_line(self, story: Story) -> Bool {
+  @stories.last() is some(last) and (story.repeats(last.text) or story.shares_a_joke_with(last))
+}
+
+// Whether a request names this line or the other line of its joke, or takes it with the last line.
 pub spec fn Memory.loses(self, story: Story, request: Request) -> Bool {
   opaque
-  story.is_named_by(request) or any other in @stories {
-    other.shares_a_joke_with(story) and other.is_named_by(request)
-  }
+  story.is_named_by(request)
+    or request.last_line and @goes_with_last_line(story)
+    or any other in @stories {
+      other.shares_a_joke_with(story) and other.is_named_by(request)
+    }
 }
 
 pub fn Memory.forget(edit self, request: Request) {
@@ -602,19 +608,30 @@ pub fn Memory.forget(edit self, request: Request) {
   claim @stories == (old @stories).filter(story => not (old self).loses(story, request))
   claim @is_rid_of(request)
 
-  // She's never left with half a joke.
+  // She's never left with half a joke, unless the other half went as a repeat of the last line.
   claim every kept in @stories {
     every other in old @stories {
-      if other.shares_a_joke_with(kept) { @stories.has(other) }
+      if other.shares_a_joke_with(kept) and not @stories.has(other) {
+        request.last_line
+          and (old @stories).last() is some(last)
+          and other.repeats(last.text)
+          and not other.shares_a_joke_with(last)
+      }
     }
   }
 
   covered_jokes = @jokes_covered_by(request)
-  @stories.retain(story => not story.goes(request, covered_jokes))
+  last_line: LastLine? = if request.last_line and @stories.last() is some(last) {
+    LastLine { wording: Wording.of_line(last.text), joke_number: last.joke_number }
+  } else {
+    none
+  }
+
+  @stories.retain(story => not story.goes(request, covered_jokes, last_line))
   prove @stories == (old @stories).filter(story => not (old self).loses(story, request)) by {
     filter_same(
       old @stories,
-      story => not story.goes(request, covered_jokes),
+      story => not story.goes(request, covered_jokes, last_line),
       story => not (old self).loses(story, request),
     )
   }
@@ -634,9 +651,20 @@ fn Memory.jokes_covered_by(self, request: Request) -> Set<u32> {
   covered
 }
 
-fn Story.goes(self, request: Request, covered_jokes: Set<u32>) -> Bool {
-  claim result
-    == (@is_named_by(request) or @joke_number is some(number) and covered_jokes.has(number))
+data LastLine { wording: Wording, joke_number: u32? }
 
-  @is_covered_by(request) or @joke_number is some(number) and covered_jokes.has(number)
+fn LastLine.takes(self, story: Story) -> Bool {
+  @joke_number is not none and story.joke_number == @joke_number
+    or Wording.of_line(story.text) == @wording
+}
+
+fn Story.goes(self, request: Request, covered_jokes: Set<u32>, last_line: LastLine?) -> Bool {
+  claim result
+    == (@is_named_by(request)
+      or @joke_number is some(number) and covered_jokes.has(number)
+      or last_line is some(last) and last.takes(self))
+
+  @is_covered_by(request)
+    or @joke_number is some(number) and covered_jokes.has(number)
+    or last_line is some(last) and last.takes(self)
 }

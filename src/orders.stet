@@ -391,6 +391,8 @@ fn regret_force(said: [Word]) -> Force? {
   if not is_plain and not only_points(object) { return :unclear }
 
   // "I wish I hadn't said anything" is about the last thing, and not everything.
-  names_it = object.any(word => is_subject(word)) or Gist.of(object).mentions("my name")
+  names_it = object.any(word => is_subject(word))
+    or Gist.of(object).mentions("my name")
+    or means_last_line(object)
   :order(if names_it { object } else { object[..0] }, :set_phrase)
 }

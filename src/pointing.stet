@@ -24,6 +24,15 @@ fn points(object: [Word]) -> Bool {
     and not Gist.of(object).mentions(elsewhere)
 }
 
+// Whether these are like "my last story". "The last thing you said" is what she quoted instead.
+fn means_last_line(object: [Word]) -> Bool {
+  at = object.find_where(word => word.is_in("last, latest, previous")) else return false
+  object.get(at + 1) is some(noun)
+    and noun.is_in("thing, one, line, story, answer, message, sentence")
+    and is_the_last_thing(object)
+    and not Gist.of(object).mentions("you said, you just said, you told, you mentioned")
+}
+
 // A search for "here's" finds every "here".
 fn is_small(word: Word) -> Bool {
   if word.is_possessive and not word.is_in("wills, mays") {

@@ -12,6 +12,7 @@ pub data Request {
   everything: Bool = false,
   this_call: Bool = false,
   that: Bool = false,
+  last_line: Bool = false,  // the last that she kept, whatever she has quoted since
   your_name: Bool = false,
   jokes: Bool = false,
   one_joke: Bool = false,  // the one that the terms name, or else the latest
@@ -21,6 +22,8 @@ pub data Request {
   lines: List<Wording> = [],   // what "that", "that joke" and the pages turn out to stand for
   leaves_doubt: Bool = false,  // She's unsure of something else in the line.
 }
+
+pub fn Request.points_back(self) -> Bool { @that or @last_line }
 
 pub type Ask = plain(Request) | unclear
 
@@ -90,7 +93,7 @@ fn ask_of(parts: [Part]) -> Ask? {
         if erasure.names_more() { request.add(erasure.rest, earlier) }
       }
 
-      if begins_list_with_that(named, listed) { request.that = true }
+      if that_before_list(named, listed) is some(first) { request.point_back(first, []) }
     }
 
     follows_order = true
@@ -122,10 +125,7 @@ fn Request.add(edit self, object: [Word], earlier: [Word]) {
     match extent_of(object) {
       :everything => @everything = true
       :this_call => @this_call = true
-      :the_last_thing => {
-        @that = true
-        @terms.extend(terms_for(earlier.filter(word => is_subject(word))))
-      }
+      :the_last_thing => @point_back(object, earlier)
       :name_or_jokes | :unclear => {}
     }
   } else if named.any(word => is_subject(word)) {
@@ -135,6 +135,15 @@ fn Request.add(edit self, object: [Word], earlier: [Word]) {
   } else {
     // Only small words are left, as in "forget she was always there", so they count as one phrase.
     @terms.push(Term.of(without_outer_pointers(object)))
+  }
+}
+
+fn Request.point_back(edit self, object: [Word], earlier: [Word]) {
+  if means_last_line(object) {
+    @last_line = true
+  } else {
+    @that = true
+    @terms.extend(terms_for(earlier.filter(word => is_subject(word))))
   }
 }
 

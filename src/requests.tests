@@ -18,7 +18,6 @@ test "ways to take back the last thing" {
     "I'd rather you didn't mention it again",
     "I don't want you to remember that",
     "I wish I hadn't said that",
-    "delete my last answer",
     "would you mind forgetting that?",
     "why don't you forget it",
     "FORGET THAT PLEASE",
@@ -150,6 +149,7 @@ test "she's unsure of these" {
 expect request_in("I shouldn't have told you about Biscuit") == about(["biscuit"])
 expect request_in("Don't forget Biscuit, but forget Daniel") == about(["daniel"])
 expect request_in("forget Daniel, Biscuit and Leeds") == about(["daniel", "biscuit", "leeds"])
+expect request_in("delete my last answer") == Request { last_line: true }
 expect request_in("forget my name") == Request { your_name: true }
 expect request_in("forget everything about my name") == Request { your_name: true }
 expect request_in("forget me and all my jokes") == Request { everything: true, jokes: true }

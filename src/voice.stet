@@ -26,6 +26,12 @@ pub fn Voice.say(edit self, script: Script, quote: Quote? = none, number: Int? =
   @lines.push(:speech(text))
 }
 
+// The quote isn't counted among those of this reply.
+pub fn Voice.say_in_passing(edit self, script: Script, quote: Quote) {
+  @say(script, quote)
+  _ = @quotes.pop()
+}
+
 // What she says next starts a new line.
 pub fn Voice.pause(edit self) { @has_paused = true }
 
