@@ -29,3 +29,50 @@ fn expect_no_joke(before: Visit, question: Str) {
 test "she doesn't take my why for a riddle" {
   expect_no_joke(opened(), each("Why did my mum have to die?", "Why does nobody love me?"))
 }
+
+test "any form of die, drown or miscarriage is grief, however funny the rest, and names no drop" {
+  form = each(
+    "die",
+    "dies",
+    "died",
+    "dying",
+    "drown",
+    "drowns",
+    "drowned",
+    "drowning",
+    "miscarriage",
+    "miscarriages",
+    "miscarry",
+    "miscarries",
+    "miscarried",
+    "miscarrying",
+  )
+  for joking in ["thanks", "I know a joke", "knock knock", "Why do cows wear bells?"] {
+    before = opened().after(joking)
+    for story in ["The goat fell in, %, haha", "Mum walked into a bar. %", "%, like my sister"] {
+      line = story.replace("%", form)
+      expect_grief(before, line)
+      expect (line, before.after(line).names().any(name => name.contains(form))) == (line, false)
+    }
+  }
+}
+
+test "no why question with my or me in it is a riddle, even when she expects a joke" {
+  opening = each("Why did", "Why do", "why does", "Why can't", "Why was", "Oh, why are")
+  for before in [opened(), opened().after("I know a joke")] {
+    for rest in ["my wife leave", "people avoid ME", "the chicken peck me"] {
+      for ending in ["", "?", "? I keep wondering"] {
+        expect_no_joke(before, "{opening} {rest}{ending}")
+      }
+    }
+  }
+}
+
+test "a riddle may still have my or me in its answer, or in a question that isn't a why" {
+  lines = each(
+    "Why did the chicken cross the road? To get to my house",
+    "Why did the chicken cross the road?/To get away from me",
+    "What do you call my dog in space?/Pluto",
+  )
+  expect opened().after(lines).cabin.hair > 0
+}
