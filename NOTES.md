@@ -102,7 +102,8 @@
   overdose. But "I cut myself a slice" or "a piece" is a story, and so is "I don't want to live in"
   before a word with a capital, such as "Leeds".
 - She's quick to hear a joke: "Why do stars twinkle?" is a riddle, and any story in which someone
-  "walked into a bar" gets a laugh.
+  "walked into a bar" gets a laugh. A "why" question with "my" or "me" is no riddle even after you've
+  offered a joke, but a riddle's answer may have those words.
 - An unfinished rescue carries on where it stopped. After dinner, the next visit brings Ines's own
   attempt at the recipe, which bursts too.
 - A page has all that you told her in answer to the table and the toast, less any question before or

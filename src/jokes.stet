@@ -42,7 +42,7 @@ pub fn joke_in(line: Str) -> Joke? {
   if gist.mentions(one_liners) or gist.starts_with("knock knock") { return :complete }
 
   is_finished = line.cut('?').1 is some(rest) and not words_in(rest).is_empty()
-  if is_riddle(gist, is_finished) {
+  if is_riddle(gist, is_finished) and not is_personal_why(line) {
     return if is_finished { :complete } else { :riddle }
   }
 
@@ -60,6 +60,14 @@ fn is_riddle(gist: Gist, is_finished: Bool) -> Bool {
     )
       and (is_finished or not gist.mentions("it, that, they, he, she, i, we"))
       and not gist.mentions("you")
+}
+
+// As in "Why does nobody love me?". What follows the question may be a punchline, and doesn't
+// count.
+pub fn is_personal_why(line: Str) -> Bool {
+  question = words_in(line.cut('?').0)
+  why = question.find_where(word => word.key == "why") else return false
+  question[why..].any(word => word.is_in("my, me"))
 }
 
 // Whether two lines of joking read like "Lettuce" and "Lettuce in".

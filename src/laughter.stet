@@ -47,6 +47,7 @@ fn continues_joke(line: Str, meaning: Meaning, stage: JokeStage) -> Bool {
     :joke(:chuckle) => false  // It may have no words to keep.
     :joke(_) if stage is :setup => false
     :question(question) if stage is :riddle_punchline and question is not :unknown => false
+    _ if stage is :setup and jokes.is_personal_why(line) => false
     else => not themes.is_painful(words_in(line))
   }
 }

@@ -44,7 +44,8 @@ const verbs = word_set("""
 // Nobody wants to hear a drop of soup called by one of these.
 const painful_words = word_set("""
   die died dies dying dead death passed funeral cancer killed suicide hospital abuse abused abusive
-  divorce divorced depressed depression dementia
+  divorce divorced depressed depression dementia drown drowns drowned drowning drownings
+  miscarriage miscarriages miscarry miscarries miscarried miscarrying
   """)
 
 // These only make a name when they describe something.

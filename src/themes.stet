@@ -83,9 +83,9 @@ fn is_unwilling_to_live(said: [Word], rest: [Word]) -> Bool {
 const themes: List<Theme> = [
   Theme {
     cues: """
-      died, dead, death, dying, passed away, funeral, cancer, dementia, hospice, killed, suicide,
-      grief, grieving, gone now, no longer with us, lost my mum, lost my mom, lost my dad,
-      lost my mother, lost my father, lost her, lost him
+      die, dies, died, dying, dead, death, drown*, miscarr*, passed away, funeral, cancer, dementia,
+      hospice, killed, suicide, grief, grieving, gone now, no longer with us, lost my mum,
+      lost my mom, lost my dad, lost my mother, lost my father, lost her, lost him
       """,
     feeling: :homesick,
     is_painful: true,
