@@ -85,6 +85,8 @@
 - "Forget my name" takes your introductions, and each line with any first name that you've given.
   She finds one in a longer line after "my name is", "call me" or "hi, I'm", but calls you only by a
   name that had a line to itself.
+- An "I'm" is bare unless "hi", "hello" or "hey" comes before it. One that she took for a story gave her
+  no name, so "forget my name" leaves it.
 - "Forget my jokes" takes every joke. A request about one joke takes the lines that it names, and if
   none of those is a joke, the latest line of a joke. Any request that takes either line of a
   knock-knock joke takes both, except where rule 16 forbids it.

@@ -282,7 +282,17 @@ pub fn Memory.your_name(self) -> Quote? {
 
 // Every name that you've given her.
 pub fn Memory.your_names(self) -> List<search.Term> {
-  @stories.flat_map(story => phrases.own_names(story.text))
+  var names = List<search.Term>()
+  for story in @stories {
+    found = phrases.own_names(story.text)
+    if not found.is_empty() and not story.only_describes_you() { names.append(found) }
+  }
+
+  names
+}
+
+fn Story.only_describes_you(self) -> Bool {
+  @occasion is :aside | :answer(_) and phrases.is_bare_introduction(@text)
 }
 
 // The names of the drops in the pouch, in the order that she caught them.

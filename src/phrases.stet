@@ -222,10 +222,18 @@ fn clause_around(words: [Word], first: Size, end: Size, max_words: Size) -> [Wor
 }
 
 const greetings = "hi, hello, hey"
+const before_introductions = "ines, oh, yes, sure, ok, and, but"
 
 // The name in a line that only introduces you, such as "Hi, I'm Sam."
 pub fn introduced_name(line: Str) -> Span? {
   span_of(try name_in(quotable_words(line), is_expected: true))
+}
+
+// Whether a line is like "I'm Sam" with no greeting, and so may as well be like "I'm Italian".
+pub fn is_bare_introduction(line: Str) -> Bool {
+  said = quotable_words(line)
+  name_in(said, is_expected: true) is not none
+    and Gist.of(said.filter(word => not word.is_in(before_introductions))).starts_with("im, i am")
 }
 
 // The names that you give yourself anywhere in a line, as in "My name is Sam and I like fog".
@@ -256,8 +264,7 @@ fn term_for_name(name: [Word]) -> Term {
 
 // "I'm Italian" is shaped like "I'm Sam", so that opening counts only where a name is expected.
 fn name_in(clause: [Word], is_expected: Bool) -> [Word]? {
-  start =
-    try clause.find_where(word => not word.is_in("{greetings}, ines, oh, yes, sure, ok, and, but"))
+  start = try clause.find_where(word => not word.is_in("{greetings}, {before_introductions}"))
   said = clause[start..]
   for name_size in 1..=min(3, said.size) {
     opening = Gist.of(said[..said.size - name_size])

@@ -44,7 +44,7 @@ const foreign_words = """
   che, sono, mia
   """
 
-pub fn meaning_of(line: Str, is_after_dinner: Bool = false) -> Meaning {
+pub fn meaning_of(line: Str, is_after_dinner: Bool = false, has_name: Bool = false) -> Meaning {
   // A story has at least one word for the drops to drift on.
   claim if result is :story(word_count, _) { word_count > 0 }
 
@@ -85,7 +85,10 @@ pub fn meaning_of(line: Str, is_after_dinner: Bool = false) -> Meaning {
   }
 
   question: Question? = if asked.is_empty() { none } else { page_question else question_in(asked) }
-  if phrases.introduced_name(line) is not none { return :introduction(question) }
+  if phrases.introduced_name(line) is not none {
+    is_story = has_name and not told.is_empty() and phrases.is_bare_introduction(line)
+    return if is_story { :story(told.size, question) } else { :introduction(question) }
+  }
 
   remark = remark_in(told)
   if question is some(asking)

@@ -106,7 +106,7 @@ pub fn Visit.open(edit self) -> List<Line> {
 }
 
 pub fn Visit.hear(edit self, line: Str) -> List<Line> {
-  spec heard = meaning_of(line, is_after_dinner: old @stage is :after_dinner)
+  spec heard = (old self).meaning_of(line)
   spec renames = (old self).would_rename(heard)
 
   // Only a story, which she listens to, can add to the pouch.
@@ -229,7 +229,7 @@ pub fn Visit.hear(edit self, line: Str) -> List<Line> {
   @turns_since_asking += 1
   @mood.fade()
 
-  meaning = meaning_of(line, is_after_dinner: @stage is :after_dinner)
+  meaning = @meaning_of(line)
   story_count = @memory.stories.size
   if @joke_stage.take() is some(stage) and continues_joke(line, meaning, stage) {
     @continue_joke(line, stage)
@@ -262,6 +262,14 @@ pub fn Visit.hear(edit self, line: Str) -> List<Line> {
   }
 
   @voice.finish_reply()
+}
+
+fn Visit.meaning_of(self, line: Str) -> Meaning {
+  meaning_of(
+    line,
+    is_after_dinner: @stage is :after_dinner,
+    has_name: @memory.your_name() is not none,
+  )
 }
 
 // What a line is kept as, or none if it isn't kept.
