@@ -58,3 +58,13 @@ test "forget my name spares what she didn't take for one" {
   others = "I'm Italian/we ate Italian bread"
   expect opened().after("I'm Sam/{others}/forget my name").kept().join("/") == others
 }
+
+test "agreeing to keep her company is a yes, and isn't kept" {
+  line = each(
+    "Of course I'll keep you company",
+    "Yes, I'll keep you company",
+    "I'd love to keep you company",
+  )
+  expect opened().reply_to(line) == opened().reply_to("Of course")
+  expect opened().after(line).kept() == []
+}
