@@ -51,6 +51,17 @@ test "small talk isn't a story" {
   expect meaning_of(line) is :remark(_)
 }
 
+test "keeping her company is a yes, alone or after any yes, and a story with anything more" {
+  yes = each("", "Yes,", "yeah", "Sure!", "OK.", "Of course", "All right,", "Oh, gladly, Ines,")
+  for offer in ["I'll", "I will", "I'd love to", "I would love to"] {
+    line = "{yes} {offer} keep you company"
+    expect (line, meaning_of(line)) == (line, meaning_of("yes"))
+    expect meaning_of("{line} while my bread rises") is :story(_, none)
+  }
+}
+
+expect meaning_of("A dog will keep you company on a long walk") == :story(10, none)
+
 test "a story may share its words with small talk" {
   expect meaning_of(each("no one", "no, my dad did", "she was great", "I'm tired"))
     is :story(_, none)
