@@ -146,7 +146,8 @@ const remarks: List<Remark> = [
     cues: """
       yes, yeah, yep, sure, ok, okay, alright, all right, of course, course, gladly, happy to,
       id love to, i will, roger, copy, right, fine, i see, hmm, hm, um, uh, me too, welcome,
-      no problem
+      no problem, ill keep you company, i will keep you company, id love to keep you company,
+      i would love to keep you company
       """,
     replies: """
       - Good. Thank you. Stay just where you are.
