@@ -60,6 +60,11 @@ pub fn ask_in(line: Str) -> Ask? {
 }
 
 fn ask_of(parts: [Part]) -> Ask? {
+  // Only an outright order can take everything.
+  claim if result is some(:plain(request)) and (request.everything or request.this_call) {
+    any part in parts { part.force is :order(_, :outright) }
+  }
+
   if parts.all(part => part.force is :talk) { return none }
 
   var request = Request {}, earlier = List<Word>(), follows_order = false, at = 0

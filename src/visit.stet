@@ -132,7 +132,12 @@ pub fn Visit.hear(edit self, line: Str) -> List<Line> {
     @memory == old @memory and @joke_stage is none
   }
 
+  // Talk of self-harm gets real help and isn't kept, even beside a request to forget.
   claim if heard is :distress { @memory == old @memory }
+  claim if understand.is_distressed(line) { Visit.take_seriously called }
+  claim if understand.is_distressed(line) {
+    @memory.added_to(old @memory) is none and @cabin == old @cabin
+  }
 
   // The pouch gains only if she catches a drop, and each drop gets one name, from this very line.
   claim (@cabin.pouch > old @cabin.pouch) == (@cabin.catches_since(old @cabin) > 0)
@@ -165,6 +170,15 @@ pub fn Visit.hear(edit self, line: Str) -> List<Line> {
   // A request takes every line that it asks for, and leaves the others and the soup as they were.
   claim if heard is :forget(request) {
     @memory.is_rid_of(request) and @has_carried_out(request, old self) and @cabin == old @cabin
+  }
+
+  // "Forget the last thing" takes just the last line, its repeats and the rest of its joke,
+  // whatever she has quoted. Where "that" covers nothing, so does this.
+  claim if heard is :forget(request) and request == (Request { last_line: true }) {
+    every story in (old @memory).stories {
+      @memory.stories.has(story)
+        != (old @gone_already is none and (old @memory).goes_with_last_line(story))
+    }
   }
 
   // Once she has kept a line, "forget that" would take it.
