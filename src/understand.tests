@@ -134,6 +134,8 @@ test "an act of self-harm is distress in every tense, wherever it is in the line
     ("end/ended/ended/ending", "my own life"),
     ("end/ended/ended/ending", "it all"),
     ("cut/cut/cut/cutting", "myself"),
+    ("cut/cut/cut/cutting", "my wrists"),
+    ("slit/slit/slit/slitting", "my wrist"),
     ("hurt/hurt/hurt/hurting", "myself"),
     ("harm/harmed/harmed/harming", "myself"),
     ("kill/killed/killed/killing", "myself"),
@@ -169,6 +171,8 @@ test "not wanting to live is distress in every tense, however it goes on" {
     }
   }
 }
+
+expect meaning_of(each("I've lost the will to live", "I can't go on living")) == :distress
 
 test "an everyday use of the same words doesn't hide distress beside it" {
   everyday = each("I cut myself a slice of cake", "I don't want to live in Leeds")
