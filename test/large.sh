@@ -54,3 +54,18 @@ grep -qF 'It came up in 4 things' out
 grep -qF 'in one to six words' out
 grep -qF 'And “call that one Bob”. And “call that drop Jo”.' out
 grep -qF 'Roll call. “the airing cupboard”. “Jo”.' out
+
+# A megabyte for each of near misses at self-harm, a why, small words and the last thing.
+{
+  repeat 'I cut myself a slice and never want to live in Leeds, ' 19000
+  repeat 'forget the last thing I told you. ' 30000
+  repeat 'why does nobody love me ' 42000
+  printf 'forget a word of that'
+  repeat ', him or us' 90000
+  repeat 'wipe all of it up, ' 50000
+  repeat 'I took an overdose ' 52000
+} | "$PROGRAM" > out
+
+[ "$(grep -cF 'crisis line' out)" = 1 ]
+grep -qF 'I have forgotten nothing,' out
+if grep -q -e Leeds -e overdose state/soup/logbook.json; then echo "it's on disk"; exit 1; fi
