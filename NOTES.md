@@ -80,8 +80,9 @@
   good as "last", and a message or a sentence is as good as a line. "The last thing you said" and "that
   last bit" mean "that".
 - Straight after a request that removed something, talk of self-harm, a line that she couldn't follow
-  or a question that she answered with no quote, "that" and "it" cover nothing. She says that it's
-  gone already, and to ask again. After a removal, asking again takes the last line that's left.
+  or a question that she answered with no quote, "that", "it" and "the last thing" cover nothing. She
+  says that it's gone already, and to ask again. After a removal, asking again takes the last line
+  that's left.
 - "Forget my name" takes your introductions, and each line with any first name that you've given.
   She finds one in a longer line after "my name is", "call me" or "hi, I'm", but calls you only by a
   name that had a line to itself.
