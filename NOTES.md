@@ -50,9 +50,10 @@
   elsewhere, as in "the first thing I told you", "the one before that" and "what he said", or that make
   a statement, as in "forget it was him".
 - A request takes everything only if no word narrows it, so "everything I just said" means "that".
-  She's unsure of "all the drop names", "everything before that" and "my stories". "This
-  conversation" and "what I said today" take everything on a first visit. On a later one they take
-  nothing, and she says so.
+  She's unsure of "all the drop names", "everything before that", "everything about him", "everything
+  about will" and "my stories".
+- "This conversation" and "what I said today" take everything on a first visit. On a later one they
+  take nothing, and she says so.
 - The other forms of "forget", "erase" and "delete" can take everything too, as in "would you mind
   forgetting everything?". A sentence that adds to an order has that order's verb.
 - She's unsure of an order for everything, or for this conversation, that follows other talk in its

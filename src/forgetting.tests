@@ -245,6 +245,15 @@ test "one or two small words find no line, and change nothing in what an order t
   }
 }
 
+test "everything about will isn't everything, and everything we talked about is" {
+  before = confided()
+  for name in ["will", "so", "Ines"] { expect_unsure(before, "forget everything about {name}") }
+  for ending in ["", " so far", " today", " please", ", will you?", ", Ines"] {
+    expect (ending, before.after("forget everything we talked about{ending}").kept().size)
+      == (ending, 0)
+  }
+}
+
 test "an order that points at nothing, or past the last line, takes nothing" {
   object = each(
     "",

@@ -60,7 +60,22 @@ fn has_nothing_to_find(object: [Word]) -> Bool {
 fn is_aimless(object: [Word], phrasing: Phrasing) -> Bool {
   has_nothing_to_find(object) and match extent_of(object) {
     :the_last_thing => phrasing is not :set_phrase and not points(object)
-    :everything | :this_call | :unclear => not names_nothing(object)
+    :everything | :this_call | :unclear => not names_nothing(object) or is_about_less(object)
     :name_or_jokes => false
   }
+}
+
+// These can follow the "about" of an order for everything, and leave it as wide.
+const wide_subjects = cue_set("""
+  me, my, our, your, the, this, it, what, whatever, all, everything, anything, absolutely, memory,
+  memories, today, tonight, so far, now, right now, completely, forever, please, pls, plz, thanks,
+  thank you, ok, okay, will you, would you, could you, can you
+  """)
+
+// As in "everything about will", where a pointer may be somebody's name.
+fn is_about_less(object: [Word]) -> Bool {
+  about = object.find_last_where(word => word.key == "about") else return false
+  subject = object[about + 1..]
+  is_her_name = subject is [word, ..] and word.key == "ines" and word.follows_mark
+  not subject.is_empty() and not is_her_name and cue_size(subject, wide_subjects) == 0
 }
