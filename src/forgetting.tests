@@ -159,7 +159,15 @@ test "no other wording takes everything, whatever it's said of" {
 }
 
 test "she's unsure of wipe, however much it's for and wherever it stands" {
-  object = each("that", "this up", "what I just said", "my name", "that bit about Biscuit")
+  object = each(
+    "that",
+    "this up",
+    "what I just said",
+    "my name",
+    "that bit about Biscuit",
+    "that and this",
+    "that, and the dog",
+  )
   before = confided()
   for lead_in in ["", "Please", "That was private,", "That was private please"] {
     expect_unsure(before, "{lead_in} wipe {object}")

@@ -171,7 +171,9 @@ fn begins_part(line: Str, before: [Word], rest: [Word]) -> Bool {
   gap.has(',')
     or [";", " -", "–", "—", "("].any(mark => gap.contains(mark)) and opens_with_order(before)
     or rest[0].key == "but" and previous.key != "help"
-    or rest[0].key == "and" and opens_with_order(rest) and opens_with_order(before)
+    or rest[0].key == "and"
+      and (rest.get(1)?.key == "wipe" or opens_with_order(rest))
+      and opens_with_order(before)
     or cue_size(rest, set_phrases) > 0 and not previous.is_in("said, says, say, me, if, when")
 }
 

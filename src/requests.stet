@@ -90,15 +90,17 @@ fn ask_of(parts: [Part]) -> Ask? {
       }
 
       erasure = Erasure.of(object)
-      if not phrasing.can_order(erasure) {
-        has_unclear_item = true
-      } else if not follows_order or not only_says_it_again(part.lead, object) {
-        request.pages.extend(erasure.pages)
-        if erasure.is_unclear { has_unclear_item = true }
-        if erasure.names_more() { request.add(erasure.rest, earlier) }
-      }
+      if phrasing.can_order(erasure) {
+        if not follows_order or not only_says_it_again(part.lead, object) {
+          request.pages.extend(erasure.pages)
+          if erasure.is_unclear { has_unclear_item = true }
+          if erasure.names_more() { request.add(erasure.rest, earlier) }
+        }
 
-      if that_before_list(named, listed) is some(first) { request.point_back(first, []) }
+        if that_before_list(named, listed) is some(first) { request.point_back(first, []) }
+      } else {
+        has_unclear_item = true
+      }
     }
 
     follows_order = true
