@@ -1,10 +1,5 @@
 # Notes
 
-## Open questions
-- If my last line repeats half of an earlier knock-knock joke, "forget the last thing I told you" takes
-  that half as a repeat. Rule 16 doesn't let it take the other half, so that stays, though any other
-  request takes a joke whole. Should it go too?
-
 ## Rules that must always hold
 1. No soup ever vanishes. Whatever is missing from the pouch can be found somewhere aboard.
 2. She only catches a drop while she's quietly listening to me, and more words never drift them less.
@@ -25,7 +20,8 @@
 14. Renaming changes the name of that one drop and no other, to exactly the words that I typed.
 15. When she hears talk of self-harm, she points to real help and keeps none of the line.
 16. "Forget the last thing I told you" takes no line but the last that she kept, its repeats, and the
-    rest of its knock-knock joke.
+    rest of its knock-knock joke. If it repeats half of an earlier knock-knock joke, that half goes and
+    the other stays.
 
 ## Other rules
 - Drops drift one cell for every two words. She catches at most three in a turn, and no more than
