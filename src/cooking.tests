@@ -1,7 +1,7 @@
 const paprika = "Oh, please add Smoked Paprika, my aunt swore by it"
 
 test "after dinner she asks for an ingredient, keeps the line and says it back" {
-  var visit = opened().after(first_evening[..6].join("/"))
+  var visit = evening_up_to(6)
   expect visit.told(first_evening[6]).contains("what should go in my next attempt? Say add")
   expect visit.quotes_for(paprika) == "Smoked Paprika"
   expect visit.quotes_for("Add ginger please") == "ginger"
@@ -138,4 +138,10 @@ test "before dinner ends, add begins a story, which is never in the recipe" {
   while visit.stage is not :after_dinner { _ = visit.told(line) }
   expect visit.memory.tales().size == visit.kept().size
   expect called_again(visit).quotes_for("What's the recipe?") == ""
+}
+
+test "the last thing can be an ingredient, whatever page she has read since" {
+  visit = one_evening().after("Add ginger/Add cumin/Read page 1/forget the last thing I told you")
+  expect visit.kept() == one_evening().kept() + ["Add ginger"]
+  expect next_greeting(visit).contains("And it has “ginger” in it")
 }

@@ -3,7 +3,7 @@ fn Visit.words_under(self, page: Int, heading: memory.Heading) -> List<Text> {
 }
 
 test "she writes a page when dinner ends, and it outlasts its pouch" {
-  expect opened().after(first_evening[..6].join("/")).pages.is_empty()
+  expect evening_up_to(6).pages.is_empty()
 
   visit = called_again(two_evenings())
   expect visit.pages.map(page => (page.number, Int(page.eaten), Int(page.hair)))
@@ -20,4 +20,26 @@ test "a page has the whole of my answer, but nothing that can't be printed" {
     ("hot plum jam\u{1b}[2J", "hot plum jam"),
   )
   expect at_dinner().after("{answer}/skip").words_under(1, :table) == ["{written}"]
+}
+
+test "in the middle of dinner there's nothing to catch, and the rest waits for the next call" {
+  var visit = evening_up_to(6)
+  expect visit.told("Catch it").contains("There's nothing left to catch")
+  expect visit.cabin.pouch == 119
+  expect visit.told("bye").contains("I'll keep the rest warm")
+
+  greeting = next_greeting(visit)
+  expect greeting.contains("I saved the last of it")
+    and greeting.contains("What shall we drink to?")
+}
+
+test "she brings up a painful story gently" {
+  grief = "My gran died last spring and left me her blue enamel pot and all her wooden spoons"
+  visit = opened().after("{grief}/{first_evening[1..4].join("/")}")
+  reply = visit.reply_to(first_evening[4])
+  expect reply.contains("Dinner is served")
+  expect reply.contains(
+    "You said “left me her blue enamel pot”. I haven't stopped thinking about that. "
+      + "I'm glad you told me."
+  )
 }

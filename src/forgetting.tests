@@ -384,11 +384,29 @@ test "however dinner ends, that covers what she quoted before the names, and no 
     ("thanks/thanks", "do you remember Pete?"),
     ("thanks/thanks", "What are the drops called?"),
   )
-  var visit = opened().after("{first_evening[..6].join("/")}/{waiting}")
+  var visit = evening_up_to(6).after(waiting)
   reply = visit.told(ending)
   expect visit.stage == :after_dinner
 
   quotes = quotes_in(before_the_names(reply))
   expect visit.after("forget that").kept()
     == visit.kept().filter(line => not quotes.any(quote => line.contains(quote)))
+}
+
+test "on a later call, an order beside one for this conversation is still carried out" {
+  (gran, cat, pete) = (first_evening[0], first_evening[2], first_evening[3])
+  var visit = called_again(opened().after("{gran}/{pete}")).after(cat)
+  reply = visit.told("Forget this conversation. And forget Pete.")
+  expect visit.kept() == [gran, cat]
+  expect reply.contains("I can't tell what you've said on this call from what you said before.")
+  expect reply.contains("Only the rest of what you asked for is gone.")
+}
+
+test "forget that takes the lines that she recalled, and not those that she only counted" {
+  var visit = one_evening()
+  reply = visit.told("What do you remember?")
+  quotes = quotes_in(reply)
+  expect quotes.size == 4 and reply.contains("And 2 more, before those.")
+  for at, quote in quotes { expect first_evening[3 + at].contains(quote) }
+  expect visit.after("forget that").kept() == [first_evening[0], first_evening[2]]
 }

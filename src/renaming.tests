@@ -1,9 +1,5 @@
 const first_five = "blue enamel pot/tabby cat asleep/wet street/the recycling bin/My uncle Pete"
 
-fn evening_up_to(line_count: Size) -> Visit {
-  opened().after(first_evening[..line_count].join("/"))
-}
-
 fn Visit.roll(self) -> Text { @read_out_for("What are the drops called?") }
 
 test "she renames the last drop, keeps the line and moves no soup, on this call or a later one" {
@@ -142,4 +138,9 @@ test "forgetting a page takes the renaming on it, and no line that has lost its 
   visit = evening_up_to(1).after("Call that one Bob/Call that one Jo/{rest}")
   expect visit.after(each("forget page 1", "Read page 1/forget that")).kept().join("/")
     == "{first_evening[0]}/Call that one Bob"
+}
+
+test "my last line can be a renaming, whatever roll she has called since" {
+  visit = evening_up_to(4).after("Call that one Bob/What are the drops called?/forget my last line")
+  expect visit.kept() == evening_up_to(4).kept() and visit.roll() == first_five
 }

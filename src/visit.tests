@@ -53,7 +53,11 @@ fn Visit.after(take self, lines: Str) -> Visit {
   self
 }
 
-fn one_evening() -> Visit { opened().after(first_evening.join("/")) }
+fn evening_up_to(line_count: Size) -> Visit {
+  opened().after(first_evening[..line_count].join("/"))
+}
+
+fn one_evening() -> Visit { evening_up_to(first_evening.size) }
 
 fn two_evenings() -> Visit { called_again(one_evening()).after(second_evening.join("/")) }
 
@@ -89,8 +93,7 @@ test "a long answer lands drops, and each is named from it" {
 }
 
 test "she numbers a pouch's drops as she catches them, counting those that are nameless" {
-  visit =
-    opened().after("{first_evening[..3].join("/")}/forget the cat/{first_evening[3..].join("/")}")
+  visit = evening_up_to(3).after("forget the cat/{first_evening[3..].join("/")}")
   expect visit.memory.stories.filter_map(story => story.first_drop) == [1, 5, 7]
   expect visit.cabin.catch_count() == 8
 
