@@ -23,8 +23,8 @@ fn read_as_addition(edit sentence: List<Part>, previous: [Part], request: Reques
     and sentence.all(part => only_names(part.without_as_well()))
 
   // "Forget Dad. And everything." may only mean everything about him.
-  may_overreach =
-    may_take_everything(item) and (request.points_back() or not request.terms.is_empty())
+  may_overreach = may_take_everything(item)
+    and (request.is_for_that_or_last_line() or not request.terms.is_empty())
   sentence[first].force = if is_plain
       and not may_overreach
       and closing_order(previous) is some(phrasing) {
@@ -75,7 +75,7 @@ fn opens_item(said: [Word]) -> Bool {
 
 // As "And a bit" does.
 fn names_only_small_words(said: [Word]) -> Bool {
-  named = said.filter(word => not is_pointer(word))
+  named = said.filter(word => not is_stock_word(word))
   not named.is_empty() and not named.any(word => phrases.is_telling(word) or is_proper_name(word))
 }
 

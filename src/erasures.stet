@@ -59,7 +59,7 @@ fn Erasure.add(edit self, item: [Word]) {
 
 // Whether the words around a page are like "all" or "please", and not "the last line".
 fn leaves_page_whole(said: [Word]) -> Bool {
-  names_nothing(said)
+  has_only_stock_words(said)
     and not is_narrowed(said)
     and not Gist.of(said).mentions("before, earlier, joke*, thing, word, said about, you about")
 }
@@ -85,5 +85,5 @@ fn further_page(item: [Word]) -> Bookmark? {
 fn Erasure.names_more(self) -> Bool {
   @pages.is_empty() and not @is_unclear
     or names_its_own_subject(@rest)
-    or @rest.any(word => phrases.is_telling(word) and not is_pointer(word))
+    or @rest.any(word => phrases.is_telling(word) and not is_stock_word(word))
 }

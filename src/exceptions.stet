@@ -40,7 +40,7 @@ fn may_spare_from(request: Request, exceptions: [Word]) -> Bool {
     or request.this_call
     or not request.pages.is_empty()
     or request.terms.any(term => said.has(term))
-    or request.points_back() and gist.mentions("keep that, keep this")
+    or request.is_for_that_or_last_line() and gist.mentions("keep that, keep this")
     or request.your_name and gist.mentions("my name")
     or (request.jokes or request.one_joke) and gist.mentions("joke*")
 }
@@ -91,7 +91,7 @@ fn begins_with_keeping(said: [Word]) -> Bool {
 
 // "Everything about the dog" names what goes. In "everything bar the dog", it may be what stays.
 fn may_name_what_stays(object: [Word]) -> Bool {
-  if object.all(word => word.is_in(pointers))
+  if object.all(word => word.is_in(stock_words))
       or not Gist.of(object)
         .starts_with("everything, anything, it all, all of it, about anything, about everything") {
     return false

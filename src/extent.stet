@@ -1,8 +1,13 @@
-// How much a request covers when its words only point, as in "forget everything I just said". It
+// How much a request covers when its words name nothing, as in "forget everything I just said". It
 // covers everything only if no word narrows it.
 part of requests
 
-type Extent = everything | this_call | the_last_thing | name_or_jokes | unclear
+type Extent =
+  | everything
+  | this_call
+  | recent_talk  // "that" or "the last thing", if the words point at all
+  | name_or_jokes
+  | unclear
 
 const sweeping = """
   everything, anything, it all, all of it, all of this, all i, all ive, all my, all of my, all the,
@@ -34,7 +39,7 @@ fn extent_of(object: [Word]) -> Extent {
   )
   is_mixed = items.any(item => match extent_of_item(item) {
     :everything | :name_or_jokes => false
-    :the_last_thing => is_narrowed(item)  // and not just a "thank you"
+    :recent_talk => is_narrowed(item)  // and not just a "thank you"
     :this_call | :unclear => true
   })
 
@@ -43,7 +48,7 @@ fn extent_of(object: [Word]) -> Extent {
 
 // On a first visit, this call is everything too.
 fn may_take_everything(object: [Word]) -> Bool {
-  names_nothing(object) and extent_of(object) is :everything | :this_call
+  has_only_stock_words(object) and extent_of(object) is :everything | :this_call
 }
 
 fn extent_of_item(item: [Word]) -> Extent {
@@ -60,11 +65,11 @@ fn extent_of_item(item: [Word]) -> Extent {
     or gist.mentions("conversation")
     or gist.mentions("what i, what ive, what we") and gist.mentions("today, tonight")
   if not is_wide {
-    return if gist.mentions("my stories, my memory") { :unclear } else { :the_last_thing }
+    return if gist.mentions("my stories, my memory") { :unclear } else { :recent_talk }
   }
 
   if gist.mentions("before, earlier, you said, you told, i remember") { return :unclear }
-  if is_narrowed(item) { return :the_last_thing }
+  if is_narrowed(item) { return :recent_talk }
   if gist.mentions("conversation, today, tonight") { :this_call } else { :everything }
 }
 

@@ -70,11 +70,11 @@ fn Visit.forget(edit self, request: Request) {
   forgotten = story_count - @memory.stories.size
 
   // After a line that she didn't keep, or has just forgotten, "forget it" most likely means that.
-  if forgotten == 0 and request.points_back() and @gone_already is some(reason) {
+  if forgotten == 0 and request.is_for_that_or_last_line() and @gone_already is some(reason) {
     return @voice.say(gone_already_script(reason))
   }
 
-  if forgotten > 0 or request.points_back() { @in_mind.clear() }
+  if forgotten > 0 or request.is_for_that_or_last_line() { @in_mind.clear() }
 
   if request.this_call and not covered.everything {
     @voice.say("I'm sorry, I can't tell what you've said on this call from what you said before.")

@@ -49,7 +49,7 @@ fn hints_at_other_order(before: [Word], rest: [Word]) -> Bool {
 
   ends_politely(before)
     or word.key == "i"
-    or doer_of(before) is :unknown and (not is_erasing or only_points(object))
+    or doer_of(before) is :unknown and (not is_erasing or has_only_stock_words_before_about(object))
 }
 
 fn ends_politely(said: [Word]) -> Bool {

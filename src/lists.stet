@@ -13,28 +13,17 @@ fn object_of(named: [Word], more: [Part]) -> List<Word> {
   object
 }
 
-// In "Forget Dad. Don't mention it again", "it" is Dad, and not the last thing that she was told.
+// In "Forget Dad. Don't mention it again", "it" is Dad, and not recent talk.
 fn only_says_it_again(lead: Gist, object: [Word]) -> Bool {
-  is_the_last_thing(object)
+  may_mean_recent_talk(object)
     and not lead.mentions("also")
     and not (lead.starts_with("and") and Gist.of(object).is_one_of("that, this"))
     and not Gist.of(object).mentions("too, also, as well, i just, ive just, last, latest, previous")
 }
 
-fn is_the_last_thing(object: [Word]) -> Bool {
-  has_nothing_to_find(object) and extent_of(object) is :the_last_thing
-}
-
-// Whether these words are a whole "that", and don't lead up to a name as "about my" does.
-fn points_back(object: [Word]) -> Bool {
-  is_the_last_thing(object)
-    and points(object)
-    and Gist.of(object).mentions("that, this, it, said, last, latest, previous")
-}
-
 // The parts that add to what the order itself has `named`.
 fn list_after(named: [Word], following: [Part]) -> List<Part> {
-  is_whole = points_back(named)
+  is_whole = is_complete_pointer(named)
   following.filter(part => {
     says_who = awaits_a_name(named) and part.words.all(word => is_subject(word))
     not makes_statement(part.words) and (not is_whole or says_who or part.adds_to_that())
@@ -71,8 +60,8 @@ fn makes_statement(said: [Word]) -> Bool {
   false
 }
 
-// The first item of a list, if it points back as in "forget that and the dog".
-fn that_before_list(named: [Word], listed: [Part]) -> [Word]? {
+// The first item of a list, if it points at recent talk as in "forget that and the dog".
+fn pointer_before_list(named: [Word], listed: [Part]) -> [Word]? {
   end = named.find_where(word => word.key == "and")
   first = named[..end else named.size]
   is_an_item = if end is none {
@@ -81,5 +70,5 @@ fn that_before_list(named: [Word], listed: [Part]) -> [Word]? {
     not awaits_a_name(first)
   }
 
-  if is_an_item and points_back(first) { first } else { none }
+  if is_an_item and is_complete_pointer(first) { first } else { none }
 }

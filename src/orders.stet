@@ -312,16 +312,10 @@ fn wiping_force(lead: Gist, verb: Word, object: [Word]) -> Force {
   }
 
   is_plain = names_memory
-    or only_points(object)
+    or has_only_stock_words_before_about(object)
     or gist.mentions("story, line, bit, part, mention, the record")
   if not is_plain or is_only_wondering(lead, gist) { return :unclear }
   :order(object, if verb.key == "wipe" { :wipe } else { :other })
-}
-
-// Whether these are like "what I just said" or "that bit about Dad", and not "that to my sister".
-fn only_points(said: [Word]) -> Bool {
-  named = without_afterword(said).find_where(word => not word.is_in(pointers)) else return true
-  said[..named].any(word => word.key == "about")
 }
 
 // What follows "don't", or another way of saying it.
@@ -367,7 +361,7 @@ fn prohibition_force(lead: Gist, said: [Word], rest: [Word]) -> Force {
     or verb.is_in("talk, talking, say")
       and not object.any(word => is_subject(word) or word.is_in("i, ive"))
       and extent_of(object.first_items(12)) is :everything | :this_call
-  if is_sweeping or verb.key == "say" and not only_points(object) {
+  if is_sweeping or verb.key == "say" and not has_only_stock_words_before_about(object) {
     :unclear
   } else {
     :order(object, :other)
@@ -390,9 +384,9 @@ fn regret_force(said: [Word]) -> Force? {
   }
 
   object = without_afterword(said[size..])
-  if not is_plain and not only_points(object) { return :unclear }
+  if not is_plain and not has_only_stock_words_before_about(object) { return :unclear }
 
-  // "I wish I hadn't said anything" is about the last thing, and not everything.
+  // "I wish I hadn't said anything" means "that", and not everything.
   names_it = object.any(word => is_subject(word))
     or Gist.of(object).mentions("my name")
     or means_last_line(object)

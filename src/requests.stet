@@ -11,8 +11,8 @@ import ./words { Gist, Sentence, Word, Wording, sentences, words_in }
 pub data Request {
   everything: Bool = false,
   this_call: Bool = false,
-  that: Bool = false,
-  last_line: Bool = false,  // the last that she kept, whatever she has quoted since
+  that: Bool = false,       // whatever she has just kept or quoted
+  last_line: Bool = false,  // "the last thing": the last that she kept, whatever she has quoted
   your_name: Bool = false,
   jokes: Bool = false,
   one_joke: Bool = false,  // the one that the terms name, or else the latest
@@ -23,21 +23,9 @@ pub data Request {
   leaves_doubt: Bool = false,  // She's unsure of something else in the line.
 }
 
-pub fn Request.points_back(self) -> Bool { @that or @last_line }
+pub fn Request.is_for_that_or_last_line(self) -> Bool { @that or @last_line }
 
 pub type Ask = plain(Request) | unclear
-
-// These point at something without saying what it is.
-const pointers = """
-  that, this, it, those, these, them, what, whatever, about, all, of, i, ive, just, ever, said, say,
-  told, tell, typed, wrote, mentioned, you, your, the, my, me, for, last, previous, latest, earlier,
-  before, one, thing, things, bit, part, stuff, line, story, stories, answer, sentence, message,
-  word, words, name, names, drop, drops, joke, jokes, please, thanks, thank, ines, again, up, now,
-  too, ok, okay, from, memory, memories, conversation, everything, anything, any, know, have,
-  completely, forever, and, as, well, would, will, could, can, actually, then, anymore, more, so,
-  far, today, tonight, we, weve, our, talked, whole, down, to, anyone, right, immediately,
-  absolutely, remember, pls, plz, thx, sorry, lol, also
-  """
 
 // This is none if the line asks her to forget nothing.
 pub fn ask_in(line: Str) -> Ask? {
@@ -85,7 +73,7 @@ fn ask_of(parts: [Part]) -> Ask? {
 
       // Even a mere remark may spare something, as in "forget everything, the dog is fine".
       if may_name_what_stays(object_of(named, following))
-          or names_nothing(object) and extent_of(object) is :unclear {
+          or has_only_stock_words(object) and extent_of(object) is :unclear {
         return :unclear
       }
 
@@ -97,7 +85,9 @@ fn ask_of(parts: [Part]) -> Ask? {
           if erasure.names_more() { request.add(erasure.rest, earlier) }
         }
 
-        if that_before_list(named, listed) is some(first) { request.point_back(first, []) }
+        if pointer_before_list(named, listed) is some(first) {
+          request.add_that_or_last_line(first, [])
+        }
       } else {
         has_unclear_item = true
       }
@@ -118,7 +108,7 @@ fn ask_of(parts: [Part]) -> Ask? {
 // words that came `earlier` say what's meant.
 fn Request.add(edit self, object: [Word], earlier: [Word]) {
   gist = Gist.of(object)
-  named = object.filter(word => not is_pointer(word))
+  named = object.filter(word => not is_stock_word(word))
   if gist.mentions("my name, who i am, im called") { @your_name = true }
   if gist.mentions("jokes, every joke") and not gist.mentions("jokes about") {
     @jokes = true
@@ -128,11 +118,11 @@ fn Request.add(edit self, object: [Word], earlier: [Word]) {
 
   @answers_to.extend(Prompt.all.filter(prompt => gist.mentions(prompt.wording().subject)))
 
-  if has_nothing_to_find(object) {
+  if has_only_stock_or_stray_words(object) {
     match extent_of(object) {
       :everything => @everything = true
       :this_call => @this_call = true
-      :the_last_thing => @point_back(object, earlier)
+      :recent_talk => @add_that_or_last_line(object, earlier)
       :name_or_jokes | :unclear => {}
     }
   } else if named.any(word => is_subject(word)) {
@@ -141,11 +131,11 @@ fn Request.add(edit self, object: [Word], earlier: [Word]) {
     @terms.extend(terms_for(named.filter(word => not is_small(word))))
   } else {
     // Only small words are left, as in "forget she was always there", so they count as one phrase.
-    @terms.push(Term.of(without_outer_pointers(object)))
+    @terms.push(Term.of(without_outer_stock_words(object)))
   }
 }
 
-fn Request.point_back(edit self, object: [Word], earlier: [Word]) {
+fn Request.add_that_or_last_line(edit self, object: [Word], earlier: [Word]) {
   if means_last_line(object) {
     @last_line = true
   } else {
@@ -153,10 +143,6 @@ fn Request.point_back(edit self, object: [Word], earlier: [Word]) {
     @terms.extend(terms_for(earlier.filter(word => is_subject(word))))
   }
 }
-
-fn is_pointer(word: Word) -> Bool { word.is_in(pointers) and not is_proper_name(word) }
-
-fn names_nothing(object: [Word]) -> Bool { object.all(word => is_pointer(word)) }
 
 // This tells "forget Will" from "forget it, will you".
 fn is_proper_name(word: Word) -> Bool {
@@ -167,7 +153,7 @@ fn is_subject(word: Word) -> Bool {
   is_proper_name(word)
     or not is_small(word)
       and not phrases.is_verb(word)
-      and not word.is_in(pointers)
+      and not word.is_in(stock_words)
       and not is_about_erasing(word)
 }
 

@@ -6,7 +6,7 @@ fn request_in(line: Str) -> Request? {
   if ask_in(line) is some(:plain(request)) { request } else { none }
 }
 
-test "ways to take back the last thing" {
+test "ways to say forget that" {
   line = each(
     "forget that",
     "Forget it.",
@@ -73,7 +73,7 @@ test "talk of forgetting that asks for nothing" {
   expect request_in(line) is none
 }
 
-test "set phrases take back the last thing" {
+test "set phrases mean forget that" {
   line = each(
     "I take that back",
     "no, I take it back",

@@ -860,7 +860,7 @@ test "forgetting the cookies spares my answer about who cooked" {
   expect visit.kept() == ["My nan made plum dumplings every Sunday"]
 }
 
-test "a request for the last thing doesn't wipe her memory" {
+test "a request that only means that doesn't wipe her memory" {
   expect_daniel_gone(
     confided(),
     each(
@@ -872,7 +872,7 @@ test "a request for the last thing doesn't wipe her memory" {
   )
 }
 
-test "a request for all that she knows of me takes more than the last thing" {
+test "a request for all that she knows of me takes more than recent talk" {
   var visit = confided()
   _ = visit.told("forget all you know about me")
   expect visit.kept() == []
@@ -1006,7 +1006,7 @@ test "each thing in a list goes" {
   expect visit.kept() == []
 }
 
-test "the last thing can be asked for second" {
+test "forget that can be the second order of two" {
   var visit = confided()
   more = each(
     " and forget that",
