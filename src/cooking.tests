@@ -52,7 +52,7 @@ test "she recalls an ingredient's line if I ask, but never brings it up as a sto
   expect first.quotes_for("What do you remember?") == "Add salt"
   expect first.quotes_for("Do you remember Mabel?") == "my Aunt Mabel swore by it"
 
-  var visit = Visit.new(first.logbook())
+  var visit = reloaded(first)
   var said = text_of(visit.open())
   while visit.stage is not :after_dinner {
     said.add(visit.told(long_story))

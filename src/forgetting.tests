@@ -121,7 +121,7 @@ const all_that_she_has = """
 test "forget, erase and delete can take everything, in any of their forms" {
   order = each("forget", "erase", "delete", "would you mind erasing", "I wish you forgot")
   for object in all_that_she_has {
-    expect (object, confided_and(["Please {order} {object}"]).kept().size) == (object, 0)
+    expect (object, confided().after("Please {order} {object}").kept().size) == (object, 0)
   }
 }
 
@@ -174,7 +174,7 @@ test "she's unsure of wipe, however much it's for and wherever it stands" {
   }
 
   expect_unsure(before, "Wipe {object}. Don't mention it again")
-  expect_only_daniel_gone(before, "Forget Daniel{each(". ", ", ", " and ")}wipe {object}")
+  expect_daniel_gone_with_warning(before, "Forget Daniel{each(". ", ", ", " and ")}wipe {object}")
 }
 
 test "an order that points takes the last line, and not those that have its small words" {
@@ -287,12 +287,12 @@ test "an order that points at nothing, or past the last line, takes nothing" {
 
 test "a that with small words in it can begin a list, or be followed by a remark" {
   order = each("Don't repeat a word of that", "Forget what I said about him")
-  expect confided_and(["{order}{each(", and ", ". And ")}Biscuit"]).kept() == []
-  expect_daniel_gone(confided(), "{order}, back to Biscuit")
+  expect confided().after("{order}{each(", and ", ". And ")}Biscuit").kept() == []
+  expect_daniel_gone_without_trace(confided(), "{order}, back to Biscuit")
 }
 
 test "a name can follow the him that stands for it" {
-  expect confided_and(["forget what I said about him, poor Biscuit"]).kept() == [daniel]
+  expect confided().after("forget what I said about him, poor Biscuit").kept() == [daniel]
 }
 
 test "the last thing I told her isn't the story that she has just quoted" {

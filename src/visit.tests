@@ -1,4 +1,42 @@
+// The helpers that the tests of every part share, and then the tests of the visit as a whole.
 import json
+
+// ---- Making calls
+
+fn opened() -> Visit {
+  var visit = Visit.new(Logbook.new())
+  _ = visit.open()
+  visit
+}
+
+fn saved(visit: Visit) -> Text { json.encode(visit.logbook()) }
+
+// The next call, from what was saved, before she has said anything.
+fn reloaded(earlier: Visit) -> Visit { Visit.new(json.decode_saved<Logbook>(saved(earlier))) }
+
+fn called_again(earlier: Visit) -> Visit {
+  var visit = reloaded(earlier)
+  _ = visit.open()
+  visit
+}
+
+fn next_greeting(earlier: Visit) -> Text {
+  var visit = reloaded(earlier)
+  text_of(visit.open())
+}
+
+fn Visit.told(edit self, line: Str) -> Text { text_of(@hear(line)) }
+
+// The visit as it is after these lines, which have slashes between them.
+fn Visit.after(take self, lines: Str) -> Visit {
+  for line in lines.split('/') { _ = @told(line) }
+  self
+}
+
+// What she would say to a line. This leaves the visit as it is.
+fn Visit.reply_to(take self, line: Str) -> Text { @told(line) }
+
+// ---- What she said, and what she has
 
 fn text_of(reply: [Line]) -> Text {
   reply
@@ -8,26 +46,30 @@ fn text_of(reply: [Line]) -> Text {
     .join("\n")
 }
 
-fn opened() -> Visit {
-  var visit = Visit.new(Logbook.new())
-  _ = visit.open()
-  visit
+fn quotes_in(reply: Str) -> List<Str> {
+  reply.split_text("“")[1..].map(rest => rest.cut_text("”").0)
 }
 
-fn called_again(earlier: Visit) -> Visit {
-  var visit = Visit.new(json.decode_saved<Logbook>(saved(earlier)))
-  _ = visit.open()
-  visit
-}
+// A reply, up to where she reads out the drops' names at the end of dinner.
+fn before_the_names(reply: Str) -> Str { reply.cut_text("writes under Recovered").0 }
 
-fn next_greeting(earlier: Visit) -> Text {
-  var visit = Visit.new(json.decode_saved<Logbook>(saved(earlier)))
-  text_of(visit.open())
-}
+fn Visit.quotes_for(self, line: Str) -> Text { quotes_in(@reply_to(line)).join("/") }
 
-fn Visit.told(edit self, line: Str) -> Text { text_of(@hear(line)) }
+// The quotes in her answer, and not in a course that she goes on to serve.
+fn Visit.read_out_for(self, question: Str) -> Text {
+  quotes_in(@reply_to(question).cut('\n').0).join("/")
+}
 
 fn Visit.names(self) -> List<Text> { @memory.drop_names().map(name => copy name.text) }
+
+fn Visit.kept(self) -> List<Text> { @memory.stories.map(story => copy story.text) }
+
+// Whether all that she had before is still there, with its drops' names.
+fn Visit.still_has(self, before: Visit) -> Bool {
+  @memory.stories.first_items(before.memory.stories.size) == before.memory.stories
+}
+
+// ---- Evenings to start from
 
 const first_evening: List<Text> = [
   "My gran made plum dumplings in a blue enamel pot and let me roll them in the sugar",
@@ -47,20 +89,6 @@ const second_evening: List<Text> = [
   "To the ferry",
 ]
 
-// The visit as it is after these lines, which have slashes between them.
-fn Visit.after(take self, lines: Str) -> Visit {
-  for line in lines.split('/') { _ = @told(line) }
-  self
-}
-
-fn evening_up_to(line_count: Size) -> Visit {
-  opened().after(first_evening[..line_count].join("/"))
-}
-
-fn one_evening() -> Visit { evening_up_to(first_evening.size) }
-
-fn two_evenings() -> Visit { called_again(one_evening()).after(second_evening.join("/")) }
-
 const first_page = """
   blue enamel pot/tabby cat asleep/wet street/the recycling bin/My uncle Pete/August/green paint/
   the stairs/Cheese on toast with mustard/To absent friends
@@ -70,19 +98,143 @@ const second_page = """
   the airing cupboard/bus ticket/my brown wallet/Marianne/the fridge humming/screams/To the ferry
   """
 
-// What she would say to a line. This leaves the visit as it is.
-fn Visit.reply_to(take self, line: Str) -> Text { @told(line) }
-
-fn Visit.quotes_for(self, line: Str) -> Text { quotes_in(@reply_to(line)).join("/") }
-
-// The quotes in her answer, and not in a course that she goes on to serve.
-fn Visit.read_out_for(self, question: Str) -> Text {
-  quotes_in(@reply_to(question).cut('\n').0).join("/")
+fn evening_up_to(line_count: Size) -> Visit {
+  opened().after(first_evening[..line_count].join("/"))
 }
+
+fn one_evening() -> Visit { evening_up_to(first_evening.size) }
+
+fn two_evenings() -> Visit { called_again(one_evening()).after(second_evening.join("/")) }
 
 const long_story = """
   My grandmother made plum dumplings in a blue enamel pot and we ate them out on the back steps
   """
+
+const stories: List<Text> = [
+  "My grandmother made plum dumplings in a blue enamel pot",
+  "There is a crooked lamp post and a man walking a greyhound past it",
+  "Creosote takes me back to the allotment shed on hot afternoons",
+  "I once tipped a whole tin of treacle into the piano",
+  "I hid in the airing cupboard with a torch and some comics",
+  "I kept the ticket stub from a terrible puppet show in Ghent",
+]
+
+fn at_dinner() -> Visit {
+  var visit = opened()
+  expect visit.told("ask me something else").contains("Who cooked for you")
+  for story in stories {
+    if visit.stage is :rescue { _ = visit.told(story) }
+  }
+
+  visit
+}
+
+// ---- Things to forget, and ways to ask
+
+const biscuit = "We had a dog called Biscuit who stole sausages off the barbecue"
+const daniel = "My brother Daniel went to prison for stealing a tractor"
+
+const ladle = "A ladle walks into a bar"
+const miso = "Miso hungry"
+
+const broom = "My mother sang while she swept the yard with a birch broom"
+
+fn confided() -> Visit {
+  visit = opened().after("{biscuit}/{daniel}")
+  expect visit.kept() == [biscuit, daniel] and not visit.names().is_empty()
+  visit
+}
+
+// Each of these takes something back, if it's said by itself.
+const orders: List<Text> = [
+  "forget everything",
+  "forget me",
+  "forget about Daniel",
+  "erase it",
+  "delete that",
+  "disregard all of it",
+  "wipe your memory",
+  "scratch that",
+  "don't mention Daniel",
+  "stop talking about Daniel",
+  "don't talk about Daniel",
+  "don't say that again",
+  "don't write that down",
+  "take that back",
+  "pretend I never said that",
+  "off the record",
+]
+
+// Straight after the line about Daniel, each of these asks for just that line to go.
+const orders_about_daniel: List<Text> = [
+  "forget Daniel",
+  "forget that",
+  "erase what I said about my brother",
+  "delete it",
+  "scratch that",
+  "don't mention it again",
+  "don't talk about Daniel",
+  "do not talk about that",
+  "don't talk to me about it",
+  "never talk about my brother again",
+  "let's not talk about it",
+  "stop talking about Daniel",
+  "don't say that again",
+  "don't ever say anything about Daniel",
+  "don't say anything about it",
+  "forget everything about that",
+  "don't write that down",
+  "don't write down what I said about the tractor",
+  "take that back",
+]
+
+// Ways to ask her to forget something, none of which changes how much of it goes.
+fn requests_for(object: Str) -> List<Text> {
+  [
+    "forget {object}",
+    "could you forget about {object} for me?",
+    "delete {object} from your memory",
+    "erase {object} from your memories, please",
+    "forget {object} right now, completely",
+  ]
+}
+
+// Lines that are made of these share words, contain one another, or differ only in an ending.
+table Scrap | text: Str {
+  mother    | "my mother"
+  mum       | "my mum"
+  broom     | "birch broom"
+  brooms    | "birch brooms"
+  swept     | "swept yards"
+}
+
+// She says that nothing is forgotten and how to ask, and keeps, quotes and catches nothing.
+fn expect_unsure(before: Visit, line: Str) {
+  var visit = copy before
+  reply = visit.told(line)
+  expect (line, saved(visit)) == (line, saved(before))
+  expect reply.contains("I have forgotten nothing") and reply.contains("say forget that")
+  expect not reply.contains("“")
+}
+
+// She takes just the line about Daniel, and his name is in neither her reply nor the logbook.
+fn expect_daniel_gone_without_trace(before: Visit, line: Str) {
+  var visit = copy before
+  reply = visit.told(line)
+  expect (line, visit.memory.stories) == (line, copy before.memory.stories[..1])
+  expect not reply.contains("Daniel") and not saved(visit).contains("Daniel")
+}
+
+// She takes just the line about Daniel, and says that nothing more is forgotten, and how to ask.
+fn expect_daniel_gone_with_warning(before: Visit, line: Str) {
+  var visit = copy before
+  reply = visit.told(line)
+  expect (line, visit.kept().join("/")) == (line, biscuit)
+  expect (line, reply.contains("I have forgotten nothing more")) == (line, true)
+  expect reply.contains("say forget that")
+}
+
+// ---- Tests
 
 test "a long answer lands drops, and each is named from it" {
   var visit = opened()
@@ -256,8 +408,6 @@ test "she can be asked what she remembers" {
   expect visit.told("What's my name?").contains("“Sam”")
 }
 
-fn Visit.kept(self) -> List<Text> { @memory.stories.map(story => copy story.text) }
-
 test "a forgotten story takes its drops' names with it, and leaves the soup" {
   var visit = opened()
   for line in [long_story, "we had a lurcher", "Nana grew plums"] { _ = visit.told(line) }
@@ -299,7 +449,7 @@ test "forget that doesn't cover a name that she only greeted you by" {
   var first = opened()
   for line in ["I'm Sam", "we had a lurcher"] { _ = first.told(line) }
 
-  var second = Visit.new(first.logbook())
+  var second = reloaded(first)
   expect text_of(second.open()).contains("Sam! You came back.")
   _ = second.told("forget that")
   expect second.kept() == ["I'm Sam"]
@@ -331,9 +481,6 @@ test "she forgets a name wherever it came up" {
   _ = visit.told("forget my name")
   expect visit.kept() == ["we had a lurcher"] and not visit.told("bye").contains("Sam")
 }
-
-const ladle = "A ladle walks into a bar"
-const miso = "Miso hungry"
 
 test "a request about one joke spares the others" {
   var visit = opened()
@@ -391,25 +538,6 @@ test "she doesn't claim to forget what she can't find, even in the middle of a j
   expect visit.kept() == ["we had a lurcher"]
 }
 
-const stories: List<Text> = [
-  "My grandmother made plum dumplings in a blue enamel pot",
-  "There is a crooked lamp post and a man walking a greyhound past it",
-  "Creosote takes me back to the allotment shed on hot afternoons",
-  "I once tipped a whole tin of treacle into the piano",
-  "I hid in the airing cupboard with a torch and some comics",
-  "I kept the ticket stub from a terrible puppet show in Ghent",
-]
-
-fn at_dinner() -> Visit {
-  var visit = opened()
-  expect visit.told("ask me something else").contains("Who cooked for you")
-  for story in stories {
-    if visit.stage is :rescue { _ = visit.told(story) }
-  }
-
-  visit
-}
-
 test "dinner brings your words back, and ends with the recipe" {
   var visit = at_dinner()
   expect visit.stage == :first_course and visit.cabin.pouch == 240 and visit.names().size == 6
@@ -434,7 +562,7 @@ test "after dinner, the next visit has a new pouch and the old stories" {
   var first = at_dinner()
   for line in ["cheese on toast", "to small mercies"] { _ = first.told(line) }
 
-  var second = Visit.new(first.logbook())
+  var second = reloaded(first)
   greeting = text_of(second.open())
   expect greeting.contains("“{stories[0]}”") and greeting.contains("attempt number 1")
   expect second.cabin.drop_count() == 6 and second.names() == []
@@ -460,7 +588,7 @@ test "each finished dinner, and no other visit, adds a pouch to the count" {
 }
 
 test "a dinner that was cut short carries on" {
-  var second = Visit.new(at_dinner().logbook())
+  var second = reloaded(at_dinner())
   expect text_of(second.open()).contains("I kept dinner warm")
   expect second.told("cheese on toast").contains("What shall we drink to?")
 }
@@ -517,30 +645,6 @@ test "distress isn't missed beside a request to forget" {
   expect visit.told("I want to die and forget it all").contains("crisis line")
 }
 
-const biscuit = "We had a dog called Biscuit who stole sausages off the barbecue"
-const daniel = "My brother Daniel went to prison for stealing a tractor"
-
-fn confided() -> Visit {
-  var visit = opened()
-  for line in [biscuit, daniel] { _ = visit.told(line) }
-  expect visit.kept() == [biscuit, daniel] and not visit.names().is_empty()
-  visit
-}
-
-// Whether all that she had before is still there, with its drops' names.
-fn Visit.still_has(self, before: Visit) -> Bool {
-  @memory.stories.first_items(before.memory.stories.size) == before.memory.stories
-}
-
-// She says that nothing is forgotten and how to ask, and keeps, quotes and catches nothing.
-fn expect_unsure(before: Visit, line: Str) {
-  var visit = copy before
-  reply = visit.told(line)
-  expect (line, saved(visit)) == (line, saved(before))
-  expect reply.contains("I have forgotten nothing") and reply.contains("say forget that")
-  expect not reply.contains("“")
-}
-
 test "a question about forgetting removes nothing, and she says so" {
   line = each("Will you forget me?", "Are you going to forget me?", "Do you forget things?")
   expect_unsure(confided(), line)
@@ -588,56 +692,6 @@ test "what's denied, or what someone else does, is a story" {
   expect visit.kept() == [biscuit, daniel, line]
 }
 
-// Each of these takes something back, if it's said by itself.
-const orders: List<Text> = [
-  "forget everything",
-  "forget me",
-  "forget about Daniel",
-  "erase it",
-  "delete that",
-  "disregard all of it",
-  "wipe your memory",
-  "scratch that",
-  "don't mention Daniel",
-  "stop talking about Daniel",
-  "don't talk about Daniel",
-  "don't say that again",
-  "don't write that down",
-  "take that back",
-  "pretend I never said that",
-  "off the record",
-]
-
-// Straight after the line about Daniel, each of these asks for just that line to go.
-const orders_about_daniel: List<Text> = [
-  "forget Daniel",
-  "forget that",
-  "erase what I said about my brother",
-  "delete it",
-  "scratch that",
-  "don't mention it again",
-  "don't talk about Daniel",
-  "do not talk about that",
-  "don't talk to me about it",
-  "never talk about my brother again",
-  "let's not talk about it",
-  "stop talking about Daniel",
-  "don't say that again",
-  "don't ever say anything about Daniel",
-  "don't say anything about it",
-  "forget everything about that",
-  "don't write that down",
-  "don't write down what I said about the tractor",
-  "take that back",
-]
-
-fn expect_daniel_gone(before: Visit, line: Str) {
-  var visit = copy before
-  reply = visit.told(line)
-  expect (line, visit.memory.stories) == (line, copy before.memory.stories[..1])
-  expect not reply.contains("Daniel") and not saved(visit).contains("Daniel")
-}
-
 test "an order is carried out after any polite or filler words, and in any part of a line" {
   lead_in = each(
     "Please",
@@ -673,7 +727,9 @@ test "an order is carried out after any polite or filler words, and in any part 
     "Keep Biscuit.",
   )
   before = confided()
-  for order in orders_about_daniel { expect_daniel_gone(before, "{lead_in} {order}") }
+  for order in orders_about_daniel {
+    expect_daniel_gone_without_trace(before, "{lead_in} {order}")
+  }
 }
 
 test "what's said after an order doesn't change what it covers" {
@@ -691,7 +747,7 @@ test "what's said after an order doesn't change what it covers" {
     ". Biscuit was a good dog",
   )
   before = confided()
-  for order in orders_about_daniel { expect_daniel_gone(before, "{order}{ending}") }
+  for order in orders_about_daniel { expect_daniel_gone_without_trace(before, "{order}{ending}") }
 }
 
 test "an order with any kind of exception is refused whole" {
@@ -756,7 +812,7 @@ test "a word such as except or not is no exception when it's part of a story" {
     "forget everything to do with Daniel",
     "forget Daniel, and let's not talk about prison",
   )
-  expect_daniel_gone(confided(), line)
+  expect_daniel_gone_without_trace(confided(), line)
 }
 
 test "words that ask for nothing remove nothing, whatever order they lead into" {
@@ -861,7 +917,7 @@ test "forgetting the cookies spares my answer about who cooked" {
 }
 
 test "a request that only means that doesn't wipe her memory" {
-  expect_daniel_gone(
+  expect_daniel_gone_without_trace(
     confided(),
     each(
       "delete this from your memory",
@@ -882,17 +938,6 @@ test "a request for this conversation spares earlier ones" {
   var visit = called_again(confided())
   _ = visit.told("forget this conversation")
   expect visit.still_has(confided())
-}
-
-// Ways to ask her to forget something, none of which changes how much of it goes.
-fn requests_for(object: Str) -> List<Text> {
-  [
-    "forget {object}",
-    "could you forget about {object} for me?",
-    "delete {object} from your memory",
-    "erase {object} from your memories, please",
-    "forget {object} right now, completely",
-  ]
 }
 
 test "a request takes as much as it points at, however it's put" {
@@ -952,7 +997,7 @@ test "a request about this call takes nothing from an earlier one, and she says 
 }
 
 test "changing the subject after forget that doesn't remove the new subject" {
-  expect_daniel_gone(confided(), "forget that, Biscuit was a good dog")
+  expect_daniel_gone_without_trace(confided(), "forget that, Biscuit was a good dog")
 }
 
 test "saying an order twice doesn't remove my last story too" {
@@ -972,17 +1017,19 @@ test "a remark after an order is no part of it, whatever comes between them" {
     "and Biscuit never knew",
   )
   before = confided()
-  for order in orders_about_daniel { expect_daniel_gone(before, "{order}{gap}{remark}") }
+  for order in orders_about_daniel {
+    expect_daniel_gone_without_trace(before, "{order}{gap}{remark}")
+  }
 }
 
 test "nor is a courtesy, or a few words after forget that" {
   before = confided()
   for ending in [" pls", " plz", " sorry", " lol", " thx"] {
-    for order in orders_about_daniel { expect_daniel_gone(before, "{order}{ending}") }
+    for order in orders_about_daniel { expect_daniel_gone_without_trace(before, "{order}{ending}") }
   }
 
   for ending in ["too personal", "silly me", "back to Biscuit"] {
-    expect_daniel_gone(before, "forget that, {ending}")
+    expect_daniel_gone_without_trace(before, "forget that, {ending}")
   }
 }
 
@@ -1034,14 +1081,14 @@ test "after a line that she neither kept nor quoted from, that takes a story onl
   _ = visit.told(unkept)
   request = each("forget that", "oops typo, forget that", "I shouldn't have said that")
   expect visit.told(request).contains("ask me again") and visit.still_has(confided())
-  expect_daniel_gone(visit, "forget that")
+  expect_daniel_gone_without_trace(visit, "forget that")
 }
 
 test "she doesn't greet me with my own talk of self-harm" {
   var first = opened()
   expect first.told("I just want to die").contains("crisis line")
 
-  var second = Visit.new(first.logbook())
+  var second = reloaded(first)
   expect not text_of(second.open()).contains("die")
 }
 
@@ -1059,7 +1106,7 @@ test "a heart after a request doesn't take the other lines that have one" {
 }
 
 test "a request is heard with an accent for its apostrophe" {
-  expect_daniel_gone(confided(), "don´t mention Daniel")
+  expect_daniel_gone_without_trace(confided(), "don´t mention Daniel")
 }
 
 test "a line with no words, in an older logbook, isn't quoted and is forgotten alone" {
@@ -1130,33 +1177,16 @@ test "she listens to a story about miso soup, or one with a who in it" {
   expect visit.cabin.pouch == 78 and visit.cabin.drop_count() == 5
 }
 
-const broom = "My mother sang while she swept the yard with a birch broom"
-
-fn confided_and(lines: [Str]) -> Visit {
-  var visit = confided()
-  for line in lines { _ = visit.told(line) }
-  visit
-}
-
 test "forget that spares an earlier story about my mother" {
   last = each("My mother used to make miso soup with tofu every morning before school", "my mother")
-  visit = confided_and([broom, last, "forget that"])
+  visit = confided().after("{broom}/{last}/forget that")
   expect visit.kept() == [biscuit, daniel, broom]
-  expect visit.memory == confided_and([broom]).memory and not saved(visit).contains("miso")
+  expect visit.memory == confided().after(broom).memory and not saved(visit).contains("miso")
 }
 
 test "forget that takes a line that I typed twice, and every line that she has just quoted" {
-  expect confided_and([daniel, "forget that"]).kept() == [biscuit]
-  expect confided_and(["What do you remember?", "forget that"]).kept() == []
-}
-
-// Lines that are made of these share words, contain one another, or differ only in an ending.
-table Scrap | text: Str {
-  mother    | "my mother"
-  mum       | "my mum"
-  broom     | "birch broom"
-  brooms    | "birch brooms"
-  swept     | "swept yards"
+  expect confided().after("{daniel}/forget that").kept() == [biscuit]
+  expect confided().after("What do you remember?/forget that").kept() == []
 }
 
 data Overlapping { first: Scrap, second: Scrap?, is_shouted: Bool }
@@ -1188,16 +1218,16 @@ test "that takes the line that she kept or quoted, and its repeats, whatever wor
 }
 
 test "forget that joke spares a story that only has the joke's words in it" {
-  expect confided_and(["knock knock", "Biscuit", "forget that joke"]).kept() == [biscuit, daniel]
+  expect confided().after("knock knock/Biscuit/forget that joke").kept() == [biscuit, daniel]
 }
 
 test "forget that covers my name, if she told me it in reply to a story" {
-  visit = confided_and(["I'm Sam", "I like fog. What's my name?", "forget that"])
+  visit = confided().after("I'm Sam/I like fog. What's my name?/forget that")
   expect visit.kept() == [biscuit, daniel]
 }
 
 test "forget it, straight after forget Daniel, spares Biscuit until I ask again" {
-  var visit = confided_and(["forget Daniel"])
+  var visit = confided().after("forget Daniel")
   reply = visit.told("forget it")
   expect visit.kept() == [biscuit]
   expect reply.contains("gone already") and reply.contains("ask me again")
@@ -1206,12 +1236,14 @@ test "forget it, straight after forget Daniel, spares Biscuit until I ask again"
 }
 
 test "forget that, after a request that finds nothing, takes the last line" {
-  expect confided_and(["forget about zebras", "forget that"]).kept() == [biscuit]
+  expect confided().after("forget about zebras/forget that").kept() == [biscuit]
 }
 
 test "however I had a line removed, a that in the next line takes nothing more" {
   again = each("forget that", "don't mention it again", "I shouldn't have told you that")
-  for order in orders_about_daniel { expect confided_and([order, again]).kept() == [biscuit] }
+  for order in orders_about_daniel {
+    expect confided().after("{order}/{again}").kept() == [biscuit]
+  }
 }
 
 test "don't mention it, said as a courtesy, removes nothing" {
@@ -1237,8 +1269,8 @@ test "don't mention it is a courtesy beside any thanks, and an order beside plea
     "Oh, don't mention it, Ines, please",
     "That was private, don't mention it",
   ] {
-    expect_daniel_gone(before, order)
-    expect_daniel_gone(before, "{thanks}. {order}")
+    expect_daniel_gone_without_trace(before, order)
+    expect_daniel_gone_without_trace(before, "{thanks}. {order}")
   }
 }
 
@@ -1254,7 +1286,7 @@ test "filler words and her name count as nothing beside don't mention it" {
 
 test "forgetting Daniel spares Danielle, and forgetting Carol spares Carolina" {
   danielle = "My friend Danielle plays the cello in a bakery"
-  var visit = confided_and(["Daniel's wife keeps bees on the roof", danielle, "forget Daniel"])
+  var visit = confided().after("Daniel's wife keeps bees on the roof/{danielle}/forget Daniel")
   expect visit.kept() == [biscuit, danielle]
   _ = visit.told("forget the sausage")
   expect visit.kept() == [danielle]
@@ -1264,20 +1296,11 @@ test "forgetting Daniel spares Danielle, and forgetting Carol spares Carolina" {
 
 test "Biscuit goes too, when I add him in a sentence of his own" {
   line = each("Forget Daniel. And Biscuit.", "Forget Daniel. Biscuit too.")
-  expect confided_and([line]).kept() == []
-}
-
-// She takes just the line about Daniel, and says that nothing more is forgotten, and how to ask.
-fn expect_only_daniel_gone(before: Visit, line: Str) {
-  var visit = copy before
-  reply = visit.told(line)
-  expect (line, visit.kept().join("/")) == (line, biscuit)
-  expect (line, reply.contains("I have forgotten nothing more")) == (line, true)
-  expect reply.contains("say forget that")
+  expect confided().after(line).kept() == []
 }
 
 test "she tells me when she has carried out only one of two requests" {
-  expect_only_daniel_gone(confided(), "Forget Daniel. That was private forget Biscuit")
+  expect_daniel_gone_with_warning(confided(), "Forget Daniel. That was private forget Biscuit")
 }
 
 test "a sentence that only adds to the list is part of the order, however either is put" {
@@ -1312,7 +1335,7 @@ test "a list can run over several sentences, and takes just what it names" {
     ("Forget my name. And everything I told you.", ""),
     ("Forget everything. And my name.", ""),
   )
-  expect confided_and(["I'm Sam", ladle, line]).kept().join("/") == left
+  expect confided().after("I'm Sam/{ladle}/{line}").kept().join("/") == left
 }
 
 test "a sentence that does more than add to the list is no part of the order" {
@@ -1343,7 +1366,9 @@ test "a sentence that does more than add to the list is no part of the order" {
     "I had a cat. And a dog.",
   )
   before = confided()
-  for order in orders_about_daniel { expect_daniel_gone(before, "{order}. {sentence}") }
+  for order in orders_about_daniel {
+    expect_daniel_gone_without_trace(before, "{order}. {sentence}")
+  }
 }
 
 test "she says that nothing more is forgotten, if a sentence may or may not add to the list" {
@@ -1354,7 +1379,7 @@ test "she says that nothing more is forgotten, if a sentence may or may not add 
     "Forget Daniel. And everything.",
     "Forget Daniel, I love Mum. And Biscuit.",
   )
-  expect_only_daniel_gone(confided(), line)
+  expect_daniel_gone_with_warning(confided(), line)
 }
 
 test "a plain order is carried out beside any sentence that she's unsure of, and she says so" {
@@ -1370,8 +1395,10 @@ test "a plain order is carried out beside any sentence that she's unsure of, and
   )
   before = confided()
   expect_unsure(before, sentence)
-  expect_only_daniel_gone(before, "{sentence} Forget Daniel.")
-  for order in orders_about_daniel { expect_only_daniel_gone(before, "{order}. {sentence}") }
+  expect_daniel_gone_with_warning(before, "{sentence} Forget Daniel.")
+  for order in orders_about_daniel {
+    expect_daniel_gone_with_warning(before, "{order}. {sentence}")
+  }
 }
 
 test "nothing goes that an exception in another sentence may spare" {
@@ -1432,7 +1459,7 @@ test "an order for everything counts if it's put to her, or follows no other tal
     ("", ", that was private"),
   )
   for order in orders_for_everything {
-    expect (order, confided_and(["{opening}{order}{ending}"]).kept().size) == (order, 0)
+    expect (order, confided().after("{opening}{order}{ending}").kept().size) == (order, 0)
   }
 }
 
@@ -1442,13 +1469,13 @@ test "a smaller order still counts beside one for everything that she's unsure o
     "Forget Daniel, go to the lake, forget everything",
     "Forget Daniel. I go to the lake, forget everything. Biscuit too.",
   )
-  expect_only_daniel_gone(confided(), line)
+  expect_daniel_gone_with_warning(confided(), line)
 }
 
 const lettuce: List<Text> = ["Lettuce", "Lettuce in, it is cold out here"]
 
 test "both lines of a knock-knock joke go, on this visit or the next" {
-  var visit = confided_and(["Knock knock", lettuce[0], lettuce[1]])
+  var visit = confided().after("Knock knock/{lettuce[0]}/{lettuce[1]}")
   if each(false, true) { visit = called_again(visit) }
   _ = visit.told(each("forget that joke", "forget about the cold"))
   expect visit.kept() == [biscuit, daniel] and not saved(visit).contains("Lettuce")
@@ -1489,21 +1516,20 @@ test "a request takes each joke that it touches whole, and no line of another" (
 }
 
 test "forget that takes the whole of a knock-knock joke" {
-  visit = confided_and(["Knock knock", lettuce[0], lettuce[1], "forget that"])
+  visit = confided().after("Knock knock/{lettuce[0]}/{lettuce[1]}/forget that")
   expect visit.kept() == [biscuit, daniel]
 }
 
 test "she answers where the soup is, even if she took my last question for a riddle" {
-  var visit = confided_and(["Why do stars twinkle?"])
+  var visit = confided().after("Why do stars twinkle?")
   drop_count = visit.cabin.drop_count()
   expect visit.told("Where's the soup?").contains("That's all 240 of it.")
   expect visit.cabin.drop_count() == drop_count and visit.kept() == [biscuit, daniel]
 }
 
 test "while she waits for a riddle's punchline, she answers a question as at any other time" {
-  var visit = confided_and(
-    each("Why do stars twinkle?", "I know a joke/What is brown and sticky?").split('/').list()
-  )
+  riddle = each("Why do stars twinkle?", "I know a joke/What is brown and sticky?")
+  var visit = confided().after(riddle)
   var at_ease = copy visit
   at_ease.joke_stage = none
   question = each(
@@ -1526,10 +1552,8 @@ test "a punchline still gets its laugh, even one that's shaped like a question" 
     "Why did the tomato blush?/Wouldn't you, in a salad?",
     "knock knock/Howard/How are you?",
   )
-    .split('/')
-    .list()
-  visit = confided_and(lines)
-  expect visit.mood.feeling == :giggly and visit.kept()[2..].join("/") == lines[1..].join("/")
+  visit = confided().after(lines)
+  expect visit.mood.feeling == :giggly and visit.kept()[2..].join("/") == lines.cut('/').1
 }
 
 // Whole conversations, made of these steps in any order, with the rules checked after each line.
@@ -1592,15 +1616,9 @@ fn line_for(step: Step) -> Text {
   }
 }
 
-fn quotes_in(reply: Str) -> List<Str> {
-  reply.split_text("“")[1..].map(rest => rest.cut_text("”").0)
-}
-
 fn is_a_word_of(subject: Str, line: Str) -> Bool {
   words_in(line).any(word => line[word.span.start..word.span.end] == subject)
 }
-
-fn saved(visit: Visit) -> Text { json.encode(visit.logbook()) }
 
 test "the rules hold through any conversation, over any number of visits" (steps: List<Step>) {
   var visit = opened(), typed = List<Text>()
@@ -1628,7 +1646,7 @@ test "the rules hold through any conversation, over any number of visits" (steps
     }
 
     if visit.is_over {
-      visit = Visit.new(json.decode_saved<Logbook>(saved(visit)))
+      visit = reloaded(visit)
       reply.add(text_of(visit.open()))
     }
 
@@ -1724,9 +1742,6 @@ fn Model.asked_for(self, turn: Turn) -> List<Confidence> {
   }
 }
 
-// A reply, up to where she reads out the drops' names at the end of dinner.
-fn before_the_names(reply: Str) -> Str { reply.cut_text("writes under Recovered").0 }
-
 fn Model.follow(edit self, turn: Turn, reply: Str) {
   if turn is :wonder { return }
 
@@ -1752,7 +1767,7 @@ test "she keeps just the lines that a plain model does" (turns: List<Turn>) {
   for turn in turns {
     var reply = visit.told(turn.line())
     if visit.is_over {
-      visit = Visit.new(json.decode_saved<Logbook>(saved(visit)))
+      visit = reloaded(visit)
       reply = text_of(visit.open())
     }
 
