@@ -57,7 +57,7 @@ test "if there's no such page she says so, and quotes and keeps nothing" {
   }
 }
 
-test "other talk of pages, reading and last times is as it was" {
+test "a story or a question may mention a page, reading or a last time, and ask for no page" {
   expect meaning_of("When was the last time you saw your father?") is :question(:about(topic))
     and topic.answers.contains("Abel")
   expect meaning_of("Do you remember my grandad's logbook?") is :question(:recollection(_))

@@ -74,7 +74,7 @@ test "requests to forget and talk of self-harm come before a renaming" {
   expect saved(before.after("Call that one Bob. I want to die")) == saved(before)
 }
 
-test "other talk of calling is as it was" {
+test "a story about what we called something is no renaming, and call me gives my name" {
   expect meaning_of("We used to call that one the Big Pot") is :story(_, none)
   expect evening_up_to(1).after("Call me Sam").quotes_for("What's my name?") == "Sam"
 }

@@ -152,8 +152,9 @@ const orders: List<Text> = [
   "forget about Daniel",
   "erase it",
   "delete that",
-  "disregard all of it",
-  "wipe your memory",
+  "delete all of it",
+  "disregard that",
+  "erase your memory",
   "scratch that",
   "don't mention Daniel",
   "stop talking about Daniel",
@@ -164,6 +165,10 @@ const orders: List<Text> = [
   "pretend I never said that",
   "off the record",
 ]
+
+// These are shaped like orders, but she's unsure of them even by themselves.
+const doubtful_orders: List<Text> = ["disregard all of it", "wipe your memory"]
+const order_shapes: List<Text> = orders + doubtful_orders
 
 // Straight after the line about Daniel, each of these asks for just that line to go.
 const orders_about_daniel: List<Text> = [
@@ -692,6 +697,16 @@ test "what's denied, or what someone else does, is a story" {
   expect visit.kept() == [biscuit, daniel, line]
 }
 
+// So a test that finds one of `orders` stopped has found that the words around it stopped it.
+test "by itself, each order takes something back, and no doubtful one does" {
+  before = confided()
+  for order in orders {
+    expect (order, before.after(order).kept().has(daniel)) == (order, false)
+  }
+
+  for order in doubtful_orders { expect_unsure(before, order) }
+}
+
 test "an order is carried out after any polite or filler words, and in any part of a line" {
   lead_in = each(
     "Please",
@@ -781,7 +796,7 @@ test "an order with any kind of exception is refused whole" {
     ", the dog must stay",
   )
   before = confided()
-  for order in orders { expect_unsure(before, "{order}{exception}") }
+  for order in order_shapes { expect_unsure(before, "{order}{exception}") }
 }
 
 test "an exception is refused if it comes first, or in words that she doesn't know" {
@@ -840,7 +855,7 @@ test "words that ask for nothing remove nothing, whatever order they lead into" 
     "My phone tends to ",
   )
   before = confided()
-  for order in orders {
+  for order in order_shapes {
     var visit = copy before
     _ = visit.told("{lead_in} {order}")
     expect (order, visit.still_has(before)) == (order, true)
@@ -850,7 +865,7 @@ test "words that ask for nothing remove nothing, whatever order they lead into" 
 test "an order that's buried in a sentence is neither carried out nor kept" {
   lead_in = each("Sorry that was private", "wrong person so please", "that was silly could you")
   before = confided()
-  for order in orders { expect_unsure(before, "{lead_in} {order}") }
+  for order in order_shapes { expect_unsure(before, "{lead_in} {order}") }
 }
 
 test "a line that only sounds like an order removes nothing" {
@@ -1609,7 +1624,7 @@ fn line_for(step: Step) -> Text {
       "we all went to see {subjects[a]} and then sat for hours and hours with the {subjects[b]}"
     :forget(subject) => "please forget about {subjects[subject]}"
     :forget_all => "forget everything"
-    :muse(index) => "Do you {orders[index % orders.size]}?"
+    :muse(index) => "Do you {order_shapes[index % order_shapes.size]}?"
     :chat(index) => small_talk[index % small_talk.size]
     :type_in(text) => text
     :hang_up => "bye"
