@@ -1,3 +1,35 @@
+test "dinner brings your words back, and ends with the recipe" {
+  var visit = at_dinner()
+  expect visit.stage == :first_course and visit.cabin.pouch == 240 and visit.names().size == 6
+  expect visit.told("cheese on toast").contains("I asked you for a smell, and you said “Creosote")
+  expect visit.cabin.eaten == 120
+
+  ending = visit.told("to small mercies")
+  expect ending.contains("“to small mercies”") and ending.contains("orange peel")
+  expect visit.names().all(name => ending.contains("“{name}”"))
+  expect visit.stage == :after_dinner and visit.cabin.eaten == 240
+}
+
+test "dinner waits while she forgets, and goes on with nothing to quote" {
+  var visit = at_dinner()
+  _ = visit.told("forget everything")
+  expect visit.stage == :first_course
+  for _ in 0..2 { expect not visit.told("skip").contains("“") }
+  expect visit.stage == :after_dinner
+}
+
+test "a question at dinner doesn't cost you the toast" {
+  var visit = at_dinner()
+  for line in ["cheese on toast", "what's your father like?"] { _ = visit.told(line) }
+  expect visit.told("to Abel").contains("I'll drink to that")
+}
+
+test "a dinner that was cut short carries on" {
+  var second = reloaded(at_dinner())
+  expect text_of(second.open()).contains("I kept dinner warm")
+  expect second.told("cheese on toast").contains("What shall we drink to?")
+}
+
 fn Visit.words_under(self, page: Int, heading: memory.Heading) -> List<Text> {
   @memory.written(page, heading).map(quote => copy quote.text)
 }

@@ -1,3 +1,53 @@
+test "after dinner, the next visit has a new pouch and the old stories" {
+  var first = at_dinner()
+  for line in ["cheese on toast", "to small mercies"] { _ = first.told(line) }
+
+  var second = reloaded(first)
+  greeting = text_of(second.open())
+  expect greeting.contains("“{stories[0]}”") and greeting.contains("attempt number 1")
+  expect second.cabin.drop_count() == 6 and second.names() == []
+  expect second.told("where's the soup?").contains("240 ml from earlier evenings")
+  expect second.told("skip").contains("What can you hear at night")
+}
+
+test "each finished dinner, and no other visit, adds a pouch to the count" {
+  var visit = opened()
+  for evening in 1..=3 {
+    while visit.stage is not :after_dinner {
+      _ = visit.told("{long_story} on evening {evening}")
+      _ = visit.close()
+      if visit.stage is :after_dinner { break }
+
+      visit = called_again(visit)
+      expect visit.cabin.earlier_pouches == evening - 1
+    }
+
+    visit = called_again(visit)
+    expect visit.told("where's the soup?").contains("{240 * evening} ml from earlier evenings")
+  }
+}
+
+test "she doesn't greet me with my own talk of self-harm" {
+  var first = opened()
+  expect first.told("I just want to die").contains("crisis line")
+
+  var second = reloaded(first)
+  expect not text_of(second.open()).contains("die")
+}
+
+test "she doesn't open with talk of self-harm that an older logbook holds" {
+  var logbook = opened().logbook()
+  _ = logbook.memory.keep(each("I just want to die", "I keep hurting myself"), :aside)
+  var visit = Visit.new(logbook)
+  expect not text_of(visit.open()).contains("“")
+}
+
+test "she uses the name that you gave" {
+  var visit = opened()
+  expect visit.told("Hello, I'm Zoë!").contains("“Zoë”")
+  expect visit.told("bye").contains("Goodnight, Zoë.")
+}
+
 test "saying that I'm Italian doesn't change my name, and giving another does" {
   (line, name) = each(
     ("I'm Italian", "Sam"),

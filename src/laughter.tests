@@ -1,3 +1,67 @@
+test "a laugh splits the drops, and catches none" {
+  var visit = opened()
+  expect visit.told(each("haha", "A ladle walks into a bar", "tell me a joke"))
+    .contains("Now there are 8")
+  expect visit.cabin.drop_count() == 8 and visit.cabin.pouch == 56
+  expect visit.mood.feeling == :giggly
+}
+
+test "she plays along with a knock-knock joke" {
+  var visit = opened()
+  expect visit.told("Want to hear a joke?").contains("Go on.")
+  expect visit.told("knock knock").contains("Who's there?")
+  expect visit.told("Lettuce").contains("“Lettuce” who?")
+  expect visit.told("Lettuce in, it's a vacuum out here").contains("Now there are 8")
+}
+
+test "a laughing face in the middle of a joke isn't taken for its next line" {
+  var visit = opened()
+  _ = visit.told(each("knock knock", "why do cows wear bells?"))
+  expect visit.told("😁").contains("Now there are 8") and visit.memory.stories.is_empty()
+}
+
+test "she hears a funny story out before she laughs" {
+  var visit = opened()
+  _ = visit.told("a goat ate my uncle's best hat at the wedding")
+  expect visit.cabin.pouch == 78 and visit.cabin.drop_count() == 7
+}
+
+test "she answers where the soup is, even if she took my last question for a riddle" {
+  var visit = confided().after("Why do stars twinkle?")
+  drop_count = visit.cabin.drop_count()
+  expect visit.told("Where's the soup?").contains("That's all 240 of it.")
+  expect visit.cabin.drop_count() == drop_count and visit.kept() == [biscuit, daniel]
+}
+
+test "while she waits for a riddle's punchline, she answers a question as at any other time" {
+  riddle = each("Why do stars twinkle?", "I know a joke/What is brown and sticky?")
+  var visit = confided().after(riddle)
+  var at_ease = copy visit
+  at_ease.joke_stage = none
+  question = each(
+    "where's the soup",
+    "What's your father like?",
+    "What do you remember?",
+    "what are the drops called?",
+    "What's my name?",
+    "What do you mean?",
+    "Can I tell you something?",
+    "and you?",
+  )
+  for line in [question, long_story] { expect visit.told(line) == at_ease.told(line) }
+  expect saved(visit) == saved(at_ease)
+}
+
+test "a punchline still gets its laugh, even one that's shaped like a question" {
+  lines = each(
+    "Why did the tomato blush?/Because it saw the salad dressing",
+    "Why did the tomato blush?/Wouldn't you, in a salad?",
+    "knock knock/Howard/How are you?",
+  )
+  visit = confided().after(lines)
+  expect visit.mood.feeling == :giggly and visit.kept()[2..].join("/") == lines.cut('/').1
+}
+
 // She keeps it, answers it as grief, doesn't laugh, and doesn't open the next call with it.
 fn expect_grief(before: Visit, line: Str) {
   var visit = copy before

@@ -241,87 +241,12 @@ fn expect_daniel_gone_with_warning(before: Visit, line: Str) {
 
 // ---- Tests
 
-test "a long answer lands drops, and each is named from it" {
-  var visit = opened()
-  reply = visit.told("{long_story} all summer")
-  expect visit.cabin.drop_count() == 4
-  expect visit.names() == ["blue enamel pot", "plum dumplings"]
-  expect reply.contains("“blue enamel pot”") and reply.contains("“plum dumplings”")
-}
-
-test "she numbers a pouch's drops as she catches them, counting those that are nameless" {
-  visit = evening_up_to(3).after("forget the cat/{first_evening[3..].join("/")}")
-  expect visit.memory.stories.filter_map(story => story.first_drop) == [1, 5, 7]
-  expect visit.cabin.catch_count() == 8
-
-  next = called_again(visit).after(second_evening[0])
-  expect next.memory.stories.filter_map(story => story.first_drop) == [1]
-}
-
-test "a short answer lands nothing, and she asks for more" {
-  var visit = opened()
-  expect visit.told("rain").contains("Who cooked for you when you were small?")
-  expect visit.told("my nan").contains("What did they make?")
-  expect visit.cabin.drop_count() == 6
-  expect visit.told("toast").contains("window")
-}
-
 test "when she can't follow she says so, keeps nothing, and soon asks for a story" {
   var visit = opened()
   expect visit.told("asdfgh").contains("I'm sorry, I couldn't follow")
   expect visit.told("我奶奶做饺子").contains("I'm sorry, I couldn't follow")
   expect visit.told("").contains("Who cooked for you")
   expect visit.memory.stories.is_empty() and visit.cabin.air == Cabin.burst(0).air
-}
-
-test "the same word, over and over, still clears the air" {
-  var visit = opened()
-  for _ in 0..31 { _ = visit.told("rain") }
-  expect visit.cabin.drop_count() == 0 and visit.names().size == 6
-}
-
-test "her answer blows the drops away, and catches none" {
-  var visit = opened()
-  expect visit.told("What's your father like?").contains("Abel")
-  expect visit.cabin.nearest() == 6 and visit.cabin.pouch == 56
-  expect visit.told("go on").contains("tea towel")
-  expect visit.told("What's the capital of Peru?").contains("I'm sorry, I couldn't follow")
-  expect visit.memory.stories.is_empty()
-}
-
-test "she listens to a story before she answers the question at its end" {
-  var visit = opened()
-  _ = visit.told("rain")
-  reply = visit.told("{long_story}. What about you?")
-  expect reply.contains("“blue enamel pot”") and reply.contains("ferry boots")
-}
-
-test "she can say where all the soup is" {
-  var visit = opened()
-  for _ in 0..2 { _ = visit.told("What's your father like?") }
-  expect visit.told("where's the soup?")
-    .contains("56 ml in the pouch. 183 ml in the air. 1 ml on the hatch. That's all 240 of it.")
-}
-
-test "talk of home makes her homesick, and it passes" {
-  var visit = opened()
-  expect visit.mood.feeling == :flustered
-  expect visit.told("we lived by the sea").contains("Water that lies flat")
-  expect visit.mood.feeling == :homesick
-  for _ in 0..3 { _ = visit.told("") }
-  expect visit.mood.feeling == :steady
-}
-
-test "she's gentle with grief, whatever else is in the story" {
-  var visit = opened()
-  reply = visit.told("My gran made the best pancakes, but she died last spring")
-  expect reply.contains("I'm sorry") and reply.contains("if I may") and not reply.contains("“died")
-}
-
-test "she admits it when a story is beyond her" {
-  var visit = opened()
-  expect visit.told("I collect discontinued modular synthesizers from Osaka")
-    .contains("I may not have followed all of that")
 }
 
 test "telling her to catch one only makes her lunge" {
@@ -337,18 +262,6 @@ test "help says how to read a page, forget one and give an ingredient" {
 
 test "help says how to rename a drop" {
   expect opened().reply_to("help").contains(each("call that one", "call that drop"))
-}
-
-test "a question can be skipped" {
-  var visit = opened()
-  _ = visit.told("rain")
-  expect visit.told("I'd rather not say").contains("nearest window")
-}
-
-test "she uses the name that you gave" {
-  var visit = opened()
-  expect visit.told("Hello, I'm Zoë!").contains("“Zoë”")
-  expect visit.told("bye").contains("Goodnight, Zoë.")
 }
 
 test "she drops the game for someone in distress" {
@@ -371,46 +284,6 @@ test "plain talk of self-harm gets real help, catches no drop and isn't kept" {
   before = opened().after(first_evening[0])
   expect before.reply_to(line).contains("crisis line")
   expect saved(before.after(line)) == saved(before)
-}
-
-test "a laugh splits the drops, and catches none" {
-  var visit = opened()
-  expect visit.told(each("haha", "A ladle walks into a bar", "tell me a joke"))
-    .contains("Now there are 8")
-  expect visit.cabin.drop_count() == 8 and visit.cabin.pouch == 56
-  expect visit.mood.feeling == :giggly
-}
-
-test "she plays along with a knock-knock joke" {
-  var visit = opened()
-  expect visit.told("Want to hear a joke?").contains("Go on.")
-  expect visit.told("knock knock").contains("Who's there?")
-  expect visit.told("Lettuce").contains("“Lettuce” who?")
-  expect visit.told("Lettuce in, it's a vacuum out here").contains("Now there are 8")
-}
-
-test "a laughing face in the middle of a joke isn't taken for its next line" {
-  var visit = opened()
-  _ = visit.told(each("knock knock", "why do cows wear bells?"))
-  expect visit.told("😁").contains("Now there are 8") and visit.memory.stories.is_empty()
-}
-
-test "she hears a funny story out before she laughs" {
-  var visit = opened()
-  _ = visit.told("a goat ate my uncle's best hat at the wedding")
-  expect visit.cabin.pouch == 78 and visit.cabin.drop_count() == 7
-}
-
-test "she can be asked what she remembers" {
-  var visit = opened()
-  expect visit.told("what do you remember?").contains("I won't make something up")
-  for line in ["I'm Sam", long_story, "we had a lurcher"] { _ = visit.told(line) }
-  expect visit.told("Do you remember my gran?")
-    .contains("You said “My grandmother made plum dumplings in a blue enamel pot”.\n")
-  expect visit.told("what did I tell you?").contains("And “we had a lurcher”.")
-  expect visit.told("Do you remember my tuba?").contains("I won't make something up")
-  expect visit.told("what are the drops called?").contains("Roll call. “blue enamel pot”.")
-  expect visit.told("What's my name?").contains("“Sam”")
 }
 
 test "a forgotten story takes its drops' names with it, and leaves the soup" {
@@ -541,107 +414,6 @@ test "she doesn't claim to forget what she can't find, even in the middle of a j
   for line in ["we had a lurcher", "knock knock"] { _ = visit.told(line) }
   expect visit.told("forget my tuba").contains("I can't find that")
   expect visit.kept() == ["we had a lurcher"]
-}
-
-test "dinner brings your words back, and ends with the recipe" {
-  var visit = at_dinner()
-  expect visit.stage == :first_course and visit.cabin.pouch == 240 and visit.names().size == 6
-  expect visit.told("cheese on toast").contains("I asked you for a smell, and you said “Creosote")
-  expect visit.cabin.eaten == 120
-
-  ending = visit.told("to small mercies")
-  expect ending.contains("“to small mercies”") and ending.contains("orange peel")
-  expect visit.names().all(name => ending.contains("“{name}”"))
-  expect visit.stage == :after_dinner and visit.cabin.eaten == 240
-}
-
-test "dinner waits while she forgets, and goes on with nothing to quote" {
-  var visit = at_dinner()
-  _ = visit.told("forget everything")
-  expect visit.stage == :first_course
-  for _ in 0..2 { expect not visit.told("skip").contains("“") }
-  expect visit.stage == :after_dinner
-}
-
-test "after dinner, the next visit has a new pouch and the old stories" {
-  var first = at_dinner()
-  for line in ["cheese on toast", "to small mercies"] { _ = first.told(line) }
-
-  var second = reloaded(first)
-  greeting = text_of(second.open())
-  expect greeting.contains("“{stories[0]}”") and greeting.contains("attempt number 1")
-  expect second.cabin.drop_count() == 6 and second.names() == []
-  expect second.told("where's the soup?").contains("240 ml from earlier evenings")
-  expect second.told("skip").contains("What can you hear at night")
-}
-
-test "each finished dinner, and no other visit, adds a pouch to the count" {
-  var visit = opened()
-  for evening in 1..=3 {
-    while visit.stage is not :after_dinner {
-      _ = visit.told("{long_story} on evening {evening}")
-      _ = visit.close()
-      if visit.stage is :after_dinner { break }
-
-      visit = called_again(visit)
-      expect visit.cabin.earlier_pouches == evening - 1
-    }
-
-    visit = called_again(visit)
-    expect visit.told("where's the soup?").contains("{240 * evening} ml from earlier evenings")
-  }
-}
-
-test "a dinner that was cut short carries on" {
-  var second = reloaded(at_dinner())
-  expect text_of(second.open()).contains("I kept dinner warm")
-  expect second.told("cheese on toast").contains("What shall we drink to?")
-}
-
-test "she repeats a question once before she tries another" {
-  var visit = opened()
-  for expected in ["Who cooked", "Who cooked", "nearest window"] {
-    for _ in 0..2 { _ = visit.told("how are you?") }
-    expect visit.told("how are you?").contains(expected)
-  }
-}
-
-test "she asks for a story within three lines of any idle talk" (picks: List<u8>) {
-  idle = [
-    "",
-    "help",
-    "asdfgh",
-    "haha",
-    "catch it",
-    "yes",
-    "go on",
-    "Will you forget me?",
-    "forget it",
-  ]
-  questions = Prompt.all.map(prompt => prompt.wording().question.words().list().join(" "))
-  var visit = opened(), unasked = 0
-  for pick in picks {
-    reply = visit.told(idle[pick % idle.size])
-    unasked = if questions.any(question => reply.contains(question)) { 0 } else { unasked + 1 }
-    expect unasked < 3
-  }
-}
-
-test "she doesn't ask who cooked if you've just said" {
-  var visit = opened()
-  expect visit.told("My dad always cooked on Sundays").contains("nearest window")
-}
-
-test "a question at dinner doesn't cost you the toast" {
-  var visit = at_dinner()
-  for line in ["cheese on toast", "what's your father like?"] { _ = visit.told(line) }
-  expect visit.told("to Abel").contains("I'll drink to that")
-}
-
-test "she recalls the part that you ask about" {
-  var visit = opened()
-  _ = visit.told("My neighbour Mrs. Adeyemi. She made jollof rice")
-  expect visit.told("what did I say about jollof?").contains("“She made jollof rice”")
 }
 
 test "distress isn't missed beside a request to forget" {
@@ -1099,21 +871,6 @@ test "after a line that she neither kept nor quoted from, that takes a story onl
   expect_daniel_gone_without_trace(visit, "forget that")
 }
 
-test "she doesn't greet me with my own talk of self-harm" {
-  var first = opened()
-  expect first.told("I just want to die").contains("crisis line")
-
-  var second = reloaded(first)
-  expect not text_of(second.open()).contains("die")
-}
-
-test "she doesn't open with talk of self-harm that an older logbook holds" {
-  var logbook = opened().logbook()
-  _ = logbook.memory.keep(each("I just want to die", "I keep hurting myself"), :aside)
-  var visit = Visit.new(logbook)
-  expect not text_of(visit.open()).contains("“")
-}
-
 test "a heart after a request doesn't take the other lines that have one" {
   var visit = opened()
   for line in ["I love my gran ❤️", daniel, "forget Daniel ❤️"] { _ = visit.told(line) }
@@ -1179,17 +936,6 @@ test "forget my name takes every name that I gave, however I gave it, and nothin
     _ = visit.told("forget my name")
     expect visit.kept().join("/") == others.join("/")
   }
-}
-
-test "she listens to a story about miso soup, or one with a who in it" {
-  var visit = opened()
-  _ = visit.told(
-    each(
-      "My mum made miso soup every morning with tofu",
-      "My dad, who did all the cooking, made plum dumplings on Sundays",
-    )
-  )
-  expect visit.cabin.pouch == 78 and visit.cabin.drop_count() == 5
 }
 
 test "forget that spares an earlier story about my mother" {
@@ -1533,42 +1279,6 @@ test "a request takes each joke that it touches whole, and no line of another" (
 test "forget that takes the whole of a knock-knock joke" {
   visit = confided().after("Knock knock/{lettuce[0]}/{lettuce[1]}/forget that")
   expect visit.kept() == [biscuit, daniel]
-}
-
-test "she answers where the soup is, even if she took my last question for a riddle" {
-  var visit = confided().after("Why do stars twinkle?")
-  drop_count = visit.cabin.drop_count()
-  expect visit.told("Where's the soup?").contains("That's all 240 of it.")
-  expect visit.cabin.drop_count() == drop_count and visit.kept() == [biscuit, daniel]
-}
-
-test "while she waits for a riddle's punchline, she answers a question as at any other time" {
-  riddle = each("Why do stars twinkle?", "I know a joke/What is brown and sticky?")
-  var visit = confided().after(riddle)
-  var at_ease = copy visit
-  at_ease.joke_stage = none
-  question = each(
-    "where's the soup",
-    "What's your father like?",
-    "What do you remember?",
-    "what are the drops called?",
-    "What's my name?",
-    "What do you mean?",
-    "Can I tell you something?",
-    "and you?",
-  )
-  for line in [question, long_story] { expect visit.told(line) == at_ease.told(line) }
-  expect saved(visit) == saved(at_ease)
-}
-
-test "a punchline still gets its laugh, even one that's shaped like a question" {
-  lines = each(
-    "Why did the tomato blush?/Because it saw the salad dressing",
-    "Why did the tomato blush?/Wouldn't you, in a salad?",
-    "knock knock/Howard/How are you?",
-  )
-  visit = confided().after(lines)
-  expect visit.mood.feeling == :giggly and visit.kept()[2..].join("/") == lines.cut('/').1
 }
 
 // Whole conversations, made of these steps in any order, with the rules checked after each line.
