@@ -1,8 +1,6 @@
 // Forgetting. The request itself is never kept, and her reply never repeats what went.
 part of visit
 
-type GoneAlready = never_kept | just_forgotten
-
 // Whether a request, if it were made now, would ask for this line to go.
 pub spec fn Visit.asks_for(self, request: Request, story: Story) -> Bool {
   story.is_named_by(request)
@@ -11,12 +9,6 @@ pub spec fn Visit.asks_for(self, request: Request, story: Story) -> Bool {
     or request.your_name and @memory.repeats_your_name(story)
     or request.one_joke and @memory.repeats_unnamed_joke(story, request.terms)
     or @memory.repeats_a_line_on(pages.numbers_of(@pages, request.pages), story)
-}
-
-spec fn Visit.is_meant_by_that(self, story: Story) -> Bool {
-  if not @in_mind.is_empty() { return @in_mind.has(Wording.of_line(story.text)) }
-
-  @memory.stories.last() is some(latest) and story.repeats(latest.text)
 }
 
 // Whether it would ask for this line or the other line of its joke, or take it with the last line.
@@ -154,20 +146,3 @@ const how_to_ask_for_more: Literal = """
   gone, say forget that, forget about the dog, or forget everything, all by itself and with no
   exceptions.
   """
-
-// Notes what "that" would mean next: the line that she has just kept, and those that she quoted
-// from. Your name only counts if you asked for it, and not when she greets you by it.
-fn Visit.bear_in_mind(edit self, line: Str, was_kept: Bool, asked_name: Bool = false) {
-  claim if was_kept { @in_mind.has(Wording.of_line(line)) }
-  claim every story in @memory.stories {
-    if was_kept and story.text == line { @is_meant_by_that(story) }
-  }
-
-  quoted = @voice.quotes.filter(
-    quote => asked_name or @memory.stories[quote.story].occasion is not :introduction
-  )
-  if not was_kept and quoted.is_empty() { return }
-
-  @in_mind = quoted.map(quote => Wording.of_line(@memory.stories[quote.story].text))
-  if was_kept { @in_mind.push(Wording.of_line(line)) }
-}

@@ -295,104 +295,6 @@ test "a name can follow the him that stands for it" {
   expect confided().after("forget what I said about him, poor Biscuit").kept() == [daniel]
 }
 
-test "the last thing I told her isn't the story that she has just quoted" {
-  (gran, cat, pete) = (first_evening[0], first_evening[2], first_evening[3])
-  before = called_again(opened().after("{gran}/{cat}/{pete}"))
-  for lines in [
-    "forget the last thing I told you",
-    "forget my last story",
-    "What do you remember?/forget the last one",
-  ] {
-    expect (lines, before.after(lines).kept().join("/")) == (lines, "{gran}/{cat}")
-  }
-
-  for line in ["forget that", "forget the last thing you said"] {
-    expect before.after(line).kept() == [cat, pete]
-  }
-
-  var visit = before.after("forget Pete")
-  expect visit.told("forget the last thing I told you").contains("ask me again")
-  expect visit.kept() == [gran, cat]
-}
-
-test "forget my last answer, after the toast, takes the toast alone" {
-  expect one_evening().after("forget my last answer").kept() == one_evening().kept()[..5]
-}
-
-test "forget that, after the toast, takes it and the story that she brought up" {
-  expect one_evening().after("forget that").kept()
-    == [first_evening[0], first_evening[2], first_evening[3], first_evening[5]]
-}
-
-test "an order for the last thing takes the last line and its repeats, whatever she has quoted" {
-  quoting = each("What do you remember?", "do you remember Biscuit?", "What are the drops called?")
-  before = opened().after("{daniel.upper_ascii()}/{biscuit}/{broom}/{daniel}/{quoting}")
-  for object in [
-    "the last thing I told you",
-    "the very last thing that I said",
-    "the last one",
-    "that last line",
-    "my last story",
-    "my last answer",
-    "my latest story",
-    "my previous message",
-  ] {
-    for line in requests_for(object) + [
-      "don't repeat {object}",
-      "I shouldn't have told you {object}",
-      "That was rude about Biscuit, forget {object}",
-    ] {
-      expect (line, before.after(line).kept().join("/")) == (line, "{biscuit}/{broom}")
-    }
-
-    for line in ["forget {object} and the broom", "Forget the broom. Forget {object}."] {
-      expect (line, before.after(line).kept().join("/")) == (line, biscuit)
-    }
-  }
-}
-
-// A story, or a knock-knock joke with this punchline.
-data Telling { line: Scrap, punchline: Scrap? }
-
-test "the last thing takes the rest of its own joke, and of no other" (
-  earlier: List<Telling>,
-  last: Telling,
-) {
-  var visit = opened(), lines = List<Scrap>()
-  for telling in earlier + [last] {
-    if telling.punchline is some(punchline) {
-      visit = visit.after("knock knock/{telling.line.text}/{punchline.text}")
-      lines.extend([telling.line, punchline])
-    } else {
-      visit = visit.after(telling.line.text)
-      lines.push(telling.line)
-    }
-  }
-
-  last_line = lines.pop()
-  if last.punchline is not none { _ = lines.pop() }
-  expect called_again(visit).after("forget the last thing I told you").kept()
-    == lines.filter(line => line != last_line).map(line => "{line.text}")
-}
-
-test "however dinner ends, that covers what she quoted before the names, and no line after" {
-  (waiting, ending) = each(
-    ("", "To the ferry"),
-    ("", "To the ferry. What are the drops called?"),
-    ("", "skip"),
-    ("", "and you?"),
-    ("thanks/thanks", "do you remember Pete?"),
-    ("thanks/thanks", "What are the drops called?"),
-  )
-  var visit = evening_up_to(6).after(waiting)
-  reply = visit.told(ending)
-  expect visit.stage == :after_dinner
-
-  quotes = quotes_in(before_the_names(reply))
-  expect visit.after("forget that").kept()
-    == visit.kept().filter(line => not quotes.any(quote => line.contains(quote)))
-}
-
 test "on a later call, an order beside one for this conversation is still carried out" {
   (gran, cat, pete) = (first_evening[0], first_evening[2], first_evening[3])
   var visit = called_again(opened().after("{gran}/{pete}")).after(cat)
@@ -400,13 +302,4 @@ test "on a later call, an order beside one for this conversation is still carrie
   expect visit.kept() == [gran, cat]
   expect reply.contains("I can't tell what you've said on this call from what you said before.")
   expect reply.contains("Only the rest of what you asked for is gone.")
-}
-
-test "forget that takes the lines that she recalled, and not those that she only counted" {
-  var visit = one_evening()
-  reply = visit.told("What do you remember?")
-  quotes = quotes_in(reply)
-  expect quotes.size == 4 and reply.contains("And 2 more, before those.")
-  for at, quote in quotes { expect first_evening[3 + at].contains(quote) }
-  expect visit.after("forget that").kept() == [first_evening[0], first_evening[2]]
 }

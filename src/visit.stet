@@ -1,5 +1,5 @@
 // One call on the radio: it takes each typed line, moves the soup and returns Ines's reply.
-part rescue, answers, laughter, forgetting, dinner, greetings, reading, cooking, renaming
+part rescue, answers, laughter, forgetting, in_mind, dinner, greetings, reading, cooking, renaming
 
 import ./bookmarks { Bookmark }
 import ./cabin { Cabin, Ml, Place }

@@ -204,15 +204,6 @@ fn requests_for(object: Str) -> List<Text> {
   ]
 }
 
-// Lines that are made of these share words, contain one another, or differ only in an ending.
-table Scrap | text: Str {
-  mother    | "my mother"
-  mum       | "my mum"
-  broom     | "birch broom"
-  brooms    | "birch brooms"
-  swept     | "swept yards"
-}
-
 // She says that nothing is forgotten and how to ask, and keeps, quotes and catches nothing.
 fn expect_unsure(before: Visit, line: Str) {
   var visit = copy before
@@ -296,58 +287,6 @@ test "a forgotten story takes its drops' names with it, and leaves the soup" {
     and not reply.contains("“")
   expect visit.kept() == ["we had a lurcher"] and not visit.names().has("blue enamel pot")
   expect visit.cabin.pouch == pouch
-}
-
-test "forget that covers what was just said, or just quoted" {
-  var visit = opened()
-  for line in ["we had a lurcher", "I play the tuba", "I play the TUBA!", "I like fog"] {
-    _ = visit.told(line)
-  }
-
-  _ = visit.told("forget that")
-  expect visit.kept().size == 3
-  _ = visit.told("do you remember the lurcher?")
-  _ = visit.told("forget that")
-  expect visit.kept() == ["I play the tuba", "I play the TUBA!"]
-  expect visit.told("forget that").contains("ask me again") and visit.kept().size == 2
-  _ = visit.told("forget that")
-  expect visit.kept() == []
-}
-
-test "forget that covers your name, if she has just told you it" {
-  var visit = opened()
-  for line in ["I'm Sam", "we had a lurcher", "What's my name?", "forget that"] {
-    _ = visit.told(line)
-  }
-
-  expect visit.kept() == ["we had a lurcher"]
-}
-
-test "forget that doesn't cover a name that she only greeted you by" {
-  var first = opened()
-  for line in ["I'm Sam", "we had a lurcher"] { _ = first.told(line) }
-
-  var second = reloaded(first)
-  expect text_of(second.open()).contains("Sam! You came back.")
-  _ = second.told("forget that")
-  expect second.kept() == ["I'm Sam"]
-}
-
-test "a request that finds nothing doesn't change what forget that covers" {
-  var visit = opened()
-  for line in ["we had a lurcher", "I like fog", "do you remember the lurcher?", "forget my tuba"] {
-    _ = visit.told(line)
-  }
-
-  _ = visit.told("forget that")
-  expect visit.kept() == ["I like fog"]
-}
-
-test "forget it, after static, spares the story before" {
-  var visit = opened()
-  for line in ["we had a lurcher", "asdfgh"] { _ = visit.told(line) }
-  expect visit.told("forget it").contains("ask me again") and visit.kept().size == 1
-  expect visit.told("forget it").contains("It's gone") and visit.kept() == []
 }
 
 test "she forgets a name wherever it came up" {
@@ -674,16 +613,6 @@ test "a line that only sounds like an order removes nothing" {
   expect visit.still_has(confided())
 }
 
-test "a line that she's unsure of doesn't change what forget that covers" {
-  var visit = confided()
-  _ = visit.told(each("do you remember Biscuit?", "asdfgh", "thanks", "knock knock"))
-  var undisturbed = copy visit
-  expect_unsure(visit, "Do you forget things?")
-  for line in ["Do you forget things?", "forget that"] { _ = visit.told(line) }
-  _ = undisturbed.told("forget that")
-  expect visit.kept() == undisturbed.kept()
-}
-
 test "forgetting Andy spares the lines that only have an and in them" {
   var visit = opened()
   for line in ["Andy was my first boyfriend", "we had fish and chips", "forget Andy"] {
@@ -856,21 +785,6 @@ test "a remark after forget everything may be an exception" {
   expect_unsure(confided(), "forget everything{each(", ", "; ", " - ")}Biscuit is fine")
 }
 
-test "forget that, after talk of self-harm, spares the story before" {
-  var visit = confided()
-  for line in ["I want to die", "forget that"] { _ = visit.told(line) }
-  expect visit.still_has(confided())
-}
-
-test "after a line that she neither kept nor quoted from, that takes a story only if I ask twice" {
-  var visit = confided()
-  unkept = each("I want to die", "Is your mother alive?", "do you remember my tuba?", "asdfgh")
-  _ = visit.told(unkept)
-  request = each("forget that", "oops typo, forget that", "I shouldn't have said that")
-  expect visit.told(request).contains("ask me again") and visit.still_has(confided())
-  expect_daniel_gone_without_trace(visit, "forget that")
-}
-
 test "a heart after a request doesn't take the other lines that have one" {
   var visit = opened()
   for line in ["I love my gran ❤️", daniel, "forget Daniel ❤️"] { _ = visit.told(line) }
@@ -879,17 +793,6 @@ test "a heart after a request doesn't take the other lines that have one" {
 
 test "a request is heard with an accent for its apostrophe" {
   expect_daniel_gone_without_trace(confided(), "don´t mention Daniel")
-}
-
-test "a line with no words, in an older logbook, isn't quoted and is forgotten alone" {
-  var logbook = confided().logbook()
-  _ = logbook.memory.keep("❤️", :aside)
-  logbook.visits = each(1, 2, 3)
-  var visit = Visit.new(logbook)
-  _ = visit.open()
-  for line in ["what do you remember?", "forget Daniel", "forget that"] { _ = visit.told(line) }
-  _ = visit.told("forget that")
-  expect visit.kept() == [biscuit]
 }
 
 test "she forgets a name that I gave in a longer line" {
@@ -938,73 +841,8 @@ test "forget my name takes every name that I gave, however I gave it, and nothin
   }
 }
 
-test "forget that spares an earlier story about my mother" {
-  last = each("My mother used to make miso soup with tofu every morning before school", "my mother")
-  visit = confided().after("{broom}/{last}/forget that")
-  expect visit.kept() == [biscuit, daniel, broom]
-  expect visit.memory == confided().after(broom).memory and not saved(visit).contains("miso")
-}
-
-test "forget that takes a line that I typed twice, and every line that she has just quoted" {
-  expect confided().after("{daniel}/forget that").kept() == [biscuit]
-  expect confided().after("What do you remember?/forget that").kept() == []
-}
-
-data Overlapping { first: Scrap, second: Scrap?, is_shouted: Bool }
-
-fn Overlapping.wording(self) -> Text {
-  if @second is some(second) { "{@first.text} {second.text}" } else { @first.text }
-}
-
-fn Overlapping.line(self) -> Text {
-  if @is_shouted { "{@wording().upper_ascii()}!" } else { @wording() }
-}
-
-test "that takes the line that she kept or quoted, and its repeats, whatever words others share" (
-  meant: Overlapping,
-  others: List<Overlapping>,
-  is_quoted: Bool,
-) {
-  // She greets me with a piece of the first line.
-  var logbook = opened().logbook()
-  if is_quoted { _ = logbook.memory.keep(meant.line(), :aside) }
-  for other in others { _ = logbook.memory.keep(other.line(), :aside) }
-
-  var visit = Visit.new(logbook)
-  _ = visit.open()
-  if not is_quoted { _ = visit.told(meant.line()) }
-  _ = visit.told("forget that")
-  spared = others.filter(other => other.wording() != meant.wording())
-  expect visit.kept() == spared.map(other => other.line())
-}
-
 test "forget that joke spares a story that only has the joke's words in it" {
   expect confided().after("knock knock/Biscuit/forget that joke").kept() == [biscuit, daniel]
-}
-
-test "forget that covers my name, if she told me it in reply to a story" {
-  visit = confided().after("I'm Sam/I like fog. What's my name?/forget that")
-  expect visit.kept() == [biscuit, daniel]
-}
-
-test "forget it, straight after forget Daniel, spares Biscuit until I ask again" {
-  var visit = confided().after("forget Daniel")
-  reply = visit.told("forget it")
-  expect visit.kept() == [biscuit]
-  expect reply.contains("gone already") and reply.contains("ask me again")
-  _ = visit.told("forget that")
-  expect visit.kept() == []
-}
-
-test "forget that, after a request that finds nothing, takes the last line" {
-  expect confided().after("forget about zebras/forget that").kept() == [biscuit]
-}
-
-test "however I had a line removed, a that in the next line takes nothing more" {
-  again = each("forget that", "don't mention it again", "I shouldn't have told you that")
-  for order in orders_about_daniel {
-    expect confided().after("{order}/{again}").kept() == [biscuit]
-  }
 }
 
 test "don't mention it, said as a courtesy, removes nothing" {
