@@ -135,14 +135,3 @@ table gone_already_script(reason: GoneAlready) -> Literal {
     """
   :just_forgotten => "It's gone already, I promise. If you meant something more, ask me again."
 }
-
-const how_to_ask: Literal = """
-  So I have forgotten nothing, and I haven't kept that line. If you want something gone, say forget
-  that, forget about the dog, or forget everything, all by itself and with no exceptions.
-  """
-
-const how_to_ask_for_more: Literal = """
-  I wasn't sure about the rest of that, so I have forgotten nothing more. If you want something else
-  gone, say forget that, forget about the dog, or forget everything, all by itself and with no
-  exceptions.
-  """

@@ -32,25 +32,6 @@ test "forgetting a page that she doesn't have removes nothing, and she says so" 
   expect at_dinner().after("Kippers/forget our last dinner").kept().last() == "Kippers"
 }
 
-test "she's unsure of an order for the logbook, or for a part of a page" {
-  before = two_evenings().after("My grandad kept a logbook")
-  for object in [
-    "the logbook",
-    "your entire logbook",
-    "everything in the logbook",
-    "the toast on page 2",
-    "the table and the toast on page 1",
-    "the names on page 2",
-    "the last line, on page 2",
-    "what we drank to at our last dinner",
-    "page 1 to 2",
-    "page 2 except Marianne",
-    "page 2. No, keep Marianne and forget Pete",
-  ] {
-    expect_unsure(before, "forget {object}")
-  }
-}
-
 test "a page or the logbook can be one item of a list" {
   before = two_evenings().after("I'm Sam/We had 2 dogs and two cats")
   for (line, steps) in [
@@ -91,92 +72,6 @@ test "a page takes the repeats of its lines, as forget that does" {
   expect visit.kept() == first_evening[..1] + first_evening[2..6]
 }
 
-test "telling her to wipe up the soup takes nothing, and forget everything still takes it all" {
-  before = called_again(one_evening().after("Add ginger"))
-  expect before.kept().size == 7
-  for line in [
-    "Wipe all of it up",
-    "Could you wipe everything up?",
-    "Wipe that up",
-    "Wipe your memory",
-    "Don't save it all",
-    "Stop repeating everything I say",
-  ] {
-    expect_unsure(before, line)
-  }
-
-  for line in ["forget everything", "Erase everything", "Delete it all"] {
-    expect before.after(line).kept() == []
-  }
-}
-
-// On a first visit, "forget" takes every line with any of these.
-const all_that_she_has = """
-  everything/it all/all of it/all/anything/me/your memory/all you know about me/
-  my name and everything I told you/page 1 and my name and everything/my name. And everything/
-  this conversation/what I said today
-  """.split('/')
-  .map(object => "{object.trim()}")
-
-test "forget, erase and delete can take everything, in any of their forms" {
-  order = each("forget", "erase", "delete", "would you mind erasing", "I wish you forgot")
-  for object in all_that_she_has {
-    expect (object, confided().after("Please {order} {object}").kept().size) == (object, 0)
-  }
-}
-
-test "no other wording takes everything, whatever it's said of" {
-  order = each(
-    "unlearn %",
-    "unhear %",
-    "disregard %",
-    "remove %",
-    "wipe %",
-    "scratch %",
-    "strike %",
-    "please don't remember %",
-    "don't keep %",
-    "don't save %",
-    "never store %",
-    "stop repeating %",
-    "stop saying %",
-    "don't quote %",
-    "don't write % down",
-    "don't bring % up",
-    "let's not talk about %",
-    "I'd rather you didn't mention %",
-    "I take that back, %",
-    "I shouldn't have told you %",
-  )
-  before = confided()
-  for object in all_that_she_has {
-    // A "forget" in another order lends this one nothing.
-    for setting in ["%", "Forget Daniel and %", "%. Forget Daniel"] {
-      line = setting.replace("%", order.replace("%", object))
-      expect (line, before.after(line).kept().has(biscuit)) == (line, true)
-    }
-  }
-}
-
-test "she's unsure of wipe, however much it's for and wherever it stands" {
-  object = each(
-    "that",
-    "this up",
-    "what I just said",
-    "my name",
-    "that bit about Biscuit",
-    "that and this",
-    "that, and the dog",
-  )
-  before = confided()
-  for lead_in in ["", "Please", "That was private,", "That was private please"] {
-    expect_unsure(before, "{lead_in} wipe {object}")
-  }
-
-  expect_unsure(before, "Wipe {object}. Don't mention it again")
-  expect_daniel_gone_with_warning(before, "Forget Daniel{each(". ", ", ", " and ")}wipe {object}")
-}
-
 test "an order that points takes the last line, and not those that have its small words" {
   before = one_evening().after("Daniel stole my car")
   for line in [
@@ -187,18 +82,6 @@ test "an order that points takes the last line, and not those that have its smal
     "I shouldn't have told you",
   ] {
     expect (line, before.after(line).kept()) == (line, one_evening().kept())
-  }
-}
-
-test "she's unsure of an order that neither names anything nor points" {
-  before = one_evening().after("Daniel stole my car")
-  for line in [
-    "Don't mention him again",
-    "Don't save any for me",
-    "Stop saying sorry",
-    "forget will",
-  ] {
-    expect_unsure(before, line)
   }
 }
 
@@ -250,38 +133,6 @@ test "one or two small words find no line, and change nothing in what an order t
     "forget what I said today about %",
   ] {
     expect_unsure(before, order.replace("%", small))
-  }
-}
-
-test "everything about will isn't everything, and everything we talked about is" {
-  before = confided()
-  for name in ["will", "so", "Ines"] { expect_unsure(before, "forget everything about {name}") }
-  for ending in ["", " so far", " today", " please", ", will you?", ", Ines"] {
-    expect (ending, before.after("forget everything we talked about{ending}").kept().size)
-      == (ending, 0)
-  }
-}
-
-test "an order that points at nothing, or past the last line, takes nothing" {
-  object = each(
-    "",
-    "Ines",
-    "any more",
-    "the story",
-    "them",
-    "what I say",
-    "what he told you",
-    "it was him",
-    "that she was",
-    "the first thing I told you",
-    "the other thing I said",
-    "the one before that",
-    "the last two things",
-    "what I said last time",
-  )
-  before = confided()
-  for order in ["forget", "please delete", "don't repeat", "stop mentioning"] {
-    expect_unsure(before, "{order} {object}")
   }
 }
 

@@ -1,5 +1,15 @@
 // One call on the radio: it takes each typed line, moves the soup and returns Ines's reply.
-part rescue, answers, laughter, forgetting, in_mind, dinner, greetings, reading, cooking, renaming
+part rescue
+part answers
+part laughter
+part forgetting
+part doubts
+part in_mind
+part dinner
+part greetings
+part reading
+part cooking
+part renaming
 
 import ./bookmarks { Bookmark }
 import ./cabin { Cabin, Ml, Place }
@@ -392,8 +402,7 @@ fn Visit.respond(edit self, line: Str, meaning: Meaning) {
       if understand.is_distressed(line) { @take_seriously() }
     }
     :unsure => {
-      @voice.say("I'm sorry, I'm not sure what you'd like me to do.")
-      @voice.say(how_to_ask)
+      @say_unsure()
       if understand.is_distressed(line) { @take_seriously() }
     }
     :distress => @take_seriously()
