@@ -16,6 +16,8 @@ test "forget that covers what was just said, or just quoted" {
   expect visit.kept() == []
 }
 
+const broom = "My mother sang while she swept the yard with a birch broom"
+
 test "forget that spares an earlier story about my mother" {
   last = each("My mother used to make miso soup with tofu every morning before school", "my mother")
   visit = confided().after("{broom}/{last}/forget that")

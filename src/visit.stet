@@ -1,15 +1,6 @@
 // One call on the radio: it takes each typed line, moves the soup and returns Ines's reply.
-part rescue
-part answers
-part laughter
-part forgetting
-part doubts
-part in_mind
-part dinner
-part greetings
-part reading
-part cooking
-part renaming
+part rescue, answers, laughter, dinner, greetings, reading, cooking, renaming
+part forgetting, doubts, in_mind
 
 import ./bookmarks { Bookmark }
 import ./cabin { Cabin, Ml, Place }

@@ -133,11 +133,7 @@ fn at_dinner() -> Visit {
 
 const biscuit = "We had a dog called Biscuit who stole sausages off the barbecue"
 const daniel = "My brother Daniel went to prison for stealing a tractor"
-
 const ladle = "A ladle walks into a bar"
-const miso = "Miso hungry"
-
-const broom = "My mother sang while she swept the yard with a birch broom"
 
 fn confided() -> Visit {
   visit = opened().after("{biscuit}/{daniel}")
@@ -230,7 +226,7 @@ fn expect_daniel_gone_with_warning(before: Visit, line: Str) {
   expect reply.contains("say forget that")
 }
 
-// ---- Tests
+// ---- Small talk, help and distress
 
 test "when she can't follow she says so, keeps nothing, and soon asks for a story" {
   var visit = opened()
@@ -277,448 +273,15 @@ test "plain talk of self-harm gets real help, catches no drop and isn't kept" {
   expect saved(before.after(line)) == saved(before)
 }
 
-test "a forgotten story takes its drops' names with it, and leaves the soup" {
-  var visit = opened()
-  for line in [long_story, "we had a lurcher", "Nana grew plums"] { _ = visit.told(line) }
-  pouch = visit.cabin.pouch
-  reply = visit.told("Please forget about my grandmother")
-  expect reply.contains("2 things")
-    and reply.contains("the name's gone too")
-    and not reply.contains("“")
-  expect visit.kept() == ["we had a lurcher"] and not visit.names().has("blue enamel pot")
-  expect visit.cabin.pouch == pouch
-}
-
-test "she forgets a name wherever it came up" {
-  var visit = opened()
-  for line in ["I'm Sam", "they called it Sam's corner", "we had a lurcher"] {
-    _ = visit.told(line)
-  }
-
-  _ = visit.told("forget my name")
-  expect visit.kept() == ["we had a lurcher"] and not visit.told("bye").contains("Sam")
-}
-
-test "a request about one joke spares the others" {
-  var visit = opened()
-  for line in [ladle, miso, "we had a lurcher"] { _ = visit.told(line) }
-  (request, spared) = each(
-    ("forget the ladle joke", miso),
-    ("forget the jokes about the ladle", miso),
-    ("forget that joke", ladle),
-    ("forget my last joke", ladle),
-    ("forget that awful joke", ladle),
-  )
-  _ = visit.told(request)
-  expect visit.kept() == [spared, "we had a lurcher"]
-}
-
-test "a request about my jokes takes them all, and nothing else" {
-  var visit = opened()
-  for line in [ladle, "we had a lurcher", "knock knock", "Boo", "Don't cry"] {
-    _ = visit.told(line)
-  }
-
-  request = each(
-    "forget my jokes",
-    "forget every joke",
-    "forget all the jokes",
-    "forget all my jokes",
-    "forget all of my jokes",
-    "forget everything about my jokes",
-  )
-  _ = visit.told(request)
-  expect visit.kept() == ["we had a lurcher"]
-}
-
-test "a request about a joke takes no story, if I've told none" {
-  var visit = opened()
-  _ = visit.told("we had a lurcher")
-  expect visit.told("forget that joke").contains("I can't find that")
-  expect visit.kept() == ["we had a lurcher"]
-}
-
-test "a request about an answer takes just that one, though it shares no word with it" {
-  var visit = opened()
-  for line in ["we had a lurcher", "My nan made plum dumplings every Sunday", "a lamp post"] {
-    _ = visit.told(line)
-  }
-
-  _ = visit.told("forget who cooked for me")
-  expect visit.kept() == ["we had a lurcher", "a lamp post"]
-}
-
-test "she doesn't claim to forget what she can't find, even in the middle of a joke" {
-  var visit = opened()
-  for line in ["we had a lurcher", "knock knock"] { _ = visit.told(line) }
-  expect visit.told("forget my tuba").contains("I can't find that")
-  expect visit.kept() == ["we had a lurcher"]
-}
-
 test "distress isn't missed beside a request to forget" {
   var visit = opened()
   expect visit.told("Forget it. I want to die").contains("crisis line")
   expect visit.told("I want to die and forget it all").contains("crisis line")
 }
 
-test "what's said after an order doesn't change what it covers" {
-  ending = each(
-    " please",
-    "!",
-    ", thanks",
-    ", it was private",
-    ", that was silly of me",
-    ", I'll tell you about Biscuit",
-    ", but tell me about your dog",
-    ", if you don't mind",
-    " if you can",
-    " because it's private",
-    ". Biscuit was a good dog",
-  )
-  before = confided()
-  for order in orders_about_daniel { expect_daniel_gone_without_trace(before, "{order}{ending}") }
-}
+// ---- Whole conversations
 
-test "forgetting Andy spares the lines that only have an and in them" {
-  var visit = opened()
-  for line in ["Andy was my first boyfriend", "we had fish and chips", "forget Andy"] {
-    _ = visit.told(line)
-  }
-
-  expect visit.kept() == ["we had fish and chips"]
-}
-
-test "forgetting the cookies spares my answer about who cooked" {
-  var visit = opened()
-  for line in ["skip", "My nan made plum dumplings every Sunday", "I burnt the cookies"] {
-    _ = visit.told(line)
-  }
-
-  _ = visit.told("forget the cookies")
-  expect visit.kept() == ["My nan made plum dumplings every Sunday"]
-}
-
-test "a request that only means that doesn't wipe her memory" {
-  expect_daniel_gone_without_trace(
-    confided(),
-    each(
-      "delete this from your memory",
-      "forget I said anything",
-      "forget that I said anything",
-      "forget everything I just said",
-    ),
-  )
-}
-
-test "a request for all that she knows of me takes more than recent talk" {
-  var visit = confided()
-  _ = visit.told("forget all you know about me")
-  expect visit.kept() == []
-}
-
-test "a request for this conversation spares earlier ones" {
-  var visit = called_again(confided())
-  _ = visit.told("forget this conversation")
-  expect visit.still_has(confided())
-}
-
-test "a request takes as much as it points at, however it's put" {
-  var before = opened()
-  for line in ["I'm Sam", biscuit, ladle, daniel] { _ = before.told(line) }
-
-  (objects, left) = each(
-    (
-      """
-        this, that, this memory, my last memory, my last answer, what I just said, all of that,
-        everything I just said, all I just told you, everything from the last message,
-        everything about that, your memory of that, that for today
-        """,
-      "I'm Sam/{biscuit}/{ladle}",
-    ),
-    ("my jokes, the joke, all the jokes, everything about the joke", "I'm Sam/{biscuit}/{daniel}"),
-    ("my name, everything about my name, all you know about my name", "{biscuit}/{ladle}/{daniel}"),
-    ("my name and all my jokes, everything about my name and my jokes", "{biscuit}/{daniel}"),
-    (
-      """
-        everything, me, it all, all of it, all of this, absolutely everything, all my stories,
-        everything that I ever said, all you know about me, what you know about me,
-        everything you remember about me, my name and everything I told you, this conversation,
-        everything I said today
-        """,
-      "",
-    ),
-  )
-  for line in objects.split(',').list().flat_map(object => requests_for(object.trim())) {
-    var visit = copy before
-    _ = visit.told(line)
-    expect (line, visit.kept().join("/")) == (line, left)
-  }
-}
-
-test "a request about this call takes nothing from an earlier one, and she says so" {
-  var before = called_again(confided())
-  _ = before.told("we had a lurcher")
-  object = each("this whole conversation", "everything I said today", "what I told you tonight")
-  for line in requests_for(object) { expect_unsure(before, line) }
-}
-
-test "changing the subject after forget that doesn't remove the new subject" {
-  expect_daniel_gone_without_trace(confided(), "forget that, Biscuit was a good dog")
-}
-
-test "saying an order twice doesn't remove my last story too" {
-  var visit = confided()
-  _ = visit.told("Forget Biscuit. Don't mention it again")
-  expect visit.kept() == [daniel]
-}
-
-test "a remark after an order is no part of it, whatever comes between them" {
-  gap = each(", ", "; ", " - ", "—", " (", ". ")
-  remark = each(
-    "it was private",
-    "Biscuit was a good dog",
-    "my dog is a better story",
-    "the barbecue smelled lovely",
-    "sausages would cheer me up",
-    "and Biscuit never knew",
-  )
-  before = confided()
-  for order in orders_about_daniel {
-    expect_daniel_gone_without_trace(before, "{order}{gap}{remark}")
-  }
-}
-
-test "nor is a courtesy, or a few words after forget that" {
-  before = confided()
-  for ending in [" pls", " plz", " sorry", " lol", " thx"] {
-    for order in orders_about_daniel { expect_daniel_gone_without_trace(before, "{order}{ending}") }
-  }
-
-  for ending in ["too personal", "silly me", "back to Biscuit"] {
-    expect_daniel_gone_without_trace(before, "forget that, {ending}")
-  }
-}
-
-test "an order that's said again in other words takes nothing more" {
-  order = each("Forget Biscuit", "don't talk about the dog", "delete what I said about sausages")
-  for again in ["don't mention it again", "just forget it", "I shouldn't have told you that"] {
-    for gap in [", ", ". ", " and "] {
-      var visit = confided()
-      _ = visit.told("{order}{gap}{again}")
-      expect (gap, again, visit.kept().join("/")) == (gap, again, daniel)
-    }
-  }
-}
-
-test "each thing in a list goes" {
-  var visit = confided()
-  first = each("Daniel", "that", "what I just said")
-  rest =
-    each(" and Biscuit", ", and the dog", ", and what I said about the dog", ". Forget Biscuit")
-  _ = visit.told("forget {first}{rest}")
-  expect visit.kept() == []
-}
-
-test "forget that can be the second order of two" {
-  var visit = confided()
-  more = each(
-    " and forget that",
-    ". Forget that too",
-    ". Also forget that",
-    " and delete what I just said",
-  )
-  _ = visit.told("forget Biscuit{more}")
-  expect visit.kept() == []
-}
-
-test "a heart after a request doesn't take the other lines that have one" {
-  var visit = opened()
-  for line in ["I love my gran ❤️", daniel, "forget Daniel ❤️"] { _ = visit.told(line) }
-  expect visit.kept() == ["I love my gran ❤️"]
-}
-
-test "she forgets a name that I gave in a longer line" {
-  var visit = opened()
-  for line in ["My name is Sam and I live in Leeds", biscuit, "forget my name"] {
-    _ = visit.told(line)
-  }
-
-  expect visit.kept() == [biscuit]
-}
-
-test "call me back isn't a name" {
-  var visit = opened()
-  for line in [
-    "I'm Sam",
-    "Sam's shop sold eels",
-    "we went back home",
-    "call me back",
-    "forget my name",
-  ] {
-    _ = visit.told(line)
-  }
-
-  expect visit.kept() == ["we went back home", "call me back"]
-}
-
-test "forget my name takes every name that I gave, however I gave it, and nothing else" {
-  first = each(
-    "I'm Sam",
-    "my name is sam",
-    "My name is Sam Lee Green",
-    "My name's Sam and I live in Leeds",
-    "Hi, I'm Sam. I live in Leeds",
-    "I live in Leeds, but you can call me Sam",
-  )
-  for second in ["Call me Jo", "I like fog. My name is Jo"] {
-    var visit = opened()
-    others = ["call me later", "my name is not important", "I'm Italian and I like green eels"]
-    for line in [first, "Sam's shop sold eels", second, "they all shouted Jo"] {
-      _ = visit.told(line)
-    }
-
-    for line in others { _ = visit.told(line) }
-    _ = visit.told("forget my name")
-    expect visit.kept().join("/") == others.join("/")
-  }
-}
-
-test "forget that joke spares a story that only has the joke's words in it" {
-  expect confided().after("knock knock/Biscuit/forget that joke").kept() == [biscuit, daniel]
-}
-
-test "forgetting Daniel spares Danielle, and forgetting Carol spares Carolina" {
-  danielle = "My friend Danielle plays the cello in a bakery"
-  var visit = confided().after("Daniel's wife keeps bees on the roof/{danielle}/forget Daniel")
-  expect visit.kept() == [biscuit, danielle]
-  _ = visit.told("forget the sausage")
-  expect visit.kept() == [danielle]
-  for line in ["we drove to Carolina", "Carol had a boat", "forget Carol"] { _ = visit.told(line) }
-  expect visit.kept() == [danielle, "we drove to Carolina"]
-}
-
-test "Biscuit goes too, when I add him in a sentence of his own" {
-  line = each("Forget Daniel. And Biscuit.", "Forget Daniel. Biscuit too.")
-  expect confided().after(line).kept() == []
-}
-
-test "a sentence that only adds to the list is part of the order, however either is put" {
-  (opening, ending) = each(
-    ("And ", "."),
-    ("Also ", ""),
-    ("And ", " as well"),
-    ("Oh, and also, ", ", please"),
-    ("", " too."),
-    ("", ", too!"),
-    ("", " also"),
-  )
-  before = confided()
-  for order in ["Forget Daniel.", "Could you forget that?", "Don't mention Daniel, it's private!"] {
-    for item in ["Biscuit", "the dog", "what I said about the dog", "the dog that stole sausages"] {
-      var visit = copy before
-      line = "{order} {opening}{item}{ending}"
-      expect (line, visit.told(line).contains("nothing more")) == (line, false)
-      expect (line, visit.kept().size) == (line, 0)
-    }
-  }
-}
-
-test "a list can run over several sentences, and takes just what it names" {
-  (line, left) = each(
-    ("Forget Daniel. And Biscuit. My name too.", ladle),
-    ("Forget my jokes. And Biscuit, the tractor and the zebras.", "I'm Sam"),
-    ("Forget Daniel. And the dog called Biscuit. And that.", "I'm Sam"),
-    ("Forget Daniel. And the pork sausages. And that.", "I'm Sam"),
-    ("Forget Daniel and Biscuit. And that.", "I'm Sam"),
-    ("Forget Daniel and Biscuit. My name also.", ladle),
-    ("Forget my name. And everything I told you.", ""),
-    ("Forget everything. And my name.", ""),
-  )
-  expect confided().after("I'm Sam/{ladle}/{line}").kept().join("/") == left
-}
-
-test "a sentence that does more than add to the list is no part of the order" {
-  sentence = each(
-    "And Biscuit was a good dog.",
-    "And Biscuit barked.",
-    "And Biscuit snores.",
-    "Biscuit died too.",
-    "And the dog died.",
-    "And dogs bark.",
-    "And feed Biscuit.",
-    "And the dog bit Tom.",
-    "And the dog bit the postman.",
-    "And that dog was lovely.",
-    "And every summer we had a barbecue.",
-    "And every day I walk Biscuit.",
-    "And Biscuit's fine.",
-    "And good luck with the sausages.",
-    "And now, about the dog.",
-    "And what about your dog?",
-    "And do you have a dog?",
-    "Also, I miss Biscuit.",
-    "I love Biscuit too.",
-    "My dog steals sausages too.",
-    "Me too.",
-    "And a bit.",
-    "Biscuit.",
-    "I had a cat. And a dog.",
-  )
-  before = confided()
-  for order in orders_about_daniel {
-    expect_daniel_gone_without_trace(before, "{order}. {sentence}")
-  }
-}
-
-const lettuce: List<Text> = ["Lettuce", "Lettuce in, it is cold out here"]
-
-test "both lines of a knock-knock joke go, on this visit or the next" {
-  var visit = confided().after("Knock knock/{lettuce[0]}/{lettuce[1]}")
-  if each(false, true) { visit = called_again(visit) }
-  _ = visit.told(each("forget that joke", "forget about the cold"))
-  expect visit.kept() == [biscuit, daniel] and not saved(visit).contains("Lettuce")
-}
-
-// Two of these begin alike. Each has a word in its last line that no other has.
-table Gag | opening: Str              | lines: Str                 | word: Str {
-  cry     | "knock knock"             | "Boo/Please don't cry"     | "cry"
-  ghost   | "knock knock"             | "Boo/Said the ghost"       | "ghost"
-  olive   | "knock knock"             | "Olive/Olive next door"    | "door"
-  horns   | "why do cows wear bells?" | "Horns"                    | "horns"
-  ladle   | ""                        | "A ladle walks into a bar" | "ladle"
-}
-
-test "a request takes each joke that it touches whole, and no line of another" (
-  gags: List<Gag>,
-  named: Gag?,
-  is_next_visit: Bool,
-) {
-  var visit = opened()
-  for gag in gags {
-    _ = visit.told(gag.opening)
-    for line in gag.lines.split('/') { _ = visit.told(line) }
-  }
-
-  if is_next_visit { visit = called_again(visit) }
-  var by_first_line = copy visit
-
-  _ = visit.told(
-    if named is some(gag) { "forget about the {gag.word}" } else { "forget that joke" }
-  )
-  gone = named else gags.last()
-  expect visit.kept().join("/") == gags.filter(gag => gag != gone).map(gag => gag.lines).join("/")
-
-  _ = by_first_line.told("forget Boo")
-  expect by_first_line.kept().join("/")
-    == gags.filter(gag => gag is not :cry | :ghost).map(gag => gag.lines).join("/")
-}
-
-test "forget that takes the whole of a knock-knock joke" {
-  visit = confided().after("Knock knock/{lettuce[0]}/{lettuce[1]}/forget that")
-  expect visit.kept() == [biscuit, daniel]
-}
-
-// Whole conversations, made of these steps in any order, with the rules checked after each line.
+// These are made of the steps below in any order, with the rules checked after each line.
 type Subject = Int where 0 <= it < 4
 
 type Step =
