@@ -1,9 +1,23 @@
 // Forgetting. The request itself is never kept, and her reply never repeats what went.
 part of visit
 
+// Whether a request names this line outright, whatever was said before it.
+spec fn names_outright(request: Request, story: Story) -> Bool {
+  request.everything or any term in request.terms { story.has(term) } or match story.occasion {
+    :introduction => request.your_name
+    :joke => request.jokes
+    :answer(prompt) => request.answers_to.has(prompt)
+    :aside | :ingredient | :renaming => false
+  }
+}
+
+pub spec fn Visit.is_rid_of(self, request: Request) -> Bool {
+  every story in @memory.stories { not names_outright(request, story) }
+}
+
 // Whether a request, if it were made now, would ask for this line to go.
 pub spec fn Visit.asks_for(self, request: Request, story: Story) -> Bool {
-  story.is_named_by(request)
+  names_outright(request, story)
     or request.this_call and @earlier_visits == 0
     or request.that and @gone_already is none and @is_meant_by_that(story)
     or request.your_name and @memory.repeats_your_name(story)
@@ -39,80 +53,116 @@ proof fn same_outcome(request: Request, a: Visit, b: Visit, outcome: Visit) {
   )
 }
 
+// A selection that picks just the lines that a request asks for takes just those that it would.
+proof fn takes_the_same(visit: Visit, request: Request, selection: Selection, story: Story) {
+  require visit.memory.stories.has(story)
+  require selection.last_line == (request.last_line and visit.gone_already is none)
+  require every each in visit.memory.stories {
+    each.is_picked_by(selection) == visit.asks_for(request, each)
+  }
+
+  claim visit.memory.loses(story, selection) == visit.would_take(request, story)
+}
+
+fn Visit.hear_request(edit self, request: Request) {
+  story_count = @memory.stories.size
+  name_count = @memory.drop_names().size
+  @forget(request)
+
+  forgotten = story_count - @memory.stories.size
+  if forgotten > 0 { @in_mind.clear() }
+  @say_what_went(request, forgotten, has_lost_a_name: @memory.drop_names().size < name_count)
+  if request.leaves_doubt { @voice.say(how_to_ask_for_more) }
+}
+
 fn Visit.forget(edit self, request: Request) {
   claim @cabin == old @cabin
   claim @has_carried_out(request, old self)
-  claim @memory.is_rid_of(request)
+  claim @is_rid_of(request)
   claim every story in @memory.stories { (old @memory).stories.has(story) }
 
-  story_count = @memory.stories.size
-  name_count = @memory.drop_names().size
-  covered = @spelled_out(request)
-  @memory.forget(covered)
+  selection = @selection_for(request)
+  @memory.forget(selection)
 
-  // This step keeps the proof quick.
+  // These steps keep the proof quick.
+  prove every story in (old @memory).stories {
+    (old @memory).loses(story, selection) == (old self).would_take(request, story)
+  } by {
+    takes_the_same(old self, request, selection, story)
+  }
+
   prove @has_carried_out(request, old self) by {
     filter_same(
       (old @memory).stories,
-      story => not (old @memory).loses(story, covered),
+      story => not (old @memory).loses(story, selection),
       story => not (old self).would_take(request, story),
     )
   }
+}
 
-  forgotten = story_count - @memory.stories.size
+// Looks up the lines that "that", "that joke" and pages stand for, and the words that "my name"
+// does.
+fn Visit.selection_for(self, request: Request) -> Selection {
+  claim result.everything == (request.everything or request.this_call and @earlier_visits == 0)
+  claim result.last_line == (request.last_line and @gone_already is none)
+  claim every term in request.terms { result.terms.has(term) }
+  claim every story in @memory.stories { story.is_picked_by(result) == @asks_for(request, story) }
 
+  var terms = copy request.terms, wordings = List<Wording>()
+  if request.that and @gone_already is none {
+    wordings.extend(@in_mind)
+    if @in_mind.is_empty() and @memory.stories.last() is some(story) {
+      wordings.push(Wording.of_line(story.text))
+    }
+  }
+
+  if request.your_name { terms.extend(@memory.your_names()) }
+  if request.one_joke and @memory.unnamed_joke(request.terms) is some(joke) {
+    wordings.push(Wording.of_line(@memory.stories[joke].text))
+  }
+
+  wordings.extend(@memory.wordings_on(pages.numbers_of(@pages, request.pages)))
+  Selection {
+    everything: @takes_everything(request),
+    introductions: request.your_name,
+    jokes: request.jokes,
+    answers_to: request.answers_to,
+    terms,
+    wordings,
+    last_line: request.last_line and @gone_already is none,
+  }
+}
+
+// Lines carry no date, so "this call" can be picked out only if it's the first.
+fn Visit.takes_everything(self, request: Request) -> Bool {
+  request.everything or request.this_call and @earlier_visits == 0
+}
+
+fn Visit.say_what_went(edit self, request: Request, line_count: Int, has_lost_a_name: Bool) {
   // After a line that she didn't keep, or has just forgotten, "forget it" most likely means that.
-  if forgotten == 0 and request.is_for_that_or_last_line() and @gone_already is some(reason) {
+  if line_count == 0 and request.is_for_that_or_last_line() and @gone_already is some(reason) {
     return @voice.say(gone_already_script(reason))
   }
 
-  if forgotten > 0 or request.is_for_that_or_last_line() { @in_mind.clear() }
-
-  if request.this_call and not covered.everything {
+  is_everything = @takes_everything(request)
+  if request.this_call and not is_everything {
     @voice.say("I'm sorry, I can't tell what you've said on this call from what you said before.")
     return @voice.say(
-      if forgotten == 0 { how_to_ask } else { "Only the rest of what you asked for is gone." }
+      if line_count == 0 { how_to_ask } else { "Only the rest of what you asked for is gone." }
     )
   }
 
-  if forgotten == 0 and not request.pages.is_empty() {
+  if line_count == 0 and not request.pages.is_empty() {
     return @voice.say("""
       I've looked, and I can't find that page, or else it has nothing of yours on it. So I have
       forgotten nothing.
       """)
   }
 
-  @voice.say(forgetting_script(covered.everything, forgotten), number: forgotten)
-  if @memory.drop_names().size < name_count {
+  @voice.say(forgetting_script(is_everything, line_count), number: line_count)
+  if has_lost_a_name {
     @voice.say("Where a drop was named after it, the name's gone too. It's still good soup.")
   }
-}
-
-// Adds the lines that "that", "that joke" and pages stand for, and the words that "my name" does.
-// Lines carry no date, so "this call" can be picked out only if it's the first.
-fn Visit.spelled_out(self, request: Request) -> Request {
-  claim result.everything == (request.everything or request.this_call and @earlier_visits == 0)
-  claim result.last_line == (request.last_line and @gone_already is none)
-  claim every term in request.terms { result.terms.has(term) }
-  claim every story in @memory.stories { story.is_named_by(result) == @asks_for(request, story) }
-
-  var terms = copy request.terms, lines = copy request.lines
-  if request.that and @gone_already is none {
-    lines.extend(@in_mind)
-    if @in_mind.is_empty() and @memory.stories.last() is some(story) {
-      lines.push(Wording.of_line(story.text))
-    }
-  }
-
-  if request.your_name { terms.extend(@memory.your_names()) }
-  if request.one_joke and @memory.unnamed_joke(request.terms) is some(joke) {
-    lines.push(Wording.of_line(@memory.stories[joke].text))
-  }
-
-  lines.extend(@memory.wordings_on(pages.numbers_of(@pages, request.pages)))
-  everything = request.everything or request.this_call and @earlier_visits == 0
-  last_line = request.last_line and @gone_already is none
-  Request { ..request, everything, last_line, terms, lines }
 }
 
 table forgetting_script(is_everything: Bool, line_count: Int) -> Literal {

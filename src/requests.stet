@@ -6,8 +6,9 @@ import ./bookmarks { Bookmark, Mentions }
 import ./phrases
 import ./prompts { Prompt }
 import ./search { Term }
-import ./words { Gist, Sentence, Word, Wording, sentences, words_in }
+import ./words { Gist, Sentence, Word, sentences, words_in }
 
+// What a line asks her to forget, as it was typed. The visit works out which lines that comes to.
 pub data Request {
   everything: Bool = false,
   this_call: Bool = false,
@@ -19,7 +20,6 @@ pub data Request {
   answers_to: List<Prompt> = [],
   terms: List<Term> = [],
   pages: List<Bookmark> = [],
-  lines: List<Wording> = [],   // what "that", "that joke" and the pages turn out to stand for
   leaves_doubt: Bool = false,  // She's unsure of something else in the line.
 }
 

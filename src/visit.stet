@@ -7,7 +7,7 @@ import ./cabin { Cabin, Ml, Place }
 import ./drifting
 import ./jokes { Joke }
 import ./logbook { Logbook, Stage, dinners_finished }
-import ./memory { Memory, Occasion, Quote, Story }
+import ./memory { Memory, Occasion, Quote, Selection, Story }
 import ./mood { Feeling, Mood }
 import ./pages { Page }
 import ./phrases
@@ -170,7 +170,7 @@ pub fn Visit.hear(edit self, line: Str) -> List<Line> {
 
   // A request takes every line that it asks for, and leaves the others and the soup as they were.
   claim if heard is :forget(request) {
-    @memory.is_rid_of(request) and @has_carried_out(request, old self) and @cabin == old @cabin
+    @is_rid_of(request) and @has_carried_out(request, old self) and @cabin == old @cabin
   }
 
   // "Forget the last thing" takes just the last line, its repeats and the rest of its joke,
@@ -369,7 +369,7 @@ fn Visit.respond(edit self, line: Str, meaning: Meaning) {
 
   claim if meaning is not :story(_, _) { @cabin.is_only_stirred(since: old @cabin) }
   claim if meaning is :forget(request) {
-    @memory.is_rid_of(request) and @has_carried_out(request, old self) and @cabin == old @cabin
+    @is_rid_of(request) and @has_carried_out(request, old self) and @cabin == old @cabin
   }
 
   claim if meaning is not :forget(_) and not renames { @memory.appends_only(line, to: old @memory) }
@@ -388,8 +388,7 @@ fn Visit.respond(edit self, line: Str, meaning: Meaning) {
     :static => @voice.say(static_replies)
     :foreign => @voice.say(foreign_replies)
     :forget(request) => {
-      @forget(request)
-      if request.leaves_doubt { @voice.say(how_to_ask_for_more) }
+      @hear_request(request)
       if understand.is_distressed(line) { @take_seriously() }
     }
     :unsure => {
