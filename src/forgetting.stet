@@ -70,7 +70,6 @@ fn Visit.hear_request(edit self, request: Request) {
   @forget(request)
 
   forgotten = story_count - @memory.stories.size
-  if forgotten > 0 { @in_mind.clear() }
   @say_what_went(request, forgotten, has_lost_a_name: @memory.drop_names().size < name_count)
   if request.leaves_doubt { @voice.say(how_to_ask_for_more) }
 }

@@ -9,19 +9,51 @@ spec fn Visit.is_meant_by_that(self, story: Story) -> Bool {
   @memory.stories.last() is some(latest) and story.repeats(latest.text)
 }
 
-// Notes what "that" would mean next: the line that she has just kept, and those that she quoted
-// from. Your name only counts if you asked for it, and not when she greets you by it.
-fn Visit.bear_in_mind(edit self, line: Str, was_kept: Bool, asked_name: Bool = false) {
-  claim if was_kept { @in_mind.has(Wording.of_line(line)) }
-  claim every story in @memory.stories {
-    if was_kept and story.text == line { @is_meant_by_that(story) }
+// This ends each turn. She had `count_before` lines when it began.
+fn Visit.note_what_that_covers(edit self, line: Str, meaning: Meaning, count_before: Size) {
+  claim if meaning is :unsure {
+    @in_mind == old @in_mind and @gone_already == old @gone_already
   }
 
-  quoted = @voice.quotes.filter(
-    quote => asked_name or @memory.stories[quote.story].occasion is not :introduction
-  )
-  if not was_kept and quoted.is_empty() { return }
+  claim if meaning is not :unsure and @memory.stories.size > count_before {
+    @in_mind.has(Wording.of_line(line)) and every story in @memory.stories {
+      if story.text == line { @is_meant_by_that(story) }
+    }
+  }
 
-  @in_mind = quoted.map(quote => Wording.of_line(@memory.stories[quote.story].text))
-  if was_kept { @in_mind.push(Wording.of_line(line)) }
+  if meaning is :unsure { return }
+
+  was_kept = @memory.stories.size > count_before
+  has_forgotten = @memory.stories.size < count_before
+  asked_name = meaning is :question(:your_name) | :story(_, some(:your_name))
+  var mentioned = @quoted_wordings(counts_name: asked_name)
+  if was_kept { mentioned.push(Wording.of_line(line)) }
+
+  // Other talk leaves "that" where it was.
+  if has_forgotten or not mentioned.is_empty() { @in_mind = mentioned }
+
+  @gone_already = if has_forgotten {
+    :just_forgotten
+  } else if not was_kept and @has_passed_over(meaning) {
+    :never_kept
+  } else {
+    none
+  }
+}
+
+// The lines that this reply quotes from. Your name counts only if you asked for it, and not when
+// she greets you by it.
+fn Visit.quoted_wordings(self, counts_name: Bool) -> List<Wording> {
+  @voice.quotes
+    .filter(quote => counts_name or @memory.stories[quote.story].occasion is not :introduction)
+    .map(quote => Wording.of_line(@memory.stories[quote.story].text))
+}
+
+// Whether "forget that" would most likely mean this line itself, although she didn't keep it.
+fn Visit.has_passed_over(self, meaning: Meaning) -> Bool {
+  match meaning {
+    :static | :foreign | :distress | :question(:unknown) | :ingredient(none) | :renaming(_) => true
+    :question(_) => @voice.quotes.is_empty()
+    else => false
+  }
 }

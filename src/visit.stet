@@ -102,7 +102,7 @@ pub fn Visit.open(edit self) -> List<Line> {
 
   if @earlier_visits == 0 { @greet_stranger() } else { @greet_again() }
   @voice.note("Type a line to talk to her. Say help for a hint, or bye to sign off.")
-  @bear_in_mind("", was_kept: false)
+  @in_mind = @quoted_wordings(counts_name: false)
   @voice.finish_reply()
 }
 
@@ -256,26 +256,7 @@ pub fn Visit.hear(edit self, line: Str) -> List<Line> {
 
   if @joke_stage is none and not @is_over { @move_things_along(meaning) }
 
-  if meaning is not :unsure {
-    was_kept = @memory.stories.size > story_count
-    asked_name = meaning is :question(:your_name) | :story(_, some(:your_name))
-    @bear_in_mind(line, was_kept, asked_name)
-    is_passed_over = meaning is :static
-        | :foreign
-        | :distress
-        | :question(:unknown)
-        | :ingredient(none)
-        | :renaming(_)
-      or meaning is :question(_) and @voice.quotes.is_empty()
-    @gone_already = if @memory.stories.size < story_count {
-      :just_forgotten
-    } else if is_passed_over and not was_kept {
-      :never_kept
-    } else {
-      none
-    }
-  }
-
+  @note_what_that_covers(line, meaning, story_count)
   @voice.finish_reply()
 }
 

@@ -10,7 +10,7 @@ pub type Line = speech(Text) | action(Text) | note(Text)
 
 pub type Voice {
   lines: List<Line> = [],
-  pub readonly quotes: List<Quote> = [],  // in this reply
+  pub readonly quotes: List<Quote> = [],  // in this reply, which "forget that" would cover
   has_paused: Bool = false,
   uses: Map<Text, Int> = Map(),
   // Where she starts in each script, so that one visit doesn't sound like the last.
@@ -20,30 +20,33 @@ pub type Voice {
 pub fn Voice.new(first_choice: u32) -> Voice { Voice { first_choice } }
 
 pub fn Voice.say(edit self, script: Script, quote: Quote? = none, number: Int? = none) {
-  text = @fill(script, quote, number)
+  if quote is some(used) { @quotes.push(used) }
+  @speak(@fill(script, quote, number))
+}
+
+// For a quote that "forget that" isn't to cover, such as a name that she reads out unasked.
+pub fn Voice.say_in_passing(edit self, script: Script, quote: Quote) {
+  @speak(@fill(script, quote))
+}
+
+fn Voice.speak(edit self, take text: Text) {
   is_running_on = not replace(edit @has_paused, false)
   if is_running_on and edit @lines.last() is some(:speech(so_far)) { return so_far.add(" {text}") }
   @lines.push(:speech(text))
-}
-
-// The quote isn't counted among those of this reply.
-pub fn Voice.say_in_passing(edit self, script: Script, quote: Quote) {
-  @say(script, quote)
-  _ = @quotes.pop()
 }
 
 // What she says next starts a new line.
 pub fn Voice.pause(edit self) { @has_paused = true }
 
 // Says what can be seen or heard in the cabin.
-pub fn Voice.narrate(edit self, script: Script, quote: Quote? = none, number: Int? = none) {
-  text = @fill(script, quote, number)
+pub fn Voice.narrate(edit self, script: Script, number: Int? = none) {
+  text = @fill(script, number: number)
   @lines.push(:action(text))
 }
 
 // Adds a line in the program's own voice, such as help.
-pub fn Voice.note(edit self, script: Script, quote: Quote? = none, number: Int? = none) {
-  text = @fill(script, quote, number)
+pub fn Voice.note(edit self, script: Script) {
+  text = @fill(script)
   @lines.push(:note(text))
 }
 
@@ -62,11 +65,10 @@ pub fn Voice.finish_reply(edit self) -> List<Line> {
   replace(edit @lines, [])
 }
 
-fn Voice.fill(edit self, script: Script, quote: Quote?, number: Int?) -> Text {
+fn Voice.fill(edit self, script: Script, quote: Quote? = none, number: Int? = none) -> Text {
   all = choices(script)
   var text = all[(@first_choice + (@uses.get(script) else 0)) % all.size].words().list().join(" ")
   @uses.increment(script)
-  if quote is some(used) { @quotes.push(used) }
 
   if text.has('#') {
     text = text.replace("#", "{number else panic("a script lacks its number")}")

@@ -32,3 +32,12 @@ test "a quote goes in untouched" {
   voice.say("“%”, # ml.", memory.quote(story, words.Span { start: 0, end: 7 }), 22)
   expect voice.finish_reply() == [:speech("“100% #1”, 22 ml.")]
 }
+
+test "a quote in passing is said, but isn't among the reply's quotes" {
+  var memory = Memory.new(), voice = Voice.new(0)
+  story = memory.keep("rain and hail", :aside)
+  voice.say("“%”.", memory.quote(story, words.Span { start: 0, end: 4 }))
+  voice.say_in_passing("“%”.", memory.quote(story, words.Span { start: 9, end: 13 }))
+  expect voice.quotes.map(quote => copy quote.text) == ["rain"]
+  expect voice.finish_reply() == [:speech("“rain”. “hail”.")]
+}
