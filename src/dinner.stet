@@ -13,6 +13,19 @@ pub spec fn Visit.answers_left(self) -> Int {
   }
 }
 
+// Whether an answer has brought the end of dinner nearer. It may have to finish a joke first, and a
+// funny one may split drops instead, but each split leaves soup in her hair for good.
+pub spec fn Visit.has_neared_the_end(self, line: Str, before: Visit) -> Bool {
+  if @is_over { return false }
+  if before.joke_stage is not none {
+    return joke_lines_left(@joke_stage) < joke_lines_left(before.joke_stage)
+  }
+
+  @joke_stage is none
+    and (@answers_left() <= max(before.answers_left() - 1, 0)
+      or jokes.is_funny(line) and @cabin.hair > before.cabin.hair)
+}
+
 pub spec fn Visit.has_written_any_page_due(self, before: Visit) -> Bool {
   if before.stage is :after_dinner or @stage is not :after_dinner { return @pages == before.pages }
 
@@ -22,6 +35,20 @@ pub spec fn Visit.has_written_any_page_due(self, before: Visit) -> Bool {
     and every place: Place {
       place is :recycler or page.amount_in(place) == @cabin.amount_in(place)
     }
+}
+
+// Whether an entry gives no words to a page that's written, and puts nothing in the soup by itself.
+pub spec fn Visit.is_only_set_aside(self, entry: Entry) -> Bool {
+  entry.heading is not :ingredient and every page in @pages { page.number != entry.page }
+}
+
+// Whether each earlier line gives the same words as before to the pages that were written.
+pub spec fn Visit.has_spared_written_pages(self, before: Visit) -> Bool {
+  every at, story in before.memory.stories {
+    @memory.stories[at].entry == story.entry or every page in before.pages {
+      page.number != story.entry?.page and page.number != @memory.stories[at].entry?.page
+    }
+  }
 }
 
 fn Visit.serve_next_course(edit self) {

@@ -40,6 +40,20 @@ pub spec fn Visit.has_carried_out(self, request: Request, before: Visit) -> Bool
   @memory.stories == before.memory.stories.filter(story => not before.would_take(request, story))
 }
 
+// Whether just the last line has gone, with its repeats and the rest of its joke, whatever she had
+// quoted. Where "that" covered nothing, nothing has gone.
+pub spec fn Visit.has_lost_just_the_last_thing(self, before: Visit) -> Bool {
+  every story in before.memory.stories {
+    @memory.stories.has(story)
+      != (before.gone_already is none and before.memory.goes_with_last_line(story))
+  }
+}
+
+proof fn last_thing_goes_alone(request: Request, before: Visit, after: Visit) {
+  require after.has_carried_out(request, before)
+  claim if request == (Request { last_line: true }) { after.has_lost_just_the_last_thing(before) }
+}
+
 // Her mood, her patience and any joke under way have no bearing on what a request takes.
 proof fn same_outcome(request: Request, a: Visit, b: Visit, outcome: Visit) {
   require a.memory == b.memory and a.pages == b.pages and a.earlier_visits == b.earlier_visits

@@ -9,6 +9,10 @@ spec fn Visit.is_meant_by_that(self, story: Story) -> Bool {
   @memory.stories.last() is some(latest) and story.repeats(latest.text)
 }
 
+pub spec fn Visit.has_nothing_for_that(self) -> Bool {
+  every story in @memory.stories { not @asks_for(Request { that: true }, story) }
+}
+
 // This ends each turn. She had `count_before` lines when it began.
 fn Visit.note_what_that_covers(edit self, line: Str, meaning: Meaning, count_before: Size) {
   claim if meaning is :unsure {
@@ -16,9 +20,11 @@ fn Visit.note_what_that_covers(edit self, line: Str, meaning: Meaning, count_bef
   }
 
   claim if meaning is not :unsure and @memory.stories.size > count_before {
-    @in_mind.has(Wording.of_line(line)) and every story in @memory.stories {
-      if story.text == line { @is_meant_by_that(story) }
-    }
+    @gone_already is none
+      and @in_mind.has(Wording.of_line(line))
+      and every story in @memory.stories {
+        if story.text == line { @is_meant_by_that(story) }
+      }
   }
 
   if meaning is :unsure { return }

@@ -7,7 +7,7 @@ fn Visit.hear_joke(edit self, line: Str, joke: Joke) {
   claim @memory.appends_only(line, to: old @memory)
   claim (@memory.added_to(old @memory) is not none) == (joke is :complete)
   claim if @memory.added_to(old @memory) is some(story) {
-    story.occasion is :joke and story.drop_names.is_empty()
+    story.occasion is :joke and story.drop_names.is_empty() and story.entry is none
   }
 
   claim @cabin.is_only_stirred(since: old @cabin)
@@ -56,12 +56,16 @@ spec fn opens_riddle(line: Str, stage: JokeStage?) -> Bool {
   stage is some(:setup) and line.trim().ends_with("?")
 }
 
+spec fn ends_riddle(meaning: Meaning, stage: JokeStage?) -> Bool {
+  stage is some(:riddle_punchline) and meaning is :question(question) and question is not :unknown
+}
+
 fn Visit.continue_joke(edit self, line: Str, stage: JokeStage) {
   claim @memory.appends_only(line, to: old @memory)
   claim (@memory.added_to(old @memory) is none) == opens_riddle(line, stage)
   claim if old @joke_stage is none { joke_lines_left(@joke_stage) < joke_lines_left(stage) }
   claim if @memory.added_to(old @memory) is some(story) {
-    story.occasion is :joke and story.drop_names.is_empty()
+    story.occasion is :joke and story.drop_names.is_empty() and story.entry is none
   }
 
   claim @cabin.is_only_stirred(since: old @cabin)

@@ -7,7 +7,7 @@ import ./cabin { Cabin, Ml, Place }
 import ./drifting
 import ./jokes { Joke }
 import ./logbook { Logbook, Stage, dinners_finished }
-import ./memory { Memory, Occasion, Quote, Selection, Story }
+import ./memory { Entry, Memory, Occasion, Quote, Selection, Story }
 import ./mood { Feeling, Mood }
 import ./pages { Page }
 import ./phrases
@@ -110,136 +110,85 @@ pub fn Visit.hear(edit self, line: Str) -> List<Line> {
   spec heard = (old self).meaning_of(line)
   spec renames = (old self).would_rename(heard)
 
-  // Only a story, which she listens to, can add to the pouch.
-  claim if heard is not :story(_, _) { @cabin.pouch <= old @cabin.pouch }
-
-  // No line brings a new pouch, changes the count of them, or puts soup back in the air.
+  // ---- The soup. No line brings a new pouch, and only a drop that she catches for a story adds to
+  // this one. A story drifts the drops by its words, unless she goes on to laugh or answer.
   claim @cabin.follows(old @cabin)
-
-  // A story is kept word for word, unless it's the question of a riddle that you offered.
-  claim if heard is :story(_, _) and not opens_riddle(line, old @joke_stage) {
-    @memory.added_to(old @memory) is some(story) and story.text == line
+  claim (@cabin.pouch > old @cabin.pouch) == (@cabin.catches_since(old @cabin) > 0)
+  claim if heard is not :story(_, _) { @cabin.pouch <= old @cabin.pouch }
+  claim if heard is :forget(_) | :unsure | :renaming(_) { @cabin == old @cabin }
+  claim if heard is :story(word_count, none) and old @joke_stage is none {
+    jokes.is_funny(line) or @has_listened(word_count, old self)
   }
 
-  // Outside a joke, a line is kept as what it is, and nothing else is kept.
+  claim if heard is :story(_, none) and not old @is_over { @has_neared_the_end(line, old self) }
+
+  // ---- The drops' names. Each catch gets one, from this very line, and a renaming ends no course.
+  claim if not renames {
+    @memory.names_added(to: old @memory).size == @cabin.catches_since(old @cabin)
+  }
+
+  claim every name in @memory.names_added(to: old @memory) { line.contains(name) }
+  claim @has_numbered_its_catches(old self)
+  claim if heard is :renaming(words) {
+    @has_heard_renaming(line, words, old self) and @stage == old @stage
+  }
+
+  // ---- What she keeps: nothing but this line, exactly, and outside a joke only as what it is. A
+  // story may be a riddle's question, but a question that she can answer is never its punchline.
+  claim @memory.adds_only(line, to: old @memory)
   claim if old @joke_stage is none {
     @memory.added_to(old @memory)?.occasion == occasion_for(heard, old @awaiting, renames)
   }
 
-  // A question that she can answer is never taken for a riddle's punchline.
-  claim if heard is :question(question)
-      and question is not :unknown
-      and old @joke_stage is some(:riddle_punchline) {
-    @memory == old @memory and @joke_stage is none
+  claim if heard is :story(_, _) and not opens_riddle(line, old @joke_stage) {
+    @memory.added_to(old @memory)?.text == line
   }
 
-  // Talk of self-harm gets real help and isn't kept, even beside a request to forget.
-  claim if heard is :distress { @memory == old @memory }
+  claim if heard is :unsure | :distress { @memory == old @memory }
+  claim if ends_riddle(heard, old @joke_stage) { @memory == old @memory and @joke_stage is none }
+
+  // ---- Talk of self-harm gets real help and isn't kept, even beside a request to forget.
   claim if understand.is_distressed(line) { Visit.take_seriously called }
   claim if understand.is_distressed(line) {
     @memory.added_to(old @memory) is none and @cabin == old @cabin
   }
 
-  // The pouch gains only if she catches a drop, and each drop gets one name, from this very line.
-  claim (@cabin.pouch > old @cabin.pouch) == (@cabin.catches_since(old @cabin) > 0)
-  claim if not renames {
-    @memory.names_added(to: old @memory).size == @cabin.catches_since(old @cabin)
-  }
-
-  claim @has_numbered_its_catches(old self)
-  claim every name in @memory.names_added(to: old @memory) { line.contains(name) }
-
-  // Unless she goes on to laugh or answer, a story drifts the drops by its number of words.
-  claim if heard is :story(word_count, none) and old @joke_stage is none {
-    jokes.is_funny(line) or @has_listened(word_count, old self)
-  }
-
-  // Each answer that asks nothing brings the end of dinner nearer. It may have to finish a joke
-  // first, and a funny one may split drops instead, but each split leaves soup in her hair for
-  // good.
-  claim if heard is :story(_, none) and not old @is_over {
-    not @is_over
-      and if old @joke_stage is not none {
-        joke_lines_left(@joke_stage) < joke_lines_left(old @joke_stage)
-      } else {
-        @joke_stage is none
-          and (@answers_left() <= max((old self).answers_left() - 1, 0)
-            or jokes.is_funny(line) and @cabin.hair > old @cabin.hair)
-      }
-  }
-
-  // A request takes every line that it asks for, and leaves the others and the soup as they were.
-  claim if heard is :forget(request) {
-    @is_rid_of(request) and @has_carried_out(request, old self) and @cabin == old @cabin
-  }
-
-  // "Forget the last thing" takes just the last line, its repeats and the rest of its joke,
-  // whatever she has quoted. Where "that" covers nothing, so does this.
+  // ---- Forgetting. A request takes just what it asks for. Nothing else takes anything, apart from
+  // the name that a renaming replaces.
+  claim if heard is :forget(request) { @is_rid_of(request) and @has_carried_out(request, old self) }
   claim if heard is :forget(request) and request == (Request { last_line: true }) {
-    every story in (old @memory).stories {
-      @memory.stories.has(story)
-        != (old @gone_already is none and (old @memory).goes_with_last_line(story))
-    }
+    @has_lost_just_the_last_thing(old self)
   }
 
-  // Once she has kept a line, "forget that" would take it.
+  claim if heard is not :forget(_) and not renames { @memory.keeps_all_of(old @memory) }
+
+  // ---- What "forget that" would take next: a line that she has just kept, but nothing after a
+  // removal, distress or a line that she couldn't follow. One that she's unsure of changes nothing.
   claim if @memory.stories.size > old @memory.stories.size {
     @asks_for(Request { that: true }, @memory.stories[@memory.stories.size - 1])
   }
 
-  // After distress, or a line that she couldn't follow, "forget that" would take nothing.
-  claim if heard is :distress | :static | :foreign | :ingredient(none) | :renaming(_)
-      and not renames {
-    every story in @memory.stories { not @asks_for(Request { that: true }, story) }
+  claim if @memory.stories.size < old @memory.stories.size { @has_nothing_for_that() }
+  claim if heard is :distress | :static | :foreign | :ingredient(none) | :renaming(_) {
+    renames or @has_nothing_for_that()
   }
 
-  // Nor would it straight after any line that cost her one of yours.
-  claim if @memory.stories.size < old @memory.stories.size {
-    every story in @memory.stories { not @asks_for(Request { that: true }, story) }
-  }
-
-  // Only a request takes anything from her memory, apart from the name that a renaming replaces.
-  claim if heard is not :forget(_) and not renames { @memory.keeps_all_of(old @memory) }
-
-  // A renaming names the last drop, moves no soup and ends no course.
-  claim if heard is :renaming(words) {
-    @has_heard_renaming(line, words, old self) and @cabin == old @cabin and @stage == old @stage
-  }
-
-  // A line that she's unsure of isn't kept, moves no soup, and doesn't change what "that" means.
-  claim if heard is :unsure { @memory == old @memory and @cabin == old @cabin }
   claim if heard is :unsure {
     @in_mind == old @in_mind and @gone_already == old @gone_already
   }
 
-  // The turn that ends dinner adds a page with that pouch's figures, and no other turn touches
-  // them.
+  // ---- The pages. Only the end of dinner adds one, and only a request changes a written one. New
+  // names are set aside for this pouch's page, and an ingredient for the next pouch.
   claim @has_written_any_page_due(old self)
-
-  // A line gives no words to a page that's already written, and puts nothing in the soup by itself.
   claim if @memory.added_to(old @memory)?.entry is some(entry) {
-    entry.heading is not :ingredient and every page in old @pages { page.number != entry.page }
+    (old self).is_only_set_aside(entry)
   }
 
-  // The names of the drops that she catches are set aside for this pouch's page.
+  claim if heard is not :forget(_) { @has_spared_written_pages(old self) }
   claim if not renames { @has_entered_its_names(old self) }
-
-  // Only a request changes what an earlier line gives to a written page.
-  claim if heard is not :forget(_) {
-    every at, story in (old @memory).stories {
-      @memory.stories[at].entry == story.entry or every page in old @pages {
-        page.number != story.entry?.page and page.number != @memory.stories[at].entry?.page
-      }
-    }
-  }
-
-  // An ingredient is kept with its line, for the next pouch.
   claim if heard is :ingredient(some(span)) {
     @memory.has_suggested(line, span, @page_number() + 1, since: old @memory)
   }
-
-  // Her memory gains nothing but the line that was typed, exactly.
-  claim @memory.adds_only(line, to: old @memory)
 
   @turns_since_asking += 1
   @mood.fade()
@@ -254,9 +203,19 @@ pub fn Visit.hear(edit self, line: Str) -> List<Line> {
     proof if meaning is :forget(request) { same_outcome(request, ready, old self, self) }
   }
 
+  // These two steps keep the proof quick.
+  prove if @memory.stories.size > story_count {
+    @memory.stories[@memory.stories.size - 1].text == line
+  }
+
+  prove if @memory.added_to(old @memory)?.entry is some(entry) {
+    entry.heading is not :ingredient and entry.page > dinners_finished(old @stage, old @cabin)
+  }
+
   if @joke_stage is none and not @is_over { @move_things_along(meaning) }
 
   @note_what_that_covers(line, meaning, story_count)
+  proof if meaning is :forget(request) { last_thing_goes_alone(request, old self, self) }
   @voice.finish_reply()
 }
 
@@ -291,7 +250,7 @@ fn Visit.move_things_along(edit self, meaning: Meaning) {
       == max((old self).answers_left() - if @cabin.drop_count() == 0 { 1 } else { 0 }, 0)
   }
 
-  claim if meaning is :forget(_) | :unsure | :renaming(_) {
+  claim if meaning is :forget(_) | :unsure | :distress | :renaming(_) {
     @cabin == old @cabin and @stage == old @stage
   }
 
@@ -317,25 +276,14 @@ fn Visit.page_number(self) -> Int { pages.number_for(@cabin) }
 
 fn Visit.is_dining(self) -> Bool { @cabin.drop_count() == 0 and @stage is not :after_dinner }
 
+// These claims are the steps to those of `hear`, in the same order.
 fn Visit.respond(edit self, line: Str, meaning: Meaning) {
   spec renames = (old self).would_rename(meaning)
-  claim @memory.adds_only(line, to: old @memory)
-  claim @memory.added_to(old @memory)?.occasion == occasion_for(meaning, old @awaiting, renames)
-  claim if not renames {
-    @has_named_its_catches(old self) and @has_entered_its_names(old self)
-  }
 
-  claim @has_numbered_its_catches(old self)
-  claim if meaning is :renaming(words) {
-    @has_heard_renaming(line, words, old self) and @cabin == old @cabin
-  }
-
-  claim if @memory.added_to(old @memory)?.entry is some(entry) {
-    entry.heading is not :ingredient and entry.page > dinners_finished(@stage, @cabin)
-  }
-
-  claim if meaning is :ingredient(some(span)) {
-    @memory.has_suggested(line, span, @page_number() + 1, since: old @memory)
+  claim if meaning is not :story(_, _) { @cabin.is_only_stirred(since: old @cabin) }
+  claim if meaning is :forget(_) | :unsure | :distress | :renaming(_) { @cabin == old @cabin }
+  claim if meaning is :story(word_count, none) {
+    jokes.is_funny(line) or @has_listened(word_count, old self)
   }
 
   claim if meaning is :story(word_count, none) and word_count > 0 {
@@ -344,19 +292,32 @@ fn Visit.respond(edit self, line: Str, meaning: Meaning) {
       and @is_over == old @is_over
   }
 
-  claim if meaning is :story(word_count, none) {
-    jokes.is_funny(line) or @has_listened(word_count, old self)
+  claim if not renames {
+    @has_named_its_catches(old self) and @has_entered_its_names(old self)
   }
 
-  claim if meaning is not :story(_, _) { @cabin.is_only_stirred(since: old @cabin) }
+  claim @has_numbered_its_catches(old self)
+  claim if meaning is :renaming(words) { @has_heard_renaming(line, words, old self) }
+
+  claim @memory.adds_only(line, to: old @memory)
+  claim @memory.added_to(old @memory)?.occasion == occasion_for(meaning, old @awaiting, renames)
+  claim if meaning is :unsure | :distress | :question(_) {
+    @memory == old @memory and @joke_stage == old @joke_stage
+  }
+
   claim if meaning is :forget(request) {
-    @is_rid_of(request) and @has_carried_out(request, old self) and @cabin == old @cabin
+    @is_rid_of(request) and @has_carried_out(request, old self)
   }
 
   claim if meaning is not :forget(_) and not renames { @memory.appends_only(line, to: old @memory) }
-  claim if meaning is :unsure { @memory == old @memory and @cabin == old @cabin }
-  claim if meaning is :unsure {
-    @in_mind == old @in_mind and @gone_already == old @gone_already
+  claim @in_mind == old @in_mind and @gone_already == old @gone_already
+
+  claim if @memory.added_to(old @memory)?.entry is some(entry) {
+    entry.heading is not :ingredient and entry.page > dinners_finished(@stage, @cabin)
+  }
+
+  claim if meaning is :ingredient(some(span)) {
+    @memory.has_suggested(line, span, @page_number() + 1, since: old @memory)
   }
 
   match meaning {
