@@ -1,5 +1,5 @@
-// Fills in what an older version didn't save. `logbook.load` runs these, so that today's rules can
-// take every logbook alike.
+// Fills in what an older version didn't save. `logbook.load` runs these on every logbook, and
+// nothing else does.
 part of memory
 
 // An older logbook doesn't say which lines make one joke, so this goes by how they read.
