@@ -7,19 +7,19 @@ const negations = """
   """
 
 // These come between a subject and its verb. Only a helper shows that a noun is the subject.
-const helpers = cue_set("""
-  would, will, could, can, might, did, does, is, are, was, were, has, had, always, often, sometimes,
-  usually, never, used, tends, seems, starting, started, beginning, began, decided, tried, wants,
-  wanted, doesnt, didnt, wont, couldnt, wouldnt
+const helpers = word_set("""
+  would will could can might did does is are was were has had always often sometimes usually never
+  used tends seems starting started beginning began decided tried wants wanted doesnt didnt wont
+  couldnt wouldnt
   """)
-const asides = cue_set("to, do, just, ever, even, really, still, all, soon, quite, going, tend")
+const asides = word_set("to do just ever even really still all soon quite going tend")
 const intentions = "want, like, need, have, should, must, better"
 
 fn hints_at_order(said: [Word]) -> Bool {
   for at, word in said {
     before = said[..at].last_items(8)
     rest = said[at..].first_items(16)
-    is_hint = if word.is_in(forgetting) {
+    is_hint = if forgetting.has(word.key) {
       not is_denied(before) and doer_of(before) is :her | :unknown
     } else if inflected.has(word.key) {
       not is_denied(before)

@@ -63,10 +63,10 @@ const wishes = """
   """
 const around_wishes = "i, id, im, it, itd, am, would, really, much, just, do, be, if, for"
 
-const forgetting = "forget, erase, delete"
-const erasing = cue_set("{forgetting}, unlearn, unhear, disregard")
-const wiping = cue_set("remove, wipe, scratch, strike")  // These have other uses.
-const inflected = cue_set("forgetting, erasing, deleting, forgot, forgotten, erased, deleted")
+const forgetting = word_set("forget erase delete")
+const erasing = forgetting.union(word_set("unlearn unhear disregard"))
+const wiping = word_set("remove wipe scratch strike")  // These have other uses.
+const inflected = word_set("forgetting erasing deleting forgot forgotten erased deleted")
 
 const prohibitions = cue_set("""
   dont, do not, never, stop, dont want you to, i dont want you to, i do not want you to
@@ -99,20 +99,6 @@ const clause_openers = cue_set("""
   thats, that is, that was, this is, tell me, ask me, whats, wheres, how, what is, what do,
   bye, goodbye, goodnight
   """)
-
-fn cue_set(list: Str) -> Set<Text> { Set.of(list.split(',').map(cue => "{cue.trim()}")) }
-
-// How many words are in the longest cue that `said` begins with, or 0.
-fn cue_size(said: [Word], cues: Set<Text>) -> Size {
-  var opening = "", longest = 0
-  for at, word in said.first_items(6) {
-    opening.add(word.key)
-    if cues.has(opening) { longest = at + 1 }
-    opening.add(" ")
-  }
-
-  longest
-}
 
 fn parts_of(line: Str, sentence: Sentence) -> List<Part> {
   said = sentence.words
@@ -274,7 +260,7 @@ fn opening_force(lead: Gist, said: [Word]) -> Force {
       or verb.is_in("forgot, erased, deleted")
         and lead.mentions("rather you, prefer you, if you, wish you") {
     if is_only_wondering(lead, Gist.of(object)) { return :unclear }
-    is_outright = verb.is_in(forgetting) or inflected.has(verb.key)
+    is_outright = forgetting.has(verb.key) or inflected.has(verb.key)
     return :order(object, if is_outright { :outright } else { :other })
   }
 

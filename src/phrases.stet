@@ -2,7 +2,7 @@
 // poor guess here can make a dull name, but never a misquote.
 import ./questions { start_of_asking }
 import ./search { Term }
-import ./words { Gist, Span, Word, sentences, titles, words_in }
+import ./words { Gist, Span, Word, sentences, titles, word_set, words_in }
 
 const longest_name = 3  // in words
 const longest_passage = 14
@@ -57,8 +57,6 @@ const describing_words = word_set("""
 // The word after one of these is most likely a verb.
 const before_verbs =
   word_set("i we he she they who would could will can didnt dont never always id")
-
-fn word_set(list: Str) -> Set<Text> { Set.of(list.words().map(word => "{word}")) }
 
 pub fn is_small(key: Str) -> Bool { small_words.has(key) }
 

@@ -6,7 +6,7 @@ import ./bookmarks { Bookmark, Mentions }
 import ./phrases
 import ./prompts { Prompt }
 import ./search { Term }
-import ./words { Gist, Sentence, Word, sentences, words_in }
+import ./words { Gist, Sentence, Word, cue_set, cue_size, sentences, word_set, words_in }
 
 // What a line asks her to forget, as it was typed. The visit works out which lines that comes to.
 pub data Request {

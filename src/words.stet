@@ -1,4 +1,11 @@
 // Splits a typed line into sentences and words, and remembers where each word came from.
+//
+// Words are compared with lists of three kinds, which all spell a word as its `key` does:
+// - A plain string with commas, such as "is, are, thank you", is the usual kind. `Word.is_in` and
+//   `Gist` take one, and only a Gist knows "cook*". It's split anew at each use.
+// - A `word_set` has single words, and suits a long list that's tried on every word of a line.
+// - A `cue_set` may have phrases, and `cue_size` tells how many of the next words make one. Use it
+//   to step over a phrase, or to try a list at every word of a line.
 import unicode
 
 // A range of bytes in a typed line.
@@ -101,6 +108,31 @@ fn Word.at(line: Str, span: Span, is_joined: Bool, follows_mark: Bool) -> Word {
 
 // `list` has commas between its words, as in "is, are, was".
 pub fn Word.is_in(self, list: Str) -> Bool { list.split(',').any(item => item.trim() == @key) }
+
+// `list` has only spaces between its words.
+pub fn word_set(list: Str) -> Set<Text> { Set.of(list.words().map(word => "{word}")) }
+
+pub type CueSet { cues: Set<Text>, most_words: Size }
+
+// `list` has commas between its cues.
+pub fn cue_set(list: Str) -> CueSet {
+  cues = list.split(',').map(cue => "{cue.trim()}")
+  most_words = cues.map(cue => cue.words().count()).max() else panic("a split has a part")
+  CueSet { cues: Set.of(cues), most_words }
+}
+
+// How many words are in the longest cue that `said` begins with, or 0. It reads no further than the
+// set's longest cue, so it's cheap to call at every word of a long line.
+pub fn cue_size(said: [Word], set: CueSet) -> Size {
+  var opening = "", longest = 0
+  for at, word in said.first_items(set.most_words) {
+    opening.add(word.key)
+    if set.cues.has(opening) { longest = at + 1 }
+    opening.add(" ")
+  }
+
+  longest
+}
 
 // Words with the punctuation and capitals taken out, to search for cues in. A list of cues has
 // commas between them, and a cue that ends in * matches any ending, as in "who are you, cook*".

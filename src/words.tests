@@ -19,6 +19,14 @@ test "cues match whole words, unless they end in a star" {
   expect gist.is_one_of("hi, whos cooking then") and not gist.is_one_of("whos cooking")
 }
 
+test "the longest cue that the words begin with counts, however long it is" {
+  cues = cue_set("thank you, thank you very much, one two three four five six seven")
+  expect cue_size(words_in("Thank you very much, Ines"), cues) == 4
+  expect cue_size(words_in("thank you very"), cues) == 2
+  expect cue_size(words_in("one two three four five six seven eight"), cues) == 7
+  expect cue_size(words_in(each("", "thank", "oh thank you")), cues) == 0
+}
+
 test "keyboard mashing is noise, and awkward words aren't" {
   expect words_in("asdfgh kjhgf xkcdqwrt qwerty").all(word => word.is_noise())
   expect not words_in("borscht strengths rhythm 1987 TV 饺子").any(word => word.is_noise())
