@@ -85,7 +85,7 @@ fn only_names(said: [Word]) -> Bool {
     if not carries_on_name(said, at) { return false }
   }
 
-  not (said.last() is some(last) and (last.is_in(articles) or phrases.only_describes(last)))
+  not (said.last() is some(last) and (last.is_in(articles) or phrases.is_describing_word(last)))
 }
 
 fn carries_on_name(said: [Word], at: Size) -> Bool {

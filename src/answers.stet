@@ -19,7 +19,7 @@ fn Visit.answer(edit self, question: Question) {
       return @account_for_soup()
     }
     :same_to_her => if @asked.last() is some(prompt) {
-      @voice.say(prompt.wording().own_answer)
+      @voice.say(prompt.details().own_answer)
     } else {
       @voice.say("Me? Upside down, I think, and wearing a certain amount of my dinner.")
     }
@@ -31,7 +31,7 @@ fn Visit.answer(edit self, question: Question) {
     :recollection(subjects) => @recollect(subjects)
     :pardon => if @awaiting is some(prompt) {
       @voice.say("Sorry, it's this radio. Any answer will do, or say skip.")
-      @voice.say(prompt.wording().question)
+      @voice.say(prompt.details().question)
     } else {
       @voice.say(
         "Sorry, I'm babbling. There's soup in the air, or there was, and I like your company."

@@ -167,7 +167,7 @@ fn Visit.callback_script(self, story: Size) -> Literal {
   }
 
   match @memory.stories[story].occasion {
-    :answer(prompt) => prompt.wording().callback
+    :answer(prompt) => prompt.details().callback
     :joke => "I've just remembered “%”, and I refuse to laugh."
     :aside | :introduction | :ingredient | :renaming => """
       - I keep going back to something you said. “%”. I didn't even have to ask for that one.

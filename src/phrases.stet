@@ -65,7 +65,7 @@ pub fn is_telling(word: Word) -> Bool { not word.is_contraction and not is_small
 
 pub fn is_verb(word: Word) -> Bool { verbs.has(word.key) }
 
-pub fn only_describes(word: Word) -> Bool { describing_words.has(word.key) }
+pub fn is_describing_word(word: Word) -> Bool { describing_words.has(word.key) }
 
 // Whether a word is one of those that English can hardly do without.
 pub fn is_everyday(word: Word) -> Bool { not is_telling(word) or is_verb(word) }

@@ -32,14 +32,14 @@ const most_stray_words = 2
 // One or two small words are in too many lines to search for. So "a word of that" and "him" name
 // nothing either.
 fn has_only_stock_or_stray_words(object: [Word]) -> Bool {
-  object.all(word => is_small(word) or is_stock_word(word))
+  object.all(word => is_too_common_to_find(word) or is_stock_word(word))
     and object.count(word => not is_stock_word(word)) <= most_stray_words
     and (without_outer_stock_words(object).size <= most_stray_words
       or points_at_recent_talk(object))
 }
 
-// A search for "here's" finds every "here".
-fn is_small(word: Word) -> Bool {
+// Whether a search for it would be one for a small word, as "here's" is, and "Will" isn't.
+fn is_too_common_to_find(word: Word) -> Bool {
   if word.is_possessive and not word.is_in("wills, mays") {
     return phrases.is_small(word.key) or phrases.is_small(word.key.trim_suffix("s"))
   }

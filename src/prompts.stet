@@ -21,7 +21,7 @@ pub type Prompt =
 
 pub fn Prompt.is_for_dinner(self) -> Bool { self is :table | :toast }
 
-pub data Wording {
+pub data PromptDetails {
   subject: Literal,  // cues by which you might refer to your answer
   question: Literal,
   follow_up: Literal,  // for an answer of only a few words
@@ -29,9 +29,9 @@ pub data Wording {
   callback: Literal,  // how she brings your answer up later
 }
 
-pub fn Prompt.wording(self) -> Wording {
+pub fn Prompt.details(self) -> PromptDetails {
   match self {
-    :cook => Wording {
+    :cook => PromptDetails {
       subject: "cook, cooks, cooked, cooking",
       question: "Who cooked for you when you were small?",
       follow_up: "What did they make? Walk me into the kitchen.",
@@ -41,7 +41,7 @@ pub fn Prompt.wording(self) -> Wording {
         """,
       callback: "I asked who cooked for you, and you said “%”. I've laid a place for that.",
     }
-    :window => Wording {
+    :window => PromptDetails {
       subject: "window*",
       question: "What's outside your nearest window? Mine is all planet.",
       follow_up: "Look a bit longer. What's moving out there?",
@@ -52,7 +52,7 @@ pub fn Prompt.wording(self) -> Wording {
         I looked out just now and half expected your view. “%”. I like it better than mine.
         """,
     }
-    :smell => Wording {
+    :smell => PromptDetails {
       subject: "smell*",
       question: "What smell takes you straight back somewhere?",
       follow_up: "And where does it take you? Who's there?",
@@ -63,7 +63,7 @@ pub fn Prompt.wording(self) -> Wording {
         I asked you for a smell, and you said “%”. I can nearly get it, under the pumpkin.
         """,
     }
-    :mess => Wording {
+    :mess => PromptDetails {
       subject: "mess",
       question: "What's the worst mess you ever made? I'd like the company.",
       follow_up: "And then what? Who found out?",
@@ -74,7 +74,7 @@ pub fn Prompt.wording(self) -> Wording {
         When I have to explain the ceiling tomorrow, I shall think of “%”, and hold my head up.
         """,
     }
-    :hideout => Wording {
+    :hideout => PromptDetails {
       subject: "hid, hide, hides, hideout, hideaway, hiding",
       question: "Where did you go, as a child, when you didn't want to be found?",
       follow_up: "What did you do in there, all that time?",
@@ -84,7 +84,7 @@ pub fn Prompt.wording(self) -> Wording {
         """,
       callback: "“%”, you said, when I asked where you hid. I won't tell anyone.",
     }
-    :keepsake => Wording {
+    :keepsake => PromptDetails {
       subject: "kept, keepsake",
       question: "What have you kept that anyone else would throw away?",
       follow_up: "How did you come by it?",
@@ -93,14 +93,14 @@ pub fn Prompt.wording(self) -> Wording {
         """,
       callback: "I asked what you'd kept, and you said “%”. I think I'll keep this pouch.",
     }
-    :sound => Wording {
+    :sound => PromptDetails {
       subject: "sound*, noise*",
       question: "What can you hear at night, where you sleep?",
       follow_up: "And underneath that? Is there a sound you'd miss?",
       own_answer: "Fans. Forty of them. When one stops I wake up like a mother.",
       callback: "Tonight I'm going to ignore the fans and listen to yours instead. “%”.",
     }
-    :lesson => Wording {
+    :lesson => PromptDetails {
       subject: "taught, lesson",
       question: "Who taught you something that you still do their way?",
       follow_up: "How does it go? Teach me.",
@@ -112,7 +112,7 @@ pub fn Prompt.wording(self) -> Wording {
         “%”. That's what you said about being taught. We're all made of other people's habits.
         """,
     }
-    :weather => Wording {
+    :weather => PromptDetails {
       subject: "weather",
       question: "Tell me about some weather you got caught in. We don't have any.",
       follow_up: "Where were you going? How did you get warm again?",
@@ -121,7 +121,7 @@ pub fn Prompt.wording(self) -> Wording {
         """,
       callback: "I've been saving your weather to have with this. “%”. Lovely.",
     }
-    :animal => Wording {
+    :animal => PromptDetails {
       subject: "animal*, pet",
       question: "Tell me about an animal you've known personally.",
       follow_up: "What did they get up to?",
@@ -133,7 +133,7 @@ pub fn Prompt.wording(self) -> Wording {
         I asked for an animal and got “%”. There's room under this table. It's all under, really.
         """,
     }
-    :journey => Wording {
+    :journey => PromptDetails {
       subject: "walk",
       question: "What's a walk you could do with your eyes shut?",
       follow_up: "Take me along it. What do we pass first?",
@@ -143,14 +143,14 @@ pub fn Prompt.wording(self) -> Wording {
         """,
       callback: "I've been doing your walk in my head. “%”. With feet, and everything.",
     }
-    :skill => Wording {
+    :skill => PromptDetails {
       subject: "good at, skill, talent",
       question: "What are you good at that nobody would ever pay you for?",
       follow_up: "How did you find that out?",
       own_answer: "I can tell you what's wrong with an engine by humming along to it.",
       callback: "“%”, you said. Well, you can add getting soup out of the sky.",
     }
-    :kindness => Wording {
+    :kindness => PromptDetails {
       subject: "stranger",
       question: "When was a stranger kind to you?",
       follow_up: "What do you remember about them?",
@@ -162,7 +162,7 @@ pub fn Prompt.wording(self) -> Wording {
         I asked about a kind stranger, and you said “%”. If anyone asks me that, I'll say you.
         """,
     }
-    :morning => Wording {
+    :morning => PromptDetails {
       subject: "morning",
       question: "If tomorrow morning were all yours, how would it go?",
       follow_up: "And what's for breakfast? Spare me nothing.",
@@ -171,14 +171,14 @@ pub fn Prompt.wording(self) -> Wording {
         """,
       callback: "I hope you get your morning. “%”. I'll be going over, at some point in it.",
     }
-    :table => Wording {
+    :table => PromptDetails {
       subject: "dinner, table",
       question: "Now, what's on your side of the table? Anything you like. It needn't exist.",
       follow_up: "And to follow?",
       own_answer: "Soup, with a side of the soup that's on my collar.",
       callback: "I've thought about your side of the table. “%”.",
     }
-    :toast => Wording {
+    :toast => PromptDetails {
       subject: "the toast, drank to",
       question: "There's just enough left for a toast. What shall we drink to?",
       follow_up: "Anything else?",

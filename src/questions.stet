@@ -19,7 +19,7 @@ pub type Question =
   | unknown
 
 const question_words = "who, what, where, when, why, how, which"
-const helpers = """
+const yes_no_openers = """
   am, is, are, was, were, do, does, did, can, could, will, would, should, have, has, isnt, arent,
   dont, doesnt, didnt, cant, wont
   """
@@ -52,7 +52,7 @@ pub fn start_of_asking(sentence: Sentence) -> Size {
   for at, word in said {
     if not word.is_joined
         and opens_question(without_lead_in(said[at..]), sentence.ending)
-        and not only_describes(sentence, at) {
+        and not begins_relative_clause(sentence, at) {
       return at
     }
   }
@@ -64,7 +64,7 @@ pub fn start_of_asking(sentence: Sentence) -> Size {
 }
 
 // Whether the clause that begins here is like the one in "my dad, who did the cooking".
-fn only_describes(sentence: Sentence, at: Size) -> Bool {
+fn begins_relative_clause(sentence: Sentence, at: Size) -> Bool {
   said = sentence.words
   said[at].is_in("who, whos, which")
     and sentence.ending is not :question_mark
@@ -88,7 +88,7 @@ fn opens_question(clause: [Word], ending: Ending) -> Bool {
   if gist.is_one_of(same_to_her) { return true }
 
   [first, second, ..] = opening else return opening[0].is_in(question_words)
-  if first.is_in(helpers) {
+  if first.is_in(yes_no_openers) {
     return ending is :question_mark
       or second.is_in("you, your, there, it, i, we, he, she, they, that")
   }
@@ -96,7 +96,7 @@ fn opens_question(clause: [Word], ending: Ending) -> Bool {
   // "When I was small" and "what we ate" begin stories.
   first.is_in(question_words)
     and not second.is_in("i, we, he, she, they, my, our, it, you, a, the")
-    and (ending is :question_mark or second.is_in(helpers) or gist.mentions("you, your"))
+    and (ending is :question_mark or second.is_in(yes_no_openers) or gist.mentions("you, your"))
 }
 
 pub fn question_in(asked: [Word]) -> Question {

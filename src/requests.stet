@@ -116,7 +116,7 @@ fn Request.add(edit self, object: [Word], earlier: [Word]) {
     @one_joke = true
   }
 
-  @answers_to.extend(Prompt.all.filter(prompt => gist.mentions(prompt.wording().subject)))
+  @answers_to.extend(Prompt.all.filter(prompt => gist.mentions(prompt.details().subject)))
 
   if has_only_stock_or_stray_words(object) {
     match extent_of(object) {
@@ -127,8 +127,8 @@ fn Request.add(edit self, object: [Word], earlier: [Word]) {
     }
   } else if named.any(word => is_subject(word)) {
     @terms.extend(terms_for(named.filter(word => is_subject(word))))
-  } else if named.any(word => not is_small(word)) {
-    @terms.extend(terms_for(named.filter(word => not is_small(word))))
+  } else if named.any(word => not is_too_common_to_find(word)) {
+    @terms.extend(terms_for(named.filter(word => not is_too_common_to_find(word))))
   } else {
     // Only small words are left, as in "forget she was always there", so they count as one phrase.
     @terms.push(Term.of(without_outer_stock_words(object)))
@@ -151,7 +151,7 @@ fn is_proper_name(word: Word) -> Bool {
 
 fn is_subject(word: Word) -> Bool {
   is_proper_name(word)
-    or not is_small(word)
+    or not is_too_common_to_find(word)
       and not phrases.is_verb(word)
       and not word.is_in(stock_words)
       and not is_about_erasing(word)

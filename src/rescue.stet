@@ -55,7 +55,7 @@ fn Visit.hear_story(edit self, line: Str, word_count: Size, then_asks: Question?
 
   occasion: Occasion = if @awaiting is some(prompt) { :answer(prompt) } else { :aside }
   story = @memory.keep(line, occasion)
-  if Gist.of_line(line).mentions(Prompt.cook.wording().subject) { @asked.push_unique(:cook) }
+  if Gist.of_line(line).mentions(Prompt.cook.details().subject) { @asked.push_unique(:cook) }
 
   @listen(story, word_count)
   if @stage is not :after_dinner { @memory.enter(story, @page_number()) }
@@ -66,7 +66,7 @@ fn Visit.hear_story(edit self, line: Str, word_count: Size, then_asks: Question?
   if @owes_reminder { @remind_how_to_add() }
   if @awaiting is some(prompt) and word_count <= short_answer and not @has_followed_up {
     @voice.pause()
-    @voice.say(prompt.wording().follow_up)
+    @voice.say(prompt.details().follow_up)
     @has_followed_up = true
     @turns_since_asking = 0
   } else {
@@ -266,7 +266,7 @@ fn Visit.ask_next(edit self) {
 
 fn Visit.ask(edit self, prompt: Prompt) {
   @voice.pause()
-  @voice.say(prompt.wording().question)
+  @voice.say(prompt.details().question)
   @asked.push_unique(prompt)
   @awaiting = prompt
   @has_followed_up = false

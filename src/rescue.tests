@@ -94,7 +94,7 @@ test "she asks for a story within three lines of any idle talk" (picks: List<u8>
     "Will you forget me?",
     "forget it",
   ]
-  questions = Prompt.all.map(prompt => prompt.wording().question.words().list().join(" "))
+  questions = Prompt.all.map(prompt => prompt.details().question.words().list().join(" "))
   var visit = opened(), unasked = 0
   for pick in picks {
     reply = visit.told(idle[pick % idle.size])

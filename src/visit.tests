@@ -393,7 +393,7 @@ test "the rules hold through any conversation, over any number of visits" (steps
   if visit.stage is :rescue {
     replies = List.filled_by(3, _ => visit.told(""))
     expect Prompt.all.any(prompt => {
-      question = prompt.wording().question.words().list().join(" ")
+      question = prompt.details().question.words().list().join(" ")
       replies.any(reply => reply.contains(question))
     })
   }

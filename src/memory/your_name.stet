@@ -16,13 +16,13 @@ pub fn Memory.your_names(self) -> List<search.Term> {
   var names = List<search.Term>()
   for story in @stories {
     found = phrases.own_names(story.text)
-    if not found.is_empty() and not story.only_describes_you() { names.append(found) }
+    if not found.is_empty() and not story.was_not_taken_for_a_name() { names.append(found) }
   }
 
   names
 }
 
-fn Story.only_describes_you(self) -> Bool {
+fn Story.was_not_taken_for_a_name(self) -> Bool {
   @occasion is :aside | :answer(_) and phrases.is_bare_introduction(@text)
 }
 
