@@ -1,5 +1,6 @@
 // Picks the parts of a line that are worth repeating. They're returned as spans of the line, so a
 // poor guess here can make a dull name, but never a misquote.
+import ./grief
 import ./questions { start_of_asking }
 import ./search { Term }
 import ./words { Gist, Span, Word, sentences, titles, word_set, words_in }
@@ -41,13 +42,6 @@ const verbs = word_set("""
   began caught blew flew fed hung seems sounds works wish hope use uses shut swore
   """)
 
-// Nobody wants to hear a drop of soup called by one of these.
-const painful_words = word_set("""
-  die died dies dying dead death passed funeral cancer killed suicide hospital abuse abused abusive
-  divorce divorced depressed depression dementia drown drowns drowned drowning drownings
-  miscarriage miscarriages miscarry miscarries miscarried miscarrying
-  """)
-
 // These only make a name when they describe something.
 const describing_words = word_set("""
   good bad great nice fine best worst better little small big old young long new real sure able
@@ -72,7 +66,7 @@ pub fn is_everyday(word: Word) -> Bool { not is_telling(word) or is_verb(word) }
 
 fn can_name(words: [Word], at: Size) -> Bool {
   word = words[at]
-  if is_everyday(word) or word.is_noise() or painful_words.has(word.key) { return false }
+  if is_everyday(word) or word.is_noise() or grief.unfit_for_names.has(word.key) { return false }
   if not word.is_joined { return not is_adverb(word) }
 
   before = words[at - 1]

@@ -7,7 +7,7 @@ import ./phrases
 import ./questions { Question, begins_with_read, question_in, start_of_asking }
 import ./remarks { Remark, remark_in }
 import ./requests { Request, ask_in }
-import ./themes
+import ./self_harm
 import ./topics { Topic, topic_of }
 import ./words { Gist, Span, Word, says_only, sentences, words_in }
 
@@ -132,7 +132,7 @@ fn topic_raised(said: [Word]) -> Topic? {
   if is_about_her { topic_of(gist) } else { none }
 }
 
-pub fn is_distressed(line: Str) -> Bool { themes.is_distress(words_in(line)) }
+pub fn is_distressed(line: Str) -> Bool { self_harm.is_distress(words_in(line)) }
 
 fn meaning_without_words(line: Str) -> Meaning {
   if line.trim() == "?" { return :help }
