@@ -97,19 +97,11 @@ fn Visit.forget(edit self, request: Request) {
   selection = @selection_for(request)
   @memory.forget(selection)
 
-  // These steps keep the proof quick.
+  // This step keeps the proof quick.
   prove every story in (old @memory).stories {
     (old @memory).loses(story, selection) == (old self).would_take(request, story)
   } by {
     takes_the_same(old self, request, selection, story)
-  }
-
-  prove @has_carried_out(request, old self) by {
-    filter_same(
-      (old @memory).stories,
-      story => not (old @memory).loses(story, selection),
-      story => not (old self).would_take(request, story),
-    )
   }
 }
 

@@ -203,13 +203,9 @@ pub fn Visit.hear(edit self, line: Str) -> List<Line> {
     proof if meaning is :forget(request) { same_outcome(request, ready, old self, self) }
   }
 
-  // These two steps keep the proof quick.
+  // This step keeps the proof quick.
   prove if @memory.stories.size > story_count {
     @memory.stories[@memory.stories.size - 1].text == line
-  }
-
-  prove if @memory.added_to(old @memory)?.entry is some(entry) {
-    entry.heading is not :ingredient and entry.page > dinners_finished(old @stage, old @cabin)
   }
 
   if @joke_stage is none and not @is_over { @move_things_along(meaning) }
